@@ -1,0 +1,103 @@
+// One cell as a volunteer typed it, and how it compares with the other volunteer's.
+import unicode
+
+pub type Kind = blank | unreadable | value
+
+pub type Entry {
+  pub readonly text: Text,
+  // What's compared: the text without its differences of case and spacing.
+  pub readonly key: Text,
+  pub readonly kind: Kind,
+}
+
+pub type Row = List<Entry>
+
+pub fn Entry.new(typed: Str) -> Entry {
+  claim if typed.has('?') { result.kind is :unreadable }
+  claim if result.key is "[unreadable]" | "[illegible]" { result.kind is :unreadable }
+
+  text = unicode.words(typed).join(" ")
+  key = unicode.name_key(text)
+  kind: Kind = if typed.has('?') or says_unreadable(key) {
+    :unreadable
+  } else if key.is_empty() {
+    :blank
+  } else {
+    :value
+  }
+
+  Entry { text, key, kind }
+}
+
+fn says_unreadable(key: Str) -> Bool { key.contains("unreadable") or key.contains("illegible") }
+
+pub type Verdict = confirmed | empty | unreadable | different
+
+pub fn compare(first: Entry, second: Entry) -> Verdict {
+  claim (result is :confirmed)
+    == (first.kind is :value and second.kind is :value and first.key == second.key)
+
+  match (first.kind, second.kind) {
+    (:unreadable, _) | (_, :unreadable) => :unreadable
+    (:blank, :blank) => :empty
+    (:value, :value) if first.key == second.key => :confirmed
+    else => :different
+  }
+}
+
+pub proof fn a_question_mark_is_never_confirmed(marked: Str, other: Str) {
+  require marked.has('?')
+  claim compare(Entry(marked), Entry(other)) is not :confirmed
+  claim compare(Entry(other), Entry(marked)) is not :confirmed
+}
+
+// Returns whether two entries could well be readings of the same writing: one is unreadable, or
+// they start and end alike for at least half of their length.
+pub fn resemble(first: Entry, second: Entry) -> Bool {
+  if first.kind is :blank or second.kind is :blank { return false }
+  if first.kind is :unreadable or second.kind is :unreadable { return true }
+
+  (start, end) = common_ends(first.key.bytes, second.key.bytes)
+  2 * (start + end) >= max(first.key.size, second.key.size)
+}
+
+// Returns how many items two lists share at their start, and how many of the rest at their end.
+pub fn common_ends<T: Equal>(first: [T], second: [T]) -> (Size, Size) {
+  shorter = min(first.size, second.size)
+  var start: Size = 0, end: Size = 0
+  while start < shorter and first[start] == second[start] { start += 1 }
+  while start + end < shorter and first[first.size - 1 - end] == second[second.size - 1 - end] {
+    end += 1
+  }
+
+  (start, end)
+}
+
+// How many pairs of entries got each verdict. Two blanks say nothing about agreement.
+pub data Tally { confirmed: Size = 0, unreadable: Size = 0, different: Size = 0 }
+
+pub fn Tally.count(edit self, first: Entry, second: Entry) {
+  claim if first.kind is :unreadable or second.kind is :unreadable {
+    @confirmed == old @confirmed and @unreadable == old @unreadable + 1
+  }
+
+  match compare(first, second) {
+    :confirmed => @confirmed += 1
+    :unreadable => @unreadable += 1
+    :different => @different += 1
+    :empty => {}
+  }
+}
+
+pub fn Tally.add(edit self, other: Tally) {
+  @confirmed += other.confirmed
+  @unreadable += other.unreadable
+  @different += other.different
+}
+
+pub fn Tally.total(self) -> Size { @confirmed + @unreadable + @different }
+
+// The share that's confirmed, in thousandths. It's rounded down, so 1000 means every one.
+pub fn Tally.agreement(self) -> Int? {
+  if @total() == 0 { none } else { @confirmed * 1000 / @total() }
+}
