@@ -1,0 +1,78 @@
+// Reads a volunteer's file, which may be half written.
+import csv
+import ./entry { Entry, Row }
+
+const end_mark = "[end]"
+
+// One volunteer's copy of one page. Its rows may have more or fewer entries than the header.
+pub data PageCopy { name: Text, rows: List<Row> = [], is_finished: Bool = true }
+
+pub data Transcript {
+  columns: List<Text> = [],
+  // These go by the key of the page's name, so that P-1 and p-1 are one page.
+  pages: Map<Text, PageCopy> = Map(),
+  has_partial_line: Bool = false,
+}
+
+pub table Invalid | message: Str {
+  not_utf8        | "it isn't UTF-8 text"
+  bad_header      | "its first line has to be \"page\" and then the names of the columns"
+  no_page         | "its first row doesn't name a page"
+}
+
+// A last line with no line break may be half a row, so it's left for the next time.
+pub fn parse(bytes: [u8]) -> Transcript {
+  complete = if bytes.find_last('\n') is some(at) { at + 1 } else { 0 }
+  text = bytes[..complete].utf8() else fail Invalid.not_utf8
+  has_partial_line = not bytes[complete..].trim().is_empty()
+
+  lines = text.trim_prefix("\u{feff}").lines().filter(line => not line.is_blank())
+  header = lines.first() else return Transcript { has_partial_line }
+  separator = csv.guess_separator(header)
+  names = entries(header, separator).map(name => name.key)
+  if names is not ["page", _, ..] { fail Invalid.bad_header }
+
+  Transcript {
+    columns: copy names[1..],
+    pages: read_pages(lines[1..], separator),
+    has_partial_line,
+  }
+}
+
+fn read_pages(lines: [Str], separator: csv.Separator) -> Map<Text, PageCopy> {
+  var pages = Map<Text, PageCopy>(), current = Entry(""), is_ended = false
+  for line in lines {
+    var row = entries(line, separator)
+    if row.size < 2 { continue }
+
+    name = row.remove(0)
+    if name.kind is not :blank { current = name }
+    if current.kind is :blank { fail Invalid.no_page }
+
+    edit page = pages.get_or_insert(current.key, PageCopy { name: current.text })
+    is_ended = row is [only] and only.key == end_mark
+    if not is_ended { page.rows.push(row) }
+  }
+
+  if edit pages.get(current.key) is some(last) { last.is_finished = is_ended }
+  pages
+}
+
+// Returns a line's entries, without the blank ones at its end.
+fn entries(line: Str, separator: csv.Separator) -> Row {
+  var row = cells(line, separator).map(cell => Entry(cell))
+  while row.last()?.kind == :blank { _ = row.pop() }
+  row
+}
+
+// Each line is read by itself, so that a stray quote can't swallow the rows below it. A quote
+// that's alone in its cell is a ditto mark, and those that aren't valid CSV are just text.
+fn cells(line: Str, separator: csv.Separator) -> List<Text> {
+  pieces = line.split(separator).list()
+  if pieces.any(piece => piece.has('"') and piece.trim() != "\"") {
+    rows = csv.rows(line, separator) catch csv.ParseError(_) { [] }
+    if rows is [row] { return row }
+  }
+
+  pieces.map(piece => Text(piece))
+}

@@ -1,0 +1,45 @@
+fn rows_of(file: Str, page: Str) -> List<Text> {
+  parse(file).pages[page].rows.map(row => row.map(cell => cell.text).join("|"))
+}
+
+test "rows are grouped by page, whatever the case of its name" {
+  file = "Page,Name,Age\nP1,Ann,12\n\np1,Tom\n,Sue,3,extra\n,,\np2,Joe,40\n"
+  expect parse(file).columns == ["name", "age"]
+  expect rows_of(file, "p1") == ["Ann|12", "Tom", "Sue|3|extra"]
+  expect rows_of(file, "p2") == ["Joe|40"]
+}
+
+test "a page is finished by an end mark, or by going on to another" {
+  expect not parse("page,name\np1,Ann\n").pages["p1"].is_finished
+  expect parse("page,name\np1,Ann\np2,Joe\n").pages["p1"].is_finished
+  expect parse("page,name\np1,Ann\np1,[END]\n").pages["p1"].is_finished
+  expect not parse("page,name\np1,[end]\np1,Ann\n").pages["p1"].is_finished
+  expect rows_of("page,name\np1,Ann\np1,[end],\n", "p1") == ["Ann"]
+}
+
+test "a file that's cut off anywhere gives only whole rows" {
+  file = "page,name,age\np1,Ann,12\np1,Renée,40\n"
+  size = each(0..file.size)
+  rows = parse(file.bytes[..size]).pages.get("p1")?.rows else []
+  expect rows == if size < 24 { [] } else { [[Entry("Ann"), Entry("12")]] }
+  expect parse(file.bytes[..size]).has_partial_line == (size is not 0 | 14 | 24)
+}
+
+test "a spreadsheet's file is read" {
+  expect rows_of("\u{feff}page;name;job\r\np1;Ann;\"Cook; maid\"\r\n", "p1") == ["Ann|Cook; maid"]
+}
+
+test "ditto marks and stray quotes stay in their own cells" {
+  file = "page,a,b,c\np1,\",\",12\np1,\"Polly,x,3\np1,Tom,y,4\n"
+  expect rows_of(file, "p1") == [`"|"|12`, `"Polly|x|3`, "Tom|y|4"]
+}
+
+test "a file that isn't a transcript is refused" {
+  expect parse(each("name,age\n", "page\n")) fails :bad_header
+  expect parse("page,name\n,Ann\n") fails :no_page
+  expect parse([0xe9, '\n']) fails :not_utf8
+}
+
+test "any lines can be read" (body: Text) {
+  expect parse("page,name\np1,Ann\n{body}\n").pages["p1"].rows[0] == [Entry("Ann")]
+}
