@@ -1,0 +1,71 @@
+// Spots a row in which one volunteer typed the right values in the wrong columns.
+import ./entry { Entry, compare, resemble }
+
+// How far the second copy's values may be to the right of the first's.
+const offsets = [1, -1, 2, -2]
+
+// The columns from `start` up to `end` are out of step.
+pub data Shift { start: Size, end: Size }
+
+pub fn Shift.covers(self, column: Int) -> Bool { @start <= column < @end }
+
+pub fn find(first: [Entry], second: [Entry]) -> Shift? {
+  require first.size == second.size
+
+  for offset in offsets {
+    found = if offset > 0 {
+      moved_right(first, second, offset)
+    } else {
+      moved_right(second, first, -offset)
+    }
+
+    if found is not none { return found }
+  }
+
+  none
+}
+
+// Looks for values of `row` that `moved` has `offset` columns further right.
+fn moved_right(row: [Entry], moved: [Entry], offset: Int) -> Shift? {
+  var count = 0, low = 0, high = 0
+  for at in 0..row.size - offset {
+    if is_same(row[at], moved[at + offset])
+        and not is_same(row[at], moved[at])
+        and not is_same(row[at + offset], moved[at + offset]) {
+      if count == 0 { low = at }
+      high = at
+      count += 1
+    }
+  }
+
+  if count == 0 { return none }
+
+  // One value may match its neighbor by chance, unless it has changed places with a blank.
+  if count == 1 and not (moved[low].kind is :blank and row[low + offset].kind is :blank) {
+    return none
+  }
+
+  var in_place = 0
+  for at in low..=high + offset {
+    if is_same(row[at], moved[at]) { in_place += 1 }
+  }
+
+  if in_place >= count { return none }
+
+  // A value at either end may have been misspelled as well as moved.
+  while low > 0
+      and resemble(row[low - 1], moved[low - 1 + offset])
+      and not resemble(row[low - 1], moved[low - 1]) {
+    low -= 1
+  }
+
+  while high + 1 + offset < row.size
+      and resemble(row[high + 1], moved[high + 1 + offset])
+      and not resemble(row[high + 1 + offset], moved[high + 1 + offset]) {
+    high += 1
+  }
+
+  Shift { start: low, end: high + offset + 1 }
+}
+
+fn is_same(first: Entry, second: Entry) -> Bool { compare(first, second) is :confirmed }
