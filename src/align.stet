@@ -1,0 +1,154 @@
+// Lines up the rows of two copies of a page. The rows all have the same number of entries.
+import ./entry { Row, common_ends, compare, resemble }
+import ./shift
+
+// Each step uses up the next row of one copy, or of both.
+pub type Step = both | first_only | second_only
+
+// Two rows cost from 0 to 100 to pair, by how unlike they are. So they're left unpaired if that's
+// more than the cost of two skips.
+const unlike_cost = 100
+const similar_cost = 40
+const skip_cost = 35
+
+// A gap at the end of an unfinished copy is cheaper, so that the row that was typed last isn't
+// paired with a lookalike further down the page.
+const not_reached_cost = 30
+
+pub fn align(
+  first: [Row],
+  second: [Row],
+  is_first_finished: Bool,
+  is_second_finished: Bool,
+) -> List<Step> {
+  claim uses_every_row(result, first.size, second.size)
+
+  // Copies that are the same except for one skipped row have one gap, and their other rows are all
+  // paired with equal ones.
+  claim if is_first_finished and is_second_finished {
+    every skipped in 0..first.size {
+      if lacks_only(first, second, skipped) {
+        any gap in 0..first.size {
+          is_only_gap(result, gap, :first_only) and lacks_only(first, second, gap)
+        }
+      }
+    }
+  }
+
+  claim if is_first_finished and is_second_finished {
+    every skipped in 0..second.size {
+      if lacks_only(second, first, skipped) {
+        any gap in 0..second.size {
+          is_only_gap(result, gap, :second_only) and lacks_only(second, first, gap)
+        }
+      }
+    }
+  }
+
+  (start, same_end) = common_ends(first, second)
+  end = if is_first_finished and is_second_finished { same_end } else { 0 }
+  middle = cheapest_steps(
+    first[start..first.size - end],
+    second[start..second.size - end],
+    is_first_finished,
+    is_second_finished,
+  )
+  List.filled(start, Step.both) + middle + List.filled(end, Step.both)
+}
+
+spec fn uses_every_row(steps: [Step], first_rows: Int, second_rows: Int) -> Bool {
+  steps.count(step => step is not :second_only) == first_rows
+    and steps.count(step => step is not :first_only) == second_rows
+}
+
+// `short` is `whole` without the row at `skipped`.
+spec fn lacks_only(whole: [Row], short: [Row], skipped: Int) -> Bool {
+  whole.size == short.size + 1 and every at in 0..short.size {
+    short[at] == whole[if at < skipped { at } else { at + 1 }]
+  }
+}
+
+spec fn is_only_gap(steps: [Step], gap: Int, kind: Step) -> Bool {
+  gap < steps.size and every at in 0..steps.size {
+    steps[at] == if at == gap { kind } else { :both }
+  }
+}
+
+fn cheapest_steps(
+  first: [Row],
+  second: [Row],
+  is_first_finished: Bool,
+  is_second_finished: Bool,
+) -> List<Step> {
+  claim uses_every_row(result, first.size, second.size)
+  claim if first.size == 1 and second.is_empty() { result == [:first_only] }
+  claim if first.is_empty() and second.size == 1 { result == [:second_only] }
+
+  best = best_next_steps(first, second, is_first_finished, is_second_finished)
+  var steps = List<Step>(), i = 0, j = 0
+  while i < first.size and j < second.size {
+    invariant uses_every_row(steps, i, j) and steps.size <= i + j
+    invariant if first.is_empty() or second.is_empty() { i == 0 and j == 0 }
+
+    step = best[i][j]
+    steps.push(step)
+    if step is not :second_only { i += 1 }
+    if step is not :first_only { j += 1 }
+  }
+
+  steps
+    + List.filled(first.size - i, Step.first_only)
+    + List.filled(second.size - j, Step.second_only)
+}
+
+// Item [i][j] is the step that begins the cheapest alignment of first[i..] with second[j..]. A tie
+// goes to pairing, which puts a gap as far down the page as it can be.
+fn best_next_steps(
+  first: [Row],
+  second: [Row],
+  is_first_finished: Bool,
+  is_second_finished: Bool,
+) -> List<List<Step>> {
+  var best = List.filled(first.size, List.filled(second.size, Step.both))
+  var costs_below =
+    List.filled_by(second.size + 1, j => (second.size - j) * end_cost(is_first_finished))
+  for i in reverse 0..first.size {
+    var costs = List.filled(second.size + 1, (first.size - i) * end_cost(is_second_finished))
+    for j in reverse 0..second.size {
+      skipping = min(costs_below[j], costs[j + 1]) + skip_cost
+      pairing = costs_below[j + 1] + pair_cost(first[i], second[j])
+      costs[j] = min(skipping, pairing)
+      if skipping < pairing {
+        best[i][j] = if costs_below[j] <= costs[j + 1] { :first_only } else { :second_only }
+      }
+    }
+
+    costs_below = costs
+  }
+
+  best
+}
+
+fn end_cost(is_finished: Bool) -> Int {
+  if is_finished { skip_cost } else { not_reached_cost }
+}
+
+// The average cost of the columns in which either row has something.
+fn pair_cost(first: Row, second: Row) -> Int {
+  shifted = shift.find(first, second)
+  var total = 0, columns = 0
+  for column in 0..first.size {
+    verdict = compare(first[column], second[column])
+    if verdict is not :empty { columns += 1 }
+    if verdict is :empty | :confirmed { continue }
+
+    is_moved = shifted is some(span) and span.covers(column)
+    total += if is_moved or resemble(first[column], second[column]) {
+      similar_cost
+    } else {
+      unlike_cost
+    }
+  }
+
+  if columns == 0 { 0 } else { total / columns }
+}

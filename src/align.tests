@@ -1,0 +1,50 @@
+import ./fixtures { household, row }
+
+// Draws the steps, with = for a pair and the copy's number for a row that only it has.
+fn picture(first: [Text], second: [Text], is_second_finished: Bool = true) -> Text {
+  steps =
+    align(first.map(line => row(line)), second.map(line => row(line)), true, is_second_finished)
+  steps.map(step => mark(step)).join("")
+}
+
+table mark(step: Step) -> Str {
+  :both        => "="
+  :first_only  => "1"
+  :second_only => "2"
+}
+
+test "a skipped row is one gap, even if every other row has a slip" {
+  skipped = each(0..household.size)
+  slip = each("ur", "nr", "?")
+  var short = household.map(line => line.replace("ur", slip).replace("unce", slip))
+  _ = short.remove(skipped)
+
+  expected = "=".repeat(skipped) + "1" + "=".repeat(short.size - skipped)
+  expect picture(household, short, each(true, false)) == expected
+  expect picture(short, household) == expected.replace("1", "2")
+}
+
+test "each volunteer can skip a different row" {
+  expect picture(household[..1] + household[2..], household[..5] + household[6..]) == "=2===1="
+}
+
+test "rows with nothing in common are two gaps" {
+  expect picture(household[..5] + household[6..], household[..4] + household[5..]) == "====12="
+}
+
+test "a row that's shifted or unreadable is still paired" {
+  first = household.map(line => line + ",")
+  var second = copy first[1..]
+  second[1] = each(",Turner,Samuel,Son,12,Scholar,Kent", "?,?,?,?,?,?,")
+  expect picture(first, second) == "1======"
+}
+
+test "the last row of an unfinished copy isn't paired with its twin further down" {
+  page = household + household[1..2]
+  expect picture(page, page[..2], is_second_finished: false) == "==111111"
+}
+
+test "a copy may be empty" {
+  expect picture([], []) == ""
+  expect picture([], household[..2]) == "22"
+}
