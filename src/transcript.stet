@@ -10,7 +10,7 @@ pub data PageCopy { name: Text, rows: List<Row> = [], is_finished: Bool = true }
 pub data Transcript {
   columns: List<Text> = [],
   // These go by the key of the page's name, so that P-1 and p-1 are one page.
-  pages: Map<Text, PageCopy> = Map(),
+  pages: Map<Text, Frozen<PageCopy>> = Map(),
   has_partial_line: Bool = false,
 }
 
@@ -39,7 +39,7 @@ pub fn parse(bytes: [u8]) -> Transcript {
   }
 }
 
-fn read_pages(lines: [Str], separator: csv.Separator) -> Map<Text, PageCopy> {
+fn read_pages(lines: [Str], separator: csv.Separator) -> Map<Text, Frozen<PageCopy>> {
   var pages = Map<Text, PageCopy>(), current = Entry(""), is_ended = false
   for line in lines {
     var row = entries(line, separator)
@@ -55,7 +55,7 @@ fn read_pages(lines: [Str], separator: csv.Separator) -> Map<Text, PageCopy> {
   }
 
   if edit pages.get(current.key) is some(last) { last.is_finished = is_ended }
-  pages
+  Map.of_pairs(pages.map((key, page) => (key, Frozen.of(page))))
 }
 
 // Returns a line's entries, without the blank ones at its end.

@@ -1,0 +1,133 @@
+// The two copies of a page side by side, with their differences. It doesn't say who is right.
+import ./align { Step, align }
+import ./difference { Cell, Difference, Side, Subject, What }
+import ./entry { Entry, Row, Tally, compare }
+import ./shift
+import ./transcript { PageCopy }
+
+// A line of the original page. The numbers are positions among a copy's rows.
+pub type Line =
+  | paired(first: Size, second: Size)
+  | missing(from: Side, other_row: Size)
+  | not_reached(by_side: Side, other_row: Size)
+
+pub fn Line.position(self, side: Side) -> Size? {
+  match self {
+    :paired(first, second) => if side is :first { first } else { second }
+    :missing(absent, row) | :not_reached(absent, row) => if side == absent { none } else { row }
+  }
+}
+
+pub type Comparison {
+  pub readonly first: Frozen<PageCopy>,
+  pub readonly second: Frozen<PageCopy>,
+  pub readonly lines: List<Line> = [],
+  pub readonly differences: List<Difference> = [],
+  // One for each column. Skipped rows and shifted cells say nothing about how well a column was
+  // read, so they're left out.
+  pub readonly tallies: List<Tally>,
+}
+
+pub fn Comparison.new(first: Frozen<PageCopy>, second: Frozen<PageCopy>) -> Comparison {
+  // Each line that a copy lacks is one omission, and there are no others.
+  claim result.differences.count(found => found.what is :omission(_))
+    == result.lines.count(line => line is :missing(_, _))
+
+  width = max(widest(first.rows), widest(second.rows))
+  first_rows = padded(first.rows, width)
+  second_rows = padded(second.rows, width)
+  steps = align(first_rows, second_rows, first.is_finished, second.is_finished)
+  lines = to_lines(steps, first.value, second.value)
+
+  var differences = List<Difference>(), tallies = List.filled(width, Tally {})
+  var repeats = Map<(Text, Text), Size>()
+  for at, line in lines {
+    invariant differences.count(found => found.what is :omission(_))
+      == lines[..at].count(done => done is :missing(_, _))
+
+    found: List<What> = match line {
+      :paired(i, j) => compare_rows(first_rows[i], second_rows[j], edit tallies)
+      :missing(side, _) => [:omission(side)]
+      :not_reached(_, _) => []
+    }
+
+    if found.is_empty() { continue }
+
+    keys =
+      (row_key(first.rows, line.position(:first)), row_key(second.rows, line.position(:second)))
+    repeat = repeats.get(keys) else 0
+    repeats[keys] = repeat + 1
+    differences.append(found.map(what => Difference {
+      line: at,
+      what,
+      subject: Subject { first: keys.0, second: keys.1, repeat, column: what.first_column() },
+    }))
+  }
+
+  Comparison { first, second, lines, differences, tallies }
+}
+
+fn widest(rows: [Row]) -> Size { rows.map(row => row.size).max() else 0 }
+
+fn padded(rows: [Row], width: Size) -> List<Row> {
+  rows.map(row => row + List.filled(width - row.size, Entry("")))
+}
+
+fn row_key(rows: [Row], position: Size?) -> Text {
+  if position is some(at) { rows[at].map(cell => cell.key).join("\t") } else { "" }
+}
+
+fn to_lines(steps: [Step], first: PageCopy, second: PageCopy) -> List<Line> {
+  var lines = List<Line>(), i: Size = 0, j: Size = 0
+  for step in steps {
+    lines.push(match step {
+      :both => :paired(i, j)
+      :first_only if has_more_to_come(second, j) => :not_reached(:second, i)
+      :first_only => :missing(:second, i)
+      :second_only if has_more_to_come(first, i) => :not_reached(:first, j)
+      :second_only => :missing(:first, j)
+    })
+
+    if step is not :second_only { i += 1 }
+    if step is not :first_only { j += 1 }
+  }
+
+  lines
+}
+
+fn has_more_to_come(page: PageCopy, rows_used: Size) -> Bool {
+  rows_used == page.rows.size and not page.is_finished
+}
+
+fn compare_rows(first: Row, second: Row, edit tallies: List<Tally>) -> List<What> {
+  claim every what in result { what is not :omission(_) }
+
+  shifted = shift.find(first, second)
+  var found = List<What>()
+  for column in 0..first.size {
+    if shifted is some(span) and span.covers(column) {
+      if column == span.start { found.push(:shift(span)) }
+      continue
+    }
+
+    tallies[column].count(first[column], second[column])
+    if compare(first[column], second[column]) is :unreadable | :different {
+      found.push(:cell(Cell { column, first: first[column], second: second[column] }))
+    }
+  }
+
+  found
+}
+
+pub fn Comparison.row(self, line: Size, side: Side) -> read Row? {
+  at = try @lines[line].position(side)
+  if side is :first { @first.rows[at] } else { @second.rows[at] }
+}
+
+pub fn Comparison.is_finished(self) -> Bool { @first.is_finished and @second.is_finished }
+
+pub fn Comparison.tally(self) -> Tally {
+  var total = Tally {}
+  for tally in @tallies { total.add(tally) }
+  total
+}

@@ -1,0 +1,63 @@
+import ./fixtures { household, row }
+
+fn typed(lines: [Text], is_finished: Bool = true) -> Frozen<PageCopy> {
+  Frozen.of(PageCopy { name: "p1", rows: lines.map(line => row(line)), is_finished })
+}
+
+fn Comparison.found(self) -> List<What> { @differences.map(difference => difference.what) }
+
+test "one skipped row is one omission, and the other rows are confirmed" {
+  var short = household
+  skipped = row(short.remove(each(0..household.size)))
+  page = Comparison(typed(household), typed(short))
+  expect page.found() == [:omission(:second)]
+  expect page.tally() == Tally { confirmed: 41 - skipped.count(cell => cell.kind is :value) }
+  expect Comparison(typed(short), typed(household)).found() == [:omission(:first)]
+}
+
+type Word = Int where 0 <= it <= 3
+const words: List<Text> = ["Ann", "Anne", "", "?"]
+
+fn spelled(rows: [(Word, Word, Word)]) -> List<Text> {
+  rows.map(((a, b, c)) => "{words[a]},{words[b]},{words[c]}")
+}
+
+test "every row of each copy is on one line, in order" (
+  first: List<(Word, Word, Word)>,
+  second: List<(Word, Word, Word)>,
+  finished: (Bool, Bool),
+) {
+  page = Comparison(typed(spelled(first), finished.0), typed(spelled(second), finished.1))
+  expect page.lines.filter_map(line => line.position(:first))
+    == List.filled_by(first.size, at => at)
+  expect page.lines.filter_map(line => line.position(:second))
+    == List.filled_by(second.size, at => at)
+  expect Set.of(page.differences.map(found => found.subject)).size == page.differences.size
+}
+
+test "rows that a volunteer hasn't reached aren't omissions" {
+  count = each(0..=household.size)
+  partial = typed(household[..count], is_finished: false)
+  expect Comparison(typed(household, each(true, false)), partial).differences.is_empty()
+  expect Comparison(partial, typed(household)).differences.is_empty()
+  expect Comparison(typed(household), typed(household[..count])).differences.size == 7 - count
+}
+
+test "two unreadable entries need a third reading" {
+  page = Comparison(typed(["Turner,?,12"]), typed(["Turner,?,12"]))
+  expect page.found() is [:cell(Cell { column: 1, .. })]
+  expect page.tallies[1] == Tally { unreadable: 1 }
+}
+
+test "a shifted row is one difference, and doesn't count against its columns" {
+  page = Comparison(typed(["Hall,Ann,Wife,34,Kent"]), typed(["Hull,Ann,,Wife,34,Kent"]))
+  expect page.found() is [:cell(Cell { column: 0, .. }), :shift(shift.Shift { start: 2, end: 6 })]
+  expect page.tally() == Tally { confirmed: 1, different: 1 }
+}
+
+test "a difference keeps its subject when a row above it is put back" {
+  last: List<Text> = ["Bunce,Louisa,Wife,67,Laundress,Essex"]
+  before = Comparison(typed(household), typed(household[1..6] + last))
+  after = Comparison(typed(household), typed(household[..6] + last))
+  expect after.differences.map(found => found.subject) == [before.differences[1].subject]
+}
