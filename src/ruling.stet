@@ -1,0 +1,36 @@
+// How the coordinator settles a difference, and who is charged with it.
+import ./difference { Cell, Side, What }
+import ./entry { Entry, compare }
+
+pub type Ruling =
+  | right(Side)
+  | reading(Text)  // What a third reader made of a cell.
+  | illegible
+
+pub fn Ruling.entry_for(self, cell: Cell) -> Entry {
+  match self {
+    :right(side) => cell.entry(side)
+    :reading(text) => Entry(text)
+    :illegible => Entry("?")
+  }
+}
+
+pub fn is_charged(side: Side, what: What, ruling: Ruling?) -> Bool {
+  claim if ruling is none { not result }
+  claim if ruling == :right(side) or ruling == :illegible { not result }
+
+  // Admitting that something is unreadable is never an error, or volunteers would guess.
+  claim if what is :cell(cell) and cell.entry(side).kind is :unreadable { not result }
+
+  // When one of two readable entries, or of two rows, is ruled right, the other one is charged.
+  claim if ruling == :right(side.other()) {
+    result
+      == if what is :cell(cell) { compare(cell.first, cell.second) is :different } else { true }
+  }
+
+  settled = ruling else return false
+  match what {
+    :cell(cell) => compare(cell.entry(side), settled.entry_for(cell)) is :different
+    :omission(_) | :shift(_) => settled == :right(side.other())
+  }
+}
