@@ -1,5 +1,7 @@
 // Short ways to write test data.
 import ./entry { Entry, Row }
+import ./page { Transcripts }
+import ./transcript
 
 pub fn row(line: Str) -> Row { line.split(',').map(cell => Entry(cell)) }
 
@@ -13,3 +15,15 @@ pub const household: List<Text> = [
   "Bunce,Edward,Head,67,Carter,Devon",
   "Bunce,Louisa,Wife,61,Laundress,Essex",
 ]
+
+pub const header = "page,surname,name,relation,age,job,born\n"
+
+// Returns a finished page's lines, as they are in a volunteer's file.
+pub fn page_text(name: Str, rows: [Text]) -> Text {
+  rows.map(line => "{name},{line}\n").join("") + "{name},[end]\n"
+}
+
+// Each file is given as a volunteer's name and the lines below the header.
+pub fn transcripts(files: [(Str, Str)]) -> Transcripts {
+  Map.of(files, ((name, lines)) => (Text(name), Frozen.of(transcript.parse(header + lines))))
+}

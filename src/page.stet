@@ -1,0 +1,107 @@
+// Pairs up the volunteers' copies of each page, and puts the coordinator's rulings beside them.
+import ./comparison { Comparison }
+import ./decisions { Decisions, Pairing }
+import ./difference { Side }
+import ./ruling { Ruling }
+import ./transcript { PageCopy, Transcript }
+
+// The transcripts go by their volunteers' names.
+pub type Transcripts = Map<Text, Frozen<Transcript>>
+
+pub data Page {
+  pairing: Pairing,
+  columns: List<Text>,
+  comparison: Frozen<Comparison>,
+  rulings: List<Ruling?>,  // One for each of the comparison's differences.
+}
+
+pub fn Page.name(self) -> Str { @comparison.first.name }
+
+pub fn Page.volunteer(self, side: Side) -> Str {
+  if side is :first { @pairing.first } else { @pairing.second }
+}
+
+pub fn Page.column_name(self, column: Size) -> Text { @columns.get(column) else "(extra)" }
+
+pub fn Page.is_charged(self, difference: Size, side: Side) -> Bool {
+  claim if @rulings[difference] is none { not result }
+
+  ruling.is_charged(side, @comparison.differences[difference].what, @rulings[difference])
+}
+
+pub data SingleCopy { page: Text, volunteer: Text }
+
+pub data Paired {
+  pages: Map<Text, Page> = Map(),
+  waiting: List<SingleCopy> = [],
+  problems: List<Text> = [],
+}
+
+// A page whose copies are the same as in `earlier` isn't lined up again.
+pub fn pair_up(transcripts: Transcripts, decided: Decisions, earlier: Paired) -> Paired {
+  var typists = Map<Text, List<Text>>()
+  for volunteer, file in transcripts {
+    for key, _ in file.pages { typists.get_or_insert(key, []).push(volunteer) }
+  }
+
+  var paired = Paired {}
+  for key in typists.keys().sorted() {
+    volunteers = typists[key].sorted()
+    name = transcripts[volunteers[0]].pages[key].name
+    pairing = choose_pair(key, volunteers, transcripts, decided) else {
+      paired.waiting.push(SingleCopy { page: name, volunteer: volunteers[0] })
+      continue
+    }
+
+    both = "{pairing.first} and {pairing.second}"
+    if volunteers.size > 2 {
+      paired.problems.push("{name} was typed by {volunteers.join(", ")}. Only {both} are compared.")
+    }
+
+    first = transcripts[pairing.first]
+    second = transcripts[pairing.second]
+    if first.columns != second.columns {
+      paired.problems.push_unique("{both} have different headers, so their pages aren't compared.")
+      continue
+    }
+
+    compared = reuse_or_compare(first.pages[key], second.pages[key], earlier.pages.get(key))
+    rulings = compared.differences.map(found => decided.ruling(pairing, found.subject))
+    paired.pages[key] = Page { pairing, columns: first.columns, comparison: compared, rulings }
+  }
+
+  paired
+}
+
+// Of more than two copies, a pair that has rulings stays together. Otherwise it's the longest two,
+// so that a row with a mistyped page name doesn't displace a real copy.
+fn choose_pair(
+  key: Str,
+  volunteers: [Text],
+  transcripts: Transcripts,
+  decided: Decisions,
+) -> Pairing? {
+  var pairs = List<Pairing>()
+  for at, first in volunteers {
+    for second in volunteers[at + 1..] { pairs.push(Pairing { page: key, first, second }) }
+  }
+
+  pairs.max_by(
+    pair => (
+      decided.rulings.get(pair) is some(rulings) and not rulings.is_empty(),
+      transcripts[pair.first].pages[key].rows.size + transcripts[pair.second].pages[key].rows.size,
+    )
+  )
+}
+
+fn reuse_or_compare(
+  first: Frozen<PageCopy>,
+  second: Frozen<PageCopy>,
+  earlier: read Page?,
+) -> Frozen<Comparison> {
+  if earlier is some(page) and page.comparison.first == first and page.comparison.second == second {
+    return page.comparison
+  }
+
+  Frozen.of(Comparison(first, second))
+}

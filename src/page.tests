@@ -1,0 +1,60 @@
+import ./fixtures { household, page_text, transcripts }
+
+const whole = page_text("P1", household)
+const misread = whole.replace("Louisa", "Lonisa")
+
+fn paired(files: [(Str, Str)], decided: Decisions = Decisions {}) -> Paired {
+  pair_up(transcripts(files), decided, Paired {})
+}
+
+// Ann is ruled right about Louisa.
+fn one_ruling() -> Decisions {
+  page = paired([("ann", whole), ("bob", misread)]).pages["p1"]
+  var decided = Decisions {}
+  decided.apply(:settle(page.pairing, page.comparison.differences[0].subject, :right(:first)))
+  decided
+}
+
+test "a page waits for its second copy" {
+  found = paired([("bob", whole + "P2,Hall\n"), ("ann", whole)])
+  expect found.pages.map((_, page) => page.pairing)
+    == [Pairing { page: "p1", first: "ann", second: "bob" }]
+  expect found.waiting == [SingleCopy { page: "P2", volunteer: "bob" }]
+}
+
+test "a ruling follows its rows, and lapses if either is retyped" {
+  longer = "P1,Abbot,Job,Lodger,50,Groom,Wales\n" + misread
+  expect paired([("ann", whole), ("bob", longer)], one_ruling()).pages["p1"].rulings
+    == [none, :right(:first)]
+
+  retyped = whole.replace("Louisa", "Lois")
+  expect paired([("ann", retyped), ("bob", misread)], one_ruling()).pages["p1"].rulings == [none]
+}
+
+test "a ruling isn't charged to another volunteer who typed the same" {
+  expect paired([("ann", whole), ("cy", misread)], one_ruling()).pages["p1"].rulings == [none]
+}
+
+test "a third copy is reported, and displaces neither a longer one nor a settled pair" {
+  stray = paired([("abe", "P1,Hall\n"), ("ann", whole), ("bob", misread)])
+  expect stray.problems == ["P1 was typed by abe, ann, bob. Only ann and bob are compared."]
+
+  settled = paired([("abe", whole + whole), ("ann", whole), ("bob", misread)], one_ruling())
+  expect settled.problems == stray.problems
+}
+
+test "copies with different columns aren't compared" {
+  var files = transcripts([("ann", whole)])
+  files["bob"] = Frozen.of(transcript.parse("page,name,surname\n" + whole))
+  found = pair_up(files, Decisions {}, Paired {})
+  expect found.pages.is_empty() and found.problems.size == 1
+}
+
+test "following a growing file gives the same result as starting afresh" {
+  var current = Paired {}
+  for size in 0..=misread.size {
+    files = transcripts([("ann", whole), ("bob", misread[..size])])
+    current = pair_up(files, one_ruling(), current)
+    expect current == pair_up(files, one_ruling(), Paired {})
+  }
+}
