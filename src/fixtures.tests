@@ -1,6 +1,8 @@
 // Short ways to write test data.
+import ./decisions { Decisions }
 import ./entry { Entry, Row }
-import ./page { Transcripts }
+import ./page { Page, Paired, Transcripts, pair_up }
+import ./ruling { Ruling }
 import ./transcript
 
 pub fn row(line: Str) -> Row { line.split(',').map(cell => Entry(cell)) }
@@ -26,4 +28,14 @@ pub fn page_text(name: Str, rows: [Text]) -> Text {
 // Each file is given as a volunteer's name and the lines below the header.
 pub fn transcripts(files: [(Str, Str)]) -> Transcripts {
   Map.of(files, ((name, lines)) => (Text(name), Frozen.of(transcript.parse(header + lines))))
+}
+
+// Pairs up these files, and gives every difference the same ruling.
+pub fn pages_of(files: [(Str, Str)], ruling: Ruling? = none) -> Map<Text, Page> {
+  var pages = pair_up(transcripts(files), Decisions {}, Paired {}).pages
+  for key in pages.keys() {
+    pages[key].rulings = List.filled(pages[key].rulings.size, ruling)
+  }
+
+  pages
 }

@@ -1,0 +1,34 @@
+// Says whose handwriting each original page is in.
+import ./transcript
+
+pub type Hands { by_page: Map<Text, Text> = Map() }
+
+pub type Invalid {}
+
+pub fn Hands.new() -> Hands { Hands {} }
+
+// The file has a transcript's form, with a column called "hand" and a row for each page.
+pub fn parse(bytes: [u8]) -> Hands {
+  file = transcript.parse(concat([bytes, "\n"])) catch transcript.Invalid(_) { fail Invalid {} }
+  column = file.columns.find("hand") else fail Invalid {}
+
+  var hands = Hands {}
+  for key, page in file.pages {
+    if page.rows.last()?.get(column) is some(hand) and hand.kind is not :blank {
+      hands.by_page[key] = hand.text
+    }
+  }
+
+  hands
+}
+
+pub fn Hands.of_page(self, key: Str) -> Text? { @by_page.get(key) }
+
+pub fn Hands.label(self, key: Str) -> Text { @of_page(key) else "(unknown)" }
+
+test "a page's hand is found by the column's name" {
+  hands = parse("Page,Parish,Hand\nP1,Hythe,J. Moss\nP2,Hythe\nP3,Deal,A. Reed")
+  expect hands.label("p1") == "J. Moss" and hands.label("p3") == "A. Reed"
+  expect hands.label(each("p2", "p4")) == "(unknown)"
+  expect parse(each("", "page,parish", "hand")) fails Invalid {}
+}
