@@ -21,6 +21,10 @@ pub fn Page.volunteer(self, side: Side) -> Str {
   if side is :first { @pairing.first } else { @pairing.second }
 }
 
+pub fn Page.side_of(self, volunteer: Str) -> Side? {
+  Side.all.first_where(side => @volunteer(side) == volunteer)
+}
+
 pub fn Page.column_name(self, column: Size) -> Text { @columns.get(column) else "(extra)" }
 
 pub fn Page.is_charged(self, difference: Size, side: Side) -> Bool {

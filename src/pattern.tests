@@ -1,0 +1,36 @@
+import ./fixtures { pages_of }
+
+fn patterns(files: [(Str, Str)], hand_lines: Str = "") -> List<(Text, Int, Text?)> {
+  found = find_all(pages_of(files), hands.parse("page,hand\n" + hand_lines))
+  found.map(pattern => (pattern.topic.title(), pattern.places.size, pattern.hand))
+}
+
+test "a confusion recurs at its third case, whichever way round it goes" {
+  ann = "p1,Bunce\np1,Lonisa\np1,Susan\n"
+  expect patterns([("ann", ann), ("bob", "p1,Bnnce\np1,Louisa\np1,Susan\n")]) == []
+  expect patterns([("ann", ann), ("bob", "p1,Bnnce\np1,Louisa\np1,Susau\n")])
+    == [("n confused with u", 3, none)]
+}
+
+test "a shift is reported the first time" {
+  expect patterns([("ann", "p1,Hall,Ann,Wife,34\n"), ("bob", "p1,Hall,Wife,34\n")])
+    == [("columns shifted from name", 1, none)]
+}
+
+test "a confusion that different pairs meet in one hand is put down to the hand" {
+  one_hand = "p1,Moss\np2,Moss\np3,Moss"
+  mixed: [(Str, Str)] = [
+    ("ann", "p1,Hall\np2,Hall\n"),
+    ("bob", "p1,Holl\np3,Hall\n"),
+    ("cy", "p2,Holl\np3,Holl\n"),
+  ]
+  expect patterns(mixed, one_hand)[0].2 == "Moss"
+  expect patterns(mixed, each("", "p1,Moss\np2,Moss\np3,Reed"))[0].2 is none
+
+  all_by_bob: [(Str, Str)] = [
+    ("ann", "p1,Hall\np2,Hall\n"),
+    ("bob", "p1,Holl\np2,Holl\np3,Holl\n"),
+    ("cy", "p3,Hall\n"),
+  ]
+  expect patterns(all_by_bob, one_hand)[0].2 is none
+}
