@@ -3,6 +3,7 @@ import ./align { Step, align }
 import ./difference { Cell, Difference, Side, Subject, What }
 import ./entry { Entry, Row, Tally, compare }
 import ./shift
+import ./slide
 import ./transcript { PageCopy }
 
 // A line of the original page. The numbers are positions among a copy's rows.
@@ -38,6 +39,8 @@ pub fn Comparison.new(first: Frozen<PageCopy>, second: Frozen<PageCopy>) -> Comp
   second_rows = padded(second.rows, width)
   steps = align(first_rows, second_rows, first.is_finished, second.is_finished)
   lines = to_lines(steps, first.value, second.value)
+  pairs = lines.filter_map(line => if line is :paired(i, j) { (i, j) } else { none })
+  slid = slide.find(first_rows, second_rows, pairs, width)
 
   var differences = List<Difference>(), tallies = List.filled(width, Tally {})
   var repeats = Map<(Text, Text), Size>()
@@ -46,7 +49,8 @@ pub fn Comparison.new(first: Frozen<PageCopy>, second: Frozen<PageCopy>) -> Comp
       == lines[..at].count(done => done is :missing(_, _))
 
     found: List<What> = match line {
-      :paired(i, j) => compare_rows(first_rows[i], second_rows[j], edit tallies)
+      :paired(i, j) =>
+        compare_rows(first_rows[i], second_rows[j], edit tallies, column => slid.has((i, column)))
       :missing(side, _) => [:omission(side)]
       :not_reached(_, _) => []
     }
@@ -99,7 +103,12 @@ fn has_more_to_come(page: PageCopy, rows_used: Size) -> Bool {
   rows_used == page.rows.size and not page.is_finished
 }
 
-fn compare_rows(first: Row, second: Row, edit tallies: List<Tally>) -> List<What> {
+fn compare_rows(
+  first: Row,
+  second: Row,
+  edit tallies: List<Tally>,
+  has_slid: fn(Size) -> Bool,
+) -> List<What> {
   claim every what in result { what is not :omission(_) }
 
   shifted = shift.find(first, second)
@@ -110,9 +119,12 @@ fn compare_rows(first: Row, second: Row, edit tallies: List<Tally>) -> List<What
       continue
     }
 
-    tallies[column].count(first[column], second[column])
-    if compare(first[column], second[column]) is :unreadable | :different {
-      found.push(:cell(Cell { column, first: first[column], second: second[column] }))
+    verdict = compare(first[column], second[column])
+    is_out_of_step = verdict is :different and has_slid(column)
+    if not is_out_of_step { tallies[column].count(first[column], second[column]) }
+    if verdict is :unreadable | :different {
+      cell = Cell { column, first: first[column], second: second[column], has_slid: is_out_of_step }
+      found.push(:cell(cell))
     }
   }
 

@@ -8,7 +8,8 @@ pub fn Side.other(self) -> Side {
   if self is :first { :second } else { :first }
 }
 
-pub data Cell { column: Size, first: Entry, second: Entry }
+// `has_slid` means that the cell's column is a row out of step here.
+pub data Cell { column: Size, first: Entry, second: Entry, has_slid: Bool = false }
 
 pub fn Cell.entry(self, side: Side) -> read Entry {
   if side is :first { @first } else { @second }

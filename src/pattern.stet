@@ -10,11 +10,13 @@ const min_confusions = 3
 pub type Topic =
   | letters(Text, Text)  // In alphabetical order, since nobody knows yet which is right.
   | shift(from_column: Text)
+  | slide(column: Text)
 
 pub fn Topic.title(self) -> Text {
   match self {
     :letters(one, other) => "{one} confused with {other}"
     :shift(column) => "columns shifted from {column}"
+    :slide(column) => "{column} is a row out of step"
   }
 }
 
@@ -55,6 +57,7 @@ fn topic_of(what: What, page: Page) -> Topic? {
   match what {
     :omission(_) => none
     :shift(span) => :shift(page.column_name(span.start))
+    :cell(cell) if cell.has_slid => :slide(page.column_name(cell.column))
     :cell(cell) => {
       (one, other) = try letters.confused(cell.first, cell.second)
       if one < other { :letters(one, other) } else { :letters(other, one) }

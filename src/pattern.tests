@@ -34,3 +34,10 @@ test "a confusion that different pairs meet in one hand is put down to the hand"
   ]
   expect patterns(all_by_bob, one_hand)[0].2 is none
 }
+
+test "a column that has slid isn't taken for misread letters" {
+  ann = "p1,Hall,Ann,,41\np1,Hall,Tom,,11\np1,Hall,Sue,,14\np1,Hall,Joe,,44\n"
+  bob = "p1,Hall,Ann,,11\np1,Hall,Tom,,14\np1,Hall,Sue,,44\np1,Hall,Joe\n"
+  expect patterns([("ann", ann), ("bob", bob)]) == [("age is a row out of step", 4, none)]
+  expect pages_of([("ann", ann), ("bob", bob)])["p1"].comparison.tally().different == 0
+}
