@@ -30,6 +30,21 @@ pub data Pattern {
   hand: Text?,
 }
 
+// How many cases of a pattern each page has.
+pub type Counts = Map<Text, Int>
+
+pub fn Pattern.counts(self) -> Counts {
+  var counts = Counts()
+  for place in @places { counts.increment(place.page) }
+  counts
+}
+
+// This goes page by page, so that cases that are corrected on one don't hide new ones on another.
+pub fn Pattern.new_cases(self, acknowledged: Map<Topic, Counts>) -> Int {
+  seen = acknowledged.get(@topic) else return @places.size
+  @counts().map((key, count) => count - min(count, seen.get(key) else 0)).sum()
+}
+
 // Returns the commonest first.
 pub fn find_all(pages: Map<Text, Page>, hands: Hands) -> List<Pattern> {
   var groups = Map<Topic, List<Place>>()

@@ -41,3 +41,21 @@ test "a column that has slid isn't taken for misread letters" {
   expect patterns([("ann", ann), ("bob", bob)]) == [("age is a row out of step", 4, none)]
   expect pages_of([("ann", ann), ("bob", bob)])["p1"].comparison.tally().different == 0
 }
+
+fn seen_on(pages: [Str]) -> Pattern {
+  Pattern {
+    topic: :shift("age"),
+    places: pages.map(page => Place { page, difference: 0 }),
+    hand: none,
+  }
+}
+
+test "an acknowledged pattern is quiet until it has new cases" {
+  first = seen_on(["p1", "p1"])
+  expect first.new_cases(Map()) == 2
+
+  acknowledged = Map.of_pairs([(first.topic, first.counts())])
+  expect first.new_cases(acknowledged) == 0
+  expect seen_on(["p1"]).new_cases(acknowledged) == 0
+  expect seen_on(["p1", "p2"]).new_cases(acknowledged) == 1
+}
