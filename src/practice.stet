@@ -1,0 +1,91 @@
+// Makes a volunteer's practice list, from the errors that have been charged to them.
+import ./difference { Cell, Difference, Side }
+import ./entry { Entry }
+import ./letters
+import ./page { Page }
+import ./ruling { Ruling }
+
+const max_lessons = 5
+const max_examples = 3
+
+pub data Lesson { advice: Text, count: Size, examples: List<Text> }
+
+data Mistake { advice: Text, example: Text }
+
+// Returns the commonest first.
+pub fn lessons(pages: Map<Text, Page>, volunteer: Str) -> List<Lesson> {
+  claim result.size <= 5
+
+  var found = mistakes(pages, volunteer)
+    .group_by(mistake => mistake.advice)
+    .map((advice, alike) => Lesson {
+      advice,
+      count: alike.size,
+      examples: alike.first_items(max_examples).map(mistake => mistake.example),
+    })
+
+  found.sort_by(lesson => -lesson.count)
+  found.truncate(max_lessons)
+  found
+}
+
+fn mistakes(pages: Map<Text, Page>, volunteer: Str) -> List<Mistake> {
+  claim if every _, page in pages { page.rulings.all(ruling => ruling is none) } {
+    result.is_empty()
+  }
+
+  var found = List<Mistake>()
+  for _, page in pages {
+    side = page.side_of(volunteer) else continue
+    for at, settled in page.rulings {
+      if settled is some(ruling) and page.is_charged(at, side) {
+        found.push(describe(page, page.comparison.differences[at], ruling, side))
+      }
+    }
+  }
+
+  found
+}
+
+fn describe(page: Page, found: Difference, ruling: Ruling, side: Side) -> Mistake {
+  place = "{page.name()}, line {found.line + 1}"
+  match found.what {
+    :omission(missing) if missing == side => Mistake {
+      advice: "Check that no row is skipped",
+      example: place,
+    }
+    :omission(_) => Mistake { advice: "Check that no row is added or typed twice", example: place }
+    :shift(span) => Mistake {
+      advice: "Keep each value in its own column",
+      example: "{place}, from {page.column_name(span.start)}",
+    }
+    :cell(cell) => {
+      (typed, right) = (cell.entry(side), ruling.entry_for(cell))
+      column = page.column_name(cell.column)
+      Mistake {
+        advice: cell_advice(cell, column, typed, right),
+        example: "{place}, {column}: you typed \"{typed.text}\" for \"{right.text}\"",
+      }
+    }
+  }
+}
+
+fn cell_advice(cell: Cell, column: Str, typed: Entry, right: Entry) -> Text {
+  if cell.has_slid { return "Keep the {column} column level with its rows" }
+  (wrong, meant) = letters.confused(typed, right) else return "Reread the {column} column"
+  "Watch for \"{meant}\" typed as \"{wrong}\""
+}
+
+pub fn sheet(volunteer: Str, list: [Lesson]) -> Text {
+  var text = "Practice list for {volunteer}\n"
+  if list.is_empty() {
+    text.add("\nNothing to practice: there are no settled errors.\n")
+  }
+
+  for at, lesson in list {
+    text.add("\n{at + 1}. {lesson.advice} ({lesson.count.with_noun("time", "times")})\n")
+    for example in lesson.examples { text.add("   {example}\n") }
+  }
+
+  text
+}
