@@ -1,0 +1,127 @@
+// Reads the archive's folder as it changes, and saves the coordinator's work in its review/ folder.
+import io
+import json
+import ./decisions { Change, Decisions }
+import ./hands { Hands }
+import ./practice
+import ./report { Report, Sources }
+import ./transcript
+
+const hands_file = "pages.csv"
+const decisions_file = "review/decisions.json"
+
+// The files that are there, by their paths in the folder. One that can't be looked up has none.
+type Stamps = Map<Text, io.Stat?>
+
+pub type Archive {
+  folder: Path,
+  // A file that couldn't be read is left out of these, so that it's tried again.
+  loaded: Stamps = Map(),
+  pub readonly report: Frozen<Report> = Frozen.of(Report {}),
+}
+
+// Fails if this isn't an archive, or its decisions can't be read.
+pub fn Archive.open(folder: Path) -> Archive {
+  var archive = Archive { folder }
+  _ = archive.read_decisions()
+  archive.refresh()
+  archive
+}
+
+// Rereads the files that have changed. One that's damaged is reported among the problems.
+pub fn Archive.refresh(edit self) {
+  stamps = @look()
+  if stamps == @loaded and @report.sources.problems.is_empty() { return }
+
+  var sources = Sources {}, loaded = Stamps()
+  for name, stamp in stamps {
+    @load(name, stamp is not none and @loaded.get(name) == some(stamp), edit sources) catch e {
+      sources.problems.push(
+        "{name} is left out: " + match e {
+          io.Error(failure) => "{failure}"
+          json.Error(failure) => "{failure}"
+          transcript.Invalid(invalid) => Text(invalid.message)
+          hands.Invalid(_) =>
+            "it has to be UTF-8, with the column \"page\" first, and a column \"hand\""
+        }
+      )
+      continue
+    }
+
+    loaded[name] = stamp
+  }
+
+  if loaded == @loaded and sources.problems == @report.sources.problems { return }
+  @loaded = loaded
+  @report = Frozen.of(@report.updated(sources))
+}
+
+fn Archive.look(self) -> Stamps {
+  names = io.list_names("{@folder}/volunteers").map(name => "volunteers/{name}")
+  var stamps = Stamps()
+  for name in names.filter(name => volunteer_of(name) is not none) + [hands_file, decisions_file] {
+    stamp = io.stat(@path(name)) catch _ {
+      stamps[name] = none  // Reading it will say why.
+      continue
+    }
+
+    if stamp is not none { stamps[name] = stamp }
+  }
+
+  stamps
+}
+
+// Editors keep their locks and drafts under names that start with . or ~.
+fn volunteer_of(name: Str) -> Str? {
+  volunteer = try (try name.strip_prefix("volunteers/")).strip_suffix(".csv")
+  if volunteer.is_empty() or volunteer[0] is '.' | '~' { none } else { volunteer }
+}
+
+fn Archive.path(self, name: Str) -> Path {
+  @folder.inside(name) else panic("a listed name is inside its folder")
+}
+
+fn Archive.load(self, name: Str, is_unchanged: Bool, edit sources: Sources) {
+  before = @report.sources
+  if volunteer_of(name) is some(volunteer) {
+    sources.transcripts[volunteer] = if is_unchanged {
+      before.transcripts[volunteer]
+    } else {
+      Frozen.of(transcript.parse(io.read(@path(name))))
+    }
+  } else if name == hands_file {
+    sources.hands = if is_unchanged { before.hands } else { hands.parse(io.read(@path(name))) }
+  } else {
+    sources.decided = if is_unchanged { before.decided } else { @read_decisions() }
+  }
+}
+
+fn Archive.read_decisions(self) -> Decisions {
+  saved = io.read(@path(decisions_file)) catch io.Error { reason: :missing, .. } {
+    return Decisions {}
+  }
+
+  json.decode_saved<Decisions>(saved)
+}
+
+// The change is made to what the file holds now, so another coordinator's decisions are kept.
+pub fn Archive.decide(edit self, change: Change) {
+  claim if succeeds { io.update returned _ } else { identical(@report, old @report) }
+
+  io.make_folders("{@folder}/review")
+  var decided = Decisions {}
+  io.update("{@folder}/review/decisions.json", wait: 2s, saved => {
+    decided = if saved is some(bytes) { json.decode_saved<Decisions>(bytes) } else { Decisions {} }
+    decided.apply(change)
+    json.encode(decided).into_bytes()
+  })
+
+  @loaded[decisions_file] = none
+  @report = Frozen.of(@report.updated(Sources { ..@report.sources, decided }))
+}
+
+pub fn Archive.save_practice(self, volunteer: Str) {
+  sheet = practice.sheet(volunteer, practice.lessons(@report.paired.pages, volunteer))
+  io.make_folders("{@folder}/review/practice")
+  io.save("{@folder}/review/practice/{volunteer}.txt", sheet)
+}

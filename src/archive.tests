@@ -1,0 +1,99 @@
+import system { FakeDisk }
+import tasks
+import ./fixtures { header }
+import ./ruling { Ruling }
+
+const ann = "census/volunteers/ann.csv"
+const bob = "census/volunteers/bob.csv"
+
+fn small_archive() -> FakeDisk {
+  var disk = FakeDisk.new()
+  disk.files[ann] = concat([header, "p1,Hall,Ann,Wife\np1,Cole,Tom,Son\n"])
+  disk.files[bob] = concat([header, "p1,Hull,Ann,Wife\np1,Cole,Tim,Son\n"])
+  disk
+}
+
+with Fs, Disk, FileInfo, FileControl = small_archive()
+
+fn Archive.rulings(self) -> List<Ruling?> { @report.page("p1").rulings }
+
+fn Archive.settle(edit self, difference: Size) {
+  page = @report.page("p1")
+  @decide(:settle(page.pairing, page.comparison.differences[difference].subject, :right(:first)))
+}
+
+test "new rows and removed files are noticed" {
+  var archive = Archive.open("census")
+  io.append_lines(ann, "p1,Cole,Sue,Aunt\n")
+  archive.refresh()
+  expect archive.report.page("p1").comparison.lines.size == 3
+
+  io.remove(bob)
+  archive.refresh()
+  expect archive.report.ranked.is_empty() and archive.report.paired.waiting.size == 1
+}
+
+test "a damaged file is reported until it's gone, and the others are still compared" {
+  io.save("census/volunteers/cy.csv", "shopping list\n")
+  io.save("census/volunteers/~$ann.csv", "a lock\n")
+  var archive = Archive.open("census")
+  expect archive.report.problems() is [only] and only.starts_with("volunteers/cy.csv is left out")
+  expect archive.rulings() == [none, none]
+
+  io.remove("census/volunteers/cy.csv")
+  archive.refresh()
+  expect archive.report.problems().is_empty()
+}
+
+test "a file that couldn't be read is tried again" {
+  Fs.denied = [bob]
+  var archive = Archive.open("census")
+  expect archive.report.problems().size == 1
+
+  Fs.denied = []
+  archive.refresh()
+  expect archive.report.problems().is_empty() and archive.report.ranked.size == 1
+}
+
+test "a decision that can't be saved isn't shown" {
+  var archive = Archive.open("census")
+  Fs.free_bytes = 0
+  expect archive.settle(0) fails io.Error { reason: :full, .. }
+  expect archive.rulings() == [none, none]
+}
+
+test "damaged decisions are never saved over" {
+  var archive = Archive.open("census")
+  io.make_folders("census/review")
+  io.save("census/review/decisions.json", "oops")
+  expect archive.settle(0) fails json.Error { .. }
+  expect Archive.open("census") fails json.Error { .. }
+  expect io.read_text("census/review/decisions.json") == "oops"
+}
+
+test "two coordinators who settle at once both keep their decisions" {
+  var both: List<Archive> = [Archive.open("census"), Archive.open("census")]
+  simulate(only: [], () => tasks.each(edit both, (at, archive) => archive.settle(at)))
+  for edit archive in both {
+    archive.refresh()
+    expect archive.rulings() == [:right(:first), :right(:first)]
+  }
+}
+
+test "a power cut loses no decision that was shown" {
+  var archive = Archive.open("census")
+  archive.settle(0)
+  Disk.power_loss_after = each(0..12)
+  archive.settle(1) catch _ {}
+  Disk.restart(each(0..6))
+
+  kept = Archive.open("census").rulings()
+  for at, shown in archive.rulings() { expect shown is none or kept[at] == shown }
+}
+
+test "a practice list is saved under the volunteer's name" {
+  var archive = Archive.open("census")
+  archive.settle(0)
+  archive.save_practice("bob")
+  expect io.read_text("census/review/practice/bob.txt").contains(`you typed "Hull" for "Hall"`)
+}

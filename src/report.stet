@@ -1,0 +1,34 @@
+// All that the screen shows, worked out from what the archive's files hold.
+import ./agreement { Agreement }
+import ./decisions { Decisions }
+import ./hands { Hands }
+import ./page { Page, Paired, Transcripts, pair_up }
+import ./pattern { Pattern }
+import ./ranking { RankedPage }
+
+pub data Sources {
+  transcripts: Transcripts = Map(),
+  hands: Hands = Hands.new(),
+  decided: Decisions = Decisions {},
+  problems: List<Text> = [],
+}
+
+pub data Report {
+  sources: Sources = Sources {},
+  paired: Paired = Paired {},
+  patterns: List<Pattern> = [],
+  ranked: List<RankedPage> = [],
+  agreement: Agreement = Agreement {},
+}
+
+pub fn Report.updated(self, take sources: Sources) -> Report {
+  paired = pair_up(sources.transcripts, sources.decided, @paired)
+  patterns = pattern.find_all(paired.pages, sources.hands)
+  ranked = ranking.rank(paired.pages, patterns)
+  sums = agreement.measure(paired.pages, sources.hands)
+  Report { sources, paired, patterns, ranked, agreement: sums }
+}
+
+pub fn Report.page(self, key: Str) -> read Page { @paired.pages[key] }
+
+pub fn Report.problems(self) -> List<Text> { @sources.problems + @paired.problems }
