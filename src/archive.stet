@@ -117,7 +117,8 @@ pub fn Archive.decide(edit self, change: Change) {
   })
 
   @loaded[decisions_file] = none
-  @report = Frozen.of(@report.updated(Sources { ..@report.sources, decided }))
+  sources = Sources { ..copy @report.sources, decided }
+  @report = Frozen.of(@report.updated(sources))
 }
 
 pub fn Archive.save_practice(self, volunteer: Str) {

@@ -1,0 +1,56 @@
+// The pages, with those that most need a third reading first.
+import extra/term_ui as ui
+import /src/app { App }
+import /src/ranking { Cause, RankedPage }
+import /src/report { Report }
+import ./widgets { number_column }
+
+// The last five are the causes, in their order.
+const columns = [
+  ui.TableColumn { title: "Page", width: :at_most(24) },
+  ui.TableColumn { title: "Hand" },
+  ui.TableColumn { title: "Typed by", width: :weighted(2) },
+  number_column("Agree"),
+  number_column("Need"),
+  number_column("Hard"),
+  number_column("Skip"),
+  number_column("Other"),
+  number_column("Slip"),
+  number_column("Shift"),
+]
+
+pub fn show(edit app: App, report: Report) {
+  ranked = report.ranked
+  if ranked.is_empty() { return widgets.placeholder("No page has two copies yet.") }
+
+  app.page.follow(
+    ranked.size,
+    at => ranked[at].key,
+    selected => {
+      ui.table_list(
+        "pages",
+        columns,
+        ranked.size,
+        selected,
+        (row, column) => cell(report, ranked[row], column),
+      )
+    },
+  )
+  ui.label(
+    "Ranked by need of a third reading. Hard is handwriting, and Skip is rows.",
+    style: widgets.dim,
+  )
+}
+
+fn cell(report: Report, ranked: RankedPage, column: Size) {
+  page = report.page(ranked.key)
+  progress = if page.comparison.is_finished() { "" } else { " (typing)" }
+  match column {
+    0 => ui.label(page.name())
+    1 => ui.label(report.sources.hands.label(ranked.key))
+    2 => ui.label("{page.pairing.first}, {page.pairing.second}{progress}")
+    3 => ui.label(widgets.percent(page.comparison.tally()), align: :right)
+    4 => ui.label("{ranked.score()}", style: widgets.bold, align: :right)
+    else => widgets.count(ranked.open.count(cause => cause == Cause.all[column - 5]))
+  }
+}
