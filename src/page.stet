@@ -1,7 +1,7 @@
 // Pairs up the volunteers' copies of each page, and puts the coordinator's rulings beside them.
 import ./comparison { Comparison }
 import ./decisions { Decisions, Pairing }
-import ./difference { Side }
+import ./difference { Difference, Side }
 import ./ruling { Ruling }
 import ./transcript { PageCopy, Transcript }
 
@@ -27,10 +27,12 @@ pub fn Page.side_of(self, volunteer: Str) -> Side? {
 
 pub fn Page.column_name(self, column: Size) -> Text { @columns.get(column) else "(extra)" }
 
+pub fn Page.difference(self, at: Size) -> read Difference { @comparison.differences[at] }
+
 pub fn Page.is_charged(self, difference: Size, side: Side) -> Bool {
   claim if @rulings[difference] is none { not result }
 
-  ruling.is_charged(side, @comparison.differences[difference].what, @rulings[difference])
+  ruling.is_charged(side, @difference(difference).what, @rulings[difference])
 }
 
 pub data SingleCopy { page: Text, volunteer: Text }

@@ -3,8 +3,8 @@ import ./agreement { Agreement }
 import ./decisions { Decisions }
 import ./hands { Hands }
 import ./page { Page, Paired, Transcripts, pair_up }
-import ./pattern { Pattern }
-import ./ranking { RankedPage }
+import ./pattern { Pattern, Place }
+import ./ranking { Cause, RankedPage }
 
 pub data Sources {
   transcripts: Transcripts = Map(),
@@ -30,5 +30,10 @@ pub fn Report.updated(self, take sources: Sources) -> Report {
 }
 
 pub fn Report.page(self, key: Str) -> read Page { @paired.pages[key] }
+
+pub fn Report.cause(self, place: Place) -> Cause {
+  page = @ranked.first_where(ranked => ranked.key == place.page) else panic("every page is ranked")
+  page.causes[place.difference]
+}
 
 pub fn Report.problems(self) -> List<Text> { @sources.problems + @paired.problems }

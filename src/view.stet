@@ -2,6 +2,7 @@
 import extra/term_ui as ui
 import ./app { App }
 import ./report { Report }
+import ./screens/differences
 import ./screens/pages
 import ./screens/widgets
 
@@ -13,7 +14,11 @@ pub fn show(edit app: App) {
 
   report = copy app.archive.report
   heading(report.value)
-  pages.show(edit app, report.value)
+  if app.scope is some(scope) {
+    differences.show(edit app, report.value, scope)
+  } else {
+    pages.show(edit app, report.value)
+  }
 
   if ui.is_pressed(:char('q'), help: "quit") { ui.quit() }
   if app.outage is some(reason) { ui.text(reason, style: widgets.bad) }

@@ -4,6 +4,8 @@ import system { FakeDisk }
 import ./archive { Archive }
 import ./fixtures { header, household, page_text }
 
+const down = "\x1b[B"
+const escape = "\x1b"
 const bob = "census/volunteers/bob.csv"
 
 // On P2, Bob skips Samuel, and types three n's for u's. On P1, neither can read an age.
@@ -68,4 +70,26 @@ test "it says so while the folder can't be read" {
 
   io.rename("census/moved", "census/volunteers")
   expect not desk.wait().contains("Not up to date")
+}
+
+test "Enter opens a page's differences, with the rows around the selected one" {
+  var desk = Desk()
+  screen = desk.press("\r")
+  expect screen.contains("(no row) skipped row\nP2:5 name Susan Snsan recurring slip")
+  expect screen.contains("3 ann Turner Samuel Son 12") and screen.contains("3 bob - - -")
+  expect desk.press(down).contains("5 bob Turner Snsan Daughter")
+  expect desk.press(escape).contains("Typed by")
+}
+
+test "the rows scroll sideways to the column that differs" {
+  io.save(bob, header + page_text("P2", household).replace("Essex", "Sussex"))
+  var desk = Desk((40, 24))
+  expect desk.press("\r").contains("Laundress Sussex")
+}
+
+test "a page can disappear while it's open" {
+  var desk = Desk()
+  _ = desk.press("\r")
+  io.remove(bob)
+  expect desk.wait().contains("There are no differences here.")
 }

@@ -19,27 +19,21 @@ const columns = [
   number_column("Shift"),
 ]
 
+const legend = "Ranked by need of a third reading. Hard is handwriting, and Skip is rows."
+
 pub fn show(edit app: App, report: Report) {
   ranked = report.ranked
   if ranked.is_empty() { return widgets.placeholder("No page has two copies yet.") }
 
-  app.page.follow(
-    ranked.size,
-    at => ranked[at].key,
-    selected => {
-      ui.table_list(
-        "pages",
-        columns,
-        ranked.size,
-        selected,
-        (row, column) => cell(report, ranked[row], column),
-      )
-    },
-  )
-  ui.label(
-    "Ranked by need of a third reading. Hard is handwriting, and Skip is rows.",
-    style: widgets.dim,
-  )
+  app.page.follow(ranked.size, at => ranked[at].key, selected => list(report, selected))
+  ui.label(legend, style: widgets.dim)
+  if ui.is_pressed(:enter, help: "differences") { app.open(:page(ranked[app.page.position].key)) }
+}
+
+fn list(report: Report, selected: Size) -> Size {
+  ui.table_list("pages", columns, report.ranked.size, selected, (row, column) => {
+    cell(report, report.ranked[row], column)
+  })
 }
 
 fn cell(report: Report, ranked: RankedPage, column: Size) {

@@ -1,0 +1,66 @@
+// Both copies of a difference's line and of its neighbors, with their columns lined up.
+import unicode
+import extra/term_ui as ui
+import extra/tui { Run, Style }
+import /src/difference { Difference, Side }
+import /src/page { Page }
+import ./widgets
+
+const max_cell_width = 30
+const marked = Style { color: :yellow, bold: true, underline: true }
+
+data GridRow { label: Text, cells: List<Text>, is_selected: Bool = false }
+
+pub fn show(page: Page, found: Difference) {
+  grid = grid_around(page, found.line)
+  widths = List.filled_by(grid[0].cells.size, column => widest(grid.map(row => row.cells[column])))
+  label_width = widest(grid.map(row => row.label))
+
+  title = "Copy 1 is {page.pairing.first}'s, and copy 2 is {page.pairing.second}'s"
+  ui.panel(title, height: :fixed(9), () => ui.with_size((room, _) => {
+    first = first_shown(widths, found.what.first_column(), room - label_width)
+    for row in grid {
+      plain = if row.is_selected { Style {} } else { widgets.dim }
+      var runs: List<Run> = [Run { text: unicode.fit(row.label, label_width), style: plain }]
+      for column in first..widths.size {
+        style = if row.is_selected and found.what.covers(column) { marked } else { plain }
+        runs.push(Run { text: " " })
+        runs.push(Run { text: unicode.fit(row.cells[column], widths[column]), style })
+      }
+
+      ui.styled_text(runs, wraps: false)
+    }
+  }))
+}
+
+fn grid_around(page: Page, selected: Size) -> List<GridRow> {
+  width = page.comparison.tallies.size
+  var grid: List<GridRow> = [
+    GridRow { label: "", cells: List.filled_by(width, column => page.column_name(column)) },
+  ]
+  for line in max(selected - 1, 0)..min(selected + 2, page.comparison.lines.size) {
+    for side in Side.all {
+      var cells = List.filled(width, Text("-"))
+      if page.comparison.row(line, side) is some(row) {
+        cells = row.map(cell => cell.text)
+        cells.grow_to(width, "")
+      }
+
+      label = "{line + 1} {page.volunteer(side)}"
+      grid.push(GridRow { label, cells, is_selected: line == selected })
+    }
+  }
+
+  grid
+}
+
+fn widest(texts: [Text]) -> Int {
+  min(texts.map(text => unicode.display_width(text)).max() else 0, max_cell_width)
+}
+
+// Returns the first column to draw so that the wanted one is in view.
+fn first_shown(widths: [Int], wanted: Size, room: Int) -> Size {
+  var first: Size = 0
+  while first < wanted and widths[first..wanted + 1].sum(width => width + 1) >= room { first += 1 }
+  first
+}
