@@ -1,17 +1,25 @@
 // The state of the interface, and the actions that reach the archive.
 import ./archive { Archive }
 import ./cursor { Cursor }
+import ./decisions { Change, Pairing }
 import ./difference { Subject }
 import ./pattern { Topic }
 
 // Whose differences are open.
 pub type Scope = page(key: Text) | pattern(Topic)
 
+// A third reading that's being typed. It names its difference, since the list may change meanwhile.
+pub data Draft { pairing: Pairing, subject: Subject, title: Text, text: Text = "" }
+
+pub type Notice = done(Text) | failed(Text)
+
 pub data App {
   archive: Archive,
   page: Cursor<Text> = Cursor {},
   scope: Scope? = none,
   difference: Cursor<(Text, Subject)> = Cursor {},
+  draft: Draft? = none,
+  notice: Notice? = none,
   // Why the folder can't be read, if it can't. The screen then shows what it held before.
   outage: Text? = none,
 }
@@ -24,4 +32,9 @@ pub fn App.refresh(edit self) {
 pub fn App.open(edit self, scope: Scope) {
   @scope = scope
   @difference = Cursor {}
+}
+
+pub fn App.decide(edit self, change: Change) {
+  @notice = none
+  @archive.decide(change) catch e { @notice = :failed("Not saved: {e}") }
 }

@@ -7,6 +7,7 @@ import ./screens/pages
 import ./screens/widgets
 
 const refresh_interval = 1s
+const notice_time = 5s
 
 // This runs again after every key or timer, so change the state only inside a handler.
 pub fn show(edit app: App) {
@@ -21,8 +22,21 @@ pub fn show(edit app: App) {
   }
 
   if ui.is_pressed(:char('q'), help: "quit") { ui.quit() }
-  if app.outage is some(reason) { ui.text(reason, style: widgets.bad) }
+  messages(edit app)
   ui.key_help()
+}
+
+// A failure stays on the screen until the next try.
+fn messages(edit app: App) {
+  if app.outage is some(reason) { ui.text(reason, style: widgets.bad) }
+  notice = app.notice else return
+  match notice {
+    :failed(message) => ui.text(message, style: widgets.bad)
+    :done(message) => {
+      ui.text(message, style: widgets.good)
+      if ui.after(message, notice_time) { app.notice = none }
+    }
+  }
 }
 
 fn heading(report: Report) {

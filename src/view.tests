@@ -93,3 +93,46 @@ test "a page can disappear while it's open" {
   io.remove(bob)
   expect desk.wait().contains("There are no differences here.")
 }
+
+test "a difference is settled with one key, stays settled, and can be reopened" {
+  var desk = Desk()
+  expect desk.press("\r1").contains("(no row) ✓ ann is right")
+  expect desk.press("{down}2").contains("Snsan ✓ bob is right")
+  expect desk.press("{down}i").contains("Bnnce ✓ illegible")
+
+  var later = Desk()
+  expect later.press("").contains("2 open")
+  expect later.press("{down}\ru").contains("(no row) skipped row")
+}
+
+test "two unreadable entries are settled by a third reading, which doesn't confirm them" {
+  var desk = Desk()
+  expect desk.press("{down}\r12").contains("5 open")
+  expect desk.press("t3q{escape}").contains("? ? hard handwriting")
+
+  screen = desk.press("t31\r")
+  expect screen.contains(`✓ reads "31"`) and screen.contains("41 confirmed (91.1%) 4 open")
+}
+
+test "a key settles the selected difference, even after another appears above it" {
+  var desk = Desk()
+  _ = desk.press("\r{down}")
+  io.save(bob, io.read_text(bob).replace("John", "Jack"))
+  expect desk.wait().contains("John Jack one-off")
+  expect desk.press("1").contains("Snsan ✓ ann is right")
+}
+
+test "a reading goes to its own difference, even if that's corrected while it's typed" {
+  var desk = Desk()
+  _ = desk.press("\r{down}tSusan")
+  io.save(bob, io.read_text(bob).replace("Snsan", "Susan"))
+  _ = desk.wait()
+  expect not desk.press("\r").contains("✓")
+}
+
+test "a ruling that can't be saved is reported, and the difference stays open" {
+  var desk = Desk()
+  Fs.free_bytes = 0
+  screen = desk.press("\r1")
+  expect screen.contains("Not saved") and screen.contains("5 open")
+}

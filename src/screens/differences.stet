@@ -6,6 +6,7 @@ import /src/page { Page }
 import /src/pattern { Place }
 import /src/report { Report }
 import ./rows
+import ./settling
 import ./widgets
 
 const columns = [
@@ -30,9 +31,11 @@ pub fn show(edit app: App, report: Report, scope: Scope) {
     place = places[app.difference.position]
     page = report.page(place.page)
     rows.show(page, page.difference(place.difference))
+    settling.handle_keys(edit app, page, place.difference)
   }
 
   if ui.is_pressed(:escape, help: "back") { app.scope = none }
+  settling.reading_dialog(edit app)
 }
 
 // The page or the pattern may have gone since it was opened.
@@ -89,4 +92,10 @@ fn typed(page: Page, found: Difference, side: Side) {
   if text.is_empty() { ui.label("(blank)", style: widgets.dim) } else { ui.label(text) }
 }
 
-fn status(place: Place, report: Report) { ui.label(report.cause(place).title) }
+fn status(place: Place, report: Report) {
+  if settling.outcome(report.page(place.page), place.difference) is some(outcome) {
+    ui.label(outcome, style: widgets.good)
+  } else {
+    ui.label(report.cause(place).title)
+  }
+}

@@ -1,0 +1,64 @@
+// The keys and the dialog that settle a difference.
+import extra/term_ui as ui
+import /src/app { App, Draft }
+import /src/difference { Side }
+import /src/entry { Entry }
+import /src/page { Page }
+import ./widgets
+
+pub fn handle_keys(edit app: App, page: Page, at: Size) {
+  found = page.difference(at)
+  for (key, side) in [(Char('1'), Side.first), (Char('2'), Side.second)] {
+    // A mark isn't a reading, so it can't be the right one.
+    is_mark = found.what is :cell(cell) and cell.entry(side).kind is :unreadable
+    if not is_mark and ui.is_pressed(:char(key), help: "is right") {
+      app.decide(:settle(page.pairing, found.subject, :right(side)))
+    }
+  }
+
+  if found.what is :cell(cell) and ui.is_pressed(:char('t'), help: "type it") {
+    title = "{page.name()}, line {found.line + 1}, {page.column_name(cell.column)}"
+    app.draft = Draft { pairing: page.pairing, subject: found.subject, title }
+  }
+
+  if ui.is_pressed(:char('i'), help: "illegible") {
+    app.decide(:settle(page.pairing, found.subject, :illegible))
+  }
+
+  if page.rulings[at] is not none and ui.is_pressed(:char('u'), help: "reopen") {
+    app.decide(:reopen(page.pairing, found.subject))
+  }
+}
+
+pub fn reading_dialog(edit app: App) {
+  var draft = app.draft else return
+  var is_done = false
+  ui.dialog("reading", draft.title, () => {
+    ui.text("What does the original say? Leave this empty if the cell is blank.")
+    if ui.text_input("reading", edit draft.text) {
+      reading = Entry(draft.text)
+      app.decide(
+        :settle(
+          draft.pairing,
+          draft.subject,
+          if reading.kind is :unreadable { :illegible } else { :reading(reading.text) },
+        )
+      )
+      is_done = true
+    }
+
+    if ui.is_pressed(:escape) { is_done = true }
+    ui.label("Enter settles it, and Esc cancels.", style: widgets.dim)
+  })
+
+  app.draft = if is_done { none } else { draft }
+}
+
+// Says how a difference was settled, or returns none if it's open.
+pub fn outcome(page: Page, at: Size) -> Text? {
+  match try page.rulings[at] {
+    :right(side) => "✓ {page.volunteer(side)} is right"
+    :reading(text) => "✓ reads \"{text}\""
+    :illegible => "✓ illegible"
+  }
+}
