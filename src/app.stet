@@ -5,6 +5,11 @@ import ./decisions { Change, Pairing }
 import ./difference { Subject }
 import ./pattern { Topic }
 
+pub table Tab | title: Str {
+  pages       | "Pages"
+  agreement   | "Agreement"
+}
+
 // Whose differences are open.
 pub type Scope = page(key: Text) | pattern(Topic)
 
@@ -15,6 +20,7 @@ pub type Notice = done(Text) | failed(Text)
 
 pub data App {
   archive: Archive,
+  tab: Tab = :pages,
   page: Cursor<Text> = Cursor {},
   scope: Scope? = none,
   difference: Cursor<(Text, Subject)> = Cursor {},

@@ -1,8 +1,9 @@
 // The frame around the screens, and the keys that work on all of them.
 import extra/term_ui as ui
-import ./app { App }
+import ./app { App, Tab }
 import ./report { Report }
 import ./screens/differences
+import ./screens/graphs
 import ./screens/pages
 import ./screens/widgets
 
@@ -18,12 +19,24 @@ pub fn show(edit app: App) {
   if app.scope is some(scope) {
     differences.show(edit app, report.value, scope)
   } else {
-    pages.show(edit app, report.value)
+    tab_bar(edit app)
+    match app.tab {
+      :pages => pages.show(edit app, report.value)
+      :agreement => graphs.show(report.value)
+    }
   }
 
   if ui.is_pressed(:char('q'), help: "quit") { ui.quit() }
   messages(edit app)
   ui.key_help()
+}
+
+fn tab_bar(edit app: App) {
+  var selected: Size = Int(app.tab)
+  ui.tabs("tabs", Tab.all.map(tab => tab.title), edit selected, takes_focus: false)
+  if ui.is_pressed(:tab, help: "next screen") { selected = (selected + 1) % Tab.all.size }
+  app.tab = Tab.all[selected]
+  ui.separator()
 }
 
 // A failure stays on the screen until the next try.
