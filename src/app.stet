@@ -8,6 +8,7 @@ import ./pattern { Topic }
 pub table Tab | title: Str {
   pages       | "Pages"
   agreement   | "Agreement"
+  patterns    | "Patterns"
 }
 
 // Whose differences are open.
@@ -22,6 +23,7 @@ pub data App {
   archive: Archive,
   tab: Tab = :pages,
   page: Cursor<Text> = Cursor {},
+  pattern: Cursor<Topic> = Cursor {},
   scope: Scope? = none,
   difference: Cursor<(Text, Subject)> = Cursor {},
   draft: Draft? = none,

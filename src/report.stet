@@ -36,4 +36,8 @@ pub fn Report.cause(self, place: Place) -> Cause {
   page.causes[place.difference]
 }
 
+pub fn Report.new_cases(self, found: Pattern) -> Int {
+  found.new_cases(@sources.decided.acknowledged)
+}
+
 pub fn Report.problems(self) -> List<Text> { @sources.problems + @paired.problems }

@@ -5,6 +5,7 @@ import ./report { Report }
 import ./screens/differences
 import ./screens/graphs
 import ./screens/pages
+import ./screens/patterns
 import ./screens/widgets
 
 const refresh_interval = 1s
@@ -23,6 +24,7 @@ pub fn show(edit app: App) {
     match app.tab {
       :pages => pages.show(edit app, report.value)
       :agreement => graphs.show(report.value)
+      :patterns => patterns.show(edit app, report.value)
     }
   }
 
@@ -55,10 +57,18 @@ fn messages(edit app: App) {
 fn heading(report: Report) {
   overall = report.agreement.overall
   open = report.ranked.sum(page => page.open.size)
+  new_patterns = report.patterns.count(pattern => report.new_cases(pattern) > 0)
   ui.row(gap: 2, () => {
     ui.label("Census Watch", style: widgets.bold)
     ui.label(report.ranked.size.with_noun("page", "pages"))
     ui.label("{overall.confirmed.with_commas()} confirmed ({widgets.percent(overall)})")
     ui.label("{open.with_commas()} open")
+    alert(new_patterns, "pattern", "patterns")
   })
+}
+
+fn alert(count: Int, one: Str, many: Str) {
+  if count > 0 {
+    ui.label(count.with_noun(one, many), style: widgets.doubtful)
+  }
 }

@@ -145,3 +145,22 @@ test "agreement is graphed by column, volunteer and hand" {
   expect screen.contains("ann █████████░ 91.1% of 45\nbob █████████░ 91.1% of 45")
   expect screen.contains("Moss █████████▒ 90.0% of 10")
 }
+
+test "an acknowledged pattern settles nothing, and comes back with its next case" {
+  var desk = Desk()
+  expect desk.press("\t\t").contains("5 open 1 pattern\n")
+
+  screen = desk.press("a")
+  expect screen.contains("n confused with u 3 1 typing slip acknowledged")
+  expect screen.contains("5 open\n")
+  expect desk.press("u").contains("3 new") and desk.press("a").contains("acknowledged")
+
+  io.save(bob, io.read_text(bob).replace("Louisa", "Lonisa"))
+  expect desk.wait().contains("n confused with u 4 1 typing slip 1 new")
+}
+
+test "a pattern's cases can be opened and settled" {
+  var desk = Desk()
+  screen = desk.press("\t\t\r1")
+  expect screen.contains("Snsan ✓ ann is right") and not screen.contains("skipped row")
+}
