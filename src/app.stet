@@ -9,6 +9,7 @@ pub table Tab | title: Str {
   pages       | "Pages"
   agreement   | "Agreement"
   patterns    | "Patterns"
+  volunteers  | "Volunteers"
 }
 
 // Whose differences are open.
@@ -24,6 +25,7 @@ pub data App {
   tab: Tab = :pages,
   page: Cursor<Text> = Cursor {},
   pattern: Cursor<Topic> = Cursor {},
+  volunteer: Cursor<Text> = Cursor {},
   scope: Scope? = none,
   difference: Cursor<(Text, Subject)> = Cursor {},
   draft: Draft? = none,
@@ -45,4 +47,16 @@ pub fn App.open(edit self, scope: Scope) {
 pub fn App.decide(edit self, change: Change) {
   @notice = none
   @archive.decide(change) catch e { @notice = :failed("Not saved: {e}") }
+}
+
+pub fn App.save_practice(edit self, volunteers: [Text]) {
+  for volunteer in volunteers {
+    @archive.save_practice(volunteer) catch e {
+      @notice = :failed("Saving stopped at {volunteer}'s list: {e}")
+      return
+    }
+  }
+
+  saved = if volunteers is [only] { "{only}.txt" } else { "{volunteers.size} lists" }
+  @notice = :done("Saved {saved} in review/practice.")
 }

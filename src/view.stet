@@ -6,6 +6,7 @@ import ./screens/differences
 import ./screens/graphs
 import ./screens/pages
 import ./screens/patterns
+import ./screens/volunteers
 import ./screens/widgets
 
 const refresh_interval = 1s
@@ -25,6 +26,7 @@ pub fn show(edit app: App) {
       :pages => pages.show(edit app, report.value)
       :agreement => graphs.show(report.value)
       :patterns => patterns.show(edit app, report.value)
+      :volunteers => volunteers.show(edit app, report.value)
     }
   }
 

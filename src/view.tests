@@ -164,3 +164,26 @@ test "a pattern's cases can be opened and settled" {
   screen = desk.press("\t\t\r1")
   expect screen.contains("Snsan ✓ ann is right") and not screen.contains("skipped row")
 }
+
+test "nobody is charged until a difference is settled" {
+  var desk = Desk()
+  expect desk.press("\t\t\t").contains("ann 2 91.1% 5 ·\nbob 2 91.1% 5 ·")
+
+  desk = Desk()
+  screen = desk.press("\r1{escape}\t\t\t{down}")
+  expect screen.contains("ann 2 91.1% 4 ·\nbob 2 91.1% 4 1")
+  expect screen.contains("1. Check that no row is skipped (1 time)")
+}
+
+test "practice lists are saved for one volunteer or for all" {
+  var desk = Desk()
+  expect desk.press("\r1{escape}\t\t\t{down}s").contains("Saved bob.txt")
+  expect io.list_names("census/review/practice") == ["bob.txt"]
+  expect io.read_text("census/review/practice/bob.txt").contains("P2, line 3")
+
+  expect desk.press("S").contains("Saved 2 lists")
+  expect io.read_text("census/review/practice/ann.txt").contains("Nothing to practice")
+
+  Fs.free_bytes = 0
+  expect desk.press("S").contains("Saving stopped at ann's list")
+}
