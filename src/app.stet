@@ -10,6 +10,7 @@ pub table Tab | title: Str {
   agreement   | "Agreement"
   patterns    | "Patterns"
   volunteers  | "Volunteers"
+  files       | "Files"
 }
 
 // Whose differences are open.

@@ -3,6 +3,7 @@ import extra/term_ui as ui
 import ./app { App, Tab }
 import ./report { Report }
 import ./screens/differences
+import ./screens/files
 import ./screens/graphs
 import ./screens/pages
 import ./screens/patterns
@@ -27,6 +28,7 @@ pub fn show(edit app: App) {
       :agreement => graphs.show(report.value)
       :patterns => patterns.show(edit app, report.value)
       :volunteers => volunteers.show(edit app, report.value)
+      :files => files.show(report.value)
     }
   }
 
@@ -66,6 +68,7 @@ fn heading(report: Report) {
     ui.label("{overall.confirmed.with_commas()} confirmed ({widgets.percent(overall)})")
     ui.label("{open.with_commas()} open")
     alert(new_patterns, "pattern", "patterns")
+    alert(report.problems().size, "problem", "problems")
   })
 }
 

@@ -187,3 +187,38 @@ test "practice lists are saved for one volunteer or for all" {
   Fs.free_bytes = 0
   expect desk.press("S").contains("Saving stopped at ann's list")
 }
+
+test "whatever isn't compared is listed with the files" {
+  io.save("census/volunteers/cy.csv", header + "P3,Dean,Amy\nP3,De")
+  io.save("census/volunteers/di.csv", "shopping list\n")
+  var desk = Desk()
+  screen = desk.press("\t\t\t\t")
+  expect screen.contains("1 problem") and screen.contains("volunteers/di.csv is left out")
+  expect screen.contains("cy.csv has 1 row on 1 page. Its last line is waiting")
+  expect screen.contains("P3 has only cy's copy so far.")
+}
+
+type Action = use(event: u8) | cut_file(lines: u8)
+
+test "any keys work on a screen of any size, while a file changes" (
+  columns: u8,
+  rows: u8,
+  actions: List<Action>,
+) {
+  whole = io.read_text(bob)
+  var desk = Desk((Int(columns), Int(rows) / 4))
+  _ = desk.press("")
+  for action in actions {
+    match action {
+      :use(choice) => {
+        events = desk.session.active_events().filter(event => event is not :key(:char('q'), _))
+        desk.session.send_event(events[choice % events.size])
+      }
+      :cut_file(lines) => io.save(bob, whole.lines().first_items(lines % 12).join("\n") + "\n")
+    }
+
+    _ = desk.wait()
+  }
+
+  expect desk.app.archive.report.paired == Archive.open("census").report.paired
+}
