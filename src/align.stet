@@ -5,15 +5,18 @@ import ./shift
 // Each step uses up the next row of one copy, or of both.
 pub type Step = both | first_only | second_only
 
-// Two rows cost from 0 to 100 to pair, by how unlike they are. So they're left unpaired if that's
+// Two rows cost up to about 100 to pair, by how unlike they are. So they're left unpaired if that's
 // more than the cost of two skips.
 const unlike_cost = 100
 const similar_cost = 40
-const skip_cost = 35
+const skip_cost = 38
 
 // A gap at the end of an unfinished copy is cheaper, so that the row that was typed last isn't
 // paired with a lookalike further down the page.
-const not_reached_cost = 30
+const not_reached_cost = 33
+
+// This outweighs that discount, so an exact match just past a skipped row wins even on a wide form.
+const inexact_cost = skip_cost - not_reached_cost + 1
 
 pub fn align(
   first: [Row],
@@ -133,22 +136,19 @@ fn end_cost(is_finished: Bool) -> Int {
   if is_finished { skip_cost } else { not_reached_cost }
 }
 
-// The average cost of the columns in which either row has something.
+// The average cost of the columns in which either row has something. A shift counts as one slip,
+// or a shifted row would look less like itself than like its sister on the next line.
 fn pair_cost(first: Row, second: Row) -> Int {
   shifted = shift.find(first, second)
-  var total = 0, columns = 0
-  for column in 0..first.size {
-    verdict = compare(first[column], second[column])
+  var total = if shifted is none { 0 } else { similar_cost }, columns = 0
+  for column, ours in first {
+    theirs = second[shifted?.counterpart(column) else column]
+    verdict = compare(ours, theirs)
     if verdict is not :empty { columns += 1 }
-    if verdict is :empty | :confirmed { continue }
-
-    is_moved = shifted is some(span) and span.covers(column)
-    total += if is_moved or resemble(first[column], second[column]) {
-      similar_cost
-    } else {
-      unlike_cost
+    if verdict is :unreadable | :different {
+      total += if resemble(ours, theirs) { similar_cost } else { unlike_cost }
     }
   }
 
-  if columns == 0 { 0 } else { total / columns }
+  if total == 0 { 0 } else { inexact_cost + total / columns }
 }

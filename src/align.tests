@@ -48,3 +48,16 @@ test "a copy may be empty" {
   expect picture([], []) == ""
   expect picture([], household[..2]) == "22"
 }
+
+test "a shifted row beside a skipped one isn't paired with its sister" {
+  mary = "Barnes,Mary,Daughter,F,6,Scholar,Wales,"
+  louisa = "Barnes,Louisa,Daughter,F,14,Scholar,Wales,"
+  shifted = "Barnes,Louisa,,Daughter,F,14,Scholar,Wales"
+  expect picture([shifted, mary], [louisa]) == "=1"
+  expect picture([louisa], [mary, shifted]) == "2="
+}
+
+test "a skipped twin is noticed at once on a wide form" {
+  twins = household[2..4].map(line => line + ",Yes".repeat(25))
+  expect picture(twins, twins[1..], is_second_finished: false) == "1="
+}

@@ -51,7 +51,8 @@ test "two unreadable entries need a third reading" {
 
 test "a shifted row is one difference, and doesn't count against its columns" {
   page = Comparison(typed(["Hall,Ann,Wife,34,Kent"]), typed(["Hull,Ann,,Wife,34,Kent"]))
-  expect page.found() is [:cell(Cell { column: 0, .. }), :shift(shift.Shift { start: 2, end: 6 })]
+  expect page.found()
+    is [:cell(Cell { column: 0, .. }), :shift(shift.Shift { start: 2, end: 6, offset: 1 })]
   expect page.tally() == Tally { confirmed: 1, different: 1 }
 }
 

@@ -25,7 +25,7 @@ test "marking an entry unreadable isn't an error, but leaving it blank is" {
 }
 
 test "a row is charged to the volunteer whose copy isn't chosen" {
-  what = each(What.omission(:second), What.shift(Shift { start: 0, end: 3 }))
+  what = each(What.omission(:second), What.shift(Shift { start: 0, end: 3, offset: 1 }))
   expect charged(what, none) == []
   expect charged(what, :right(:first)) == [:second]
   expect charged(what, :right(:second)) == [:first]

@@ -4,10 +4,20 @@ import ./entry { Entry, compare, resemble }
 // How far the second copy's values may be to the right of the first's.
 const offsets = [1, -1, 2, -2]
 
-// The columns from `start` up to `end` are out of step.
-pub data Shift { start: Size, end: Size }
+// The columns from `start` up to `end` are out of step, by one of the `offsets`.
+pub data Shift { start: Size, end: Size, offset: Int }
 
 pub fn Shift.covers(self, column: Int) -> Bool { @start <= column < @end }
+
+// Returns the second copy's column that goes with this one of the first's. The cells that are
+// pushed out at one end go with those that are left empty at the other.
+pub fn Shift.counterpart(self, column: Int) -> Int {
+  if @covers(column) {
+    @start + (column - @start + @offset).floor_mod(@end - @start)
+  } else {
+    column
+  }
+}
 
 pub fn find(first: [Entry], second: [Entry]) -> Shift? {
   require first.size == second.size
@@ -19,7 +29,7 @@ pub fn find(first: [Entry], second: [Entry]) -> Shift? {
       moved_right(second, first, -offset)
     }
 
-    if found is not none { return found }
+    if found is some(span) { return Shift { ..span, offset } }
   }
 
   none
@@ -65,7 +75,7 @@ fn moved_right(row: [Entry], moved: [Entry], offset: Int) -> Shift? {
     high += 1
   }
 
-  Shift { start: low, end: high + offset + 1 }
+  Shift { start: low, end: high + offset + 1, offset }
 }
 
 fn is_same(first: Entry, second: Entry) -> Bool { compare(first, second) is :confirmed }

@@ -2,7 +2,8 @@ import ./fixtures { row }
 
 fn span(first: Str, second: Str) -> (Int, Int)? {
   found = find(row(first), row(second))
-  expect found == find(row(second), row(first))
+  expect find(row(second), row(first))
+    == found.map(shift => Shift { ..shift, offset: -shift.offset })
   found.map(shift => (shift.start, shift.end))
 }
 
