@@ -43,15 +43,15 @@ fn read_pages(lines: [Str], separator: csv.Separator) -> Map<Text, Frozen<PageCo
   var pages = Map<Text, PageCopy>(), current = Entry(""), is_ended = false
   for line in lines {
     var row = entries(line, separator)
-    if row.size < 2 { continue }
+    if row.is_empty() { continue }
 
+    is_ended = row.size <= 2 and row[row.size - 1].key == end_mark
     name = row.remove(0)
-    if name.kind is not :blank { current = name }
+    if name.kind is not :blank and name.key != end_mark { current = name }
     if current.kind is :blank { fail Invalid.no_page }
 
     edit page = pages.get_or_insert(current.key, PageCopy { name: current.text })
-    is_ended = row is [only] and only.key == end_mark
-    if not is_ended { page.rows.push(row) }
+    if not is_ended and not row.is_empty() { page.rows.push(row) }
   }
 
   if edit pages.get(current.key) is some(last) { last.is_finished = is_ended }

@@ -17,6 +17,12 @@ test "a page is finished by an end mark, or by going on to another" {
   expect rows_of("page,name\np1,Ann\np1,[end],\n", "p1") == ["Ann"]
 }
 
+test "a page's name or an end mark can be alone on its line" {
+  file = "page,name\np1,Ann\np2\n,Joe\n[end]\n"
+  expect rows_of(file, "p1") == ["Ann"] and rows_of(file, "p2") == ["Joe"]
+  expect parse(file).pages["p2"].is_finished
+}
+
 test "a file that's cut off anywhere gives only whole rows" {
   file = "page,name,age\np1,Ann,12\np1,Renée,40\n"
   size = each(0..file.size)
