@@ -140,10 +140,11 @@ test "a ruling that can't be saved is reported, and the difference stays open" {
 test "agreement is graphed by column, volunteer and hand" {
   var desk = Desk((50, 24))  // This leaves ten cells for a bar.
   screen = desk.press(each("\t", "\x1b[C"))
-  expect screen.contains("surname ███████░░░ 75.0% of 8")
-  expect screen.contains("age ████████▒▒ 87.5% of 8")
-  expect screen.contains("ann █████████░ 91.1% of 45\nbob █████████░ 91.1% of 45")
-  expect screen.contains("Moss █████████▒ 90.0% of 10")
+  expect screen.contains("surname █░░░░░░░░░ 75.0% of 8")
+  expect screen.contains("age █████▒▒▒▒▒ 87.5% of 8")
+  expect screen.contains("ann ███████▒░░ 91.1% of 45\nbob ███████▒░░ 91.1% of 45")
+  expect screen.contains("Moss ██████▒▒▒▒ 90.0% of 10")
+  expect screen.contains("Bars run from 70% to 100%.")
 }
 
 test "an acknowledged pattern settles nothing, and comes back with its next case" {

@@ -19,23 +19,45 @@ pub fn show(report: Report) {
     )
     + section("By original hand", sums.by_hand.map((name, tally) => (name, tally)))
 
+  start = axis_start(lines.filter_map(line => if line is :bar(_, tally) {
+    tally.agreement()
+  } else {
+    none
+  }))
+
   ui.scroll_list("graphs", lines.size, at => match lines[at] {
     :heading(title) => ui.label(title, style: widgets.bold)
-    :bar(name, tally) => bar_row(name, tally)
+    :bar(name, tally) => bar_row(name, tally, start)
   })
 
-  ui.styled_text(segments("█ confirmed  ", "▒ marked unreadable  ", "░ different"), wraps: false)
+  legend = segments("█ confirmed  ", "▒ marked unreadable  ", "░ different")
+  ui.styled_text([Run { text: "Bars run from {start * 10}% to 100%.  " }] + legend, wraps: false)
+}
+
+// Agreement is usually high, so whole bars would all look alike. They start at the last tenth
+// that's below the lowest of these shares.
+fn axis_start(thousandths: [Int]) -> Int {
+  if thousandths.min() is some(lowest) and lowest > 0 { (lowest - 1) / 100 } else { 0 }
+}
+
+// The proportions of a bar that has this many tenths cut off its confirmed end.
+fn beyond(tally: Tally, tenths: Int) -> Tally {
+  Tally {
+    confirmed: tally.confirmed * 10 - tally.total() * tenths,
+    unreadable: tally.unreadable * 10,
+    different: tally.different * 10,
+  }
 }
 
 fn section(title: Str, bars: [(Text, Tally)]) -> List<Line> {
   [Line.heading(title)] + bars.map(((name, tally)) => Line.bar(name, tally))
 }
 
-fn bar_row(name: Str, tally: Tally) {
+fn bar_row(name: Str, tally: Tally, start: Int) {
   ui.row(gap: 1, () => {
     ui.label("  {name}", width: :fixed(18))
     ui.with_size(height: :fixed(1), (width, _) => {
-      (confirmed, unreadable, different) = split_bar(tally, width)
+      (confirmed, unreadable, different) = split_bar(beyond(tally, start), width)
       ui.styled_text(
         segments("█".repeat(confirmed), "▒".repeat(unreadable), "░".repeat(different)),
         wraps: false,
@@ -72,3 +94,4 @@ fn split_bar(tally: Tally, width: Size) -> (Size, Size, Size) {
 
 expect split_bar(Tally { confirmed: 7, unreadable: 2, different: 1 }, 20) == (14, 4, 2)
 expect split_bar(Tally { confirmed: 999, unreadable: 1 }, 20) == (19, 1, 0)
+expect axis_start([1000]) == 9 and axis_start([950, 900]) == 8 and axis_start([0, 1000]) == 0
