@@ -59,5 +59,11 @@ pub fn App.save_practice(edit self, volunteers: [Text]) {
   }
 
   saved = if volunteers is [only] { "{only}.txt" } else { "{volunteers.size} lists" }
-  @notice = :done("Saved {saved} in review/practice.")
+  caveat = if @archive.report.problems().is_empty() {
+    ""
+  } else {
+    " Some pages may be left out: see Files."
+  }
+
+  @notice = :done("Saved {saved} in review/practice.{caveat}")
 }

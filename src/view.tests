@@ -197,6 +197,7 @@ test "whatever isn't compared is listed with the files" {
   expect screen.contains("1 problem") and screen.contains("volunteers/di.csv is left out")
   expect screen.contains("cy.csv has 1 row on 1 page. Its last line is waiting")
   expect screen.contains("P3 has only cy's copy so far.")
+  expect desk.press("\x1b[Ds").contains("Some pages may be left out")
 }
 
 type Action = use(event: u8) | cut_file(lines: u8)
