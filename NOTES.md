@@ -2,7 +2,8 @@
 
 ## Open questions
 - SPEC.md gives no file format. Each volunteer is taken to keep one CSV file that grows, with the page's name at the start of each row.
-- SPEC.md doesn't say how a disagreement is settled. Here the coordinator enters the result of the third reading, one difference at a time.
+- SPEC.md doesn't say how a disagreement is settled. Here the coordinator enters the result of the third reading, one difference at a time. A third volunteer's copy settles nothing by itself.
+- Should an error still count once the volunteer has corrected it? Today all figures follow the files as they are, so the charge and its practice example go when the difference does. Save the practice lists before asking for corrections.
 
 ## Rules that must always hold
 1. One skipped row counts as one omission, and doesn't spoil the rows below it.
@@ -12,3 +13,21 @@
 5. A row that I haven't reached yet isn't a row that I skipped.
 6. A decision that the screen shows has been saved, and it stays with the rows that it was made about as the files grow.
 7. The volunteers' files are never changed.
+
+## Other rules
+- The files are checked every second. A last line with no line break isn't read yet, and the Files screen says so.
+- Semicolons, tabs or bars may separate the cells. A lone `"` is a ditto mark, and is compared as it's typed. A row with a blank page belongs to the page above, and a row with no entries is ignored.
+- Case and spacing don't matter in entries, page names or headers. Accents do.
+- A damaged file is left out and reported. Damaged decisions are never saved over, and stop the program from starting.
+- Of three or more copies of a page, the pair that has rulings is compared, or else the longest two.
+- Rows are paired by likeness. If each volunteer skips a different one of two similar neighbors, the two that remain are paired and differ cell by cell.
+- Agreement is the confirmed share of the cells that were compared, rounded down. It leaves out pairs of blanks, skipped rows and shifted cells, and settling doesn't change it. Both of a page's volunteers share it.
+- Values that are one or two columns to the side make one difference for their row. A column that's a row out of step is recognized once three distinct values have moved, and has a difference for each cell.
+- A confusion is of one or two letters or digits, and is a pattern from its third case. A shift is one from its first. Settled cases still count.
+- A confusion is hard handwriting if three quarters of its cases are in one hand and no one volunteer was on all of those pages. Otherwise it's a recurring slip. An unreadable mark is hard handwriting too.
+- A page's need adds up its open differences: 3 for hard handwriting or a skipped row, 2 for a one-off, and 1 for a recurring slip or a shift. Ties go by the page's name.
+- An acknowledged pattern is new again when some page has more cases of it than it had then. Acknowledging doesn't change the ranking.
+- A difference is open again if either volunteer changes anything in its row.
+- A row that only one copy has is called skipped. If the copy without it is ruled right, the other volunteer is charged with adding it.
+- An unreadable entry can't be ruled right. A typed reading that matches neither of two readable entries charges both volunteers.
+- A practice list has the five commonest kinds of settled error, with up to three examples each. Saving replaces the earlier list.
