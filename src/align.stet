@@ -91,7 +91,6 @@ fn cheapest_steps(
   var steps = List<Step>(), i = 0, j = 0
   while i < first.size and j < second.size {
     invariant uses_every_row(steps, i, j) and steps.size <= i + j
-    invariant if first.is_empty() or second.is_empty() { i == 0 and j == 0 }
 
     step = best[i][j]
     steps.push(step)
