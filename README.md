@@ -39,14 +39,14 @@ To settle a difference, press `1` or `2` for the copy that's right, `t` to type 
 
 ## What's proved
 
-- If two finished copies are the same except for one skipped row, they're lined up with exactly one gap, and every other row is paired with its equal. Each line that's found missing makes exactly one omission.
+- If two finished copies are the same except for one skipped row, they're lined up with exactly one gap, and every other row is paired with its equal. A page has exactly as many omissions as lines that were found missing.
 - Lining up any two copies uses each of their rows once.
 - A difference that has no ruling is charged to nobody. A page adds no more to a volunteer's charges than it has rulings, and with no rulings there are no mistakes to practice. Nobody is charged if they were ruled right or marked the entry unreadable, or if it was ruled illegible.
 - A decision settles or reopens only the difference that it names, and acknowledging a pattern settles none. If saving a decision fails, the report isn't changed.
-- Two entries are confirmed exactly when both are readable values that match. An entry with a `?`, or that is `[unreadable]` or `[illegible]`, never adds to a count of confirmed values.
+- Two entries are confirmed exactly when both are readable values that match. An entry with a `?` is always unreadable, and counting a pair that has an unreadable entry confirms nothing.
 
 ## What's only tested
 
-Lining up copies that are unfinished or have other mistakes too, and telling a skipped row from one that hasn't been reached. Reading the files, finding shifts and confusions, ranking, and the screens. Rulings staying with their rows as files change, and surviving a power cut or a second coordinator.
+Lining up copies that are unfinished or have other mistakes too, and telling a skipped row from one that hasn't been reached. Reading the files, recognizing the other marks, finding shifts and confusions, adding up the totals, ranking, and the screens. Rulings staying with their rows as files change, and surviving a power cut or a second coordinator.
 
 The runtime enforces that nothing is written outside review/.
