@@ -39,3 +39,20 @@ pub fn pages_of(files: [(Str, Str)], ruling: Ruling? = none) -> Map<Text, Page> 
 
   pages
 }
+
+// Left alone, two copies of these have 41 confirmed cells. Ann and Jane differ in only two.
+pub const halls: List<Text> = [
+  "Hall,John,Head,M,40,Miner,Kent",
+  "Hall,Mary,Wife,F,38,,Kent",
+  "Hall,Ann,Daur,F,9,Scholar,Kent",
+  "Hall,Jane,Daur,F,7,Scholar,Kent",
+  "Hall,Tom,Son,M,5,Scholar,Kent",
+  "Dunn,Hugh,Head,M,60,Groom,Devon",
+]
+
+// Each change is a name and what's typed for that person's row, which is "" if it's skipped.
+pub fn halls_with(changes: [(Str, Str)]) -> List<Text> {
+  halls
+    .map(line => Text(changes.first_where(change => line.contains(",{change.0},"))?.1 else line))
+    .filter(line => not line.is_empty())
+}

@@ -2,7 +2,7 @@
 import io
 import system { FakeDisk }
 import ./archive { Archive }
-import ./fixtures { header, household, page_text }
+import ./fixtures { halls, halls_with, header, household, page_text }
 
 const down = "\x1b[B"
 const escape = "\x1b"
@@ -198,6 +198,89 @@ test "whatever isn't compared is listed with the files" {
   expect screen.contains("cy.csv has 1 row on 1 page. Its last line is waiting")
   expect screen.contains("P3 has only cy's copy so far.")
   expect desk.press("\x1b[Ds").contains("Some pages may be left out")
+}
+
+// Replaces the archive with Ada's and Ben's copies of one page.
+fn desk_for(ada: [Text], ben: [Text], is_ben_finished: Bool = true) -> Desk {
+  columns = "page,surname,name,relation,sex,age,occupation,birthplace\n"
+  io.remove_tree("census/volunteers")
+  io.make_folders("census/volunteers")
+  io.save("census/volunteers/ada.csv", columns + page_text("p1", ada))
+  whole = columns + page_text("p1", ben)
+  io.save(
+    "census/volunteers/ben.csv",
+    if is_ben_finished { whole[..] } else { whole.trim_suffix("p1,[end]\n") },
+  )
+  Desk()
+}
+
+// Says how many differences each line has of each cause.
+fn Desk.causes(self) -> Text {
+  report = @app.archive.report
+  var counts = Map<Text, Int>()
+  for at, found in report.page("p1").comparison.differences {
+    counts.increment("{report.ranked[0].causes[at].name} on {found.line + 1}")
+  }
+
+  counts.map((kind, count) => "{count} {kind}").join(", ")
+}
+
+test "one mark for a whole line is hard handwriting, and nobody is charged for it" {
+  var desk = desk_for(halls, halls_with([("Ann", each("[illegible]", "[illegible],,,,,,", "?"))]))
+  screen = desk.press("")
+  expect screen.contains("34 confirmed (82.9%) 7 open") and screen.contains("82.9% 21 7 · · · ·")
+  expect desk.causes() == "7 handwriting on 3"
+
+  settled = desk.press("\r" + "1{down}".repeat(7) + "{escape}\t\t\tS")
+  expect settled.contains("ada 1 82.9% · ·\nben 1 82.9% · ·")
+  expect io.read_text("census/review/practice/{each("ada", "ben")}.txt")
+    .contains("Nothing to practice")
+}
+
+test "a mark covers the rest of a row that was begun" {
+  var desk = desk_for(halls, halls_with([("Ann", each("Hall,?", "Hall,[illegible]"))]))
+  expect desk.press("").contains("35 confirmed (85.3%) 6 open")
+  expect desk.causes() == "6 handwriting on 3"
+}
+
+test "a mark doesn't cover a cell that the other copy leaves blank" {
+  var desk = desk_for(halls_with([("Mary", "?")]), halls)
+  expect desk.press("").contains("35 confirmed (85.3%) 6 open")
+  expect desk.causes() == "6 handwriting on 2"
+  expect not desk.press("\r").contains("p1:2 occupation")
+}
+
+test "a mark covers the other copy's marks, as far as they go" {
+  (marks, open) = each(("?,?,?,?,?,?,?", 7), ("?", 1))
+  var desk = desk_for(halls_with([("Ann", "[illegible]")]), halls_with([("Ann", marks)]))
+  expect desk.press("").contains("34 confirmed")
+  expect desk.causes() == "{open} handwriting on 3"
+}
+
+test "a row that's skipped near a marked line is still one omission" {
+  (skipped, line) = each(("Tom", 5), ("Jane", 4))
+  var desk = desk_for(halls, halls_with([("Ann", "[illegible]"), (skipped, "")]))
+  expect desk.press("").contains("27 confirmed (79.4%) 8 open")
+  expect desk.causes() == "7 handwriting on 3, 1 skipped on {line}"
+}
+
+test "several lines in a row can be marked" {
+  mark = "[illegible]"
+  var desk = desk_for(halls, halls_with([("Mary", mark), ("Ann", mark), ("Jane", mark)]))
+  expect desk.press("").contains("21 confirmed (51.2%) 20 open")
+  expect desk.causes() == "6 handwriting on 2, 7 handwriting on 3, 7 handwriting on 4"
+}
+
+test "an unfinished copy can end with a marked line" {
+  var desk = desk_for(halls, halls_with([("Ann", "[illegible]")])[..3], is_ben_finished: false)
+  expect desk.press("").contains("13 confirmed (65.0%) 7 open")
+  expect desk.causes() == "7 handwriting on 3"
+}
+
+test "a mark covers nothing if something is typed after it" {
+  var desk = desk_for(halls, halls_with([("Ann", "Hall,?,Daur")]))
+  expect desk.press("").contains("36 confirmed (87.8%) 5 open")
+  expect desk.causes() == "1 handwriting on 3, 4 misread on 3"
 }
 
 type Action = use(event: u8) | cut_file(lines: u8)
