@@ -1,4 +1,5 @@
-import ./fixtures { household, row }
+import ./fixtures { halls, household, row }
+import ./ruling { Ruling, is_charged }
 
 fn typed(lines: [Text], is_finished: Bool = true) -> Frozen<PageCopy> {
   Frozen.of(PageCopy { name: "p1", rows: lines.map(line => row(line)), is_finished })
@@ -61,4 +62,61 @@ test "a difference keeps its subject when a row above it is put back" {
   before = Comparison(typed(household), typed(household[1..6] + last))
   after = Comparison(typed(household), typed(household[..6] + last))
   expect after.differences.map(found => found.subject) == [before.differences[1].subject]
+}
+
+type Column = Int where 0 <= it <= 6
+
+// How a volunteer types a line: all of it, up to one mark, or with a mark in each cell from there.
+type Effort = whole | one_mark(Column) | marks(Column)
+data DrawnLine { blanks: List<Column>, first: Effort, second: Effort }
+
+fn Effort.cells(self, original: [Text]) -> List<Text> {
+  List.filled_by(7, column => match self {
+    :one_mark(at) if column > at => Text("")
+    :one_mark(at) | :marks(at) if column >= at => Text("?")
+    else => original[column]
+  })
+}
+
+fn Effort.has_given_up(self, column: Int) -> Bool {
+  self is :one_mark(at) | :marks(at) and column >= at
+}
+
+test "marks make hard handwriting of just the cells that weren't read, and charge nobody" (
+  drawn: [DrawnLine; 6],
+) {
+  var first = List<Text>(), second = List<Text>(), confirmed = 0, unread = List<(Int, Int)>()
+  for at, line in drawn {
+    var original = halls[at].split(',').map(cell => Text(cell))
+
+    // The names stay, or two lines could be the same.
+    for column in line.blanks.filter(column => column != 1) { original[column] = "" }
+    (ours, theirs) = (line.first.cells(original), line.second.cells(original))
+    first.push(ours.join(","))
+    second.push(theirs.join(","))
+    for column in 0..7 {
+      if ours[column] == "" and theirs[column] == "" { continue }
+      if line.first.has_given_up(column) or line.second.has_given_up(column) {
+        unread.push((at, column))
+      } else {
+        confirmed += 1
+      }
+    }
+  }
+
+  page = Comparison(typed(first), typed(second))
+  expect page.lines == List.filled_by(6, at => Line.paired(at, at))
+  expect page.tally() == Tally { confirmed, unreadable: unread.size }
+  expect page.differences.map(found => (Int(found.line), Int(found.subject.column))) == unread
+  for found in page.differences {
+    for (side, effort) in [
+      (Side.first, drawn[found.line].first),
+      (Side.second, drawn[found.line].second),
+    ] {
+      if not effort.has_given_up(found.subject.column) { continue }
+      for verdict in [Ruling.right(side.other()), :reading("Smith"), :reading("")] {
+        expect not is_charged(side, found.what, verdict)
+      }
+    }
+  }
 }
