@@ -1,9 +1,7 @@
 # Notes
 
 ## Open questions
-- SPEC.md gives no file format. Each volunteer is taken to keep one CSV file that grows, with the page's name at the start of each row.
-- SPEC.md doesn't say how a disagreement is settled. Here the coordinator enters the result of the third reading, one difference at a time. A third volunteer's copy settles nothing by itself.
-- Should an error still count once the volunteer has corrected it? Today all figures follow the files as they are, so the charge and its practice example go when the difference does. Save the practice lists before asking for corrections.
+None.
 
 ## Rules that must always hold
 1. One skipped row counts as one omission, and doesn't spoil the rows below it.
@@ -13,6 +11,8 @@
 5. A row that I haven't reached yet isn't a row that I skipped.
 6. A decision that the screen shows has been saved, and it stays with the rows that it was made about as the files grow.
 7. The volunteers' files are never changed.
+8. A line that I marked unreadable is never called a row that I skipped or added, if my partner typed that line too.
+9. I'm never charged for a cell that my mark covers, and it's never confirmed.
 
 ## Other rules
 - The files are checked every second. A last line with no line break isn't read yet, and the Files screen says so.
@@ -27,6 +27,8 @@
 - A confusion is hard handwriting if three quarters of its cases are in one hand and no one volunteer was on all of those pages. Otherwise it's a recurring slip. An unreadable mark is hard handwriting too.
 - A page's need adds up its open differences: 3 for hard handwriting or a skipped row, 2 for a one-off, and 1 for a recurring slip or a shift. Ties go by the page's name.
 - An acknowledged pattern is new again when some page has more cases of it than it had then. Acknowledging doesn't change the ranking.
+- The coordinator enters the third reading, one difference at a time. A third volunteer's copy settles nothing by itself.
+- All figures follow the files as they are now, so a charge and its practice example go when the volunteer corrects the difference.
 - A difference is open again if either volunteer changes anything in its row.
 - A row that only one copy has is called skipped. If the copy without it is ruled right, the other volunteer is charged with adding it.
 - An unreadable entry can't be ruled right. A typed reading that matches neither of two readable entries charges both volunteers.

@@ -23,6 +23,18 @@ A volunteer's file is CSV in UTF-8, with one row on each line. Its first column 
 
 An entry is marked unreadable by a `?` anywhere in it, or by `[unreadable]` or `[illegible]`. A page is finished at `[end]`, or when the file goes on to another page. Until then, rows that are missing from its end aren't omissions.
 
+## A line that can't be read
+
+When the last thing typed in a row is marked unreadable, the mark also covers each later cell in which the other copy has something. So `f001,[illegible]` stands for a whole line, and `f001,Turner,?` for all of it but the surname. Trailing separators make no difference.
+
+A covered cell is shown as `(?)`, and counts as marked unreadable in lining up, agreement, ranking, settling and charges. Two blanks still count for nothing, and a blank before the row's last entry is still a blank.
+
+A mark can't say how far it reaches, so the rule has limits:
+
+- Any mark counts, even `Han?ah`. If it's the last thing typed, a later cell that was forgotten or really is blank is covered too, and isn't charged. If anything is typed after it, it covers nothing.
+- A mark never reaches past its own row, so each unreadable line needs one.
+- If a marked row fits two neighboring lines equally well, and the other of them was skipped, it goes with the earlier one. The omission may then be shown one line too low.
+
 ## Screens and keys
 
 Tab, Left and Right change the screen, Up and Down select, and `q` quits.

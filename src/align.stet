@@ -1,5 +1,6 @@
 // Lines up the rows of two copies of a page. The rows all have the same number of entries.
 import ./entry { Row, common_ends, compare, resemble }
+import ./mark
 import ./shift
 
 // Each step uses up the next row of one copy, or of both.
@@ -137,11 +138,28 @@ fn end_cost(is_finished: Bool) -> Int {
 
 // The average cost of the columns in which either row has something. A shift counts as one slip,
 // or a shifted row would look less like itself than like its sister on the next line.
+//
+// From the marks that end a row, each column costs the same whatever the other row has, so that the
+// marks fit a line with blanks as well as a full one. One that's typed beside a blank breaks a tie.
 fn pair_cost(first: Row, second: Row) -> Int {
   shifted = shift.find(first, second)
-  var total = if shifted is none { 0 } else { similar_cost }, columns = 0
+  (first_unread, second_unread) = (mark.unread_from(first), mark.unread_from(second))
+  var total = if shifted is none { 0 } else { similar_cost }, columns = 0, tie_break = 0
   for column, ours in first {
-    theirs = second[shifted?.counterpart(column) else column]
+    their_column = shifted?.counterpart(column) else column
+    theirs = second[their_column]
+    if column >= first_unread or their_column >= second_unread {
+      columns += 1
+      total += similar_cost
+      match (ours.kind, theirs.kind) {
+        (:unreadable, :blank) if their_column < second_unread => tie_break = 1
+        (:blank, :unreadable) if column < first_unread => tie_break = 1
+        else => {}
+      }
+
+      continue
+    }
+
     verdict = compare(ours, theirs)
     if verdict is not :empty { columns += 1 }
     if verdict is :unreadable | :different {
@@ -149,5 +167,5 @@ fn pair_cost(first: Row, second: Row) -> Int {
     }
   }
 
-  if total == 0 { 0 } else { inexact_cost + total / columns }
+  if total == 0 { 0 } else { inexact_cost + total / columns + tie_break }
 }

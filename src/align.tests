@@ -1,4 +1,4 @@
-import ./fixtures { household, row }
+import ./fixtures { halls, household, row }
 
 // Draws the steps, with = for a pair and the copy's number for a row that only it has.
 fn picture(first: [Text], second: [Text], is_second_finished: Bool = true) -> Text {
@@ -60,4 +60,23 @@ test "a shifted row beside a skipped one isn't paired with its sister" {
 test "a skipped twin is noticed at once on a wide form" {
   twins = household[2..4].map(line => line + ",Yes".repeat(25))
   expect picture(twins, twins[1..], is_second_finished: false) == "1="
+}
+
+test "a marked line that fits two neighbors goes with the earlier, whichever has blanks" {
+  at = each(0..4)
+  marked: List<Text> = [each("?,,,,,,", "Hall,?,,,,,", "Holl,[illegible],,,,,")]
+  short = halls[..at] + marked + halls[at + 2..]
+  expected = "=".repeat(at + 1) + "1" + "=".repeat(4 - at)
+  expect picture(halls, short) == expected
+  expect picture(short, halls) == expected.replace("1", "2")
+}
+
+test "a marked line goes with the later of two neighbors if that fits better" {
+  expect picture(halls[4..], ["Dunn,?,,,,,"]) == "1="
+  expect picture(halls[1..3], ["?,?,?,?,?,?,?"]) == "1="
+}
+
+test "a marked line is paired with a row that's mostly blank" {
+  marked: List<Text> = [each("?,,,,,,", "?,?,?,?,?,?,?", "Hall,?,,,,,")]
+  expect picture([each("Hall,Ann,,,,,", ",,Daur,,,,")], marked, each(true, false)) == "="
 }

@@ -2,6 +2,7 @@
 import ./align { Step, align }
 import ./difference { Cell, Difference, Side, Subject, What }
 import ./entry { Entry, Row, Tally, compare }
+import ./mark
 import ./shift
 import ./slide
 import ./transcript { PageCopy }
@@ -35,11 +36,15 @@ pub fn Comparison.new(first: Frozen<PageCopy>, second: Frozen<PageCopy>) -> Comp
     == result.lines.count(line => line is :missing(_, _))
 
   width = max(widest(first.rows), widest(second.rows))
-  first_rows = padded(first.rows, width)
-  second_rows = padded(second.rows, width)
+  var first_rows = padded(first.rows, width), second_rows = padded(second.rows, width)
   steps = align(first_rows, second_rows, first.is_finished, second.is_finished)
   lines = to_lines(steps, first.value, second.value)
   pairs = lines.filter_map(line => if line is :paired(i, j) { (i, j) } else { none })
+  for (i, j) in pairs {
+    _ = mark.cover(edit first_rows[i], second_rows[j])
+    _ = mark.cover(edit second_rows[j], first_rows[i])
+  }
+
   slid = slide.find(first_rows, second_rows, pairs, width)
 
   var differences = List<Difference>(), tallies = List.filled(width, Tally {})
@@ -131,7 +136,14 @@ fn compare_rows(
   found
 }
 
-pub fn Comparison.row(self, line: Size, side: Side) -> read Row? {
+// Returns a copy's row as it was compared, with the cells that its mark covers.
+pub fn Comparison.row(self, line: Size, side: Side) -> Row? {
+  var row = copy try @typed_row(line, side)
+  if @typed_row(line, side.other()) is some(other) { _ = mark.cover(edit row, other) }
+  row
+}
+
+fn Comparison.typed_row(self, line: Size, side: Side) -> read Row? {
   at = try @lines[line].position(side)
   if side is :first { @first.rows[at] } else { @second.rows[at] }
 }

@@ -120,3 +120,8 @@ test "marks make hard handwriting of just the cells that weren't read, and charg
     }
   }
 }
+
+test "a covered cell isn't the blank that a value has moved into" {
+  page = Comparison(typed([",Mary,Hall"]), typed(["Hall,?"]))
+  expect page.tally() == Tally { unreadable: 2, different: 1 }
+}

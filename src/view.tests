@@ -283,6 +283,13 @@ test "a mark covers nothing if something is typed after it" {
   expect desk.causes() == "1 handwriting on 3, 4 misread on 3"
 }
 
+test "a covered cell doesn't look blank, and can't be ruled right" {
+  var desk = desk_for(halls, halls_with([("Mary", "Hall,?")]))
+  screen = desk.press("\r{down}2")
+  expect screen.contains("p1:2 relation Wife (?) hard handwriting") and screen.contains("5 open")
+  expect screen.contains("2 ben Hall ? (?) (?) (?) (?)") and not screen.contains("(blank)")
+}
+
 type Action = use(event: u8) | cut_file(lines: u8)
 
 test "any keys work on a screen of any size, while a file changes" (

@@ -1,0 +1,52 @@
+// How far an unreadable mark reaches when it's the last thing typed in its row.
+import ./entry { Entry, Row }
+
+// Marks each later cell in which the other copy has something. Returns how many those are.
+pub fn cover(edit row: Row, other: [Entry]) -> Size {
+  claim every column in 0..other.size {
+    if is_covered(old row, other, column) { column < row.size and row[column].kind is :unreadable }
+  }
+
+  claim row.size >= (old row).size and every column in 0..row.size {
+    if not is_covered(old row, other, column) {
+      if column < (old row).size {
+        row[column] == (old row)[column]
+      } else {
+        row[column].kind is :blank
+      }
+    }
+  }
+
+  mark = closing_mark(row) else return 0
+  row.grow_to(other.size, Entry(""))
+  var count: Size = 0
+  for column in mark + 1..other.size {
+    if other[column].kind is not :blank {
+      row[column] = Entry("(?)")
+      count += 1
+    }
+  }
+
+  count
+}
+
+spec fn is_covered(row: [Entry], other: [Entry], column: Int) -> Bool {
+  column < other.size
+    and other[column].kind is not :blank
+    and any mark in 0..min(column, row.size) {
+      row[mark].kind is :unreadable
+        and every later in mark + 1..row.size { row[later].kind is :blank }
+    }
+}
+
+// Returns the column at which the marks that end a row begin, or its size if it ends with none.
+pub fn unread_from(row: [Entry]) -> Size {
+  var start: Size = closing_mark(row) else return row.size
+  while start > 0 and row[start - 1].kind is :unreadable { start -= 1 }
+  start
+}
+
+fn closing_mark(row: [Entry]) -> Size? {
+  last = try row.find_last_where(cell => cell.kind is not :blank)
+  if row[last].kind is :unreadable { last } else { none }
+}
