@@ -1,4 +1,4 @@
-import ./fixtures { halls, household, row }
+import ./fixtures { halls, halls_with, household, row }
 import ./ruling { Ruling, is_charged }
 
 fn typed(lines: [Text], is_finished: Bool = true) -> Frozen<PageCopy> {
@@ -124,4 +124,15 @@ test "marks make hard handwriting of just the cells that weren't read, and charg
 test "a covered cell isn't the blank that a value has moved into" {
   page = Comparison(typed([",Mary,Hall"]), typed(["Hall,?"]))
   expect page.tally() == Tally { unreadable: 2, different: 1 }
+}
+
+test "a marked line is paired when it's the last that the partner has reached" {
+  page = Comparison(typed(halls[..3], is_finished: false), typed(halls_with([("Ann", "?")])))
+  expect page.lines[2] == :paired(2, 2)
+}
+
+test "a marked line is paired when the partner skips the sister beside it" {
+  (marked, skipped, row_at) = each(("Ann", "Jane", 3), ("Jane", "Ann", 2))
+  page = Comparison(typed(halls_with([(skipped, "")])), typed(halls_with([(marked, "?")])))
+  expect page.lines.filter(line => line is not :paired(_, _)) == [:missing(:first, row_at)]
 }
