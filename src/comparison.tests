@@ -136,3 +136,59 @@ test "a marked line is paired when the partner skips the sister beside it" {
   page = Comparison(typed(halls_with([(skipped, "")])), typed(halls_with([(marked, "?")])))
   expect page.lines.filter(line => line is not :paired(_, _)) == [:missing(:first, row_at)]
 }
+
+test "a marked line is paired at every stage of both files' growth" {
+  // The second page has twins, and the third is a wide form.
+  whole = each(halls, household, halls.map(line => line + ",Yes".repeat(25)))
+  at = each(0..6)
+  var marked = whole
+  marked[at] = each("[illegible]", "{whole[at].cut(',').0},?", "?,?,?,?,?,?,?")
+  (first, second) = each((whole, marked), (marked, whole))
+  for first_size in 0..=6 {
+    for second_size in 0..=6 {
+      page = Comparison(typed(first[..first_size], false), typed(second[..second_size], false))
+      expect page.lines.count(line => line is :paired(_, _)) == min(first_size, second_size)
+      expect page.lines.all(line => line is not :missing(_, _))
+    }
+  }
+}
+
+test "beside a marked line, just the rows that were skipped are omissions" {
+  // Line 9 isn't on the page, so that's no skip.
+  (at, own_skip, partner_skip) = (each(0..6), each(0, 1, 2, 3, 4, 5, 9), each(0, 1, 2, 3, 4, 5, 9))
+  var marked = halls
+  marked[at] = each("[illegible]", "{halls[at][..4]},?")
+  own = List.filled_by(6, line => line).filter(line => line != own_skip)
+  partner = List.filled_by(6, line => line).filter(line => line != partner_skip)
+
+  // The files can't show which of two neighbors a mark is for, or that two skips aren't one row.
+  if own_skip == at or own_skip == at - 1 { return }
+  between = own.count(
+    line => min(own_skip, partner_skip) < line < max(own_skip, partner_skip) and line != at
+  )
+  if own_skip != 9 and partner_skip != 9 and between == 0 { return }
+
+  (ours, theirs) = (typed(own.map(line => marked[line])), typed(partner.map(line => halls[line])))
+  side = each(Side.all)
+  page = if side is :first { Comparison(ours, theirs) } else { Comparison(theirs, ours) }
+  expect page.lines.size == 6
+  for number, line in page.lines {
+    expect (line.position(side) is none) == (number == own_skip)
+    expect (line.position(side.other()) is none) == (number == partner_skip)
+  }
+}
+
+test "a marked line that the partner skipped is one omission, even if a row beside it has a slip" {
+  beside = each("Mary", "Jane")
+  slipped = halls_with([("Ann", "")])
+    .map(line => if line.contains(beside) { line.replace(",F,", ",M,") } else { line })
+  page = Comparison(typed(slipped), typed(halls_with([("Ann", each("?", "Hall,?"))])))
+  expect page.lines.filter(line => line is not :paired(_, _)) == [:missing(:first, 2)]
+}
+
+test "marked lines that the partner skipped are omissions as soon as the next row is typed" {
+  count = each(1..=3)
+  marked = halls[..2] + List.filled(count, Text("?")) + halls[2 + count..]
+  page = Comparison(typed(halls[..2] + halls[2 + count..3 + count], false), typed(marked))
+  expect page.found() == List.filled(count, What.omission(:first))
+}
