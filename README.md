@@ -34,6 +34,7 @@ A mark can't say how far it reaches, so the rule has limits:
 - Any mark counts, even `Han?ah`. If it's the last thing typed, a later cell that was forgotten or really is blank is covered too, and isn't charged. If anything is typed after it, it covers nothing.
 - A mark never reaches past its own row, so each unreadable line needs one.
 - If a marked row fits two neighboring lines equally well, and the other of them was skipped, it goes with the earlier one. The omission may then be shown one line too low.
+- The files can't always show whether the partner typed a marked line. If the partner's row differs from the one beside the mark in just one cell, it's taken for that row, and the marked line is called skipped. And if the partner skips the marked line while its typist skips the next, the two that remain are paired.
 
 ## Screens and keys
 

@@ -19,6 +19,13 @@ const not_reached_cost = 33
 // This outweighs that discount, so an exact match just past a skipped row wins even on a wide form.
 const inexact_cost = skip_cost - not_reached_cost + 1
 
+// These cost a little more to pair than one wrong cell, and less than a wrong cell and a slip. So a
+// row goes with a mark, and not with the mark's neighbor, if it's that much unlike the neighbor.
+const free_marks = 3
+
+// A marked line was plainly skipped if the rows around it are next to each other in the other copy.
+const plain_skip_cost = skip_cost / 2
+
 pub fn align(
   first: [Row],
   second: [Row],
@@ -113,16 +120,23 @@ fn best_next_steps(
   is_second_finished: Bool,
 ) -> List<List<Step>> {
   var best = List.filled(first.size, List.filled(second.size, Step.both))
-  var costs_below =
-    List.filled_by(second.size + 1, j => (second.size - j) * end_cost(is_first_finished))
+  (first_gaps, second_gaps) = (gaps(first), gaps(second))
+  var costs_below = List.filled(second.size + 1, 0)
+  for j in reverse 0..second.size {
+    costs_below[j] = costs_below[j + 1] + second_gaps[j].cost(first, first.size, is_first_finished)
+  }
+
   for i in reverse 0..first.size {
-    var costs = List.filled(second.size + 1, (first.size - i) * end_cost(is_second_finished))
+    at_end = costs_below[second.size] + first_gaps[i].cost(second, second.size, is_second_finished)
+    var costs = List.filled(second.size + 1, at_end)
     for j in reverse 0..second.size {
-      skipping = min(costs_below[j], costs[j + 1]) + skip_cost
+      first_alone = costs_below[j] + first_gaps[i].cost(second, j, is_second_finished)
+      second_alone = costs[j + 1] + second_gaps[j].cost(first, i, is_first_finished)
+      skipping = min(first_alone, second_alone)
       pairing = costs_below[j + 1] + pair_cost(first[i], second[j])
       costs[j] = min(skipping, pairing)
       if skipping < pairing {
-        best[i][j] = if costs_below[j] <= costs[j + 1] { :first_only } else { :second_only }
+        best[i][j] = if first_alone <= second_alone { :first_only } else { :second_only }
       }
     }
 
@@ -132,8 +146,50 @@ fn best_next_steps(
   best
 }
 
-fn end_cost(is_finished: Bool) -> Int {
-  if is_finished { skip_cost } else { not_reached_cost }
+// What it takes to leave a row unpaired. `above` and `below` are the nearest rows with no
+// surcharge.
+data Gap { surcharge: Int, above: read Row?, below: read Row? }
+
+fn gaps(rows: [Row]) -> List<Gap> {
+  surcharges = rows.map(row => surcharge(row))
+  var found = List<Gap>()
+  for at, extra in surcharges {
+    above = surcharges[..at].find_last_where(other => other == 0)
+    below = surcharges[at + 1..].find_where(other => other == 0)
+    found.push(Gap {
+      surcharge: extra,
+      above: if above is some(line) { rows[line] } else { none },
+      below: if below is some(line) { rows[at + 1 + line] } else { none },
+    })
+  }
+
+  found
+}
+
+// Marks cost something to pair, so they have to cost nearly as much to skip. Otherwise the row that
+// they stand for would sooner be paired with its sister on the next line.
+fn surcharge(row: Row) -> Int {
+  start = mark.unread_from(row)
+  unread = row[..start].count(cell => cell.kind is :unreadable) + row.size - start
+  if unread <= free_marks { 0 } else { (unread - free_marks) * similar_cost / row.size }
+}
+
+// The gap is just above the other copy's row at `at`.
+fn Gap.cost(self, others: [Row], at: Int, is_other_finished: Bool) -> Int {
+  if at == others.size and not is_other_finished { return not_reached_cost }
+  if @surcharge == 0 { return skip_cost }
+
+  has_no_room = are_same(@above, others.get(at - 1)) and are_same(@below, others.get(at))
+  if has_no_room { plain_skip_cost } else { skip_cost + @surcharge }
+}
+
+fn are_same(first: read Row?, second: read Row?) -> Bool {
+  (some(ours), some(theirs)) = (first, second) else return first is none and second is none
+  for column, cell in ours {
+    if cell.key != theirs[column].key { return false }
+  }
+
+  true
 }
 
 // The average cost of the columns in which either row has something. A shift counts as one slip,
