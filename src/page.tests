@@ -1,4 +1,5 @@
-import ./fixtures { household, page_text, transcripts }
+import ./difference { Subject }
+import ./fixtures { halls_with, household, page_text, transcripts }
 
 const whole = page_text("P1", household)
 const misread = whole.replace("Louisa", "Lonisa")
@@ -57,4 +58,23 @@ test "following a growing file gives the same result as starting afresh" {
     current = pair_up(files, one_ruling(), current)
     expect current == pair_up(files, one_ruling(), Paired {})
   }
+}
+
+test "a saved ruling stays with its own row when another line has the same mark" {
+  // Bob marks Ann and Tom, and Ada skips Tom. These were saved before a mark covered anything.
+  mark = each("[illegible]", "Hall,?")
+  key = mark.lower_ascii().replace(",", "\t")
+  pairing = Pairing { page: "p1", first: "ada", second: "bob" }
+  var decided = Decisions {}
+  for (repeat, side) in [(0, Side.first), (1, Side.second)] {
+    decided.apply(
+      :settle(pairing, Subject { first: "", second: key, repeat, column: 0 }, :right(side))
+    )
+  }
+
+  ada = page_text("P1", halls_with([("Tom", "")]))
+  bob = page_text("P1", halls_with([("Ann", mark), ("Tom", mark)]))
+  page = paired([("ada", ada), ("bob", bob)], decided).pages["p1"]
+  expect page.rulings.last() == some(some(Ruling.right(:second)))
+  expect page.rulings.count(ruling => ruling is not none) == 1
 }
