@@ -192,3 +192,16 @@ test "marked lines that the partner skipped are omissions as soon as the next ro
   page = Comparison(typed(halls[..2] + halls[2 + count..3 + count], false), typed(marked))
   expect page.found() == List.filled(count, What.omission(:first))
 }
+
+test "an omission keeps its subject whichever of the other marked lines the partner has typed" (
+  is_typed: [Bool; 3],
+) {
+  mark = each("?", "Hall,?")
+  marked = typed(halls_with([("John", mark), ("Ann", mark), ("Tom", mark)]))
+  names: List<Str> = ["John", "Ann", "Tom"]
+  skipped = List.filled_by(3, at => at).filter(at => not is_typed[at])
+  none_typed = Comparison(typed(halls_with(names.map(name => (name, "")))), marked)
+  page = Comparison(typed(halls_with(skipped.map(at => (names[at], "")))), marked)
+  expect page.differences.filter(found => found.what is :omission(_)).map(found => found.subject)
+    == skipped.map(at => none_typed.differences[at].subject)
+}
