@@ -40,9 +40,12 @@ pub fn Comparison.new(first: Frozen<PageCopy>, second: Frozen<PageCopy>) -> Comp
   steps = align(first_rows, second_rows, first.is_finished, second.is_finished)
   lines = to_lines(steps, first.value, second.value)
   pairs = lines.filter_map(line => if line is :paired(i, j) { (i, j) } else { none })
+  var mostly_covered = Set<Size>()
   for (i, j) in pairs {
-    _ = mark.cover(edit first_rows[i], second_rows[j])
-    _ = mark.cover(edit second_rows[j], first_rows[i])
+    covered = mark.cover(edit first_rows[i], second_rows[j])
+      + mark.cover(edit second_rows[j], first_rows[i])
+    filled = first_rows[i].count(cell => cell.kind is not :blank)
+    if 3 * covered >= 2 * filled { mostly_covered.add(i) }
   }
 
   slid = slide.find(first_rows, second_rows, pairs, width)
@@ -66,6 +69,15 @@ pub fn Comparison.new(first: Frozen<PageCopy>, second: Frozen<PageCopy>) -> Comp
       (row_key(first.rows, line.position(:first)), row_key(second.rows, line.position(:second)))
     repeat = repeats.get(keys) else 0
     repeats[keys] = repeat + 1
+
+    // Saved rulings may have such a line as two omissions. It keeps their places among the repeats,
+    // or those rulings would pass to a skipped row further down that reads the same.
+    if line is :paired(i, _) and mostly_covered.has(i) {
+      for alone in [(keys.0, Text("")), (Text(""), keys.1)] {
+        repeats[alone] = (repeats.get(alone) else 0) + 1
+      }
+    }
+
     differences.append(found.map(what => Difference {
       line: at,
       what,

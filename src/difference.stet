@@ -19,6 +19,7 @@ pub type What = omission(missing_from: Side) | shift(Shift) | cell(Cell)
 
 // Identifies a difference by what was typed in its two rows. A row's number would change when a row
 // above it is put back. `repeat` counts the earlier lines of the page that read just the same.
+// For an omission, that includes a row whose line is mostly covered by a mark.
 pub data Subject { first: Text, second: Text, repeat: Size, column: Size }
 
 pub data Difference { line: Size, what: What, subject: Subject }

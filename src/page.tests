@@ -78,3 +78,14 @@ test "a saved ruling stays with its own row when another line has the same mark"
   expect page.rulings.last() == some(some(Ruling.right(:second)))
   expect page.rulings.count(ruling => ruling is not none) == 1
 }
+
+test "a saved ruling for a blank that's now covered stays settled, and charges nobody" {
+  subject = Subject { first: "hall\tann\twife", second: "hall\t?", repeat: 0, column: 2 }
+  var decided = Decisions {}
+  decided.apply(
+    :settle(Pairing { page: "p1", first: "ada", second: "bob" }, subject, :right(each(Side.all)))
+  )
+  page = paired([("ada", "P1,Hall,Ann,Wife\n"), ("bob", "P1,Hall,?\n")], decided).pages["p1"]
+  expect page.rulings is [none, some(_)]
+  expect not Side.all.any(side => page.is_charged(1, side))
+}
