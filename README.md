@@ -32,6 +32,7 @@ A covered cell is shown as `(?)`, and counts as marked unreadable in lining up, 
 A mark can't say how far it reaches, so the rule has limits:
 
 - Any mark counts, even `Han?ah`. If it's the last thing typed, a later cell that was forgotten or really is blank is covered too, and isn't charged. If anything is typed after it, it covers nothing.
+- If the values before the mark are in the wrong columns, that shift is still one difference, and can be charged. It takes in any marked or covered cell that they belong in.
 - A mark never reaches past its own row, so each unreadable line needs one.
 - If a marked row fits two neighboring lines equally well, and the other of them was skipped, it goes with the earlier one. The omission may then be shown one line too low.
 - The files can't always show whether the partner typed a marked line. If the partner's row differs from the one beside the mark in just one cell, it's taken for that row, and the marked line is called skipped. And if the partner skips the marked line while its typist skips the next, the two that remain are paired.
@@ -57,9 +58,10 @@ To settle a difference, press `1` or `2` for the copy that's right, `t` to type 
 - A difference that has no ruling is charged to nobody. A page adds no more to a volunteer's charges than it has rulings, and with no rulings there are no mistakes to practice. Nobody is charged if they were ruled right or marked the entry unreadable, or if it was ruled illegible.
 - A decision settles or reopens only the difference that it names, and acknowledging a pattern settles none. If saving a decision fails, the report isn't changed.
 - Two entries are confirmed exactly when both are readable values that match. An entry with a `?` is always unreadable, and counting a pair that has an unreadable entry confirms nothing.
+- Covering one row against another marks exactly the cells that the rule for an unreadable line names, and leaves the others as they were.
 
 ## What's only tested
 
-Lining up copies that are unfinished or have other mistakes too, and telling a skipped row from one that hasn't been reached. Reading the files, recognizing the other marks, finding shifts and confusions, adding up the totals, ranking, and the screens. Rulings staying with their rows as files change, and surviving a power cut or a second coordinator.
+Lining up copies that are unfinished or have other mistakes too, and telling a skipped row from one that hasn't been reached. That a marked line finds its partner, and that its covered cells reach the figures and the charges. Reading the files, recognizing the other marks, finding shifts and confusions, adding up the totals, ranking, and the screens. Rulings staying with their rows as files change, and surviving a power cut or a second coordinator.
 
 The runtime enforces that nothing is written outside review/.

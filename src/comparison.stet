@@ -91,7 +91,7 @@ pub fn Comparison.new(first: Frozen<PageCopy>, second: Frozen<PageCopy>) -> Comp
 fn widest(rows: [Row]) -> Size { rows.map(row => row.size).max() else 0 }
 
 fn padded(rows: [Row], width: Size) -> List<Row> {
-  rows.map(row => row + List.filled(width - row.size, Entry("")))
+  rows.map(row => row + List.filled(width - row.size, Entry.blank()))
 }
 
 fn row_key(rows: [Row], position: Size?) -> Text {

@@ -29,6 +29,8 @@ pub fn Entry.new(typed: Str) -> Entry {
   Entry { text, key, kind }
 }
 
+pub fn Entry.blank() -> Entry { Entry { text: "", key: "", kind: :blank } }
+
 fn says_unreadable(key: Str) -> Bool { key.contains("unreadable") or key.contains("illegible") }
 
 pub type Verdict = confirmed | empty | unreadable | different

@@ -3,10 +3,12 @@ import ./entry { Entry, Row }
 
 // Marks each later cell in which the other copy has something. Returns how many those are.
 pub fn cover(edit row: Row, other: [Entry]) -> Size {
+  // A covered cell is unreadable, so it's never confirmed or charged.
   claim every column in 0..other.size {
     if is_covered(old row, other, column) { column < row.size and row[column].kind is :unreadable }
   }
 
+  // Nothing else changes, and a blank stays a blank.
   claim row.size >= (old row).size and every column in 0..row.size {
     if not is_covered(old row, other, column) {
       if column < (old row).size {
@@ -18,7 +20,7 @@ pub fn cover(edit row: Row, other: [Entry]) -> Size {
   }
 
   mark = closing_mark(row) else return 0
-  row.grow_to(other.size, Entry(""))
+  row.grow_to(other.size, Entry.blank())
   var count: Size = 0
   for column in mark + 1..other.size {
     if other[column].kind is not :blank {
