@@ -21,8 +21,8 @@ def wait_for(keyboard, text):
         output += os.read(keyboard, 65536)
 
 
-def check(folder, pages, rows):
-    differences = made_up_archive.make(folder, pages, rows)
+def check(folder, pages, rows, unread_share=0):
+    differences = made_up_archive.make(folder, pages, rows, unread_share)
     keyboard, terminal = pty.openpty()
     fcntl.ioctl(terminal, termios.TIOCSWINSZ, struct.pack("4H", 24, 100, 0, 0))
     started = time.monotonic()
@@ -41,3 +41,5 @@ def check(folder, pages, rows):
 
 check("many-pages", 2000, 50)
 check("one-long-page", 1, 2000)
+check("many-marked-pages", 2000, 50, unread_share=0.05)
+check("one-long-marked-page", 1, 2000, unread_share=0.05)

@@ -47,8 +47,11 @@ def mistyped(rng, row, volunteer, hand):
     return row
 
 
-def make(folder, pages, rows_per_page):
-    """Writes the archive, and returns how many differences it has."""
+def make(folder, pages, rows_per_page, unread_share=0):
+    """Writes the archive, and returns how many differences it has.
+
+    `unread_share` of the lines are cut short by a mark, in one copy.
+    """
     rng = random.Random(1881)
     pairs = list(itertools.combinations(VOLUNTEERS, 2))
     files = {f"volunteers/{name}.csv": [HEADER] for name in VOLUNTEERS}
@@ -61,8 +64,14 @@ def make(folder, pages, rows_per_page):
         skipped = rng.randrange(2 * rows_per_page)
         for at, row in enumerate(original_page(rng, rows_per_page)):
             careless, careful = rng.sample(pair, 2)
-            typed = None if at == skipped else mistyped(rng, row, careless, hand)
-            differences += typed != row
+            # A mark just below a skipped row would go with that row, so none is put there.
+            if unread_share and at not in (skipped, skipped + 1) and rng.random() < unread_share:
+                read = rng.choice([0, 0, 1, 2])
+                typed = row[:read] + ["[illegible]"]
+                differences += sum(cell != "" for cell in row[read:])
+            else:
+                typed = None if at == skipped else mistyped(rng, row, careless, hand)
+                differences += typed != row
             for name, cells in [(careless, typed), (careful, row)]:
                 if cells:
                     files[f"volunteers/{name}.csv"].append(",".join([page] + cells) + "\n")
