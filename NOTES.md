@@ -1,7 +1,7 @@
 # Notes
 
 ## Open questions
-None.
+- Rules 1 and 8 clash where the files can be read either way: my partner skipped my marked line and got one cell wrong in the next, or typed my line and skipped its twin. Rule 1 is kept, so the marked line is called skipped. Is that the right way round?
 
 ## Rules that must always hold
 1. One skipped row counts as one omission, and doesn't spoil the rows below it.
@@ -21,7 +21,7 @@ None.
 - A damaged file is left out and reported. Damaged decisions are never saved over, and stop the program from starting.
 - Of three or more copies of a page, the pair that has rulings is compared, or else the longest two.
 - Rows are paired by likeness. If each volunteer skips a different one of two similar neighbors, the two that remain are paired and differ cell by cell.
-- A marked line goes with a line that the other copy has marked too, sooner than with a readable neighbor. A mark typed beside a blank fits a little worse than one beside an entry.
+- A mark that's typed where the other copy has a blank fits a little worse than one where it has an entry.
 - Agreement is the confirmed share of the cells that were compared, rounded down. It leaves out pairs of blanks, skipped rows and shifted cells, and settling doesn't change it. Both of a page's volunteers share it.
 - Values that are one or two columns to the side make one difference for their row. A column that's a row out of step is recognized once three distinct values have moved, and has a difference for each cell.
 - A confusion is of one or two letters or digits, and is a pattern from its third case. A shift is one from its first. Settled cases still count.

@@ -35,7 +35,9 @@ A mark can't say how far it reaches, so the rule has limits:
 - If the values before the mark are in the wrong columns, that shift is still one difference, and can be charged. It takes in any marked or covered cell that they belong in.
 - A mark never reaches past its own row, so each unreadable line needs one.
 - If a marked row fits two neighboring lines equally well, and the other of them was skipped, it goes with the earlier one. The omission may then be shown one line too low.
-- The files can't always show whether the partner typed a marked line. If the partner's row differs from the one beside the mark in just one cell, it's taken for that row, and the marked line is called skipped. And if the partner skips the marked line while its typist skips the next, the two that remain are paired.
+- If the partner skipped a row, the files can't always show which. A row of theirs that differs from the mark's neighbor by only one wrong cell or a few slips, as a twin's might, is taken for that neighbor, and the marked line is called skipped. A row that differs more goes with the mark.
+- If the partner skips a marked line, and its typist skips the line beside it, the two that remain are usually paired.
+- Near a skipped row, a marked line goes with one that the partner marked too, sooner than with a readable neighbor. If the two marks were really for different lines, a row beside them may be paired wrongly.
 
 ## Screens and keys
 

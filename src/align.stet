@@ -19,8 +19,9 @@ const not_reached_cost = 33
 // This outweighs that discount, so an exact match just past a skipped row wins even on a wide form.
 const inexact_cost = skip_cost - not_reached_cost + 1
 
-// These cost a little more to pair than one wrong cell, and less than a wrong cell and a slip. So a
-// row goes with a mark, and not with the mark's neighbor, if it's that much unlike the neighbor.
+// This many of a row's marks add nothing to the cost of skipping it. To pair, they cost more than
+// one wrong cell, and less than a wrong cell and a slip. That's how unlike a mark's neighbor a row
+// has to be before it goes with the mark instead.
 const free_marks = 3
 
 // A marked line was plainly skipped if the rows around it are next to each other in the other copy.

@@ -153,6 +153,17 @@ test "a marked line is paired at every stage of both files' growth" {
   }
 }
 
+test "a line that both volunteers marked is paired, whether its neighbor is skipped or not reached" {
+  (ours, theirs) = (each("?", "Hall,?", "?,?,?,?,?,?,?"), each("[illegible]", "Hall,[illegible]"))
+  whole = typed(halls_with([("Ann", ours)]))
+  growing = typed(halls_with([("Ann", theirs)])[..3], is_finished: false)
+  expect Comparison(whole, growing).lines[2] == :paired(2, 2)
+
+  (skipped, at) = each(("Mary", 1), ("Jane", 2))
+  page = Comparison(whole, typed(halls_with([("Ann", theirs), (skipped, "")])))
+  expect page.lines[2] == :paired(2, at)
+}
+
 test "beside a marked line, just the rows that were skipped are omissions" {
   // Line 9 isn't on the page, so that's no skip.
   (at, own_skip, partner_skip) = (each(0..6), each(0, 1, 2, 3, 4, 5, 9), each(0, 1, 2, 3, 4, 5, 9))
