@@ -1,5 +1,6 @@
 // The state of the interface, and the actions that reach the archive.
 import ./archive { Archive }
+import ./bookmark { Bookmark }
 import ./cursor { Cursor }
 import ./decisions { Change, Pairing }
 import ./difference { Subject }
@@ -17,7 +18,7 @@ pub table Tab | title: Str {
 pub type Scope = page(key: Text) | pattern(Topic)
 
 // A third reading that's being typed. It names its difference, since the list may change meanwhile.
-pub data Draft { pairing: Pairing, subject: Subject, title: Text, text: Text = "" }
+pub data Draft { pairing: Pairing, bookmark: Bookmark, title: Text, text: Text = "" }
 
 pub type Notice = done(Text) | failed(Text)
 

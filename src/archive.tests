@@ -19,7 +19,7 @@ fn Archive.rulings(self) -> List<Ruling?> { @report.page("p1").rulings }
 
 fn Archive.settle(edit self, difference: Size) {
   page = @report.page("p1")
-  @decide(:settle(page.pairing, page.comparison.differences[difference].subject, :right(:first)))
+  @decide(:settle(page.pairing, page.bookmark(difference), :right(:first)))
 }
 
 test "new rows and removed files are noticed" {

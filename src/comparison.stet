@@ -1,8 +1,10 @@
 // The two copies of a page side by side, with their differences. It doesn't say who is right.
 import ./align { Step, align }
-import ./difference { Cell, Difference, Side, Subject, What }
+import ./bookmark { Snapshot }
+import ./difference { Cell, Difference, Side, Spot, Subject, What }
 import ./entry { Entry, Row, Tally, compare }
 import ./mark
+import ./outline
 import ./shift
 import ./slide
 import ./transcript { PageCopy }
@@ -23,6 +25,7 @@ pub fn Line.position(self, side: Side) -> Size? {
 pub type Comparison {
   pub readonly first: Frozen<PageCopy>,
   pub readonly second: Frozen<PageCopy>,
+  pub readonly snapshot: Snapshot,
   pub readonly lines: List<Line> = [],
   pub readonly differences: List<Difference> = [],
   // One for each column. Skipped rows and shifted cells say nothing about how well a column was
@@ -65,8 +68,8 @@ pub fn Comparison.new(first: Frozen<PageCopy>, second: Frozen<PageCopy>) -> Comp
 
     if found.is_empty() { continue }
 
-    keys =
-      (row_key(first.rows, line.position(:first)), row_key(second.rows, line.position(:second)))
+    (first_row, second_row) = (line.position(:first), line.position(:second))
+    keys = (row_key(first.rows, first_row), row_key(second.rows, second_row))
     repeat = repeats.get(keys) else 0
     repeats[keys] = repeat + 1
 
@@ -81,11 +84,16 @@ pub fn Comparison.new(first: Frozen<PageCopy>, second: Frozen<PageCopy>) -> Comp
     differences.append(found.map(what => Difference {
       line: at,
       what,
-      subject: Subject { first: keys.0, second: keys.1, repeat, column: what.first_column() },
+      spot: Spot {
+        subject: Subject { first: keys.0, second: keys.1, repeat, column: what.first_column() },
+        first_row,
+        second_row,
+      },
     }))
   }
 
-  Comparison { first, second, lines, differences, tallies }
+  snapshot = Snapshot { first: outline.of(first.rows), second: outline.of(second.rows) }
+  Comparison { first, second, snapshot, lines, differences, tallies }
 }
 
 fn widest(rows: [Row]) -> Size { rows.map(row => row.size).max() else 0 }

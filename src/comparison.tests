@@ -33,7 +33,7 @@ test "every row of each copy is on one line, in order" (
     == List.filled_by(first.size, at => at)
   expect page.lines.filter_map(line => line.position(:second))
     == List.filled_by(second.size, at => at)
-  expect Set.of(page.differences.map(found => found.subject)).size == page.differences.size
+  expect Set.of(page.differences.map(found => found.spot.subject)).size == page.differences.size
 }
 
 test "rows that a volunteer hasn't reached aren't omissions" {
@@ -61,7 +61,7 @@ test "a difference keeps its subject when a row above it is put back" {
   last: List<Text> = ["Bunce,Louisa,Wife,67,Laundress,Essex"]
   before = Comparison(typed(household), typed(household[1..6] + last))
   after = Comparison(typed(household), typed(household[..6] + last))
-  expect after.differences.map(found => found.subject) == [before.differences[1].subject]
+  expect after.differences.map(found => found.spot.subject) == [before.differences[1].spot.subject]
 }
 
 type Column = Int where 0 <= it <= 6
@@ -107,13 +107,13 @@ test "marks make hard handwriting of just the cells that weren't read, and charg
   page = Comparison(typed(first), typed(second))
   expect page.lines == List.filled_by(6, at => Line.paired(at, at))
   expect page.tally() == Tally { confirmed, unreadable: unread.size }
-  expect page.differences.map(found => (Int(found.line), Int(found.subject.column))) == unread
+  expect page.differences.map(found => (Int(found.line), Int(found.spot.subject.column))) == unread
   for found in page.differences {
     for (side, effort) in [
       (Side.first, drawn[found.line].first),
       (Side.second, drawn[found.line].second),
     ] {
-      if not effort.has_given_up(found.subject.column) { continue }
+      if not effort.has_given_up(found.spot.subject.column) { continue }
       for verdict in [Ruling.right(side.other()), :reading("Smith"), :reading("")] {
         expect not is_charged(side, found.what, verdict)
       }
@@ -213,6 +213,8 @@ test "an omission keeps its subject whichever of the other marked lines the part
   skipped = List.filled_by(3, at => at).filter(at => not is_typed[at])
   none_typed = Comparison(typed(halls_with(names.map(name => (name, "")))), marked)
   page = Comparison(typed(halls_with(skipped.map(at => (names[at], "")))), marked)
-  expect page.differences.filter(found => found.what is :omission(_)).map(found => found.subject)
-    == skipped.map(at => none_typed.differences[at].subject)
+  expect page.differences
+      .filter(found => found.what is :omission(_))
+      .map(found => found.spot.subject)
+    == skipped.map(at => none_typed.differences[at].spot.subject)
 }

@@ -17,12 +17,20 @@ pub fn Cell.entry(self, side: Side) -> read Entry {
 
 pub type What = omission(missing_from: Side) | shift(Shift) | cell(Cell)
 
-// Identifies a difference by what was typed in its two rows. A row's number would change when a row
-// above it is put back. `repeat` counts the earlier lines of the page that read just the same.
-// For an omission, that includes a row whose line is mostly covered by a mark.
+// What was typed in a difference's two rows. `repeat` counts the earlier lines of the page that
+// read just the same. For an omission, that includes a row whose line is mostly covered by a mark.
+// It changes when one of those is corrected, so it takes a Bookmark to find a difference again
+// later.
 pub data Subject { first: Text, second: Text, repeat: Size, column: Size }
 
-pub data Difference { line: Size, what: What, subject: Subject }
+pub fn Subject.reads_like(self, other: Subject) -> Bool {
+  @column == other.column and @first == other.first and @second == other.second
+}
+
+// The numbers are positions among a copy's rows. A copy that lacks the row has none.
+pub data Spot { subject: Subject, first_row: Size?, second_row: Size? }
+
+pub data Difference { line: Size, what: What, spot: Spot }
 
 pub fn What.first_column(self) -> Size {
   match self {

@@ -1,4 +1,5 @@
 // Pairs up the volunteers' copies of each page, and puts the coordinator's rulings beside them.
+import ./bookmark { Bookmark }
 import ./comparison { Comparison }
 import ./decisions { Decisions, Pairing }
 import ./difference { Difference, Side }
@@ -28,6 +29,10 @@ pub fn Page.side_of(self, volunteer: Str) -> Side? {
 pub fn Page.column_name(self, column: Size) -> Text { @columns.get(column) else "(extra)" }
 
 pub fn Page.difference(self, at: Size) -> read Difference { @comparison.differences[at] }
+
+pub fn Page.bookmark(self, at: Size) -> Bookmark {
+  Bookmark { snapshot: @comparison.snapshot, spot: @difference(at).spot }
+}
 
 pub fn Page.is_charged(self, difference: Size, side: Side) -> Bool {
   claim if @rulings[difference] is none { not result }
@@ -72,7 +77,7 @@ pub fn pair_up(transcripts: Transcripts, decided: Decisions, earlier: Paired) ->
     }
 
     compared = reuse_or_compare(first.pages[key], second.pages[key], earlier.pages.get(key))
-    rulings = compared.differences.map(found => decided.ruling(pairing, found.subject))
+    rulings = decided.rulings(pairing, compared.snapshot, compared.differences)
     paired.pages[key] = Page { pairing, columns: first.columns, comparison: compared, rulings }
   }
 
@@ -94,7 +99,7 @@ fn choose_pair(
 
   pairs.max_by(
     pair => (
-      decided.rulings.get(pair) is some(rulings) and not rulings.is_empty(),
+      decided.has_rulings(pair),
       transcripts[pair.first].pages[key].rows.size + transcripts[pair.second].pages[key].rows.size,
     )
   )

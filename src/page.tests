@@ -12,7 +12,7 @@ fn paired(files: [(Str, Str)], decided: Decisions = Decisions {}) -> Paired {
 fn one_ruling() -> Decisions {
   page = paired([("ann", whole), ("bob", misread)]).pages["p1"]
   var decided = Decisions {}
-  decided.apply(:settle(page.pairing, page.comparison.differences[0].subject, :right(:first)))
+  decided.apply(:settle(page.pairing, page.bookmark(0), :right(:first)))
   decided
 }
 
@@ -67,9 +67,8 @@ test "a saved ruling stays with its own row when another line has the same mark"
   pairing = Pairing { page: "p1", first: "ada", second: "bob" }
   var decided = Decisions {}
   for (repeat, side) in [(0, Side.first), (1, Side.second)] {
-    decided.apply(
-      :settle(pairing, Subject { first: "", second: key, repeat, column: 0 }, :right(side))
-    )
+    subject = Subject { first: "", second: key, repeat, column: 0 }
+    decided.legacy.get_or_insert(pairing, Map())[subject] = :right(side)
   }
 
   ada = page_text("P1", halls_with([("Tom", "")]))
@@ -82,9 +81,8 @@ test "a saved ruling stays with its own row when another line has the same mark"
 test "a saved ruling for a blank that's now covered stays settled, and charges nobody" {
   subject = Subject { first: "hall\tann\twife", second: "hall\t?", repeat: 0, column: 2 }
   var decided = Decisions {}
-  decided.apply(
-    :settle(Pairing { page: "p1", first: "ada", second: "bob" }, subject, :right(each(Side.all)))
-  )
+  pairing = Pairing { page: "p1", first: "ada", second: "bob" }
+  decided.legacy[pairing] = Map.of_pairs([(subject, Ruling.right(each(Side.all)))])
   page = paired([("ada", "P1,Hall,Ann,Wife\n"), ("bob", "P1,Hall,?\n")], decided).pages["p1"]
   expect page.rulings is [none, some(_)]
   expect not Side.all.any(side => page.is_charged(1, side))

@@ -290,6 +290,50 @@ test "a covered cell doesn't look blank, and can't be ruled right" {
   expect screen.contains("2 ben Hall ? (?) (?) (?) (?)") and not screen.contains("(blank)")
 }
 
+// The page has a nameless lodger of each of these ages, on lines 2, 4 and so on.
+fn lodgers(ages: [Int]) -> List<Text> {
+  var rows = List<Text>()
+  for at, age in ages { rows += [halls[at], "NK,NK,Lodger,M,{age},Sailor,NK"] }
+  rows
+}
+
+fn retype(volunteer: Str, rows: [Text]) {
+  path: Path = "census/volunteers/{volunteer}.csv"
+  io.save(path, "{io.read_text(path).lines()[0]}\n{page_text("p1", rows)}")
+}
+
+test "a ruling doesn't pass to a line that reads the same when its own is corrected" {
+  var desk = desk_for(lodgers([30, 30]), lodgers([50, 50]))
+  expect desk.press("\r2").contains("p1:2 age 30 50 ✓ ben is right\np1:4 age 30 50 one-off")
+
+  retype("ben", lodgers([30, 50]))
+  expect desk.wait().contains("p1:4 age 30 50 one-off")
+  expect desk.press("{escape}\t\t\t").contains("ada 1 96.2% 1 ·\nben 1 96.2% 1 ·")
+
+  var restarted = Desk()
+  expect restarted.press("\r").contains("p1:4 age 30 50 one-off")
+}
+
+test "a ruling stays when a line above it that reads the same is corrected" {
+  var desk = desk_for(lodgers([30, 30]), lodgers([50, 50]))
+  _ = desk.press("\r{down}2")
+  retype("ben", lodgers([30, 50]))
+  expect desk.wait().contains("p1:4 age 30 50 ✓ ben is right")
+  expect desk.press("1").contains("p1:4 age 30 50 ✓ ada is right")
+  expect desk.press("u").contains("p1:4 age 30 50 one-off")
+
+  retype("ben", lodgers([50, 50]))
+  expect not desk.wait().contains("✓")
+}
+
+test "a reading doesn't go to a line that reads the same, if its own is corrected meanwhile" {
+  var desk = desk_for(lodgers([30, 30]), lodgers([50, 50]))
+  _ = desk.press("\rt40")
+  retype("ben", lodgers([30, 50]))
+  _ = desk.wait()
+  expect desk.press("\r").contains("p1:4 age 30 50 one-off")
+}
+
 type Action = use(event: u8) | cut_file(lines: u8)
 
 test "any keys work on a screen of any size, while a file changes" (

@@ -57,7 +57,7 @@ fn title(scope: Scope, report: Report) -> Text {
 }
 
 fn identity(place: Place, report: Report) -> (Text, Subject) {
-  (place.page, report.page(place.page).difference(place.difference).subject)
+  (place.page, report.page(place.page).difference(place.difference).spot.subject)
 }
 
 fn list(places: [Place], selected: Size, report: Report) -> Size {

@@ -12,21 +12,21 @@ pub fn handle_keys(edit app: App, page: Page, at: Size) {
     // A mark isn't a reading, so it can't be the right one.
     is_mark = found.what is :cell(cell) and cell.entry(side).kind is :unreadable
     if not is_mark and ui.is_pressed(:char(key), help: "is right") {
-      app.decide(:settle(page.pairing, found.subject, :right(side)))
+      app.decide(:settle(page.pairing, page.bookmark(at), :right(side)))
     }
   }
 
   if found.what is :cell(cell) and ui.is_pressed(:char('t'), help: "type it") {
     title = "{page.name()}, line {found.line + 1}, {page.column_name(cell.column)}"
-    app.draft = Draft { pairing: page.pairing, subject: found.subject, title }
+    app.draft = Draft { pairing: page.pairing, bookmark: page.bookmark(at), title }
   }
 
   if ui.is_pressed(:char('i'), help: "illegible") {
-    app.decide(:settle(page.pairing, found.subject, :illegible))
+    app.decide(:settle(page.pairing, page.bookmark(at), :illegible))
   }
 
   if page.rulings[at] is not none and ui.is_pressed(:char('u'), help: "reopen") {
-    app.decide(:reopen(page.pairing, found.subject))
+    app.decide(:reopen(page.pairing, page.bookmark(at)))
   }
 }
 
@@ -40,7 +40,7 @@ pub fn reading_dialog(edit app: App) {
       app.decide(
         :settle(
           draft.pairing,
-          draft.subject,
+          draft.bookmark,
           if reading.kind is :unreadable { :illegible } else { :reading(reading.text) },
         )
       )
