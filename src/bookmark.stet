@@ -19,14 +19,24 @@ pub fn Moves.new(then: Snapshot, now: Snapshot) -> Moves {
   Moves { first: follow(then.first, now.first), second: follow(then.second, now.second) }
 }
 
-// A difference is the same one if it reads the same, and its row was followed there in one copy,
-// and in neither to somewhere else.
+// A difference is the same one if it reads the same, one copy's row was followed there, and the
+// other copy doesn't say otherwise.
 pub fn Moves.lead(self, then: Spot, now: Spot) -> Bool {
-  (first, second) = (moved(@first, then.first_row), moved(@second, then.second_row))
-  (first is not none or second is not none)
-    and (first is none or first == now.first_row)
-    and (second is none or second == now.second_row)
+  (vouches(@first, then.first_row, now.first_row)
+      or vouches(@second, then.second_row, now.second_row))
+    and allows(@first, then.first_row, now.first_row)
+    and allows(@second, then.second_row, now.second_row)
     and then.subject.reads_like(now.subject)
+}
+
+fn vouches(places: [Size?], then: Size?, now: Size?) -> Bool {
+  now is not none and moved(places, then) == now
+}
+
+// A row that was lost may be any that isn't known to be some other row.
+fn allows(places: [Size?], then: Size?, now: Size?) -> Bool {
+  if then is none or now is none { return then == now }
+  if moved(places, then) is some(row) { row == now } else { not places.has(now) }
 }
 
 fn moved(places: [Size?], row: Size?) -> Size? { try places.get(try row) }

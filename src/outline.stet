@@ -28,8 +28,8 @@ pub fn are_alike(one: Fingerprint, other: Fingerprint) -> Bool {
 
 // Correcting a cell and typing on is a likelier story than putting a row back, so it costs less.
 const correction_cost = 1
-const append_cost = 8
-const row_cost = 10  // For a row that's put in, taken out or replaced.
+const append_cost = 8  // For a row that's typed past where the copy used to end.
+const row_cost = 10    // For a row that's put in, taken out or replaced.
 
 type Edit = keep | remove | insert
 
@@ -71,7 +71,11 @@ fn kept_rows(
 // to removing in the first, and to inserting in the second.
 fn best_next_edits(then: [Fingerprint], now: [Fingerprint]) -> List<List<(Edit, Edit)>> {
   var best = List.filled(then.size, List.filled(now.size, (Edit.keep, Edit.keep)))
-  var costs_below = List.filled_by(now.size + 1, j => (now.size - j) * append_cost)
+  var costs_below = List.filled(now.size + 1, 0)
+  for j in reverse 0..now.size {
+    costs_below[j] = costs_below[j + 1] + if j < then.size { row_cost } else { append_cost }
+  }
+
   for i in reverse 0..then.size {
     var costs = List.filled(now.size + 1, costs_below[now.size] + row_cost)
     for j in reverse 0..now.size {

@@ -25,6 +25,7 @@ test "a row isn't taken for another that reads the same" {
   expect followed("xya", "xaya") == "023"
   expect followed("aaa", "aAa") == "0-2"
   expect followed("aa", "aaa") == "01"
+  expect followed("xa", "Xaya") == "-1"
 }
 
 test "a corrected row isn't taken for a twin that was typed later" {
@@ -36,6 +37,7 @@ test "a row is lost if the copy can't show which of two it is" {
   expect followed("xaay", "xay") == "0--2"
   expect followed("xay", "xaay") == "0-3"
   expect followed("xababy", "xaby") == "0----3"
+  expect followed("xab", "xba") == "0--"
 }
 
 test "a fingerprint is what earlier versions saved" {
@@ -45,11 +47,13 @@ test "a fingerprint is what earlier versions saved" {
 type Letter = Int where 0 <= it <= 3
 type Letters = List<Letter> where it.size <= 5
 
-data Story { cost: Int, places: List<Size?> }
+data Story { cost: Int, appended: Int, places: List<Size?> }
 
 // Lists every series of edits from `then` to now[at..].
 fn stories(then: [Letter], now: [Letter], at: Size) -> List<Story> {
-  if then.is_empty() { return [Story { cost: 8 * (now.size - at), places: [] }] }
+  if then.is_empty() {
+    return [Story { cost: 0, appended: now.size - at, places: [] }]
+  }
 
   var found = preceded(stories(then[1..], now, at), 10, [none])
   if at < now.size {
@@ -63,11 +67,16 @@ fn stories(then: [Letter], now: [Letter], at: Size) -> List<Story> {
 }
 
 fn preceded(rest: [Story], cost: Int, places: [Size?]) -> List<Story> {
-  rest.map(story => Story { cost: cost + story.cost, places: places + story.places })
+  rest.map(story => Story { ..story, cost: cost + story.cost, places: places + story.places })
 }
 
 test "a row is found just where all the cheapest edits put it" (then: Letters, now: Letters) {
-  all = stories(then, now, 0)
+  growth = max(now.size - then.size, 0)
+  all = stories(then, now, 0).map(story => Story {
+    ..story,
+    cost: story.cost + 10 * story.appended - 2 * min(story.appended, growth),
+  })
+
   least = all.map(story => story.cost).min()
   cheapest = all.filter(story => story.cost == least)
   rows = spelled("aAbB")
