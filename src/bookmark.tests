@@ -48,12 +48,13 @@ fn Typist.change_to(edit self, next: Typist, layout: Str) {
 }
 
 // A difference as someone who has the original would name it. A copy has one row of it, or none.
-data Origin { rows: [List<Source>; 2], column: Size }
+data Origin { rows: [List<Source>; 2], column: Size, files: List<List<Source>> }
 
 fn origins(page: Page, files: [List<Source>]) -> List<Origin> {
   page.comparison.differences.map(found => Origin {
     rows: [row_at(files[0], found.spot.first_row), row_at(files[1], found.spot.second_row)],
     column: found.spot.subject.column,
+    files,
   })
 }
 
@@ -61,8 +62,8 @@ fn row_at(file: [Source], position: Size?) -> List<Source> {
   if position is some(at) { [file[at]] } else { [] }
 }
 
-// If one of its rows has gone, a difference lasts while the other faces a row that reads the same.
-fn Origin.has_become(self, now: Origin, files: [List<Source>]) -> Bool {
+// If one of its rows has gone, a difference lasts while the other faces a new one that's the same.
+fn Origin.has_become(self, now: Origin) -> Bool {
   @column == now.column
     and [0, 1].any(side => @rows[side] == now.rows[side] and not @rows[side].is_empty())
     and [0, 1].all(
@@ -70,7 +71,8 @@ fn Origin.has_become(self, now: Origin, files: [List<Source>]) -> Bool {
         or (@rows[side] is [was]
           and now.rows[side] is [row]
           and was.text == row.text
-          and not files[side].has(was))
+          and not now.files[side].has(was)
+          and not @files[side].has(row))
     )
 }
 
@@ -95,7 +97,7 @@ fn play(layout: Str, start: [[Typed; 3]; 2], reached: Size, events: [Event]) {
     listed = origins(page, files)
     if event is :decide(choice, right) and not listed.is_empty() {
       at = choice % listed.size
-      model.retain(made => not made.0.has_become(listed[at], files))
+      model.retain(made => not made.0.has_become(listed[at]))
       if right is some(side) {
         decided.apply(:settle(page.pairing, page.bookmark(at), :right(side)))
         model.push((listed[at], :right(side)))
@@ -105,7 +107,7 @@ fn play(layout: Str, start: [[Typed; 3]; 2], reached: Size, events: [Event]) {
     }
 
     for at, shown in looked_at(files, decided).rulings {
-      about_it = model.filter(made => made.0.has_become(listed[at], files)).map(made => made.1)
+      about_it = model.filter(made => made.0.has_become(listed[at])).map(made => made.1)
       expect shown == if Set.of(about_it).size == 1 { about_it.first() } else { none }
     }
   }
