@@ -1,10 +1,11 @@
 // The state of the interface, and the actions that reach the archive.
 import ./archive { Archive }
-import ./bookmark { Bookmark }
+import ./bookmark { Bookmark, Moves }
 import ./cursor { Cursor }
 import ./decisions { Change, Pairing }
 import ./difference { Subject }
 import ./pattern { Topic }
+import ./report { Report }
 
 pub table Tab | title: Str {
   pages       | "Pages"
@@ -37,8 +38,22 @@ pub data App {
 }
 
 pub fn App.refresh(edit self) {
+  before = copy @archive.report
   @outage = none
   @archive.refresh() catch e { @outage = "Not up to date: {e}" }
+  if @difference.key is some(selected) {
+    @difference.key = find_again(selected, before.value, @archive.report.value)
+  }
+}
+
+// A difference's subject may pass to another line that reads the same, but the selection mustn't.
+fn find_again(selected: (Text, Subject), before: Report, after: Report) -> (Text, Subject)? {
+  (key, subject) = selected
+  then = (try before.paired.pages.get(key)).comparison
+  now = (try after.paired.pages.get(key)).comparison
+  spot = (try then.differences.first_where(found => found.spot.subject == subject)).spot
+  moves = Moves(then.snapshot, now.snapshot)
+  (key, (try now.differences.first_where(found => moves.lead(spot, found.spot))).spot.subject)
 }
 
 pub fn App.open(edit self, scope: Scope) {

@@ -334,6 +334,14 @@ test "a reading doesn't go to a line that reads the same, if its own is correcte
   expect desk.press("\r").contains("p1:4 age 30 50 one-off")
 }
 
+test "the selection stays on its line when one above it that reads the same is corrected" {
+  var desk = desk_for(lodgers([30, 30, 30]), lodgers([50, 50, 50]))
+  _ = desk.press("\r{down}")
+  retype("ben", lodgers([30, 50, 50]))
+  _ = desk.wait()
+  expect desk.press("2").contains("p1:4 age 30 50 ✓ ben is right\np1:6 age 30 50 one-off")
+}
+
 type Action = use(event: u8) | cut_file(lines: u8)
 
 test "any keys work on a screen of any size, while a file changes" (
