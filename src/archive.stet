@@ -112,6 +112,7 @@ pub fn Archive.decide(edit self, change: Change) {
   var decided = Decisions {}
   io.update("{@folder}/review/decisions.json", wait: 2s, saved => {
     decided = if saved is some(bytes) { json.decode_saved<Decisions>(bytes) } else { Decisions {} }
+    for _, page in @report.paired.pages { page.upgrade_rulings(edit decided) }
     decided.apply(change)
     json.encode(decided).into_bytes()
   })

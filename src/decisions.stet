@@ -52,7 +52,7 @@ pub fn Decisions.rulings(
   }
 
   List.filled_by(differences.size, at => if found[at].is_empty() {
-    @legacy_ruling(pairing, differences[at].spot.subject)
+    @trusted_legacy_ruling(pairing, now, differences[at].spot)
   } else {
     agreed(found[at])
   })
@@ -72,7 +72,7 @@ pub spec fn Decisions.shows(
         == every made: Ruling { made == ruling or not was_made(page, now, spot, made) }
     }
   } else {
-    shown == @legacy_ruling(pairing, spot.subject)
+    shown == @trusted_legacy_ruling(pairing, now, spot)
   }
 }
 
@@ -132,6 +132,11 @@ fn leading_to(made: Map<Spot, Ruling>, moves: Moves, spot: Spot) -> List<Ruling>
 // A ruling that was lost and made again may be found again too. If they disagree, neither stands.
 fn agreed(rulings: [Ruling]) -> Ruling? {
   if rulings.all(ruling => ruling == rulings[0]) { rulings.first() } else { none }
+}
+
+fn Decisions.trusted_legacy_ruling(self, pairing: Pairing, now: Snapshot, spot: Spot) -> Ruling? {
+  saved = try @legacy_ruling(pairing, spot.subject)
+  if now.may_have_lost_a_repeat(spot) { none } else { saved }
 }
 
 fn Decisions.legacy_ruling(self, pairing: Pairing, subject: Subject) -> Ruling? {

@@ -87,3 +87,19 @@ test "a saved ruling for a blank that's now covered stays settled, and charges n
   expect page.rulings is [none, some(_)]
   expect not Side.all.any(side => page.is_charged(1, side))
 }
+
+test "an earlier version's ruling on a marked line isn't doubted for another marked line above" {
+  subject = Subject {
+    first: "hall\ttom\tson\tm\t5\tscholar\tkent",
+    second: "?",
+    repeat: 0,
+    column: 6,
+  }
+
+  var decided = Decisions {}
+  pairing = Pairing { page: "p1", first: "ada", second: "bob" }
+  decided.legacy[pairing] = Map.of_pairs([(subject, Ruling.right(:first))])
+  bob = page_text("P1", halls_with([("Ann", "?"), ("Tom", "?")]))
+  page = paired([("ada", page_text("P1", halls_with([]))), ("bob", bob)], decided).pages["p1"]
+  expect page.rulings.last() == some(some(Ruling.right(:first)))
+}

@@ -342,6 +342,41 @@ test "the selection stays on its line when one above it that reads the same is c
   expect desk.press("2").contains("p1:4 age 30 50 ✓ ben is right\np1:6 age 30 50 one-off")
 }
 
+// What an earlier version saved when Ben was ruled right about the first of two lodgers.
+const legacy_decisions = `{"rulings":[[{"page":"p1","first":"ada","second":"ben"},`
+  + `[[{"first":"nk\tnk\tlodger\tm\t30\tsailor\tnk","second":"nk\tnk\tlodger\tm\t50\tsailor\tnk",`
+  + `"repeat":0,"column":4},{"right":"second"}]]]],"acknowledged":[]}`
+
+fn desk_with_legacy_ruling(repeat: Int) -> Desk {
+  io.make_folders("census/review")
+  io.save("census/review/decisions.json", legacy_decisions.replace(":0,", ":{repeat},"))
+  desk_for(lodgers([30, 30]), lodgers([50, 50]))
+}
+
+test "an earlier version's ruling doesn't pass to a line that reads the same" {
+  var desk = desk_with_legacy_ruling(0)
+  expect desk.press("\r").contains("p1:2 age 30 50 ✓ ben is right\np1:4 age 30 50 one-off")
+
+  (volunteer, ages) = each(("ben", [30, 50]), ("ben", [40, 50]), ("ada", [50, 30]))
+  retype(volunteer, lodgers(ages))
+  screen = desk.wait()
+  expect screen.contains("p1:4 age 30 50 one-off") and not screen.contains("✓")
+}
+
+test "an earlier version's ruling follows its rows once any decision has been saved" {
+  var desk = desk_with_legacy_ruling(1)
+  expect desk.press("\ri").contains("✓ illegible\np1:4 age 30 50 ✓ ben is right")
+
+  retype("ben", lodgers([30, 50]))
+  expect desk.wait().contains("p1:4 age 30 50 ✓ ben is right")
+}
+
+test "an earlier version's ruling can be changed or reopened" {
+  var desk = desk_with_legacy_ruling(0)
+  (key, status) = each(("1", "✓ ada is right"), ("u", "one-off"))
+  expect desk.press("\r{key}").contains("p1:2 age 30 50 {status}")
+}
+
 type Action = use(event: u8) | cut_file(lines: u8)
 
 test "any keys work on a screen of any size, while a file changes" (
