@@ -108,6 +108,11 @@ fn Archive.read_decisions(self) -> Decisions {
 pub fn Archive.decide(edit self, change: Change) {
   claim if succeeds { io.update returned _ } else { identical(@report, old @report) }
 
+  // What's shown afterward comes from the decisions that were written out.
+  claim if succeeds {
+    last json.encode<Decisions>(value) returned _ and identical(value, @report.sources.decided)
+  }
+
   io.make_folders("{@folder}/review")
   var decided = Decisions {}
   io.update("{@folder}/review/decisions.json", wait: 2s, saved => {

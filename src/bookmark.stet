@@ -23,7 +23,33 @@ fn twins_above(own: [Fingerprint], row: Size?, other: [Fingerprint]) -> Size {
 pub data Bookmark { snapshot: Snapshot, spot: Spot }
 
 pub fn Bookmark.leads_to(self, later: Bookmark) -> Bool {
+  spec then = @spot
+  spec now = later.spot
+  spec first_grew = only_grew(@snapshot.first, later.snapshot.first, then.first_row)
+  spec second_grew = only_grew(@snapshot.second, later.snapshot.second, then.second_row)
+  spec reads_the_same = then.subject.first == now.subject.first
+    and then.subject.second == now.subject.second
+    and then.subject.column == now.subject.column
+
+  // While both copies just grow, a bookmark leads to the same column of the same two rows.
+  claim if first_grew
+      and second_grew
+      and (then.first_row is not none or then.second_row is not none) {
+    result
+      == (reads_the_same and now.first_row == then.first_row and now.second_row == then.second_row)
+  }
+
+  // It never leads to another row of a copy that has just grown, whatever is done to the other.
+  claim if result and first_grew { now.first_row == then.first_row }
+  claim if result and second_grew { now.second_row == then.second_row }
+  claim if result { reads_the_same }
+
   Moves(@snapshot, later.snapshot).lead(@spot, later.spot)
+}
+
+// A copy that had this row has changed only by rows that were added to its end, if at all.
+spec fn only_grew(then: [Fingerprint], now: [Fingerprint], row: Size?) -> Bool {
+  then.is_prefix_of(now) and if row is some(at) { at < then.size } else { true }
 }
 
 // Where the rows of one snapshot are in another.

@@ -16,6 +16,13 @@ pub data Page {
   rulings: List<Ruling?>,  // One for each of the comparison's differences.
 }
 
+// Each difference has the ruling that was made about it, or else none.
+pub spec fn Page.follows(self, decided: Decisions) -> Bool {
+  @rulings.size == @comparison.differences.size and every at, found in @comparison.differences {
+    decided.shows(@pairing, @comparison.snapshot, found.spot, @rulings[at])
+  }
+}
+
 pub fn Page.name(self) -> Str { @comparison.first.name }
 
 pub fn Page.volunteer(self, side: Side) -> Str {
@@ -62,6 +69,8 @@ pub data Paired {
 
 // A page whose copies are the same as in `earlier` isn't lined up again.
 pub fn pair_up(transcripts: Transcripts, decided: Decisions, earlier: Paired) -> Paired {
+  claim every _, page in result.pages { page.follows(decided) }
+
   var typists = Map<Text, List<Text>>()
   for volunteer, file in transcripts {
     for key, _ in file.pages { typists.get_or_insert(key, []).push(volunteer) }

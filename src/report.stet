@@ -22,6 +22,9 @@ pub data Report {
 }
 
 pub fn Report.updated(self, take sources: Sources) -> Report {
+  claim identical(result.sources, old sources)
+  claim every _, page in result.paired.pages { page.follows(result.sources.decided) }
+
   paired = pair_up(sources.transcripts, sources.decided, @paired)
   patterns = pattern.find_all(paired.pages, sources.hands)
   ranked = ranking.rank(paired.pages, patterns)
