@@ -24,8 +24,20 @@ pub fn measure(pages: Map<Text, Page>, hands: Hands) -> Agreement {
     every _, volunteer in result.by_volunteer { volunteer.charged == 0 }
   }
 
+  // A volunteer's charges are those of their own side of each page, and no others.
+  claim every name: Text {
+    result.charged_to(name) == pages.values().sum(page => charges_to(name, page))
+  }
+
   var sums = Agreement {}
+  spec var done = 0
   for key, page in pages {
+    invariant done + _rest.size() == pages.size
+    invariant every name: Text {
+      sums.charged_to(name) == pages.values()[..done].sum(added => charges_to(name, added))
+    }
+
+    spec done += 1
     sums.overall.add(page.comparison.tally())
     sums.by_hand.get_or_insert(hands.label(key), Tally {}).add(page.comparison.tally())
     for column, tally in page.comparison.tallies {
@@ -34,16 +46,37 @@ pub fn measure(pages: Map<Text, Page>, hands: Hands) -> Agreement {
       }
     }
 
-    for side in Side.all {
-      sums.by_volunteer.get_or_insert(page.volunteer(side), Volunteer {}).add(page, side)
-    }
+    for side in Side.all { sums.add_to_volunteer(page, side) }
   }
 
   sums
 }
 
+fn Agreement.add_to_volunteer(edit self, page: Page, side: Side) {
+  claim every name: Text {
+    @charged_to(name)
+      == (old self).charged_to(name)
+        + if page.volunteer(side) == name { charges(page, side) } else { 0 }
+  }
+
+  @by_volunteer.get_or_insert(page.volunteer(side), Volunteer {}).add(page, side)
+}
+
+spec fn Agreement.charged_to(self, name: Text) -> Int { @by_volunteer.get(name)?.charged else 0 }
+
+spec fn charges_to(name: Text, page: Page) -> Int {
+  (if page.pairing.first == name { charges(page, :first) } else { 0 })
+    + (if page.pairing.second == name { charges(page, :second) } else { 0 })
+}
+
+spec fn charges(page: Page, side: Side) -> Int {
+  range_list(0, page.rulings.size).count(at => page.is_charged(at, side))
+}
+
 fn Volunteer.add(edit self, page: Page, side: Side) {
   claim old @charged <= @charged <= old @charged + page.rulings.count(ruling => ruling is not none)
+
+  claim @charged == old @charged + charges(page, side)
 
   @pages += 1
   @tally.add(page.comparison.tally())
@@ -51,6 +84,9 @@ fn Volunteer.add(edit self, page: Page, side: Side) {
     invariant old @charged
       <= @charged
       <= old @charged + page.rulings[..at].count(done => done is not none)
+
+    invariant @charged
+      == old @charged + range_list(0, at).count(done => page.is_charged(done, side))
 
     if ruling is none { @open += 1 }
     if page.is_charged(at, side) { @charged += 1 }

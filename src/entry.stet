@@ -9,6 +9,7 @@ pub type Entry {
   pub readonly key: Text,
   pub readonly kind: Kind,
 }
+  claim @kind is :unreadable or (@kind is :blank) == @key.is_empty()
 
 pub type Row = List<Entry>
 

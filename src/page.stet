@@ -5,6 +5,7 @@ import ./decisions { Decisions, Pairing }
 import ./difference { Difference, Side }
 import ./ruling { Ruling }
 import ./transcript { PageCopy, Transcript }
+import ./entry { Entry }
 
 // The transcripts go by their volunteers' names.
 pub type Transcripts = Map<Text, Frozen<Transcript>>
@@ -55,6 +56,13 @@ pub fn Page.upgrade_rulings(self, edit decided: Decisions) {
 
 pub fn Page.is_charged(self, difference: Size, side: Side) -> Bool {
   claim if @rulings[difference] is none { not result }
+
+  // Nor is it ever charged to the one who was right.
+  claim if @rulings[difference] == :right(side) { not result }
+  claim if @rulings[difference] is some(:reading(text))
+      and @difference(difference).what is :cell(cell) {
+    if cell.entry(side).key == Entry(text).key { not result }
+  }
 
   ruling.is_charged(side, @difference(difference).what, @rulings[difference])
 }

@@ -28,6 +28,15 @@ pub fn is_charged(side: Side, what: What, ruling: Ruling?) -> Bool {
       == if what is :cell(cell) { compare(cell.first, cell.second) is :different } else { true }
   }
 
+  // A typed reading charges just those who typed something else, if both that and it are readable.
+  claim if ruling is some(:reading(text)) {
+    result
+      == (what is :cell(cell)
+        and cell.entry(side).key != Entry(text).key
+        and cell.entry(side).kind is not :unreadable
+        and Entry(text).kind is not :unreadable)
+  }
+
   settled = ruling else return false
   match what {
     :cell(cell) => compare(cell.entry(side), settled.entry_for(cell)) is :different
