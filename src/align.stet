@@ -68,7 +68,7 @@ pub fn align(
   List.filled(start, Step.both) + middle + List.filled(end, Step.both)
 }
 
-spec fn uses_every_row(steps: [Step], first_rows: Int, second_rows: Int) -> Bool {
+pub spec fn uses_every_row(steps: [Step], first_rows: Int, second_rows: Int) -> Bool {
   steps.count(step => step is not :second_only) == first_rows
     and steps.count(step => step is not :first_only) == second_rows
 }

@@ -3,24 +3,12 @@ import ./align { Step, align }
 import ./bookmark { Snapshot }
 import ./difference { Cell, Difference, Side, Spot, Subject, What }
 import ./entry { Entry, Row, Tally, compare }
+import ./lineup { Line, holds_each_row, misses_only_passed_lines, to_lines }
 import ./mark
 import ./outline
 import ./shift
 import ./slide
 import ./transcript { PageCopy }
-
-// A line of the original page. The numbers are positions among a copy's rows.
-pub type Line =
-  | paired(first: Size, second: Size)
-  | missing(from: Side, other_row: Size)
-  | not_reached(by_side: Side, other_row: Size)
-
-pub fn Line.position(self, side: Side) -> Size? {
-  match self {
-    :paired(first, second) => if side is :first { first } else { second }
-    :missing(absent, row) | :not_reached(absent, row) => if side == absent { none } else { row }
-  }
-}
 
 pub type Comparison {
   pub readonly first: Frozen<PageCopy>,
@@ -31,6 +19,26 @@ pub type Comparison {
   // One for each column. Skipped rows and shifted cells say nothing about how well a column was
   // read, so they're left out.
   pub readonly tallies: List<Tally>,
+}
+  // No row is lost or counted twice.
+  claim holds_each_row(@lines, :first, @first.rows.size)
+  claim holds_each_row(@lines, :second, @second.rows.size)
+  // A row that a volunteer hasn't reached isn't one that they skipped.
+  claim misses_only_passed_lines(@lines, :first, @first.is_finished)
+  claim misses_only_passed_lines(@lines, :second, @second.is_finished)
+  claim every found in @differences { fits_its_line(found, @lines) }
+
+// An omission is on a line that that copy is missing, and any other difference is on a pair of
+// rows.
+spec fn fits_its_line(found: Difference, lines: [Line]) -> Bool {
+  lines.get(found.line) is some(line)
+    and found.spot.first_row == line.position(:first)
+    and found.spot.second_row == line.position(:second)
+    and match line {
+      :paired(_, _) => found.what is not :omission(_)
+      :missing(side, _) => found.what == :omission(side)
+      :not_reached(_, _) => false
+    }
 }
 
 pub fn Comparison.new(first: Frozen<PageCopy>, second: Frozen<PageCopy>) -> Comparison {
@@ -56,6 +64,7 @@ pub fn Comparison.new(first: Frozen<PageCopy>, second: Frozen<PageCopy>) -> Comp
   var differences = List<Difference>(), tallies = List.filled(width, Tally {})
   var repeats = Map<(Text, Text), Size>()
   for at, line in lines {
+    invariant every earlier in differences { fits_its_line(earlier, lines) }
     invariant differences.count(found => found.what is :omission(_))
       == lines[..at].count(done => done is :missing(_, _))
 
@@ -104,28 +113,6 @@ fn padded(rows: [Row], width: Size) -> List<Row> {
 
 fn row_key(rows: [Row], position: Size?) -> Text {
   if position is some(at) { rows[at].map(cell => cell.key).join("\t") } else { "" }
-}
-
-fn to_lines(steps: [Step], first: PageCopy, second: PageCopy) -> List<Line> {
-  var lines = List<Line>(), i: Size = 0, j: Size = 0
-  for step in steps {
-    lines.push(match step {
-      :both => :paired(i, j)
-      :first_only if has_more_to_come(second, j) => :not_reached(:second, i)
-      :first_only => :missing(:second, i)
-      :second_only if has_more_to_come(first, i) => :not_reached(:first, j)
-      :second_only => :missing(:first, j)
-    })
-
-    if step is not :second_only { i += 1 }
-    if step is not :first_only { j += 1 }
-  }
-
-  lines
-}
-
-fn has_more_to_come(page: PageCopy, rows_used: Size) -> Bool {
-  rows_used == page.rows.size and not page.is_finished
 }
 
 fn compare_rows(

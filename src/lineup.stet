@@ -1,0 +1,82 @@
+// Turns an alignment into the page's lines, and tells a skipped row from one that isn't typed yet.
+import ./align { Step, uses_every_row }
+import ./difference { Side }
+import ./transcript { PageCopy }
+
+// A line of the original page. The numbers are positions among a copy's rows.
+pub type Line =
+  | paired(first: Size, second: Size)
+  | missing(from: Side, other_row: Size)
+  | not_reached(by_side: Side, other_row: Size)
+
+pub fn Line.position(self, side: Side) -> Size? {
+  match self {
+    :paired(first, second) => if side is :first { first } else { second }
+    :missing(absent, row) | :not_reached(absent, row) => if side == absent { none } else { row }
+  }
+}
+
+// Each of a copy's rows is on just one line, in the order that they were typed.
+pub spec fn holds_each_row(lines: [Line], side: Side, rows: Int) -> Bool {
+  (every row in 0..rows {
+    any line in lines { line.position(side) == row }
+  })
+    and (every line in lines {
+      if line.position(side) is some(row) { row < rows }
+    })
+    and every below in 0..lines.size {
+      every above in 0..below {
+        if lines[above].position(side) is some(earlier)
+            and lines[below].position(side) is some(later) {
+          earlier < later
+        }
+      }
+    }
+}
+
+// A line that a copy lacks is called missing just if its volunteer has gone past it.
+pub spec fn misses_only_passed_lines(lines: [Line], side: Side, is_finished: Bool) -> Bool {
+  every at, line in lines {
+    if line.position(side) is none {
+      (line is :missing(_, _))
+        == (is_finished
+          or any below in at + 1..lines.size { lines[below].position(side) is not none })
+    }
+  }
+}
+
+pub fn to_lines(steps: [Step], first: PageCopy, second: PageCopy) -> List<Line> {
+  proved require uses_every_row(steps, first.rows.size, second.rows.size)
+  claim holds_each_row(result, :first, first.rows.size)
+  claim holds_each_row(result, :second, second.rows.size)
+  claim misses_only_passed_lines(result, :first, first.is_finished)
+  claim misses_only_passed_lines(result, :second, second.is_finished)
+
+  var lines = List<Line>(), i: Size = 0, j: Size = 0
+  for at, step in steps {
+    invariant uses_every_row(steps[..at], i, j) and lines.size == at
+    invariant holds_each_row(lines, :first, i)
+    invariant holds_each_row(lines, :second, j)
+    invariant misses_only_passed_lines(lines, :first, first.is_finished or i < first.rows.size)
+    invariant misses_only_passed_lines(lines, :second, second.is_finished or j < second.rows.size)
+
+    prove i + Int(step is not :second_only) <= first.rows.size
+    prove j + Int(step is not :first_only) <= second.rows.size
+    lines.push(match step {
+      :both => :paired(i, j)
+      :first_only if has_more_to_come(second, j) => :not_reached(:second, i)
+      :first_only => :missing(:second, i)
+      :second_only if has_more_to_come(first, i) => :not_reached(:first, j)
+      :second_only => :missing(:first, j)
+    })
+
+    if step is not :second_only { i += 1 }
+    if step is not :first_only { j += 1 }
+  }
+
+  lines
+}
+
+fn has_more_to_come(page: PageCopy, rows_used: Size) -> Bool {
+  rows_used == page.rows.size and not page.is_finished
+}
