@@ -29,10 +29,14 @@ pub fn measure(pages: Map<Text, Page>, hands: Hands) -> Agreement {
     result.charged_to(name) == pages.values().sum(page => charges_to(name, page))
   }
 
+  claim result.overall.confirmed <= pages.values().sum(page => page.comparison.matching_cells())
+
   var sums = Agreement {}
   spec var done = 0
   for key, page in pages {
     invariant done + _rest.size() == pages.size
+    invariant sums.overall.confirmed
+      <= pages.values()[..done].sum(added => added.comparison.matching_cells())
     invariant every name: Text {
       sums.charged_to(name) == pages.values()[..done].sum(added => charges_to(name, added))
     }

@@ -27,6 +27,17 @@ pub type Comparison {
   claim misses_only_passed_lines(@lines, :first, @first.is_finished)
   claim misses_only_passed_lines(@lines, :second, @second.is_finished)
   claim every found in @differences { fits_its_line(found, @lines) }
+  // A cell's difference has the entries that were typed, unless a mark covers them.
+  claim every found in @differences { has_own_entries(found, @first.rows, @second.rows) }
+  // A column confirms only the pairs of matching readable values, and all of those if nothing is
+  // shifted.
+  claim every column, tally in @tallies {
+    tally.confirmed <= matches(@lines, @first.rows, @second.rows, column)
+  }
+  claim @differences.any(found => found.what is :shift(_)) or every column, tally in @tallies {
+    tally.confirmed == matches(@lines, @first.rows, @second.rows, column)
+  }
+  claim every row in @first.rows { row.size <= @tallies.size }
 
 // An omission is on a line that that copy is missing, and any other difference is on a pair of
 // rows.
@@ -41,6 +52,35 @@ spec fn fits_its_line(found: Difference, lines: [Line]) -> Bool {
     }
 }
 
+spec fn has_own_entries(found: Difference, first: [Row], second: [Row]) -> Bool {
+  :cell(cell) = found.what else return true
+  found.spot.first_row is some(i)
+    and i < first.size
+    and found.spot.second_row is some(j)
+    and j < second.size
+    and mark.counts_as(first[i], second[j], cell.column, cell.first)
+    and mark.counts_as(second[j], first[i], cell.column, cell.second)
+}
+
+// Counts the lines on which both volunteers typed the same readable value in this column. A cell
+// that a mark covers has nothing typed in it.
+spec fn matches(lines: [Line], first: [Row], second: [Row], column: Int) -> Int {
+  lines.count(
+    line => line is :paired(i, j)
+      and i < first.size
+      and j < second.size
+      and is_match(first[i], second[j], column)
+  )
+}
+
+spec fn is_match(first: [Entry], second: [Entry], column: Int) -> Bool {
+  first.get(column) is some(ours)
+    and second.get(column) is some(theirs)
+    and ours.kind is :value
+    and theirs.kind is :value
+    and ours.key == theirs.key
+}
+
 pub fn Comparison.new(first: Frozen<PageCopy>, second: Frozen<PageCopy>) -> Comparison {
   // Each line that a copy lacks is one omission, and there are no others.
   claim result.differences.count(found => found.what is :omission(_))
@@ -51,12 +91,9 @@ pub fn Comparison.new(first: Frozen<PageCopy>, second: Frozen<PageCopy>) -> Comp
   steps = align(first_rows, second_rows, first.is_finished, second.is_finished)
   lines = to_lines(steps, first.value, second.value)
   pairs = lines.filter_map(line => if line is :paired(i, j) { (i, j) } else { none })
-  var mostly_covered = Set<Size>()
-  for (i, j) in pairs {
-    covered = mark.cover(edit first_rows[i], second_rows[j])
-      + mark.cover(edit second_rows[j], first_rows[i])
-    filled = first_rows[i].count(cell => cell.kind is not :blank)
-    if 3 * covered >= 2 * filled { mostly_covered.add(i) }
+  mostly_covered = cover_pairs(lines, edit first_rows, edit second_rows)
+  prove every line in lines {
+    is_ready(line, first.rows, second.rows, first_rows, second_rows)
   }
 
   slid = slide.find(first_rows, second_rows, pairs, width)
@@ -65,6 +102,17 @@ pub fn Comparison.new(first: Frozen<PageCopy>, second: Frozen<PageCopy>) -> Comp
   var repeats = Map<(Text, Text), Size>()
   for at, line in lines {
     invariant every earlier in differences { fits_its_line(earlier, lines) }
+    invariant every earlier in differences { has_own_entries(earlier, first.rows, second.rows) }
+    invariant tallies.size == width
+    invariant every column, tally in tallies {
+      tally.confirmed <= matches(lines[..at], first.rows, second.rows, column)
+    }
+
+    invariant differences.any(earlier => earlier.what is :shift(_))
+      or every column, tally in tallies {
+        tally.confirmed == matches(lines[..at], first.rows, second.rows, column)
+      }
+
     invariant differences.count(found => found.what is :omission(_))
       == lines[..at].count(done => done is :missing(_, _))
 
@@ -105,6 +153,54 @@ pub fn Comparison.new(first: Frozen<PageCopy>, second: Frozen<PageCopy>) -> Comp
   Comparison { first, second, snapshot, lines, differences, tallies }
 }
 
+// Lets the marks of each pair of rows cover their cells. Returns the first copy's rows whose lines
+// are mostly covered.
+fn cover_pairs(lines: [Line], edit first: List<Row>, edit second: List<Row>) -> Set<Size> {
+  proved require holds_each_row(lines, :first, first.size)
+  proved require holds_each_row(lines, :second, second.size)
+  proved require every ours in first {
+    every theirs in second { ours.size == theirs.size }
+  }
+
+  claim first.size == (old first).size and second.size == (old second).size
+  claim every i in 0..first.size { first[i].size == (old first)[i].size }
+  claim every line in lines { is_ready(line, old first, old second, first, second) }
+
+  var mostly_covered = Set<Size>()
+  for at, line in lines {
+    invariant first.size == (old first).size and second.size == (old second).size
+    invariant every row in 0..first.size { first[row].size == (old first)[row].size }
+    invariant every done in 0..at { is_ready(lines[done], old first, old second, first, second) }
+    invariant every later in at..lines.size {
+      if lines[later] is :paired(ours, theirs) {
+        first[ours] == (old first)[ours] and second[theirs] == (old second)[theirs]
+      }
+    }
+
+    :paired(i, j) = line else continue
+    covered = mark.cover_both(edit first[i], edit second[j])
+    filled = first[i].count(cell => cell.kind is not :blank)
+    if 3 * covered >= 2 * filled { mostly_covered.add(i) }
+  }
+
+  mostly_covered
+}
+
+// If the line is a pair, its rows are the typed ones with their marks applied.
+spec fn is_ready(
+  line: Line,
+  first_typed: [Row],
+  second_typed: [Row],
+  first: [Row],
+  second: [Row],
+) -> Bool {
+  :paired(i, j) = line else return true
+  i < min(first_typed.size, first.size)
+    and j < min(second_typed.size, second.size)
+    and mark.is_compared_as(first_typed[i], second_typed[j], first[i])
+    and mark.is_compared_as(second_typed[j], first_typed[i], second[j])
+}
+
 fn widest(rows: [Row]) -> Size { rows.map(row => row.size).max() else 0 }
 
 fn padded(rows: [Row], width: Size) -> List<Row> {
@@ -122,10 +218,31 @@ fn compare_rows(
   has_slid: fn(Size) -> Bool,
 ) -> List<What> {
   claim every what in result { what is not :omission(_) }
+  claim every what in result {
+    if what is :cell(cell) {
+      first.get(cell.column) == cell.first and second.get(cell.column) == cell.second
+    }
+  }
+
+  claim tallies.size == (old tallies).size
+  claim every column, tally in tallies {
+    tally.confirmed <= (old tallies)[column].confirmed + Int(is_match(first, second, column))
+  }
+
+  claim result.any(what => what is :shift(_)) or every column, tally in tallies {
+    tally.confirmed == (old tallies)[column].confirmed + Int(is_match(first, second, column))
+  }
 
   shifted = shift.find(first, second)
   var found = List<What>()
   for column in 0..first.size {
+    invariant found.any(what => what is :shift(_))
+      or (not (shifted is some(span) and span.start < column and span.start < span.end)
+        and every done, tally in tallies {
+          tally.confirmed
+            == (old tallies)[done].confirmed + Int(done < column and is_match(first, second, done))
+        })
+
     if shifted is some(span) and span.covers(column) {
       if column == span.start { found.push(:shift(span)) }
       continue
@@ -157,7 +274,23 @@ fn Comparison.typed_row(self, line: Size, side: Side) -> read Row? {
 
 pub fn Comparison.is_finished(self) -> Bool { @first.is_finished and @second.is_finished }
 
+// Counts the page's cells in which both volunteers typed the same readable value.
+pub spec fn Comparison.matching_cells(self) -> Int {
+  range_list(0, @tallies.size).sum(column => matches(@lines, @first.rows, @second.rows, column))
+}
+
+// The volunteer marked this cell of a pair unreadable, or made a mark that covers it.
+pub spec fn Comparison.is_marked(self, line: Size, side: Side, column: Size) -> Bool {
+  some(:paired(i, j)) = @lines.get(line) else return false
+  (some(first), some(second)) = (@first.rows.get(i), @second.rows.get(j)) else return false
+  (own, other) = if side is :first { (first, second) } else { (second, first) }
+  own.get(column)?.kind == :unreadable or mark.is_covered(own, other, column)
+}
+
 pub fn Comparison.tally(self) -> Tally {
+  claim result.confirmed <= @matching_cells()
+  claim @differences.any(found => found.what is :shift(_)) or result.confirmed == @matching_cells()
+
   var total = Tally {}
   for tally in @tallies { total.add(tally) }
   total

@@ -32,7 +32,32 @@ pub fn cover(edit row: Row, other: [Entry]) -> Size {
   count
 }
 
-spec fn is_covered(row: [Entry], other: [Entry], column: Int) -> Bool {
+// Covers each of two rows against the other. Returns how many cells that marks.
+pub fn cover_both(edit first: Row, edit second: Row) -> Int {
+  proved require first.size == second.size
+  claim first.size == (old first).size and second.size == first.size
+  claim is_compared_as(old first, old second, first)
+  claim is_compared_as(old second, old first, second)
+
+  cover(edit first, second) + cover(edit second, first)
+}
+
+pub spec fn is_compared_as(typed: [Entry], other: [Entry], compared: [Entry]) -> Bool {
+  every column, cell in compared { counts_as(typed, other, column, cell) }
+}
+
+// A cell counts as unreadable if it's covered, and otherwise as what was typed there.
+pub spec fn counts_as(typed: [Entry], other: [Entry], column: Int, cell: Entry) -> Bool {
+  if is_covered(typed, other, column) {
+    cell.kind is :unreadable
+  } else if typed.get(column) is some(entry) {
+    cell == entry
+  } else {
+    cell.kind is :blank
+  }
+}
+
+pub spec fn is_covered(row: [Entry], other: [Entry], column: Int) -> Bool {
   column < other.size
     and other[column].kind is not :blank
     and any mark in 0..min(column, row.size) {

@@ -64,6 +64,11 @@ pub fn Page.is_charged(self, difference: Size, side: Side) -> Bool {
     if cell.entry(side).key == Entry(text).key { not result }
   }
 
+  // Nobody is charged for a cell that they marked or that their mark covers, whatever the ruling.
+  claim if @difference(difference).what is :cell(cell) {
+    if @comparison.is_marked(@difference(difference).line, side, cell.column) { not result }
+  }
+
   ruling.is_charged(side, @difference(difference).what, @rulings[difference])
 }
 
