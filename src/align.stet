@@ -1,4 +1,7 @@
 // Lines up the rows of two copies of a page. The rows all have the same number of entries.
+part proofs/align
+
+import ./difference { Side }
 import ./entry { Row, common_ends, compare, resemble }
 import ./mark
 import ./shift
@@ -57,6 +60,13 @@ pub fn align(
     }
   }
 
+  spec copies = Copies { first, second, is_first_finished, is_second_finished }
+
+  // A skip that's clear is found among other mistakes too, and before the copies are finished.
+  claim every skip: Skip {
+    if copies.is_clear(skip) { copies.are_lined_up(skip, result) }
+  }
+
   (start, same_end) = common_ends(first, second)
   end = if is_first_finished and is_second_finished { same_end } else { 0 }
   middle = cheapest_steps(
@@ -65,7 +75,16 @@ pub fn align(
     is_first_finished,
     is_second_finished,
   )
-  List.filled(start, Step.both) + middle + List.filled(end, Step.both)
+  spec inner = middle
+  steps = List.filled(start, Step.both) + middle + List.filled(end, Step.both)
+  prove every skip: Skip {
+    if copies.is_clear(skip) { copies.are_lined_up(skip, steps) }
+  } by {
+    middle_is_clear(copies, skip, start, end)
+    prove copies.middle(start, end).are_lined_up(copies.middle_skip(skip, start, end), inner)
+  }
+
+  steps
 }
 
 pub spec fn uses_every_row(steps: [Step], first_rows: Int, second_rows: Int) -> Bool {
@@ -86,6 +105,72 @@ spec fn is_only_gap(steps: [Step], gap: Int, kind: Step) -> Bool {
   }
 }
 
+pub data Copies { first: [Row], second: [Row], is_first_finished: Bool, is_second_finished: Bool }
+
+pub spec fn Copies.rows(self, side: Side) -> [Row] {
+  if side is :first { @first } else { @second }
+}
+
+pub spec fn Copies.is_finished(self, side: Side) -> Bool {
+  if side is :first { @is_first_finished } else { @is_second_finished }
+}
+
+// This side's copy left out the other's row at `row`, and may stop short of its end. If `row` is
+// where it stops, nothing was skipped.
+pub spec data Skip { side: Side, row: Int }
+
+pub spec fn Skip.partner(self, short: Int) -> Int {
+  if short < @row { short } else { short + 1 }
+}
+
+spec fn Skip.gap(self) -> Step {
+  if @side is :first { :second_only } else { :first_only }
+}
+
+// Whatever slips, shifts and marks they have, the shorter copy's rows are each plainly more like
+// their own partners than any other row, and no less like them than with a slip in every cell. None
+// of the longer copy's rows has more than a few cells unread.
+pub spec fn Copies.is_clear(self, skip: Skip) -> Bool {
+  opaque
+  (shorter, longer) = (@rows(skip.side), @rows(skip.side.other()))
+  0 <= skip.row <= shorter.size
+    and skip.partner(shorter.size - 1) < longer.size
+    and (every ours in @first {
+      every theirs in @second { ours.size == theirs.size }
+    })
+    and (every row in longer { known_surcharge(row) == 0 })
+    and every short in 0..shorter.size {
+      own = @cost(skip.side, short, skip.partner(short))
+      own <= inexact_cost + similar_cost and every long in 0..longer.size {
+        long == skip.partner(short)
+          or (longer[long] != shorter[short]
+            and @cost(skip.side, short, long) >= own + inexact_cost)
+      }
+    }
+}
+
+// What it costs to pair one of this side's rows with one of the other's.
+spec fn Copies.cost(self, side: Side, own: Int, other: Int) -> Int {
+  opaque
+  (i, j) = if side is :first { (own, other) } else { (other, own) }
+  if 0 <= i < @first.size and 0 <= j < @second.size {
+    known_cost(@first[i], @second[j]) else 0
+  } else {
+    0
+  }
+}
+
+// To a proof, these are none if the call doesn't return.
+fn known_cost(first: Row, second: Row) -> Int? { pair_cost(first, second) }
+fn known_surcharge(row: Row) -> Int? { surcharge(row) }
+
+// Each row of the shorter copy is paired with its own partner.
+pub spec fn Copies.are_lined_up(self, skip: Skip, steps: [Step]) -> Bool {
+  steps.size == @rows(skip.side.other()).size and every at, step in steps {
+    step == if at == skip.row or at > @rows(skip.side).size { skip.gap() } else { :both }
+  }
+}
+
 fn cheapest_steps(
   first: [Row],
   second: [Row],
@@ -95,11 +180,25 @@ fn cheapest_steps(
   claim uses_every_row(result, first.size, second.size)
   claim if first.size == 1 and second.is_empty() { result == [:first_only] }
   claim if first.is_empty() and second.size == 1 { result == [:second_only] }
+  spec copies = Copies { first, second, is_first_finished, is_second_finished }
+  claim every skip: Skip {
+    if copies.is_clear(skip) { copies.are_lined_up(skip, result) }
+  }
 
   best = best_next_steps(first, second, is_first_finished, is_second_finished)
   var steps = List<Step>(), i = 0, j = 0
   while i < first.size and j < second.size {
     invariant uses_every_row(steps, i, j) and steps.size <= i + j
+    invariant every skip: Skip {
+      (short, long) = if skip.side is :first { (i, j) } else { (j, i) }
+      if copies.is_clear(skip) {
+        steps.size == long
+          and short == (if long > skip.row { long - 1 } else { long })
+          and every at, done in steps {
+            done == if at == skip.row { skip.gap() } else { :both }
+          }
+      }
+    }
 
     step = best[i][j]
     steps.push(step)
@@ -120,17 +219,48 @@ fn best_next_steps(
   is_first_finished: Bool,
   is_second_finished: Bool,
 ) -> List<List<Step>> {
+  spec copies = Copies { first, second, is_first_finished, is_second_finished }
+  claim result.size == first.size and every steps in result { steps.size == second.size }
+  claim every i, steps in result {
+    every j, step in steps { copies.is_sound_step(i, j, step) }
+  }
+
   var best = List.filled(first.size, List.filled(second.size, Step.both))
   (first_gaps, second_gaps) = (gaps(first), gaps(second))
   var costs_below = List.filled(second.size + 1, 0)
   for j in reverse 0..second.size {
+    invariant every done in j..=second.size {
+      copies.is_sound_cost(first.size, done, costs_below[done])
+    }
+
     costs_below[j] = costs_below[j + 1] + second_gaps[j].cost(first, first.size, is_first_finished)
+    proof last_row_is_sound(copies, j, costs_below[j + 1], costs_below[j])
   }
 
   for i in reverse 0..first.size {
+    invariant every left in 0..i {
+      every step in best[left] { step is :both }
+    }
+
+    invariant costs_below.size == second.size + 1
+    invariant best.size == first.size and every steps in best { steps.size == second.size }
+    invariant every j, cost in costs_below { copies.is_sound_cost(i, j, cost) }
+    invariant every done in i..first.size {
+      every j, step in best[done] { copies.is_sound_step(done, j, step) }
+    }
+
     at_end = costs_below[second.size] + first_gaps[i].cost(second, second.size, is_second_finished)
+    proof last_column_is_sound(copies, i, costs_below[second.size], at_end)
     var costs = List.filled(second.size + 1, at_end)
     for j in reverse 0..second.size {
+      invariant best.size == first.size and every steps in best { steps.size == second.size }
+      invariant every done in j..=second.size { copies.is_sound_cost(i, done, costs[done]) }
+      invariant every done in j..second.size { copies.is_sound_step(i, done, best[i][done]) }
+      invariant every left in 0..j { best[i][left] is :both }
+      invariant every done in i + 1..first.size {
+        every at, step in best[done] { copies.is_sound_step(done, at, step) }
+      }
+
       first_alone = costs_below[j] + first_gaps[i].cost(second, j, is_second_finished)
       second_alone = costs[j + 1] + second_gaps[j].cost(first, i, is_first_finished)
       skipping = min(first_alone, second_alone)
@@ -139,6 +269,14 @@ fn best_next_steps(
       if skipping < pairing {
         best[i][j] = if first_alone <= second_alone { :first_only } else { :second_only }
       }
+
+      proof choice_is_sound(
+        copies,
+        i,
+        j,
+        (costs_below[j], costs[j + 1], costs_below[j + 1]),
+        (first_alone, second_alone, pairing),
+      )
     }
 
     costs_below = costs
@@ -152,6 +290,11 @@ fn best_next_steps(
 data Gap { surcharge: Int, above: read Row?, below: read Row? }
 
 fn gaps(rows: [Row]) -> List<Gap> {
+  claim result.size == rows.size
+  claim every at, gap in result {
+    gap.surcharge >= 0 and known_surcharge(rows[at]) == gap.surcharge
+  }
+
   surcharges = rows.map(row => surcharge(row))
   var found = List<Gap>()
   for at, extra in surcharges {

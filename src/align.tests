@@ -80,3 +80,17 @@ test "a marked line is paired with a row that's mostly blank" {
   marked: List<Text> = [each("?,,,,,,", "?,?,?,?,?,?,?", "Hall,?,,,,,")]
   expect picture([each("Hall,Ann,,,,,", ",,Daur,,,,")], marked, each(true, false)) == "="
 }
+
+// These are the conditions of Copies.is_clear. If real rows didn't meet them, its claim would be
+// empty.
+test "a household's rows are clear of each other, even with a slip, a mark or a shift in each" {
+  whole = household.map(line => row(line + ","))
+  (right, wrong) =
+    each(("ur", "nr"), ("ur", "?"), ("Kent", "Wales"), ("Scholar,Kent,", ",Scholar,Kent"))
+  for own, line in household {
+    typed = row((line + ",").replace(right, wrong))
+    cost = pair_cost(whole[own], typed)
+    expect surcharge(whole[own]) == 0 and cost <= inexact_cost + similar_cost
+    expect whole.count(other => pair_cost(other, typed) < cost + inexact_cost) == 1
+  }
+}

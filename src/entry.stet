@@ -66,6 +66,10 @@ pub fn resemble(first: Entry, second: Entry) -> Bool {
 
 // Returns how many items two lists share at their start, and how many of the rest at their end.
 pub fn common_ends<T: Equal>(first: [T], second: [T]) -> (Size, Size) {
+  claim result.0 + result.1 <= min(first.size, second.size)
+  claim every at in 0..result.0 { first[at] == second[at] }
+  claim every back in 1..=result.1 { first[first.size - back] == second[second.size - back] }
+
   shorter = min(first.size, second.size)
   var start: Size = 0, end: Size = 0
   while start < shorter and first[start] == second[start] { start += 1 }
