@@ -38,6 +38,11 @@ pub fn align(
 ) -> List<Step> {
   claim uses_every_row(result, first.size, second.size)
 
+  // A copy that has the other's first rows is paired with them, even if later ones read the same.
+  claim if first.is_prefix_of(second) or second.is_prefix_of(first) {
+    every at in 0..min(first.size, second.size) { result.get(at) == :both }
+  }
+
   // Copies that are the same except for one skipped row have one gap, and their other rows are all
   // paired with equal ones.
   claim if is_first_finished and is_second_finished {
@@ -93,13 +98,13 @@ pub spec fn uses_every_row(steps: [Step], first_rows: Int, second_rows: Int) -> 
 }
 
 // `short` is `whole` without the row at `skipped`.
-spec fn lacks_only(whole: [Row], short: [Row], skipped: Int) -> Bool {
+pub spec fn lacks_only(whole: [Row], short: [Row], skipped: Int) -> Bool {
   whole.size == short.size + 1 and every at in 0..short.size {
     short[at] == whole[if at < skipped { at } else { at + 1 }]
   }
 }
 
-spec fn is_only_gap(steps: [Step], gap: Int, kind: Step) -> Bool {
+pub spec fn is_only_gap(steps: [Step], gap: Int, kind: Step) -> Bool {
   gap < steps.size and every at in 0..steps.size {
     steps[at] == if at == gap { kind } else { :both }
   }

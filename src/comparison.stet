@@ -1,9 +1,11 @@
 // The two copies of a page side by side, with their differences. It doesn't say who is right.
-import ./align { Step, align }
+import ./align { Copies, Skip, align, lacks_only }
 import ./bookmark { Snapshot }
 import ./difference { Cell, Difference, Side, Spot, Subject, What }
 import ./entry { Entry, Row, Tally, compare }
-import ./lineup { Line, holds_each_row, misses_only_passed_lines, to_lines }
+import ./lineup {
+  Line, holds_each_row, is_one_plain_skip, misses_only_passed_lines, shows_just, to_lines,
+}
 import ./mark
 import ./outline
 import ./shift
@@ -86,10 +88,55 @@ pub fn Comparison.new(first: Frozen<PageCopy>, second: Frozen<PageCopy>) -> Comp
   claim result.differences.count(found => found.what is :omission(_))
     == result.lines.count(line => line is :missing(_, _))
 
+  // With one clear skip, that line is the only omission, and each row faces its own partner.
+  spec columns = max(widest(first.rows), widest(second.rows))
+  spec copies = Copies {
+    first: padded(first.rows, columns),
+    second: padded(second.rows, columns),
+    is_first_finished: first.is_finished,
+    is_second_finished: second.is_finished,
+  }
+
+  claim every skip: Skip {
+    if copies.is_clear(skip) { shows_just(skip, copies, result.lines) }
+  }
+
+  // So it is if two finished copies are otherwise the same, however many rows read alike.
+  claim if first.is_finished and second.is_finished {
+    every skipped in 0..max(first.rows.size, second.rows.size) {
+      if lacks_only(first.rows, second.rows, skipped)
+          or lacks_only(second.rows, first.rows, skipped) {
+        is_one_plain_skip(result.lines, copies.first, copies.second)
+      }
+    }
+  }
+
+  // An unfinished copy that has the other's first rows has skipped nothing.
+  claim if (first.rows.is_prefix_of(second.rows) and not first.is_finished)
+      or (second.rows.is_prefix_of(first.rows) and not second.is_finished) {
+    every line in result.lines { line is not :missing(_, _) }
+  }
+
   width = max(widest(first.rows), widest(second.rows))
   var first_rows = padded(first.rows, width), second_rows = padded(second.rows, width)
   steps = align(first_rows, second_rows, first.is_finished, second.is_finished)
   lines = to_lines(steps, first.value, second.value)
+  prove every skip: Skip {
+    if copies.is_clear(skip) { shows_just(skip, copies, lines) }
+  } by {
+    lineup.clear_skip_shows(copies, skip, steps, lines)
+  }
+
+  prove every skipped: Size {
+    if lacks_only(first.rows, second.rows, skipped) { lacks_only(first_rows, second_rows, skipped) }
+  }
+
+  prove every skipped: Size {
+    if lacks_only(second.rows, first.rows, skipped) { lacks_only(second_rows, first_rows, skipped) }
+  }
+
+  proof lineup.one_gap_shows(copies, steps, lines)
+  proof lineup.paired_start_shows(steps, lines, first.rows.size, second.rows.size)
   pairs = lines.filter_map(line => if line is :paired(i, j) { (i, j) } else { none })
   mostly_covered = cover_pairs(lines, edit first_rows, edit second_rows)
   prove every line in lines {

@@ -1,7 +1,10 @@
 // Turns an alignment into the page's lines, and tells a skipped row from one that isn't typed yet.
-import ./align { Step, uses_every_row }
+part proofs/lineup
+
+import ./align { Copies, Skip, Step, is_only_gap, lacks_only, uses_every_row }
 import ./difference { Side }
 import ./transcript { PageCopy }
+import ./entry { Row }
 
 // A line of the original page. The numbers are positions among a copy's rows.
 pub type Line =
@@ -45,16 +48,36 @@ pub spec fn misses_only_passed_lines(lines: [Line], side: Side, is_finished: Boo
   }
 }
 
+// There's a line for each row of the longer copy. The skipped one is missing, and so are those past
+// the end of a finished copy. The others are paired with their own partners, or not reached.
+pub spec fn shows_just(skip: Skip, copies: Copies, lines: [Line]) -> Bool {
+  (typed, whole) = (copies.rows(skip.side).size, copies.rows(skip.side.other()).size)
+  lines.size == whole
+    and (every at, line in lines { line.position(skip.side.other()) == at })
+    and (every row in 0..typed { lines.get(skip.partner(row))?.position(skip.side) == row })
+    and lines.count(line => line is :missing(_, _))
+      == if copies.is_finished(skip.side) { whole - typed } else { Int(skip.row < typed) }
+}
+
+// One line is missing, and each of the others is a pair of equal rows.
+pub spec fn is_one_plain_skip(lines: [Line], first: [Row], second: [Row]) -> Bool {
+  lines.count(line => line is :missing(_, _)) == 1 and every line in lines {
+    line is :missing(_, _) or (line is :paired(i, j) and first.get(i) == second.get(j))
+  }
+}
+
 pub fn to_lines(steps: [Step], first: PageCopy, second: PageCopy) -> List<Line> {
   proved require uses_every_row(steps, first.rows.size, second.rows.size)
   claim holds_each_row(result, :first, first.rows.size)
   claim holds_each_row(result, :second, second.rows.size)
   claim misses_only_passed_lines(result, :first, first.is_finished)
   claim misses_only_passed_lines(result, :second, second.is_finished)
+  claim result.size == steps.size and every at, line in result { is_line_of(steps, at, line) }
 
   var lines = List<Line>(), i: Size = 0, j: Size = 0
   for at, step in steps {
     invariant uses_every_row(steps[..at], i, j) and lines.size == at
+    invariant every done, line in lines { is_line_of(steps, done, line) }
     invariant holds_each_row(lines, :first, i)
     invariant holds_each_row(lines, :second, j)
     invariant misses_only_passed_lines(lines, :first, first.is_finished or i < first.rows.size)
@@ -75,6 +98,20 @@ pub fn to_lines(steps: [Step], first: PageCopy, second: PageCopy) -> List<Line> 
   }
 
   lines
+}
+
+spec fn is_line_of(steps: [Step], at: Int, line: Line) -> Bool {
+  step = steps.get(at) else return false
+  (if line.position(:first) is some(row) {
+    step is not :second_only and row == steps[..at].count(done => done is not :second_only)
+  } else {
+    step is :second_only
+  })
+    and (if line.position(:second) is some(row) {
+      step is not :first_only and row == steps[..at].count(done => done is not :first_only)
+    } else {
+      step is :first_only
+    })
 }
 
 fn has_more_to_come(page: PageCopy, rows_used: Size) -> Bool {
