@@ -1,0 +1,143 @@
+import random
+import ./comparison { Comparison }
+import ./entry { Entry }
+
+const surnames: List<Text> = ["Turner", "Bunce", "Hall"]
+
+const names: List<Text> = [
+  "John", "Arthur", "Edward", "Hugh", "Reuben", "Susan", "Mary", "Clara", "Eliza",
+]
+
+const relations: List<Text> = ["Head", "Son", "Son", "Daughter"]
+const jobs: List<Text> = ["Scholar", "Scholar", "Miner", ""]
+
+// Neighbors often differ only in their names and ages. The last column is left for a shift.
+fn drawn_page(edit rng: random.Rng) -> List<List<Text>> {
+  var people = names, ages = List.filled_by(20, age => "{age + 10}"), rows = List<List<Text>>()
+  rng.shuffle(edit people)
+  rng.shuffle(edit ages)
+  var surname = surnames[0]
+  for at in 0..2 + rng.below(names.size - 1) {
+    if rng.below(4) == 0 { surname = surnames[rng.below(3)] }
+    rows.push([
+      surname,
+      people[at],
+      relations[rng.below(4)],
+      ages[at],
+      jobs[rng.below(4)],
+      "Kent",
+      "",
+    ])
+  }
+
+  rows
+}
+
+type Mistake = no_mistake | slip | smudge | forgotten | shifted | gave_up | both_gave_up
+
+fn Mistake.is_mark(self) -> Bool { self is :gave_up | :both_gave_up }
+
+// Returns the row as it was typed, and the column at which each of its differences starts.
+fn mistyped(take row: List<Text>, mistake: Mistake, column: Size) -> (List<Text>, List<Size>) {
+  var columns: List<Size> = [column]
+  match mistake {
+    :no_mistake => columns = []
+    :slip => row[column] = "x" + row[column][1..]
+    :smudge => row[column] = "?" + row[column][1..]
+    :forgotten => row[column] = ""
+    :shifted => row.insert(column, row.remove(6))
+    :gave_up | :both_gave_up => {
+      for later in column + 1..row.size {
+        if mistake is :gave_up and row[later] != "" { columns.push(later) }
+      }
+
+      row = row[..column] + [Text("[illegible]")]
+    }
+  }
+
+  (row, columns)
+}
+
+fn typed(rows: [List<Text>], is_finished: Bool) -> Frozen<PageCopy> {
+  Frozen.of(PageCopy {
+    name: "p1",
+    rows: rows.map(row => row.map(cell => Entry(cell))),
+    is_finished,
+  })
+}
+
+// One volunteer types `reached` of the page's lines but for `skipped`, and the other types them
+// all.
+fn check(edit rng: random.Rng, original: [List<Text>], skipped: Int, reached: Int) {
+  skipper = Side.all[rng.below(2)]
+  is_finished = reached == original.size and rng.below(2) == 0
+  var files = [List<List<Text>>(), List<List<Text>>()], expected = List<(Size, Size, Bool)>()
+  for line, right in original {
+    if line == skipped or line >= reached {
+      files[Int(skipper.other())].push(right)
+      if is_finished or line + 1 < reached { expected.push((line, 0, true)) }
+      continue
+    }
+
+    // The files can't show which line a mark is for if it's just below a skipped one.
+    mistakes = Mistake.all.filter(mistake => not (mistake.is_mark() and line == skipped + 1))
+    mistake = mistakes[rng.below(mistakes.size)]
+    careless: List<Int> = if mistake is :both_gave_up { [0, 1] } else { [rng.below(2)] }
+    (wrong, columns) = mistyped(right, mistake, rng.below(4))
+    for side in 0..2 {
+      files[side].push(if careless.has(side) { wrong } else { right })
+    }
+
+    for column in columns { expected.push((line, column, false)) }
+  }
+
+  page = Comparison(
+    typed(files[0], is_finished or skipper is :second),
+    typed(files[1], is_finished or skipper is :first),
+  )
+  found =
+    page.differences.map(one => (one.line, one.what.first_column(), one.what == :omission(skipper)))
+  expect found == expected
+}
+
+// These are always the same pages. Lining up goes by likeness, and misreads about one such copy in
+// 10,000, in the two ways that the last tests show.
+const drawn_pages = 500
+
+test "a drawn page has just its planted differences, wherever a row is skipped" {
+  var rng = random.new(u64(each(0..drawn_pages)))
+  original = drawn_page(edit rng)
+  for skipped in 0..original.size { check(edit rng, original, skipped, original.size) }
+}
+
+test "a drawn page has just its planted differences at each stage of typing" {
+  var rng = random.new(u64(each(0..drawn_pages)))
+  original = drawn_page(edit rng)
+  skipped = rng.below(2 * original.size)
+  for reached in 0..=original.size { check(edit rng, original, skipped, reached) }
+}
+
+// NOTES.md has an open question about this page and the next.
+test "marks on neighboring lines that are taken for one line part again as the copy grows" {
+  (mary, arthur) = ("Bunce,Mary,Son,26,Scholar,Kent,", "Bunce,Arthur,Son,29,Scholar,Kent,")
+  ada = ["Turner,Susan,Head,18,,Kent,", "[illegible]", arthur, "Hall,Hugh,Head,22,Miner,Kent,"]
+  ben = ["Turner,[illegible]", mary, arthur]
+  expect Comparison(typed(cells(ada), true), typed(cells(ben[..2]), false)).lines
+    == [:missing(:second, 0), :paired(1, 0), :paired(2, 1), :not_reached(:second, 3)]
+  expect Comparison(typed(cells(ada), true), typed(cells(ben), false)).lines
+    == [:paired(0, 0), :paired(1, 1), :paired(2, 2), :not_reached(:second, 3)]
+}
+
+test "a skip among lookalikes above a marked line is found once the page is finished" {
+  (hugh, john) = ("Hall,Hugh,Son,14,Scholar,Kent,", "Hall,John,Son,12,Scholar,Kent,")
+  ada = typed(cells(["Hall,Edward,Son,21,Scholar,Kent,", hugh, "[illegible]"]), true)
+  ben = cells(["Hall,,Son,14,Scholar,Kent,", john])
+  expect Comparison(ada, typed(ben, false)).lines
+    == [:paired(0, 0), :paired(1, 1), :not_reached(:second, 2)]
+  expect Comparison(ada, typed(ben, true)).lines
+    == [:missing(:second, 0), :paired(1, 0), :paired(2, 1)]
+}
+
+fn cells(lines: [Str]) -> List<List<Text>> {
+  lines.map(line => line.split(',').map(cell => Text(cell)))
+}
