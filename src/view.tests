@@ -385,6 +385,8 @@ test "any keys work on a screen of any size, while a file changes" (
   actions: List<Action>,
 ) {
   whole = io.read_text(bob)
+  var written = whole
+  anns = io.read_text("census/volunteers/ann.csv")
   var desk = Desk((Int(columns), Int(rows) / 4))
   _ = desk.press("")
   for action in actions {
@@ -393,11 +395,15 @@ test "any keys work on a screen of any size, while a file changes" (
         events = desk.session.active_events().filter(event => event is not :key(:char('q'), _))
         desk.session.send_event(events[choice % events.size])
       }
-      :cut_file(lines) => io.save(bob, whole.lines().first_items(lines % 12).join("\n") + "\n")
+      :cut_file(lines) => {
+        written = whole.lines().first_items(lines % 12).join("\n") + "\n"
+        io.save(bob, written)
+      }
     }
 
     _ = desk.wait()
   }
 
   expect desk.app.archive.report.paired == Archive.open("census").report.paired
+  expect io.read_text(bob) == written and io.read_text("census/volunteers/ann.csv") == anns
 }

@@ -1,7 +1,10 @@
 #!/usr/bin/env python3
 """Runs $PROGRAM on large archives, in which it has to count exactly the planted differences."""
+import contextlib
 import fcntl
+import itertools
 import os
+import pathlib
 import pty
 import re
 import select
@@ -21,22 +24,40 @@ def wait_for(keyboard, text):
         output += os.read(keyboard, 65536)
 
 
-def check(folder, pages, rows, unread_share=0):
-    differences = made_up_archive.make(folder, pages, rows, unread_share)
+@contextlib.contextmanager
+def running(folder):
     keyboard, terminal = pty.openpty()
     fcntl.ioctl(terminal, termios.TIOCSWINSZ, struct.pack("4H", 24, 100, 0, 0))
-    started = time.monotonic()
     program = subprocess.Popen([os.environ["PROGRAM"], folder], stdin=terminal, stdout=terminal)
     try:
+        yield keyboard
+        os.write(keyboard, b"q")
+        assert program.wait(30) == 0
+    finally:
+        program.kill()
+
+
+def put_a_row_above_each_page(folder):
+    for path in pathlib.Path(folder, "volunteers").iterdir():
+        header, *lines = path.read_text().splitlines(keepends=True)
+        pages = itertools.groupby(lines, lambda line: line.split(",")[0])
+        path.write_text(header + "".join(f"{page},NK,NK,Lodger\n" + "".join(rows) for page, rows in pages))
+
+
+def check(folder, pages, rows, unread_share=0):
+    differences = made_up_archive.make(folder, pages, rows, unread_share)
+    started = time.monotonic()
+    with running(folder) as keyboard:
         wait_for(keyboard, f" {differences:,} open")
         loaded = time.monotonic()
         os.write(keyboard, b"\ri")
         wait_for(keyboard, "✓ illegible")
         print(f"{folder}: {loaded - started:.2f} s to start, {time.monotonic() - loaded:.2f} s to settle")
-        os.write(keyboard, b"q")
-        assert program.wait(30) == 0
-    finally:
-        program.kill()
+
+    # The ruling has to follow its rows, though they moved while the program wasn't running.
+    put_a_row_above_each_page(folder)
+    with running(folder) as keyboard:
+        wait_for(keyboard, f" {differences - 1:,} open")
 
 
 check("many-pages", 2000, 50)
