@@ -247,7 +247,6 @@ fn best_next_steps(
       every step in best[left] { step is :both }
     }
 
-    invariant costs_below.size == second.size + 1
     invariant best.size == first.size and every steps in best { steps.size == second.size }
     invariant every j, cost in costs_below { copies.is_sound_cost(i, j, cost) }
     invariant every done in i..first.size {

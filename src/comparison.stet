@@ -215,8 +215,6 @@ fn cover_pairs(lines: [Line], edit first: List<Row>, edit second: List<Row>) -> 
 
   var mostly_covered = Set<Size>()
   for at, line in lines {
-    invariant first.size == (old first).size and second.size == (old second).size
-    invariant every row in 0..first.size { first[row].size == (old first)[row].size }
     invariant every done in 0..at { is_ready(lines[done], old first, old second, first, second) }
     invariant every later in at..lines.size {
       if lines[later] is :paired(ours, theirs) {

@@ -95,7 +95,6 @@ fn followed(page: PageRulings, now: Snapshot, differences: [Difference]) -> List
 
   var found = List.filled(differences.size, List<Ruling>())
   for then, made in page {
-    invariant found.size == differences.size
     invariant every at, difference in differences {
       every ruling: Ruling {
         found[at].has(ruling) == any done, its in page {
@@ -107,7 +106,6 @@ fn followed(page: PageRulings, now: Snapshot, differences: [Difference]) -> List
     moves = Moves(then, now)
     spec before = found
     for at, difference in differences {
-      invariant found.size == differences.size
       invariant every other in at..found.size { found[other] == before[other] }
       invariant every other in 0..at {
         every ruling: Ruling {

@@ -77,14 +77,11 @@ pub fn to_lines(steps: [Step], first: PageCopy, second: PageCopy) -> List<Line> 
   var lines = List<Line>(), i: Size = 0, j: Size = 0
   for at, step in steps {
     invariant uses_every_row(steps[..at], i, j) and lines.size == at
-    invariant every done, line in lines { is_line_of(steps, done, line) }
     invariant holds_each_row(lines, :first, i)
     invariant holds_each_row(lines, :second, j)
     invariant misses_only_passed_lines(lines, :first, first.is_finished or i < first.rows.size)
     invariant misses_only_passed_lines(lines, :second, second.is_finished or j < second.rows.size)
 
-    prove i + Int(step is not :second_only) <= first.rows.size
-    prove j + Int(step is not :first_only) <= second.rows.size
     lines.push(match step {
       :both => :paired(i, j)
       :first_only if has_more_to_come(second, j) => :not_reached(:second, i)

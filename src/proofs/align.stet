@@ -140,13 +140,11 @@ proof fn choice_suits(
   claim skip.allows(i, j, cheapest(total).1)
 
   (short, long) = if skip.side is :first { (i, j) } else { (j, i) }
-  own = copies.cost(skip.side, short, skip.partner(short))
-  long_gap = if skip.side is :first { total.1 - rest.1 } else { total.0 - rest.0 }
   prove total.2 == rest.2 + copies.cost(skip.side, short, long)
-  prove own <= inexact_cost + similar_cost
+
+  // A wrong partner costs more than is saved by moving the gap to an unfinished copy's end.
+  own = copies.cost(skip.side, short, skip.partner(short))
   prove long == skip.partner(short) or total.2 >= rest.2 + own + inexact_cost
-  prove long_gap == skip_cost
-  prove copies.own_costs(skip, short) == own + copies.own_costs(skip, short + 1)
 }
 
 // What's left when the rows that the copies share at either end are set aside.
@@ -180,8 +178,6 @@ proof fn middle_is_clear(copies: Copies, skip: Skip, start: Int, end: Int) {
   claim copies.middle(start, end).is_clear(copies.middle_skip(skip, start, end))
 
   (inner, moved) = (copies.middle(start, end), copies.middle_skip(skip, start, end))
-  prove if skip.row < shorter.size { longer[skip.row] != shorter[skip.row] }
-  prove if end > 0 { skip.partner(shorter.size - end) == longer.size - end }
   prove every short in 0..shorter.size - end - start {
     moved.partner(short) + start == skip.partner(short + start)
       and every long in 0..longer.size - end - start {

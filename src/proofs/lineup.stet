@@ -24,16 +24,6 @@ pub proof fn clear_skip_shows(copies: Copies, skip: Skip, steps: [Step], lines: 
     (line.position(skip.side) is none) == (at == skip.row or at > typed)
   }
 
-  prove if skip.row < typed { lines[skip.row + 1].position(skip.side) is not none }
-  prove every at, line in lines {
-    (line is :missing(_, _))
-      == if copies.is_finished(skip.side) {
-        at == skip.row or at > typed
-      } else {
-        at == skip.row and at < typed
-      }
-  }
-
   prove every at in 0..=lines.size {
     lines[..at].count(line => line is :missing(_, _))
       == Int(skip.row < min(at, typed))
@@ -73,9 +63,6 @@ pub proof fn one_gap_shows(copies: Copies, steps: [Step], lines: [Line]) {
   } by {
     prove every at in 0..=steps.size { uses_every_row(steps[..at], at, at - Int(gap < at)) }
     prove every at, line in lines { (line is :missing(_, _)) == (at == gap) }
-    prove every at in 0..=lines.size {
-      lines[..at].count(line => line is :missing(_, _)) == Int(gap < at)
-    }
   }
 
   claim every gap: Size {
@@ -87,8 +74,5 @@ pub proof fn one_gap_shows(copies: Copies, steps: [Step], lines: [Line]) {
   } by {
     prove every at in 0..=steps.size { uses_every_row(steps[..at], at - Int(gap < at), at) }
     prove every at, line in lines { (line is :missing(_, _)) == (at == gap) }
-    prove every at in 0..=lines.size {
-      lines[..at].count(line => line is :missing(_, _)) == Int(gap < at)
-    }
   }
 }
