@@ -110,6 +110,7 @@ pub spec fn is_only_gap(steps: [Step], gap: Int, kind: Step) -> Bool {
   }
 }
 
+// What `align` is given, for the claims below to talk about.
 pub data Copies { first: [Row], second: [Row], is_first_finished: Bool, is_second_finished: Bool }
 
 pub spec fn Copies.rows(self, side: Side) -> [Row] {

@@ -1,4 +1,3 @@
-import arrays
 import ./decisions { Decisions }
 import ./difference { Side }
 import ./fixtures { halls, transcripts }
@@ -125,11 +124,12 @@ test "rulings stay with their lines as twins are retyped, skipped and put back" 
 type Present = Typed where it is not :skipped
 
 test "a ruling stays with its line however twins that are neighbors are retyped" (
-  before: [[Present; 3]; 2],
+  ada: [Present; 3],
+  ben: [Present; 3],
   after: List<(Side, Lodger, Present)>,
   ruled: u8,
 ) {
-  start: [[Typed; 3]; 2] = arrays.map(before, typed => arrays.map(typed, one => one))
+  start: [[Typed; 3]; 2] = [[ada[0], ada[1], ada[2]], [ben[0], ben[1], ben[2]]]
   retyping = after.map(((side, lodger, typed)) => Event.retype(side, lodger, typed))
   play(each(".LLL.", "LLL"), start, 5, [Event.decide(ruled, :first)] + retyping)
 }

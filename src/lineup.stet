@@ -3,8 +3,8 @@ part proofs/lineup
 
 import ./align { Copies, Skip, Step, is_only_gap, lacks_only, uses_every_row }
 import ./difference { Side }
-import ./transcript { PageCopy }
 import ./entry { Row }
+import ./transcript { PageCopy }
 
 // A line of the original page. The numbers are positions among a copy's rows.
 pub type Line =
