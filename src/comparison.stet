@@ -40,9 +40,10 @@ pub type Comparison {
     tally.confirmed == matches(@lines, @first.rows, @second.rows, column)
   }
   claim every row in @first.rows { row.size <= @tallies.size }
+  // Rulings are followed by these very rows.
+  claim @snapshot.first == outline.of(@first.rows) and @snapshot.second == outline.of(@second.rows)
 
-// An omission is on a line that that copy is missing, and any other difference is on a pair of
-// rows.
+// An omission is on a line that its copy is missing, and any other difference is on a pair of rows.
 spec fn fits_its_line(found: Difference, lines: [Line]) -> Bool {
   lines.get(found.line) is some(line)
     and found.spot.first_row == line.position(:first)

@@ -5,7 +5,7 @@ import ./decisions { Decisions, Pairing }
 import ./difference { Difference, Side }
 import ./ruling { Ruling }
 import ./transcript { PageCopy, Transcript }
-import ./entry { Entry }
+import ./entry { Entry, compare }
 
 // The transcripts go by their volunteers' names.
 pub type Transcripts = Map<Text, Frozen<Transcript>>
@@ -62,6 +62,13 @@ pub fn Page.is_charged(self, difference: Size, side: Side) -> Bool {
   claim if @rulings[difference] is some(:reading(text))
       and @difference(difference).what is :cell(cell) {
     if cell.entry(side).key == Entry(text).key { not result }
+  }
+
+  // A volunteer whose row or readable entry is ruled against is charged.
+  claim if @rulings[difference] == :right(side.other()) {
+    result
+      or (@difference(difference).what is :cell(cell)
+        and compare(cell.first, cell.second) is not :different)
   }
 
   // Nobody is charged for a cell that they marked or that their mark covers, whatever the ruling.
