@@ -2,6 +2,8 @@
 
 ## Open questions
 - Rules 1 and 8 clash where the files can be read either way: my partner skipped my marked line and got one cell wrong in the next, or typed my line and skipped its twin. Rule 1 is kept, so the marked line is called skipped. Is that the right way round?
+- Rules 1 and 8 can also fail near marked lines where another reading is only more likely, as on the last two pages in src/lineup.tests. That's about one drawn copy in 10,000, with two lines in seven marked. Trusting less that two nearby marks are for one line halves it, but misses some skips that are found today, so I haven't. Would you make that trade?
+- Rules 3 and 6 clash where the files can't show which of two identical rows a ruling was about. Rule 3 is kept, so the difference is open again. That includes a few sound rulings from earlier versions. Is that the right way round?
 
 ## Rules that must always hold
 1. One skipped row counts as one omission, and doesn't spoil the rows below it.
@@ -30,7 +32,7 @@
 - An acknowledged pattern is new again when some page has more cases of it than it had then. Acknowledging doesn't change the ranking.
 - The coordinator enters the third reading, one difference at a time. A third volunteer's copy settles nothing by itself.
 - All figures follow the files as they are now, so a charge and its practice example go when the volunteer corrects the difference.
-- A difference is open again if either volunteer changes anything in its row.
+- A difference is open again if either volunteer changes anything in its row, and settled again if they change it back. If two rulings that disagree are both followed to one difference, it's open.
 - A row that only one copy has is called skipped. If the copy without it is ruled right, the other volunteer is charged with adding it.
 - A saved ruling that a marked line was skipped or added stops applying once the line is paired. One that chose a blank that's now covered stays settled, and charges nobody.
 - An unreadable entry can't be ruled right. A typed reading that matches neither of two readable entries charges both volunteers.

@@ -38,6 +38,7 @@ A mark can't say how far it reaches, so the rule has limits:
 - If the partner skipped a row, the files can't always show which. A row of theirs that differs from the mark's neighbor by only one wrong cell or a few slips, as a twin's might, is taken for that neighbor, and the marked line is called skipped. A row that differs more goes with the mark.
 - If the partner skips a marked line, and its typist skips the line beside it, the two that remain are usually paired.
 - Near a skipped row, a marked line goes with one that the partner marked too, sooner than with a readable neighbor. If the two marks were really for different lines, a row beside them may be paired wrongly.
+- Rarely, while a copy is unfinished, that happens with no skip at all, and a marked line is called skipped. A skip among lookalike rows just above a marked line may also be missed until more is typed.
 
 ## Screens and keys
 
@@ -53,17 +54,35 @@ Tab, Left and Right change the screen, Up and Down select, and `q` quits.
 
 To settle a difference, press `1` or `2` for the copy that's right, `t` to type what the original says, or `i` if it's illegible. `u` reopens it, and Esc goes back.
 
+## Rulings and changing files
+
+A ruling is saved with a checksum of each row that its page had then, and its rows are followed from there. So it stays with its own line as others are typed, corrected or put back, even if they read the same.
+
+- If neither copy can show which row it was about, the difference is open again. That happens when one of two identical neighbors is taken out, and may when rows are reordered.
+- Taking a row out and typing an identical one elsewhere looks just like moving it, so its ruling may go with it.
+- A ruling from an earlier version has no checksums until the next decision is saved. It's left open if a row above reads the same and its line may have been corrected. Earlier versions can't read what this one saves.
+
 ## What's proved
 
-- If two finished copies are the same except for one skipped row, they're lined up with exactly one gap, and every other row is paired with its equal. A page has exactly as many omissions as lines that were found missing.
-- Lining up any two copies uses each of their rows once.
-- A difference that has no ruling is charged to nobody. A page adds no more to a volunteer's charges than it has rulings, and with no rulings there are no mistakes to practice. Nobody is charged if they were ruled right or marked the entry unreadable, or if it was ruled illegible.
-- A decision settles or reopens only the difference that it names, and acknowledging a pattern settles none. If saving a decision fails, the report isn't changed.
-- Two entries are confirmed exactly when both are readable values that match. An entry with a `?` is always unreadable, and counting a pair that has an unreadable entry confirms nothing.
-- Covering one row against another marks exactly the cells that the rule for an unreadable line names, and leaves the others as they were.
+The numbers are those of the rules in NOTES.md. The proofs begin with the rows that have been read, and end before the screens.
+
+- **A skipped row (1)** is exactly one omission, and every other row faces its partner, in two cases:
+  - The copies are finished and otherwise the same.
+  - The skip is *clear*, whatever slips, shifts and marks there are, and even if the copies are unfinished. That means that each of the skipper's rows is fairly like its partner and plainly more like it than any other row, and that no row of the other copy has more than three cells unread. Likeness is by the program's own score, which is only tested.
+- **Each row (2)** of either copy is on exactly one of the page's lines, in the order that it was typed.
+- **Charges (3).** A difference with no ruling, or one that's ruled illegible, is charged to nobody. Nobody is charged who was ruled right, or whose entry matches a typed reading. Someone whose readable entry differs from the readable one that was chosen or typed is charged. A volunteer's total is just the charges to their own side of each page, and with no rulings there are no mistakes to practice.
+- **The confirmed figures (4, 9)** of a page, and of the whole archive, are never more than the paired cells in which both volunteers typed the same readable value. On a page with no shifted row, the figure is exactly that. An entry with a `?` is never readable.
+- **A row that hasn't been reached (5).** A line that a copy lacks is an omission just if that copy is finished or has a row on a later line. An unfinished copy has no omissions if it's the same as the start of the other, or a clear match for it.
+- **Rulings (6).** While both files only grow, a ruling applies to just the same column of the same two rows. If one has only grown, it never passes to another row of that one, whatever happens to the other. It never applies to rows that read differently. These go by the rows' checksums, and leave out an earlier version's rulings.
+- **Decisions (6).** A decision settles or reopens only the difference that it names, and acknowledging a pattern settles none. After it's saved, the report has the decisions that were encoded for the file. If saving fails, the report isn't changed.
+- **A mark (9)** covers exactly the cells that the rule for an unreadable line names. Whatever the ruling, nobody is charged for a cell that they marked or that their mark covers. A whole row or a shift can still be charged.
 
 ## What's only tested
 
-Lining up copies that are unfinished or have other mistakes too, and telling a skipped row from one that hasn't been reached. That a marked line finds its partner, and that its covered cells reach the figures and the charges. Reading the files, recognizing the other marks, finding shifts and confusions, adding up the totals, ranking, and the screens. Rulings staying with their rows as files change, and surviving a power cut or a second coordinator.
+- Lining up when a skip isn't clear, or there are several, and that a marked line finds its partner (8). Drawn pages are each checked against their planted mistakes.
+- Following a ruling when both files are edited, that it stays when either is, and upgrading an earlier version's rulings. That decisions survive a power cut or a second coordinator.
+- Reading the files, recognizing the other marks, finding shifts and confusions, the other totals, the practice lists, ranking, and the screens.
 
-The runtime enforces that nothing is written outside review/.
+## What's checked at run time
+
+The runtime enforces that nothing is written outside review/ (7).
