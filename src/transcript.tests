@@ -40,6 +40,11 @@ test "ditto marks and stray quotes stay in their own cells" {
   expect rows_of(file, "p1") == [`"|"|12`, `"Polly|x|3`, "Tom|y|4"]
 }
 
+test "a ditto mark and a quoted cell can be in one row" {
+  file = "page,a,b,c,d\np1,\",Ann,\"Cook, maid\"\np1,\",Sue,\",\"Cook, maid\"\n"
+  expect rows_of(file, "p1") == [`"|Ann|Cook, maid`, `"|Sue|"|Cook, maid`]
+}
+
 test "a file that isn't a transcript is refused" {
   expect parse(each("name,age\n", "page\n")) fails :bad_header
   expect parse("page,name\n,Ann\n") fails :no_page
