@@ -45,6 +45,26 @@ test "a ditto mark and a quoted cell can be in one row" {
   expect rows_of(file, "p1") == [`"|Ann|Cook, maid`, `"|Sue|"|Cook, maid`]
 }
 
+table Written | typed: Str            | meant: Str {
+  plain       | "Ann"                 | "Ann"
+  blank       | ""                    | ""
+  ditto       | `"`                   | `"`
+  saved_ditto | `""""`                | `"`
+  quoted      | `"Kent"`              | "Kent"
+  divided     | `"Cook, maid; nurse"` | "Cook, maid; nurse"
+  leading     | `", junior"`          | ", junior"
+  trailing    | `"Cook,"`             | "Cook,"
+  nickname    | `Mary "Polly"`        | `Mary "Polly"`
+  escaped     | `"""Polly"", Mary"`   | `"Polly", Mary`
+}
+
+test "a cell reads the same whatever else is in its row" (row: List<Written>) {
+  separator = each(",", ", ", ";", "\t")
+  line = row.map(cell => "{cell.typed}{separator}").join("")
+  expect rows_of("page{separator}name\np1{separator}{line}last\n", "p1")
+    == [row.map(cell => "{cell.meant}|").join("") + "last"]
+}
+
 test "a file that isn't a transcript is refused" {
   expect parse(each("name,age\n", "page\n")) fails :bad_header
   expect parse("page,name\n,Ann\n") fails :no_page
