@@ -3,6 +3,7 @@ import csv
 import ./entry { Entry, Row }
 
 const end_mark = "[end]"
+const ditto_mark = "\""
 
 // One volunteer's copy of one page. Its rows may have more or fewer entries than the header.
 pub data PageCopy { name: Text, rows: List<Row> = [], is_finished: Bool = true }
@@ -65,14 +66,37 @@ fn entries(line: Str, separator: csv.Separator) -> Row {
   row
 }
 
-// Each line is read by itself, so that a stray quote can't swallow the rows below it. A quote
-// that's alone in its cell is a ditto mark, and those that aren't valid CSV are just text.
+// Each line is read by itself, so that a stray quote can't swallow the rows below it. So is each
+// cell, so that a ditto mark or a stray quote is just text, and the other cells can still be
+// quoted.
 fn cells(line: Str, separator: csv.Separator) -> List<Text> {
   pieces = line.split(separator).list()
-  if pieces.any(piece => piece.has('"') and piece.trim() != "\"") {
-    rows = csv.rows(line, separator) catch csv.ParseError(_) { [] }
-    if rows is [row] { return row }
+  var found = List<Text>(), at: Size = 0
+  while at < pieces.size {
+    (cell, used) = quoted_cell(pieces[at..], separator) else (Text(pieces[at]), 1)
+    found.push(cell)
+    at += used
   }
 
-  pieces.map(piece => Text(piece))
+  found
 }
+
+// If the pieces begin with a quoted cell, returns its text and how many of them it takes up.
+fn quoted_cell(pieces: [Str], separator: csv.Separator) -> (Text, Size)? {
+  if not pieces[0].trim().starts_with("\"") { return none }
+
+  is_left_open = has_odd_quote(pieces[0])
+  last = if is_left_open {
+    1 + try pieces[1..].find_where(piece => has_odd_quote(piece))
+  } else {
+    0
+  }
+
+  if pieces[0].trim() == ditto_mark and pieces[last].trim() == ditto_mark { return none }
+
+  quoted = pieces[..last + 1].join("{Char(separator)}")
+  rows = csv.rows(quoted.trim(), separator) catch csv.ParseError(_) { return none }
+  if rows is [[cell]] { (cell, last + 1) } else { none }
+}
+
+fn has_odd_quote(piece: Str) -> Bool { piece.count("\"") % 2 == 1 }
