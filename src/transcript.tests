@@ -23,6 +23,16 @@ test "a page's name or an end mark can be alone on its line" {
   expect parse(file).pages["p2"].is_finished
 }
 
+test "page names that are filled in ahead of the typing finish nothing" {
+  pages = parse("page,name\np1,Ann\np1,\np2,\np2,\np3,\n").pages
+  expect not pages[each("p1", "p2", "p3")].is_finished
+}
+
+test "going back to an earlier page doesn't finish the one that's half typed" {
+  file = "page,name\np1,Ann\np2,Joe\np1,{each("Tom", "[end]")}\n"
+  expect not parse(file).pages["p2"].is_finished
+}
+
 test "a file that's cut off anywhere gives only whole rows" {
   file = "page,name,age\np1,Ann,12\np1,Renée,40\n"
   size = each(0..file.size)
