@@ -33,6 +33,31 @@ test "going back to an earlier page doesn't finish the one that's half typed" {
   expect not parse(file).pages["p2"].is_finished
 }
 
+type Name = p1 | p2 | p3
+
+table Content | cell: Str {
+  nothing     | ""
+  row         | "Ann"
+  end         | "[end]"
+}
+
+test "a page is finished just if it was ended, or left for a later one, since its last row" (
+  lines: List<(Name, Content)>,
+) {
+  file = "page,name\n" + lines.map(((name, content)) => "{name.name},{content.cell}\n").join("")
+  typed = lines.filter(line => line.1 is not :nothing)
+  for (name, _) in lines {
+    page = parse(file).pages[name.name]
+    expect page.rows.size == typed.count(line => line == (name, :row))
+
+    start = typed.find_where(line => line.0 == name) else typed.size
+    last_row = typed.find_last_where(line => line == (name, :row)) else start
+    earlier_pages = typed[..start].map(line => line.0)
+    expect page.is_finished
+      == typed[last_row..].any(line => line != (name, :row) and not earlier_pages.has(line.0))
+  }
+}
+
 test "a file that's cut off anywhere gives only whole rows" {
   file = "page,name,age\np1,Ann,12\np1,Renée,40\n"
   size = each(0..file.size)
