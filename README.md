@@ -21,7 +21,7 @@ A volunteer's file is CSV in UTF-8, with one row on each line. Its first column 
     f001,Turner,Han?ah,38
     f001,[end]
 
-An entry is marked unreadable by a `?` anywhere in it, or by `[unreadable]` or `[illegible]`. A page is finished at `[end]`, or when the file goes on to another page. Until then, rows that are missing from its end aren't omissions.
+An entry is marked unreadable by a `?` anywhere in it, or by `[unreadable]` or `[illegible]`. A page is finished at `[end]`, or when the typing goes on to a page that was begun after it. Until then, rows that are missing from its end aren't omissions. So going back to an earlier page finishes nothing, and nor does a line with only a page's name.
 
 ## A line that can't be read
 

@@ -41,22 +41,45 @@ pub fn parse(bytes: [u8]) -> Transcript {
 }
 
 fn read_pages(lines: [Str], separator: csv.Separator) -> Map<Text, Frozen<PageCopy>> {
-  var pages = Map<Text, PageCopy>(), current = Entry(""), is_ended = false
+  var pages = Map<Text, PageCopy>(), current = Entry(""), progress = Progress {}
   for line in lines {
     var row = entries(line, separator)
     if row.is_empty() { continue }
 
-    is_ended = row.size <= 2 and row[row.size - 1].key == end_mark
+    is_end = row.size <= 2 and row[row.size - 1].key == end_mark
     name = row.remove(0)
     if name.kind is not :blank and name.key != end_mark { current = name }
     if current.kind is :blank { fail Invalid.no_page }
 
     edit page = pages.get_or_insert(current.key, PageCopy { name: current.text })
-    if not is_ended and not row.is_empty() { page.rows.push(row) }
+    if is_end {
+      progress.finish_up_to(current.key)
+    } else if not row.is_empty() {
+      progress.type_on(current.key)
+      page.rows.push(row)
+    }
   }
 
-  if edit pages.get(current.key) is some(last) { last.is_finished = is_ended }
+  for key in pages.keys() { pages[key].is_finished = progress.has_finished(key) }
   Map.of_pairs(pages.map((key, page) => (key, Frozen.of(page))))
+}
+
+// How far a volunteer has got. `order` numbers the pages as they were begun, and `in_hand` has the
+// unfinished ones, latest first. There are several of those only if the volunteer has gone back.
+data Progress { order: Map<Text, Size> = Map(), in_hand: List<Size> = [] }
+
+fn Progress.finish_up_to(edit self, page: Str) {
+  if not @order.has(page) { @order[page] = @order.size }
+  while @in_hand.last() is some(number) and number <= @order[page] { _ = @in_hand.pop() }
+}
+
+fn Progress.type_on(edit self, page: Str) {
+  @finish_up_to(page)
+  @in_hand.push(@order[page])
+}
+
+fn Progress.has_finished(self, page: Str) -> Bool {
+  @order.get(page) is some(number) and not @in_hand.has(number)
 }
 
 // Returns a line's entries, without the blank ones at its end.
