@@ -342,6 +342,16 @@ test "the selection stays on its line when one above it that reads the same is c
   expect desk.press("2").contains("p1:4 age 30 50 ✓ ben is right\np1:6 age 30 50 one-off")
 }
 
+test "a ruling on a skipped twin stays when the page is finished" {
+  lodger = Text("NK,NK,Lodger,M,30,Sailor,NK")
+  ben = [halls[0].replace("40", "46"), lodger, halls[5]]
+  var desk = desk_for([halls[0], lodger, lodger, halls[5]], ben, is_ben_finished: false)
+  expect desk.press("\r{down}1").contains("(no row) ✓ ada is right")
+
+  io.append_lines("census/volunteers/ben.csv", "p1,[end]\n")
+  expect desk.wait().contains("(no row) ✓ ada is right")
+}
+
 // What an earlier version saved when Ben was ruled right about the first of two lodgers.
 const legacy_decisions = `{"rulings":[[{"page":"p1","first":"ada","second":"ben"},`
   + `[[{"first":"nk\tnk\tlodger\tm\t30\tsailor\tnk","second":"nk\tnk\tlodger\tm\t50\tsailor\tnk",`
