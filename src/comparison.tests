@@ -36,6 +36,19 @@ test "every row of each copy is on one line, in order" (
   expect Set.of(page.differences.map(found => found.spot.subject)).size == page.differences.size
 }
 
+test "finishing a page that both have typed to its last row changes no difference" (
+  first: List<(Word, Word, Word)>,
+  second: List<(Word, Word, Word)>,
+  shared: List<(Word, Word, Word)>,
+  is_first_finished: Bool,
+) {
+  (ours, theirs) = (spelled(first + shared) + halls, spelled(second + shared) + halls)
+  growing = Comparison(typed(ours, is_first_finished), typed(theirs, is_finished: false))
+  if growing.lines.last() is some(:paired(_, _)) {
+    expect Comparison(typed(ours), typed(theirs)).differences == growing.differences
+  }
+}
+
 test "rows that a volunteer hasn't reached aren't omissions" {
   count = each(0..=household.size)
   partial = typed(household[..count], is_finished: false)
