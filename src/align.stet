@@ -72,8 +72,13 @@ pub fn align(
     if copies.is_clear(skip) { copies.are_lined_up(skip, result) }
   }
 
+  // Finishing a page mustn't move a gap away from its ruling. So the shared end is set aside only
+  // if that leaves one row at most, and then also while the copies grow, unless all that they
+  // share is a last row, which could be a mark for another line.
   (start, same_end) = common_ends(first, second)
-  end = if is_first_finished and is_second_finished { same_end } else { 0 }
+  is_plain = first.size + second.size - 2 * (start + same_end) <= 1
+  is_sure = same_end > 1 or (is_first_finished and is_second_finished)
+  end = if is_plain and is_sure { same_end } else { 0 }
   middle = cheapest_steps(
     first[start..first.size - end],
     second[start..second.size - end],

@@ -94,3 +94,8 @@ test "a household's rows are clear of each other, even with a slip, a mark or a 
     expect whole.count(other => pair_cost(other, typed) < cost + inexact_cost) == 1
   }
 }
+
+test "a smudged row goes with its exact copy, and not with a twin that was skipped" {
+  page: List<Text> = ["Hall,Ann,9", "Hall,?,9", "Dunn,Hugh,60"]
+  expect picture(page, page[1..], each(true, false)) == "1=="
+}
