@@ -99,3 +99,17 @@ test "a smudged row goes with its exact copy, and not with a twin that was skipp
   page: List<Text> = ["Hall,Ann,9", "Hall,?,9", "Dunn,Hugh,60"]
   expect picture(page, page[1..], each(true, false)) == "1=="
 }
+
+const sisters: List<Text> = [
+  "Hall,Ann,Daur,F,14,Scholar,Kent",
+  "Hall,Jane,Daur,F,12,Scholar,Kent",
+  "Hall,Ruth,Daur,F,9,Scholar,Kent",
+]
+
+test "a skipped sister doesn't spoil the next, though the skipper is ahead of the other copy" {
+  expect picture(sisters[1..], sisters[..2], is_second_finished: false) == "2=1"
+}
+
+test "a skipped sister doesn't spoil the next, though the other copy skips a third" {
+  expect picture(sisters[1..] + halls[5..], sisters[..2] + halls[5..]) == "2=1="
+}

@@ -117,24 +117,21 @@ test "a drawn page has just its planted differences at each stage of typing" {
   for reached in 0..=original.size { check(edit rng, original, skipped, reached) }
 }
 
-// NOTES.md has an open question about this page and the next.
-test "marks on neighboring lines that are taken for one line part again as the copy grows" {
+test "marks on neighboring lines aren't taken for one line as the copy grows" {
   (mary, arthur) = ("Bunce,Mary,Son,26,Scholar,Kent,", "Bunce,Arthur,Son,29,Scholar,Kent,")
   ada = ["Turner,Susan,Head,18,,Kent,", "[illegible]", arthur, "Hall,Hugh,Head,22,Miner,Kent,"]
   ben = ["Turner,[illegible]", mary, arthur]
   expect Comparison(typed(cells(ada), true), typed(cells(ben[..2]), false)).lines
-    == [:missing(:second, 0), :paired(1, 0), :paired(2, 1), :not_reached(:second, 3)]
+    == [:paired(0, 0), :paired(1, 1), :not_reached(:second, 2), :not_reached(:second, 3)]
   expect Comparison(typed(cells(ada), true), typed(cells(ben), false)).lines
     == [:paired(0, 0), :paired(1, 1), :paired(2, 2), :not_reached(:second, 3)]
 }
 
-test "a skip among lookalikes above a marked line is found once the page is finished" {
+test "a skip among lookalikes above a marked line is found before the page is finished" {
   (hugh, john) = ("Hall,Hugh,Son,14,Scholar,Kent,", "Hall,John,Son,12,Scholar,Kent,")
   ada = typed(cells(["Hall,Edward,Son,21,Scholar,Kent,", hugh, "[illegible]"]), true)
   ben = cells(["Hall,,Son,14,Scholar,Kent,", john])
-  expect Comparison(ada, typed(ben, false)).lines
-    == [:paired(0, 0), :paired(1, 1), :not_reached(:second, 2)]
-  expect Comparison(ada, typed(ben, true)).lines
+  expect Comparison(ada, typed(ben, each(false, true))).lines
     == [:missing(:second, 0), :paired(1, 0), :paired(2, 1)]
 }
 
