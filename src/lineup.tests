@@ -117,6 +117,37 @@ test "a drawn page has just its planted differences at each stage of typing" {
   for reached in 0..=original.size { check(edit rng, original, skipped, reached) }
 }
 
+test "rows stay with their own lines on any form, whoever skips and whoever is ahead" (
+  seed: u64,
+  is_finished: Bool,
+) {
+  var rng = random.new(seed)
+  ticks = List.filled(rng.below(30), Text("No"))
+  original = drawn_page(edit rng).map(row => row + ticks)
+  skipped = [0, 1].map(_ => rng.below(original.size + 2))
+  reached = [0, 1].map(_ => original.size - if is_finished { 0 } else { rng.below(original.size) })
+
+  // The files can't show a skip until both have the row below it.
+  if (skipped[0] - skipped[1]).abs() == 1 or skipped.has(min(reached[0], reached[1]) - 1) { return }
+
+  sources = [0, 1].map(
+    side => List.filled_by(reached[side], line => line).filter(line => line != skipped[side])
+  )
+  var files = sources.map(lines => lines.map(line => original[line]))
+  for edit row in files[rng.below(2)] {
+    if rng.below(2) == 0 { row = mistyped(row, :slip, rng.below(4)).0 }
+  }
+
+  page = Comparison(typed(files[0], is_finished), typed(files[1], is_finished))
+  pairs = page.lines.filter_map(line => if line is :paired(i, j) {
+    (sources[0][i], sources[1][j])
+  } else {
+    none
+  })
+
+  expect pairs == sources[0].filter(line => sources[1].has(line)).map(line => (line, line))
+}
+
 test "marks on neighboring lines aren't taken for one line as the copy grows" {
   (mary, arthur) = ("Bunce,Mary,Son,26,Scholar,Kent,", "Bunce,Arthur,Son,29,Scholar,Kent,")
   ada = ["Turner,Susan,Head,18,,Kent,", "[illegible]", arthur, "Hall,Hugh,Head,22,Miner,Kent,"]
