@@ -152,7 +152,14 @@ pub spec fn Copies.is_clear(self, skip: Skip) -> Bool {
     and (every row in longer { known_surcharge(row) == 0 })
     and every short in 0..shorter.size {
       own = @cost(skip.side, short, skip.partner(short))
-      own <= inexact_cost + similar_cost and every long in 0..longer.size {
+      all_slips = inexact_cost + similar_cost
+      most = if known_surcharge(shorter[short]) == 0 {
+        skip_cost + all_slips / 2
+      } else {
+        all_slips
+      }
+
+      own <= most and every long in 0..longer.size {
         long == skip.partner(short)
           or (longer[long] != shorter[short]
             and @cost(skip.side, short, long) >= own + inexact_cost)
@@ -355,6 +362,7 @@ fn pair_cost(first: Row, second: Row) -> Int {
   shifted = shift.find(first, second)
   (first_unread, second_unread) = (mark.unread_from(first), mark.unread_from(second))
   var total = if shifted is none { 0 } else { similar_cost }, columns = 0, tie_break = 0
+  var mistakes = 0
   for column, ours in first {
     their_column = shifted?.counterpart(column) else column
     theirs = second[their_column]
@@ -373,9 +381,15 @@ fn pair_cost(first: Row, second: Row) -> Int {
     verdict = compare(ours, theirs)
     if verdict is not :empty { columns += 1 }
     if verdict is :unreadable | :different {
-      total += if resemble(ours, theirs) { similar_cost } else { unlike_cost }
+      mistakes += if resemble(ours, theirs) { similar_cost } else { unlike_cost }
     }
   }
 
-  if total == 0 { 0 } else { inexact_cost + total / columns + tie_break }
+  if total + mistakes == 0 { return 0 }
+  average = inexact_cost + (total + mistakes) / columns
+
+  // Rows that differ by more than one wrong cell may be two people, however much else they share.
+  // They cost more than one skip, so that a run of them costs more than a gap at each of its ends.
+  // Halving leaves them cheaper than two skips just if their average is.
+  tie_break + if mistakes > unlike_cost { skip_cost + average / 2 } else { average }
 }

@@ -101,7 +101,7 @@ fn check(edit rng: random.Rng, original: [List<Text>], skipped: Int, reached: In
 }
 
 // These are always the same pages. Lining up goes by likeness, and misreads about one such copy in
-// 10,000, in the two ways that the last tests show.
+// 350,000, in the way that the last test shows.
 const drawn_pages = 500
 
 test "a drawn page has just its planted differences, wherever a row is skipped" {
@@ -164,6 +164,16 @@ test "a skip among lookalikes above a marked line is found before the page is fi
   ben = cells(["Hall,,Son,14,Scholar,Kent,", john])
   expect Comparison(ada, typed(ben, each(false, true))).lines
     == [:missing(:second, 0), :paired(1, 0), :paired(2, 1)]
+}
+
+// NOTES.md has an open question about this page.
+test "three marked lines running that are put a line too low go back as the copy grows" {
+  (marked, clara) = ("Turner,[illegible]", "Turner,Clara,Son,11,Scholar,Kent,")
+  ada = cells(["[illegible]", "Turner,Arthur,Son,15,Scholar,Kent,", marked, clara])
+  ben = typed(cells(["Turner,Susan,Head,29,,Kent,", "[illegible]", marked, clara]), true)
+  expect Comparison(typed(ada[..3], false), ben).lines
+    == [:missing(:first, 0), :paired(0, 1), :paired(1, 2), :paired(2, 3)]
+  expect Comparison(typed(ada, false), ben).lines == List.filled_by(4, at => Line.paired(at, at))
 }
 
 fn cells(lines: [Str]) -> List<List<Text>> {
