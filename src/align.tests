@@ -113,3 +113,8 @@ test "a skipped sister doesn't spoil the next, though the skipper is ahead of th
 test "a skipped sister doesn't spoil the next, though the other copy skips a third" {
   expect picture(sisters[1..] + halls[5..], sisters[..2] + halls[5..]) == "2=1="
 }
+
+test "a row that's only begun, or is mostly dittos, isn't two skipped rows" {
+  short: List<Text> = [each("Hall,Jane,,,,,", `",Jane,",",",","`)]
+  expect picture(halls[..4], halls[..3] + short, each(true, false)) == "===="
+}
