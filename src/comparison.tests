@@ -79,6 +79,30 @@ test "a difference keeps its subject when a row above it is put back" {
 
 type Column = Int where 0 <= it <= 6
 
+table Shortcut | cell: Str? {
+  written      | none
+  left_out     | ""
+  dittoed      | `"`
+}
+
+test "a row that has its name and nothing wrong is paired, however little else is written" (
+  shortcuts: [Shortcut; 7],
+  is_finished: Bool,
+) {
+  at = each(0..6)
+  cells = halls[at].split(',').list()
+  var ben = halls
+  ben[at] = List
+    .filled_by(7, column => if column == 1 {
+      cells[1]
+    } else {
+      shortcuts[column].cell else cells[column]
+    })
+    .join(",")
+  expect Comparison(typed(halls), typed(ben, is_finished)).lines
+    == List.filled_by(6, line => Line.paired(line, line))
+}
+
 // How a volunteer types a line: all of it, up to one mark, or with a mark in each cell from there.
 type Effort = whole | one_mark(Column) | marks(Column)
 data DrawnLine { blanks: List<Column>, first: Effort, second: Effort }
