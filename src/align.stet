@@ -2,7 +2,7 @@
 part proofs/align
 
 import ./difference { Side }
-import ./entry { Row, common_ends, compare, resemble }
+import ./entry { Entry, Row, common_ends, compare, resemble }
 import ./mark
 import ./shift
 
@@ -14,6 +14,9 @@ pub type Step = both | first_only | second_only
 const unlike_cost = 100
 const similar_cost = 40
 const skip_cost = 38
+
+// A blank or a ditto contradicts nothing, so no number of them costs more than two gaps.
+const unwritten_cost = 60
 
 // A gap at the end of an unfinished copy is cheaper, so that the row that was typed last isn't
 // paired with a lookalike further down the page.
@@ -380,9 +383,7 @@ fn pair_cost(first: Row, second: Row) -> Int {
 
     verdict = compare(ours, theirs)
     if verdict is not :empty { columns += 1 }
-    if verdict is :unreadable | :different {
-      mistakes += if resemble(ours, theirs) { similar_cost } else { unlike_cost }
-    }
+    if verdict is :unreadable | :different { mistakes += mistake_cost(ours, theirs) }
   }
 
   if total + mistakes == 0 { return 0 }
@@ -392,4 +393,9 @@ fn pair_cost(first: Row, second: Row) -> Int {
   // They cost more than one skip, so that a run of them costs more than a gap at each of its ends.
   // Halving leaves them cheaper than two skips just if their average is.
   tie_break + if mistakes > unlike_cost { skip_cost + average / 2 } else { average }
+}
+
+fn mistake_cost(first: Entry, second: Entry) -> Int {
+  if resemble(first, second) { return similar_cost }
+  if first.is_written_out() and second.is_written_out() { unlike_cost } else { unwritten_cost }
 }

@@ -117,4 +117,5 @@ test "a skipped sister doesn't spoil the next, though the other copy skips a thi
 test "a row that's only begun, or is mostly dittos, isn't two skipped rows" {
   short: List<Text> = [each("Hall,Jane,,,,,", `",Jane,",",",","`)]
   expect picture(halls[..4], halls[..3] + short, each(true, false)) == "===="
+  expect picture([halls[3] + ",No".repeat(25)], [short[0] + ",".repeat(25)], false) == "="
 }

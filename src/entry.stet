@@ -1,6 +1,8 @@
 // One cell as a volunteer typed it, and how it compares with the other volunteer's.
 import unicode
 
+pub const ditto_mark = "\""
+
 pub type Kind = blank | unreadable | value
 
 pub type Entry {
@@ -31,6 +33,8 @@ pub fn Entry.new(typed: Str) -> Entry {
 }
 
 pub fn Entry.blank() -> Entry { Entry { text: "", key: "", kind: :blank } }
+
+pub fn Entry.is_written_out(self) -> Bool { @kind is not :blank and @key != ditto_mark }
 
 fn says_unreadable(key: Str) -> Bool { key.contains("unreadable") or key.contains("illegible") }
 

@@ -1,9 +1,8 @@
 // Reads a volunteer's file, which may be half written.
 import csv
-import ./entry { Entry, Row }
+import ./entry { Entry, Row, ditto_mark }
 
 const end_mark = "[end]"
-const ditto_mark = "\""
 
 // One volunteer's copy of one page. Its rows may have more or fewer entries than the header.
 pub data PageCopy { name: Text, rows: List<Row> = [], is_finished: Bool = true }
