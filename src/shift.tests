@@ -28,6 +28,11 @@ test "a misspelling doesn't split a shift" {
   ) == (1, 6)
 }
 
+test "a shift carries on through neighbors that read the same" {
+  expect span("Al,Head,Farmer,Ohio,Ohio,Ohio,", "Al,,Head,Farmer,Ohio,Ohio,Ohio") == (1, 7)
+  expect span("Jo,Son,Clerk,Ohio,Ohio,Ohio,", "Jo,Son,,Clerk,Ohio,Ohio,Ohio") == (2, 7)
+}
+
 test "other disagreements aren't shifts" {
   expect span("Ann,Kent,Kent,Kent", "Amy,Kent,Kent,Kent") is none
   expect span("Thomas,James,34", "James,Thomas,34") is none
