@@ -70,6 +70,22 @@ test "a shifted row is one difference, and doesn't count against its columns" {
   expect page.tally() == Tally { confirmed: 1, different: 1 }
 }
 
+test "extra separators make one shift, however often the values that they move repeat" (
+  repeats: [Word; 5],
+) {
+  var cells: List<Text> = ["Hall", "Ann"]
+  for at, value in ["Wife", "34", "", "Ohio", "No"] {
+    cells += List.filled(repeats[at], Text(value))
+  }
+
+  column = each(1..cells.size)
+  if cells[column] == "" { return }
+  moved = cells[..column] + List.filled(each(1, 2), Text("")) + cells[column..]
+  (first, second) = each((cells, moved), (moved, cells))
+  expect Comparison(typed([first.join(",")]), typed([second.join(",")])).found() is [:shift(span)]
+    and span.start == column
+}
+
 test "a difference keeps its subject when a row above it is put back" {
   last: List<Text> = ["Bunce,Louisa,Wife,67,Laundress,Essex"]
   before = Comparison(typed(household), typed(household[1..6] + last))
