@@ -7,21 +7,21 @@ const offsets = [1, -1, 2, -2]
 // The columns from `start` up to `end` are out of step, by one of the `offsets`.
 pub data Shift { start: Size, end: Size, offset: Int }
 
+fn Shift.width(self) -> Int { @end - @start }
+
 pub fn Shift.covers(self, column: Int) -> Bool { @start <= column < @end }
 
 // Returns the second copy's column that goes with this one of the first's. The cells that are
 // pushed out at one end go with those that are left empty at the other.
 pub fn Shift.counterpart(self, column: Int) -> Int {
-  if @covers(column) {
-    @start + (column - @start + @offset).floor_mod(@end - @start)
-  } else {
-    column
-  }
+  if @covers(column) { @start + (column - @start + @offset).floor_mod(@width()) } else { column }
 }
 
 pub fn find(first: [Entry], second: [Entry]) -> Shift? {
   require first.size == second.size
 
+  // Equal values that have moved two columns also look like fewer that have moved one.
+  var widest: Shift? = none
   for offset in offsets {
     found = if offset > 0 {
       moved_right(first, second, offset)
@@ -29,29 +29,29 @@ pub fn find(first: [Entry], second: [Entry]) -> Shift? {
       moved_right(second, first, -offset)
     }
 
-    if found is some(span) { return Shift { ..span, offset } }
+    if found is some(span) and span.width() > (widest?.width() else 0) {
+      widest = Shift { ..span, offset }
+    }
   }
 
-  none
+  widest
 }
 
 // Looks for values of `row` that `moved` has `offset` columns further right.
 fn moved_right(row: [Entry], moved: [Entry], offset: Int) -> Shift? {
-  var count = 0, low = 0, high = 0
+  var count = 0, low = 0, high = 0, repeats = 0
   for at in 0..row.size - offset {
-    if is_same(row[at], moved[at + offset])
-        and not is_same(row[at], moved[at])
-        and not is_same(row[at + offset], moved[at + offset]) {
-      if count == 0 { low = at }
-      high = at
-      count += 1
-    }
+    last = moved_run(row, moved, at, offset) else continue
+    if count == 0 { low = at }
+    high = max(high, last)
+    count += 1
+    repeats += (last - at) / offset
   }
 
   if count == 0 { return none }
 
   // One value may match its neighbor by chance, unless it has changed places with a blank.
-  if count == 1 and not (moved[low].kind is :blank and row[low + offset].kind is :blank) {
+  if count == 1 and not (moved[low].kind is :blank and row[high + offset].kind is :blank) {
     return none
   }
 
@@ -60,7 +60,7 @@ fn moved_right(row: [Entry], moved: [Entry], offset: Int) -> Shift? {
     if is_same(row[at], moved[at]) { in_place += 1 }
   }
 
-  if in_place >= count { return none }
+  if in_place - repeats >= count { return none }
 
   // A value at either end may have been misspelled as well as moved.
   while low > 0
@@ -76,6 +76,20 @@ fn moved_right(row: [Entry], moved: [Entry], offset: Int) -> Shift? {
   }
 
   Shift { start: low, end: high + offset + 1, offset }
+}
+
+// A run of equal values shows that it has moved only at its ends, so it counts as one value.
+// Returns its last column, if such a run begins at `start`.
+fn moved_run(row: [Entry], moved: [Entry], start: Int, offset: Int) -> Int? {
+  if is_same(row[start], moved[start]) { return none }
+
+  var at = start
+  while at + offset < row.size and is_same(row[at], moved[at + offset]) {
+    if not is_same(row[at], row[at + offset]) { return at }
+    at += offset
+  }
+
+  none
 }
 
 fn is_same(first: Entry, second: Entry) -> Bool { compare(first, second) is :confirmed }

@@ -36,5 +36,6 @@ test "a shift carries on through neighbors that read the same" {
 test "other disagreements aren't shifts" {
   expect span("Ann,Kent,Kent,Kent", "Amy,Kent,Kent,Kent") is none
   expect span("Thomas,James,34", "James,Thomas,34") is none
+  expect span("Yes,Yes,Yes,No", "No,Yes,Yes,Yes") is none
   expect span("Ann,?,?,", "Ann,,?,?") is none
 }
