@@ -51,6 +51,13 @@ test "copies with different columns aren't compared" {
   expect found.pages.is_empty() and found.problems.size == 1
 }
 
+test "a third copy with another header doesn't stop the other two from being compared" {
+  var files = transcripts([("ann", whole), ("bob", page_text("P1", household[1..]))])
+  files["cy"] = Frozen.of(transcript.parse("page,name,surname\n" + whole))
+  expect pair_up(files, Decisions {}, Paired {}).pages.get("p1")?.pairing
+    == Pairing { page: "p1", first: "ann", second: "bob" }
+}
+
 test "following a growing file gives the same result as starting afresh" {
   var current = Paired {}
   for size in 0..=misread.size {
