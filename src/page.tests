@@ -58,6 +58,22 @@ test "a third copy with another header doesn't stop the other two from being com
     == Pairing { page: "p1", first: "ann", second: "bob" }
 }
 
+data DrawnCopy { has_other_header: Bool, rows: u8 }
+
+test "a page is compared just if two of its copies have the same header" (drawn: [DrawnCopy?; 4]) {
+  copies = drawn.filter_map(one => one)
+  var files = Transcripts()
+  for at, one in copies {
+    header = if one.has_other_header { "page,name\n" } else { "page,surname\n" }
+    rows = household[..one.rows % household.size]
+    files["v{at}"] = Frozen.of(transcript.parse(header + page_text("P1", rows)))
+  }
+
+  others = copies.count(one => one.has_other_header)
+  expect pair_up(files, Decisions {}, Paired {}).pages.has("p1")
+    == (others >= 2 or copies.size - others >= 2)
+}
+
 test "following a growing file gives the same result as starting afresh" {
   var current = Paired {}
   for size in 0..=misread.size {
