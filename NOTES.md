@@ -21,7 +21,7 @@
 - Semicolons, tabs or bars may separate the cells. A lone `"` is a ditto mark, and is compared as it's typed. A row with a blank page belongs to the page above, and a row with no entries is ignored.
 - Case and spacing don't matter in entries, page names or headers. Accents do.
 - A damaged file is left out and reported. Damaged decisions are never saved over, and stop the program from starting.
-- Of three or more copies of a page, the pair that has rulings is compared, or else the longest two.
+- Of three or more copies of a page, the pair that has rulings is compared, or else the longest two that have the same header.
 - Rows are paired by likeness. If each volunteer skips a different one of two similar neighbors, the two that remain are paired and differ cell by cell.
 - A mark that's typed where the other copy has a blank fits a little worse than one where it has an entry.
 - Agreement is the confirmed share of the cells that were compared, rounded down. It leaves out pairs of blanks, skipped rows and shifted cells, and settling doesn't change it. Both of a page's volunteers share it.

@@ -125,8 +125,8 @@ pub fn pair_up(transcripts: Transcripts, decided: Decisions, earlier: Paired) ->
   paired
 }
 
-// Of more than two copies, a pair that has rulings stays together. Otherwise it's the longest two,
-// so that a row with a mistyped page name doesn't displace a real copy.
+// Of more than two copies, a pair that has rulings stays together. Otherwise it's the longest two
+// that share a header, so that a row with a mistyped page name doesn't displace a real copy.
 fn choose_pair(
   key: Str,
   volunteers: [Text],
@@ -138,12 +138,11 @@ fn choose_pair(
     for second in volunteers[at + 1..] { pairs.push(Pairing { page: key, first, second }) }
   }
 
-  pairs.max_by(
-    pair => (
-      decided.has_rulings(pair),
-      transcripts[pair.first].pages[key].rows.size + transcripts[pair.second].pages[key].rows.size,
-    )
-  )
+  pairs.max_by(pair => {
+    (first, second) = (transcripts[pair.first], transcripts[pair.second])
+    rows = first.pages[key].rows.size + second.pages[key].rows.size
+    (decided.has_rulings(pair), first.columns == second.columns, rows)
+  })
 }
 
 fn reuse_or_compare(
