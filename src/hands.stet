@@ -26,6 +26,11 @@ pub fn Hands.of_page(self, key: Str) -> Text? { @by_page.get(key) }
 
 pub fn Hands.label(self, key: Str) -> Text { @of_page(key) else "(unknown)" }
 
+test "a hand is the same whatever the case of its name" {
+  hands = parse("page,hand\np1,J. Moss\np2,J. MOSS")
+  expect hands.label(each("p1", "p2")) == "J. Moss"
+}
+
 test "a page's hand is found by the column's name" {
   hands = parse("Page,Parish,Hand\nP1,Hythe,J. Moss\nP2,Hythe\nP3,Deal,A. Reed")
   expect hands.label("p1") == "J. Moss" and hands.label("p3") == "A. Reed"
