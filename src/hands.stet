@@ -12,10 +12,11 @@ pub fn parse(bytes: [u8]) -> Hands {
   file = transcript.parse(concat([bytes, "\n"])) catch transcript.Invalid(_) { fail Invalid {} }
   column = file.columns.find("hand") else fail Invalid {}
 
-  var hands = Hands {}
+  // A hand goes by the first spelling of its name.
+  var hands = Hands {}, spellings = Map<Text, Text>()
   for key, page in file.pages {
     if page.rows.last()?.get(column) is some(hand) and hand.kind is not :blank {
-      hands.by_page[key] = hand.text
+      hands.by_page[key] = spellings.get_or_insert(hand.key, hand.text)
     }
   }
 
