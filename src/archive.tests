@@ -97,3 +97,13 @@ test "a practice list is saved under the volunteer's name" {
   archive.save_practice("bob")
   expect io.read_text("census/review/practice/bob.txt").contains(`you typed "Hull" for "Hall"`)
 }
+
+test "a practice list isn't saved over while the decisions are damaged" {
+  var archive = Archive.open("census")
+  archive.settle(0)
+  archive.save_practice("bob")
+  io.save("census/review/decisions.json", "oops")
+  archive.refresh()
+  archive.save_practice("bob") catch _ {}
+  expect io.read_text("census/review/practice/bob.txt").contains("Hull")
+}
