@@ -128,6 +128,11 @@ pub fn Archive.decide(edit self, change: Change) {
 }
 
 pub fn Archive.save_practice(self, volunteer: Str) {
+  // A list is only ever made from the decisions that the file holds.
+  claim before io.save(_, _) {
+    last Archive.read_decisions returned saved and saved == @report.sources.decided
+  }
+
   sheet = practice.sheet(volunteer, practice.lessons(@report.paired.pages, volunteer))
   io.make_folders("{@folder}/review/practice")
   io.save("{@folder}/review/practice/{volunteer}.txt", sheet)
