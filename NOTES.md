@@ -36,4 +36,4 @@
 - A row that only one copy has is called skipped. If the copy without it is ruled right, the other volunteer is charged with adding it.
 - A saved ruling that a marked line was skipped or added stops applying once the line is paired. One that chose a blank that's now covered stays settled, and charges nobody.
 - An unreadable entry can't be ruled right. A typed reading that matches neither of two readable entries charges both volunteers.
-- A practice list has the five commonest kinds of settled error, with up to three examples each. Saving replaces the earlier list.
+- A practice list has the five commonest kinds of settled error, with up to three examples each. Saving replaces the earlier list. It's refused while the decisions can't be read, or have changed since the screen last read them.

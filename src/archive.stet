@@ -133,6 +133,8 @@ pub fn Archive.save_practice(self, volunteer: Str) {
     last Archive.read_decisions returned saved and saved == @report.sources.decided
   }
 
+  if @read_decisions() != @report.sources.decided { fail io.error(@path(decisions_file), :changed) }
+
   sheet = practice.sheet(volunteer, practice.lessons(@report.paired.pages, volunteer))
   io.make_folders("{@folder}/review/practice")
   io.save("{@folder}/review/practice/{volunteer}.txt", sheet)

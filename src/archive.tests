@@ -104,6 +104,6 @@ test "a practice list isn't saved over while the decisions are damaged" {
   archive.save_practice("bob")
   io.save("census/review/decisions.json", "oops")
   archive.refresh()
-  archive.save_practice("bob") catch _ {}
+  expect archive.save_practice("bob") fails json.Error { .. }
   expect io.read_text("census/review/practice/bob.txt").contains("Hull")
 }
