@@ -290,6 +290,12 @@ test "a covered cell doesn't look blank, and can't be ruled right" {
   expect screen.contains("2 ben Hall ? (?) (?) (?) (?)") and not screen.contains("(blank)")
 }
 
+test "long entries that differ near their ends can be told apart" {
+  farmer = "Hall,John,Head,M,40,Farmer of 120 acres employing 3 men,Kent"
+  var desk = desk_for([farmer], [farmer.replace("3 men", "5 men")])
+  expect desk.press("\r").contains(each("employing 3 men", "employing 5 men"))
+}
+
 // The page has a nameless lodger of each of these ages, on lines 2, 4 and so on.
 fn lodgers(ages: [Int]) -> List<Text> {
   var rows = List<Text>()
