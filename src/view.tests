@@ -296,6 +296,19 @@ test "long entries that differ near their ends can be told apart" {
   expect desk.press("\r").contains(each("employing 3 men", "employing 5 men"))
 }
 
+test "both entries of the selected difference are shown whole, up to two lines of them" {
+  (column, stem) = (each(0, 3, 6), "x".repeat(each(1..140)))
+  rows = ["3", "5"].map(ending => {
+    var cells = halls[0].split(',').map(cell => Text(cell))
+    cells[column] = stem + ending
+    cells.join(",")
+  })
+
+  var desk = desk_for([rows[0]], [rows[1]])
+  screen = desk.press("\r").replace("\n", "")
+  expect screen.contains("{stem}3") and screen.contains("{stem}5")
+}
+
 // The page has a nameless lodger of each of these ages, on lines 2, 4 and so on.
 fn lodgers(ages: [Int]) -> List<Text> {
   var rows = List<Text>()
