@@ -2,11 +2,12 @@
 import unicode
 import extra/term_ui as ui
 import extra/tui { Run, Style }
-import /src/difference { Difference, Side }
+import /src/difference { Cell, Difference, Side }
 import /src/page { Page }
 import ./widgets
 
 const max_cell_width = 30
+const max_entry_lines = 3
 const marked = Style { color: :yellow, bold: true, underline: true }
 
 data GridRow { label: Text, cells: List<Text>, is_selected: Bool = false }
@@ -31,6 +32,18 @@ pub fn show(page: Page, found: Difference) {
       ui.styled_text(runs, wraps: false)
     }
   }))
+
+  if found.what is :cell(cell) { spell_out(cell) }
+}
+
+// Entries that the grid cuts short may differ only in what's been cut.
+fn spell_out(cell: Cell) {
+  texts = Side.all.map(side => cell.entry(side).text)
+  if texts.all(text => unicode.display_width(text) <= max_cell_width) { return }
+
+  for at, text in texts {
+    ui.column(height: :at_most(max_entry_lines), () => ui.text("Copy {at + 1}: {text}"))
+  }
 }
 
 fn grid_around(page: Page, selected: Size) -> List<GridRow> {
