@@ -59,8 +59,12 @@ fn read_pages(lines: [Str], separator: csv.Separator) -> Map<Text, Frozen<PageCo
     }
   }
 
-  for key in pages.keys() { pages[key].is_finished = progress.has_finished(key) }
-  Map.of_pairs(pages.map((key, page) => (key, Frozen.of(page))))
+  var copies = Map<Text, Frozen<PageCopy>>()
+  for key, page in take pages {
+    copies[key] = Frozen.of(PageCopy { ..page, is_finished: progress.has_finished(key) })
+  }
+
+  copies
 }
 
 // How far a volunteer has got. `order` numbers the pages as they were begun, and `in_hand` has the
