@@ -62,6 +62,25 @@ test "a page is finished just if it was ended, or left for a later one, since it
   }
 }
 
+table Repeat | cell: Str? {
+  in_full    | none
+  blank      | ""
+  ditto      | `"`
+}
+
+test "each row is on its own page, however that page's name is repeated" (
+  lines: List<(Name, Repeat)>,
+) {
+  var file = "page,number\n", expected = Map<Text, List<Text>>()
+  for at, (name, repeat) in lines {
+    cell = if at > 0 and lines[at - 1].0 == name { repeat.cell else name.name } else { name.name }
+    file.add("{cell},{at}\n")
+    expected.get_or_insert(name.name, []).push("{at}")
+  }
+
+  expect Map.of(parse(file).pages.keys(), key => (key, rows_of(file, key))) == expected
+}
+
 test "a file that's cut off anywhere gives only whole rows" {
   file = "page,name,age\np1,Ann,12\np1,Renée,40\n"
   size = each(0..file.size)
