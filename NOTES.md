@@ -18,7 +18,7 @@
 
 ## Other rules
 - The files are checked every second. A last line with no line break isn't read yet, and the Files screen says so.
-- Semicolons, tabs or bars may separate the cells. A lone `"` is a ditto mark, and is compared as it's typed. A row with a blank page belongs to the page above, and a row with no entries is ignored.
+- Semicolons, tabs or bars may separate the cells. A lone `"` is a ditto mark, and is compared as it's typed. A row with a blank or a ditto for its page belongs to the page above, and a row with no entries is ignored. In pages.csv, a ditto is the hand above.
 - Case and spacing don't matter in entries, page names or headers. Accents do.
 - A damaged file is left out and reported. Damaged decisions are never saved over, and stop the program from starting.
 - Of three or more copies of a page, the pair that has rulings is compared, or else the longest two that have the same header.

@@ -1,4 +1,5 @@
 // Says whose handwriting each original page is in.
+import ./entry { Entry, ditto_mark }
 import ./transcript
 
 pub type Hands { by_page: Map<Text, Text> = Map() }
@@ -14,8 +15,11 @@ pub fn parse(bytes: [u8]) -> Hands {
 
   // A hand goes by the first spelling of its name.
   var hands = Hands {}, spellings = Map<Text, Text>()
+  var hand = Entry.blank()
   for key, page in file.pages {
-    if page.rows.last()?.get(column) is some(hand) and hand.kind is not :blank {
+    typed = page.rows.last()?.get(column) else Entry.blank()
+    if typed.key != ditto_mark { hand = typed }
+    if hand.kind is not :blank {
       hands.by_page[key] = spellings.get_or_insert(hand.key, hand.text)
     }
   }
@@ -37,4 +41,9 @@ test "a page's hand is found by the column's name" {
   expect hands.label("p1") == "J. Moss" and hands.label("p3") == "A. Reed"
   expect hands.label(each("p2", "p4")) == "(unknown)"
   expect parse(each("", "page,parish", "hand")) fails Invalid {}
+}
+
+test "a ditto is the hand of the page above" {
+  hands = parse("page,hand\np1,Moss\np2,\"\np3,\np4,\"")
+  expect hands.label("p2") == "Moss" and hands.label("p4") == "(unknown)"
 }
