@@ -1,4 +1,6 @@
 // The state of the interface, and the actions that reach the archive.
+import io
+import json
 import ./archive { Archive }
 import ./bookmark { Bookmark, Moves }
 import ./cursor { Cursor }
@@ -69,7 +71,12 @@ pub fn App.decide(edit self, change: Change) {
 pub fn App.save_practice(edit self, volunteers: [Text]) {
   for volunteer in volunteers {
     @archive.save_practice(volunteer) catch e {
-      @notice = :failed("Saving stopped at {volunteer}'s list: {e}")
+      reason = match e {
+        io.Error(failure) => "{failure}"
+        json.Error(_) => "review/decisions.json is damaged"
+      }
+
+      @notice = :failed("Saving stopped at {volunteer}'s list: {reason}")
       return
     }
   }

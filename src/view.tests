@@ -189,6 +189,13 @@ test "practice lists are saved for one volunteer or for all" {
   expect desk.press("S").contains("Saving stopped at ann's list")
 }
 
+test "it says why a practice list isn't saved while the decisions are damaged" {
+  var desk = Desk()
+  io.make_folders("census/review")
+  io.save("census/review/decisions.json", "oops")
+  expect desk.press("\t\t\ts").contains("ann's list: review/decisions.json is damaged")
+}
+
 test "whatever isn't compared is listed with the files" {
   io.save("census/volunteers/cy.csv", header + "P3,Dean,Amy\nP3,De")
   io.save("census/volunteers/di.csv", "shopping list\n")
