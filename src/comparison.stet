@@ -85,6 +85,8 @@ spec fn is_match(first: [Entry], second: [Entry], column: Int) -> Bool {
 }
 
 pub fn Comparison.new(first: Frozen<PageCopy>, second: Frozen<PageCopy>) -> Comparison {
+  claim result.first == first and result.second == second
+
   // Each line that a copy lacks is one omission, and there are no others.
   claim result.differences.count(found => found.what is :omission(_))
     == result.lines.count(line => line is :missing(_, _))
@@ -270,6 +272,9 @@ fn compare_rows(
     }
   }
 
+  // No cell that the volunteers disagree on or marked goes unreported.
+  claim every column in 0..first.size { is_reported(first, second, column, result) }
+
   claim tallies.size == (old tallies).size
   claim every column, tally in tallies {
     tally.confirmed <= (old tallies)[column].confirmed + Int(is_match(first, second, column))
@@ -282,6 +287,11 @@ fn compare_rows(
   shifted = shift.find(first, second)
   var found = List<What>()
   for column in 0..first.size {
+    invariant every done in 0..column { is_reported(first, second, done, found) }
+    invariant if shifted is some(span) and span.start < column and span.start < span.end {
+      any what in found { what == :shift(span) }
+    }
+
     invariant found.any(what => what is :shift(_))
       or (not (shifted is some(span) and span.start < column and span.start < span.end)
         and every done, tally in tallies {
@@ -304,6 +314,13 @@ fn compare_rows(
   }
 
   found
+}
+
+spec fn is_reported(first: Row, second: Row, column: Int, found: [What]) -> Bool {
+  (some(ours), some(theirs)) = (first.get(column), second.get(column)) else return true
+  is_match(first, second, column)
+    or (ours.kind is :blank and theirs.kind is :blank)
+    or any what in found { what.covers(column) }
 }
 
 // Returns a copy's row as it was compared, with the cells that its mark covers.

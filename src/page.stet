@@ -24,6 +24,13 @@ pub spec fn Page.follows(self, decided: Decisions) -> Bool {
   }
 }
 
+spec fn Page.is_from(self, transcripts: Transcripts) -> Bool {
+  transcripts.get(@pairing.first) is some(first)
+    and transcripts.get(@pairing.second) is some(second)
+    and first.pages.get(@pairing.page) == @comparison.first
+    and second.pages.get(@pairing.page) == @comparison.second
+}
+
 pub fn Page.name(self) -> Str { @comparison.first.name }
 
 pub fn Page.volunteer(self, side: Side) -> Str {
@@ -91,6 +98,10 @@ pub data Paired {
 pub fn pair_up(transcripts: Transcripts, decided: Decisions, earlier: Paired) -> Paired {
   claim every _, page in result.pages { page.follows(decided) }
 
+  // Each side of a page is its own volunteer's copy as it is now, or the wrong one could be
+  // charged.
+  claim every _, page in result.pages { page.is_from(transcripts) }
+
   var typists = Map<Text, List<Text>>()
   for volunteer, file in transcripts {
     for key, _ in file.pages { typists.get_or_insert(key, []).push(volunteer) }
@@ -98,6 +109,8 @@ pub fn pair_up(transcripts: Transcripts, decided: Decisions, earlier: Paired) ->
 
   var paired = Paired {}
   for key in typists.keys().sorted() {
+    invariant every _, page in paired.pages { page.is_from(transcripts) }
+
     volunteers = typists[key].sorted()
     name = transcripts[volunteers[0]].pages[key].name
     pairing = choose_pair(key, volunteers, transcripts, decided) else {
@@ -133,6 +146,8 @@ fn choose_pair(
   transcripts: Transcripts,
   decided: Decisions,
 ) -> Pairing? {
+  claim if result is some(pair) { pair.page == key }
+
   var pairs = List<Pairing>()
   for at, first in volunteers {
     for second in volunteers[at + 1..] { pairs.push(Pairing { page: key, first, second }) }
@@ -150,6 +165,8 @@ fn reuse_or_compare(
   second: Frozen<PageCopy>,
   earlier: read Page?,
 ) -> Frozen<Comparison> {
+  claim result.first == first and result.second == second
+
   if earlier is some(page) and page.comparison.first == first and page.comparison.second == second {
     return page.comparison
   }
