@@ -88,13 +88,11 @@ pub fn align(
     is_first_finished,
     is_second_finished,
   )
-  spec inner = middle
   steps = List.filled(start, Step.both) + middle + List.filled(end, Step.both)
   prove every skip: Skip {
     if copies.is_clear(skip) { copies.are_lined_up(skip, steps) }
   } by {
     middle_is_clear(copies, skip, start, end)
-    prove copies.middle(start, end).are_lined_up(copies.middle_skip(skip, start, end), inner)
   }
 
   steps

@@ -287,7 +287,6 @@ fn compare_rows(
   shifted = shift.find(first, second)
   var found = List<What>()
   for column in 0..first.size {
-    invariant every done in 0..column { is_reported(first, second, done, found) }
     invariant if shifted is some(span) and span.start < column and span.start < span.end {
       any what in found { what == :shift(span) }
     }

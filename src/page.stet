@@ -109,8 +109,6 @@ pub fn pair_up(transcripts: Transcripts, decided: Decisions, earlier: Paired) ->
 
   var paired = Paired {}
   for key in typists.keys().sorted() {
-    invariant every _, page in paired.pages { page.is_from(transcripts) }
-
     volunteers = typists[key].sorted()
     name = transcripts[volunteers[0]].pages[key].name
     pairing = choose_pair(key, volunteers, transcripts, decided) else {
