@@ -2,8 +2,12 @@
 
 ## Open questions
 - Rules 1 and 8 clash where the files can be read either way: my partner skipped my marked line and got one cell wrong in the next, or typed my line and skipped its twin. Rule 1 is kept, so the marked line is called skipped. Is that the right way round?
-- Rules 1 and 8 can also fail near marked lines where another reading is only more likely, as on the last two pages in src/lineup.tests. That's about one drawn copy in 10,000, with two lines in seven marked. Trusting less that two nearby marks are for one line halves it, but misses some skips that are found today, so I haven't. Would you make that trade?
+- Rules 5 and 8 can fail until more is typed, if an unfinished copy's last rows fit better further down. It takes a twin below a misread row, or several marked lines running, as on the last page in src/lineup.tests. Should a skip be shown only once a few rows below it agree? Real skips would then show later.
+- Rule 1 goes by likeness, so it can fail among lookalike rows that each have several mistakes, most of all on wide forms where both volunteers skip. And if names and ages slide by a row together, that's taken for two skips. Should the coordinator be able to pair rows by hand?
 - Rules 3 and 6 clash where the files can't show which of two identical rows a ruling was about. Rule 3 is kept, so the difference is open again. That includes a few sound rulings from earlier versions. Is that the right way round?
+- A shift is one difference, so a misreading or a mark among the moved values is settled with it, and isn't counted as hard handwriting. Should those be listed separately?
+- Two rows that are typed in the wrong order show as a skip by each volunteer, and settling both charges one of them twice. Should that be a kind of difference of its own?
+- While a volunteer's file is damaged, their partners' practice lists can still be saved, with a warning but without those pages. Should that be refused?
 
 ## Rules that must always hold
 1. One skipped row counts as one omission, and doesn't spoil the rows below it.
@@ -22,10 +26,10 @@
 - Case and spacing don't matter in entries, page names or headers. Accents do.
 - A damaged file is left out and reported. Damaged decisions are never saved over, and stop the program from starting.
 - Of three or more copies of a page, the pair that has rulings is compared, or else the longest two that have the same header.
-- Rows are paired by likeness. If each volunteer skips a different one of two similar neighbors, the two that remain are paired and differ cell by cell.
+- Rows are paired by likeness, in which a blank or a ditto counts for less than a wrong value. If each volunteer skips a different one of two similar neighbors, the two that remain are paired and differ cell by cell.
 - A mark that's typed where the other copy has a blank fits a little worse than one where it has an entry.
 - Agreement is the confirmed share of the cells that were compared, rounded down. It leaves out pairs of blanks, skipped rows and shifted cells, and settling doesn't change it. Both of a page's volunteers share it.
-- Values that are one or two columns to the side make one difference for their row. A column that's a row out of step is recognized once three distinct values have moved, and has a difference for each cell.
+- Values that are one or two columns to the side make one difference for their row. A single value, or one run of equal ones, counts only if it has changed places with a blank. A column that's a row out of step is recognized once three distinct values have moved, and has a difference for each cell.
 - A confusion is of one or two letters or digits, and is a pattern from its third case. A shift is one from its first. Settled cases still count.
 - A confusion is hard handwriting if three quarters of its cases are in one hand and no one volunteer was on all of those pages. Otherwise it's a recurring slip. An unreadable mark is hard handwriting too.
 - A page's need adds up its open differences: 3 for hard handwriting or a skipped row, 2 for a one-off, and 1 for a recurring slip or a shift. Ties go by the page's name.
