@@ -17,6 +17,12 @@ test "a shift is reported the first time" {
     == [("columns shifted from name", 1, none)]
 }
 
+test "a confusion among shifted values is a case like any other" {
+  ann = "p1,Bunce,Ann\np1,Louisa,Amy\np1,Hall,Susan,Wife,34\n"
+  expect patterns([("ann", ann), ("bob", "p1,Bnnce,Ann\np1,Lonisa,Amy\np1,Hall,,Snsan,Wife,34\n")])
+    == [("n confused with u", 3, none), ("columns shifted from name", 1, none)]
+}
+
 test "a confusion that different pairs meet in one hand is put down to the hand" {
   one_hand = "p1,Moss\np2,Moss\np3,Moss"
   mixed: [(Str, Str)] = [

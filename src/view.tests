@@ -4,6 +4,7 @@ import system { FakeDisk }
 import ./archive { Archive }
 import ./fixtures { halls, halls_with, header, household, page_text }
 
+const up = "\x1b[A"
 const down = "\x1b[B"
 const escape = "\x1b"
 const bob = "census/volunteers/bob.csv"
@@ -314,6 +315,90 @@ test "both entries of the selected difference are shown whole, up to two lines o
   var desk = desk_for([rows[0]], [rows[1]])
   screen = desk.press("\r").replace("\n", "")
   expect screen.contains("{stem}3") and screen.contains("{stem}5")
+}
+
+const ann = "Hall,Ann,Daur,F,9,Scholar,Kent"
+
+// The page has Mary, Ann and Tom, and the volunteers differ only in what they typed for Ann.
+fn desk_for_ann(ada: Str, ben: Str) -> Desk {
+  desk_for([halls[1], Text(ada), halls[4]], [halls[1], Text(ben), halls[4]])
+}
+
+fn Desk.need(self) -> Int { @app.archive.report.ranked[0].score() }
+
+fn Desk.charges(self) -> List<Size> {
+  ["ada", "ben"].map(name => @app.archive.report.agreement.by_volunteer[name].charged)
+}
+
+// Returns the examples in the list that's saved for this volunteer.
+fn Desk.examples(self, volunteer: Str) -> List<Text> {
+  @app.archive.save_practice(volunteer)
+  list = io.read_text("census/review/practice/{volunteer}.txt")
+  list.lines().filter_map(line => Text(try line.strip_prefix("   p1, line 2, ")))
+}
+
+test "a misreading among shifted values is settled and charged by itself" {
+  var desk = desk_for_ann(ann, "Hall,Ann,,Daur,F,8,Scholar,Kent")
+  screen = desk.press("\r")
+  expect screen.contains("15 confirmed (100.0%) 2 open") and desk.need() == 3
+  expect screen.contains("p1:2 relation Daur|F|9")
+  expect screen.contains("shifted column\np1:2 age 9 8 one-off")
+
+  expect desk.press("1").contains("✓ ada is right\np1:2 age 9 8 one-off")
+  expect desk.charges() == [0, 1]
+
+  settled = desk.press("{down}2")
+  expect settled.contains("✓ ada is right\np1:2 age 9 8 ✓ ben is right")
+  expect desk.charges() == [1, 1]
+  expect desk.examples("ben") == ["from relation"]
+  expect desk.examples("ada") == [`age: you typed "9" for "8"`]
+
+  var restarted = Desk()
+  _ = restarted.press("\r")
+  expect restarted.press(down) == settled and restarted.charges() == [1, 1]
+}
+
+test "a moved value is named by copy 2's column while the shift is settled for copy 2" {
+  var desk = desk_for_ann("Hall,Ann,,Daur,F,8,Scholar,Kent", ann)
+  expect desk.press("\r{down}2").contains("shifted column\np1:2 occupation 8 9 ✓ ben is right")
+  expect desk.press("{up}2").contains("✓ ben is right\np1:2 age 8 9 ✓ ben is right")
+  expect desk.charges() == [2, 0]
+  expect desk.examples("ada") == ["from relation", `age: you typed "8" for "9"`]
+  expect desk.press("{down}t").contains("p1, line 2, age")
+
+  _ = desk.press(escape)
+  expect desk.press("{up}u").contains("shifted column\np1:2 occupation 8 9 ✓ ben is right")
+  expect desk.charges() == [1, 0]
+}
+
+test "a mark among shifted values is hard handwriting until it's been read" {
+  var desk = desk_for_ann("Hall,Ann,Daur,F,?,Scholar,Kent", "Hall,Ann,,Daur,F,?,Scholar,Kent")
+  screen = desk.press("\r")
+  expect screen.contains("shifted column\np1:2 age ? ? hard handwriting") and desk.need() == 4
+  expect screen.contains("15 confirmed")
+  expect desk.press("1").contains("15 confirmed") and desk.need() == 3
+  expect desk.press("{down}t9\r").contains("15 confirmed (100.0%) 0 open")
+  expect desk.charges() == [0, 1]
+}
+
+// What the last version saved when Ada was ruled right about a shift with a misreading in it.
+const shift_decisions = `{"settled":[[{"page":"p1","first":"ada","second":"ben"},`
+  + `[[{"first":[1014495443,3215156565,3533227990],"second":[1014495443,2610119649,3533227990]},`
+  + `[[{"subject":{"first":"hall\tann\tdaur\tf\t9\tscholar\tkent",`
+  + `"second":"hall\tann\t\tdour\tf\t9\tscholar\tkent","repeat":0,"column":2},`
+  + `"first_row":1,"second_row":1},{"right":"first"}]]]]]],"rulings":[],"acknowledged":[]}`
+
+test "an earlier version's ruling on a shift doesn't settle the value that the shift begins with" {
+  io.make_folders("census/review")
+  io.save("census/review/decisions.json", shift_decisions)
+  var desk = desk_for_ann(ann, "Hall,Ann,,Dour,F,9,Scholar,Kent")
+  expect desk.press("\r").contains("✓ ada is right\np1:2 relation Daur Dour one-off")
+  expect desk.need() == 2 and desk.charges() == [0, 1]
+}
+
+test "a value that was left out is part of the shift that it caused" {
+  var desk = desk_for_ann(ann, "Hall,Ann,F,9,Scholar,Kent")
+  expect desk.causes() == "1 shifted on 2" and desk.need() == 1
 }
 
 // The page has a nameless lodger of each of these ages, on lines 2, 4 and so on.
