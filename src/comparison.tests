@@ -86,6 +86,64 @@ test "extra separators make one shift, however often the values that they move r
     and span.start == column
 }
 
+const long_row = "Hall,Ann,Daur,F,19,Scholar,Kent,Deaf,Oak Lane,Rented,Welsh"
+
+type Misreading = slip | other_value | forgotten | marked | both_marked
+
+// Returns what the careless volunteer and the other one typed for a value.
+fn Misreading.entries(self, value: Str) -> (Text, Text) {
+  match self {
+    :slip => ("{value}x", value)
+    :other_value => ("{value.size}{value[0]}", value)
+    :forgotten => ("", value)
+    :marked => ("?", value)
+    :both_marked => ("?", "[illegible]")
+  }
+}
+
+// Returns both copies of the long row, with these mistakes in it.
+fn misread(mistakes: [(Size, Side, Misreading)]) -> [List<Text>; 2] {
+  original = long_row.split(',').map(cell => Text(cell))
+  var rows = [original, original]
+  for (column, side, mistake) in mistakes {
+    (careless, careful) = mistake.entries(original[column])
+    rows[Int(side)][column] = careless
+    rows[Int(side.other())][column] = careful
+  }
+
+  rows
+}
+
+fn compare_one_row(rows: [List<Text>; 2]) -> Comparison {
+  Comparison(typed([rows[0].join(",")]), typed([rows[1].join(",")]))
+}
+
+// The two entries of each difference, or none for one that isn't about a cell.
+fn Comparison.entries(self) -> List<(Text, Text)?> {
+  @found().map(what => if what is :cell(cell) { (cell.first.text, cell.second.text) } else { none })
+}
+
+type MiddleColumn = Int where 5 <= it <= 9
+
+test "shifting a row adds one difference, and leaves the others as they were" (
+  mistakes: [(MiddleColumn, Side, Misreading); 3],
+  shifter: Side,
+) {
+  var rows = misread(mistakes.map(((column, side, mistake)) => (Size(column), side, mistake)))
+  level = compare_one_row(rows)
+
+  // From the third column, one or two blanks or values are put in, or values are left out.
+  (put_in, left_out) = each(("", 0), (",", 0), ("Mrs", 0), ("Mrs,", 0), (none, 1), (none, 2))
+  edit moved = rows[Int(shifter)]
+  moved.remove_range(2, 2 + left_out)
+  if put_in is some(cells) { moved.insert(2, cells) }
+
+  page = compare_one_row(rows)
+  expect page.found() is [:shift(_), ..] and page.entries()[1..] == level.entries()
+  expect page.tally() == Tally { confirmed: 2 }
+  expect Set.of(page.differences.map(found => found.spot.subject)).size == page.differences.size
+}
+
 test "a difference keeps its subject when a row above it is put back" {
   last: List<Text> = ["Bunce,Louisa,Wife,67,Laundress,Essex"]
   before = Comparison(typed(household), typed(household[1..6] + last))
