@@ -5,7 +5,6 @@
 - Rules 5 and 8 can fail until more is typed, if an unfinished copy's last rows fit better further down. It takes a twin below a misread row, or several marked lines running, as on the last page in src/lineup.tests. Should a skip be shown only once a few rows below it agree? Real skips would then show later.
 - Rule 1 goes by likeness, so it can fail among lookalike rows that each have several mistakes, most of all on wide forms where both volunteers skip. And if names and ages slide by a row together, that's taken for two skips. Should the coordinator be able to pair rows by hand?
 - Rules 3 and 6 clash where the files can't show which of two identical rows a ruling was about. Rule 3 is kept, so the difference is open again. That includes a few sound rulings from earlier versions. Is that the right way round?
-- A shift is one difference, so a misreading or a mark among the moved values is settled with it, and isn't counted as hard handwriting. Should those be listed separately?
 - Two rows that are typed in the wrong order show as a skip by each volunteer, and settling both charges one of them twice. Should that be a kind of difference of its own?
 - While a volunteer's file is damaged, their partners' practice lists can still be saved, with a warning but without those pages. Should that be refused?
 
@@ -19,6 +18,8 @@
 7. The volunteers' files are never changed.
 8. A line that I marked unreadable is never called a row that I skipped or added, if my partner typed that line too.
 9. I'm never charged for a cell that my mark covers, and it's never confirmed.
+10. Settling a shift settles nothing else. A moved value that we typed differently, or that either of us marked, stays open until it's settled itself.
+11. If my columns are ruled right, I'm not charged for the shift. If my value is ruled right, or I marked it, I'm not charged for the value.
 
 ## Other rules
 - The files are checked every second. A last line with no line break isn't read yet, and the Files screen says so.

@@ -40,6 +40,12 @@ A mark can't say how far it reaches, so the rule has limits:
 - Near a skipped row, a marked line goes with one that the partner marked too, sooner than with a readable neighbor. If the two marks were really for different lines, a row beside them may be paired wrongly.
 - Rarely, while a copy is unfinished, that happens with no skip at all, and a marked line is called skipped.
 
+## Shifted columns
+
+A row whose values are in the wrong columns is one difference, and its ruling says only whose columns are right. It includes the value or blank that was left out or put in.
+
+Each moved value is compared with the one that it stands for in the other copy. If they differ, or either is marked, that's a difference of its own, which is listed after the shift. The two can be settled in either order. The value is named by copy 1's column, or by copy 2's while the shift is settled for copy 2. Agreement and the confirmed figures leave out all shifted cells.
+
 ## Screens and keys
 
 Tab, Left and Right change the screen, Up and Down select, and `q` quits.

@@ -30,6 +30,7 @@ pub fn Bookmark.leads_to(self, later: Bookmark) -> Bool {
   spec reads_the_same = then.subject.first == now.subject.first
     and then.subject.second == now.subject.second
     and then.subject.column == now.subject.column
+    and then.subject.is_moved == now.subject.is_moved
 
   // While both copies just grow, a bookmark leads to the same column of the same two rows.
   claim if first_grew

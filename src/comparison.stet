@@ -8,7 +8,7 @@ import ./lineup {
 }
 import ./mark
 import ./outline
-import ./shift
+import ./shift { Shift }
 import ./slide
 import ./transcript { PageCopy }
 
@@ -31,6 +31,8 @@ pub type Comparison {
   claim every found in @differences { fits_its_line(found, @lines) }
   // A cell's difference has the entries that were typed, unless a mark covers them.
   claim every found in @differences { has_own_entries(found, @first.rows, @second.rows) }
+  // A moved value has another subject than its shift, so no ruling is about them both.
+  claim every found in @differences { found.spot.subject.is_moved == found.what.is_moved_value() }
   // A column confirms only the pairs of matching readable values, and all of those if nothing is
   // shifted.
   claim every column, tally in @tallies {
@@ -62,7 +64,7 @@ spec fn has_own_entries(found: Difference, first: [Row], second: [Row]) -> Bool 
     and found.spot.second_row is some(j)
     and j < second.size
     and mark.counts_as(first[i], second[j], cell.column, cell.first)
-    and mark.counts_as(second[j], first[i], cell.column, cell.second)
+    and mark.counts_as(second[j], first[i], cell.column_in(:second), cell.second)
 }
 
 // Counts the lines on which both volunteers typed the same readable value in this column. A cell
@@ -153,6 +155,10 @@ pub fn Comparison.new(first: Frozen<PageCopy>, second: Frozen<PageCopy>) -> Comp
   for at, line in lines {
     invariant every earlier in differences { fits_its_line(earlier, lines) }
     invariant every earlier in differences { has_own_entries(earlier, first.rows, second.rows) }
+    invariant every earlier in differences {
+      earlier.spot.subject.is_moved == earlier.what.is_moved_value()
+    }
+
     invariant tallies.size == width
     invariant every column, tally in tallies {
       tally.confirmed <= matches(lines[..at], first.rows, second.rows, column)
@@ -192,7 +198,13 @@ pub fn Comparison.new(first: Frozen<PageCopy>, second: Frozen<PageCopy>) -> Comp
       line: at,
       what,
       spot: Spot {
-        subject: Subject { first: keys.0, second: keys.1, repeat, column: what.first_column() },
+        subject: Subject {
+          first: keys.0,
+          second: keys.1,
+          repeat,
+          column: what.first_column(),
+          is_moved: what.is_moved_value(),
+        },
         first_row,
         second_row,
       },
@@ -268,7 +280,7 @@ fn compare_rows(
   claim every what in result { what is not :omission(_) }
   claim every what in result {
     if what is :cell(cell) {
-      first.get(cell.column) == cell.first and second.get(cell.column) == cell.second
+      first.get(cell.column) == cell.first and second.get(cell.column_in(:second)) == cell.second
     }
   }
 
@@ -299,7 +311,11 @@ fn compare_rows(
         })
 
     if shifted is some(span) and span.covers(column) {
-      if column == span.start { found.push(:shift(span)) }
+      if column == span.start {
+        found.push(:shift(span))
+        found.append(compare_moved(span, first, second))
+      }
+
       continue
     }
 
@@ -315,11 +331,23 @@ fn compare_rows(
   found
 }
 
+// Compares each value that a shift has moved with the one that it stands for.
+fn compare_moved(span: Shift, first: Row, second: Row) -> List<What> {
+  var found = List<What>()
+  for column in span.start..span.end {
+    moved_to = span.moved_to(column, first, second) else continue
+    cell = Cell { column, moved_to, first: first[column], second: second[moved_to] }
+    if compare(cell.first, cell.second) is :unreadable | :different { found.push(:cell(cell)) }
+  }
+
+  found
+}
+
 spec fn is_reported(first: Row, second: Row, column: Int, found: [What]) -> Bool {
   (some(ours), some(theirs)) = (first.get(column), second.get(column)) else return true
   is_match(first, second, column)
     or (ours.kind is :blank and theirs.kind is :blank)
-    or any what in found { what.covers(column) }
+    or any what in found { what.covers(:first, column) }
 }
 
 // Returns a copy's row as it was compared, with the cells that its mark covers.

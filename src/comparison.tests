@@ -144,6 +144,22 @@ test "shifting a row adds one difference, and leaves the others as they were" (
   expect Set.of(page.differences.map(found => found.spot.subject)).size == page.differences.size
 }
 
+test "values that stay in place between two shifts aren't differences" {
+  (level, shifted) = ("Hall,Ann,Daur,,Kent,Deaf,Oak,Welsh,", "Hall,,Ann,Daur,Kent,Deaf,,Oak,Welsh")
+  (first, second) = each((level, shifted), (shifted, level))
+  expect Comparison(typed([first]), typed([second])).found() is [:shift(_)]
+}
+
+test "a moved value that's misread as its neighbor, or left blank beside it, is a difference" {
+  (middle, wrong) = each(("Ohio,Iowa,Ohio", "Ohio"), ("Ohio,Ohio,Iowa", ""))
+  (before, after) = (middle.split(',').list(), "Deaf,Oak,Welsh")
+  page = Comparison(
+    typed(["Hall,Ann,Daur,{middle},{after}"]),
+    typed(["Hall,,Ann,Daur,{before[0]},{wrong},{before[2]},{after}"]),
+  )
+  expect page.entries() == [none, (before[1], wrong)]
+}
+
 test "a difference keeps its subject when a row above it is put back" {
   last: List<Text> = ["Bunce,Louisa,Wife,67,Laundress,Essex"]
   before = Comparison(typed(household), typed(household[1..6] + last))

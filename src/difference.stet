@@ -8,8 +8,17 @@ pub fn Side.other(self) -> Side {
   if self is :first { :second } else { :first }
 }
 
-// `has_slid` means that the cell's column is a row out of step here.
-pub data Cell { column: Size, first: Entry, second: Entry, has_slid: Bool = false }
+pub data Cell {
+  column: Size,  // In the first copy.
+  first: Entry,
+  second: Entry,
+  has_slid: Bool = false,  // Its column is a row out of step here.
+  moved_to: Size? = none,  // Its column in the second copy, if a shift has moved it.
+}
+
+pub fn Cell.column_in(self, side: Side) -> Size {
+  if side is :first { @column } else { @moved_to else @column }
+}
 
 pub fn Cell.entry(self, side: Side) -> read Entry {
   if side is :first { @first } else { @second }
@@ -20,11 +29,14 @@ pub type What = omission(missing_from: Side) | shift(Shift) | cell(Cell)
 // What was typed in a difference's two rows. `repeat` counts the earlier lines of the page that
 // read just the same. For an omission, that includes a row whose line is mostly covered by a mark.
 // It changes when one of those is corrected, so it takes a Bookmark to find a difference again
-// later.
-pub data Subject { first: Text, second: Text, repeat: Size, column: Size }
+// later. `is_moved` tells a shift from the value that it begins with, which has the same column.
+pub data Subject { first: Text, second: Text, repeat: Size, column: Size, is_moved: Bool = false }
 
 pub fn Subject.reads_like(self, other: Subject) -> Bool {
-  @column == other.column and @first == other.first and @second == other.second
+  @column == other.column
+    and @is_moved == other.is_moved
+    and @first == other.first
+    and @second == other.second
 }
 
 // The numbers are positions among a copy's rows. A copy that lacks the row has none.
@@ -40,10 +52,12 @@ pub fn What.first_column(self) -> Size {
   }
 }
 
-pub fn What.covers(self, column: Int) -> Bool {
+pub fn What.is_moved_value(self) -> Bool { self is :cell(cell) and cell.moved_to is not none }
+
+pub fn What.covers(self, side: Side, column: Int) -> Bool {
   match self {
     :omission(_) => true
     :shift(span) => span.covers(column)
-    :cell(cell) => cell.column == column
+    :cell(cell) => cell.column_in(side) == column
   }
 }

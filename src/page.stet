@@ -2,7 +2,7 @@
 import ./bookmark { Bookmark }
 import ./comparison { Comparison }
 import ./decisions { Decisions, Pairing }
-import ./difference { Difference, Side }
+import ./difference { Cell, Difference, Side }
 import ./ruling { Ruling }
 import ./transcript { PageCopy, Transcript }
 import ./entry { Entry, compare }
@@ -45,6 +45,18 @@ pub fn Page.column_name(self, column: Size) -> Text { @columns.get(column) else 
 
 pub fn Page.difference(self, at: Size) -> read Difference { @comparison.differences[at] }
 
+// A moved value goes by the first copy's column, unless its shift is settled for the second.
+pub fn Page.column_of(self, at: Size) -> Text {
+  what = @difference(at).what
+  if what is :cell(Cell { moved_to: some(column), .. }) {
+    its_shift = @comparison.differences[..at].find_last_where(found => found.what is :shift(_))
+      else panic("a moved value is listed after its shift")
+    if @rulings[its_shift] == :right(:second) { return @column_name(column) }
+  }
+
+  @column_name(what.first_column())
+}
+
 pub fn Page.bookmark(self, at: Size) -> Bookmark {
   Bookmark { snapshot: @comparison.snapshot, spot: @difference(at).spot }
 }
@@ -80,7 +92,9 @@ pub fn Page.is_charged(self, difference: Size, side: Side) -> Bool {
 
   // Nobody is charged for a cell that they marked or that their mark covers, whatever the ruling.
   claim if @difference(difference).what is :cell(cell) {
-    if @comparison.is_marked(@difference(difference).line, side, cell.column) { not result }
+    if @comparison.is_marked(@difference(difference).line, side, cell.column_in(side)) {
+      not result
+    }
   }
 
   ruling.is_charged(side, @difference(difference).what, @rulings[difference])

@@ -1,5 +1,5 @@
 // Makes a volunteer's practice list, from the errors that have been charged to them.
-import ./difference { Cell, Difference, Side }
+import ./difference { Cell, Side }
 import ./entry { Entry }
 import ./letters
 import ./page { Page }
@@ -39,7 +39,7 @@ fn mistakes(pages: Map<Text, Page>, volunteer: Str) -> List<Mistake> {
     side = page.side_of(volunteer) else continue
     for at, settled in page.rulings {
       if settled is some(ruling) and page.is_charged(at, side) {
-        found.push(describe(page, page.comparison.differences[at], ruling, side))
+        found.push(describe(page, at, ruling, side))
       }
     }
   }
@@ -47,7 +47,8 @@ fn mistakes(pages: Map<Text, Page>, volunteer: Str) -> List<Mistake> {
   found
 }
 
-fn describe(page: Page, found: Difference, ruling: Ruling, side: Side) -> Mistake {
+fn describe(page: Page, at: Size, ruling: Ruling, side: Side) -> Mistake {
+  found = page.difference(at)
   place = "{page.name()}, line {found.line + 1}"
   match found.what {
     :omission(missing) if missing == side => Mistake {
@@ -61,7 +62,7 @@ fn describe(page: Page, found: Difference, ruling: Ruling, side: Side) -> Mistak
     }
     :cell(cell) => {
       (typed, right) = (cell.entry(side), ruling.entry_for(cell))
-      column = page.column_name(cell.column)
+      column = page.column_of(at)
       Mistake {
         advice: cell_advice(cell, column, typed, right),
         example: "{place}, {column}: you typed \"{typed.text}\" for \"{right.text}\"",

@@ -17,6 +17,29 @@ pub fn Shift.counterpart(self, column: Int) -> Int {
   if @covers(column) { @start + (column - @start + @offset).floor_mod(@width()) } else { column }
 }
 
+// Returns the second copy's column for the value that the first has in this one. There's none for
+// what was left out or put in, or if neither cell has anything that moved.
+pub fn Shift.moved_to(self, column: Size, first: [Entry], second: [Entry]) -> Size? {
+  other = column + @offset
+  if not (@covers(column) and @covers(other)) { return none }
+
+  has_moved = (first[column].kind is not :blank and not @has_stayed(column, first, second))
+    or (second[other].kind is not :blank and not @has_stayed(other, first, second))
+  if has_moved { Size(other) } else { none }
+}
+
+// A volunteer may get back in step and then shift again, which is all one shift. The values in
+// between agree where they are, and with nothing to the side.
+fn Shift.has_stayed(self, column: Int, first: [Entry], second: [Entry]) -> Bool {
+  agree(first, column, second, column)
+    and not agree(first, column, second, column + @offset)
+    and not agree(first, column - @offset, second, column)
+}
+
+fn agree(first: [Entry], column: Int, second: [Entry], other: Int) -> Bool {
+  first.get(column) is some(ours) and second.get(other) is some(theirs) and is_same(ours, theirs)
+}
+
 pub fn find(first: [Entry], second: [Entry]) -> Shift? {
   require first.size == second.size
 

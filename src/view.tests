@@ -88,6 +88,16 @@ test "the rows scroll sideways to the column that differs" {
   expect desk.press("\r").contains("Laundress Sussex")
 }
 
+test "the rows scroll sideways to both columns of a moved value" {
+  io.save(
+    bob,
+    header
+      + page_text("P2", household).replace("Wife,61,Laundress,Essex", ",Wife,61,Laundress,Essax"),
+  )
+  var desk = Desk((40, 24))
+  expect desk.press("\r{down}").contains("Essex │\n│7 bob 61 Laundress Essax")
+}
+
 test "a page can disappear while it's open" {
   var desk = Desk()
   _ = desk.press("\r")

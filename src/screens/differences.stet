@@ -68,11 +68,7 @@ fn list(places: [Place], selected: Size, report: Report) -> Size {
     match column {
       0 => ui.label("{page.name()}:{found.line + 1}")
       1 => ui.label(
-        if found.what is :omission(_) {
-          "(row)"
-        } else {
-          page.column_name(found.what.first_column())
-        }
+        if found.what is :omission(_) { "(row)" } else { page.column_of(place.difference) }
       )
       2 => typed(page, found, :first)
       3 => typed(page, found, :second)
@@ -85,7 +81,7 @@ fn typed(page: Page, found: Difference, side: Side) {
   row = page.comparison.row(found.line, side) else return ui.label("(no row)", style: widgets.dim)
   var texts = List<Str>()
   for column, cell in row {
-    if found.what.covers(column) { texts.push(cell.text) }
+    if found.what.covers(side, column) { texts.push(cell.text) }
   }
 
   text = texts.join("|")

@@ -2,7 +2,7 @@
 import unicode
 import extra/term_ui as ui
 import extra/tui { Run, Style }
-import /src/difference { Cell, Difference, Side }
+import /src/difference { Cell, Difference, Side, What }
 import /src/page { Page }
 import ./widgets
 
@@ -10,7 +10,8 @@ const max_cell_width = 30
 const max_entry_lines = 3
 const marked = Style { color: :yellow, bold: true, underline: true }
 
-data GridRow { label: Text, cells: List<Text>, is_selected: Bool = false }
+// `selected` says whose row it is, if it's on the difference's line.
+data GridRow { label: Text, cells: List<Text>, selected: Side? = none }
 
 pub fn show(page: Page, found: Difference) {
   grid = grid_around(page, found.line)
@@ -19,12 +20,13 @@ pub fn show(page: Page, found: Difference) {
 
   title = "Copy 1 is {page.pairing.first}'s, and copy 2 is {page.pairing.second}'s"
   ui.panel(title, height: :fixed(9), () => ui.with_size((room, _) => {
-    first = first_shown(widths, found.what.first_column(), room - label_width)
+    first = first_shown(widths, last_wanted(found.what), room - label_width)
     for row in grid {
-      plain = if row.is_selected { Style {} } else { widgets.dim }
+      plain = if row.selected is not none { Style {} } else { widgets.dim }
       var runs: List<Run> = [Run { text: unicode.fit(row.label, label_width), style: plain }]
       for column in first..widths.size {
-        style = if row.is_selected and found.what.covers(column) { marked } else { plain }
+        is_marked = row.selected is some(side) and found.what.covers(side, column)
+        style = if is_marked { marked } else { plain }
         runs.push(Run { text: " " })
         runs.push(Run { text: unicode.fit(row.cells[column], widths[column]), style })
       }
@@ -60,7 +62,7 @@ fn grid_around(page: Page, selected: Size) -> List<GridRow> {
       }
 
       label = "{line + 1} {page.volunteer(side)}"
-      grid.push(GridRow { label, cells, is_selected: line == selected })
+      grid.push(GridRow { label, cells, selected: if line == selected { side } else { none } })
     }
   }
 
@@ -69,6 +71,11 @@ fn grid_around(page: Page, selected: Size) -> List<GridRow> {
 
 fn widest(texts: [Text]) -> Int {
   min(texts.map(text => unicode.display_width(text)).max() else 0, max_cell_width)
+}
+
+// A moved value is in a different column in each copy.
+fn last_wanted(what: What) -> Size {
+  if what is :cell(cell) { max(cell.column, cell.column_in(:second)) } else { what.first_column() }
 }
 
 // Returns the first column to draw so that the wanted one is in view.

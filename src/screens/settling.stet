@@ -16,8 +16,8 @@ pub fn handle_keys(edit app: App, page: Page, at: Size) {
     }
   }
 
-  if found.what is :cell(cell) and ui.is_pressed(:char('t'), help: "type it") {
-    title = "{page.name()}, line {found.line + 1}, {page.column_name(cell.column)}"
+  if found.what is :cell(_) and ui.is_pressed(:char('t'), help: "type it") {
+    title = "{page.name()}, line {found.line + 1}, {page.column_of(at)}"
     app.draft = Draft { pairing: page.pairing, bookmark: page.bookmark(at), title }
   }
 
