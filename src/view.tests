@@ -391,6 +391,29 @@ test "a mark among shifted values is hard handwriting until it's been read" {
   expect desk.charges() == [0, 1]
 }
 
+test "the first or last of the moved values is compared too, however it was misread" {
+  (ben, shifted_from, listed) = each(
+    ("Hall,Ann,Daur,F,,8,Scholar,Kent", "age", "age 9 8"),
+    ("Hall,Ann,,Daur,F,9,Scholar,Devon", "relation", "birthplace Kent Devon"),
+    ("Hall,Ann,F,9,Scholar,Devon", "relation", "birthplace Kent Devon"),
+  )
+  var desk = desk_for_ann(ann, ben)
+  screen = desk.press("\r")
+  expect screen.contains("(100.0%) 2 open") and screen.contains("Status\np1:2 {shifted_from} ")
+  expect screen.contains("shifted column\np1:2 {listed} one-off")
+
+  _ = desk.press("1{down}2")
+  expect desk.charges() == [1, 1] and desk.examples("ben") == ["from {shifted_from}"]
+}
+
+test "a mark that ends a shifted row is for the value that it stands for, and covers the rest" {
+  var desk = desk_for_ann(ann, each("Hall,Ann,,Daur,F,?", "Hall,Ann,F,?"))
+  listed = ["age 9 ?", "occupation Scholar (?)", "birthplace Kent (?)"]
+  expect desk.press("\r")
+    .contains(listed.map(entries => "p1:2 {entries} hard handwriting").join("\n"))
+  expect desk.press("1{down}".repeat(4)).contains("0 open") and desk.charges() == [0, 1]
+}
+
 // What the last version saved when Ada was ruled right about a shift with a misreading in it.
 const shift_decisions = `{"settled":[[{"page":"p1","first":"ada","second":"ben"},`
   + `[[{"first":[1014495443,3215156565,3533227990],"second":[1014495443,2610119649,3533227990]},`
