@@ -144,6 +144,34 @@ test "shifting a row adds one difference, and leaves the others as they were" (
   expect Set.of(page.differences.map(found => found.spot.subject)).size == page.differences.size
 }
 
+type MovedColumn = Int where 2 <= it <= 10
+
+test "a shift has its own misreadings and marks right up to its ends" (
+  mistakes: [(MovedColumn, Side, Misreading); 3],
+  gives_up: [Bool; 2],
+  shifter: Side,
+) {
+  (blanks, left_out) = each((1, 0), (2, 0), (0, 1), (0, 2))
+
+  // The files can't show which value was left out if its neighbor is misread, or that a blank at
+  // either end is a forgotten value.
+  shown = mistakes.filter(
+    ((column, _, mistake)) => (left_out == 0 or column > 2 + left_out)
+      and not (mistake is :forgotten and column is 2 | 10)
+  )
+  var rows = misread(shown.map(((column, side, mistake)) => (Size(column), side, mistake)))
+  for side in 0..2 {
+    if gives_up[side] { rows[side] = rows[side][..9] + [Text("?")] }
+  }
+
+  level = compare_one_row(rows)
+  edit moved = rows[Int(shifter)]
+  moved = moved[..2] + List.filled(blanks, Text("")) + moved[2 + left_out..]
+  page = compare_one_row(rows)
+  expect page.found() is [:shift(Shift { start: 2, .. }), ..]
+  expect page.entries()[1..] == level.entries() and page.tally() == Tally { confirmed: 2 }
+}
+
 test "values that stay in place between two shifts aren't differences" {
   (level, shifted) = ("Hall,Ann,Daur,,Kent,Deaf,Oak,Welsh,", "Hall,,Ann,Daur,Kent,Deaf,,Oak,Welsh")
   (first, second) = each((level, shifted), (shifted, level))
