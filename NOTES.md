@@ -30,7 +30,8 @@
 - Rows are paired by likeness, in which a blank or a ditto counts for less than a wrong value. If each volunteer skips a different one of two similar neighbors, the two that remain are paired and differ cell by cell.
 - A mark that's typed where the other copy has a blank fits a little worse than one where it has an entry.
 - Agreement is the confirmed share of the cells that were compared, rounded down. It leaves out pairs of blanks, skipped rows and shifted cells, and settling doesn't change it. Both of a page's volunteers share it.
-- Values that are one or two columns to the side make one difference for their row. A single value, or one run of equal ones, counts only if it has changed places with a blank. A column that's a row out of step is recognized once three distinct values have moved, and has a difference for each cell.
+- Values that are one or two columns to the side make one difference for their row. A single value, or one run of equal ones, counts only if it has changed places with a blank. Misread or marked values at either end are taken in, as far as a blank, if the row fits better that way. Values that agree in place between two shifts haven't moved.
+- A column that's a row out of step is recognized once three distinct values have moved, and has a difference for each cell.
 - A confusion is of one or two letters or digits, and is a pattern from its third case. A shift is one from its first. Settled cases still count.
 - A confusion is hard handwriting if three quarters of its cases are in one hand and no one volunteer was on all of those pages. Otherwise it's a recurring slip. An unreadable mark is hard handwriting too.
 - A page's need adds up its open differences: 3 for hard handwriting or a skipped row, 2 for a one-off, and 1 for a recurring slip or a shift. Ties go by the page's name.
@@ -40,5 +41,6 @@
 - A difference is open again if either volunteer changes anything in its row, and settled again if they change it back. If two rulings that disagree are both followed to one difference, it's open.
 - A row that only one copy has is called skipped. If the copy without it is ruled right, the other volunteer is charged with adding it.
 - A saved ruling that a marked line was skipped or added stops applying once the line is paired. One that chose a blank that's now covered stays settled, and charges nobody.
+- A saved ruling on a cell beside a shift stops applying if that cell is now one of the moved values, and the value begins open.
 - An unreadable entry can't be ruled right. A typed reading that matches neither of two readable entries charges both volunteers.
 - A practice list has the five commonest kinds of settled error, with up to three examples each. Saving replaces the earlier list. It's refused while the decisions can't be read, or have changed since the screen last read them.

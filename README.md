@@ -32,7 +32,7 @@ A covered cell is shown as `(?)`, and counts as marked unreadable in lining up, 
 A mark can't say how far it reaches, so the rule has limits:
 
 - Any mark counts, even `Han?ah`. If it's the last thing typed, a later cell that was forgotten or really is blank is covered too, and isn't charged. If anything is typed after it, it covers nothing.
-- If the values before the mark are in the wrong columns, that shift is still one difference, and can be charged. It takes in any marked or covered cell that they belong in.
+- If the values before the mark are in the wrong columns, that shift is still one difference, and can be charged. The mark and the cells that it covers move with them.
 - A mark never reaches past its own row, so each unreadable line needs one.
 - If a marked row fits two neighboring lines equally well, and the other of them was skipped, it goes with the earlier one. The omission may then be shown one line too low.
 - If the partner skipped a row, the files can't always show which. A row of theirs that differs from the mark's neighbor by only one wrong cell or two slips, as a twin's might, is taken for that neighbor, and the marked line is called skipped. A row that differs more goes with the mark.
@@ -45,6 +45,12 @@ A mark can't say how far it reaches, so the rule has limits:
 A row whose values are in the wrong columns is one difference, and its ruling says only whose columns are right. It includes the value or blank that was left out or put in.
 
 Each moved value is compared with the one that it stands for in the other copy. If they differ, or either is marked, that's a difference of its own, which is listed after the shift. The two can be settled in either order. The value is named by copy 1's column, or by copy 2's while the shift is settled for copy 2. Agreement and the confirmed figures leave out all shifted cells.
+
+The files can't always show where a shift begins or ends:
+
+- If a value is left out and its neighbor is misread, the wrong one of the two may be taken for the one that was left out.
+- A value that's missing from the very end of a shifted row counts as left out, and is part of the shift.
+- A blank may be taken for the end of the shift if no value beyond it matches. The cells beyond it are then compared where they stand.
 
 ## Screens and keys
 

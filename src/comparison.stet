@@ -63,8 +63,12 @@ spec fn has_own_entries(found: Difference, first: [Row], second: [Row]) -> Bool 
     and i < first.size
     and found.spot.second_row is some(j)
     and j < second.size
-    and mark.counts_as(first[i], second[j], cell.column, cell.first)
-    and mark.counts_as(second[j], first[i], cell.column_in(:second), cell.second)
+    and is_cell_of(first[i], second[j], cell)
+}
+
+spec fn is_cell_of(first: [Entry], second: [Entry], cell: Cell) -> Bool {
+  mark.counts_as(first, cell.column, second, cell.column_in(:second), cell.first)
+    and mark.counts_as(second, cell.column_in(:second), first, cell.column, cell.second)
 }
 
 // Counts the lines on which both volunteers typed the same readable value in this column. A cell
@@ -173,8 +177,14 @@ pub fn Comparison.new(first: Frozen<PageCopy>, second: Frozen<PageCopy>) -> Comp
       == lines[..at].count(done => done is :missing(_, _))
 
     found: List<What> = match line {
-      :paired(i, j) =>
-        compare_rows(first_rows[i], second_rows[j], edit tallies, column => slid.has((i, column)))
+      :paired(i, j) => compare_rows(
+        first_rows[i],
+        second_rows[j],
+        first.rows[i],
+        second.rows[j],
+        edit tallies,
+        column => slid.has((i, column)),
+      )
       :missing(side, _) => [:omission(side)]
       :not_reached(_, _) => []
     }
@@ -202,7 +212,7 @@ pub fn Comparison.new(first: Frozen<PageCopy>, second: Frozen<PageCopy>) -> Comp
           first: keys.0,
           second: keys.1,
           repeat,
-          column: what.first_column(),
+          column: what.subject_column(),
           is_moved: what.is_moved_value(),
         },
         first_row,
@@ -271,16 +281,23 @@ fn row_key(rows: [Row], position: Size?) -> Text {
   if position is some(at) { rows[at].map(cell => cell.key).join("\t") } else { "" }
 }
 
+// `first` and `second` are the typed rows with their marks applied.
 fn compare_rows(
   first: Row,
   second: Row,
+  first_typed: Row,
+  second_typed: Row,
   edit tallies: List<Tally>,
   has_slid: fn(Size) -> Bool,
 ) -> List<What> {
   claim every what in result { what is not :omission(_) }
   claim every what in result {
     if what is :cell(cell) {
-      first.get(cell.column) == cell.first and second.get(cell.column_in(:second)) == cell.second
+      if cell.moved_to is none {
+        first.get(cell.column) == cell.first and second.get(cell.column) == cell.second
+      } else {
+        is_cell_of(first_typed, second_typed, cell)
+      }
     }
   }
 
@@ -296,7 +313,7 @@ fn compare_rows(
     tally.confirmed == (old tallies)[column].confirmed + Int(is_match(first, second, column))
   }
 
-  shifted = shift.find(first, second)
+  shifted = shift.find(first, second).map(span => span.widened(first_typed, second_typed))
   var found = List<What>()
   for column in 0..first.size {
     invariant if shifted is some(span) and span.start < column and span.start < span.end {
@@ -313,7 +330,7 @@ fn compare_rows(
     if shifted is some(span) and span.covers(column) {
       if column == span.start {
         found.push(:shift(span))
-        found.append(compare_moved(span, first, second))
+        found.append(compare_moved(span, first_typed, second_typed))
       }
 
       continue
@@ -336,7 +353,13 @@ fn compare_moved(span: Shift, first: Row, second: Row) -> List<What> {
   var found = List<What>()
   for column in span.start..span.end {
     moved_to = span.moved_to(column, first, second) else continue
-    cell = Cell { column, moved_to, first: first[column], second: second[moved_to] }
+    cell = Cell {
+      column,
+      moved_to,
+      first: mark.entry_at(first, column, second, moved_to),
+      second: mark.entry_at(second, moved_to, first, column),
+    }
+
     if compare(cell.first, cell.second) is :unreadable | :different { found.push(:cell(cell)) }
   }
 
@@ -370,11 +393,12 @@ pub spec fn Comparison.matching_cells(self) -> Int {
 }
 
 // The volunteer marked this cell of a pair unreadable, or made a mark that covers it.
-pub spec fn Comparison.is_marked(self, line: Size, side: Side, column: Size) -> Bool {
+pub spec fn Comparison.is_marked(self, line: Size, side: Side, cell: Cell) -> Bool {
   some(:paired(i, j)) = @lines.get(line) else return false
   (some(first), some(second)) = (@first.rows.get(i), @second.rows.get(j)) else return false
   (own, other) = if side is :first { (first, second) } else { (second, first) }
-  own.get(column)?.kind == :unreadable or mark.is_covered(own, other, column)
+  (column, facing) = (cell.column_in(side), cell.column_in(side.other()))
+  own.get(column)?.kind == :unreadable or mark.is_covered(own, column, other, facing)
 }
 
 pub fn Comparison.tally(self) -> Tally {

@@ -66,7 +66,7 @@ test "two unreadable entries need a third reading" {
 test "a shifted row is one difference, and doesn't count against its columns" {
   page = Comparison(typed(["Hall,Ann,Wife,34,Kent"]), typed(["Hull,Ann,,Wife,34,Kent"]))
   expect page.found()
-    is [:cell(Cell { column: 0, .. }), :shift(shift.Shift { start: 2, end: 6, offset: 1 })]
+    is [:cell(Cell { column: 0, .. }), :shift(Shift { start: 2, end: 6, offset: 1, added: 0 })]
   expect page.tally() == Tally { confirmed: 1, different: 1 }
 }
 
@@ -153,11 +153,15 @@ test "a shift has its own misreadings and marks right up to its ends" (
 ) {
   (blanks, left_out) = each((1, 0), (2, 0), (0, 1), (0, 2))
 
-  // The files can't show which value was left out if its neighbor is misread, or that a blank at
-  // either end is a forgotten value.
+  // The files can't show which value was left out if its neighbor is misread. Nor can they tell a
+  // forgotten value from the end of the shift, unless some value matches on each side of it.
+  last = if gives_up.has(true) { 8 } else { 10 }
+  matching = List
+    .filled_by(last + 1, column => column)
+    .filter(column => column >= 2 + left_out and mistakes.all(made => made.0 != column))
   shown = mistakes.filter(
     ((column, _, mistake)) => (left_out == 0 or column > 2 + left_out)
-      and not (mistake is :forgotten and column is 2 | 10)
+      and (mistake is not :forgotten or matching[0] < column < matching[matching.size - 1])
   )
   var rows = misread(shown.map(((column, side, mistake)) => (Size(column), side, mistake)))
   for side in 0..2 {
@@ -170,6 +174,34 @@ test "a shift has its own misreadings and marks right up to its ends" (
   page = compare_one_row(rows)
   expect page.found() is [:shift(Shift { start: 2, .. }), ..]
   expect page.entries()[1..] == level.entries() and page.tally() == Tally { confirmed: 2 }
+}
+
+test "a shift carries on past a blank or a mark to a value that's misread or covered" {
+  (ours, theirs, expected) = each(
+    ("38,,Kent", "38,,Keut", [("Kent", "Keut")]),
+    ("?,Cook,Kent", "?,?", [("?", "?"), ("Cook", "?"), ("Kent", "(?)")]),
+    ("38,?,Kent", "83,?", [("38", "83"), ("?", "?"), ("Kent", "(?)")]),
+    ("?", "38,,Kent", [("?", "38"), ("(?)", "Kent")]),
+    ("38,?", "38,,Kent", [("?", ""), ("(?)", "Kent")]),
+  )
+  page = Comparison(typed(["Hall,Mary,Wife,F,{ours}"]), typed(["Hall,Mary,,Wife,F,{theirs}"]))
+  expect page.entries()[1..] == expected.map(((a, b)) => some((Text(a), Text(b))))
+}
+
+test "a shift doesn't take in the differences beside it that fit as well where they are" {
+  (ours, theirs, expected) = each(
+    ("Hall,Ann,Daur,F,9,Kent", "Hall,Amy,F,9,Kent", [some(("Ann", "Amy")), none]),
+    ("Hall,?,Daur,F,9,Kent", "Hall,?,F,9,Kent", [some(("?", "?")), none]),
+    ("Ann,Daur,F,9,,Kent", "Ann,,Daur,F,9,Devon", [none, some(("Kent", "Devon"))]),
+    (
+      "Ann,F,9,,Oak,Welsh",
+      "Ann,Daur,F,9,Deaf,?",
+      [none, some(("Oak", "Deaf")), some(("Welsh", "?"))],
+    ),
+    ("Ann,Daur,F,9,Scholar,?", "Ann,,Daur,F,9,Kent", [none, some(("?", "Kent"))]),
+  )
+  expect Comparison(typed([ours]), typed([theirs])).entries()
+    == expected.map(pair => pair.map(((a, b)) => (Text(a), Text(b))))
 }
 
 test "values that stay in place between two shifts aren't differences" {

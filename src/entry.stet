@@ -15,6 +15,9 @@ pub type Entry {
 
 pub type Row = List<Entry>
 
+// A row is typed without the blanks at its end.
+pub fn is_blank(row: [Entry], column: Int) -> Bool { (row.get(column)?.kind else :blank) is :blank }
+
 pub fn Entry.new(typed: Str) -> Entry {
   claim if typed.has('?') { result.kind is :unreadable }
   claim if result.key is "[unreadable]" | "[illegible]" { result.kind is :unreadable }

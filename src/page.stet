@@ -92,9 +92,7 @@ pub fn Page.is_charged(self, difference: Size, side: Side) -> Bool {
 
   // Nobody is charged for a cell that they marked or that their mark covers, whatever the ruling.
   claim if @difference(difference).what is :cell(cell) {
-    if @comparison.is_marked(@difference(difference).line, side, cell.column_in(side)) {
-      not result
-    }
+    if @comparison.is_marked(@difference(difference).line, side, cell) { not result }
   }
 
   ruling.is_charged(side, @difference(difference).what, @rulings[difference])

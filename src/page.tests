@@ -126,3 +126,17 @@ test "an earlier version's ruling on a marked line isn't doubted for another mar
   page = paired([("ada", page_text("P1", halls_with([]))), ("bob", bob)], decided).pages["p1"]
   expect page.rulings.last() == some(some(Ruling.right(:first)))
 }
+
+test "an earlier version's ruling stays on a shift that now starts sooner" {
+  (ada, bob) = ("Hall,Ann,9,Scholar,Kent", "Hall,Ann,,8,Scholar,Kent")
+  (first, second) = (ada.lower_ascii().replace(",", "\t"), bob.lower_ascii().replace(",", "\t"))
+
+  // That version had 9 against a blank, and then a shift from the next column.
+  var decided = Decisions {}
+  decided.legacy[Pairing { page: "p1", first: "ada", second: "bob" }] = Map.of_pairs([
+    (Subject { first, second, repeat: 0, column: 2 }, Ruling.right(:second)),
+    (Subject { first, second, repeat: 0, column: 3 }, Ruling.right(:first)),
+  ])
+  page = paired([("ada", "P1,{ada}\n"), ("bob", "P1,{bob}\n")], decided).pages["p1"]
+  expect page.difference(0).what is :shift(_) and page.rulings == [:right(:first), none]
+}

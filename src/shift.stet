@@ -1,11 +1,17 @@
 // Spots a row in which one volunteer typed the right values in the wrong columns.
-import ./entry { Entry, compare, resemble }
+import ./entry { Entry, compare, is_blank, resemble }
+import ./mark
 
 // How far the second copy's values may be to the right of the first's.
 const offsets = [1, -1, 2, -2]
 
-// The columns from `start` up to `end` are out of step, by one of the `offsets`.
-pub data Shift { start: Size, end: Size, offset: Int }
+// How badly two entries fit each other. A mark contradicts nothing, so it counts for less.
+const wrong_misfit = 2
+const marked_misfit = 1
+
+// The columns from `start` up to `end` are out of step, by one of the `offsets`. `added` is how
+// many of them it gained at its start when it was widened.
+pub data Shift { start: Size, end: Size, offset: Int, added: Size = 0 }
 
 fn Shift.width(self) -> Int { @end - @start }
 
@@ -23,8 +29,8 @@ pub fn Shift.moved_to(self, column: Size, first: [Entry], second: [Entry]) -> Si
   other = column + @offset
   if not (@covers(column) and @covers(other)) { return none }
 
-  has_moved = (first[column].kind is not :blank and not @has_stayed(column, first, second))
-    or (second[other].kind is not :blank and not @has_stayed(other, first, second))
+  has_moved = (not is_blank(first, column) and not @has_stayed(column, first, second))
+    or (not is_blank(second, other) and not @has_stayed(other, first, second))
   if has_moved { Size(other) } else { none }
 }
 
@@ -38,6 +44,57 @@ fn Shift.has_stayed(self, column: Int, first: [Entry], second: [Entry]) -> Bool 
 
 fn agree(first: [Entry], column: Int, second: [Entry], other: Int) -> Bool {
   first.get(column) is some(ours) and second.get(other) is some(theirs) and is_same(ours, theirs)
+}
+
+// A shift is found from the values that match, so it stops short of any that were misread or marked
+// at its ends. This takes those in, as far as a blank, if the rows fit better that way. The rows
+// are as they were typed.
+pub fn Shift.widened(self, first: [Entry], second: [Entry]) -> Shift {
+  (row, moved) = if @offset > 0 { (first, second) } else { (second, first) }
+  start = widest_start(row, moved, @start, @offset.abs())
+  Shift { ..self, start, end: widest_end(row, moved, @end, @offset.abs()), added: @start - start }
+}
+
+fn widest_start(row: [Entry], moved: [Entry], start: Size, offset: Size) -> Size {
+  var widest = start, gain = misfit_alone(moved, start, offset), most = 0
+  for column in reverse 0..start {
+    if agree(row, column, moved, column) { break }
+    gain += misfit(row, column, moved, column) - misfit(row, column, moved, column + offset)
+    if gain > most and misfit_alone(moved, column, offset) == 0 { (widest, most) = (column, gain) }
+  }
+
+  widest
+}
+
+fn widest_end(row: [Entry], moved: [Entry], end: Size, offset: Size) -> Size {
+  past_both = max(row.size, moved.size) + offset
+  var widest = end, gain = misfit_alone(row, end - offset, offset), most = 0
+  for column in end..past_both {
+    if agree(row, column, moved, column) { break }
+    gain += misfit(row, column, moved, column) - misfit(row, column - offset, moved, column)
+    if gain > most and misfit_alone(row, column + 1 - offset, offset) == 0 {
+      (widest, most) = (column + 1, gain)
+    }
+  }
+
+  // The cells that a moved mark covers have moved with it.
+  has_mark = [row, moved].any(cells => mark.closing_mark(cells) is some(at) and at < widest)
+  if has_mark { past_both } else { widest }
+}
+
+fn misfit(row: [Entry], column: Size, other: [Entry], facing: Size) -> Int {
+  ours = mark.entry_at(row, column, other, facing)
+  theirs = mark.entry_at(other, facing, row, column)
+  match compare(ours, theirs) {
+    :different => wrong_misfit
+    :unreadable => if ours.kind == theirs.kind { 0 } else { marked_misfit }
+    :confirmed | :empty => 0
+  }
+}
+
+// An entry that was put in or left out counts as a wrong value, even if it's a mark.
+fn misfit_alone(row: [Entry], start: Size, count: Size) -> Int {
+  List.filled_by(count, at => if is_blank(row, start + at) { 0 } else { wrong_misfit }).sum()
 }
 
 pub fn find(first: [Entry], second: [Entry]) -> Shift? {

@@ -407,7 +407,7 @@ test "the first or last of the moved values is compared too, however it was misr
 }
 
 test "a mark that ends a shifted row is for the value that it stands for, and covers the rest" {
-  var desk = desk_for_ann(ann, each("Hall,Ann,,Daur,F,?", "Hall,Ann,F,?"))
+  var desk = desk_for_ann(ann, each("Hall,Ann,,Daur,F,?", "Hall,Daur,F,?"))
   listed = ["age 9 ?", "occupation Scholar (?)", "birthplace Kent (?)"]
   expect desk.press("\r")
     .contains(listed.map(entries => "p1:2 {entries} hard handwriting").join("\n"))

@@ -78,13 +78,18 @@ fn list(places: [Place], selected: Size, report: Report) -> Size {
 }
 
 fn typed(page: Page, found: Difference, side: Side) {
+  if found.what is :cell(cell) { return label_or_blank(cell.entry(side).text) }
+
   row = page.comparison.row(found.line, side) else return ui.label("(no row)", style: widgets.dim)
   var texts = List<Str>()
   for column, cell in row {
     if found.what.covers(side, column) { texts.push(cell.text) }
   }
 
-  text = texts.join("|")
+  label_or_blank(texts.join("|"))
+}
+
+fn label_or_blank(text: Str) {
   if text.is_empty() { ui.label("(blank)", style: widgets.dim) } else { ui.label(text) }
 }
 

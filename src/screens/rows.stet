@@ -20,7 +20,7 @@ pub fn show(page: Page, found: Difference) {
 
   title = "Copy 1 is {page.pairing.first}'s, and copy 2 is {page.pairing.second}'s"
   ui.panel(title, height: :fixed(9), () => ui.with_size((room, _) => {
-    first = first_shown(widths, last_wanted(found.what), room - label_width)
+    first = first_shown(widths, wanted_column(found.what, widths.size), room - label_width)
     for row in grid {
       plain = if row.selected is not none { Style {} } else { widgets.dim }
       var runs: List<Run> = [Run { text: unicode.fit(row.label, label_width), style: plain }]
@@ -73,9 +73,10 @@ fn widest(texts: [Text]) -> Int {
   min(texts.map(text => unicode.display_width(text)).max() else 0, max_cell_width)
 }
 
-// A moved value is in a different column in each copy.
-fn last_wanted(what: What) -> Size {
-  if what is :cell(cell) { max(cell.column, cell.column_in(:second)) } else { what.first_column() }
+// A moved value has a column in each copy. One that a mark covers may be past the grid's last.
+fn wanted_column(what: What, width: Size) -> Size {
+  :cell(cell) = what else return what.first_column()
+  min(max(cell.column, cell.column_in(:second)), width - 1)
 }
 
 // Returns the first column to draw so that the wanted one is in view.
