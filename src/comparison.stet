@@ -2,7 +2,7 @@
 import ./align { Copies, Skip, align, lacks_only }
 import ./bookmark { Snapshot }
 import ./difference { Cell, Difference, Side, Spot, Subject, What }
-import ./entry { Entry, Row, Tally, compare }
+import ./entry { Entry, Row, Tally, compare, is_blank }
 import ./lineup {
   Line, holds_each_row, is_one_plain_skip, misses_only_passed_lines, shows_just, to_lines,
 }
@@ -83,8 +83,12 @@ spec fn matches(lines: [Line], first: [Row], second: [Row], column: Int) -> Int 
 }
 
 spec fn is_match(first: [Entry], second: [Entry], column: Int) -> Bool {
+  are_one_value(first, column, second, column)
+}
+
+spec fn are_one_value(first: [Entry], column: Int, second: [Entry], other: Int) -> Bool {
   first.get(column) is some(ours)
-    and second.get(column) is some(theirs)
+    and second.get(other) is some(theirs)
     and ours.kind is :value
     and theirs.kind is :value
     and ours.key == theirs.key
@@ -304,6 +308,11 @@ fn compare_rows(
   // No cell that the volunteers disagree on or marked goes unreported.
   claim every column in 0..first.size { is_reported(first, second, column, result) }
 
+  // Nor does a shift hide one.
+  claim every what in result {
+    if what is :shift(span) { are_moves_reported(first_typed, second_typed, span, result) }
+  }
+
   claim tallies.size == (old tallies).size
   claim every column, tally in tallies {
     tally.confirmed <= (old tallies)[column].confirmed + Int(is_match(first, second, column))
@@ -350,6 +359,11 @@ fn compare_rows(
 
 // Compares each value that a shift has moved with the one that it stands for.
 fn compare_moved(span: Shift, first: Row, second: Row) -> List<What> {
+  claim are_moves_reported(first, second, span, result)
+  claim every what in result {
+    what is :cell(cell) and cell.moved_to is not none and is_cell_of(first, second, cell)
+  }
+
   var found = List<What>()
   for column in span.start..span.end {
     moved_to = span.moved_to(column, first, second) else continue
@@ -371,6 +385,21 @@ spec fn is_reported(first: Row, second: Row, column: Int, found: [What]) -> Bool
   is_match(first, second, column)
     or (ours.kind is :blank and theirs.kind is :blank)
     or any what in found { what.covers(:first, column) }
+}
+
+// Each of a shift's values is the same as the one that it stands for, or is a difference of its
+// own. That leaves out pairs in which each cell is a blank or is matched in its own column.
+spec fn are_moves_reported(first: Row, second: Row, span: Shift, found: [What]) -> Bool {
+  every column in span.start..span.end {
+    other = column + span.offset
+    not span.start <= other < span.end
+      or are_one_value(first, column, second, other)
+      or ((is_blank(first, column) or is_match(first, second, column))
+        and (is_blank(second, other) or is_match(first, second, other)))
+      or any what in found {
+        what is :cell(cell) and cell.column == column and cell.moved_to is some(to) and to == other
+      }
+  }
 }
 
 // Returns a copy's row as it was compared, with the cells that its mark covers.
