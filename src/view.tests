@@ -434,6 +434,31 @@ test "a value that was left out is part of the shift that it caused" {
   expect desk.causes() == "1 shifted on 2" and desk.need() == 1
 }
 
+// Returns John and his five sons, each of whom is given as an age and an occupation.
+fn sons(details: [Str]) -> List<Text> {
+  names = ["Tom", "Hugh", "Fred", "Will", "Sam"]
+  halls[..1] + List.filled_by(5, at => "Hall,{names[at]},Son,M,{details[at]},Kent")
+}
+
+test "two columns that have slid by a row aren't two skipped rows" {
+  details = ["19,Carter", "17,Groom", "15,Porter", "12,Scholar", "3,", ","]
+  var desk = desk_for(sons(details[..5]), sons(details[1..]))
+  expect desk.causes()
+    == "2 shifted on 2, 2 shifted on 3, 2 shifted on 4, 2 shifted on 5, 1 shifted on 6"
+  expect desk.press("").contains("32 confirmed (100.0%) 9 open") and desk.need() == 9
+
+  screen = desk.press("\t\t")
+  expect screen.contains("2 patterns") and screen.contains("age is a row out of step 5")
+  expect screen.contains("occupation is a row out of step 4")
+}
+
+test "brothers who differ only in their names and ages can still be skipped, one by each" {
+  whole = sons(["19,Miner", "17,Miner", "15,Miner", "13,Miner", "11,Miner"])
+  var desk = desk_for(whole[..1] + whole[2..], whole[..5])
+  expect desk.causes() == "1 skipped on 2, 1 skipped on 6"
+  expect desk.press("").contains("28 confirmed") and desk.need() == 6
+}
+
 // The page has a nameless lodger of each of these ages, on lines 2, 4 and so on.
 fn lodgers(ages: [Int]) -> List<Text> {
   var rows = List<Text>()
