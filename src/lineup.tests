@@ -148,6 +148,27 @@ test "rows stay with their own lines on any form, whoever skips and whoever is a
   expect pairs == sources[0].filter(line => sources[1].has(line)).map(line => (line, line))
 }
 
+test "any one or two columns can slide, and no three rows running are put on the wrong lines" {
+  var rng = random.new(u64(each(0..drawn_pages)))
+  original = drawn_page(edit rng)
+  top = rng.below(original.size)
+  bottom = top + rng.below(original.size - top)
+
+  // The names stay level, and they're all different.
+  var slid = original
+  for column in Set.of([0, 1].map(_ => [0, 2, 3, 4][rng.below(4)])) {
+    for line in top..bottom { slid[line][column] = original[line + 1][column] }
+    slid[bottom][column] = ""
+  }
+
+  (first, second) = each((original, slid), (slid, original))
+  lines = Comparison(typed(first, true), typed(second, true)).lines
+
+  // Fewer than three names are too few to show that the rows are level.
+  astray = lines.filter_map(line => if line is :paired(i, j) and i != j { Int(i) } else { none })
+  expect not astray.any(row => astray.has(row + 1))
+}
+
 test "marks on neighboring lines aren't taken for one line as the copy grows" {
   (mary, arthur) = ("Bunce,Mary,Son,26,Scholar,Kent,", "Bunce,Arthur,Son,29,Scholar,Kent,")
   ada = ["Turner,Susan,Head,18,,Kent,", "[illegible]", arthur, "Hall,Hugh,Head,22,Miner,Kent,"]
