@@ -41,6 +41,7 @@
 - A difference is open again if either volunteer changes anything in its row, and settled again if they change it back. If two rulings that disagree are both followed to one difference, it's open.
 - A row that only one copy has is called skipped. If the copy without it is ruled right, the other volunteer is charged with adding it.
 - A saved ruling that a marked line was skipped or added stops applying once the line is paired. One that chose a blank that's now covered stays settled, and charges nobody.
+- Rulings on rows that were taken for two skips stop applying once the rows are paired line for line.
 - A saved ruling on a cell beside a shift stops applying if that cell is now one of the moved values, and the value begins open.
 - An unreadable entry can't be ruled right. A typed reading that matches neither of two readable entries charges both volunteers.
 - A practice list has the five commonest kinds of settled error, with up to three examples each. Saving replaces the earlier list. It's refused while the decisions can't be read, or have changed since the screen last read them.

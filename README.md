@@ -52,6 +52,14 @@ The files can't always show where a shift begins or ends:
 - A value that's missing from the very end of a shifted row counts as left out, and is part of the shift.
 - A blank may be taken for the end of the shift if no value beyond it matches. The cells beyond it are then compared where they stand.
 
+## Slid columns, or two skips
+
+The files can't always tell columns that have slid by a row from a skip by each volunteer, so there's one simple rule. Take the rows from a skip by one volunteer to the next skip, if that's by the other. They're paired line for line instead if, read that way, they differ in at most two columns, and some other column has at least three distinct readable values in them. A marked or covered cell doesn't differ, and the values of both copies count.
+
+- A slide can still show as two skips if it's only two rows long, if the names slid too, or if a third column has a mistake in those rows.
+- A slide that runs to the last row typed can show as one skip until that copy goes on or is finished.
+- Two real skips can be taken for a slide if marks hide most of the rows between them.
+
 ## Screens and keys
 
 Tab, Left and Right change the screen, Up and Down select, and `q` quits.

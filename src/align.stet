@@ -5,6 +5,7 @@ import ./difference { Side }
 import ./entry { Entry, Row, common_ends, compare, resemble }
 import ./mark
 import ./shift
+import ./slide
 
 // Each step uses up the next row of one copy, or of both.
 pub type Step = both | first_only | second_only
@@ -95,7 +96,55 @@ pub fn align(
     middle_is_clear(copies, skip, start, end)
   }
 
-  steps
+  // There's no slide to find unless each copy has a row that the other lacks.
+  prove if first.is_prefix_of(second) or second.is_prefix_of(first) {
+    start == min(first.size, second.size)
+      and not (steps.has(:first_only) and steps.has(:second_only))
+  }
+
+  without_slides(steps, first, second, is_first_finished, is_second_finished)
+}
+
+// Columns that have slid by a row can look like a skip by one volunteer, and then one by the other.
+// The rows from the one to the other are paired line for line if they're level that way.
+fn without_slides(
+  steps: [Step],
+  first: [Row],
+  second: [Row],
+  is_first_finished: Bool,
+  is_second_finished: Bool,
+) -> List<Step> {
+  proved require uses_every_row(steps, first.size, second.size)
+  claim uses_every_row(result, first.size, second.size)
+  claim if not (steps.has(:first_only) and steps.has(:second_only)) { result == steps }
+
+  var kept = List<Step>(), i = 0, j = 0
+  for at, step in steps {
+    invariant uses_every_row(steps[..at], i, j) and uses_every_row(kept, i, j)
+    invariant if not (steps.has(:first_only) and steps.has(:second_only)) { kept == steps[..at] }
+
+    if step is not :second_only { i += 1 }
+    if step is not :first_only { j += 1 }
+    is_skip = match step {
+      :both => false
+      :first_only => is_second_finished or j < second.size
+      :second_only => is_first_finished or i < first.size
+    }
+
+    if is_skip
+        and kept.find_last_where(done => done is not :both) is some(gap)
+        and kept[gap] != step {
+      rows = kept.size - gap
+      if slide.are_level(first[i - rows..i], second[j - rows..j]) {
+        kept[gap] = :both
+        continue
+      }
+    }
+
+    kept.push(step)
+  }
+
+  kept
 }
 
 pub spec fn uses_every_row(steps: [Step], first_rows: Int, second_rows: Int) -> Bool {

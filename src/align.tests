@@ -119,3 +119,27 @@ test "a row that's only begun, or is mostly dittos, isn't two skipped rows" {
   expect picture(halls[..4], halls[..3] + short, each(true, false)) == "===="
   expect picture([halls[3] + ",No".repeat(25)], [short[0] + ",".repeat(25)], false) == "="
 }
+
+// The second copy's ages and occupations are a row too high.
+fn slid(surname: Str, place: Str) -> (List<Text>, List<Text>) {
+  (names, details) = (["Tom", "Hugh", "Fred"], ["19,Carter", "17,Groom", "15,Porter", "12,Miner"])
+  (
+    List.filled_by(3, at => "{surname},{names[at]},Son,{details[at]},{place}"),
+    List.filled_by(3, at => "{surname},{names[at]},Son,{details[at + 1]},{place}"),
+  )
+}
+
+test "each slide on a page is paired line for line, and a skip beside them stays" {
+  ((hall, hall_slid), (dunn, dunn_slid)) = (slid("Hall", "Kent"), slid("Dunn", "Wales"))
+  (before, after) = (copy household[5..], copy household[..1])
+  expect picture(before + hall + after + dunn, before[1..] + hall_slid + after + dunn_slid)
+    == "1========"
+  expect picture(before[1..] + hall + after + dunn_slid, before + hall_slid + after + dunn)
+    == "2========"
+}
+
+test "a row that hasn't been reached isn't the second skip of a slide" {
+  (level, moved) = slid("Hall", "Kent")
+  expect picture(moved, level, is_second_finished: false) == "2==1"
+  expect picture(moved, level) == "==="
+}

@@ -1,9 +1,45 @@
 // Spots a column that has slid up or down by a row, as happens to someone who types a page one
 // column at a time and skips a cell.
 import ./entry { Row, compare }
+import ./mark
 
 // Fewer would be likely by chance in a column such as sex, which has few values.
 const min_distinct_values = 3
+
+// If more columns than this differ, it's the rows that are out of step.
+const max_slid_columns = 2
+
+// Returns whether these rows belong together line for line, though some columns may have slid.
+pub fn are_level(first: [Row], second: [Row]) -> Bool {
+  require first.size == second.size and not first.is_empty()
+
+  width = first[0].size
+  level =
+    List.filled_by(width, column => column).filter(column => not differ(first, second, column))
+  width - level.size <= max_slid_columns
+    and level.any(column => distinct_values(first, second, column) >= min_distinct_values)
+}
+
+fn differ(first: [Row], second: [Row], column: Size) -> Bool {
+  for line, row in first {
+    ours = mark.entry_at(row, column, second[line], column)
+    theirs = mark.entry_at(second[line], column, row, column)
+    if compare(ours, theirs) is :different { return true }
+  }
+
+  false
+}
+
+fn distinct_values(first: [Row], second: [Row], column: Size) -> Size {
+  var values = Set<Text>()
+  for rows in [first, second] {
+    for row in rows {
+      if row[column].kind is :value { values.add(row[column].key) }
+    }
+  }
+
+  values.size
+}
 
 // `pairs` has the positions of the rows that are lined up. Returns the cells that are out of step,
 // as their row in the first copy and their column.

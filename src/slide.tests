@@ -17,3 +17,28 @@ test "a slide ends where the column is back in step" {
 }
 
 test "values that alternate aren't a slide" { expect slid_rows("M,F,M,F,M", "F,M,F,M,F") == [] }
+
+fn is_level(first: Str, second: Str) -> Bool {
+  (ours, theirs) = (first.words().map(line => row(line)), second.words().map(line => row(line)))
+  expect are_level(ours, theirs) == are_level(theirs, ours)
+  are_level(ours, theirs)
+}
+
+const brothers = "Tom,19,Carter,Kent Hugh,17,Groom,Kent Fred,15,Porter,Kent"
+
+test "rows are level if at most two columns differ" {
+  expect is_level(brothers, "Tom,17,Groom,Kent Hugh,15,Porter,Kent Fred,,,Kent")
+  expect not is_level(brothers, "Tom,17,Groom,Kent Hugh,15,Porter,Kent Fred,,,{each("Keut", "")}")
+}
+
+test "rows are level only if a column that doesn't differ has three distinct readable values" {
+  name = each("TOM", "?", "")
+  expect not is_level(
+    brothers.replace("Fred", name),
+    "Tom,17,Groom,Kent Hugh,15,Porter,Kent {name},,,Kent",
+  )
+}
+
+test "a cell that's marked or covered doesn't differ, and the other copy's value still counts" {
+  expect is_level(brothers, "Tom,17,Groom,Kent Hugh,15,Porter,Kent {each("Fr?d,,,?", "?,,,")}")
+}
