@@ -434,6 +434,28 @@ test "a value that was left out is part of the shift that it caused" {
   expect desk.causes() == "1 shifted on 2" and desk.need() == 1
 }
 
+test "a file's ending counts in any case, and the files that aren't read are listed" {
+  _ = desk_for_ann(ann, ann)
+  io.rename("census/volunteers/ben.csv", "census/volunteers/ben.CSV")
+  io.save("census/volunteers/cora.xlsx", "")
+  io.save("census/volunteers/~$cora.xlsx", "")
+  var desk = Desk()
+  expect desk.press("").contains("ada, ben")
+
+  screen = desk.press("\t\t\t\t")
+  expect screen.contains("20 confirmed (100.0%) 0 open\n") and screen.contains("ben.CSV has 3 rows")
+  expect screen.contains("\ncora.xlsx is not read") and not screen.contains("~$")
+
+  io.save(
+    "census/volunteers/ben.csv",
+    io.read_text("census/volunteers/ben.CSV").replace("Tom", "Tim"),
+  )
+  later = desk.wait()
+  expect later.contains("1 open 1 problem\n") and later.contains("ben.CSV is left out")
+  expect later.contains("ben.csv has 3 rows")
+  expect desk.press("\t\r").contains("name Tom Tim")
+}
+
 // Returns John and his five sons, each of whom is given as an age and an occupation.
 fn sons(details: [Str]) -> List<Text> {
   names = ["Tom", "Hugh", "Fred", "Will", "Sam"]
