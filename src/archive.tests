@@ -1,3 +1,4 @@
+import file_details
 import system { FakeDisk }
 import tasks
 import ./fixtures { header }
@@ -43,6 +44,11 @@ test "a damaged file is reported until it's gone, and the others are still compa
   io.remove("census/volunteers/cy.csv")
   archive.refresh()
   expect archive.report.problems().is_empty()
+}
+
+test "a volunteer's file that's a link to nothing is reported" {
+  file_details.make_symlink("gone.csv", "census/volunteers/cy.csv")
+  expect Archive.open("census").report.problems() is [only] and only.contains("cy.csv is left out")
 }
 
 test "a file that couldn't be read is tried again" {

@@ -456,6 +456,58 @@ test "a file's ending counts in any case, and the files that aren't read are lis
   expect desk.press("\t\r").contains("name Tom Tim")
 }
 
+table Stem | text: Str {
+  cy       | "cy"
+  di       | "di.2"
+  hidden   | ".cy"
+  lock     | "~cy"
+}
+
+table Suffix | text: Str  | is_csv: Bool {
+  lower      | ".csv"     | true
+  upper      | ".CSV"     | true
+  mixed      | ".Csv"     | true
+  backup     | ".csv.bak" | false
+  sheet      | ".xlsx"    | false
+}
+
+// Each change adds a file, or removes it if it's there.
+test "the Files screen accounts for each file, as files come and go" (
+  changes: List<(Stem, Suffix)>,
+) {
+  var desk = Desk((120, 40)), present = Set<(Stem, Suffix)>()
+  _ = desk.press("\t\t\t\t")
+  for change in changes {
+    path: Path = "census/volunteers/{change.0.text}{change.1.text}"
+    if present.has(change) {
+      io.remove(path)
+      _ = present.swap_remove(change)
+    } else {
+      io.save(path, header + "{change.0.name}-{change.1.name},Hall\n")
+      present.add(change)
+    }
+
+    screen = desk.wait()
+    var problems = 0
+    for stem in Stem.all {
+      rivals = Suffix.all.count(suffix => suffix.is_csv and present.has((stem, suffix)))
+      for suffix in Suffix.all {
+        is_listed = present.has((stem, suffix)) and stem is :cy | :di
+        is_read = is_listed and (suffix is :lower or (suffix.is_csv and rivals == 1))
+        is_problem = is_listed and suffix.is_csv and not is_read
+        name = "{stem.text}{suffix.text}"
+        expect screen.contains("\n{name} has 1 row") == is_read
+        expect screen.contains("\n{stem.name}-{suffix.name} has only {stem.text}'s") == is_read
+        expect screen.contains("/{name} is left out") == is_problem
+        expect screen.contains("\n{name} is not read") == (is_listed and not suffix.is_csv)
+        if is_problem { problems += 1 }
+      }
+    }
+
+    expect desk.app.archive.report.problems().size == problems
+  }
+}
+
 // Returns John and his five sons, each of whom is given as an age and an occupation.
 fn sons(details: [Str]) -> List<Text> {
   names = ["Tom", "Hugh", "Fred", "Will", "Sam"]
