@@ -25,7 +25,8 @@
 - The files are checked every second. A last line with no line break isn't read yet, and the Files screen says so.
 - Semicolons, tabs or bars may separate the cells. A lone `"` is a ditto mark, and is compared as it's typed. A row with a blank or a ditto for its page belongs to the page above, and a row with no entries is ignored. In pages.csv, a ditto is the hand above.
 - Case and spacing don't matter in entries, page names or headers. Accents do.
-- A damaged file is left out and reported. Damaged decisions are never saved over, and stop the program from starting.
+- Case matters in a volunteer's name, so Ben.csv and ben.csv are two volunteers.
+- A damaged file, or a volunteer's that's a link to nothing, is left out and reported. Damaged decisions are never saved over, and stop the program from starting.
 - Of three or more copies of a page, the pair that has rulings is compared, or else the longest two that have the same header.
 - Rows are paired by likeness, in which a blank or a ditto counts for less than a wrong value. If each volunteer skips a different one of two similar neighbors, the two that remain are paired and differ cell by cell.
 - A mark that's typed where the other copy has a blank fits a little worse than one where it has an entry.

@@ -14,6 +14,8 @@ While it runs, `sed -i 3d sample/volunteers/ada.csv` in another terminal makes A
     review/decisions.json       saved by the program at each ruling or acknowledgment
     review/practice/NAME.txt    saved by the program when you ask
 
+The ending `.csv` counts in any case. If several files give one volunteer's name, only the one that ends in lowercase `.csv` is read, and each of the others is a problem. If none does, none is read. Any other file in volunteers/ is listed on the Files screen as not read, unless its name begins with `.` or `~`.
+
 A volunteer's file is CSV in UTF-8, with one row on each line. Its first column is `page`. The others are up to you, but have to be the same for everyone.
 
     page,surname,name,age
@@ -70,7 +72,7 @@ Tab, Left and Right change the screen, Up and Down select, and `q` quits.
 | Agreement | Graphs by column, volunteer and original hand | |
 | Patterns | Recurring letter confusions and shifted columns | Enter opens the cases, `a` acknowledges, `u` undoes that |
 | Volunteers | Settled errors, and a practice list | `s` saves the list, `S` saves everyone's, `j` and `k` scroll it |
-| Files | Damaged files, and pages that have only one copy | |
+| Files | Files that are damaged or not read, and pages that have only one copy | |
 
 To settle a difference, press `1` or `2` for the copy that's right, `t` to type what the original says, or `i` if it's illegible. `u` reopens it, and Esc goes back. Long entries are spelled out below the rows, in up to three lines each.
 

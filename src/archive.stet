@@ -5,6 +5,7 @@ import ./decisions { Change, Decisions }
 import ./hands { Hands }
 import ./practice
 import ./report { Report, Sources }
+import ./roster { Roster }
 import ./transcript
 
 const hands_file = "pages.csv"
@@ -30,10 +31,12 @@ pub fn Archive.open(folder: Path) -> Archive {
 
 // Rereads the files that have changed. One that's damaged is reported among the problems.
 pub fn Archive.refresh(edit self) {
-  stamps = @look()
-  if stamps == @loaded and @report.sources.problems.is_empty() { return }
+  roster = Roster(io.list_names("{@folder}/volunteers"))
+  stamps = @look(roster)
+  is_same_roster = roster == @report.sources.roster
+  if is_same_roster and stamps == @loaded and @report.sources.problems.is_empty() { return }
 
-  var sources = Sources {}, loaded = Stamps()
+  var sources = Sources { roster }, loaded = Stamps()
   for name, stamp in stamps {
     @load(name, stamp is not none and @loaded.get(name) == some(stamp), edit sources) catch e {
       sources.problems.push(
@@ -51,30 +54,28 @@ pub fn Archive.refresh(edit self) {
     loaded[name] = stamp
   }
 
-  if loaded == @loaded and sources.problems == @report.sources.problems { return }
+  if is_same_roster and loaded == @loaded and sources.problems == @report.sources.problems {
+    return
+  }
+
   @loaded = loaded
   @report = Frozen.of(@report.updated(sources))
 }
 
-fn Archive.look(self) -> Stamps {
-  names = io.list_names("{@folder}/volunteers").map(name => "volunteers/{name}")
+fn Archive.look(self, roster: Roster) -> Stamps {
+  listed = roster.volunteers.keys().map(name => "volunteers/{name}")
   var stamps = Stamps()
-  for name in names.filter(name => volunteer_of(name) is not none) + [hands_file, decisions_file] {
+  for name in listed + [hands_file, decisions_file] {
     stamp = io.stat(@path(name)) catch _ {
       stamps[name] = none  // Reading it will say why.
       continue
     }
 
-    if stamp is not none { stamps[name] = stamp }
+    // A file that's listed but missing is a link to nothing.
+    if stamp is not none or listed.has(name) { stamps[name] = stamp }
   }
 
   stamps
-}
-
-// Editors keep their locks and drafts under names that start with . or ~.
-fn volunteer_of(name: Str) -> Str? {
-  volunteer = try (try name.strip_prefix("volunteers/")).strip_suffix(".csv")
-  if volunteer.is_empty() or volunteer[0] is '.' | '~' { none } else { volunteer }
 }
 
 fn Archive.path(self, name: Str) -> Path {
@@ -83,7 +84,8 @@ fn Archive.path(self, name: Str) -> Path {
 
 fn Archive.load(self, name: Str, is_unchanged: Bool, edit sources: Sources) {
   before = @report.sources
-  if volunteer_of(name) is some(volunteer) {
+  if name.strip_prefix("volunteers/") is some(file) {
+    volunteer = copy sources.roster.volunteers[file]
     sources.transcripts[volunteer] = if is_unchanged {
       before.transcripts[volunteer]
     } else {

@@ -5,8 +5,10 @@ import ./hands { Hands }
 import ./page { Page, Paired, Transcripts, pair_up }
 import ./pattern { Pattern, Place }
 import ./ranking { Cause, RankedPage }
+import ./roster { Roster }
 
 pub data Sources {
+  roster: Roster = Roster {},
   transcripts: Transcripts = Map(),
   hands: Hands = Hands.new(),
   decided: Decisions = Decisions {},
@@ -43,4 +45,6 @@ pub fn Report.new_cases(self, found: Pattern) -> Int {
   found.new_cases(@sources.decided.acknowledged)
 }
 
-pub fn Report.problems(self) -> List<Text> { @sources.problems + @paired.problems }
+pub fn Report.problems(self) -> List<Text> {
+  @sources.roster.problems + @sources.problems + @paired.problems
+}

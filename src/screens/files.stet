@@ -6,15 +6,20 @@ import ./widgets
 
 pub fn show(report: Report) {
   var lines = report.problems().map(problem => (problem, widgets.bad))
-  for volunteer, file in report.sources.transcripts {
+  for name, volunteer in report.sources.roster.volunteers {
+    file = report.sources.transcripts.get(volunteer) else continue  // It's among the problems.
     pages = file.pages.size.with_noun("page", "pages")
     rows = file.pages.map((_, page) => page.rows.size).sum().with_noun("row", "rows")
-    summary = "{volunteer}.csv has {rows} on {pages}."
+    summary = "{name} has {rows} on {pages}."
     if file.has_partial_line {
       lines.push(("{summary} Its last line is waiting for a line break.", widgets.doubtful))
     } else {
       lines.push((summary, Style {}))
     }
+  }
+
+  for name in report.sources.roster.others {
+    lines.push(("{name} is not read, since it isn't a .csv file.", widgets.dim))
   }
 
   for single in report.paired.waiting {
