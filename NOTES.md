@@ -1,12 +1,8 @@
 # Notes
 
 ## Open questions
-- Rules 1 and 8 clash where the files can be read either way: my partner skipped my marked line and got one cell wrong in the next, or typed my line and skipped its twin. Rule 1 is kept, so the marked line is called skipped. Is that the right way round?
-- Rules 5 and 8 can fail until more is typed, if an unfinished copy's last rows fit better further down. It takes a twin below a misread row, or several marked lines running, as on the last page in src/lineup.tests. Should a skip be shown only once a few rows below it agree? Real skips would then show later.
-- Rule 1 goes by likeness, so it can fail among lookalike rows that each have several mistakes, most of all on wide forms where both volunteers skip. And if names and ages slide by a row together, that's taken for two skips. Should the coordinator be able to pair rows by hand?
-- Rules 3 and 6 clash where the files can't show which of two identical rows a ruling was about. Rule 3 is kept, so the difference is open again. That includes a few sound rulings from earlier versions. Is that the right way round?
-- Two rows that are typed in the wrong order show as a skip by each volunteer, and settling both charges one of them twice. Should that be a kind of difference of its own?
-- While a volunteer's file is damaged, their partners' practice lists can still be saved, with a warning but without those pages. Should that be refused?
+- Ben.csv and ben.csv are two volunteers, and so are Ben.CSV and ben.csv. Should case matter in a volunteer's name?
+- Only the files in volunteers/ may end in .CSV. A pages.CSV isn't read, and every hand is then "(unknown)". Should it be?
 
 ## Rules that must always hold
 1. One skipped row counts as one omission, and doesn't spoil the rows below it.
@@ -20,6 +16,8 @@
 9. I'm never charged for a cell that my mark covers, and it's never confirmed.
 10. Settling a shift settles nothing else. A moved value that we typed differently, or that either of us marked, stays open until it's settled itself.
 11. If my columns are ruled right, I'm not charged for the shift. If my value is ruled right, or I marked it, I'm not charged for the value.
+
+Where the files can be read either way, rule 1 outranks rule 8, and rule 3 outranks rule 6.
 
 ## Other rules
 - The files are checked every second. A last line with no line break isn't read yet, and the Files screen says so.

@@ -37,7 +37,7 @@ A mark can't say how far it reaches, so the rule has limits:
 - If the values before the mark are in the wrong columns, that shift is still one difference, and can be charged. The mark and the cells that it covers move with them.
 - A mark never reaches past its own row, so each unreadable line needs one.
 - If a marked row fits two neighboring lines equally well, and the other of them was skipped, it goes with the earlier one. The omission may then be shown one line too low.
-- If the partner skipped a row, the files can't always show which. A row of theirs that differs from the mark's neighbor by only one wrong cell or two slips, as a twin's might, is taken for that neighbor, and the marked line is called skipped. A row that differs more goes with the mark.
+- If the partner skipped a row, the files can't always show which. A row of theirs that differs from the mark's neighbor by only one wrong cell or two slips, as a twin's might, is taken for that neighbor, and the marked line is called skipped, since rule 1 in NOTES.md outranks rule 8. A row that differs more goes with the mark.
 - If the partner skips a marked line, and its typist skips the line beside it, the two that remain are usually paired.
 - Near a skipped row, a marked line goes with one that the partner marked too, sooner than with a readable neighbor. If the two marks were really for different lines, a row beside them may be paired wrongly.
 - Rarely, while a copy is unfinished, that happens with no skip at all, and a marked line is called skipped.
@@ -53,6 +53,14 @@ The files can't always show where a shift begins or ends:
 - If a value is left out and its neighbor is misread, the wrong one of the two may be taken for the one that was left out.
 - A value that's missing from the very end of a shifted row counts as left out, and is part of the shift.
 - A blank may be taken for the end of the shift if no value beyond it matches. The cells beyond it are then compared where they stand.
+
+## Skipped rows
+
+Rows are paired by likeness, which has limits:
+
+- A skip shows at once, even if further typing may withdraw it. That can happen if an unfinished copy's last rows fit better further down, as with a twin below a misread row, or several marked lines running.
+- Rows aren't paired by hand. Lookalike rows that each have several mistakes can be paired wrongly, most of all on wide forms where both volunteers skip.
+- A row that's typed out of order is two differences, a skip by each volunteer. Settling both for one volunteer charges the other twice.
 
 ## Slid columns, or two skips
 
@@ -76,11 +84,13 @@ Tab, Left and Right change the screen, Up and Down select, and `q` quits.
 
 To settle a difference, press `1` or `2` for the copy that's right, `t` to type what the original says, or `i` if it's illegible. `u` reopens it, and Esc goes back. Long entries are spelled out below the rows, in up to three lines each.
 
+Practice lists can be saved while a volunteer's file is damaged. They then leave out that file's pages, and the screen gives a warning.
+
 ## Rulings and changing files
 
 A ruling is saved with a checksum of each row that its page had then, and its rows are followed from there. So it stays with its own line as others are typed, corrected or put back, even if they read the same.
 
-- If neither copy can show which row it was about, the difference is open again. That happens when one of two identical neighbors is taken out, and may when rows are reordered.
+- If neither copy can show which row it was about, the difference is open again, since rule 3 in NOTES.md outranks rule 6. That happens when one of two identical neighbors is taken out, and may when rows are reordered.
 - Taking a row out and typing an identical one elsewhere looks just like moving it, so its ruling may go with it.
 - A ruling from an earlier version has no checksums until the next decision is saved. It's left open if a row above reads the same and its line may have been corrected. Earlier versions can't read what this one saves.
 
@@ -93,19 +103,21 @@ The numbers are those of the rules in NOTES.md. The proofs begin with the rows t
   - The skip is *clear*, whatever slips, shifts and marks there are, and even if the copies are unfinished. That means that each of the skipper's rows has a partner in the other copy, is fairly like it, and is plainly more like it than any other row, and that no row of the other copy has more than three cells unread. Likeness is by the program's own score, which is only tested.
 - **Each row (2)** of either copy is on exactly one of the page's lines, in the order that it was typed.
 - **The copies.** Each side of a compared page is its own volunteer's copy, as it was last read. When two rows are compared, each cell is a match, a pair of blanks or part of a difference.
-- **Charges (3).** A difference with no ruling, or one that's ruled illegible, is charged to nobody. Nobody is charged who was ruled right, or whose entry matches a typed reading. Someone whose readable entry differs from the readable one that was chosen or typed is charged. A volunteer's total is just the charges to their own side of each page, and with no rulings there are no mistakes to practice.
+- **A shift's values (10).** Once a shift has been found, each value that it moved is the same as the one that it stands for, or is a difference of its own. That leaves out a pair of cells if each is blank or is matched in its own column. A ruling on a shift never applies to a moved value, nor the other way round.
+- **Charges (3, 11).** A difference with no ruling, or one that's ruled illegible, is charged to nobody. Nobody is charged who was ruled right, or whose entry matches a typed reading. Someone whose readable entry differs from the readable one that was chosen or typed is charged. A volunteer's total is just the charges to their own side of each page, and with no rulings there are no mistakes to practice.
 - **The confirmed figures (4, 9)** of a page, and of the whole archive, are never more than the paired cells in which both volunteers typed the same readable value. On a page with no shifted row, the figure is exactly that. An entry with a `?` is never readable.
 - **A row that hasn't been reached (5).** A line that a copy lacks is an omission just if that copy is finished or has a row on a later line. An unfinished copy has no omissions if it's the same as the start of the other, or a clear match for it.
 - **Rulings (6).** While both files only grow, a ruling applies to just the same column of the same two rows. If one has only grown, it never passes to another row of that one, whatever happens to the other. It never applies to rows that read differently. These go by the rows' checksums, and leave out an earlier version's rulings.
 - **Decisions (6).** A decision settles or reopens only the difference that it names, and acknowledging a pattern settles none. After it's saved, the report has the decisions that were encoded for the file. If saving fails, the report isn't changed. A practice list is saved only after the file has been read and found to hold the report's decisions.
-- **A mark (9)** covers exactly the cells that the rule for an unreadable line names. Whatever the ruling, nobody is charged for a cell that they marked or that their mark covers. A whole row or a shift can still be charged.
+- **A mark (9, 11)** covers exactly the cells that the rule for an unreadable line names, going by the cell that each stands for if it's shifted. Whatever the ruling, nobody is charged for a cell that they marked or that their mark covers. A whole row or a shift can still be charged.
 
 ## What's only tested
 
 - Lining up when a skip isn't clear, there are several, or the skipper is ahead of the other copy, and that a marked line finds its partner (8). Drawn pages are each checked against their planted mistakes.
+- Telling slid columns from two skips. Where a shift begins and ends, and which column names a moved value.
 - Following a ruling when both files are edited, that it stays when either is, and upgrading an earlier version's rulings. That decisions survive a power cut or a second coordinator.
 - That a key makes the decision that it names.
-- Reading the files, telling when a page is finished, choosing which copies to compare, recognizing the other marks, finding shifts and confusions, the other totals, the practice lists, ranking, and the screens.
+- Choosing and reading the files, telling when a page is finished, choosing which copies to compare, recognizing the other marks, finding shifts and confusions, the other totals, the practice lists, ranking, and the screens.
 
 ## What's checked at run time
 

@@ -187,7 +187,7 @@ test "a skip among lookalikes above a marked line is found before the page is fi
     == [:missing(:second, 0), :paired(1, 0), :paired(2, 1)]
 }
 
-// NOTES.md has an open question about this page.
+// README.md gives this limit: a skip shows at once, though further typing may withdraw it.
 test "three marked lines running that are put a line too low go back as the copy grows" {
   (marked, clara) = ("Turner,[illegible]", "Turner,Clara,Son,11,Scholar,Kent,")
   ada = cells(["[illegible]", "Turner,Arthur,Son,15,Scholar,Kent,", marked, clara])
