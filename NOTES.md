@@ -1,6 +1,7 @@
 # Notes
 
 ## Open questions
+- The rule for slid columns needs three distinct values between the two skips, so false skips that are two rows apart remain, even inside a longer slide. With ages and occupations slid, 226 of 2,000 short drawn pages still show a skip, where 284 did without the rule. Should the level rows beside them count too?
 - Ben.csv and ben.csv are two volunteers, and so are Ben.CSV and ben.csv. Should case matter in a volunteer's name?
 - Only the files in volunteers/ may end in .CSV. A pages.CSV isn't read, and every hand is then "(unknown)". Should it be?
 

@@ -66,7 +66,7 @@ Rows are paired by likeness, which has limits:
 
 The files can't always tell columns that have slid by a row from a skip by each volunteer, so there's one simple rule. Take the rows from a skip by one volunteer to the next skip, if that's by the other. They're paired line for line instead if, read that way, they differ in at most two columns, and some other column has at least three distinct readable values in them. A marked or covered cell doesn't differ, and the values of both copies count.
 
-- A slide can still show as two skips if it's only two rows long, if the names slid too, or if a third column has a mistake in those rows.
+- A slide still shows as two skips if each copy has only two rows from the one skip to the other, even inside a longer slide. So it may if the names slid too, or if a third column has a mistake in those rows.
 - A slide that runs to the last row typed can show as one skip until that copy goes on or is finished.
 - Two real skips can be taken for a slide if marks hide most of the rows between them.
 
