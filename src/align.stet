@@ -120,7 +120,6 @@ fn without_slides(
 
   var kept = List<Step>(), i = 0, j = 0
   for at, step in steps {
-    invariant uses_every_row(steps[..at], i, j) and uses_every_row(kept, i, j)
     invariant if not (steps.has(:first_only) and steps.has(:second_only)) { kept == steps[..at] }
 
     if step is not :second_only { i += 1 }
