@@ -1,9 +1,7 @@
 # Notes
 
 ## Open questions
-- The rule for slid columns needs three distinct values between the two skips, so false skips that are two rows apart remain, even inside a longer slide. With ages and occupations slid, 226 of 2,000 short drawn pages still show a skip, where 284 did without the rule. Should the level rows beside them count too?
-- Ben.csv and ben.csv are two volunteers, and so are Ben.CSV and ben.csv. Should case matter in a volunteer's name?
-- Only the files in volunteers/ may end in .CSV. A pages.CSV isn't read, and every hand is then "(unknown)". Should it be?
+None.
 
 ## Rules that must always hold
 1. One skipped row counts as one omission, and doesn't spoil the rows below it.
@@ -24,7 +22,6 @@ Where the files can be read either way, rule 1 outranks rule 8, and rule 3 outra
 - The files are checked every second. A last line with no line break isn't read yet, and the Files screen says so.
 - Semicolons, tabs or bars may separate the cells. A lone `"` is a ditto mark, and is compared as it's typed. A row with a blank or a ditto for its page belongs to the page above, and a row with no entries is ignored. In pages.csv, a ditto is the hand above.
 - Case and spacing don't matter in entries, page names or headers. Accents do.
-- Case matters in a volunteer's name, so Ben.csv and ben.csv are two volunteers.
 - A damaged file, or a volunteer's that's a link to nothing, is left out and reported. Damaged decisions are never saved over, and stop the program from starting.
 - Of three or more copies of a page, the pair that has rulings is compared, or else the longest two that have the same header.
 - Rows are paired by likeness, in which a blank or a ditto counts for less than a wrong value. If each volunteer skips a different one of two similar neighbors, the two that remain are paired and differ cell by cell.

@@ -14,7 +14,9 @@ While it runs, `sed -i 3d sample/volunteers/ada.csv` in another terminal makes A
     review/decisions.json       saved by the program at each ruling or acknowledgment
     review/practice/NAME.txt    saved by the program when you ask
 
-The ending `.csv` counts in any case. If several files give one volunteer's name, only the one that ends in lowercase `.csv` is read, and each of the others is a problem. If none does, none is read. Any other file in volunteers/ is listed on the Files screen as not read, unless its name begins with `.` or `~`.
+In volunteers/, the ending `.csv` counts in any case. If several files give one volunteer's name, only the one that ends in lowercase `.csv` is read, and each of the others is a problem. If none does, none is read. Any other file in volunteers/ is listed on the Files screen as not read, unless its name begins with `.` or `~`.
+
+Case matters in the rest of a name. So Ben.csv and ben.csv are two volunteers, and so are Ben.CSV and ben.csv. A pages.CSV isn't read, and every hand is then "(unknown)".
 
 A volunteer's file is CSV in UTF-8, with one row on each line. Its first column is `page`. The others are up to you, but have to be the same for everyone.
 
@@ -66,7 +68,7 @@ Rows are paired by likeness, which has limits:
 
 The files can't always tell columns that have slid by a row from a skip by each volunteer, so there's one simple rule. Take the rows from a skip by one volunteer to the next skip, if that's by the other. They're paired line for line instead if, read that way, they differ in at most two columns, and some other column has at least three distinct readable values in them. A marked or covered cell doesn't differ, and the values of both copies count.
 
-- A slide still shows as two skips if each copy has only two rows from the one skip to the other, even inside a longer slide. So it may if the names slid too, or if a third column has a mistake in those rows.
+- A slide still shows as two skips if each copy has only two rows from the one skip to the other, even inside a longer slide, since the level rows beside them don't count. So it may if the names slid too, or if a third column has a mistake in those rows.
 - A slide that runs to the last row typed can show as one skip until that copy goes on or is finished.
 - Two real skips can be taken for a slide if marks hide most of the rows between them.
 
