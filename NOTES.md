@@ -1,7 +1,7 @@
 # Notes
 
 ## Open questions
-None.
+- A ditto stays a ditto in the agreed text. So it takes on a new meaning if the row above it is ruled out, or is one that its typist skipped. Should such a page be held back, or the ditto spelled out?
 
 ## Rules that must always hold
 1. One skipped row counts as one omission, and doesn't spoil the rows below it.
@@ -15,6 +15,8 @@ None.
 9. I'm never charged for a cell that my mark covers, and it's never confirmed.
 10. Settling a shift settles nothing else. A moved value that we typed differently, or that either of us marked, stays open until it's settled itself.
 11. If my columns are ruled right, I'm not charged for the shift. If my value is ruled right, or I marked it, I'm not charged for the value.
+12. Each value in the agreed text was typed by both volunteers, or chosen or typed in a ruling that the screen shows. A marked entry is never written as a value.
+13. A page is written whole or not at all, and never while it's unfinished or has an open difference. Each line is written once, in order, unless I ruled it out.
 
 Where the files can be read either way, rule 1 outranks rule 8, and rule 3 outranks rule 6.
 
@@ -42,3 +44,9 @@ Where the files can be read either way, rule 1 outranks rule 8, and rule 3 outra
 - A saved ruling on a cell beside a shift stops applying if that cell is now one of the moved values, and the value begins open.
 - An unreadable entry can't be ruled right. A typed reading that matches neither of two readable entries charges both volunteers.
 - A practice list has the five commonest kinds of settled error, with up to three examples each. Saving replaces the earlier list. It's refused while the decisions can't be read, or have changed since the screen last read them.
+- `w` reads every file again before it saves, so it goes by what they hold at that moment. A file that's passed over for another of the same volunteer's is only a warning.
+- A file with no header yet has no say in which is the archive's. If no file has one, the agreed text's header is `page,basis`.
+- A page's status goes by the two copies that are compared, and it's named as copy 1 spells it.
+- A moved value that matches is written as copy 1 typed it, even in copy 2's columns. In a shifted row, whether a cell was read goes by the cell that it stands for in the other copy.
+- `[illegible]` beyond the header is an extra column too, unless it's in a skipped row or a shift that was ruled illegible.
+- If an earlier version's typed reading now applies to a shift, the shift is written as illegible. So is a chosen blank that a mark now covers.
