@@ -414,6 +414,12 @@ fn Comparison.typed_row(self, line: Size, side: Side) -> read Row? {
   if side is :first { @first.rows[at] } else { @second.rows[at] }
 }
 
+// Returns what a copy has typed on a line, which is nothing if it lacks the row.
+pub fn Comparison.entries_on(self, line: Size, side: Side) -> [Entry] {
+  row = @typed_row(line, side) else return []
+  row[..]
+}
+
 pub fn Comparison.is_finished(self) -> Bool { @first.is_finished and @second.is_finished }
 
 // Counts the page's cells in which both volunteers typed the same readable value.

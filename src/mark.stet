@@ -51,9 +51,7 @@ pub fn cover_both(edit first: Row, edit second: Row) -> Int {
 pub fn entry_at(row: [Entry], column: Size, other: [Entry], facing: Size) -> Entry {
   claim counts_as(row, column, other, facing, result)
 
-  if not is_blank(other, facing) and closing_mark(row) is some(mark) and mark < column {
-    return Entry(covered_text)
-  }
+  if not is_blank(other, facing) and ends_before(row, column) { return Entry(covered_text) }
 
   row.get(column) else Entry.blank()
 }
@@ -93,6 +91,11 @@ pub fn unread_from(row: [Entry]) -> Size {
   var start: Size = closing_mark(row) else return row.size
   while start > 0 and row[start - 1].kind is :unreadable { start -= 1 }
   start
+}
+
+// The row ends with a mark, to the left of this column.
+pub fn ends_before(row: [Entry], column: Int) -> Bool {
+  closing_mark(row) is some(mark) and mark < column
 }
 
 pub fn closing_mark(row: [Entry]) -> Size? {

@@ -45,6 +45,8 @@ pub fn Page.column_name(self, column: Size) -> Text { @columns.get(column) else 
 
 pub fn Page.difference(self, at: Size) -> read Difference { @comparison.differences[at] }
 
+pub fn Page.open_count(self) -> Size { @rulings.count(ruling => ruling is none) }
+
 // A moved value goes by the first copy's column, unless its shift is settled for the second.
 pub fn Page.column_of(self, at: Size) -> Text {
   what = @difference(at).what
