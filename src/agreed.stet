@@ -1,9 +1,10 @@
 // Merges the two copies of a settled page and its rulings into one text.
-import ./difference { What }
+import ./difference { Side, What }
 import ./entry { Entry, compare }
 import ./mark
 import ./page { Page }
 import ./ruling { Ruling }
+import ./shift { Shift }
 
 const illegible_text = "[illegible]"
 
@@ -58,23 +59,58 @@ fn written(cell: Entry) -> Text {
   if cell.kind is :unreadable { illegible_text } else { cell.text }
 }
 
+// Returns whether the line has an entry beyond the header's last column.
+pub fn AgreedLine.has_extra_column(self) -> Bool {
+  // A shift can move a value further than either volunteer typed.
+  var end = max(@first.size, @second.size)
+  for one in @settled {
+    if one.what is :shift(span) { end = max(end, span.end) }
+  }
+
+  for column in @columns..end {
+    if @entry(column).kind is not :blank { return true }
+  }
+
+  false
+}
+
 fn AgreedLine.entry(self, column: Size) -> Entry {
-  about = @settled.first_where(one => one.what.covers(:first, column))
-    else return @undisputed(column, column)
+  // A shift is listed before the values that it moved.
+  about = @settled.first_where(one => one.what.covers(:first, column)) else {
+    return if @is_unread(column, column) { @unknown(column) } else { @matching(column, column) }
+  }
+
   match (about.what, about.ruling) {
     (:cell(cell), ruling) => ruling.entry_for(cell)
-    (:omission(_), :right(side)) =>
-      only_entry(if side is :first { @first } else { @second }, column)
-    else => if column < @columns { Entry(illegible_text) } else { Entry.blank() }
+    (:omission(_), :right(side)) if not mark.ends_before(@row(side), column) =>
+      typed(@row(side), column)
+    (:shift(span), :right(side)) => @shifted(span, side, column)
+    else => @unknown(column)
   }
 }
 
-// Returns the entry for two cells that were compared and aren't a difference.
-fn AgreedLine.undisputed(self, first_column: Int, second_column: Int) -> Entry {
-  if mark.ends_before(@first, first_column) and mark.ends_before(@second, second_column) {
-    return Entry(illegible_text)
+// Returns the entry in one of a shift's columns, as the copy that was ruled right has them.
+fn AgreedLine.shifted(self, span: Shift, side: Side, column: Size) -> Entry {
+  for one in @settled {
+    if one.what is :cell(cell) and cell.column_in(side) == column {
+      return one.ruling.entry_for(cell)
+    }
   }
 
+  first_column = if side is :first { column } else { column - span.offset }
+  second_column = first_column + span.offset
+  if @is_unread(first_column, second_column) { return @unknown(column) }
+  if span.covers(first_column) and span.moved_to(Size(first_column), @first, @second) is not none {
+    return @matching(first_column, second_column)
+  }
+
+  // What's left was put in by that copy, or has stayed where it is in both.
+  (own, in_first) = (typed(@row(side), column), typed(@first, column))
+  if compare(own, in_first) is :confirmed { in_first } else { own }
+}
+
+// Returns the entry for two cells that stand for each other and aren't a difference.
+fn AgreedLine.matching(self, first_column: Int, second_column: Int) -> Entry {
   ours = typed(@first, first_column)
   if compare(ours, typed(@second, second_column)) is :different | :unreadable {
     panic("cells that don't match are a difference")
@@ -83,8 +119,17 @@ fn AgreedLine.undisputed(self, first_column: Int, second_column: Int) -> Entry {
   ours
 }
 
-fn only_entry(row: [Entry], column: Size) -> Entry {
-  if mark.ends_before(row, column) { Entry(illegible_text) } else { typed(row, column) }
+fn AgreedLine.is_unread(self, first_column: Int, second_column: Int) -> Bool {
+  mark.ends_before(@first, first_column) and mark.ends_before(@second, second_column)
+}
+
+// A cell that nobody could read is illegible, but only the header says that there is such a cell.
+fn AgreedLine.unknown(self, column: Size) -> Entry {
+  if column < @columns { Entry(illegible_text) } else { Entry.blank() }
+}
+
+fn AgreedLine.row(self, side: Side) -> [Entry] {
+  if side is :first { @first } else { @second }
 }
 
 fn typed(row: [Entry], column: Int) -> Entry { row.get(column) else Entry.blank() }

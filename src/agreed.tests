@@ -14,7 +14,11 @@ fn merged(ada: Str, ben: Str, rulings: [Ruling] = []) -> Text {
   expect page.rulings.size == rulings.size
   page.rulings = rulings.map(ruling => some(ruling))
 
-  rows = lines(page).map(line => "{line.texts().join(",")} ({line.basis().title})")
+  rows = lines(page).map(line => {
+    extra = if line.has_extra_column() { " and more" } else { "" }
+    "{line.texts().join(",")}{extra} ({line.basis().title})"
+  })
+
   expect rows.first() == "{john} (agreed)" and rows.last() == "{hugh} (agreed)"
   rows[1..rows.size - 1].join("\n").replace("[illegible]", "~")
 }
@@ -56,4 +60,66 @@ test "a cell is unread only if it's after both copies' marks" {
 test "an earlier version's ruling for a cell that's now covered doesn't write the mark" {
   expect merged(ann, "Hall,Ann,Daur,9,?", [for_ada, for_ben])
     == "Hall,Ann,Daur,9,Scholar,~ (settled)"
+}
+
+test "a shifted row has the right copy's columns, with what it put in or left out" {
+  (ada, ben) = each((ann, "Hall,Ann,9,Scholar,Kent"), ("Hall,Ann,Mrs,Daur,9,Scholar", ann[..23]))
+  expect merged(ada, ben, [for_ada]) == "{ada} (settled)"
+  expect merged(ada, ben, [for_ben]) == "{ben}, (settled)"
+}
+
+test "a moved value that matches is copy 1's, even in copy 2's columns" {
+  expect merged("Hall,Ann,9,Scholar,Kent", "HALL,Ann,Daur,9,SCHOLAR,KENT", [for_ben])
+    == "{ann} (settled)"
+}
+
+test "a moved value follows its own ruling, in the right copy's column" {
+  short = "Hall,Ann,9,Sailor,Kent"
+  expect merged(ann, short, [for_ada, for_ben]) == "Hall,Ann,Daur,9,Sailor,Kent (settled)"
+  expect merged(ann, short, [for_ben, for_ada]) == "Hall,Ann,9,Scholar,Kent, (settled)"
+}
+
+test "values that stay in place between two shifts are written once" {
+  (level, shifted) = ("Ann,Daur,,Kent,Oak,Welsh", ",Ann,Daur,KENT,,Oak,Welsh")
+  expect merged(level, shifted, [for_ada]) == "{level} (settled)"
+  expect merged(level, shifted, [for_ben]) == ",Ann,Daur,Kent,,Oak and more (settled)"
+}
+
+test "a shift that neither copy is right about is illegible, as far as the header goes" {
+  ruling = each(Ruling.illegible, Ruling.reading("Daur"))
+  expect merged(ann, "Hall,Ann,,Daur,8,Scholar,Kent", [ruling, for_ada])
+    == "Hall,Ann,~,~,~,~ (settled)"
+  expect merged("Hall,Ann,Daur,9,,Kent", "Hall,Ann,,Daur,9,Kent", [ruling])
+    == "Hall,Ann,~,~,~,Kent (settled)"
+}
+
+test "a mark that was put in is illegible" {
+  expect merged("Hall,Ann,9,Scholar,Kent", "Hall,Ann,D?,9,Scholar,Kent", [for_ben])
+    == "Hall,Ann,~,9,Scholar,Kent (settled)"
+}
+
+test "the cells that nobody read move with a shifted row's marks" {
+  (ada, ben, reading) = ("Hall,Ann,Daur,?", "Hall,,Ann,Daur,?", Ruling.reading("9"))
+  expect merged(ada, ben, [for_ada, reading]) == "Hall,Ann,Daur,9,~,~ (settled)"
+  expect merged(ada, ben, [for_ben, reading]) == "Hall,,Ann,Daur,9,~ (settled)"
+}
+
+test "an entry beyond the header counts only if it would be written" {
+  expect merged("{ann},Deaf", "{ann},Deaf") == "{ann} and more (agreed)"
+  expect merged("{ann},Deaf", ann, [each(for_ada, Ruling.illegible)]) == "{ann} and more (settled)"
+  expect merged("{ann},Deaf", ann, [for_ben]) == "{ann} (settled)"
+  expect merged("{ann},Deaf", "", [for_ada]) == "{ann} and more (one copy)"
+  expect merged("{ann},Deaf", "", [:illegible]) == "~,~,~,~,~,~ (one copy)"
+}
+
+test "a covered value can be moved beyond the header, though no row is that long" {
+  covered = "Hall,,Ann,Daur,9,?"
+  expect merged(ann, covered, [for_ben, for_ada, for_ada])
+    == "Hall,,Ann,Daur,9,Scholar and more (settled)"
+}
+
+test "the unread cells of a shifted row aren't an extra column" {
+  (ada, ben) = ("Hall,Ann,Daur,9,?", "Hall,,Ann,Daur,9,?")
+  expect merged(ada, ben, [for_ada, :reading("Cook")]) == "Hall,Ann,Daur,9,Cook,~ (settled)"
+  expect merged(ada, ben, [for_ben, :reading("Cook")]) == "Hall,,Ann,Daur,9,Cook (settled)"
 }
