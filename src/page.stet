@@ -102,7 +102,10 @@ pub fn Page.is_charged(self, difference: Size, side: Side) -> Bool {
 
 pub data SingleCopy { page: Text, volunteer: Text }
 
+pub data TypedPage { name: Text, copies: Size }
+
 pub data Paired {
+  typed: Map<Text, TypedPage> = Map(),  // Every page, whether or not it's compared.
   pages: Map<Text, Page> = Map(),
   waiting: List<SingleCopy> = [],
   problems: List<Text> = [],
@@ -125,6 +128,7 @@ pub fn pair_up(transcripts: Transcripts, decided: Decisions, earlier: Paired) ->
   for key in typists.keys().sorted() {
     volunteers = typists[key].sorted()
     name = transcripts[volunteers[0]].pages[key].name
+    paired.typed[key] = TypedPage { name, copies: volunteers.size }
     pairing = choose_pair(key, volunteers, transcripts, decided) else {
       paired.waiting.push(SingleCopy { page: name, volunteer: volunteers[0] })
       continue

@@ -5,6 +5,7 @@ import ./hands { Hands }
 import ./page { Page, Paired, Transcripts, pair_up }
 import ./pattern { Pattern, Place }
 import ./ranking { Cause, RankedPage }
+import ./readiness { Readiness }
 import ./roster { Roster }
 
 pub data Sources {
@@ -21,6 +22,7 @@ pub data Report {
   patterns: List<Pattern> = [],
   ranked: List<RankedPage> = [],
   agreement: Agreement = Agreement {},
+  readiness: Readiness = Readiness {},
 }
 
 pub fn Report.updated(self, take sources: Sources) -> Report {
@@ -31,7 +33,8 @@ pub fn Report.updated(self, take sources: Sources) -> Report {
   patterns = pattern.find_all(paired.pages, sources.hands)
   ranked = ranking.rank(paired.pages, patterns)
   sums = agreement.measure(paired.pages, sources.hands)
-  Report { sources, paired, patterns, ranked, agreement: sums }
+  statuses = Readiness(sources.transcripts, paired)
+  Report { sources, paired, patterns, ranked, agreement: sums, readiness: statuses }
 }
 
 pub fn Report.page(self, key: Str) -> read Page { @paired.pages[key] }

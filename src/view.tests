@@ -630,6 +630,26 @@ test "an earlier version's ruling can be changed or reopened" {
   expect desk.press("\r{key}").contains("p1:2 age 30 50 {status}")
 }
 
+test "a page is marked ready as its rulings and files change" {
+  var desk = desk_for_ann(ann, ann.replace("Ann", "Amy"))
+  before = desk.press("")
+  expect before.contains("0 pages are ready.") and not before.contains("(ready)")
+
+  screen = desk.press("\r1{escape}")
+  expect screen.contains("ada, ben (ready)") and screen.contains("1 page is ready.")
+
+  retype("ben", halls[1..3])
+  later = desk.wait()
+  expect later.contains("0 pages are ready.") and not later.contains("(ready)")
+}
+
+test "long names don't hide that a page is ready" {
+  _ = desk_for_ann(ann, ann)
+  io.rename("census/volunteers/ada.csv", "census/volunteers/adelaide.fitzwilliam.csv")
+  var desk = Desk()
+  expect desk.press("").contains("… (ready)")
+}
+
 type Action = use(event: u8) | cut_file(lines: u8)
 
 test "any keys work on a screen of any size, while a file changes" (

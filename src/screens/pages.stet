@@ -1,6 +1,7 @@
 // The pages, with those that most need a third reading first.
 import extra/term_ui as ui
 import /src/app { App }
+import /src/page { Page }
 import /src/ranking { Cause, RankedPage }
 import /src/report { Report }
 import ./widgets { number_column }
@@ -22,6 +23,12 @@ const columns = [
 const legend = "Ranked by need of a third reading. Hard is handwriting, and Skip is rows."
 
 pub fn show(edit app: App, report: Report) {
+  ranking(edit app, report)
+  ready = report.readiness.ready_count().with_noun("page is", "pages are")
+  ui.label("{ready} ready.")
+}
+
+fn ranking(edit app: App, report: Report) {
   ranked = report.ranked
   if ranked.is_empty() { return widgets.placeholder("No page has two copies yet.") }
 
@@ -38,13 +45,25 @@ fn list(report: Report, selected: Size) -> Size {
 
 fn cell(report: Report, ranked: RankedPage, column: Size) {
   page = report.page(ranked.key)
-  progress = if page.comparison.is_finished() { "" } else { " (typing)" }
   match column {
     0 => ui.label(page.name())
     1 => ui.label(report.sources.hands.label(ranked.key))
-    2 => ui.label("{page.pairing.first}, {page.pairing.second}{progress}")
+    2 => typists(page, report.readiness.is_ready(ranked.key))
     3 => ui.label(widgets.percent(page.comparison.tally()), align: :right)
     4 => ui.label("{ranked.score()}", style: widgets.bold, align: :right)
     else => widgets.count(ranked.open.count(cause => cause == Cause.all[column - 5]))
   }
+}
+
+fn typists(page: Page, is_ready: Bool) {
+  names = "{page.pairing.first}, {page.pairing.second}"
+  if not is_ready {
+    return ui.label(if page.comparison.is_finished() { names } else { "{names} (typing)" })
+  }
+
+  // Long names are cut short, so that the mark isn't.
+  ui.row(gap: 1, () => {
+    ui.label(names)
+    ui.label("(ready)", style: widgets.good, width: :fixed(7))
+  })
 }
