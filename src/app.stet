@@ -82,11 +82,27 @@ pub fn App.save_practice(edit self, volunteers: [Text]) {
   }
 
   saved = if volunteers is [only] { "{only}.txt" } else { "{volunteers.size} lists" }
+  @report_saved("Saved {saved} in review/practice.")
+}
+
+pub fn App.save_agreed(edit self) {
+  @archive.save_agreed() catch e {
+    @notice = :failed("Saving stopped: {e}")
+    return
+  }
+
+  written = @archive.report.readiness.ready_count()
+  held_back = @archive.report.readiness.pages.size - written
+  pages = written.with_noun("page", "pages")
+  @report_saved("Saved in review: {pages} written, {held_back.with_commas()} held back.")
+}
+
+fn App.report_saved(edit self, message: Str) {
   caveat = if @archive.report.problems().is_empty() {
     ""
   } else {
     " Some pages may be left out: see Files."
   }
 
-  @notice = :done("Saved {saved} in review/practice.{caveat}")
+  @notice = :done("{message}{caveat}")
 }

@@ -1,7 +1,9 @@
 // Reads the archive's folder as it changes, and saves the coordinator's work in its review/ folder.
+import file_changes { SaveOptions }
 import io
 import json
 import ./decisions { Change, Decisions }
+import ./export
 import ./hands { Hands }
 import ./practice
 import ./report { Report, Sources }
@@ -140,4 +142,21 @@ pub fn Archive.save_practice(self, volunteer: Str) {
   sheet = practice.sheet(volunteer, practice.lessons(@report.paired.pages, volunteer))
   io.make_folders("{@folder}/review/practice")
   io.save("{@folder}/review/practice/{volunteer}.txt", sheet)
+}
+
+pub fn Archive.save_agreed(self) {
+  files = [
+    ("status.csv", export.status_csv(@report.value)),
+    ("agreed.csv", export.agreed_csv(@report.value)),
+  ]
+
+  // The two files belong together. So coordinators take turns, and neither file is replaced until
+  // both have been written out.
+  review = io.Folder.open_or_create("{@folder}/review")
+  _turn = review.lock(wait: 2s)
+  file_changes.save_many(
+    batch => for (name, text) in files {
+      batch.stage(review, name, SaveOptions { mode: 0o666 }, add => add(text.bytes))
+    }
+  )
 }

@@ -650,6 +650,122 @@ test "long names don't hide that a page is ready" {
   expect desk.press("").contains("… (ready)")
 }
 
+const agreed_header = "page,surname,name,relation,sex,age,occupation,birthplace,basis\n"
+const mary = halls[1]
+const tom = halls[4]
+
+fn saved_files() -> List<Text> {
+  ["status", "agreed"].map(name => io.read_text("census/review/{name}.csv"))
+}
+
+// What's saved for an archive with only the page p1.
+fn files_for(status: Str, rows: [Text] = []) -> List<Text> {
+  ["page,status\np1,{status}\n", agreed_header + rows.map(row => "p1,{row}\n").join("")]
+}
+
+fn around(line: Str) -> List<Text> { ["{mary},agreed", Text(line), "{tom},agreed"] }
+
+fn illegible(count: Size) -> Text { "[illegible],".repeat(count) }
+
+// Presses these keys among the page's differences, and returns the files that w then saves.
+fn Desk.settle_and_save(edit self, keys: Str) -> List<Text> {
+  _ = @press("\r{keys}{escape}")
+  expect @press("w").contains("Saved in review")
+  saved_files()
+}
+
+test "w saves the pages that are ready, and the status of every page" {
+  ditto = Text(`",Tom,Son,M,5,Scholar,"Hythe, Kent"`)
+  _ = desk_for([mary, Text(ann), ditto], [mary.replace("Hall", "HALL"), Text(ann), ditto])
+  io.append_lines("census/volunteers/ada.csv", page_text("p2", [mary]) + "p3,{mary}\n")
+  io.append_lines("census/volunteers/ben.csv", "p2,{mary}\n")
+  var desk = Desk()
+  screen = desk.press("w")
+  expect screen.contains("p1 Moss ada, ben (ready)") and screen.count("(ready)") == 1
+  expect screen.contains("1 page is ready.\nSaved in review: 1 page written, 2 held back.\n")
+  expect saved_files() == [
+    "page,status\np1,ready\np2,unfinished\np3,one copy\n",
+    agreed_header
+      + "p1,Hall,Mary,Wife,F,38,,Kent,agreed\n"
+      + "p1,Hall,Ann,Daur,F,9,Scholar,Kent,agreed\n"
+      + `p1,"""",Tom,Son,M,5,Scholar,"Hythe, Kent",agreed`
+      + "\n",
+  ]
+}
+
+test "a page is written only while all its differences are settled" {
+  var desk = desk_for(
+    [mary, Text(ann), tom],
+    [mary.replace("Mary", "Marv"), ann.replace("9", "?"), tom.replace("Scholar", "Soldier")],
+  )
+  expect desk.settle_and_save("") == files_for("3 open")
+
+  settled = files_for("ready", [
+    "Hall,Mary,Wife,F,38,,Kent,settled",
+    "Hall,Ann,Daur,F,[illegible],Scholar,Kent,settled",
+    "Hall,Tom,Son,M,5,,Kent,settled",
+  ])
+  expect desk.settle_and_save("1{down}i{down}t\r") == settled and desk.press("").contains("(ready)")
+
+  io.remove("census/review/agreed.csv")
+  var restarted = Desk()
+  expect restarted.settle_and_save("") == settled
+  expect restarted.settle_and_save("u") == files_for("1 open")
+}
+
+test "a skipped row is written as it's ruled" {
+  var desk = desk_for([mary, "Hall,Ann,Da?r", tom], [mary, tom])
+  expect desk.settle_and_save("1") == files_for("ready", around("Hall,Ann,{illegible(5)}one copy"))
+  expect desk.settle_and_save("2") == files_for("ready", ["{mary},agreed", "{tom},agreed"])
+  expect desk.settle_and_save("i") == files_for("ready", around("{illegible(7)}one copy"))
+}
+
+test "a shifted row is written once its moved values are settled, if it fits the header" {
+  var desk = desk_for_ann("Hall,Ann,,Daur,F,8,Scholar,Kent", ann)
+  expect desk.settle_and_save("2") == files_for("1 open")
+  expect desk.settle_and_save("{down}1")
+    == files_for("ready", around("Hall,Ann,Daur,F,8,Scholar,Kent,settled"))
+  expect desk.settle_and_save("1") == files_for("extra column")
+  expect not desk.press("").contains("(ready)")
+  expect desk.settle_and_save("i") == files_for("ready", around("Hall,Ann,{illegible(5)}settled"))
+}
+
+test "a value that one copy left out is written if the other is ruled right" {
+  var desk = desk_for_ann(ann, "Hall,Ann,F,9,Scholar,Kent")
+  expect desk.settle_and_save("1") == files_for("ready", around("{ann},settled"))
+  expect desk.settle_and_save("2")
+    == files_for("ready", around("Hall,Ann,F,9,Scholar,Kent,,settled"))
+}
+
+test "cells that nobody read are written as illegible" {
+  var desk = desk_for([mary, Text(ann), "Hall,Tom,?"], ["[illegible]", Text(ann), "Hall,Tom,?"])
+  expect desk.settle_and_save("") == files_for("7 open")
+  expect desk.settle_and_save("1{down}".repeat(6) + "tSon\r")
+    == files_for("ready", ["{mary},settled", "{ann},agreed", "Hall,Tom,Son,{illegible(4)}settled"])
+}
+
+test "pages with another header are held back" {
+  _ = desk_for_ann(ann, ann)
+  for name in ["cora", "dev"] {
+    io.save("census/volunteers/{name}.csv", "page,name,age\na1,Ruth,7\na1,[end]\n")
+  }
+
+  var desk = Desk()
+  screen = desk.press("w")
+  expect screen.contains("ada, ben (ready)") and screen.count("(ready)") == 1
+  expect saved_files()[0] == "page,status\na1,other header\np1,ready\n"
+  expect saved_files()[1] == files_for("ready", around("{ann},agreed"))[1]
+}
+
+test "w replaces both files even if no page has two copies" {
+  var desk = desk_for_ann(ann, ann)
+  _ = desk.press("w")
+  io.remove("census/volunteers/ben.csv")
+  expect desk.wait().contains("No page has two copies yet.")
+  expect desk.press("w").contains("0 pages written, 1 held back.")
+  expect saved_files() == files_for("one copy")
+}
+
 type Action = use(event: u8) | cut_file(lines: u8)
 
 test "any keys work on a screen of any size, while a file changes" (

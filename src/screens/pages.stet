@@ -26,6 +26,7 @@ pub fn show(edit app: App, report: Report) {
   ranking(edit app, report)
   ready = report.readiness.ready_count().with_noun("page is", "pages are")
   ui.label("{ready} ready.")
+  if ui.is_pressed(:char('w'), help: "save agreed text") { app.save_agreed() }
 }
 
 fn ranking(edit app: App, report: Report) {
