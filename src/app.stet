@@ -1,7 +1,7 @@
 // The state of the interface, and the actions that reach the archive.
 import io
 import json
-import ./archive { Archive }
+import ./archive { Archive, Refusal }
 import ./bookmark { Bookmark, Moves }
 import ./cursor { Cursor }
 import ./decisions { Change, Pairing }
@@ -87,7 +87,11 @@ pub fn App.save_practice(edit self, volunteers: [Text]) {
 
 pub fn App.save_agreed(edit self) {
   @archive.save_agreed() catch e {
-    @notice = :failed("Saving stopped: {e}")
+    @notice = :failed(match e {
+      Refusal(refusal) => "Not saved: {refusal.reason}"
+      io.Error(failure) => "Saving stopped: {failure}"
+    })
+
     return
   }
 

@@ -16,6 +16,8 @@ const decisions_file = "review/decisions.json"
 // The files that are there, by their paths in the folder. One that can't be looked up has none.
 type Stamps = Map<Text, io.Stat?>
 
+pub data Refusal { reason: Text }
+
 pub type Archive {
   folder: Path,
   // A file that couldn't be read is left out of these, so that it's tried again.
@@ -36,27 +38,26 @@ pub fn Archive.refresh(edit self) {
   roster = Roster(io.list_names("{@folder}/volunteers"))
   stamps = @look(roster)
   is_same_roster = roster == @report.sources.roster
-  if is_same_roster and stamps == @loaded and @report.sources.problems.is_empty() { return }
+  if is_same_roster and stamps == @loaded and @report.sources.unreadable.is_empty() { return }
 
   var sources = Sources { roster }, loaded = Stamps()
   for name, stamp in stamps {
     @load(name, stamp is not none and @loaded.get(name) == some(stamp), edit sources) catch e {
-      sources.problems.push(
-        "{name} is left out: " + match e {
-          io.Error(failure) => "{failure}"
-          json.Error(failure) => "{failure}"
-          transcript.Invalid(invalid) => Text(invalid.message)
-          hands.Invalid(_) =>
-            "it has to be UTF-8, with the column \"page\" first, and a column \"hand\""
-        }
-      )
+      sources.unreadable[name] = match e {
+        io.Error(failure) => "{failure}"
+        json.Error(failure) => "{failure}"
+        transcript.Invalid(invalid) => Text(invalid.message)
+        hands.Invalid(_) =>
+          "it has to be UTF-8, with the column \"page\" first, and a column \"hand\""
+      }
+
       continue
     }
 
     loaded[name] = stamp
   }
 
-  if is_same_roster and loaded == @loaded and sources.problems == @report.sources.problems {
+  if is_same_roster and loaded == @loaded and sources.unreadable == @report.sources.unreadable {
     return
   }
 
@@ -144,7 +145,27 @@ pub fn Archive.save_practice(self, volunteer: Str) {
   io.save("{@folder}/review/practice/{volunteer}.txt", sheet)
 }
 
-pub fn Archive.save_agreed(self) {
+pub fn Archive.save_agreed(edit self) {
+  shown = copy @report
+  @reread() catch e { fail Refusal { reason: "{e}" } }
+  for file, reason in @report.sources.unreadable {
+    if file != hands_file { fail Refusal { reason: "{file} can't be read: {reason}" } }
+  }
+
+  if @report.sources.decided != shown.sources.decided {
+    fail Refusal { reason: "{decisions_file} has changed since it was shown" }
+  }
+
+  @write_agreed()
+}
+
+// Reads even the files that look the same, since a stamp doesn't show every change.
+fn Archive.reread(edit self) {
+  for name in @loaded.keys() { @loaded[name] = none }
+  @refresh()
+}
+
+fn Archive.write_agreed(self) {
   files = [
     ("status.csv", export.status_csv(@report.value)),
     ("agreed.csv", export.agreed_csv(@report.value)),

@@ -113,3 +113,46 @@ test "a practice list isn't saved over while the decisions are damaged" {
   expect archive.save_practice("bob") fails json.Error { .. }
   expect io.read_text("census/review/practice/bob.txt").contains("Hull")
 }
+
+fn saved_pair() -> List<Text> {
+  ["status", "agreed"].map(name => io.read_text("census/review/{name}.csv"))
+}
+
+const agreed_header = "page,surname,name,relation,age,job,born,basis\n"
+const held_back: List<Text> = ["page,status\np1,unfinished\n", agreed_header]
+
+const written: List<Text> = [
+  "page,status\np1,ready\n",
+  "{agreed_header}p1,Hall,Ann,Wife,,,,settled\np1,Cole,Tom,Son,,,,settled\n",
+]
+
+// Both differences are settled, and only Bob's [end] is still to come.
+fn nearly_ready() -> Archive {
+  io.append_lines(ann, "p1,[end]\n")
+  var archive = Archive.open("census")
+  for difference in 0..2 { archive.settle(difference) }
+  archive
+}
+
+test "a power cut leaves neither file half written, and loses no save that was reported" {
+  var archive = nearly_ready(), is_saved = true
+  archive.save_agreed()
+  io.append_lines(bob, "p1,[end]\n")
+  Disk.power_loss_after = each(0..24)
+  archive.save_agreed() catch _ { is_saved = false }
+  Disk.restart(each(0..6))
+
+  for at, text in saved_pair() {
+    expect text == written[at] or (text == held_back[at] and not is_saved)
+  }
+}
+
+test "two coordinators who save at once, as a page is finished, leave files that go together" {
+  var both: List<Archive> = [nearly_ready(), Archive.open("census")]
+  simulate(only: [], () => tasks.each(edit both, (at, archive) => {
+    if at == 1 { io.append_lines(bob, "p1,[end]\n") }
+    archive.save_agreed()
+  }))
+
+  expect saved_pair() == written or saved_pair() == held_back
+}

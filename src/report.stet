@@ -13,7 +13,8 @@ pub data Sources {
   transcripts: Transcripts = Map(),
   hands: Hands = Hands.new(),
   decided: Decisions = Decisions {},
-  problems: List<Text> = [],
+  // Why each file that can't be read is left out, by its path in the folder.
+  unreadable: Map<Text, Text> = Map(),
 }
 
 pub data Report {
@@ -49,5 +50,6 @@ pub fn Report.new_cases(self, found: Pattern) -> Int {
 }
 
 pub fn Report.problems(self) -> List<Text> {
-  @sources.roster.problems + @sources.problems + @paired.problems
+  left_out = @sources.unreadable.map((file, reason) => "{file} is left out: {reason}")
+  @sources.roster.problems + left_out + @paired.problems
 }

@@ -1,4 +1,5 @@
 // A Session runs the view with no terminal.
+import file_details
 import io
 import system { FakeDisk }
 import ./archive { Archive }
@@ -764,6 +765,97 @@ test "w replaces both files even if no page has two copies" {
   expect desk.wait().contains("No page has two copies yet.")
   expect desk.press("w").contains("0 pages written, 1 held back.")
   expect saved_files() == files_for("one copy")
+}
+
+test "w is refused while a volunteer's file is damaged, whether or not that's been shown" {
+  var desk = desk_for_ann(ann, ann)
+  saved = desk.settle_and_save("")
+  expect saved == files_for("ready", around("{ann},agreed"))
+
+  ben = io.read_text("census/volunteers/ben.csv")
+  io.append_lines("census/volunteers/ben.csv", concat(["p2,Ren", [0xe9], "\n"]))
+  if each(false, true) { _ = desk.wait() }
+  expect desk.press("w").contains("Not saved: volunteers/ben.csv can't be read: it isn't UTF-8")
+  expect saved_files() == saved
+
+  io.save("census/volunteers/ben.csv", ben.replace("Tom", "Tim"))
+  expect desk.wait().contains("0 pages are ready.") and not desk.press("").contains("(ready)")
+  expect saved_files() == saved
+  expect desk.settle_and_save("") == files_for("1 open")
+}
+
+table Obstacle      | reason: Str {
+  moved_folder      | `"census/volunteers": no such file`
+  private_file      | "volunteers/ben.csv can't be read"
+  bad_header        | "volunteers/cora.csv can't be read"
+  damaged_decisions | "review/decisions.json can't be read"
+  lost_decisions    | "review/decisions.json has changed"
+  other_coordinator | "review/decisions.json has changed"
+}
+
+test "a refused save gives its reason, and leaves both files as they were" {
+  var desk = desk_for_ann(ann, ann.replace("Ann", "Amy"))
+  saved = desk.settle_and_save("")
+  _ = desk.press("\r1{escape}")
+  _ = desk.wait()
+
+  obstacle = each(Obstacle.all)
+  var other = Desk()
+  match obstacle {
+    :moved_folder => io.rename("census/volunteers", "census/moved")
+    :private_file => file_details.chmod("census/volunteers/ben.csv", 0)
+    :bad_header => io.save("census/volunteers/cora.csv", "shopping list\n")
+    :damaged_decisions => io.save("census/review/decisions.json", "oops")
+    :lost_decisions => io.remove("census/review/decisions.json")
+    :other_coordinator => _ = other.press("\r2")
+  }
+
+  expect desk.press("w").contains("Not saved: {obstacle.reason}") and saved_files() == saved
+}
+
+test "another coordinator's ruling is saved once it's on the screen" {
+  var desk = desk_for_ann(ann, ann.replace("Ann", "Amy")), other = Desk()
+  _ = other.press("\r1")
+  screen = desk.press("w")
+  expect screen.contains("Not saved") and screen.contains("(ready)")
+  expect desk.settle_and_save("") == files_for("ready", around("{ann},settled"))
+}
+
+test "w goes by what the volunteers' files hold now" {
+  var desk = desk_for_ann(ann, ann)
+  expect desk.press("").contains("(ready)")
+  retype("ben", [mary, tom])
+  expect desk.press("w").contains("0 pages are ready.") and saved_files() == files_for("1 open")
+}
+
+test "with any other problem, w saves and warns" {
+  _ = desk_for_ann(ann, ann)
+  match each(0..3) {
+    0 => io.save("census/pages.csv", "shopping list\n")
+    1 => io.save("census/volunteers/ben.CSV", "shopping list\n")
+    else => io.copy_file("census/volunteers/ben.csv", "census/volunteers/cora.csv")
+  }
+
+  var desk = Desk((100, 24))
+  expect desk.press("w").contains("1 page written, 0 held back. Some pages may be left out")
+  expect saved_files() == files_for("ready", around("{ann},agreed"))
+}
+
+test "saving changes no ruling, charge or figure" {
+  var desk = desk_for_ann(ann, ann.replace("Ann", "Amy"))
+  _ = desk.press("\r1{escape}")
+  (before, decisions) = (copy desk.app.archive.report, io.read("census/review/decisions.json"))
+  expect desk.press("w").contains("1 page written")
+  expect desk.app.archive.report == before and io.read("census/review/decisions.json") == decisions
+}
+
+test "it says so if the agreed text doesn't fit on the disk" {
+  var desk = desk_for_ann(ann, ann.replace("Ann", "Amy"))
+  saved = desk.settle_and_save("")
+  _ = desk.press("\r1{escape}")
+  Fs.free_bytes = 50  // The statuses would fit.
+  expect desk.press("w").contains("Saving stopped") and saved_files() == saved
+  expect io.list_names("census/review") == ["agreed.csv", "decisions.json", "status.csv"]
 }
 
 type Action = use(event: u8) | cut_file(lines: u8)
