@@ -1,3 +1,4 @@
+import random
 import ./fixtures { page_text, pages_of }
 
 const john = "Hall,John,Head,40,Miner,Kent"
@@ -122,4 +123,109 @@ test "the unread cells of a shifted row aren't an extra column" {
   (ada, ben) = ("Hall,Ann,Daur,9,?", "Hall,,Ann,Daur,9,?")
   expect merged(ada, ben, [for_ada, :reading("Cook")]) == "Hall,Ann,Daur,9,Cook,~ (settled)"
   expect merged(ada, ben, [for_ben, :reading("Cook")]) == "Hall,,Ann,Daur,9,Cook (settled)"
+}
+
+fn page_of(copies: [List<Text>; 2]) -> Page {
+  pages_of([("ada", page_text("p1", copies[0])), ("ben", page_text("p1", copies[1]))])["p1"]
+}
+
+// Returns a row of up to nine of these words, some of which are beyond the header.
+fn drawn_row(words: [Text], edit rng: random.Rng) -> List<Text> {
+  [Text("Hall")] + List.filled_by(rng.below(9), _ => words[rng.below(words.size)])
+}
+
+// Returns two copies of a short page, in each of which rows are skipped, and cells are put in, left
+// out and misread. There are so few words that values often match by chance.
+fn careless_copies(words: [Text], edit rng: random.Rng) -> [List<Text>; 2] {
+  var copies = [List<Text>(), List<Text>()]
+  for _ in 0..3 {
+    original = drawn_row(words, edit rng)
+    for edit rows in copies {
+      if rng.below(8) == 0 { continue }
+
+      var cells = copy original
+      for _ in 0..rng.below(3) {
+        (at, word) = (1 + rng.below(cells.size), words[rng.below(words.size)])
+        match rng.below(3) {
+          0 if at < cells.size => cells[at] = word
+          1 if at < cells.size => _ = cells.remove(at)
+          else => cells.insert(at, word)
+        }
+      }
+
+      rows.push(cells.join(","))
+    }
+  }
+
+  copies
+}
+
+const readable: List<Text> = ["Ann", "Anne", "Kent", "9", "F", `"`, "", ""]
+
+test "if one copy is ruled right about everything, the agreed text is that copy" (seed: u64) {
+  var rng = random.new(seed)
+  for _ in 0..20 {
+    copies = careless_copies(readable, edit rng)
+    var page = page_of(copies)
+    for side in Side.all {
+      page.rulings = List.filled(page.rulings.size, some(Ruling.right(side)))
+      rows = copies[Int(side)].map(row => "{row},,,,,".split(',').map(cell => Text(cell)))
+      expect lines(page).map(line => (line.texts(), line.has_extra_column()))
+        == rows.map(cells => (copy cells[..6], cells[6..].any(cell => cell != "")))
+    }
+  }
+}
+
+test "whatever the rulings, no mark is written, nor any value that wasn't typed" (seed: u64) {
+  var rng = random.new(seed)
+  words = readable + [Text("A?n"), Text("[unreadable]")]
+  rulings = [for_ada, for_ben, for_ada, for_ben, Ruling.illegible, Ruling.reading("Zoe")]
+  for _ in 0..20 {
+    var page = page_of(careless_copies(words, edit rng))
+    for edit ruling in page.rulings { ruling = rulings[rng.below(rulings.size)] }
+    for line in lines(page) {
+      values = (line.first + line.second).filter(cell => cell.kind is :value).map(cell => cell.text)
+      expect line.texts().all(text => text is "" | "[illegible]" | "Zoe" or values.has(text))
+      _ = line.has_extra_column()  // It mustn't panic on a cell beyond the header either.
+    }
+  }
+}
+
+const wide_header = "surname,name,relation,sex,age,job,born,health,street,tenure"
+
+type Reading = as_typed | misread(Side) | marked(Side) | unread
+
+// Each cell is read well or badly, one volunteer may put in or leave out a cell before them all,
+// and the coordinator rules by the original.
+test "a row with its own planted mistakes is put back as the original has it" (
+  readings: [Reading; 3],
+  careless: Side,
+) {
+  original = "Hall,Ann,Daur,F,19,Scholar,Kent,Deaf,Oak,Rented".split(',').map(cell => Text(cell))
+  var rows = [original, original], expected = copy original
+  for at, reading in readings {
+    column = 5 + 2 * at
+    match reading {
+      :as_typed => {}
+      :misread(side) => rows[Int(side)][column] += "x"
+      :marked(side) => rows[Int(side)][column] = "?"
+      :unread => (rows[0][column], rows[1][column], expected[column]) = ("?", "?", "[illegible]")
+    }
+  }
+
+  (put_in, left_out) = each((0, 0), (1, 0), (2, 0), (0, 1))
+  edit moved = rows[Int(careless)]
+  moved = moved[..1] + List.filled(put_in, Text("")) + moved[1 + left_out..]
+
+  var page = page_of([[rows[0].join(",")], [rows[1].join(",")]])
+  page.columns = wide_header.split(',').map(name => Text(name))
+  page.rulings = page.comparison.differences.map(found => some(match found.what {
+    :cell(cell) => Side.all
+        .first_where(side => original.has(cell.entry(side).text))
+        .map(side => Ruling.right(side))
+      else Ruling.illegible
+    else => Ruling.right(careless.other())
+  }))
+
+  expect lines(page) is [only] and only.texts() == expected and not only.has_extra_column()
 }
