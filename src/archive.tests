@@ -156,3 +156,12 @@ test "two coordinators who save at once, as a page is finished, leave files that
 
   expect saved_pair() == written or saved_pair() == held_back
 }
+
+test "the agreed text isn't saved during another coordinator's turn" {
+  var archive = nearly_ready()
+  archive.save_agreed()
+  io.append_lines(bob, "p1,[end]\n")
+  _turn = io.lock("census/review/")
+  expect archive.save_agreed() fails io.Error { reason: :busy, .. }
+  expect saved_pair() == held_back
+}

@@ -1,11 +1,13 @@
 #!/usr/bin/env python3
-"""Runs $PROGRAM on large archives, in which it has to count exactly the planted differences."""
+"""Runs $PROGRAM on large archives, in which it has to count exactly the planted differences,
+and save exactly the agreed text."""
 import contextlib
 import fcntl
 import itertools
 import os
 import pathlib
 import pty
+import random
 import re
 import select
 import struct
@@ -60,7 +62,37 @@ def check(folder, pages, rows, unread_share=0):
         wait_for(keyboard, f" {differences - 1:,} open")
 
 
+def check_saving(folder, pages, rows):
+    """Both copies have the original, except that Ben misreads the first surname."""
+    rng = random.Random(1881)
+    names = [f"f{number:04}" for number in range(pages)]
+    lines = [",".join([name] + row) for name in names for row in made_up_archive.original_page(rng, rows)]
+    typed = "".join(f"{line}\n" for line in lines) + "[end]\n"
+    os.makedirs(f"{folder}/volunteers")
+    for volunteer, text in [("ada", typed), ("ben", typed.replace(",", ",X", 1))]:
+        pathlib.Path(folder, "volunteers", f"{volunteer}.csv").write_text(made_up_archive.HEADER + text)
+
+    with running(folder) as keyboard:
+        wait_for(keyboard, " 1 open")
+        os.write(keyboard, b"\r1")
+        wait_for(keyboard, "✓ ada is right")
+        os.write(keyboard, b"\x1b")
+        wait_for(keyboard, "(ready)")
+        started = time.monotonic()
+        os.write(keyboard, b"w")
+        wait_for(keyboard, "written, 0 held back")
+        print(f"{folder}: {time.monotonic() - started:.2f} s to save")
+
+    header = made_up_archive.HEADER.replace("\n", ",basis\n")
+    agreed = f"{lines[0]},settled\n" + "".join(f"{line},agreed\n" for line in lines[1:])
+    statuses = "".join(f"{name},ready\n" for name in names)
+    assert pathlib.Path(folder, "review/agreed.csv").read_bytes().decode() == header + agreed
+    assert pathlib.Path(folder, "review/status.csv").read_bytes().decode() == "page,status\n" + statuses
+
+
 check("many-pages", 2000, 50)
 check("one-long-page", 1, 2000)
 check("many-marked-pages", 2000, 50, unread_share=0.05)
 check("one-long-marked-page", 1, 2000, unread_share=0.05)
+check_saving("many-ready-pages", 2000, 50)
+check_saving("one-long-ready-page", 1, 2000)
