@@ -23,24 +23,93 @@ pub type AgreedLine { first: [Entry], second: [Entry], settled: List<Settled>, c
 pub fn lines(page: Page) -> List<AgreedLine> {
   require page.comparison.is_finished() and page.open_count() == 0
 
-  var by_line = List.filled(page.comparison.lines.size, List<Settled>())
-  for at, found in page.comparison.differences {
-    ruling = page.rulings[at] else panic("no difference is open")
-    by_line[found.line].push(Settled { what: found.what, ruling })
-  }
+  // Each line is there once, in order, unless it was ruled out.
+  spec numbers = kept_lines(page, page.comparison.lines.size)
+  claim result.size == numbers.size
+  claim every at, line in result { line.is_from(page, numbers[at]) }
 
+  by_line = settled_by_line(page)
   var kept = List<AgreedLine>()
-  for line, settled in take by_line {
-    if settled.any(one => one.rules_out_row()) { continue }
+  for number, settled in by_line {
+    invariant kept.size == kept_lines(page, number).size
+    invariant every at, line in kept { line.is_from(page, kept_lines(page, number)[at]) }
+
+    is_left_out = settled.any(one => one.rules_out_row())
+    prove every at, found in page.comparison.differences {
+      if found.line == number and page.rulings.get(at) is some(shown) and shown is some(ruling) {
+        settled.has(Settled { what: found.what, ruling })
+      }
+    }
+
+    prove is_left_out == is_ruled_out(page, number)
+    if is_left_out { continue }
     kept.push(AgreedLine {
-      first: page.comparison.entries_on(line, :first),
-      second: page.comparison.entries_on(line, :second),
+      first: page.comparison.entries_on(number, :first),
+      second: page.comparison.entries_on(number, :second),
       settled,
       columns: page.columns.size,
     })
   }
 
   kept
+}
+
+// Lists the lines above `end`, but for each skipped row whose skipper was ruled right.
+spec fn kept_lines(page: Page, end: Int) -> [Int] {
+  range_list(0, end).filter(number => not is_ruled_out(page, number))
+}
+
+spec fn is_ruled_out(page: Page, number: Int) -> Bool {
+  any at, found in page.comparison.differences {
+    found.line == number
+      and found.what is :omission(side)
+      and page.rulings.get(at) is some(shown)
+      and shown == :right(side)
+  }
+}
+
+// The line has the header's columns, that line's two rows, and just its differences and their
+// rulings.
+spec fn AgreedLine.is_from(self, page: Page, number: Int) -> Bool {
+  @columns == page.columns.size
+    and page.comparison.has_on(number, :first, @first)
+    and page.comparison.has_on(number, :second, @second)
+    and every one: Settled {
+      @settled.has(one) == is_shown(page, number, one, page.rulings.size)
+    }
+}
+
+// The line has this difference and ruling, among the page's first `count`.
+spec fn is_shown(page: Page, number: Int, one: Settled, count: Int) -> Bool {
+  any at in 0..count {
+    page.comparison.differences.get(at) is some(found)
+      and found.line == number
+      and found.what == one.what
+      and page.rulings.get(at) is some(shown)
+      and shown == one.ruling
+  }
+}
+
+fn settled_by_line(page: Page) -> List<List<Settled>> {
+  claim result.size == page.comparison.lines.size
+  claim every number, settled in result {
+    every one: Settled {
+      settled.has(one) == is_shown(page, number, one, page.rulings.size)
+    }
+  }
+
+  var by_line = List.filled(page.comparison.lines.size, List<Settled>())
+  for at, shown in page.rulings {
+    invariant every number, settled in by_line {
+      every one: Settled { settled.has(one) == is_shown(page, number, one, at) }
+    }
+
+    found = page.difference(at)
+    ruling = shown else panic("no difference is open")
+    by_line[found.line].push(Settled { what: found.what, ruling })
+  }
+
+  by_line
 }
 
 fn Settled.rules_out_row(self) -> Bool { @what is :omission(side) and @ruling == :right(side) }
@@ -52,12 +121,64 @@ pub fn AgreedLine.basis(self) -> Basis {
 
 // Returns what's written in each of the header's columns.
 pub fn AgreedLine.texts(self) -> List<Text> {
+  claim result.size == @columns
+
+  // Nothing is made up, and no mark is written as a value.
+  claim every column, text in result {
+    text == "" or text == illegible_text or @vouches_for(column, text)
+  }
+
+  // Nor is a value lost that no difference is about.
+  claim every column, text in result {
+    if @first.get(column) is some(ours) and ours.kind is :value and not @is_disputed(column) {
+      text == ours.text
+    }
+  }
+
   List.filled_by(@columns, column => written(@entry(column)))
 }
 
 fn written(cell: Entry) -> Text {
-  if cell.kind is :unreadable { illegible_text } else { cell.text }
+  match cell.kind {
+    :value => cell.text
+    :unreadable => illegible_text
+    :blank => ""
+  }
 }
+
+spec fn AgreedLine.is_disputed(self, column: Int) -> Bool {
+  any one in @settled { one.what.covers(:first, column) }
+}
+
+// Both volunteers typed this value, in this column or where a shift has it, or a ruling gives it.
+spec fn AgreedLine.vouches_for(self, column: Int, text: Str) -> Bool {
+  @both_typed(column, column, text) or any one in @settled {
+    match one.what {
+      :cell(cell) => (cell.column == column or cell.column_in(:second) == column)
+        and is_value(one.ruling.entry_for(cell), text)
+      :omission(_) => @has_chosen(one.ruling, column, text)
+      :shift(span) => span.covers(column)
+        and (@has_chosen(one.ruling, column, text)
+          or @both_typed(column - span.offset, column, text))
+    }
+  }
+}
+
+spec fn AgreedLine.both_typed(self, first_column: Int, second_column: Int, text: Str) -> Bool {
+  @first.get(first_column) is some(ours)
+    and @second.get(second_column) is some(theirs)
+    and is_value(ours, text)
+    and theirs.kind is :value
+    and theirs.key == ours.key
+}
+
+spec fn AgreedLine.has_chosen(self, ruling: Ruling, column: Int, text: Str) -> Bool {
+  :right(side) = ruling else return false
+  row = if side is :first { @first } else { @second }
+  row.get(column) is some(cell) and is_value(cell, text)
+}
+
+spec fn is_value(cell: Entry, text: Str) -> Bool { cell.kind is :value and cell.text == text }
 
 // Returns whether the line has an entry beyond the header's last column.
 pub fn AgreedLine.has_extra_column(self) -> Bool {
@@ -75,6 +196,11 @@ pub fn AgreedLine.has_extra_column(self) -> Bool {
 }
 
 fn AgreedLine.entry(self, column: Size) -> Entry {
+  claim if result.kind is :value { @vouches_for(column, result.text) }
+  claim if @first.get(column) is some(ours) and ours.kind is :value and not @is_disputed(column) {
+    result == ours
+  }
+
   // A shift is listed before the values that it moved.
   about = @settled.first_where(one => one.what.covers(:first, column)) else {
     return if @is_unread(column, column) { @unknown(column) } else { @matching(column, column) }
@@ -125,7 +251,7 @@ fn AgreedLine.is_unread(self, first_column: Int, second_column: Int) -> Bool {
 
 // A cell that nobody could read is illegible, but only the header says that there is such a cell.
 fn AgreedLine.unknown(self, column: Size) -> Entry {
-  if column < @columns { Entry(illegible_text) } else { Entry.blank() }
+  if column < @columns { Entry("?") } else { Entry.blank() }
 }
 
 fn AgreedLine.row(self, side: Side) -> [Entry] {

@@ -146,6 +146,14 @@ pub fn Archive.save_practice(self, volunteer: Str) {
 }
 
 pub fn Archive.save_agreed(edit self) {
+  // Nothing is saved unless every volunteer's file and the decisions that were shown have been
+  // read.
+  claim before Archive.write_agreed(archive) {
+    Archive.reread returned _
+      and archive.report.sources.decided == (old @report).sources.decided
+      and every file, _ in archive.report.sources.unreadable { file == hands_file }
+  }
+
   shown = copy @report
   @reread() catch e { fail Refusal { reason: "{e}" } }
   for file, reason in @report.sources.unreadable {

@@ -416,8 +416,17 @@ fn Comparison.typed_row(self, line: Size, side: Side) -> read Row? {
 
 // Returns what a copy has typed on a line, which is nothing if it lacks the row.
 pub fn Comparison.entries_on(self, line: Size, side: Side) -> [Entry] {
+  claim @has_on(line, side, result)
+
   row = @typed_row(line, side) else return []
   row[..]
+}
+
+pub spec fn Comparison.has_on(self, line: Int, side: Side, entries: [Entry]) -> Bool {
+  found = @lines.get(line) else return false
+  at = found.position(side) else return entries.size == 0
+  (if side is :first { @first.rows.get(at) } else { @second.rows.get(at) }) is some(row)
+    and row == entries
 }
 
 pub fn Comparison.is_finished(self) -> Bool { @first.is_finished and @second.is_finished }

@@ -23,6 +23,8 @@ pub data Readiness {
 }
 
 pub fn Readiness.new(transcripts: Transcripts, paired: Paired) -> Readiness {
+  claim result.is_safe_for(paired)
+
   columns = archive_columns(transcripts)
   var pages = Map<Text, PageStatus>()
   for key, typed in paired.typed {
@@ -40,6 +42,20 @@ pub fn Readiness.new(transcripts: Transcripts, paired: Paired) -> Readiness {
   Readiness { columns, pages }
 }
 
+// A ready page has two finished copies with the archive's header, and no open difference.
+pub spec fn Readiness.is_safe_for(self, paired: Paired) -> Bool {
+  every key, listed in @pages {
+    listed.status is not :ready or (paired.pages.get(key) is some(page) and is_done(page, @columns))
+  }
+}
+
+spec fn is_done(page: Page, columns: [Text]) -> Bool {
+  page.columns == columns
+    and page.comparison.first.is_finished
+    and page.comparison.second.is_finished
+    and every ruling in page.rulings { ruling is not none }
+}
+
 // Returns the commonest header's columns, or on a tie the first volunteer's.
 fn archive_columns(transcripts: Transcripts) -> List<Text> {
   headers = transcripts.keys()
@@ -50,6 +66,8 @@ fn archive_columns(transcripts: Transcripts) -> List<Text> {
 }
 
 fn status_of(page: Page, columns: [Text]) -> Status {
+  claim (result is :ready | :extra_column) == is_done(page, columns)
+
   if page.columns != columns { return :other_header }
   if not page.comparison.is_finished() { return :unfinished }
   if page.open_count() > 0 { return :open(page.open_count()) }

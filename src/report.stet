@@ -29,6 +29,7 @@ pub data Report {
 pub fn Report.updated(self, take sources: Sources) -> Report {
   claim identical(result.sources, old sources)
   claim every _, page in result.paired.pages { page.follows(result.sources.decided) }
+  claim result.readiness.is_safe_for(result.paired)
 
   paired = pair_up(sources.transcripts, sources.decided, @paired)
   patterns = pattern.find_all(paired.pages, sources.hands)
