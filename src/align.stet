@@ -119,9 +119,7 @@ fn without_slides(
   claim if not (steps.has(:first_only) and steps.has(:second_only)) { result == steps }
 
   var kept = List<Step>(), i = 0, j = 0
-  for at, step in steps {
-    invariant if not (steps.has(:first_only) and steps.has(:second_only)) { kept == steps[..at] }
-
+  for step in steps {
     if step is not :second_only { i += 1 }
     if step is not :first_only { j += 1 }
     is_skip = match step {
