@@ -1,6 +1,6 @@
 # Census Double Entry Watch
 
-Two volunteers type each census page. This full-screen terminal program follows their files as they grow, lines up the two copies, and separates hard handwriting from skipped rows and recurring slips.
+Two volunteers type each census page. This full-screen terminal program follows their files as they grow, lines up the two copies, and separates hard handwriting from skipped rows and recurring slips. Once a page's differences are settled, it saves the agreed text.
 
     stet build
     tmp/main sample
@@ -13,6 +13,8 @@ While it runs, `sed -i 3d sample/volunteers/ada.csv` in another terminal makes A
     pages.csv                   optional: "page,hand", for whose handwriting each page is in
     review/decisions.json       saved by the program at each ruling or acknowledgment
     review/practice/NAME.txt    saved by the program when you ask
+    review/agreed.csv           the ready pages' rows, saved when you ask
+    review/status.csv           each page's status, saved with them
 
 In volunteers/, the ending `.csv` counts in any case. If several files give one volunteer's name, only the one that ends in lowercase `.csv` is read, and each of the others is a problem. If none does, none is read. Any other file in volunteers/ is listed on the Files screen as not read, unless its name begins with `.` or `~`.
 
@@ -78,7 +80,7 @@ Tab, Left and Right change the screen, Up and Down select, and `q` quits.
 
 | Screen | Shows | Keys |
 |-|-|-|
-| Pages | The ranking for a third reading, with the open differences by cause | Enter opens the differences |
+| Pages | The ranking for a third reading, with the open differences by cause, and which pages are ready | Enter opens the differences, `w` saves the agreed text |
 | Agreement | Graphs by column, volunteer and original hand | |
 | Patterns | Recurring letter confusions and shifted columns | Enter opens the cases, `a` acknowledges, `u` undoes that |
 | Volunteers | Settled errors, and a practice list | `s` saves the list, `S` saves everyone's, `j` and `k` scroll it |
@@ -87,6 +89,34 @@ Tab, Left and Right change the screen, Up and Down select, and `q` quits.
 To settle a difference, press `1` or `2` for the copy that's right, `t` to type what the original says, or `i` if it's illegible. `u` reopens it, and Esc goes back. Long entries are spelled out below the rows, in up to three lines each.
 
 Practice lists can be saved while a volunteer's file is damaged. They then leave out that file's pages, and the screen gives a warning.
+
+## The agreed text
+
+On the Pages screen, `w` replaces review/status.csv and review/agreed.csv. Both are CSV in UTF-8, and have the pages in order of name. A page's status is the first of these that applies:
+
+| Status | Means |
+|-|-|
+| `one copy` | Only one volunteer has typed it. |
+| `other header` | Either copy's header isn't the archive's. That's the commonest one, or on a tie the first volunteer's by name. |
+| `unfinished` | Either copy is. |
+| `3 open` | It has that many open differences. |
+| `extra column` | Its agreed text would have an entry beyond the header's last column. |
+| `ready` | Its rows are in agreed.csv. |
+
+Each row has its page, every column, and a basis. That's `agreed` for a line with no difference, `one copy` for a row that only one volunteer typed, and otherwise `settled`.
+
+- Where the copies match, it has copy 1's entry. A settled cell has what you chose or typed. A third volunteer's copy adds nothing.
+- A skipped row is written if the copy that has it was ruled right, and left out if the other was.
+- A shifted row has the columns of the copy that was ruled right, and each moved value that's a difference follows its own ruling.
+- `[illegible]` stands for a cell, a row or a shift that you ruled illegible, for any mark that's left, and for a cell that lies after the closing mark in every copy that has the row.
+
+Saving is refused while the folder, a volunteer's file or the decisions can't be read, or if the decisions have changed since the screen read them. With any other problem it saves, and the screen gives a warning.
+
+It has some limits:
+
+- A ditto stays a ditto, even if the row that was above it has been ruled out, or a skipped one now comes between them.
+- Entries aren't altered for spreadsheets, which take one that begins with `=` for a formula.
+- Neither file is ever half written, and neither is replaced until both are on the disk. But a crash or a disk error in that last moment can leave one old and one new, until the next `w`.
 
 ## Rulings and changing files
 
@@ -112,15 +142,21 @@ The numbers are those of the rules in NOTES.md. The proofs begin with the rows t
 - **Rulings (6).** While both files only grow, a ruling applies to just the same column of the same two rows. If one has only grown, it never passes to another row of that one, whatever happens to the other. It never applies to rows that read differently. These go by the rows' checksums, and leave out an earlier version's rulings.
 - **Decisions (6).** A decision settles or reopens only the difference that it names, and acknowledging a pattern settles none. After it's saved, the report has the decisions that were encoded for the file. If saving fails, the report isn't changed. A practice list is saved only after the file has been read and found to hold the report's decisions.
 - **A mark (9, 11)** covers exactly the cells that the rule for an unreadable line names, going by the cell that each stands for if it's shifted. Whatever the ruling, nobody is charged for a cell that they marked or that their mark covers. A whole row or a shift can still be charged.
+- **The agreed text's values (12).** Each cell of a merged line is blank, `[illegible]`, a readable value that both volunteers typed on that line, or one that a ruling on that line chose or gave. Copy 1's readable value is kept wherever no difference covers its column. Which of the others a disputed cell gets is only tested.
+- **The agreed text's lines (13).** A page's merged text has each of its lines once, in order, except for a skipped row whose skipper was ruled right. A page is called ready only if both copies are finished and have the header that was found to be the archive's, and no difference is open.
+- **Saving the agreed text** begins only after the files have been read again, with none reported unreadable but pages.csv, and with the decisions that were shown.
 
 ## What's only tested
 
 - Lining up when a skip isn't clear, there are several, or the skipper is ahead of the other copy, and that a marked line finds its partner (8). Drawn pages are each checked against their planted mistakes.
 - Telling slid columns from two skips. Where a shift begins and ends, and which column names a moved value.
 - Following a ruling when both files are edited, that it stays when either is, and upgrading an earlier version's rulings. That decisions survive a power cut or a second coordinator.
+- What's written in a disputed or unread cell, the basis, choosing the archive's header, the other statuses, and turning the merged lines into CSV. That the two files survive a power cut, a full disk or a second coordinator.
 - That a key makes the decision that it names.
 - Choosing and reading the files, telling when a page is finished, choosing which copies to compare, recognizing the other marks, finding shifts and confusions, the other totals, the practice lists, ranking, and the screens.
 
 ## What's checked at run time
 
 The runtime enforces that nothing is written outside review/ (7).
+
+Each time a page is merged, it's checked to be finished with no open difference (13), and a cell that no ruling decides is checked to be the same in both copies (12).
