@@ -142,7 +142,7 @@ The numbers are those of the rules in NOTES.md. The proofs begin with the rows t
 - **Rulings (6).** While both files only grow, a ruling applies to just the same column of the same two rows. If one has only grown, it never passes to another row of that one, whatever happens to the other. It never applies to rows that read differently. These go by the rows' checksums, and leave out an earlier version's rulings.
 - **Decisions (6).** A decision settles or reopens only the difference that it names, and acknowledging a pattern settles none. After it's saved, the report has the decisions that were encoded for the file. If saving fails, the report isn't changed. A practice list is saved only after the file has been read and found to hold the report's decisions.
 - **A mark (9, 11)** covers exactly the cells that the rule for an unreadable line names, going by the cell that each stands for if it's shifted. Whatever the ruling, nobody is charged for a cell that they marked or that their mark covers. A whole row or a shift can still be charged.
-- **The agreed text's values (12).** Each cell of a merged line is blank, `[illegible]`, a readable value that both volunteers typed on that line, or one that a ruling on that line chose or gave. Copy 1's readable value is kept wherever no difference covers its column. Which of the others a disputed cell gets is only tested.
+- **The agreed text's values (12).** Each cell of a merged line is blank, `[illegible]`, a readable value that both volunteers typed on that line, or one that a ruling on that line chose or gave. Copy 1's readable value is kept wherever no difference covers its column. That a disputed cell follows its ruling, and isn't just left blank or illegible, is only tested.
 - **The agreed text's lines (13).** A page's merged text has each of its lines once, in order, except for a skipped row whose skipper was ruled right. A page is called ready only if both copies are finished and have the header that was found to be the archive's, and no difference is open.
 - **Saving the agreed text** begins only after the files have been read again, with none reported unreadable but pages.csv, and with the decisions that were shown.
 
@@ -159,4 +159,4 @@ The numbers are those of the rules in NOTES.md. The proofs begin with the rows t
 
 The runtime enforces that nothing is written outside review/ (7).
 
-Each time a page is merged, it's checked to be finished with no open difference (13), and a cell that no ruling decides is checked to be the same in both copies (12).
+Each time a page is merged, it's checked to be finished with no open difference (13), and an entry that's written because the copies match is checked to match (12).
