@@ -126,6 +126,9 @@ pub fn pair_up(transcripts: Transcripts, decided: Decisions, earlier: Paired) ->
 
   var paired = Paired {}
   for key in typists.keys().sorted() {
+    // Without this, the first claim is proved only by a long search.
+    invariant every _, page in paired.pages { page.follows(decided) }
+
     volunteers = typists[key].sorted()
     name = transcripts[volunteers[0]].pages[key].name
     paired.typed[key] = TypedPage { name, copies: volunteers.size }
