@@ -1,7 +1,7 @@
 # Notes
 
 ## Open questions
-- A ditto stays a ditto in the agreed text. So it takes on a new meaning if the row above it is ruled out, or is one that its typist skipped. Should such a page be held back, or the ditto spelled out?
+- If Ben skips the first Dunn, his dittos below it stand for Hall in his own file. Rule 1 says that a skip mustn't spoil those rows, so they also match a Dunn that Ada spelled out. If her row is then ruled out, they're written as Hall, with no difference to settle. Should they open instead?
 
 ## Rules that must always hold
 1. One skipped row counts as one omission, and doesn't spoil the rows below it.
@@ -17,18 +17,20 @@
 11. If my columns are ruled right, I'm not charged for the shift. If my value is ruled right, or I marked it, I'm not charged for the value.
 12. Each value in the agreed text was typed by both volunteers, or chosen or typed in a ruling that the screen shows. A marked entry is never written as a value.
 13. A page is written whole or not at all, and never while it's unfinished or has an open difference. Each line is written once, in order, unless I ruled it out.
+14. A ditto and the value that it stands for are never a difference.
+15. A ditto never takes its value from another page.
 
 Where the files can be read either way, rule 1 outranks rule 8, and rule 3 outranks rule 6.
 
 ## Other rules
 - The files are checked every second. A last line with no line break isn't read yet, and the Files screen says so.
-- Semicolons, tabs or bars may separate the cells. A lone `"` is a ditto mark, and is compared as it's typed. A row with a blank or a ditto for its page belongs to the page above, and a row with no entries is ignored. In pages.csv, a ditto is the hand above.
+- Semicolons, tabs or bars may separate the cells. A row with a blank or a lone `"` for its page belongs to the page above, and a row with no entries is ignored. In pages.csv, a lone `"` is the hand above. No other ditto counts in those two places.
 - Case and spacing don't matter in entries, page names or headers. Accents do.
 - A damaged file, or a volunteer's that's a link to nothing, is left out and reported. Damaged decisions are never saved over, and stop the program from starting.
 - Of three or more copies of a page, the pair that has rulings is compared, or else the longest two that have the same header.
-- Rows are paired by likeness, in which a blank or a ditto counts for less than a wrong value. If each volunteer skips a different one of two similar neighbors, the two that remain are paired and differ cell by cell.
+- Rows are paired by likeness, in which a blank, or a ditto that doesn't match, counts for less than a wrong value. If each volunteer skips a different one of two similar neighbors, the two that remain are paired and differ cell by cell.
 - A mark that's typed where the other copy has a blank fits a little worse than one where it has an entry.
-- Agreement is the confirmed share of the cells that were compared, rounded down. It leaves out pairs of blanks, skipped rows and shifted cells, and settling doesn't change it. Both of a page's volunteers share it.
+- Agreement is the confirmed share of the cells that were compared, rounded down. It leaves out pairs of blanks, pairs of dittos that both stand for marks (rule 4), skipped rows and shifted cells, and settling doesn't change it. Both of a page's volunteers share it.
 - Values that are one or two columns to the side make one difference for their row. A single value, or one run of equal ones, counts only if it has changed places with a blank. Misread or marked values at either end are taken in, as far as a blank, if the row fits better that way. Values that agree in place between two shifts haven't moved.
 - A column that's a row out of step is recognized once three distinct values have moved, and has a difference for each cell.
 - A confusion is of one or two letters or digits, and is a pattern from its third case. A shift is one from its first. Settled cases still count.
@@ -37,12 +39,14 @@ Where the files can be read either way, rule 1 outranks rule 8, and rule 3 outra
 - An acknowledged pattern is new again when some page has more cases of it than it had then. Acknowledging doesn't change the ranking.
 - The coordinator enters the third reading, one difference at a time. A third volunteer's copy settles nothing by itself.
 - All figures follow the files as they are now, so a charge and its practice example go when the volunteer corrects the difference.
-- A difference is open again if either volunteer changes anything in its row, and settled again if they change it back. If two rulings that disagree are both followed to one difference, it's open.
+- A difference is open again if either volunteer changes anything in its row, or what its ditto stands for, and settled again if they change it back. If two rulings that disagree are both followed to one difference, it's open.
 - A row that only one copy has is called skipped. If the copy without it is ruled right, the other volunteer is charged with adding it.
 - A saved ruling that a marked line was skipped or added stops applying once the line is paired. One that chose a blank that's now covered stays settled, and charges nobody.
 - Rulings on rows that were taken for two skips stop applying once the rows are paired line for line.
 - A saved ruling on a cell beside a shift stops applying if that cell is now one of the moved values, and the value begins open.
-- An unreadable entry can't be ruled right. A typed reading that matches neither of two readable entries charges both volunteers.
+- A ruling that was saved before dittos stood for anything applies while its cell is still a difference, whatever the ditto stands for.
+- An unreadable entry can't be ruled right, nor can a ditto that stands for one. A typed reading that matches neither of two readable entries charges both volunteers.
+- A typed reading that's a ditto charges neither a ditto, nor an entry that either copy has on the line above.
 - A practice list has the five commonest kinds of settled error, with up to three examples each. Saving replaces the earlier list. It's refused while the decisions can't be read, or have changed since the screen last read them.
 - `w` reads every file again before it saves, so it goes by what they hold at that moment. A file that's passed over for another of the same volunteer's is only a warning.
 - A file with no header yet has no say in which is the archive's. If no file has one, the agreed text's header is `page,basis`.
