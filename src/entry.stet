@@ -10,8 +10,12 @@ pub type Entry {
   // What's compared: the text without its differences of case and spacing.
   pub readonly key: Text,
   pub readonly kind: Kind,
+  // A ditto's text, key and kind are its own, so one that stands for a mark covers no other cell.
+  pub readonly is_ditto: Bool = false,
+  pub readonly stands_for: Frozen<Entry>? = none,
 }
   claim @kind is :unreadable or (@kind is :blank) == @key.is_empty()
+  claim if @is_ditto { @kind is :value } else { @stands_for is none }
 
 pub type Row = List<Entry>
 
@@ -32,12 +36,27 @@ pub fn Entry.new(typed: Str) -> Entry {
     :value
   }
 
-  Entry { text, key, kind }
+  Entry { text, key, kind, is_ditto: kind is :value and says_ditto(key) }
 }
 
 pub fn Entry.blank() -> Entry { Entry { text: "", key: "", kind: :blank } }
 
 pub fn Entry.is_written_out(self) -> Bool { @kind is not :blank and @key != ditto_mark }
+
+// Returns this ditto as it reads below that entry.
+pub fn Entry.under(self, above: Entry) -> Entry {
+  require @is_ditto
+
+  if above.is_ditto { return Entry { ..self, stands_for: above.stands_for } }
+  Entry { ..self, stands_for: if above.kind is :blank { none } else { Frozen.of(above) } }
+}
+
+// Returns what a ditto stands for, or else the entry itself.
+pub fn Entry.meaning(self) -> read Entry {
+  if @stands_for is some(above) { above.value } else { self }
+}
+
+fn says_ditto(key: Str) -> Bool { key == ditto_mark or key is "do" | "do." | "ditto" }
 
 fn says_unreadable(key: Str) -> Bool { key.contains("unreadable") or key.contains("illegible") }
 
