@@ -1,5 +1,5 @@
 // Merges the two copies of a settled page and its rulings into one text.
-import ./difference { Side, What }
+import ./difference { Cell, Side, What }
 import ./entry { Entry, compare }
 import ./mark
 import ./page { Page }
@@ -119,8 +119,18 @@ pub fn AgreedLine.basis(self) -> Basis {
   if first.what is :omission(_) { :one_copy } else { :settled }
 }
 
-// Returns what's written in each of the header's columns.
-pub fn AgreedLine.texts(self) -> List<Text> {
+// Returns what's written on each of a page's lines.
+pub fn texts(kept: [AgreedLine]) -> List<List<Text>> {
+  var rows = List<List<Text>>()
+  for line in kept {
+    rows.push(if rows.last() is some(above) { line.texts(above) } else { line.texts([]) })
+  }
+
+  rows
+}
+
+// Returns what's written in each of the header's columns, given what was on the line above.
+fn AgreedLine.texts(self, above: [Text]) -> List<Text> {
   claim result.size == @columns
 
   // Nothing is made up, and no mark is written as a value.
@@ -135,7 +145,7 @@ pub fn AgreedLine.texts(self) -> List<Text> {
     }
   }
 
-  List.filled_by(@columns, column => written(@entry(column)))
+  List.filled_by(@columns, column => written(@entry(column, above)))
 }
 
 fn written(cell: Entry) -> Text {
@@ -189,13 +199,13 @@ pub fn AgreedLine.has_extra_column(self) -> Bool {
   }
 
   for column in @columns..end {
-    if @entry(column).kind is not :blank { return true }
+    if @entry(column, []).kind is not :blank { return true }
   }
 
   false
 }
 
-fn AgreedLine.entry(self, column: Size) -> Entry {
+fn AgreedLine.entry(self, column: Size, above: [Text]) -> Entry {
   claim if result.kind is :value { @vouches_for(column, result.text) }
   claim if @first.get(column) is some(ours) and ours.kind is :value and not @is_disputed(column) {
     result == ours
@@ -203,23 +213,39 @@ fn AgreedLine.entry(self, column: Size) -> Entry {
 
   // A shift is listed before the values that it moved.
   about = @settled.first_where(one => one.what.covers(:first, column)) else {
-    return if @is_unread(column, column) { @unknown(column) } else { @matching(column, column) }
+    if @is_unread(column, column) { return @unknown(column) }
+    return spelled_out(@matching(column, column), column, above)
   }
 
   match (about.what, about.ruling) {
-    (:cell(cell), ruling) => ruling.entry_for(cell)
+    (:cell(cell), ruling) => ruled(cell, ruling, column, above)
     (:omission(_), :right(side)) if not mark.ends_before(@row(side), column) =>
-      typed(@row(side), column)
-    (:shift(span), :right(side)) => @shifted(span, side, column)
+      spelled_out(typed(@row(side), column), column, above)
+    (:shift(span), :right(side)) => @shifted(span, side, column, above)
     else => @unknown(column)
   }
 }
 
+// A ditto that was chosen is what it stood for in the list of differences.
+fn ruled(cell: Cell, ruling: Ruling, column: Size, above: [Text]) -> Entry {
+  given = ruling.entry_for(cell)
+  if ruling is :right(_) { given.meaning() } else { spelled_out(given, column, above) }
+}
+
+// Any other ditto follows what's agreed above it, and stays as it was typed if that's nothing.
+fn spelled_out(cell: Entry, column: Size, above: [Text]) -> Entry {
+  if cell.is_ditto and above.get(column) is some(text) {
+    cell.under(Entry(text)).meaning()
+  } else {
+    cell
+  }
+}
+
 // Returns the entry in one of a shift's columns, as the copy that was ruled right has them.
-fn AgreedLine.shifted(self, span: Shift, side: Side, column: Size) -> Entry {
+fn AgreedLine.shifted(self, span: Shift, side: Side, column: Size, above: [Text]) -> Entry {
   for one in @settled {
     if one.what is :cell(cell) and cell.column_in(side) == column {
-      return one.ruling.entry_for(cell)
+      return ruled(cell, one.ruling, column, above)
     }
   }
 
@@ -227,12 +253,12 @@ fn AgreedLine.shifted(self, span: Shift, side: Side, column: Size) -> Entry {
   second_column = first_column + span.offset
   if @is_unread(first_column, second_column) { return @unknown(column) }
   if span.covers(first_column) and span.moved_to(Size(first_column), @first, @second) is not none {
-    return @matching(first_column, second_column)
+    return spelled_out(@matching(first_column, second_column), column, above)
   }
 
   // What's left was put in by that copy, or has stayed where it is in both.
   (own, in_first) = (typed(@row(side), column), typed(@first, column))
-  if compare(own, in_first) is :confirmed { in_first } else { own }
+  spelled_out(if compare(own, in_first) is :confirmed { in_first } else { own }, column, above)
 }
 
 // Returns the entry for two cells that stand for each other and aren't a difference.

@@ -1,3 +1,4 @@
+import arrays
 import random
 import ./fixtures { page_text, pages_of }
 
@@ -8,6 +9,12 @@ const hugh = "Dunn,Hugh,Head,60,Groom,Devon"
 const for_ada = Ruling.right(:first)
 const for_ben = Ruling.right(:second)
 
+fn written_lines(page: Page) -> List<(AgreedLine, List<Text>)> {
+  kept = lines(page)
+  rows = texts(kept)
+  List.filled_by(kept.size, at => (kept[at], rows[at]))
+}
+
 // Returns what's written between John and Hugh, with ~ for [illegible]. A row of "" is skipped.
 fn merged(ada: Str, ben: Str, rulings: [Ruling] = []) -> Text {
   copies = [ada, ben].map(row => page_text("p1", [john, Text(row), hugh]))
@@ -15,9 +22,9 @@ fn merged(ada: Str, ben: Str, rulings: [Ruling] = []) -> Text {
   expect page.rulings.size == rulings.size
   page.rulings = rulings.map(ruling => some(ruling))
 
-  rows = lines(page).map(line => {
+  rows = written_lines(page).map(((line, cells)) => {
     extra = if line.has_extra_column() { " and more" } else { "" }
-    "{line.texts().join(",")}{extra} ({line.basis().title})"
+    "{cells.join(",")}{extra} ({line.basis().title})"
   })
 
   expect rows.first() == "{john} (agreed)" and rows.last() == "{hugh} (agreed)"
@@ -25,7 +32,7 @@ fn merged(ada: Str, ben: Str, rulings: [Ruling] = []) -> Text {
 }
 
 test "where the copies match, it's copy 1's entry with its spacing tidied" {
-  expect merged(`", ANN  Mary ,Daur,9`, `",Ann Mary,daur,9,,`) == `",ANN Mary,Daur,9,, (agreed)`
+  expect merged(`", ANN  Mary ,Daur,9`, `",Ann Mary,daur,9,,`) == "Hall,ANN Mary,Daur,9,, (agreed)"
 }
 
 test "a settled cell has what was chosen or typed" {
@@ -129,6 +136,57 @@ fn page_of(copies: [List<Text>; 2]) -> Page {
   pages_of([("ada", page_text("p1", copies[0])), ("ben", page_text("p1", copies[1]))])["p1"]
 }
 
+// Each copy is given as the surnames of four people, with - for a row that's skipped. Returns the
+// surnames that are written.
+fn surnames(ada: Str, ben: Str, rulings: [Ruling] = []) -> Text {
+  people = ["John,Head,40,Miner", "Mary,Wife,38,Cook", "Ann,Daur,9,Scholar", "Tom,Son,15,Groom"]
+  var page = page_of(arrays.map([ada, ben], column => {
+    cells = column.split(',').list()
+    List.filled_by(4, at => if cells[at] == "-" { "" } else { "{cells[at]},{people[at]}" })
+  }))
+
+  expect page.rulings.size == rulings.size
+  page.rulings = rulings.map(ruling => some(ruling))
+  texts(lines(page)).map(cells => cells[0]).join(",").replace("[illegible]", "~")
+}
+
+test "pairs of dittos follow what's agreed above them" {
+  (ruling, expected) = each(
+    (for_ada, "Hull,Hull,Hull,Dunn"),
+    (for_ben, "Hall,Hall,Hall,Dunn"),
+    (Ruling.illegible, "~,~,~,Dunn"),
+    (Ruling.reading(""), `,",do,Dunn`),
+  )
+  expect surnames(`Hull,",do,Dunn`, `Hall,",do,Dunn`, [ruling]) == expected
+  expect surnames(`,",","`, `Hall,",","`, [for_ben]) == "Hall,Hall,Hall,Hall"
+}
+
+test "a ditto that's chosen is what it stands for in its own copy" {
+  expect surnames(`Hall,Dunn,","`, `Hull,",","`, [for_ada, for_ben]) == "Hall,Hull,Hull,Hull"
+  expect surnames(`Hall,Dunn,","`, `,do,","`, [for_ada, for_ben]) == `Hall,do,","`
+}
+
+test "a ditto that's typed as a reading follows what's agreed above it" {
+  expect surnames(`Hall,Dunn,","`, `Hull,?,","`, [for_ben, :reading("do")]) == "Hull,Hull,Hull,Hull"
+}
+
+test "dittos follow a skipped row unless it's ruled out" {
+  (ada, ben) = (`Hall,Dunn,","`, `Hall,-,","`)
+  expect surnames(ada, ben, [for_ada]) == "Hall,Dunn,Dunn,Dunn"
+  expect surnames(ada, ben, [for_ben]) == "Hall,Hall,Hall"
+  expect surnames(ada, ben, [:illegible]) == "Hall,~,~,~"
+}
+
+test "a ditto in a skipped row follows what's agreed above it" {
+  expect surnames(`Hull,",","`, `Hall,-,","`, [for_ben, for_ada]) == "Hall,Hall,Hall,Hall"
+}
+
+test "dittos in a shifted row follow what's agreed above the right copy's columns" {
+  (level, shifted) = (`",Ann,Daur,9,","`, `",Ann,,Daur,9,","`)
+  expect merged(level, shifted, [for_ada]) == "Hall,Ann,Daur,9,Miner,Kent (settled)"
+  expect merged(shifted, level, [for_ben]) == "Hall,Ann,Daur,9,Miner,Kent (settled)"
+}
+
 // Returns a row of up to nine of these words, some of which are beyond the header.
 fn drawn_row(words: [Text], edit rng: random.Rng) -> List<Text> {
   [Text("Hall")] + List.filled_by(rng.below(9), _ => words[rng.below(words.size)])
@@ -169,8 +227,15 @@ test "if one copy is ruled right about everything, the agreed text is that copy"
     var page = page_of(copies)
     for side in Side.all {
       page.rulings = List.filled(page.rulings.size, some(Ruling.right(side)))
-      rows = copies[Int(side)].map(row => "{row},,,,,".split(',').map(cell => Text(cell)))
-      expect lines(page).map(line => (line.texts(), line.has_extra_column()))
+      var rows = copies[Int(side)].map(row => "{row},,,,,".split(',').map(cell => Text(cell)))
+      for at in 1..rows.size {
+        for column in 0..6 {
+          above = rows[at - 1][column]
+          if rows[at][column] == `"` and above != "" { rows[at][column] = above }
+        }
+      }
+
+      expect written_lines(page).map(((line, cells)) => (cells, line.has_extra_column()))
         == rows.map(cells => (copy cells[..6], cells[6..].any(cell => cell != "")))
     }
   }
@@ -183,9 +248,18 @@ test "whatever the rulings, no mark is written, nor any value that wasn't typed"
   for _ in 0..20 {
     var page = page_of(careless_copies(words, edit rng))
     for edit ruling in page.rulings { ruling = rulings[rng.below(rulings.size)] }
-    for line in lines(page) {
-      values = (line.first + line.second).filter(cell => cell.kind is :value).map(cell => cell.text)
-      expect line.texts().all(text => text is "" | "[illegible]" | "Zoe" or values.has(text))
+    var above = List<Text>()
+    for (line, cells) in written_lines(page) {
+      values = (line.first + line.second)
+        .flat_map(cell => [cell, cell.meaning()])
+        .filter(cell => cell.kind is :value)
+        .map(cell => cell.text)
+      for column, text in cells {
+        is_dittoed = values.has(`"`) and above.get(column) == text
+        expect text is "" | "[illegible]" | "Zoe" or values.has(text) or is_dittoed
+      }
+
+      above = cells
       _ = line.has_extra_column()  // It mustn't panic on a cell beyond the header either.
     }
   }
@@ -227,5 +301,5 @@ test "a row with its own planted mistakes is put back as the original has it" (
     else => Ruling.right(careless.other())
   }))
 
-  expect lines(page) is [only] and only.texts() == expected and not only.has_extra_column()
+  expect lines(page) is [only] and only.texts([]) == expected and not only.has_extra_column()
 }

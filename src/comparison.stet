@@ -2,6 +2,7 @@
 import ./align { Copies, Skip, align, lacks_only }
 import ./bookmark { Snapshot }
 import ./difference { Cell, Difference, Side, Spot, Subject, What }
+import ./ditto
 import ./entry { Entry, Row, Tally, compare, is_blank }
 import ./lineup {
   Line, holds_each_row, is_one_plain_skip, misses_only_passed_lines, shows_just, to_lines,
@@ -15,6 +16,9 @@ import ./transcript { PageCopy }
 pub type Comparison {
   pub readonly first: Frozen<PageCopy>,
   pub readonly second: Frozen<PageCopy>,
+  // The same copies, with what their dittos stand for.
+  first_read: Frozen<PageCopy>,
+  second_read: Frozen<PageCopy>,
   pub readonly snapshot: Snapshot,
   pub readonly lines: List<Line> = [],
   pub readonly differences: List<Difference> = [],
@@ -30,16 +34,16 @@ pub type Comparison {
   claim misses_only_passed_lines(@lines, :second, @second.is_finished)
   claim every found in @differences { fits_its_line(found, @lines) }
   // A cell's difference has the entries that were typed, unless a mark covers them.
-  claim every found in @differences { has_own_entries(found, @first.rows, @second.rows) }
+  claim every found in @differences { has_own_entries(found, @first_read.rows, @second_read.rows) }
   // A moved value has another subject than its shift, so no ruling is about them both.
   claim every found in @differences { found.spot.subject.is_moved == found.what.is_moved_value() }
   // A column confirms only the pairs of matching readable values, and all of those if nothing is
   // shifted.
   claim every column, tally in @tallies {
-    tally.confirmed <= matches(@lines, @first.rows, @second.rows, column)
+    tally.confirmed <= matches(@lines, @first_read.rows, @second_read.rows, column)
   }
   claim @differences.any(found => found.what is :shift(_)) or every column, tally in @tallies {
-    tally.confirmed == matches(@lines, @first.rows, @second.rows, column)
+    tally.confirmed == matches(@lines, @first_read.rows, @second_read.rows, column)
   }
   claim every row in @first.rows { row.size <= @tallies.size }
   // Rulings are followed by these very rows.
@@ -131,7 +135,8 @@ pub fn Comparison.new(first: Frozen<PageCopy>, second: Frozen<PageCopy>) -> Comp
   }
 
   width = max(widest(first.rows), widest(second.rows))
-  var first_rows = padded(first.rows, width), second_rows = padded(second.rows, width)
+  (first_read, second_read) = (ditto.resolved(first), ditto.resolved(second))
+  var first_rows = padded(first_read.rows, width), second_rows = padded(second_read.rows, width)
   steps = align(first_rows, second_rows, first.is_finished, second.is_finished)
   lines = to_lines(steps, first.value, second.value)
   prove every skip: Skip {
@@ -153,7 +158,7 @@ pub fn Comparison.new(first: Frozen<PageCopy>, second: Frozen<PageCopy>) -> Comp
   pairs = lines.filter_map(line => if line is :paired(i, j) { (i, j) } else { none })
   mostly_covered = cover_pairs(lines, edit first_rows, edit second_rows)
   prove every line in lines {
-    is_ready(line, first.rows, second.rows, first_rows, second_rows)
+    is_ready(line, first_read.rows, second_read.rows, first_rows, second_rows)
   }
 
   slid = slide.find(first_rows, second_rows, pairs, width)
@@ -162,19 +167,22 @@ pub fn Comparison.new(first: Frozen<PageCopy>, second: Frozen<PageCopy>) -> Comp
   var repeats = Map<(Text, Text), Size>()
   for at, line in lines {
     invariant every earlier in differences { fits_its_line(earlier, lines) }
-    invariant every earlier in differences { has_own_entries(earlier, first.rows, second.rows) }
+    invariant every earlier in differences {
+      has_own_entries(earlier, first_read.rows, second_read.rows)
+    }
+
     invariant every earlier in differences {
       earlier.spot.subject.is_moved == earlier.what.is_moved_value()
     }
 
     invariant tallies.size == width
     invariant every column, tally in tallies {
-      tally.confirmed <= matches(lines[..at], first.rows, second.rows, column)
+      tally.confirmed <= matches(lines[..at], first_read.rows, second_read.rows, column)
     }
 
     invariant differences.any(earlier => earlier.what is :shift(_))
       or every column, tally in tallies {
-        tally.confirmed == matches(lines[..at], first.rows, second.rows, column)
+        tally.confirmed == matches(lines[..at], first_read.rows, second_read.rows, column)
       }
 
     invariant differences.count(found => found.what is :omission(_))
@@ -184,8 +192,8 @@ pub fn Comparison.new(first: Frozen<PageCopy>, second: Frozen<PageCopy>) -> Comp
       :paired(i, j) => compare_rows(
         first_rows[i],
         second_rows[j],
-        first.rows[i],
-        second.rows[j],
+        first_read.rows[i],
+        second_read.rows[j],
         edit tallies,
         column => slid.has((i, column)),
       )
@@ -226,7 +234,7 @@ pub fn Comparison.new(first: Frozen<PageCopy>, second: Frozen<PageCopy>) -> Comp
   }
 
   snapshot = Snapshot { first: outline.of(first.rows), second: outline.of(second.rows) }
-  Comparison { first, second, snapshot, lines, differences, tallies }
+  Comparison { first, second, first_read, second_read, snapshot, lines, differences, tallies }
 }
 
 // Lets the marks of each pair of rows cover their cells. Returns the first copy's rows whose lines
@@ -411,7 +419,7 @@ pub fn Comparison.row(self, line: Size, side: Side) -> Row? {
 
 fn Comparison.typed_row(self, line: Size, side: Side) -> read Row? {
   at = try @lines[line].position(side)
-  if side is :first { @first.rows[at] } else { @second.rows[at] }
+  if side is :first { @first_read.rows[at] } else { @second_read.rows[at] }
 }
 
 // Returns what a copy has typed on a line, which is nothing if it lacks the row.
@@ -425,7 +433,7 @@ pub fn Comparison.entries_on(self, line: Size, side: Side) -> [Entry] {
 pub spec fn Comparison.has_on(self, line: Int, side: Side, entries: [Entry]) -> Bool {
   found = @lines.get(line) else return false
   at = found.position(side) else return entries.size == 0
-  (if side is :first { @first.rows.get(at) } else { @second.rows.get(at) }) is some(row)
+  (if side is :first { @first_read.rows.get(at) } else { @second_read.rows.get(at) }) is some(row)
     and row == entries
 }
 
@@ -433,7 +441,8 @@ pub fn Comparison.is_finished(self) -> Bool { @first.is_finished and @second.is_
 
 // Counts the page's cells in which both volunteers typed the same readable value.
 pub spec fn Comparison.matching_cells(self) -> Int {
-  range_list(0, @tallies.size).sum(column => matches(@lines, @first.rows, @second.rows, column))
+  range_list(0, @tallies.size)
+    .sum(column => matches(@lines, @first_read.rows, @second_read.rows, column))
 }
 
 // The volunteer marked this cell of a pair unreadable, or made a mark that covers it.

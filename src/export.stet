@@ -12,8 +12,9 @@ pub fn agreed_csv(report: Report) -> Text {
   var text = csv_line([Text("page")] + report.readiness.columns + [Text("basis")])
   for key, page in report.readiness.pages {
     if page.status is not :ready { continue }
-    for line in agreed.lines(report.page(key)) {
-      text.add(csv_line([page.name] + line.texts() + [Text(line.basis().title)]))
+    lines = agreed.lines(report.page(key))
+    for at, cells in agreed.texts(lines) {
+      text.add(csv_line([page.name] + cells + [Text(lines[at].basis().title)]))
     }
   }
 

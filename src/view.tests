@@ -689,7 +689,7 @@ test "w saves the pages that are ready, and the status of every page" {
     agreed_header
       + "p1,Hall,Mary,Wife,F,38,,Kent,agreed\n"
       + "p1,Hall,Ann,Daur,F,9,Scholar,Kent,agreed\n"
-      + `p1,"""",Tom,Son,M,5,Scholar,"Hythe, Kent",agreed`
+      + `p1,Hall,Tom,Son,M,5,Scholar,"Hythe, Kent",agreed`
       + "\n",
   ]
 }
