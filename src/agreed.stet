@@ -257,18 +257,19 @@ fn AgreedLine.shifted(self, span: Shift, side: Side, column: Size, above: [Text]
   }
 
   // What's left was put in by that copy, or has stayed where it is in both.
-  (own, in_first) = (typed(@row(side), column), typed(@first, column))
-  spelled_out(if compare(own, in_first) is :confirmed { in_first } else { own }, column, above)
+  has_stayed = compare(typed(@first, column), typed(@second, column)) is :confirmed
+  cell = if has_stayed { @matching(column, column) } else { typed(@row(side), column) }
+  spelled_out(cell, column, above)
 }
 
 // Returns the entry for two cells that stand for each other and aren't a difference.
 fn AgreedLine.matching(self, first_column: Int, second_column: Int) -> Entry {
-  ours = typed(@first, first_column)
-  if compare(ours, typed(@second, second_column)) is :different | :unreadable {
+  (ours, theirs) = (typed(@first, first_column), typed(@second, second_column))
+  if compare(ours, theirs) is :different | :unreadable {
     panic("cells that don't match are a difference")
   }
 
-  ours
+  if ours.is_ditto and not theirs.is_ditto { theirs } else { ours }
 }
 
 fn AgreedLine.is_unread(self, first_column: Int, second_column: Int) -> Bool {

@@ -150,6 +150,10 @@ fn surnames(ada: Str, ben: Str, rulings: [Ruling] = []) -> Text {
   texts(lines(page)).map(cells => cells[0]).join(",").replace("[illegible]", "~")
 }
 
+test "a ditto that matches is written as the other copy spells it out" {
+  expect surnames(`Hall,",do,hall`, `Hall,HALL,",do`) == "Hall,HALL,HALL,hall"
+}
+
 test "pairs of dittos follow what's agreed above them" {
   (ruling, expected) = each(
     (for_ada, "Hull,Hull,Hull,Dunn"),

@@ -16,7 +16,8 @@ const unlike_cost = 100
 const similar_cost = 40
 const skip_cost = 38
 
-// A blank or a ditto contradicts nothing, so no number of them costs more than two gaps.
+// A blank contradicts nothing, and a ditto may be for a row that was skipped. So no number of them
+// costs more than two gaps.
 const unwritten_cost = 60
 
 // A gap at the end of an unfinished copy is cheaper, so that the row that was typed last isn't
@@ -34,16 +35,21 @@ const free_marks = 3
 // A marked line was plainly skipped if the rows around it are next to each other in the other copy.
 const plain_skip_cost = skip_cost / 2
 
+// In `first` and `second`, the dittos stand for something. A skipped row changes what, so it takes
+// the typed rows to tell where the copies are the same.
 pub fn align(
   first: [Row],
   second: [Row],
+  first_typed: [Row],
+  second_typed: [Row],
   is_first_finished: Bool,
   is_second_finished: Bool,
 ) -> List<Step> {
+  proved require first.size == first_typed.size and second.size == second_typed.size
   claim uses_every_row(result, first.size, second.size)
 
   // A copy that has the other's first rows is paired with them, even if later ones read the same.
-  claim if first.is_prefix_of(second) or second.is_prefix_of(first) {
+  claim if first_typed.is_prefix_of(second_typed) or second_typed.is_prefix_of(first_typed) {
     every at in 0..min(first.size, second.size) { result.get(at) == :both }
   }
 
@@ -51,9 +57,9 @@ pub fn align(
   // paired with equal ones.
   claim if is_first_finished and is_second_finished {
     every skipped in 0..first.size {
-      if lacks_only(first, second, skipped) {
+      if lacks_only(first_typed, second_typed, skipped) {
         any gap in 0..first.size {
-          is_only_gap(result, gap, :first_only) and lacks_only(first, second, gap)
+          is_only_gap(result, gap, :first_only) and lacks_only(first_typed, second_typed, gap)
         }
       }
     }
@@ -61,9 +67,9 @@ pub fn align(
 
   claim if is_first_finished and is_second_finished {
     every skipped in 0..second.size {
-      if lacks_only(second, first, skipped) {
+      if lacks_only(second_typed, first_typed, skipped) {
         any gap in 0..second.size {
-          is_only_gap(result, gap, :second_only) and lacks_only(second, first, gap)
+          is_only_gap(result, gap, :second_only) and lacks_only(second_typed, first_typed, gap)
         }
       }
     }
@@ -73,13 +79,15 @@ pub fn align(
 
   // A skip that's clear is found among other mistakes too, and before the copies are finished.
   claim every skip: Skip {
-    if copies.is_clear(skip) { copies.are_lined_up(skip, result) }
+    if copies.is_clear(skip) and skip.has_no_twins(first_typed, second_typed) {
+      copies.are_lined_up(skip, result)
+    }
   }
 
   // Finishing a page mustn't move a gap away from its ruling. So the shared end is set aside only
   // if that leaves one row at most, and then also while the copies grow, unless all that they
   // share is a last row, which could be a mark for another line.
-  (start, same_end) = common_ends(first, second)
+  (start, same_end) = common_ends(first_typed, second_typed)
   is_plain = first.size + second.size - 2 * (start + same_end) <= 1
   is_sure = same_end > 1 or (is_first_finished and is_second_finished)
   end = if is_plain and is_sure { same_end } else { 0 }
@@ -91,13 +99,15 @@ pub fn align(
   )
   steps = List.filled(start, Step.both) + middle + List.filled(end, Step.both)
   prove every skip: Skip {
-    if copies.is_clear(skip) { copies.are_lined_up(skip, steps) }
+    if copies.is_clear(skip) and skip.has_no_twins(first_typed, second_typed) {
+      copies.are_lined_up(skip, steps)
+    }
   } by {
-    middle_is_clear(copies, skip, start, end)
+    middle_is_clear(copies, first_typed, second_typed, skip, start, end)
   }
 
   // There's no slide to find unless each copy has a row that the other lacks.
-  prove if first.is_prefix_of(second) or second.is_prefix_of(first) {
+  prove if first_typed.is_prefix_of(second_typed) or second_typed.is_prefix_of(first_typed) {
     start == min(first.size, second.size)
       and not (steps.has(:first_only) and steps.has(:second_only))
   }
@@ -207,11 +217,17 @@ pub spec fn Copies.is_clear(self, skip: Skip) -> Bool {
       }
 
       own <= most and every long in 0..longer.size {
-        long == skip.partner(short)
-          or (longer[long] != shorter[short]
-            and @cost(skip.side, short, long) >= own + inexact_cost)
+        long == skip.partner(short) or @cost(skip.side, short, long) >= own + inexact_cost
       }
     }
+}
+
+// None of the shorter copy's rows was typed just like any row but its own partner.
+pub spec fn Skip.has_no_twins(self, first: [Row], second: [Row]) -> Bool {
+  (shorter, longer) = if @side is :first { (first, second) } else { (second, first) }
+  every short, ours in shorter {
+    every long, theirs in longer { long == @partner(short) or ours != theirs }
+  }
 }
 
 // What it costs to pair one of this side's rows with one of the other's.
@@ -394,7 +410,10 @@ fn Gap.cost(self, others: [Row], at: Int, is_other_finished: Bool) -> Int {
 fn are_same(first: read Row?, second: read Row?) -> Bool {
   (some(ours), some(theirs)) = (first, second) else return first is none and second is none
   for column, cell in ours {
-    if cell.key != theirs[column].key { return false }
+    if not (cell.is_ditto and theirs[column].is_ditto)
+        and cell.meaning().key != theirs[column].meaning().key {
+      return false
+    }
   }
 
   true

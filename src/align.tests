@@ -2,8 +2,8 @@ import ./fixtures { halls, household, row }
 
 // Draws the steps, with = for a pair and the copy's number for a row that only it has.
 fn picture(first: [Text], second: [Text], is_second_finished: Bool = true) -> Text {
-  steps =
-    align(first.map(line => row(line)), second.map(line => row(line)), true, is_second_finished)
+  (ours, theirs) = (first.map(line => row(line)), second.map(line => row(line)))
+  steps = align(ours, theirs, ours, theirs, true, is_second_finished)
   steps.map(step => mark(step)).join("")
 }
 

@@ -3,7 +3,7 @@ import ./align { Copies, Skip, align, lacks_only }
 import ./bookmark { Snapshot }
 import ./difference { Cell, Difference, Side, Spot, Subject, What }
 import ./ditto
-import ./entry { Entry, Row, Tally, compare, is_blank }
+import ./entry { Entry, Row, Tally, are_confirmed, compare, is_blank }
 import ./lineup {
   Line, holds_each_row, is_one_plain_skip, misses_only_passed_lines, shows_just, to_lines,
 }
@@ -75,8 +75,8 @@ spec fn is_cell_of(first: [Entry], second: [Entry], cell: Cell) -> Bool {
     and mark.counts_as(second, cell.column_in(:second), first, cell.column, cell.second)
 }
 
-// Counts the lines on which both volunteers typed the same readable value in this column. A cell
-// that a mark covers has nothing typed in it.
+// Counts the lines on which both volunteers typed the same readable value in this column, in full
+// or as a ditto. A cell that a mark covers has nothing typed in it.
 spec fn matches(lines: [Line], first: [Row], second: [Row], column: Int) -> Int {
   lines.count(
     line => line is :paired(i, j)
@@ -93,9 +93,7 @@ spec fn is_match(first: [Entry], second: [Entry], column: Int) -> Bool {
 spec fn are_one_value(first: [Entry], column: Int, second: [Entry], other: Int) -> Bool {
   first.get(column) is some(ours)
     and second.get(other) is some(theirs)
-    and ours.kind is :value
-    and theirs.kind is :value
-    and ours.key == theirs.key
+    and are_confirmed(ours, theirs)
 }
 
 pub fn Comparison.new(first: Frozen<PageCopy>, second: Frozen<PageCopy>) -> Comparison {
@@ -108,14 +106,16 @@ pub fn Comparison.new(first: Frozen<PageCopy>, second: Frozen<PageCopy>) -> Comp
   // With one clear skip, that line is the only omission, and each row faces its own partner.
   spec columns = max(widest(first.rows), widest(second.rows))
   spec copies = Copies {
-    first: padded(first.rows, columns),
-    second: padded(second.rows, columns),
+    first: padded(ditto.resolved(first).rows, columns),
+    second: padded(ditto.resolved(second).rows, columns),
     is_first_finished: first.is_finished,
     is_second_finished: second.is_finished,
   }
 
   claim every skip: Skip {
-    if copies.is_clear(skip) { shows_just(skip, copies, result.lines) }
+    if copies.is_clear(skip) and skip.has_no_twins(first.rows, second.rows) {
+      shows_just(skip, copies, result.lines)
+    }
   }
 
   // So it is if two finished copies are otherwise the same, however many rows read alike.
@@ -137,23 +137,22 @@ pub fn Comparison.new(first: Frozen<PageCopy>, second: Frozen<PageCopy>) -> Comp
   width = max(widest(first.rows), widest(second.rows))
   (first_read, second_read) = (ditto.resolved(first), ditto.resolved(second))
   var first_rows = padded(first_read.rows, width), second_rows = padded(second_read.rows, width)
-  steps = align(first_rows, second_rows, first.is_finished, second.is_finished)
+  steps =
+    align(first_rows, second_rows, first.rows, second.rows, first.is_finished, second.is_finished)
   lines = to_lines(steps, first.value, second.value)
   prove every skip: Skip {
-    if copies.is_clear(skip) { shows_just(skip, copies, lines) }
+    if copies.is_clear(skip) and skip.has_no_twins(first.rows, second.rows) {
+      shows_just(skip, copies, lines)
+    }
   } by {
     lineup.clear_skip_shows(copies, skip, steps, lines)
   }
 
-  prove every skipped: Size {
-    if lacks_only(first.rows, second.rows, skipped) { lacks_only(first_rows, second_rows, skipped) }
-  }
-
-  prove every skipped: Size {
-    if lacks_only(second.rows, first.rows, skipped) { lacks_only(second_rows, first_rows, skipped) }
-  }
-
-  proof lineup.one_gap_shows(copies, steps, lines)
+  proof lineup.one_gap_shows(
+    Copies { ..copies, first: first.rows, second: second.rows },
+    steps,
+    lines,
+  )
   proof lineup.paired_start_shows(steps, lines, first.rows.size, second.rows.size)
   pairs = lines.filter_map(line => if line is :paired(i, j) { (i, j) } else { none })
   mostly_covered = cover_pairs(lines, edit first_rows, edit second_rows)

@@ -405,3 +405,39 @@ test "an omission keeps its subject whichever of the other marked lines the part
       .map(found => found.spot.subject)
     == skipped.map(at => none_typed.differences[at].spot.subject)
 }
+
+test "two dittos under two marks match, but confirm nothing" {
+  page = Comparison(typed(["?,Ann,Kent", `",Tom,"`]), typed(["H?ll,Ann,?", "do,Tom,do"]))
+  expect page.differences.map(found => found.line) == [0, 0]
+  expect page.tallies[0] == Tally { unreadable: 1 }
+  expect page.tallies[2] == Tally { unreadable: 1, confirmed: 1 }
+}
+
+test "dittos in neighboring columns of the two copies aren't a shift" {
+  above = "Hall,Ann,Daur,F,Scholar,Kent"
+  page =
+    Comparison(typed([above, `Hall,Jane,",F,",Kent`]), typed([above, `Hall,Jane,Daur,",Scholar,"`]))
+  expect page.found() == []
+}
+
+test "a spelled-out row that's shifted is one difference from a row of dittos" {
+  (dittoed, shifted) =
+    ([halls[2], `",Jane,",",7,","`], [halls[2], "Hall,Jane,,Daur,F,7,Scholar,Kent"])
+  (first, second) = each((dittoed, shifted), (shifted, dittoed))
+  expect Comparison(typed(first), typed(second)).found() is [:shift(Shift { start: 2, .. })]
+}
+
+test "a ditto under a shifted row stands for what was typed in its column" {
+  page = Comparison(
+    typed(halls[2..4]),
+    typed(["Hall,Ann,,Daur,F,9,Scholar,Kent", `Hall,Jane,Daur,F,7,Scholar,"`]),
+  )
+  expect page.found() is [:shift(_), :cell(cell)] and cell.second.meaning().text == "Scholar"
+}
+
+test "the spellings of a ditto aren't distinct values that make two skips a slide" {
+  ada = ["Hall,John,40", `",Tom,19`, `",Hugh,27`, `",Fred,35`, `",Will,3`]
+  ben = ["Hall,John,40", "do,Hugh,27", "do.,Fred,35", "ditto,Will,3", "do,Sam,1"]
+  expect Comparison(typed(ada.map(line => Text(line))), typed(ben.map(line => Text(line)))).found()
+    == [:omission(:second), :omission(:first)]
+}

@@ -24,6 +24,8 @@ pub fn Cell.entry(self, side: Side) -> read Entry {
   if side is :first { @first } else { @second }
 }
 
+pub fn Cell.has_ditto(self) -> Bool { @first.is_ditto or @second.is_ditto }
+
 pub type What = omission(missing_from: Side) | shift(Shift) | cell(Cell)
 
 // What was typed in a difference's two rows. `repeat` counts the earlier lines of the page that

@@ -16,6 +16,7 @@ pub type Entry {
 }
   claim @kind is :unreadable or (@kind is :blank) == @key.is_empty()
   claim if @is_ditto { @kind is :value } else { @stands_for is none }
+  claim if @stands_for is some(top) { top.kind is not :blank and not top.is_ditto }
 
 pub type Row = List<Entry>
 
@@ -41,7 +42,7 @@ pub fn Entry.new(typed: Str) -> Entry {
 
 pub fn Entry.blank() -> Entry { Entry { text: "", key: "", kind: :blank } }
 
-pub fn Entry.is_written_out(self) -> Bool { @kind is not :blank and @key != ditto_mark }
+pub fn Entry.is_written_out(self) -> Bool { @kind is not :blank and not @is_ditto }
 
 // Returns this ditto as it reads below that entry.
 pub fn Entry.under(self, above: Entry) -> Entry {
@@ -63,14 +64,29 @@ fn says_unreadable(key: Str) -> Bool { key.contains("unreadable") or key.contain
 pub type Verdict = confirmed | empty | unreadable | different
 
 pub fn compare(first: Entry, second: Entry) -> Verdict {
-  claim (result is :confirmed)
-    == (first.kind is :value and second.kind is :value and first.key == second.key)
+  claim (result is :confirmed) == are_confirmed(first, second)
 
-  match (first.kind, second.kind) {
+  (ours, theirs) = (first.meaning(), second.meaning())
+  if first.is_ditto and second.is_ditto {
+    // They match even under two marks, but then there's no value to confirm.
+    return if ours.kind is :unreadable and theirs.kind is :unreadable { :empty } else { :confirmed }
+  }
+
+  match (ours.kind, theirs.kind) {
     (:unreadable, _) | (_, :unreadable) => :unreadable
     (:blank, :blank) => :empty
-    (:value, :value) if first.key == second.key => :confirmed
+    (:value, :value) if ours.key == theirs.key => :confirmed
     else => :different
+  }
+}
+
+// Both entries are or stand for one readable value, or they're dittos that aren't both for marks.
+pub spec fn are_confirmed(first: Entry, second: Entry) -> Bool {
+  (ours, theirs) = (first.meaning(), second.meaning())
+  if first.is_ditto and second.is_ditto {
+    ours.kind is :value or theirs.kind is :value
+  } else {
+    ours.kind is :value and theirs.kind is :value and ours.key == theirs.key
   }
 }
 
@@ -80,14 +96,16 @@ pub proof fn a_question_mark_is_never_confirmed(marked: Str, other: Str) {
   claim compare(Entry(other), Entry(marked)) is not :confirmed
 }
 
-// Returns whether two entries could well be readings of the same writing: one is unreadable, or
-// they start and end alike for at least half of their length.
+// Returns whether two entries could well be readings of the same writing: one is unreadable, both
+// are dittos, or they start and end alike for at least half of their length.
 pub fn resemble(first: Entry, second: Entry) -> Bool {
-  if first.kind is :blank or second.kind is :blank { return false }
-  if first.kind is :unreadable or second.kind is :unreadable { return true }
+  (ours, theirs) = (first.meaning(), second.meaning())
+  if ours.kind is :blank or theirs.kind is :blank { return false }
+  if ours.kind is :unreadable or theirs.kind is :unreadable { return true }
+  if first.is_ditto and second.is_ditto { return true }
 
-  (start, end) = common_ends(first.key.bytes, second.key.bytes)
-  2 * (start + end) >= max(first.key.size, second.key.size)
+  (start, end) = common_ends(ours.key.bytes, theirs.key.bytes)
+  2 * (start + end) >= max(ours.key.size, theirs.key.size)
 }
 
 // Returns how many items two lists share at their start, and how many of the rest at their end.

@@ -47,3 +47,7 @@ test "a ditto is the hand of the page above" {
   hands = parse("page,hand\np1,Moss\np2,\"\np3,\np4,\"")
   expect hands.label("p2") == "Moss" and hands.label("p4") == "(unknown)"
 }
+
+test "a ditto that's a word names a hand of its own" {
+  expect parse("page,hand\np1,Moss\np2,Do").label("p2") == "Do"
+}

@@ -73,6 +73,7 @@ fn topic_of(what: What, page: Page) -> Topic? {
     :omission(_) => none
     :shift(span) => :shift(page.column_name(span.start))
     :cell(cell) if cell.has_slid => :slide(page.column_name(cell.column))
+    :cell(cell) if cell.has_ditto() => none
     :cell(cell) => {
       (one, other) = try letters.confused(cell.first, cell.second)
       if one < other { :letters(one, other) } else { :letters(other, one) }

@@ -87,7 +87,7 @@ fn misfit(row: [Entry], column: Size, other: [Entry], facing: Size) -> Int {
   theirs = mark.entry_at(other, facing, row, column)
   match compare(ours, theirs) {
     :different => wrong_misfit
-    :unreadable => if ours.kind == theirs.kind { 0 } else { marked_misfit }
+    :unreadable => if ours.meaning().kind == theirs.meaning().kind { 0 } else { marked_misfit }
     :confirmed | :empty => 0
   }
 }
@@ -165,7 +165,7 @@ fn moved_run(row: [Entry], moved: [Entry], start: Int, offset: Int) -> Int? {
 
   var at = start
   while at + offset < row.size and is_same(row[at], moved[at + offset]) {
-    if not is_same(row[at], row[at + offset]) { return at }
+    if not is_same(row[at + offset], moved[at + offset]) { return at }
     at += offset
   }
 

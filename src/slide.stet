@@ -1,6 +1,6 @@
 // Spots a column that has slid up or down by a row, as happens to someone who types a page one
 // column at a time and skips a cell.
-import ./entry { Row, compare }
+import ./entry { Entry, Row, compare }
 import ./mark
 
 // Fewer would be likely by chance in a column such as sex, which has few values.
@@ -34,11 +34,17 @@ fn distinct_values(first: [Row], second: [Row], column: Size) -> Size {
   var values = Set<Text>()
   for rows in [first, second] {
     for row in rows {
-      if row[column].kind is :value { values.add(row[column].key) }
+      if value_key(row[column]) is some(key) { values.add(key) }
     }
   }
 
   values.size
+}
+
+// A ditto is no value of its own.
+fn value_key(cell: Entry) -> Str? {
+  meant = cell.meaning()
+  if meant.kind is :value and not meant.is_ditto { meant.key } else { none }
 }
 
 // `pairs` has the positions of the rows that are lined up. Returns the cells that are out of step,
@@ -53,8 +59,8 @@ pub fn find(first: [Row], second: [Row], pairs: [(Size, Size)], width: Size) -> 
           (i, j) = pairs[at - first_lag]
           value = first[i][column]
           if compare(value, second[pairs[at - second_lag].1][column]) is not :different {
-            if value.kind is :value and compare(value, second[j][column]) is :different {
-              moved.add(value.key)
+            if value_key(value) is some(key) and compare(value, second[j][column]) is :different {
+              moved.add(key)
             }
 
             continue

@@ -47,7 +47,10 @@ fn read_pages(lines: [Str], separator: csv.Separator) -> Map<Text, Frozen<PageCo
 
     is_end = row.size <= 2 and row[row.size - 1].key == end_mark
     name = row.remove(0)
-    if name.is_written_out() and name.key != end_mark { current = name }
+    if name.kind is not :blank and name.key != ditto_mark and name.key != end_mark {
+      current = name
+    }
+
     if current.kind is :blank { fail Invalid.no_page }
 
     edit page = pages.get_or_insert(current.key, PageCopy { name: current.text })

@@ -27,6 +27,11 @@ test "a ditto in the page column is the page above" {
   expect rows_of("page,name\np1,Ann\n\",Tom\np2,Joe\n\",Sue\n", "p1") == ["Ann", "Tom"]
 }
 
+test "a ditto that's a word names a page of its own" {
+  name = each("do", "do.", "ditto")
+  expect rows_of("page,name\np1,Ann\n{name},Tom\n", name) == ["Tom"]
+}
+
 test "page names that are filled in ahead of the typing finish nothing" {
   pages = parse("page,name\np1,Ann\np1,\np2,\np2,\np3,\n").pages
   expect not pages[each("p1", "p2", "p3")].is_finished

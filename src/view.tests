@@ -858,6 +858,68 @@ test "it says so if the agreed text doesn't fit on the disk" {
   expect io.list_names("census/review") == ["agreed.csv", "decisions.json", "status.csv"]
 }
 
+const family: List<Text> = [mary, Text(ann), tom]
+const family_agreed = files_for("ready", around("{ann},agreed"))
+
+fn with_surnames(surnames: Str) -> List<Text> {
+  cells = surnames.split(',').list()
+  List.filled_by(3, at => family[at].replace("Hall", cells[at]))
+}
+
+test "dittos match the entries that they stand for" {
+  dittoed: List<Text> = [mary, `",Ann,Daur,F,9,Scholar,do`, `",Tom,Son,M,5,Ditto,DO.`]
+  (ada, ben) = each((family, dittoed), (dittoed, family))
+  var desk = desk_for(ada, ben)
+  expect desk.press("").contains("20 confirmed (100.0%) 0 open")
+  expect desk.settle_and_save("") == family_agreed
+}
+
+test "a misread surname is one difference, however many pairs of dittos follow it" {
+  (keys, surname, charges) = each(("2", "Hall", [1, 0]), ("tHill\r", "Hill", [1, 1]))
+  var desk = desk_for(with_surnames(`Hull,","`), with_surnames("Hall,do,do"))
+  expect desk.causes() == "1 misread on 1"
+
+  rows = ["{mary},settled", "{ann},agreed", "{tom},agreed"].map(row => row.replace("Hall", surname))
+  expect desk.settle_and_save(keys) == files_for("ready", rows)
+  expect desk.charges() == charges.map(count => Size(count))
+}
+
+test "dittos for a misread surname aren't a pattern, and match once it's corrected" {
+  var desk = desk_for(family, with_surnames(`Hull,","`))
+  expect desk.press("").contains("3 open") and desk.app.archive.report.patterns.is_empty()
+
+  retype("ben", with_surnames(`Hall,","`))
+  screen = desk.wait()
+  expect screen.contains("0 open") and screen.contains("(ready)")
+}
+
+test "a ditto on a page's first line or under a blank matches only another ditto" {
+  dittoed = [mary.replace("Kent", `"`), ann.replace("Scholar", "do"), tom]
+  _ = desk_for(family, family)
+  for name in ["ada", "ben"] {
+    path: Path = "census/volunteers/{name}.csv"
+    io.save(path, io.read_text(path).replace("p1", "p0") + page_text("p1", dittoed))
+  }
+
+  var desk = Desk()
+  expect desk.press("w").contains("0 open")
+  expect saved_files()[1].lines()[4..] == [
+    `p1,Hall,Mary,Wife,F,38,,"""",agreed`,
+    "p1,Hall,Ann,Daur,F,9,do,Kent,agreed",
+    "p1,{tom},agreed",
+  ]
+
+  ada: Path = "census/volunteers/ada.csv"
+  io.save(ada, io.read_text(ada).replace(`"`, "Kent").replace(",do,", ",Scholar,"))
+  expect desk.wait().contains("2 open")
+}
+
+test "an entry that only ends with a ditto isn't one" {
+  var desk = desk_for(family, family[..2] + [tom.replace("Kent", "Hythe do")])
+  expect desk.press("").contains("1 open")
+  expect desk.press("\r").contains("p1:3 birthplace Kent Hythe do one-off")
+}
+
 type Action = use(event: u8) | cut_file(lines: u8)
 
 test "any keys work on a screen of any size, while a file changes" (

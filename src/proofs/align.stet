@@ -162,14 +162,22 @@ spec fn Copies.middle_skip(self, skip: Skip, start: Int, end: Int) -> Skip {
   Skip { ..skip, row: min(skip.row, @rows(skip.side).size - end) - start }
 }
 
-proof fn middle_is_clear(copies: Copies, skip: Skip, start: Int, end: Int) {
+proof fn middle_is_clear(
+  copies: Copies,
+  first: [Row],
+  second: [Row],
+  skip: Skip,
+  start: Int,
+  end: Int,
+) {
   spec shorter = copies.rows(skip.side)
   spec longer = copies.rows(skip.side.other())
 
-  require copies.is_clear(skip)
+  require copies.is_clear(skip) and skip.has_no_twins(first, second)
+  require first.size == copies.first.size and second.size == copies.second.size
   require start >= 0 and end >= 0 and start + end <= min(shorter.size, longer.size)
-  require every at in 0..start { longer[at] == shorter[at] }
-  require every back in 1..=end { longer[longer.size - back] == shorter[shorter.size - back] }
+  require every at in 0..start { first[at] == second[at] }
+  require every back in 1..=end { first[first.size - back] == second[second.size - back] }
 
   claim start <= skip.row <= shorter.size <= longer.size
   claim end == 0
