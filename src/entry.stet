@@ -57,6 +57,10 @@ pub fn Entry.meaning(self) -> read Entry {
   if @stands_for is some(above) { above.value } else { self }
 }
 
+pub fn Entry.label(self) -> Text {
+  if @stands_for is some(above) { "{@text} ({above.text})" } else { @text }
+}
+
 fn says_ditto(key: Str) -> Bool { key == ditto_mark or key is "do" | "do." | "ditto" }
 
 fn says_unreadable(key: Str) -> Bool { key.contains("unreadable") or key.contains("illegible") }

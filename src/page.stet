@@ -82,7 +82,7 @@ pub fn Page.is_charged(self, difference: Size, side: Side) -> Bool {
   claim if @rulings[difference] == :right(side) { not result }
   claim if @rulings[difference] is some(:reading(text))
       and @difference(difference).what is :cell(cell) {
-    if cell.entry(side).key == Entry(text).key { not result }
+    if cell.entry(side).meaning().key == Entry(text).key { not result }
   }
 
   // A volunteer whose row or readable entry is ruled against is charged.

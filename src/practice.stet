@@ -65,7 +65,7 @@ fn describe(page: Page, at: Size, ruling: Ruling, side: Side) -> Mistake {
       column = page.column_of(at)
       Mistake {
         advice: cell_advice(cell, column, typed, right),
-        example: "{place}, {column}: you typed \"{typed.text}\" for \"{right.text}\"",
+        example: "{place}, {column}: you typed \"{typed.label()}\" for \"{right.meaning().text}\"",
       }
     }
   }
@@ -73,7 +73,8 @@ fn describe(page: Page, at: Size, ruling: Ruling, side: Side) -> Mistake {
 
 fn cell_advice(cell: Cell, column: Str, typed: Entry, right: Entry) -> Text {
   if cell.has_slid { return "Keep the {column} column level with its rows" }
-  (wrong, meant) = letters.confused(typed, right) else return "Reread the {column} column"
+  confusion = if cell.has_ditto() { none } else { letters.confused(typed, right) }
+  (wrong, meant) = confusion else return "Reread the {column} column"
   "Watch for \"{meant}\" typed as \"{wrong}\""
 }
 

@@ -20,7 +20,7 @@ pub fn is_charged(side: Side, what: What, ruling: Ruling?) -> Bool {
   claim if ruling == :right(side) or ruling == :illegible { not result }
 
   // Admitting that something is unreadable is never an error, or volunteers would guess.
-  claim if what is :cell(cell) and cell.entry(side).kind is :unreadable { not result }
+  claim if what is :cell(cell) and cell.entry(side).meaning().kind is :unreadable { not result }
 
   // When one of two readable entries, or of two rows, is ruled right, the other one is charged.
   claim if ruling == :right(side.other()) {
@@ -32,8 +32,9 @@ pub fn is_charged(side: Side, what: What, ruling: Ruling?) -> Bool {
   claim if ruling is some(:reading(text)) {
     result
       == (what is :cell(cell)
-        and cell.entry(side).key != Entry(text).key
-        and cell.entry(side).kind is not :unreadable
+        and not (cell.entry(side).is_ditto and Entry(text).is_ditto)
+        and cell.entry(side).meaning().key != Entry(text).key
+        and cell.entry(side).meaning().kind is not :unreadable
         and Entry(text).kind is not :unreadable)
   }
 

@@ -884,6 +884,35 @@ test "a misread surname is one difference, however many pairs of dittos follow i
   expect desk.charges() == charges.map(count => Size(count))
 }
 
+test "a ditto is listed, chosen and charged as the entry that it stands for" {
+  var desk = desk_for(with_surnames("Hall,Hall,Dunn"), with_surnames(`Hall,Hall,"`))
+  screen = desk.press("\r")
+  expect screen.contains("1 open") and screen.contains(`p1:3 surname Dunn " (Hall) one-off`)
+  expect screen.contains(`3 ben " Tom Son`)
+  _ = desk.press(escape)
+
+  (keys, surname, charges) =
+    each(("1", "Dunn", [0, 1]), ("2", "Hall", [1, 0]), ("tHall\r", "Hall", [1, 0]))
+  last = "{tom.replace("Hall", surname)},settled"
+  expect desk.settle_and_save(keys) == files_for("ready", ["{mary},agreed", "{ann},agreed", last])
+  expect desk.charges() == charges.map(count => Size(count))
+}
+
+test "a practice list says what a ditto stood for, and sees no confusion of letters in it" {
+  var desk = desk_for(with_surnames("Hall,Hull,Hall"), with_surnames("Hall,do,Hall"))
+  (key, name, example) =
+    each(("1", "ben", `"do (Hall)" for "Hull"`), ("2", "ada", `"Hull" for "Hall"`))
+  _ = desk.press("\r{key}")
+  expect desk.examples(name) == ["surname: you typed {example}"]
+  expect io.read_text("census/review/practice/{name}.txt").contains("Reread the surname column")
+}
+
+test "a ditto that stands for a mark can't be chosen, and isn't charged" {
+  var desk = desk_for(family, with_surnames(`H?ll,",Hall`))
+  expect desk.press("\r{down}2").contains(`p1:2 surname Hall " (H?ll) hard handwriting`)
+  expect desk.press("1").contains("✓ ada is right") and desk.charges() == [0, 0]
+}
+
 test "dittos for a misread surname aren't a pattern, and match once it's corrected" {
   var desk = desk_for(family, with_surnames(`Hull,","`))
   expect desk.press("").contains("3 open") and desk.app.archive.report.patterns.is_empty()

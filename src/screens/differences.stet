@@ -78,7 +78,7 @@ fn list(places: [Place], selected: Size, report: Report) -> Size {
 }
 
 fn typed(page: Page, found: Difference, side: Side) {
-  if found.what is :cell(cell) { return label_or_blank(cell.entry(side).text) }
+  if found.what is :cell(cell) { return label_or_blank(cell.entry(side).label()) }
 
   row = page.comparison.row(found.line, side) else return ui.label("(no row)", style: widgets.dim)
   var texts = List<Str>()

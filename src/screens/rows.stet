@@ -40,7 +40,7 @@ pub fn show(page: Page, found: Difference) {
 
 // Entries that the grid cuts short may differ only in what's been cut.
 fn spell_out(cell: Cell) {
-  texts = Side.all.map(side => cell.entry(side).text)
+  texts = Side.all.map(side => cell.entry(side).label())
   if texts.all(text => unicode.display_width(text) <= max_cell_width) { return }
 
   for at, text in texts {

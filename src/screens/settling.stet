@@ -10,7 +10,7 @@ pub fn handle_keys(edit app: App, page: Page, at: Size) {
   found = page.difference(at)
   for (key, side) in [(Char('1'), Side.first), (Char('2'), Side.second)] {
     // A mark isn't a reading, so it can't be the right one.
-    is_mark = found.what is :cell(cell) and cell.entry(side).kind is :unreadable
+    is_mark = found.what is :cell(cell) and cell.entry(side).meaning().kind is :unreadable
     if not is_mark and ui.is_pressed(:char(key), help: "is right") {
       app.decide(:settle(page.pairing, page.bookmark(at), :right(side)))
     }
