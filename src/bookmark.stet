@@ -31,6 +31,7 @@ pub fn Bookmark.leads_to(self, later: Bookmark) -> Bool {
     and then.subject.second == now.subject.second
     and then.subject.column == now.subject.column
     and then.subject.is_moved == now.subject.is_moved
+    and if then.ditto is some(key) { now.ditto == key }
 
   // While both copies just grow, a bookmark leads to the same column of the same two rows.
   claim if first_grew
@@ -68,6 +69,7 @@ pub fn Moves.lead(self, then: Spot, now: Spot) -> Bool {
     and allows(@first, then.first_row, now.first_row)
     and allows(@second, then.second_row, now.second_row)
     and then.subject.reads_like(now.subject)
+    and (then.ditto is none or then.ditto == now.ditto)
 }
 
 fn vouches(places: [Size?], then: Size?, now: Size?) -> Bool {

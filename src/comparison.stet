@@ -228,6 +228,7 @@ pub fn Comparison.new(first: Frozen<PageCopy>, second: Frozen<PageCopy>) -> Comp
         },
         first_row,
         second_row,
+        ditto: what.ditto_key(),
       },
     }))
   }

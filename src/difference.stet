@@ -42,7 +42,13 @@ pub fn Subject.reads_like(self, other: Subject) -> Bool {
 }
 
 // The numbers are positions among a copy's rows. A copy that lacks the row has none.
-pub data Spot { subject: Subject, first_row: Size?, second_row: Size? }
+pub data Spot {
+  subject: Subject,
+  first_row: Size?,
+  second_row: Size?,
+  // The key of what the cell's ditto stands for. Earlier versions didn't save it.
+  ditto: Text? = none,
+}
 
 pub data Difference { line: Size, what: What, spot: Spot }
 
@@ -60,6 +66,13 @@ pub fn What.subject_column(self) -> Size {
 }
 
 pub fn What.is_moved_value(self) -> Bool { self is :cell(cell) and cell.moved_to is not none }
+
+// Two dittos match, so a difference has one at most.
+pub fn What.ditto_key(self) -> Text? {
+  :cell(cell) = self else return none
+  typist = try Side.all.first_where(side => cell.entry(side).is_ditto)
+  cell.entry(typist).meaning().key
+}
 
 pub fn What.covers(self, side: Side, column: Int) -> Bool {
   match self {

@@ -960,6 +960,36 @@ test "an entry that only ends with a ditto isn't one" {
   expect desk.press("\r").contains("p1:3 birthplace Kent Hythe do one-off")
 }
 
+test "a ruling on a ditto lapses while the ditto stands for something else" {
+  var desk = desk_for(with_surnames("Hall,Dunn,Dunn"), with_surnames(`Hall,",Dunn`))
+  expect desk.press("\r2").contains(`" (Hall) ✓ ben is right`)
+
+  retype("ben", with_surnames(`Hill,",Dunn`))
+  expect desk.wait().contains(`" (Hill) one-off`) and desk.charges() == [0, 0]
+
+  retype("ben", with_surnames(`HALL,",Dunn`))
+  expect desk.wait().contains(`" (HALL) ✓ ben is right`)
+}
+
+// What the last version saved when Ada was ruled right about Ann's surname, and Ben about Tom's.
+const ditto_decisions = `{"settled":[[{"page":"p1","first":"ada","second":"ben"},`
+  + `[[{"first":[1014495443,3215156565,2325399510],"second":[1014495443,2099864917,3499345878]},`
+  + `[[{"subject":{"first":"hall\tann\tdaur\tf\t9\tscholar\tkent",`
+  + `"second":"\"\tann\tdaur\tf\t9\tscholar\tkent","repeat":0,"column":0,"is_moved":false},`
+  + `"first_row":1,"second_row":1},{"right":"first"}],`
+  + `[{"subject":{"first":"dunn\ttom\tson\tm\t5\tscholar\tkent",`
+  + `"second":"\"\ttom\tson\tm\t5\tscholar\tkent","repeat":0,"column":0,"is_moved":false},`
+  + `"first_row":2,"second_row":2},{"right":"second"}]]]]]],"rulings":[],"acknowledged":[]}`
+
+test "an earlier version's ruling on a ditto applies unless the cell now matches" {
+  io.make_folders("census/review")
+  io.save("census/review/decisions.json", ditto_decisions)
+  var desk = desk_for(with_surnames("Hall,Hall,Dunn"), with_surnames(`Hall,","`))
+  expect desk.charges() == [1, 0]
+  expect desk.settle_and_save("")
+    == files_for("ready", ["{mary},agreed", "{ann},agreed", "{tom},settled"])
+}
+
 type Action = use(event: u8) | cut_file(lines: u8)
 
 test "any keys work on a screen of any size, while a file changes" (
