@@ -44,6 +44,7 @@ Where the files can be read either way, rule 1 outranks rule 8, and rule 3 outra
 - A saved ruling that a marked line was skipped or added stops applying once the line is paired. One that chose a blank that's now covered stays settled, and charges nobody.
 - Rulings on rows that were taken for two skips stop applying once the rows are paired line for line.
 - A saved ruling on a cell beside a shift stops applying if that cell is now one of the moved values, and the value begins open.
+- A ditto under a cell that's after its row's closing mark stands for `?`, whatever the other copy has there.
 - A ruling that was saved before dittos stood for anything applies while its cell is still a difference, whatever the ditto stands for.
 - An unreadable entry can't be ruled right, nor can a ditto that stands for one. A typed reading that matches neither of two readable entries charges both volunteers.
 - A typed reading that's a ditto charges neither a ditto, nor an entry that either copy has on the line above.

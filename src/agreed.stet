@@ -17,7 +17,14 @@ pub table Basis | title: Str {
 data Settled { what: What, ruling: Ruling }
 
 // A line that's kept, with all its differences. A copy that lacks the row has no entries.
-pub type AgreedLine { first: [Entry], second: [Entry], settled: List<Settled>, columns: Size }
+pub type AgreedLine {
+  first: [Entry],
+  second: [Entry],
+  settled: List<Settled>,
+  columns: Size,
+  // For each side, whether the other was ruled right about the last row that it skipped.
+  may_borrow: [Bool; 2],
+}
 
 // Returns the page's lines in order, without those that were ruled out.
 pub fn lines(page: Page) -> List<AgreedLine> {
@@ -29,7 +36,7 @@ pub fn lines(page: Page) -> List<AgreedLine> {
   claim every at, line in result { line.is_from(page, numbers[at]) }
 
   by_line = settled_by_line(page)
-  var kept = List<AgreedLine>()
+  var kept = List<AgreedLine>(), may_borrow = [false; 2]
   for number, settled in by_line {
     invariant kept.size == kept_lines(page, number).size
     invariant every at, line in kept { line.is_from(page, kept_lines(page, number)[at]) }
@@ -42,12 +49,17 @@ pub fn lines(page: Page) -> List<AgreedLine> {
     }
 
     prove is_left_out == is_ruled_out(page, number)
+    if settled is [one] and one.what is :omission(side) {
+      may_borrow[Int(side)] = one.ruling == :right(side.other())
+    }
+
     if is_left_out { continue }
     kept.push(AgreedLine {
       first: page.comparison.entries_on(number, :first),
       second: page.comparison.entries_on(number, :second),
       settled,
       columns: page.columns.size,
+      may_borrow,
     })
   }
 
@@ -268,6 +280,10 @@ fn AgreedLine.matching(self, first_column: Int, second_column: Int) -> Entry {
   if compare(ours, theirs) is :different | :unreadable {
     panic("cells that don't match are a difference")
   }
+
+  // Only one volunteer typed a borrowed value, so it takes a ruling for the row that it came from.
+  if ours.is_borrowed and not @may_borrow[Int(Side.first)] { return ours }
+  if theirs.is_borrowed and not @may_borrow[Int(Side.second)] { return theirs }
 
   if ours.is_ditto and not theirs.is_ditto { theirs } else { ours }
 }

@@ -181,6 +181,16 @@ test "dittos follow a skipped row unless it's ruled out" {
   expect surnames(ada, ben, [:illegible]) == "Hall,~,~,~"
 }
 
+test "a value that a ditto borrowed is written only if the skipped row is" {
+  (spelled, dittoed) = ("Hall,Dunn,Dunn,DUNN", `Hall,-,",do`)
+  (ada, ben, for_typist, for_skipper) =
+    each((spelled, dittoed, for_ada, for_ben), (dittoed, spelled, for_ben, for_ada))
+  expect surnames(ada, ben, [for_typist]) == spelled
+  expect surnames(ada, ben, [for_skipper]) == "Hall,Hall,Hall"
+  expect surnames(ada, ben, [:illegible]) == "Hall,~,~,~"
+  expect surnames("Hall,Hall,Hall,Dunn", `-,",do,Dunn`, [for_ben]) == `",do,Dunn`
+}
+
 test "a ditto in a skipped row follows what's agreed above it" {
   expect surnames(`Hull,",","`, `Hall,-,","`, [for_ben, for_ada]) == "Hall,Hall,Hall,Hall"
 }

@@ -135,7 +135,7 @@ pub fn Comparison.new(first: Frozen<PageCopy>, second: Frozen<PageCopy>) -> Comp
   }
 
   width = max(widest(first.rows), widest(second.rows))
-  (first_read, second_read) = (ditto.resolved(first), ditto.resolved(second))
+  var first_read = ditto.resolved(first), second_read = ditto.resolved(second)
   var first_rows = padded(first_read.rows, width), second_rows = padded(second_read.rows, width)
   steps =
     align(first_rows, second_rows, first.rows, second.rows, first.is_finished, second.is_finished)
@@ -154,6 +154,12 @@ pub fn Comparison.new(first: Frozen<PageCopy>, second: Frozen<PageCopy>) -> Comp
     lines,
   )
   proof lineup.paired_start_shows(steps, lines, first.rows.size, second.rows.size)
+  if lines.any(line => line is :missing(_, _)) {
+    ditto.bridge_skips(edit first_read, :first, second_read.rows, lines)
+    ditto.bridge_skips(edit second_read, :second, first_read.rows, lines)
+    (first_rows, second_rows) = (padded(first_read.rows, width), padded(second_read.rows, width))
+  }
+
   pairs = lines.filter_map(line => if line is :paired(i, j) { (i, j) } else { none })
   mostly_covered = cover_pairs(lines, edit first_rows, edit second_rows)
   prove every line in lines {

@@ -441,3 +441,27 @@ test "the spellings of a ditto aren't distinct values that make two skips a slid
   expect Comparison(typed(ada.map(line => Text(line))), typed(ben.map(line => Text(line)))).found()
     == [:omission(:second), :omission(:first)]
 }
+
+test "dittos below a skipped row match its entry or their own, until their run ends" {
+  people = ["John,Head,40", "Hugh,Head,60", "Mary,Wife,58", "Ann,Daur,19", "Tom,Son,15"]
+  (ada, ben, expected) = each(
+    ("Hall,Dunn,Dunn,Dunn,Dunn", `Hall,-,",",do`, ""),
+    ("Hall,Dunn,Hall,Hall,Hall", `Hall,-,",",do`, ""),
+    ("Hall,Dunn,Dann,Dunn,Dunn", `Hall,-,",",do`, `Dann/" (Hall)`),
+    ("Hall,Dunn,Dunn,Shaw,Dunn", `Hall,-,",Shaw,do`, "Dunn/do (Shaw)"),
+    (`Hall,Dunn,",Shaw,"`, "Hall,-,Hall,Shaw,Shaw", `" (Dunn)/Hall`),
+  )
+  rows = [ada, ben].map(column => {
+    cells = column.split(',').list()
+    List.filled_by(5, at => "{cells[at]},{people[at]}").filter(line => not line.starts_with("-"))
+  })
+
+  found = Comparison(typed(rows[0]), typed(rows[1])).found()
+  expect found[0] == :omission(:second)
+  listed = found[1..].map(what => match what {
+    :cell(cell) => "{cell.first.label()}/{cell.second.label()}"
+    else => "a row"
+  })
+
+  expect listed.join(" ") == expected
+}

@@ -1,5 +1,7 @@
 // Works out what each ditto on a page stands for.
-import ./entry { Entry, Row }
+import ./difference { Side }
+import ./entry { Entry, Row, compare }
+import ./lineup { Line }
 import ./mark
 import ./transcript { PageCopy }
 
@@ -26,4 +28,25 @@ fn row_under(row: [Entry], above: [Entry]) -> Row {
 // A cell after a row's closing mark wasn't read, so it isn't a blank.
 fn entry_in(row: [Entry], column: Size) -> Entry {
   if mark.ends_before(row, column) { Entry("?") } else { row.get(column) else Entry.blank() }
+}
+
+// A skip mustn't spoil the rows below it. So a ditto whose run goes up to a row that this side
+// skipped stands for the other copy's entry in that row, if that's what it takes to match.
+pub fn bridge_skips(edit page: Frozen<PageCopy>, side: Side, other: [Row], lines: [Line]) {
+  var skipped = Row()  // Each of its entries is blanked when the run below it ends.
+  for line in lines {
+    if line is :missing(absent, row) and absent == side { skipped = other[row] }
+    own = line.position(side) else continue
+    for column in 0..skipped.size {
+      cell = entry_in(page.rows[own], column)
+      if not cell.is_ditto {
+        skipped[column] = Entry.blank()
+      } else if line.position(side.other()) is some(row)
+          and other[row].get(column) is some(facing)
+          and compare(cell, facing) is :different | :unreadable
+          and compare(skipped[column], facing) is :confirmed {
+        page.edit_value(edited => edited.rows[own][column] = cell.borrowing(skipped[column]))
+      }
+    }
+  }
 }

@@ -13,6 +13,8 @@ pub type Entry {
   // A ditto's text, key and kind are its own, so one that stands for a mark covers no other cell.
   pub readonly is_ditto: Bool = false,
   pub readonly stands_for: Frozen<Entry>? = none,
+  // It stands for an entry of the other copy, in a row that its own typist skipped.
+  pub readonly is_borrowed: Bool = false,
 }
   claim @kind is :unreadable or (@kind is :blank) == @key.is_empty()
   claim if @is_ditto { @kind is :value } else { @stands_for is none }
@@ -50,6 +52,12 @@ pub fn Entry.under(self, above: Entry) -> Entry {
 
   if above.is_ditto { return Entry { ..self, stands_for: above.stands_for } }
   Entry { ..self, stands_for: if above.kind is :blank { none } else { Frozen.of(above) } }
+}
+
+pub fn Entry.borrowing(self, skipped: Entry) -> Entry {
+  require @is_ditto
+
+  Entry { ..@under(skipped), is_borrowed: true }
 }
 
 // Returns what a ditto stands for, or else the entry itself.
