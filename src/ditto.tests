@@ -1,4 +1,7 @@
-import ./fixtures { row }
+import random
+import ./agreed
+import ./difference { What }
+import ./fixtures { page_text, pages_of, row }
 
 // Spaces separate the rows.
 fn spelled_out(page: Str) -> Text {
@@ -27,4 +30,75 @@ test "a ditto under a mark, or under a cell after a closing mark, stands for a m
 
 test "a ditto that stands for a mark doesn't close its row" {
   expect spelled_out(`Ann,C?ok,Kent Tom," Sue,Maid,do`) == "Ann,C?ok,Kent Tom,C?ok Sue,Maid,do"
+}
+
+const names: List<Text> = ["John", "Arthur", "Edward", "Hugh", "Reuben", "Susan", "Mary", "Clara"]
+const spellings: List<Text> = [`"`, "do", "Do.", "DITTO"]
+
+// The columns that follow a name and an age.
+const choices: List<List<Text>> = [
+  ["Turner", "Bunce", "Hall"],
+  ["Head", "Son", "Daur"],
+  ["M", "F"],
+  ["Scholar", "Miner", ""],
+  ["Kent", "Devon"],
+]
+
+// Names and ages differ, and most of the other entries repeat the one above.
+fn drawn_page(edit rng: random.Rng) -> List<List<Text>> {
+  var people = names, ages = List.filled_by(60, age => "{age + 1}"), rows = List<List<Text>>()
+  rng.shuffle(edit people)
+  rng.shuffle(edit ages)
+  var details = choices.map(values => values[0])
+  for at in 0..2 + rng.below(names.size - 1) {
+    is_new_household = rng.below(4) == 0
+    for column, values in choices {
+      if is_new_household or rng.below(4) == 0 { details[column] = values[rng.below(values.size)] }
+    }
+
+    rows.push([people[at], ages[at]] + details)
+  }
+
+  rows
+}
+
+// The volunteer types a ditto for none, half or all of the entries that repeat.
+fn dittoed(original: [List<Text>], edit rng: random.Rng) -> List<Text> {
+  habit = rng.below(3)
+  var rows = copy original
+  for at in 1..rows.size {
+    for column, text in original[at] {
+      if text != "" and text == original[at - 1][column] and rng.below(2) < habit {
+        rows[at][column] = spellings[rng.below(spellings.size)]
+      }
+    }
+  }
+
+  rows.map(cells => cells.join(","))
+}
+
+// These are always the same pages, since lining up goes by likeness.
+const drawn_pages = 500
+
+test "however each volunteer dittos a page, a skip is its only difference" {
+  var rng = random.new(u64(each(0..drawn_pages)))
+  original = drawn_page(edit rng)
+
+  // The last of these lines isn't on the page, so that's no skip.
+  for skipped in 0..=original.size {
+    skipper = Side.all[rng.below(2)]
+    var copies = [dittoed(original, edit rng), dittoed(original, edit rng)], paired = copy original
+    if skipped < original.size {
+      _ = copies[Int(skipper)].remove(skipped)
+      _ = paired.remove(skipped)
+    }
+
+    files = copies.map(rows => page_text("p1", rows))
+    var page = copy pages_of([("ada", files[0]), ("ben", files[1])], :right(skipper.other()))["p1"]
+    page.columns = ["name", "age", "surname", "relation", "sex", "job", "born"]
+    expect page.comparison.differences.map(found => found.what)
+      == List.filled(original.size - paired.size, What.omission(skipper))
+    expect page.comparison.tally().confirmed == paired.sum(cells => cells.count(text => text != ""))
+    expect agreed.texts(agreed.lines(page)) == original
+  }
 }
