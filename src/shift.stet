@@ -161,10 +161,10 @@ fn moved_right(row: [Entry], moved: [Entry], offset: Int) -> Shift? {
 // A run of equal values shows that it has moved only at its ends, so it counts as one value.
 // Returns its last column, if such a run begins at `start`.
 fn moved_run(row: [Entry], moved: [Entry], start: Int, offset: Int) -> Int? {
-  if is_same(row[start], moved[start]) { return none }
-
   var at = start
   while at + offset < row.size and is_same(row[at], moved[at + offset]) {
+    // This is inside the loop because few cells get so far, and lining up tries them all.
+    if at == start and is_same(row[at], moved[at]) { return none }
     if not is_same(row[at + offset], moved[at + offset]) { return at }
     at += offset
   }
