@@ -62,14 +62,27 @@ def check(folder, pages, rows, unread_share=0):
         wait_for(keyboard, f" {differences - 1:,} open")
 
 
-def check_saving(folder, pages, rows):
-    """Both copies have the original, except that Ben misreads the first surname."""
+def with_dittos(lines, ditto):
+    """Returns a file's rows, with this ditto, if any, for each entry that repeats on its page."""
+    rows = [line.split(",") for line in lines]
+    typed = rows[:1]
+    for above, (page, *cells) in zip(rows, rows[1:]):
+        if ditto and page == above[0]:
+            cells = [ditto if cell and cell == top else cell for cell, top in zip(cells, above[1:])]
+        typed.append([page] + cells)
+    return typed
+
+
+def check_saving(folder, pages, rows, dittos=(None, None)):
+    """Both copies have the original, except that Ben misreads the first age."""
     rng = random.Random(1881)
     names = [f"f{number:04}" for number in range(pages)]
     lines = [",".join([name] + row) for name in names for row in made_up_archive.original_page(rng, rows)]
-    typed = "".join(f"{line}\n" for line in lines) + "[end]\n"
+    ada, ben = (with_dittos(lines, ditto) for ditto in dittos)
+    ben[0][5] += "0"
     os.makedirs(f"{folder}/volunteers")
-    for volunteer, text in [("ada", typed), ("ben", typed.replace(",", ",X", 1))]:
+    for volunteer, typed in [("ada", ada), ("ben", ben)]:
+        text = "".join(",".join(row) + "\n" for row in typed) + "[end]\n"
         pathlib.Path(folder, "volunteers", f"{volunteer}.csv").write_text(made_up_archive.HEADER + text)
 
     with running(folder) as keyboard:
@@ -96,3 +109,5 @@ check("many-marked-pages", 2000, 50, unread_share=0.05)
 check("one-long-marked-page", 1, 2000, unread_share=0.05)
 check_saving("many-ready-pages", 2000, 50)
 check_saving("one-long-ready-page", 1, 2000)
+check_saving("many-dittoed-pages", 2000, 50, dittos=('"', "do"))
+check_saving("one-long-dittoed-page", 1, 2000, dittos=(None, '"'))
