@@ -1,6 +1,6 @@
 // Merges the two copies of a settled page and its rulings into one text.
 import ./difference { Cell, Side, What }
-import ./entry { Entry, compare }
+import ./entry { Entry, are_confirmed, compare }
 import ./mark
 import ./page { Page }
 import ./ruling { Ruling }
@@ -40,6 +40,8 @@ pub fn lines(page: Page) -> List<AgreedLine> {
   for number, settled in by_line {
     invariant kept.size == kept_lines(page, number).size
     invariant every at, line in kept { line.is_from(page, kept_lines(page, number)[at]) }
+    invariant if may_borrow[0] { is_last_skip_kept(page, :first, number) }
+    invariant if may_borrow[1] { is_last_skip_kept(page, :second, number) }
 
     is_left_out = settled.any(one => one.rules_out_row())
     prove every at, found in page.comparison.differences {
@@ -49,8 +51,9 @@ pub fn lines(page: Page) -> List<AgreedLine> {
     }
 
     prove is_left_out == is_ruled_out(page, number)
-    if settled is [one] and one.what is :omission(side) {
-      may_borrow[Int(side)] = one.ruling == :right(side.other())
+    if page.comparison.lines[number] is :missing(side, _) {
+      may_borrow[Int(side)] =
+        settled.has(Settled { what: :omission(side), ruling: :right(side.other()) })
     }
 
     if is_left_out { continue }
@@ -86,9 +89,26 @@ spec fn AgreedLine.is_from(self, page: Page, number: Int) -> Bool {
   @columns == page.columns.size
     and page.comparison.has_on(number, :first, @first)
     and page.comparison.has_on(number, :second, @second)
+    and (if @may_borrow[0] { is_last_skip_kept(page, :first, number + 1) })
+    and (if @may_borrow[1] { is_last_skip_kept(page, :second, number + 1) })
     and every one: Settled {
       @settled.has(one) == is_shown(page, number, one, page.rulings.size)
     }
+}
+
+// The other side was ruled right about the last row that this one skipped above line `end`.
+spec fn is_last_skip_kept(page: Page, side: Side, end: Int) -> Bool {
+  if end <= 0 { return false }
+  if not (page.comparison.lines.get(end - 1) is some(:missing(absent, _)) and absent == side) {
+    return is_last_skip_kept(page, side, end - 1)
+  }
+
+  is_shown(
+    page,
+    end - 1,
+    Settled { what: :omission(side), ruling: :right(side.other()) },
+    page.rulings.size,
+  )
 }
 
 // The line has this difference and ruling, among the page's first `count`.
@@ -133,6 +153,11 @@ pub fn AgreedLine.basis(self) -> Basis {
 
 // Returns what's written on each of a page's lines.
 pub fn texts(kept: [AgreedLine]) -> List<List<Text>> {
+  // A ditto follows only the line above it, and the page's first line has none.
+  claim result.size == kept.size and every at, row in result {
+    row == if at == 0 { kept[at].texts([]) } else { kept[at].texts(result[at - 1]) }
+  }
+
   var rows = List<List<Text>>()
   for line in kept {
     rows.push(if rows.last() is some(above) { line.texts(above) } else { line.texts([]) })
@@ -147,13 +172,14 @@ fn AgreedLine.texts(self, above: [Text]) -> List<Text> {
 
   // Nothing is made up, and no mark is written as a value.
   claim every column, text in result {
-    text == "" or text == illegible_text or @vouches_for(column, text)
+    text == "" or text == illegible_text or @vouches_for(column, above.get(column), text)
   }
 
   // Nor is a value lost that no difference is about.
   claim every column, text in result {
     if @first.get(column) is some(ours) and ours.kind is :value and not @is_disputed(column) {
-      text == ours.text
+      @both_typed(column, column, above.get(column), text)
+        or (text == illegible_text and @dittos_a_mark(column, above))
     }
   }
 
@@ -172,32 +198,69 @@ spec fn AgreedLine.is_disputed(self, column: Int) -> Bool {
   any one in @settled { one.what.covers(:first, column) }
 }
 
+spec fn AgreedLine.dittos_a_mark(self, column: Int, above: [Text]) -> Bool {
+  (@first.get(column)?.is_ditto == true or @second.get(column)?.is_borrowed == true)
+    and above.get(column) is some(top)
+    and Entry(top).kind is :unreadable
+}
+
 // Both volunteers typed this value, in this column or where a shift has it, or a ruling gives it.
-spec fn AgreedLine.vouches_for(self, column: Int, text: Str) -> Bool {
-  @both_typed(column, column, text) or any one in @settled {
+// `above` is what's written in this column of the line above.
+spec fn AgreedLine.vouches_for(self, column: Int, above: Text?, text: Str) -> Bool {
+  @both_typed(column, column, above, text) or any one in @settled {
     match one.what {
       :cell(cell) => (cell.column == column or cell.column_in(:second) == column)
-        and is_value(one.ruling.entry_for(cell), text)
-      :omission(_) => @has_chosen(one.ruling, column, text)
+        and if one.ruling is :right(side) {
+          is_value(cell.entry(side).meaning(), text)
+        } else {
+          reads_as(one.ruling.entry_for(cell), above, text)
+        }
+      :omission(_) => @has_chosen(one.ruling, column, above, text)
       :shift(span) => span.covers(column)
-        and (@has_chosen(one.ruling, column, text)
-          or @both_typed(column - span.offset, column, text))
+        and (@has_chosen(one.ruling, column, above, text)
+          or @both_typed(column, column + span.offset, above, text)
+          or @both_typed(column - span.offset, column, above, text))
     }
   }
 }
 
-spec fn AgreedLine.both_typed(self, first_column: Int, second_column: Int, text: Str) -> Bool {
-  @first.get(first_column) is some(ours)
-    and @second.get(second_column) is some(theirs)
-    and is_value(ours, text)
-    and theirs.kind is :value
-    and theirs.key == ours.key
+// The entries match. One that's spelled out is written, unless the other is a ditto that may not
+// borrow it.
+spec fn AgreedLine.both_typed(
+  self,
+  first_column: Int,
+  second_column: Int,
+  above: Text?,
+  text: Str,
+) -> Bool {
+  (some(ours), some(theirs)) =
+    (@first.get(first_column), @second.get(second_column)) else return false
+  if ours.is_ditto and theirs.is_ditto {
+    return reads_as(ours, above, text) or reads_as(theirs, above, text)
+  }
+
+  is_ours = if ours.is_ditto {
+    ours.is_borrowed and not @may_borrow[0]
+  } else {
+    not theirs.is_borrowed or @may_borrow[1]
+  }
+
+  are_confirmed(ours, theirs) and reads_as(if is_ours { ours } else { theirs }, above, text)
 }
 
-spec fn AgreedLine.has_chosen(self, ruling: Ruling, column: Int, text: Str) -> Bool {
+spec fn AgreedLine.has_chosen(self, ruling: Ruling, column: Int, above: Text?, text: Str) -> Bool {
   :right(side) = ruling else return false
   row = if side is :first { @first } else { @second }
-  row.get(column) is some(cell) and is_value(cell, text)
+  row.get(column) is some(cell) and reads_as(cell, above, text)
+}
+
+// A ditto is the value that's written above it, if there's one.
+spec fn reads_as(cell: Entry, above: Text?, text: Str) -> Bool {
+  if cell.is_ditto and above is some(top) and Entry(top).is_written_out() {
+    is_value(Entry(top), text)
+  } else {
+    is_value(cell, text)
+  }
 }
 
 spec fn is_value(cell: Entry, text: Str) -> Bool { cell.kind is :value and cell.text == text }
@@ -218,9 +281,13 @@ pub fn AgreedLine.has_extra_column(self) -> Bool {
 }
 
 fn AgreedLine.entry(self, column: Size, above: [Text]) -> Entry {
-  claim if result.kind is :value { @vouches_for(column, result.text) }
+  claim if result.kind is :value { @vouches_for(column, above.get(column), result.text) }
   claim if @first.get(column) is some(ours) and ours.kind is :value and not @is_disputed(column) {
-    result == ours
+    if result.kind is :value {
+      @both_typed(column, column, above.get(column), result.text)
+    } else {
+      result.kind is :unreadable and @dittos_a_mark(column, above)
+    }
   }
 
   // A shift is listed before the values that it moved.
@@ -246,6 +313,8 @@ fn ruled(cell: Cell, ruling: Ruling, column: Size, above: [Text]) -> Entry {
 
 // Any other ditto follows what's agreed above it, and stays as it was typed if that's nothing.
 fn spelled_out(cell: Entry, column: Size, above: [Text]) -> Entry {
+  claim if result.kind is :value { reads_as(cell, above.get(column), result.text) }
+
   if cell.is_ditto and above.get(column) is some(text) {
     cell.under(Entry(text)).meaning()
   } else {
@@ -255,6 +324,10 @@ fn spelled_out(cell: Entry, column: Size, above: [Text]) -> Entry {
 
 // Returns the entry in one of a shift's columns, as the copy that was ruled right has them.
 fn AgreedLine.shifted(self, span: Shift, side: Side, column: Size, above: [Text]) -> Entry {
+  proved require span.covers(column)
+    and @settled.has(Settled { what: :shift(span), ruling: :right(side) })
+  claim if result.kind is :value { @vouches_for(column, above.get(column), result.text) }
+
   for one in @settled {
     if one.what is :cell(cell) and cell.column_in(side) == column {
       return ruled(cell, one.ruling, column, above)

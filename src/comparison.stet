@@ -3,7 +3,7 @@ import ./align { Copies, Skip, align, lacks_only }
 import ./bookmark { Snapshot }
 import ./difference { Cell, Difference, Side, Spot, Subject, What }
 import ./ditto
-import ./entry { Entry, Row, Tally, are_confirmed, compare, is_blank }
+import ./entry { Entry, Row, Tally, are_confirmed, compare, is_blank, is_ditto_match }
 import ./lineup {
   Line, holds_each_row, is_one_plain_skip, misses_only_passed_lines, shows_just, to_lines,
 }
@@ -33,6 +33,11 @@ pub type Comparison {
   claim misses_only_passed_lines(@lines, :first, @first.is_finished)
   claim misses_only_passed_lines(@lines, :second, @second.is_finished)
   claim every found in @differences { fits_its_line(found, @lines) }
+  // A ditto takes its value from this page alone.
+  claim ditto.is_reading(@first.rows, @first_read.rows, @second.rows)
+  claim ditto.is_reading(@second.rows, @second_read.rows, @first.rows)
+  // A ditto and the value that it stands for are never a difference, and nor are two dittos.
+  claim every found in @differences { not splits_a_ditto(found.what) }
   // A cell's difference has the entries that were typed, unless a mark covers them.
   claim every found in @differences { has_own_entries(found, @first_read.rows, @second_read.rows) }
   // A moved value has another subject than its shift, so no ruling is about them both.
@@ -59,6 +64,10 @@ spec fn fits_its_line(found: Difference, lines: [Line]) -> Bool {
       :missing(side, _) => found.what == :omission(side)
       :not_reached(_, _) => false
     }
+}
+
+spec fn splits_a_ditto(what: What) -> Bool {
+  what is :cell(cell) and is_ditto_match(cell.first, cell.second)
 }
 
 spec fn has_own_entries(found: Difference, first: [Row], second: [Row]) -> Bool {
@@ -93,6 +102,8 @@ spec fn is_match(first: [Entry], second: [Entry], column: Int) -> Bool {
 spec fn are_one_value(first: [Entry], column: Int, second: [Entry], other: Int) -> Bool {
   first.get(column) is some(ours)
     and second.get(other) is some(theirs)
+    and ours.kind is :value
+    and theirs.kind is :value
     and are_confirmed(ours, theirs)
 }
 
@@ -123,7 +134,7 @@ pub fn Comparison.new(first: Frozen<PageCopy>, second: Frozen<PageCopy>) -> Comp
     every skipped in 0..max(first.rows.size, second.rows.size) {
       if lacks_only(first.rows, second.rows, skipped)
           or lacks_only(second.rows, first.rows, skipped) {
-        is_one_plain_skip(result.lines, copies.first, copies.second)
+        is_one_plain_skip(result.lines, first.rows, second.rows)
       }
     }
   }
@@ -155,8 +166,13 @@ pub fn Comparison.new(first: Frozen<PageCopy>, second: Frozen<PageCopy>) -> Comp
   )
   proof lineup.paired_start_shows(steps, lines, first.rows.size, second.rows.size)
   if lines.any(line => line is :missing(_, _)) {
+    spec before = (first_read.rows, second_read.rows)
     ditto.bridge_skips(edit first_read, :first, second_read.rows, lines)
     ditto.bridge_skips(edit second_read, :second, first_read.rows, lines)
+    proof ditto.bridged_is_reading(first.rows, before.0, first_read.rows, second.rows, before.1)
+    proof ditto.bridged_is_reading(
+      second.rows, before.1, second_read.rows, first.rows, first_read.rows,
+    )
     (first_rows, second_rows) = (padded(first_read.rows, width), padded(second_read.rows, width))
   }
 
@@ -172,6 +188,7 @@ pub fn Comparison.new(first: Frozen<PageCopy>, second: Frozen<PageCopy>) -> Comp
   var repeats = Map<(Text, Text), Size>()
   for at, line in lines {
     invariant every earlier in differences { fits_its_line(earlier, lines) }
+    invariant every earlier in differences { not splits_a_ditto(earlier.what) }
     invariant every earlier in differences {
       has_own_entries(earlier, first_read.rows, second_read.rows)
     }
@@ -192,6 +209,13 @@ pub fn Comparison.new(first: Frozen<PageCopy>, second: Frozen<PageCopy>) -> Comp
 
     invariant differences.count(found => found.what is :omission(_))
       == lines[..at].count(done => done is :missing(_, _))
+
+    prove if line is :paired(i, j) {
+      every column in 0..width {
+        is_match(first_rows[i], second_rows[j], column)
+          == is_match(first_read.rows[i], second_read.rows[j], column)
+      }
+    }
 
     found: List<What> = match line {
       :paired(i, j) => compare_rows(
@@ -308,7 +332,7 @@ fn compare_rows(
   edit tallies: List<Tally>,
   has_slid: fn(Size) -> Bool,
 ) -> List<What> {
-  claim every what in result { what is not :omission(_) }
+  claim every what in result { what is not :omission(_) and not splits_a_ditto(what) }
   claim every what in result {
     if what is :cell(cell) {
       if cell.moved_to is none {
@@ -374,6 +398,7 @@ fn compare_rows(
 // Compares each value that a shift has moved with the one that it stands for.
 fn compare_moved(span: Shift, first: Row, second: Row) -> List<What> {
   claim are_moves_reported(first, second, span, result)
+  claim every what in result { not splits_a_ditto(what) }
   claim every what in result {
     what is :cell(cell) and cell.moved_to is not none and is_cell_of(first, second, cell)
   }
@@ -398,6 +423,7 @@ spec fn is_reported(first: Row, second: Row, column: Int, found: [What]) -> Bool
   (some(ours), some(theirs)) = (first.get(column), second.get(column)) else return true
   is_match(first, second, column)
     or (ours.kind is :blank and theirs.kind is :blank)
+    or (ours.is_ditto and theirs.is_ditto)
     or any what in found { what.covers(:first, column) }
 }
 
@@ -408,6 +434,7 @@ spec fn are_moves_reported(first: Row, second: Row, span: Shift, found: [What]) 
     other = column + span.offset
     not span.start <= other < span.end
       or are_one_value(first, column, second, other)
+      or (first.get(column)?.is_ditto == true and second.get(other)?.is_ditto == true)
       or ((is_blank(first, column) or is_match(first, second, column))
         and (is_blank(second, other) or is_match(first, second, other)))
       or any what in found {
@@ -460,13 +487,15 @@ pub spec fn Comparison.matching_cells(self) -> Int {
     .sum(column => matches(@lines, @first_read.rows, @second_read.rows, column))
 }
 
-// The volunteer marked this cell of a pair unreadable, or made a mark that covers it.
+// The volunteer marked this cell of a pair unreadable, dittoed a mark, or made one that covers it.
 pub spec fn Comparison.is_marked(self, line: Size, side: Side, cell: Cell) -> Bool {
   some(:paired(i, j)) = @lines.get(line) else return false
-  (some(first), some(second)) = (@first.rows.get(i), @second.rows.get(j)) else return false
+  (some(first), some(second)) =
+    (@first_read.rows.get(i), @second_read.rows.get(j)) else return false
   (own, other) = if side is :first { (first, second) } else { (second, first) }
   (column, facing) = (cell.column_in(side), cell.column_in(side.other()))
-  own.get(column)?.kind == :unreadable or mark.is_covered(own, column, other, facing)
+  (own.get(column) is some(typed) and typed.meaning().kind is :unreadable)
+    or mark.is_covered(own, column, other, facing)
 }
 
 pub fn Comparison.tally(self) -> Tally {

@@ -13,11 +13,11 @@ pub type Entry {
   // A ditto's text, key and kind are its own, so one that stands for a mark covers no other cell.
   pub readonly is_ditto: Bool = false,
   pub readonly stands_for: Frozen<Entry>? = none,
-  // It stands for an entry of the other copy, in a row that its own typist skipped.
+  // It stands for a value that the other copy has, in a row that its own typist skipped.
   pub readonly is_borrowed: Bool = false,
 }
   claim @kind is :unreadable or (@kind is :blank) == @key.is_empty()
-  claim if @is_ditto { @kind is :value } else { @stands_for is none }
+  claim if @is_ditto { @kind is :value } else { @stands_for is none and not @is_borrowed }
   claim if @stands_for is some(top) { top.kind is not :blank and not top.is_ditto }
 
 pub type Row = List<Entry>
@@ -50,14 +50,14 @@ pub fn Entry.is_written_out(self) -> Bool { @kind is not :blank and not @is_ditt
 pub fn Entry.under(self, above: Entry) -> Entry {
   require @is_ditto
 
-  if above.is_ditto { return Entry { ..self, stands_for: above.stands_for } }
-  Entry { ..self, stands_for: if above.kind is :blank { none } else { Frozen.of(above) } }
+  top = if above.is_written_out() { some(Frozen.of(above)) } else { above.stands_for }
+  Entry { ..self, stands_for: top, is_borrowed: false }
 }
 
-pub fn Entry.borrowing(self, skipped: Entry) -> Entry {
+pub fn Entry.borrowing(self, value: Entry) -> Entry {
   require @is_ditto
 
-  Entry { ..@under(skipped), is_borrowed: true }
+  Entry { ..@under(value), is_borrowed: true }
 }
 
 // Returns what a ditto stands for, or else the entry itself.
@@ -77,6 +77,7 @@ pub type Verdict = confirmed | empty | unreadable | different
 
 pub fn compare(first: Entry, second: Entry) -> Verdict {
   claim (result is :confirmed) == are_confirmed(first, second)
+  claim if is_ditto_match(first, second) { result is :confirmed | :empty }
 
   (ours, theirs) = (first.meaning(), second.meaning())
   if first.is_ditto and second.is_ditto {
@@ -100,6 +101,18 @@ pub spec fn are_confirmed(first: Entry, second: Entry) -> Bool {
   } else {
     ours.kind is :value and theirs.kind is :value and ours.key == theirs.key
   }
+}
+
+// They're two dittos, or a ditto and the readable value that it stands for.
+pub spec fn is_ditto_match(first: Entry, second: Entry) -> Bool {
+  (first.is_ditto and second.is_ditto) or is_ditto_for(first, second) or is_ditto_for(second, first)
+}
+
+spec fn is_ditto_for(ditto: Entry, spelled: Entry) -> Bool {
+  ditto.stands_for is some(top)
+    and top.kind is :value
+    and spelled.kind is :value
+    and top.key == spelled.key
 }
 
 pub proof fn a_question_mark_is_never_confirmed(marked: Str, other: Str) {
