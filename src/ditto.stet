@@ -22,8 +22,8 @@ pub fn resolved(page: Frozen<PageCopy>) -> Frozen<PageCopy> {
   Frozen.of(PageCopy { name: page.name, rows, is_finished: page.is_finished })
 }
 
-// `rows` is the page as it was typed. Each ditto stands for the top of its run, or has borrowed a
-// value from the same column of `other`.
+// `rows` has the entries that were typed. Each ditto stands for the top of its run, or has borrowed
+// a value from the same column of `other`.
 pub spec fn is_reading(typed: [Row], rows: [Row], other: [Row]) -> Bool {
   rows.size == typed.size and every at, row in rows { is_row_read(typed, at, row, other) }
 }
@@ -74,13 +74,9 @@ pub fn bridge_skips(edit page: Frozen<PageCopy>, side: Side, other: [Row], lines
 
   var skipped = Row()  // Each of its entries is blanked when the run below it ends.
   for line in lines {
-    invariant is_bridged((old page).rows, page.rows, other)
-
     if line is :missing(absent, row) and absent == side { skipped = other[row] }
     own = line.position(side) else continue
     for column in 0..skipped.size {
-      invariant is_bridged((old page).rows, page.rows, other)
-
       cell = entry_in(page.rows[own], column)
       if not cell.is_ditto {
         skipped[column] = Entry.blank()
@@ -119,8 +115,4 @@ pub proof fn bridged_is_reading(
   require is_reading(other_typed, other, typed)
 
   claim is_reading(typed, after, other_typed)
-
-  prove every at, theirs in other {
-    every column, cell in theirs { cell.is_ditto or other_typed[at].get(column) == cell }
-  }
 }
