@@ -46,6 +46,21 @@ A mark can't say how far it reaches, so the rule has limits:
 - Near a skipped row, a marked line goes with one that the partner marked too, sooner than with a readable neighbor. If the two marks were really for different lines, a row beside them may be paired wrongly.
 - Rarely, while a copy is unfinished, that happens with no skip at all, and a marked line is called skipped.
 
+## Dittos
+
+An entry that's just `"`, `do`, `do.` or `ditto`, in any case, stands for the entry above it in that volunteer's copy of the page. A run of them stands for the entry at its top. On a page's first line, or under a blank, a ditto stands for nothing. The page column and pages.csv know only `"`.
+
+- Against a spelled-out entry, a ditto is compared, chosen and charged as what it stands for, even if that's a mark. It's never a case of a letter confusion. The list of differences shows it as `" (Hall)`, and the rows stay as typed.
+- Two dittos match, whatever they stand for. They're confirmed unless both stand for marks.
+- **Shifts change nothing:** in or under a shifted row, a ditto stands for what its typist has above it in the column where it was typed. So it may differ from a spelled-out entry, and is then settled like any other cell.
+- Below a row that its typist skipped, a run of dittos also matches the other copy's entry in that row.
+
+The rule has limits:
+
+- A name that's spelled Do is taken for a ditto, even in a reading that you type.
+- A shift in a row that's mostly dittos may show as separate cells, if the other copy spells them out.
+- A ditto below a skip that matches neither way is listed, chosen and charged by its own copy's entry above. Use `t` if it should be the skipped row's.
+
 ## Shifted columns
 
 A row whose values are in the wrong columns is one difference, and its ruling says only whose columns are right. It includes the value or blank that was left out or put in.
@@ -106,6 +121,8 @@ On the Pages screen, `w` replaces review/status.csv and review/agreed.csv. Both 
 Each row has its page, every column, and a basis. That's `agreed` for a line with no difference, `one copy` for a row that only one volunteer typed, and otherwise `settled`.
 
 - Where the copies match, it has copy 1's entry. A settled cell has what you chose or typed. A third volunteer's copy adds nothing.
+- Dittos are spelled out. One that matches a spelled-out entry is written as that entry, and one that you chose as what it stands for. A pair of dittos follows what's written on the line above, and so does one in a skipped row, one that a shift put in, or one that you typed. A ditto with nothing to stand for is written as typed.
+- If a ditto matched only because of a row that its typist skipped, and you rule that row out or illegible, it follows the line above too.
 - A skipped row is written if the copy that has it was ruled right, and left out if the other was.
 - A shifted row has the columns of the copy that was ruled right, and each moved value that's a difference follows its own ruling.
 - `[illegible]` stands for a cell, a row or a shift that you ruled illegible, for any mark that's left, and for a cell that lies after the closing mark in every copy that has the row.
@@ -114,7 +131,6 @@ Saving is refused while the folder, a volunteer's file or the decisions can't be
 
 It has some limits:
 
-- A ditto stays a ditto, even if the row that was above it has been ruled out, or a skipped one now comes between them.
 - Entries aren't altered for spreadsheets, which take one that begins with `=` for a formula.
 - Neither file is ever half written, and neither is replaced until both are on the disk. But a crash or a disk error in that last moment can leave one old and one new, until the next `w`.
 
@@ -135,20 +151,22 @@ The numbers are those of the rules in NOTES.md. The proofs begin with the rows t
   - The skip is *clear*, whatever slips, shifts and marks there are, and even if the copies are unfinished. That means that each of the skipper's rows has a partner in the other copy, is fairly like it, and is plainly more like it than any other row, and that no row of the other copy has more than three cells unread. Likeness is by the program's own score, which is only tested.
 - **Each row (2)** of either copy is on exactly one of the page's lines, in the order that it was typed.
 - **The copies.** Each side of a compared page is its own volunteer's copy, as it was last read. When two rows are compared, each cell is a match, a pair of blanks or part of a difference.
+- **Dittos (14, 15).** Each stands for the top of its run in its own copy of the page, or for nothing if that's a blank or there's none, unless it has borrowed a value from the same column of the other copy of that page. No difference in a cell is between two dittos, or between a ditto and the readable value that it stands for.
 - **A shift's values (10).** Once a shift has been found, each value that it moved is the same as the one that it stands for, or is a difference of its own. That leaves out a pair of cells if each is blank or is matched in its own column. A ruling on a shift never applies to a moved value, nor the other way round.
-- **Charges (3, 11).** A difference with no ruling, or one that's ruled illegible, is charged to nobody. Nobody is charged who was ruled right, or whose entry matches a typed reading. Someone whose readable entry differs from the readable one that was chosen or typed is charged. A volunteer's total is just the charges to their own side of each page, and with no rulings there are no mistakes to practice.
-- **The confirmed figures (4, 9)** of a page, and of the whole archive, are never more than the paired cells in which both volunteers typed the same readable value. On a page with no shifted row, the figure is exactly that. An entry with a `?` is never readable.
+- **Charges (3, 11).** A difference with no ruling, or one that's ruled illegible, is charged to nobody. Nobody is charged who was ruled right, or whose entry matches a typed reading. Someone whose readable entry differs from the readable one that was chosen or typed is charged, unless what was typed is a ditto. A volunteer's total is just the charges to their own side of each page, and with no rulings there are no mistakes to practice.
+- **The confirmed figures (4, 9)** of a page, and of the whole archive, are never more than the paired cells in which both volunteers typed or dittoed the same readable value, or typed two dittos that aren't both for marks. On a page with no shifted row, the figure is exactly that. An entry with a `?` is never readable.
 - **A row that hasn't been reached (5).** A line that a copy lacks is an omission just if that copy is finished or has a row on a later line. An unfinished copy has no omissions if it's the same as the start of the other, or a clear match for it.
-- **Rulings (6).** While both files only grow, a ruling applies to just the same column of the same two rows. If one has only grown, it never passes to another row of that one, whatever happens to the other. It never applies to rows that read differently. These go by the rows' checksums, and leave out an earlier version's rulings.
+- **Rulings (6).** While both files only grow, a ruling applies to just the same column of the same two rows. If one has only grown, it never passes to another row of that one, whatever happens to the other. It never applies to rows that read differently, or to a ditto that stands for something else. These go by the rows' checksums, and leave out an earlier version's rulings.
 - **Decisions (6).** A decision settles or reopens only the difference that it names, and acknowledging a pattern settles none. After it's saved, the report has the decisions that were encoded for the file. If saving fails, the report isn't changed. A practice list is saved only after the file has been read and found to hold the report's decisions.
-- **A mark (9, 11)** covers exactly the cells that the rule for an unreadable line names, going by the cell that each stands for if it's shifted. Whatever the ruling, nobody is charged for a cell that they marked or that their mark covers. A whole row or a shift can still be charged.
-- **The agreed text's values (12).** Each cell of a merged line is blank, `[illegible]`, a readable value that both volunteers typed on that line, or one that a ruling on that line chose or gave. Copy 1's readable value is kept wherever no difference covers its column. That a disputed cell follows its ruling, and isn't just left blank or illegible, is only tested.
+- **A mark (9, 11)** covers exactly the cells that the rule for an unreadable line names, going by the cell that each stands for if it's shifted. Whatever the ruling, nobody is charged for a cell that they marked or that their mark covers, or for their ditto of one. A whole row or a shift can still be charged.
+- **The agreed text's values (12).** Each cell of a merged line is blank, `[illegible]`, a readable value that both volunteers typed on that line, or one that a ruling on that line chose or gave. A ditto gives the value that it stands for, or the one that's written just above it on the page, or else itself. It gives a borrowed one only if the last row that its typist skipped was ruled right. Wherever copy 1 has a readable value and no difference covers its column, the matching entry is written, or the one above for dittos that follow it. That a disputed cell follows its ruling, and isn't just left blank or illegible, is only tested.
 - **The agreed text's lines (13).** A page's merged text has each of its lines once, in order, except for a skipped row whose skipper was ruled right. A page is called ready only if both copies are finished and have the header that was found to be the archive's, and no difference is open.
 - **Saving the agreed text** begins only after the files have been read again, with none reported unreadable but pages.csv, and with the decisions that were shown.
 
 ## What's only tested
 
 - Lining up when a skip isn't clear, there are several, or the skipper is ahead of the other copy, and that a marked line finds its partner (8). Drawn pages are each checked against their planted mistakes.
+- Which entries are dittos, which of them borrow from a skipped row, and who's charged when a reading is typed as a ditto. Drawn pages with dittos and a skip are checked against their originals.
 - Telling slid columns from two skips. Where a shift begins and ends, and which column names a moved value.
 - Following a ruling when both files are edited, that it stays when either is, and upgrading an earlier version's rulings. That decisions survive a power cut or a second coordinator.
 - What's written in a disputed or unread cell, the basis, choosing the archive's header, the other statuses, and turning the merged lines into CSV. That the two files survive a power cut, a full disk or a second coordinator.
