@@ -1,4 +1,3 @@
-import arrays
 import random
 import ./fixtures { page_text, pages_of }
 
@@ -140,11 +139,12 @@ fn page_of(copies: [List<Text>; 2]) -> Page {
 // surnames that are written.
 fn surnames(ada: Str, ben: Str, rulings: [Ruling] = []) -> Text {
   people = ["John,Head,40,Miner", "Mary,Wife,38,Cook", "Ann,Daur,9,Scholar", "Tom,Son,15,Groom"]
-  var page = page_of(arrays.map([ada, ben], column => {
+  copies = [ada, ben].map(column => {
     cells = column.split(',').list()
     List.filled_by(4, at => if cells[at] == "-" { "" } else { "{cells[at]},{people[at]}" })
-  }))
+  })
 
+  var page = page_of([copies[0], copies[1]])
   expect page.rulings.size == rulings.size
   page.rulings = rulings.map(ruling => some(ruling))
   texts(lines(page)).map(cells => cells[0]).join(",").replace("[illegible]", "~")

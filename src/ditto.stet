@@ -22,8 +22,8 @@ pub fn resolved(page: Frozen<PageCopy>) -> Frozen<PageCopy> {
   Frozen.of(PageCopy { name: page.name, rows, is_finished: page.is_finished })
 }
 
-// `rows` has the entries that were typed. Each ditto stands for the top of its run, or has borrowed
-// a value from the same column of `other`.
+// `rows` has the entries that were typed. Each ditto stands for the top of its run, or has
+// borrowed a value from the same column of `other`.
 pub spec fn is_reading(typed: [Row], rows: [Row], other: [Row]) -> Bool {
   rows.size == typed.size and every at, row in rows { is_row_read(typed, at, row, other) }
 }
