@@ -156,7 +156,7 @@ The numbers are those of the rules in NOTES.md. The proofs begin with the rows t
 - **Charges (3, 11).** A difference with no ruling, or one that's ruled illegible, is charged to nobody. Nobody is charged who was ruled right, or whose entry matches a typed reading. Someone whose readable entry differs from the readable one that was chosen or typed is charged, unless what was typed is a ditto. A volunteer's total is just the charges to their own side of each page, and with no rulings there are no mistakes to practice.
 - **The confirmed figures (4, 9)** of a page, and of the whole archive, are never more than the paired cells in which both volunteers typed or dittoed the same readable value, or typed two dittos that aren't both for marks. On a page with no shifted row, the figure is exactly that. An entry with a `?` is never readable.
 - **A row that hasn't been reached (5).** A line that a copy lacks is an omission just if that copy is finished or has a row on a later line. An unfinished copy has no omissions if it's the same as the start of the other, or a clear match for it.
-- **Rulings (6).** While both files only grow, a ruling applies to just the same column of the same two rows. If one has only grown, it never passes to another row of that one, whatever happens to the other. It never applies to rows that read differently, or to a ditto that stands for something else. These go by the rows' checksums, and leave out an earlier version's rulings.
+- **Rulings (6).** While both files only grow, a ruling applies to just the same column of the same two rows. If one has only grown, it never passes to another row of that one, whatever happens to the other. It never applies to rows that read differently. These go by the rows' checksums, and leave out an earlier version's rulings.
 - **Decisions (6).** A decision settles or reopens only the difference that it names, and acknowledging a pattern settles none. After it's saved, the report has the decisions that were encoded for the file. If saving fails, the report isn't changed. A practice list is saved only after the file has been read and found to hold the report's decisions.
 - **A mark (9, 11)** covers exactly the cells that the rule for an unreadable line names, going by the cell that each stands for if it's shifted. Whatever the ruling, nobody is charged for a cell that they marked or that their mark covers, or for their ditto of one. A whole row or a shift can still be charged.
 - **The agreed text's values (12).** Each cell of a merged line is blank, `[illegible]`, a readable value that both volunteers typed on that line, or one that a ruling on that line chose or gave. A ditto gives the value that it stands for, or the one that's written just above it on the page, or else itself. It gives a borrowed one only if the last row that its typist skipped was ruled right. Wherever copy 1 has a readable value and no difference covers its column, the matching entry is written, or the one above for dittos that follow it. That a disputed cell follows its ruling, and isn't just left blank or illegible, is only tested.
@@ -168,7 +168,7 @@ The numbers are those of the rules in NOTES.md. The proofs begin with the rows t
 - Lining up when a skip isn't clear, there are several, or the skipper is ahead of the other copy, and that a marked line finds its partner (8). Drawn pages are each checked against their planted mistakes.
 - Which entries are dittos, which of them borrow from a skipped row, and who's charged when a reading is typed as a ditto. Drawn pages with dittos and a skip are checked against their originals.
 - Telling slid columns from two skips. Where a shift begins and ends, and which column names a moved value.
-- Following a ruling when both files are edited, that it stays when either is, and upgrading an earlier version's rulings. That decisions survive a power cut or a second coordinator.
+- Following a ruling when both files are edited, that it stays when either is, that it lapses when its ditto stands for something else, and upgrading an earlier version's rulings. That decisions survive a power cut or a second coordinator.
 - What's written in a disputed or unread cell, the basis, choosing the archive's header, the other statuses, and turning the merged lines into CSV. That the two files survive a power cut, a full disk or a second coordinator.
 - That a key makes the decision that it names.
 - Choosing and reading the files, telling when a page is finished, choosing which copies to compare, recognizing the other marks, finding shifts and confusions, the other totals, the practice lists, ranking, and the screens.
