@@ -147,19 +147,23 @@ A ruling is saved with a checksum of each row that its page had then, and its ro
 The numbers are those of the rules in NOTES.md. The proofs begin with the rows that have been read, and end before the screens.
 
 - **A skipped row (1)** is exactly one omission, and every other row faces its partner, in two cases:
-  - The copies are finished and otherwise the same.
-  - The skip is *clear*, whatever slips, shifts and marks there are, and even if the copies are unfinished. That means that each of the skipper's rows has a partner in the other copy, is fairly like it, and is plainly more like it than any other row, and that no row of the other copy has more than three cells unread. Likeness is by the program's own score, which is only tested.
+  - The copies are finished and otherwise typed the same, dittos included.
+  - The skip is *clear*, whatever slips, shifts and marks there are, and even if the copies are unfinished. That means that each of the skipper's rows has a partner in the other copy, is fairly like it, and is plainly more like it than any other row. No row of the other copy may have more than three cells unread, or be typed just like one of the skipper's that isn't its partner. Likeness is by the program's own score, which is only tested.
+
+  That's only about pairing the rows. It isn't proved that the dittos below a skip still match, and they don't always: see REVIEWS.md.
 - **Each row (2)** of either copy is on exactly one of the page's lines, in the order that it was typed.
 - **The copies.** Each side of a compared page is its own volunteer's copy, as it was last read. When two rows are compared, each cell is a match, a pair of blanks or part of a difference.
-- **Dittos (14, 15).** Each stands for the top of its run in its own copy of the page, or for nothing if that's a blank or there's none, unless it has borrowed a value from the same column of the other copy of that page. No difference in a cell is between two dittos, or between a ditto and the readable value that it stands for.
+- **Dittos (14, 15).** A ditto takes its value from its own column of its own page. Either it stands for the top of its run (for nothing, if that's a blank or there's none), or it *borrows* an entry of the other copy, as it may below a skip. No difference in a cell is between two dittos, or between a ditto and the readable value that it stands for.
 - **A shift's values (10).** Once a shift has been found, each value that it moved is the same as the one that it stands for, or is a difference of its own. That leaves out a pair of cells if each is blank or is matched in its own column. A ruling on a shift never applies to a moved value, nor the other way round.
-- **Charges (3, 11).** A difference with no ruling, or one that's ruled illegible, is charged to nobody. Nobody is charged who was ruled right, or whose entry matches a typed reading. Someone whose readable entry differs from the readable one that was chosen or typed is charged, unless what was typed is a ditto. A volunteer's total is just the charges to their own side of each page, and with no rulings there are no mistakes to practice.
+- **Charges (3, 11).** A difference with no ruling, or one that's ruled illegible, is charged to nobody. Nobody is charged who was ruled right, or whose entry matches a reading that you spelled out. Someone whose readable entry differs from the readable one that you chose or spelled out is charged. A volunteer's total is just the charges to their own side of each page, and with no rulings there are no mistakes to practice. If you type a reading as a ditto, rule 3 isn't proved, and someone who was right can be charged: see REVIEWS.md.
 - **The confirmed figures (4, 9)** of a page, and of the whole archive, are never more than the paired cells in which both volunteers typed or dittoed the same readable value, or typed two dittos that aren't both for marks. On a page with no shifted row, the figure is exactly that. An entry with a `?` is never readable.
 - **A row that hasn't been reached (5).** A line that a copy lacks is an omission just if that copy is finished or has a row on a later line. An unfinished copy has no omissions if it's the same as the start of the other, or a clear match for it.
 - **Rulings (6).** While both files only grow, a ruling applies to just the same column of the same two rows. If one has only grown, it never passes to another row of that one, whatever happens to the other. It never applies to rows that read differently. These go by the rows' checksums, and leave out an earlier version's rulings.
 - **Decisions (6).** A decision settles or reopens only the difference that it names, and acknowledging a pattern settles none. After it's saved, the report has the decisions that were encoded for the file. If saving fails, the report isn't changed. A practice list is saved only after the file has been read and found to hold the report's decisions.
 - **A mark (9, 11)** covers exactly the cells that the rule for an unreadable line names, going by the cell that each stands for if it's shifted. Whatever the ruling, nobody is charged for a cell that they marked or that their mark covers, or for their ditto of one. A whole row or a shift can still be charged.
-- **The agreed text's values (12).** Each cell of a merged line is blank, `[illegible]`, a readable value that both volunteers typed on that line, or one that a ruling on that line chose or gave. A ditto gives the value that it stands for, or the one that's written just above it on the page, or else itself. It gives a borrowed one only if the last row that its typist skipped was ruled right. Wherever copy 1 has a readable value and no difference covers its column, the matching entry is written, or the one above for dittos that follow it. That a disputed cell follows its ruling, and isn't just left blank or illegible, is only tested.
+- **The agreed text's values (12).** Each cell is blank, `[illegible]`, a readable value that both volunteers typed on that line, or one that a ruling on that line chose or gave. A ditto is written as what it stands for, as what's written just above it, or as it was typed. A readable value that the copies match on is written, unless a difference covers its column.
+  - There's one exception. If a ditto matched only by borrowing, and the last row that its typist skipped wasn't ruled right, the cell follows the line above. That replaces what the other volunteer spelled out.
+  - That a disputed cell follows its ruling, and isn't just left blank or illegible, is only tested.
 - **The agreed text's lines (13).** A page's merged text has each of its lines once, in order, except for a skipped row whose skipper was ruled right. A page is called ready only if both copies are finished and have the header that was found to be the archive's, and no difference is open.
 - **Saving the agreed text** begins only after the files have been read again, with none reported unreadable but pages.csv, and with the decisions that were shown.
 
@@ -167,6 +171,7 @@ The numbers are those of the rules in NOTES.md. The proofs begin with the rows t
 
 - Lining up when a skip isn't clear, there are several, or the skipper is ahead of the other copy, and that a marked line finds its partner (8). Drawn pages are each checked against their planted mistakes.
 - Which entries are dittos, which of them borrow from a skipped row, and who's charged when a reading is typed as a ditto. Drawn pages with dittos and a skip are checked against their originals.
+- That each shift and differing cell that's found in a pair of rows is then put on the page's list.
 - Telling slid columns from two skips. Where a shift begins and ends, and which column names a moved value.
 - Following a ruling when both files are edited, that it stays when either is, that it lapses when its ditto stands for something else, and upgrading an earlier version's rulings. That decisions survive a power cut or a second coordinator.
 - What's written in a disputed or unread cell, the basis, choosing the archive's header, the other statuses, and turning the merged lines into CSV. That the two files survive a power cut, a full disk or a second coordinator.
