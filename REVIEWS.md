@@ -64,3 +64,74 @@ These follow from what README.md or NOTES.md says, but could hurt. I saw each of
 - **A stray copy of a file is a volunteer.** With `ada.csv` and `ada - Copy.csv`, a page that only Ada typed is 100.0% confirmed and written as `agreed`, with no warning. If Ben typed it too, at the same length, Ada is still compared with herself. His differences don't show, and there's only the warning about three copies.
 - **One shift is charged again for each ditto below it.** Ben shifts line 2, and rightly dittos the occupation and birthplace on the next two lines, which Ada spells out. There are 5 open, and settling them for Ada charges him 5 times.
 - **A typed ditto can excuse a wrong entry.** Ada has Hull on two lines and Ben has Hall. After `2` on line 1 and `t` with `do` on line 2, Hall is written twice, and Ada is charged once.
+
+## 2027-01-08, at 28bd2bd
+
+The review above was mostly of dittos, so this one has none but in pages.csv. I drove the built program through a terminal, and tried:
+- 3,000 drawn pages on forms of 4 to 13 columns, many with mistakes by both volunteers in one row, each settled through the keys as its original reads. With a shift, a skip or a slide beside the misreadings, 1,199 of 1,200 pages of 7 or 13 columns were written as the original. With 4 columns it was 542 of 600, and the failures that I read were rows paired wrongly or not at all. For two shifts in a row, see bug 1.
+- Correcting both files of 600 settled pages. 17 then had a difference open. The 8 that I read had doubled rows or neighboring skips.
+- Two coordinators at once, pasted text, a row that changes while its reading is typed, odd file names, control characters, and an archive reached through a link. These held.
+- 2,000 pages with 34,000 saved rulings: 1.4 s to start, 0.1 s for a ruling and 0.5 s for `w`.
+
+Headers and rows are as above, unless a case gives its own.
+
+### Bugs, worst first
+
+**1. If each volunteer misplaces a different value in one row, no key can settle it truly.** The header is `page,name,male age,female age,occupation,county,parish,infirmity`. Ada put Ann's age among the men's, and Ben put her county under parish:
+
+    Original  Ann,,9,Scholar,Kent
+    Ada       Ann,9,,Scholar,Kent
+    Ben       Ann,,9,Scholar,,Kent
+
+- Right: the age can be settled for Ben and the county for Ada, so that the original is written and both are charged.
+- Seen: 1 open, a shift from male age to parish, with no `t`. `1` writes Ada's wrong row as `settled` and charges only Ben. `2` writes Ben's and charges only Ada. `i` writes five `[illegible]`, one over the Scholar that both typed. Of 200 drawn pages of 13 columns with such a row, 42 were written wrongly.
+
+**2. A mark or a slip between two shifts is compared with the wrong column, and charged.** The header is bug 1's, and Ada is right:
+
+    Ada  Tom,9,,Scholar,Kent,Hythe
+    Ben  Tom,,9,Scholar,K?nt,,Hythe
+
+- Right: besides the shifting, one difference, `Kent` against `K?nt`, with no charge (rule 11). NOTES.md says that values that agree in place between two shifts haven't moved.
+- Seen: the shift, `Scholar` against `K?nt` under occupation, and `Kent` against `(blank)` under county. After `1` on each, Ben is charged for the cell that he marked: `county: you typed "" for "Kent"`. With `Kant` for `K?nt`, he's also told `occupation: you typed "Kant" for "Scholar"`, though he typed Scholar there.
+- With `Kent` for `K?nt`, no shift is seen at all. There are four one-off differences and no pattern, though each value has changed places with a blank.
+
+**3. A ruling that's made while the archive's folder is away is shown as saved, but isn't in the archive.** Ben has Marv for Mary, and Tim for Tom. Press `1` on Marv. Rename the archive's folder, wait for `Not up to date`, and press `1` on Tim.
+
+- Right: `Not saved`, and Marv stays settled (rule 6).
+- Seen: Tim shows `✓ ada is right`, and Marv is open again. A new folder has appeared under the old name, with only review/decisions.json. After a restart on the real archive, Marv is settled and Tim is open.
+
+**4. A `"` in pages.csv can give pages to the wrong hand.** Here p2 is listed twice, since it spans two parishes:
+
+    page,parish,hand
+    p1,Hythe,Moss
+    p2,Hythe,Reed
+    p2,Deal,"
+    p3,Deal,"
+
+- Right: p2 and p3 are Reed's. NOTES.md says that a lone `"` is the hand above.
+- Seen: all three are Moss's, with no problem reported. Reed isn't in the graphs, and his pages' differences lower Moss's bar.
+
+**5. A volunteer is told to practice their partner's slide.** Four sons, each like `Hall,John,Son,M,28,Miner,Kent`, are aged 28, 19, 17 and 15. Ada misreads 28 as 23. Ben skips that cell, so his ages are 19, 17, 15 and a blank. Settle line 1 by `t` with `28`, and the rest by `1`.
+
+- Right: Ada's list says `Watch for "8" typed as "3"`.
+- Seen: it says `Keep the age column level with its rows`, which she did.
+
+**6. A repeated header is written as a person.** Each volunteer's file is two batches joined together, so the header comes again between p1 and p2.
+
+- Right: 2 pages, and the second header is passed over or reported.
+- Seen: 3 pages are ready, and the header's 7 cells count as confirmed. `w` gives no warning, and agreed.csv ends with `page,surname,name,relation,sex,age,occupation,birthplace,agreed`.
+
+### For the owner to decide
+
+README.md and NOTES.md allow these, but they could hurt. I saw each of them.
+
+- **Two neighboring skips lose a person.** Ada skips Mary, and Ben skips `Hall,John,Head,M,40,Miner,Kent` just above her. Husband and wife count as similar neighbors, so there are five one-off differences and no skip. No ruling keeps both. After `1` on each, the page is written without Mary, Ben has five charges, and Ada has none.
+- **A skipped row can't be given a third reading.** If only Ada has Ann's row, and she typed `An?`, there's no `t`. The name is written as `[illegible]`, however well you can read it.
+- **A line break in a quoted cell cuts its row short, and no problem is reported.** A spreadsheet saves one that way. If both break `"Farmer of 20 acres employing 2 men"` after `acres`, the row is written as `agreed` without the rest of the occupation or the birthplace, and there's a page called `employing 2 men"`. Rows below it with a blank page go to that page.
+- **Ruling out a stray row keeps the real copy out.** Cora types `p1` for `p11` on one row, before Ben begins p1. After you rule her row out, Ada stays paired with Cora when Ben's copy arrives. There's only the warning about three copies.
+- **A third copy can close a page's differences.** Ben has a skip and a wrong age, both open. When Cora types the page as Ada did, her longer copy replaces his. The page is ready and all `agreed`, with that same warning, and his differences can't be settled or charged.
+- **One case turns a slip into hard handwriting.** Ben's ten cases of n for u are a typing slip, with a need of 10. After one case between Cora and Dev in the same hand, all are put down to the hand, and Ben's page needs 30.
+- **Renaming ben.csv to Ben.csv reopens all of his rulings,** and nothing says why. The next `w` drops those pages from agreed.csv.
+- **Some marks are confirmed as values:** `[illeg.]`, and a full-width `？`, if both typed them.
+- **A file whose lines end in a lone carriage return has no rows,** and isn't a problem. Files says only that its last line is waiting.
+- **A wide skipped row has to be ruled on half unseen.** On a terminal 80 wide, its 13 columns are cut off in the seventh, and no key scrolls them. Page names such as `RG11/1009 folio 112 page 13` are cut before the part that tells them apart in the ranking.
