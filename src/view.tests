@@ -990,6 +990,19 @@ test "an earlier version's ruling on a ditto applies unless the cell now matches
     == files_for("ready", ["{mary},agreed", "{ann},agreed", "{tom},settled"])
 }
 
+test "a ditto and a later entry that ends in a quote are separate cells" {
+  bare = Text(`",Ann,Daur,F,9,Scholar,Hythe "`)
+  saved = Text(`"""",Ann,Daur,F,9,Scholar,"Hythe """`)
+  last = Text(`",Tom,Son,M,5,Scholar,"Hythe, Kent"`)
+  var desk = desk_for([mary, bare, last], [mary, each(bare, saved), last])
+  expect desk.press("").contains("20 confirmed (100.0%) 0 open")
+  expect desk.settle_and_save("") == files_for("ready", [
+    "{mary},agreed",
+    `Hall,Ann,Daur,F,9,Scholar,"Hythe """,agreed`,
+    `Hall,Tom,Son,M,5,Scholar,"Hythe, Kent",agreed`,
+  ])
+}
+
 type Action = use(event: u8) | cut_file(lines: u8)
 
 test "any keys work on a screen of any size, while a file changes" (
