@@ -113,6 +113,10 @@ table Written | typed: Str            | meant: Str {
   blank       | ""                    | ""
   ditto       | `"`                   | `"`
   saved_ditto | `""""`                | `"`
+  part_ditto  | `Hythe "`             | `Hythe "`
+  saved_part  | `"Hythe """`          | `Hythe "`
+  inches      | `5'6"`                | `5'6"`
+  inner_ditto | `St " Lane`           | `St " Lane`
   quoted      | `"Kent"`              | "Kent"
   divided     | `"Cook, maid; nurse"` | "Cook, maid; nurse"
   leading     | `", junior"`          | ", junior"
