@@ -57,6 +57,7 @@ An entry that's just `"`, `do`, `do.` or `ditto`, in any case, stands for the en
 
 The rule has limits:
 
+- A `"` that's alone between separators never begins a quoted cell. So a quoted entry can't begin with the separator: `", junior"` is a ditto and `junior"`. Any other `"` at the start of an entry does begin one, and a later ditto can close it, as in `"Cook,"`.
 - A name that's spelled Do is taken for a ditto, even in a reading that you type.
 - A shift in a row that's mostly dittos may show as separate cells, if the other copy spells them out.
 - A ditto below a skip that matches neither way is listed, chosen and charged by its own copy's entry above. Use `t` if it should be the skipped row's.

@@ -112,7 +112,8 @@ fn cells(line: Str, separator: csv.Separator) -> List<Text> {
 
 // If the pieces begin with a quoted cell, returns its text and how many of them it takes up.
 fn quoted_cell(pieces: [Str], separator: csv.Separator) -> (Text, Size)? {
-  if not pieces[0].trim().starts_with("\"") { return none }
+  opening = pieces[0].trim()
+  if opening == ditto_mark or not opening.starts_with("\"") { return none }
 
   is_left_open = has_odd_quote(pieces[0])
   last = if is_left_open {
@@ -120,8 +121,6 @@ fn quoted_cell(pieces: [Str], separator: csv.Separator) -> (Text, Size)? {
   } else {
     0
   }
-
-  if pieces[0].trim() == ditto_mark and pieces[last].trim() == ditto_mark { return none }
 
   quoted = pieces[..last + 1].join("{Char(separator)}")
   rows = csv.rows(quoted.trim(), separator) catch csv.ParseError(_) { return none }

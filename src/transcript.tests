@@ -108,6 +108,11 @@ test "a ditto mark and a quoted cell can be in one row" {
   expect rows_of(file, "p1") == [`"|Ann|Cook, maid`, `"|Sue|"|Cook, maid`]
 }
 
+// README.md gives this limit.
+test "a lone quote is a ditto, even where it could begin a quoted cell" {
+  expect rows_of("page,a,b\np1,\", junior\"\n", "p1") == [`"|junior"`]
+}
+
 table Written | typed: Str            | meant: Str {
   plain       | "Ann"                 | "Ann"
   blank       | ""                    | ""
@@ -119,7 +124,6 @@ table Written | typed: Str            | meant: Str {
   inner_ditto | `St " Lane`           | `St " Lane`
   quoted      | `"Kent"`              | "Kent"
   divided     | `"Cook, maid; nurse"` | "Cook, maid; nurse"
-  leading     | `", junior"`          | ", junior"
   trailing    | `"Cook,"`             | "Cook,"
   nickname    | `Mary "Polly"`        | `Mary "Polly"`
   escaped     | `"""Polly"", Mary"`   | `"Polly", Mary`
