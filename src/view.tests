@@ -1003,6 +1003,47 @@ test "a ditto and a later entry that ends in a quote are separate cells" {
   ])
 }
 
+// Mary's surname is settled as Hall, and Ann's is selected.
+fn desk_at_second_surname() -> Desk {
+  var desk = desk_for(with_surnames("H?ll,Hall,Hall"), with_surnames("H?ll,Hull,Hall"))
+  _ = desk.press("\rtHall\r{down}")
+  desk
+}
+
+test "a reading that's a ditto is refused" {
+  var desk = desk_at_second_surname()
+  saved = io.read("census/review/decisions.json")
+  screen = desk.press("t{each(`"`, "do", "Do.", "DITTO")}\r")
+  expect desk.charges() == [0, 0] and screen.contains("1 open")
+  expect screen.contains("spell it out") and io.read("census/review/decisions.json") == saved
+
+  (reading, charges) = each(("Hall", [0, 1]), ("Hythe do", [1, 1]))
+  settled = desk.press("t{reading}\r")
+  expect settled.contains("✓ reads \"{reading}\"") and not settled.contains("spell it out")
+  expect desk.charges() == charges.map(count => Size(count))
+}
+
+test "a saved reading that's a ditto no longer applies" {
+  var desk = desk_at_second_surname()
+  _ = desk.press("tZoe\r")
+  path: Path = "census/review/decisions.json"
+  io.save(path, io.read_text(path).replace("Zoe", each(`\"`, "do", "Do.", "DITTO")))
+
+  var restarted = Desk()
+  expect restarted.charges() == [0, 0] and restarted.press("").contains("1 open")
+  expect restarted.press("\r{down}tHall\r").contains("0 open") and restarted.charges() == [0, 1]
+}
+
+test "nor does a ditto that was saved before rulings had checksums" {
+  io.make_folders("census/review")
+  io.save(
+    "census/review/decisions.json",
+    legacy_decisions.replace(`"right":"second"`, `"reading":"do"`),
+  )
+  var desk = desk_for(lodgers([30]), lodgers([50]))
+  expect desk.charges() == [0, 0] and desk.press("").contains("1 open")
+}
+
 type Action = use(event: u8) | cut_file(lines: u8)
 
 test "any keys work on a screen of any size, while a file changes" (
