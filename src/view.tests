@@ -3,6 +3,8 @@ import file_details
 import io
 import system { FakeDisk }
 import ./archive { Archive }
+import ./difference { Side }
+import ./entry { Entry }
 import ./fixtures { halls, halls_with, header, household, page_text }
 
 const up = "\x1b[A"
@@ -1042,6 +1044,34 @@ test "nor does a ditto that was saved before rulings had checksums" {
   )
   var desk = desk_for(lodgers([30]), lodgers([50]))
   expect desk.charges() == [0, 0] and desk.press("").contains("1 open")
+}
+
+const surname_entries: List<Text> = ["Hall", "Hull", "H?ll", "", `"`]
+
+test "whatever reading is typed, nobody is charged whose entry is what's written" {
+  (ada_above, ben_above) = each(("Hall", "Hall"), ("Hall", "Hull"), ("Hill", "Hull"), ("?", "?"))
+  var desk = desk_for(
+    with_surnames("{ada_above},{each(surname_entries)},Hall"),
+    with_surnames("{ben_above},{each(surname_entries)},Hall"),
+  )
+  readings = [Text("Hall"), each(surname_entries + [Text(" HALL"), Text("Do.")])]
+  _ = desk.press("\r")
+  for at, found in copy desk.app.archive.report.page("p1").comparison.differences {
+    _ = desk.press("t{readings[found.line]}\r")
+    if desk.app.archive.report.page("p1").rulings[at] is none { _ = desk.press("tHall\r") }
+    _ = desk.press(down)
+  }
+
+  _ = desk.press(escape)
+  written = desk.settle_and_save("")[1].lines()[1..].map(line => Entry(line.split(',').list()[1]))
+  page = desk.app.archive.report.page("p1")
+  for at, found in page.comparison.differences {
+    :cell(cell) = found.what else panic("only the surnames differ")
+    for side in Side.all {
+      is_written = cell.entry(side).meaning().key == written[found.line].key
+      expect not (is_written and page.is_charged(at, side))
+    }
+  }
 }
 
 type Action = use(event: u8) | cut_file(lines: u8)
