@@ -19,6 +19,7 @@
 13. A page is written whole or not at all, and never while it's unfinished or has an open difference. Each line is written once, in order, unless I ruled it out.
 14. A ditto and the value that it stands for are never a difference.
 15. A ditto never takes its value from another page.
+16. Whatever reading the coordinator types, I'm not charged if my entry is what's written.
 
 Where the files can be read either way, rule 1 outranks rule 8, and rule 3 outranks rule 6.
 
@@ -47,7 +48,7 @@ Where the files can be read either way, rule 1 outranks rule 8, and rule 3 outra
 - A ditto under a cell that's after its row's closing mark stands for `?`, whatever the other copy has there.
 - A ruling that was saved before dittos stood for anything applies while its cell is still a difference, whatever the ditto stands for.
 - An unreadable entry can't be ruled right, nor can a ditto that stands for one. A typed reading that matches neither of two readable entries charges both volunteers.
-- A typed reading that's a ditto charges neither a ditto, nor an entry that either copy has on the line above.
+- A saved reading that's a ditto doesn't apply, so its difference is open.
 - A practice list has the five commonest kinds of settled error, with up to three examples each. Saving replaces the earlier list. It's refused while the decisions can't be read, or have changed since the screen last read them.
 - `w` reads every file again before it saves, so it goes by what they hold at that moment. A file that's passed over for another of the same volunteer's is only a warning.
 - A file with no header yet has no say in which is the archive's. If no file has one, the agreed text's header is `page,basis`.

@@ -58,7 +58,7 @@ An entry that's just `"`, `do`, `do.` or `ditto`, in any case, stands for the en
 The rule has limits:
 
 - A `"` that's alone between separators never begins a quoted cell. So a quoted entry can't begin with the separator: `", junior"` is a ditto and `junior"`. Any other `"` at the start of an entry does begin one, and a later ditto can close it, as in `"Cook,"`.
-- A name that's spelled Do is taken for a ditto, even in a reading that you type.
+- A name that's spelled Do is taken for a ditto, so it can't be typed as a reading either.
 - A shift in a row that's mostly dittos may show as separate cells, if the other copy spells them out.
 - A ditto below a skip that matches neither way is listed, chosen and charged by its own copy's entry above. Use `t` if it should be the skipped row's.
 
@@ -102,7 +102,7 @@ Tab, Left and Right change the screen, Up and Down select, and `q` quits.
 | Volunteers | Settled errors, and a practice list | `s` saves the list, `S` saves everyone's, `j` and `k` scroll it |
 | Files | Files that are damaged or not read, and pages that have only one copy | |
 
-To settle a difference, press `1` or `2` for the copy that's right, `t` to type what the original says, or `i` if it's illegible. `u` reopens it, and Esc goes back. Long entries are spelled out below the rows, in up to three lines each.
+To settle a difference, press `1` or `2` for the copy that's right, `t` to type what the original says, or `i` if it's illegible. A typed reading that's a ditto is refused, so spell it out. `u` reopens a difference, and Esc goes back. Long entries are spelled out below the rows, in up to three lines each.
 
 Practice lists can be saved while a volunteer's file is damaged. They then leave out that file's pages, and the screen gives a warning.
 
@@ -122,7 +122,7 @@ On the Pages screen, `w` replaces review/status.csv and review/agreed.csv. Both 
 Each row has its page, every column, and a basis. That's `agreed` for a line with no difference, `one copy` for a row that only one volunteer typed, and otherwise `settled`.
 
 - Where the copies match, it has copy 1's entry. A settled cell has what you chose or typed. A third volunteer's copy adds nothing.
-- Dittos are spelled out. One that matches a spelled-out entry is written as that entry, and one that you chose as what it stands for. A pair of dittos follows what's written on the line above, and so does one in a skipped row, one that a shift put in, or one that you typed. A ditto with nothing to stand for is written as typed.
+- Dittos are spelled out. One that matches a spelled-out entry is written as that entry, and one that you chose as what it stands for. A pair of dittos follows what's written on the line above, and so does one in a skipped row, or one that a shift put in. A ditto with nothing to stand for is written as typed.
 - If a ditto matched only because of a row that its typist skipped, and you rule that row out or illegible, it follows the line above too.
 - A skipped row is written if the copy that has it was ruled right, and left out if the other was.
 - A shifted row has the columns of the copy that was ruled right, and each moved value that's a difference follows its own ruling.
@@ -156,7 +156,7 @@ The numbers are those of the rules in NOTES.md. The proofs begin with the rows t
 - **The copies.** Each side of a compared page is its own volunteer's copy, as it was last read. When two rows are compared, each cell is a match, a pair of blanks or part of a difference.
 - **Dittos (14, 15).** A ditto takes its value from its own column of its own page. Either it stands for the top of its run (for nothing, if that's a blank or there's none), or it *borrows* an entry of the other copy, as it may below a skip. No difference in a cell is between two dittos, or between a ditto and the readable value that it stands for.
 - **A shift's values (10).** Once a shift has been found, each value that it moved is the same as the one that it stands for, or is a difference of its own. That leaves out a pair of cells if each is blank or is matched in its own column. A ruling on a shift never applies to a moved value, nor the other way round.
-- **Charges (3, 11).** A difference with no ruling, or one that's ruled illegible, is charged to nobody. Nobody is charged who was ruled right, or whose entry matches a reading that you spelled out. Someone whose readable entry differs from the readable one that you chose or spelled out is charged. A volunteer's total is just the charges to their own side of each page, and with no rulings there are no mistakes to practice. If you type a reading as a ditto, rule 3 isn't proved, and someone who was right can be charged: see REVIEWS.md.
+- **Charges (3, 11, 16).** A difference with no ruling, or one that's ruled illegible, is charged to nobody. Nobody is charged who was ruled right, or whose entry matches a reading that you spelled out. Someone whose readable entry differs from the readable one that you chose or spelled out is charged. A volunteer's total is just the charges to their own side of each page, and with no rulings there are no mistakes to practice. A reading that's a ditto never applies.
 - **The confirmed figures (4, 9)** of a page, and of the whole archive, are never more than the paired cells in which both volunteers typed or dittoed the same readable value, or typed two dittos that aren't both for marks. On a page with no shifted row, the figure is exactly that. An entry with a `?` is never readable.
 - **A row that hasn't been reached (5).** A line that a copy lacks is an omission just if that copy is finished or has a row on a later line. An unfinished copy has no omissions if it's the same as the start of the other, or a clear match for it.
 - **Rulings (6).** While both files only grow, a ruling applies to just the same column of the same two rows. If one has only grown, it never passes to another row of that one, whatever happens to the other. It never applies to rows that read differently. These go by the rows' checksums, and leave out an earlier version's rulings.
@@ -171,7 +171,7 @@ The numbers are those of the rules in NOTES.md. The proofs begin with the rows t
 ## What's only tested
 
 - Lining up when a skip isn't clear, there are several, or the skipper is ahead of the other copy, and that a marked line finds its partner (8). Drawn pages are each checked against their planted mistakes.
-- Which entries are dittos, which of them borrow from a skipped row, and who's charged when a reading is typed as a ditto. Drawn pages with dittos and a skip are checked against their originals.
+- Which entries are dittos, and which of them borrow from a skipped row. Drawn pages with dittos and a skip are checked against their originals.
 - That each shift and differing cell that's found in a pair of rows is then put on the page's list.
 - Telling slid columns from two skips. Where a shift begins and ends, and which column names a moved value.
 - Following a ruling when both files are edited, that it stays when either is, that it lapses when its ditto stands for something else, and upgrading an earlier version's rulings. That decisions survive a power cut or a second coordinator.

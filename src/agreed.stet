@@ -210,11 +210,7 @@ spec fn AgreedLine.vouches_for(self, column: Int, above: Text?, text: Str) -> Bo
   @both_typed(column, column, above, text) or any one in @settled {
     match one.what {
       :cell(cell) => (cell.column == column or cell.column_in(:second) == column)
-        and if one.ruling is :right(side) {
-          is_value(cell.entry(side).meaning(), text)
-        } else {
-          reads_as(one.ruling.entry_for(cell), above, text)
-        }
+        and is_value(one.ruling.entry_for(cell).meaning(), text)
       :omission(_) => @has_chosen(one.ruling, column, above, text)
       :shift(span) => span.covers(column)
         and (@has_chosen(one.ruling, column, above, text)
@@ -297,7 +293,7 @@ fn AgreedLine.entry(self, column: Size, above: [Text]) -> Entry {
   }
 
   match (about.what, about.ruling) {
-    (:cell(cell), ruling) => ruled(cell, ruling, column, above)
+    (:cell(cell), ruling) => ruled(cell, ruling)
     (:omission(_), :right(side)) if not mark.ends_before(@row(side), column) =>
       spelled_out(typed(@row(side), column), column, above)
     (:shift(span), :right(side)) => @shifted(span, side, column, above)
@@ -306,10 +302,7 @@ fn AgreedLine.entry(self, column: Size, above: [Text]) -> Entry {
 }
 
 // A ditto that was chosen is what it stood for in the list of differences.
-fn ruled(cell: Cell, ruling: Ruling, column: Size, above: [Text]) -> Entry {
-  given = ruling.entry_for(cell)
-  if ruling is :right(_) { given.meaning() } else { spelled_out(given, column, above) }
-}
+fn ruled(cell: Cell, ruling: Ruling) -> Entry { ruling.entry_for(cell).meaning() }
 
 // Any other ditto follows what's agreed above it, and stays as it was typed if that's nothing.
 fn spelled_out(cell: Entry, column: Size, above: [Text]) -> Entry {
@@ -329,9 +322,7 @@ fn AgreedLine.shifted(self, span: Shift, side: Side, column: Size, above: [Text]
   claim if result.kind is :value { @vouches_for(column, above.get(column), result.text) }
 
   for one in @settled {
-    if one.what is :cell(cell) and cell.column_in(side) == column {
-      return ruled(cell, one.ruling, column, above)
-    }
+    if one.what is :cell(cell) and cell.column_in(side) == column { return ruled(cell, one.ruling) }
   }
 
   first_column = if side is :first { column } else { column - span.offset }

@@ -170,10 +170,6 @@ test "a ditto that's chosen is what it stands for in its own copy" {
   expect surnames(`Hall,Dunn,","`, `,do,","`, [for_ada, for_ben]) == `Hall,do,","`
 }
 
-test "a ditto that's typed as a reading follows what's agreed above it" {
-  expect surnames(`Hall,Dunn,","`, `Hull,?,","`, [for_ben, :reading("do")]) == "Hull,Hull,Hull,Hull"
-}
-
 test "dittos follow a skipped row unless it's ruled out" {
   (ada, ben) = (`Hall,Dunn,","`, `Hall,-,","`)
   expect surnames(ada, ben, [for_ada]) == "Hall,Dunn,Dunn,Dunn"

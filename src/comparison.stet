@@ -470,15 +470,6 @@ pub spec fn Comparison.has_on(self, line: Int, side: Side, entries: [Entry]) -> 
     and row == entries
 }
 
-// Returns whether either copy has this side's entry just above it.
-pub fn Comparison.repeats_line_above(self, line: Size, side: Side, cell: Cell) -> Bool {
-  line > 0
-    and Side.all.any(
-      other => @entries_on(line - 1, other).get(cell.column_in(other)) is some(above)
-        and compare(above, cell.entry(side)) is :confirmed
-    )
-}
-
 pub fn Comparison.is_finished(self) -> Bool { @first.is_finished and @second.is_finished }
 
 // Counts the page's cells in which both volunteers typed the same readable value.

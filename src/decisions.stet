@@ -45,6 +45,11 @@ pub fn Decisions.rulings(
   claim result.size == differences.size
   claim every at, difference in differences { @shows(pairing, now, difference.spot, result[at]) }
 
+  // Earlier versions saved readings that are dittos. None of those applies.
+  claim every shown in result {
+    if shown is some(ruling) { not ruling.is_ditto() }
+  }
+
   found = if @settled.get(pairing) is some(page) {
     followed(page, now, differences)
   } else {
@@ -81,7 +86,8 @@ spec fn was_made(page: PageRulings, now: Snapshot, spot: Spot, ruling: Ruling) -
 }
 
 spec fn is_among(made: Map<Spot, Ruling>, moves: Moves, spot: Spot, ruling: Ruling) -> Bool {
-  any earlier, given in made { given == ruling and moves.lead(earlier, spot) }
+  not ruling.is_ditto()
+    and any earlier, given in made { given == ruling and moves.lead(earlier, spot) }
 }
 
 // Returns all the rulings that were made about each difference.
@@ -124,7 +130,11 @@ fn followed(page: PageRulings, now: Snapshot, differences: [Difference]) -> List
 fn leading_to(made: Map<Spot, Ruling>, moves: Moves, spot: Spot) -> List<Ruling> {
   claim every ruling: Ruling { result.has(ruling) == is_among(made, moves, spot, ruling) }
 
-  made.filter_map((earlier, ruling) => if moves.lead(earlier, spot) { ruling } else { none })
+  made.filter_map((earlier, ruling) => if moves.lead(earlier, spot) and not ruling.is_ditto() {
+    ruling
+  } else {
+    none
+  })
 }
 
 // A ruling that was lost and made again may be found again too. If they disagree, neither stands.
@@ -134,7 +144,7 @@ fn agreed(rulings: [Ruling]) -> Ruling? {
 
 fn Decisions.trusted_legacy_ruling(self, pairing: Pairing, now: Snapshot, spot: Spot) -> Ruling? {
   saved = try @legacy_ruling(pairing, spot.subject)
-  if now.may_have_lost_a_repeat(spot) { none } else { saved }
+  if saved.is_ditto() or now.may_have_lost_a_repeat(spot) { none } else { saved }
 }
 
 fn Decisions.legacy_ruling(self, pairing: Pairing, subject: Subject) -> Ruling? {

@@ -97,16 +97,7 @@ pub fn Page.is_charged(self, difference: Size, side: Side) -> Bool {
     if @comparison.is_marked(@difference(difference).line, side, cell) { not result }
   }
 
-  // If the original has a ditto, someone who spelled it out was right too.
-  found = @difference(difference)
-  if @rulings[difference] is some(:reading(text))
-      and Entry(text).is_ditto
-      and found.what is :cell(cell)
-      and @comparison.repeats_line_above(found.line, side, cell) {
-    return false
-  }
-
-  ruling.is_charged(side, found.what, @rulings[difference])
+  ruling.is_charged(side, @difference(difference).what, @rulings[difference])
 }
 
 pub data SingleCopy { page: Text, volunteer: Text }

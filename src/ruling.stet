@@ -7,6 +7,9 @@ pub type Ruling =
   | reading(Text)  // What a third reader made of a cell.
   | illegible
 
+// Such a reading settles nothing, since it doesn't say which value is right.
+pub fn Ruling.is_ditto(self) -> Bool { self is :reading(text) and Entry(text).is_ditto }
+
 pub fn Ruling.entry_for(self, cell: Cell) -> Entry {
   match self {
     :right(side) => cell.entry(side)

@@ -915,17 +915,6 @@ test "a ditto that stands for a mark can't be chosen, and isn't charged" {
   expect desk.press("1").contains("✓ ada is right") and desk.charges() == [0, 0]
 }
 
-test "a ditto that's typed as the reading charges only someone who has another value" {
-  (ada, ben, charges) = each(
-    ("Hall,Hall,Hall", `Hull,",Hall`, [0, 0]),
-    ("Hull,Hall,Hall", "Hall,Dunn,Hall", [0, 1]),
-    ("Hall,,Hall", `Hull,",Hall`, [1, 0]),
-  )
-  var desk = desk_for(with_surnames(ada), with_surnames(ben))
-  expect desk.press("\r{down}tdo\r").contains(`✓ reads "do"`)
-  expect desk.charges() == charges.map(count => Size(count))
-}
-
 test "dittos for a misread surname aren't a pattern, and match once it's corrected" {
   var desk = desk_for(family, with_surnames(`Hull,","`))
   expect desk.press("").contains("3 open") and desk.app.archive.report.patterns.is_empty()

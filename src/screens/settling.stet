@@ -4,6 +4,7 @@ import /src/app { App, Draft }
 import /src/difference { Side }
 import /src/entry { Entry }
 import /src/page { Page }
+import /src/ruling { Ruling }
 import ./widgets
 
 pub fn handle_keys(edit app: App, page: Page, at: Size) {
@@ -33,17 +34,10 @@ pub fn handle_keys(edit app: App, page: Page, at: Size) {
 pub fn reading_dialog(edit app: App) {
   var draft = app.draft else return
   var is_done = false
-  ui.dialog("reading", draft.title, () => {
+  ui.dialog("reading", copy draft.title, () => {
     ui.text("What does the original say? Leave this empty if the cell is blank.")
     if ui.text_input("reading", edit draft.text) {
-      reading = Entry(draft.text)
-      app.decide(
-        :settle(
-          draft.pairing,
-          draft.bookmark,
-          if reading.kind is :unreadable { :illegible } else { :reading(reading.text) },
-        )
-      )
+      settle_as_typed(edit app, draft)
       is_done = true
     }
 
@@ -52,6 +46,16 @@ pub fn reading_dialog(edit app: App) {
   })
 
   app.draft = if is_done { none } else { draft }
+}
+
+fn settle_as_typed(edit app: App, draft: Draft) {
+  typed = Entry(draft.text)
+  ruling: Ruling = if typed.kind is :unreadable { :illegible } else { :reading(typed.text) }
+  if ruling.is_ditto() {
+    app.notice = :failed("Not saved: that reading is a ditto. Please spell it out.")
+  } else {
+    app.decide(:settle(draft.pairing, draft.bookmark, ruling))
+  }
 }
 
 // Says how a difference was settled, or returns none if it's open.
