@@ -1063,6 +1063,39 @@ test "whatever reading is typed, nobody is charged whose entry is what's written
   }
 }
 
+// The page has one row, on a form with two columns each for an age and a birthplace.
+fn desk_for_split_columns(ada: Str, ben: Str) -> Desk {
+  _ = desk_for([], [])
+  columns = "page,name,male age,female age,occupation,county,parish,infirmity\n"
+  for (name, row) in [("ada", ada), ("ben", ben)] {
+    io.save("census/volunteers/{name}.csv", columns + page_text("p1", [Text(row)]))
+  }
+
+  Desk()
+}
+
+test "a value that each volunteer misplaced is settled by itself" {
+  var desk = desk_for_split_columns("Ann,9,,Scholar,Kent", "Ann,,9,Scholar,,Kent")
+  expect desk.settle_and_save("2{down}1")[1].lines()[1] == "p1,Ann,,9,Scholar,Kent,,,settled"
+  expect desk.charges() == [1, 1]
+  expect desk.settle_and_save("i{down}i")[1].lines()[1]
+    == "p1,Ann,{illegible(2)}Scholar,{illegible(2)},settled"
+}
+
+test "a mark between two misplaced values is compared where it stands" {
+  var desk = desk_for_split_columns("Tom,9,,Scholar,Kent,Hythe", "Tom,,9,Scholar,K?nt,,Hythe")
+  expect desk.press("\r{down}1").contains("p1:1 county Kent K?nt ✓ ada is right")
+  expect desk.causes() == "2 shifted on 1, 1 handwriting on 1" and desk.charges() == [0, 0]
+  expect desk.press(escape).contains("2 confirmed")
+  expect desk.settle_and_save("1{down}{down}1")[1].lines()[1]
+    == "p1,Tom,9,,Scholar,Kent,Hythe,,settled"
+}
+
+test "a shift through equal neighbors is one difference" {
+  desk = desk_for_split_columns("Tom,9,,Scholar,Durham,Durham", "Tom,9,,,Scholar,Durham,Durham")
+  expect desk.causes() == "1 shifted on 1"
+}
+
 type Action = use(event: u8) | cut_file(lines: u8)
 
 test "any keys work on a screen of any size, while a file changes" (
