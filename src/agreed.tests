@@ -313,3 +313,81 @@ test "a row with its own planted mistakes is put back as the original has it" (
 
   expect lines(page) is [only] and only.texts([]) == expected and not only.has_extra_column()
 }
+
+type Few = Int where 1 <= it <= 3
+
+// Values that one volunteer typed in the blank columns beside their own.
+data Misplaced { careless: Side, values: Few, is_two_off: Bool, is_too_far_right: Bool }
+
+// A run of equal values that both volunteers typed in the right columns.
+data InPlace { repeats: Few, reading: Reading }
+
+data PlantedRow { original: List<Text> = [], copies: [List<Text>; 2] = [[], []] }
+
+fn PlantedRow.misplace(edit self, word: Str, drawn: Misplaced) {
+  values = List.filled_by(drawn.values, at => "{at}{word}{at}")
+  blanks = List.filled(1 + Int(drawn.is_two_off), Text(""))
+  var right = blanks + values, wrong = values + blanks
+  if drawn.is_too_far_right { swap(edit right, edit wrong) }
+  @original += right
+  @copies[Int(drawn.careless)] += wrong
+  @copies[Int(drawn.careless.other())] += right
+}
+
+fn PlantedRow.place(edit self, word: Str, reading: Reading = :as_typed) {
+  @original.push(if reading is :unread { "[illegible]" } else { word })
+  for side in Side.all {
+    @copies[Int(side)].push(match reading {
+      :misread(careless) if careless == side => "{word}x"
+      :marked(careful) if careful == side => "?"
+      :unread => "?"
+      else => word
+    })
+  }
+}
+
+test "misplaced values are settled by themselves, and what's between them where it stands" (
+  misplaced: [Misplaced; 2],
+  between: [InPlace?; 2],
+  shared: Few,
+) {
+  var row = PlantedRow {}
+  for at in 0..10 { row.place("Name {at}") }
+  row.misplace("a", misplaced[0])
+  start = row.original.size
+  both_typed = some(InPlace { repeats: shared, reading: :as_typed })
+  for (word, drawn) in [("Daur", between[0]), ("Scholar", both_typed), ("Kent", between[1])] {
+    run = drawn else continue
+    for _ in 0..run.repeats { row.place(word, run.reading) }
+  }
+
+  end = row.original.size
+  row.misplace("b", misplaced[1])
+
+  var page = page_of([[row.copies[0].join(",")], [row.copies[1].join(",")]])
+  page.columns = List.filled_by(row.original.size, column => "{column}")
+  found = page.comparison.differences.map(difference => difference.what)
+  for column in start..end {
+    (first, second) = (Entry(row.copies[0][column]), Entry(row.copies[1][column]))
+    expected: List<What> = if compare(first, second) is :confirmed {
+      []
+    } else {
+      [:cell(Cell { column, first, second })]
+    }
+
+    expect found.filter(what => what.covers(:first, column)) == expected
+  }
+
+  page.rulings = found.map(what => {
+    column = what.first_column()
+    right = if start <= column < end {
+      Side.all.first_where(side => row.copies[Int(side)][column] == row.original[column])
+    } else {
+      some(misplaced[Int(column >= end)].careless.other())
+    }
+
+    some(right.map(side => Ruling.right(side)) else Ruling.illegible)
+  })
+
+  expect texts(lines(page)) == [row.original]
+}
