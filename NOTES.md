@@ -32,7 +32,7 @@ Where the files can be read either way, rule 1 outranks rule 8, and rule 3 outra
 - Rows are paired by likeness, in which a blank, or a ditto that doesn't match, counts for less than a wrong value. If each volunteer skips a different one of two similar neighbors, the two that remain are paired and differ cell by cell.
 - A mark that's typed where the other copy has a blank fits a little worse than one where it has an entry.
 - Agreement is the confirmed share of the cells that were compared, rounded down. It leaves out pairs of blanks, pairs of dittos that both stand for marks (rule 4), skipped rows and shifted cells, and settling doesn't change it. Both of a page's volunteers share it.
-- Values that are one or two columns to the side make one difference for their row. A single value, or one run of equal ones, counts only if it has changed places with a blank. Misread or marked values at either end are taken in, as far as a blank, if the row fits better that way. Values that agree in place between two shifts haven't moved.
+- Values that are one or two columns to the side make one difference. A single value, or one run of equal ones, counts only if it has changed places with a blank. Misread or marked values at either end are taken in, as far as a blank, if the row fits better that way.
 - A column that's a row out of step is recognized once three distinct values have moved, and has a difference for each cell.
 - A confusion is of one or two letters or digits, and is a pattern from its third case. A shift is one from its first. Settled cases still count.
 - A confusion is hard handwriting if three quarters of its cases are in one hand and no one volunteer was on all of those pages. Otherwise it's a recurring slip. An unreadable mark is hard handwriting too.
@@ -45,6 +45,7 @@ Where the files can be read either way, rule 1 outranks rule 8, and rule 3 outra
 - A saved ruling that a marked line was skipped or added stops applying once the line is paired. One that chose a blank that's now covered stays settled, and charges nobody.
 - Rulings on rows that were taken for two skips stop applying once the rows are paired line for line.
 - A saved ruling on a cell beside a shift stops applying if that cell is now one of the moved values, and the value begins open.
+- A saved ruling on a shift that's now divided applies only to the difference that begins where it did. The others begin open.
 - A ditto under a cell that's after its row's closing mark stands for `?`, whatever the other copy has there.
 - A ruling that was saved before dittos stood for anything applies while its cell is still a difference, whatever the ditto stands for.
 - An unreadable entry can't be ruled right, nor can a ditto that stands for one. A typed reading that matches neither of two readable entries charges both volunteers.

@@ -66,10 +66,13 @@ The rule has limits:
 
 A row whose values are in the wrong columns is one difference, and its ruling says only whose columns are right. It includes the value or blank that was left out or put in.
 
+A readable value that both copies have in the same column ends a shift. What's misplaced on each side of it is settled by itself, as a shift or as separate cells, and whatever lies between is compared where it stands. Equal neighbors that have moved together don't end one.
+
 Each moved value is compared with the one that it stands for in the other copy. If they differ, or either is marked, that's a difference of its own, which is listed after the shift. The two can be settled in either order. The value is named by copy 1's column, or by copy 2's while the shift is settled for copy 2. Agreement and the confirmed figures leave out all shifted cells.
 
 The files can't always show where a shift begins or ends:
 
+- Two misplaced values can still be one shift if only blanks, marks or misread values lie between them. So they can if the value between could have moved too, because the other copy has the same value beside it, or there's a ditto that could be it on each side.
 - If a value is left out and its neighbor is misread, the wrong one of the two may be taken for the one that was left out.
 - A value that's missing from the very end of a shifted row counts as left out, and is part of the shift.
 - A blank may be taken for the end of the shift if no value beyond it matches. The cells beyond it are then compared where they stand.

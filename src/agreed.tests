@@ -88,8 +88,8 @@ test "a moved value follows its own ruling, in the right copy's column" {
 
 test "values that stay in place between two shifts are written once" {
   (level, shifted) = ("Ann,Daur,,Kent,Oak,Welsh", ",Ann,Daur,KENT,,Oak,Welsh")
-  expect merged(level, shifted, [for_ada]) == "{level} (settled)"
-  expect merged(level, shifted, [for_ben]) == ",Ann,Daur,Kent,,Oak and more (settled)"
+  expect merged(level, shifted, [for_ada, for_ada]) == "{level} (settled)"
+  expect merged(level, shifted, [for_ben, for_ben]) == ",Ann,Daur,Kent,,Oak and more (settled)"
 }
 
 test "a shift that neither copy is right about is illegible, as far as the header goes" {

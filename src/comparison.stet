@@ -360,28 +360,25 @@ fn compare_rows(
     tally.confirmed == (old tallies)[column].confirmed + Int(is_match(first, second, column))
   }
 
-  shifted = shift.find(first, second).map(span => span.widened(first_typed, second_typed))
-  var found = List<What>()
+  shifts = shift.find_each(first, second).map(span => span.widened(first_typed, second_typed))
+  var found = List<What>(), latest: Shift? = none
   for column in 0..first.size {
-    invariant if shifted is some(span) and span.start < column and span.start < span.end {
+    invariant if latest is some(span) {
       any what in found { what == :shift(span) }
-    }
-
-    invariant found.any(what => what is :shift(_))
-      or (not (shifted is some(span) and span.start < column and span.start < span.end)
-        and every done, tally in tallies {
-          tally.confirmed
-            == (old tallies)[done].confirmed + Int(done < column and is_match(first, second, done))
-        })
-
-    if shifted is some(span) and span.covers(column) {
-      if column == span.start {
-        found.push(:shift(span))
-        found.append(compare_moved(span, first_typed, second_typed))
+    } else {
+      every done, tally in tallies {
+        tally.confirmed
+          == (old tallies)[done].confirmed + Int(done < column and is_match(first, second, done))
       }
-
-      continue
     }
+
+    if shifts.first_where(one => one.start == column) is some(span) {
+      latest = span
+      found.push(:shift(span))
+      found.append(compare_moved(span, first_typed, second_typed))
+    }
+
+    if latest is some(span) and span.covers(column) { continue }
 
     verdict = compare(first[column], second[column])
     is_out_of_step = verdict is :different and has_slid(column)

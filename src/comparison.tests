@@ -207,7 +207,20 @@ test "a shift doesn't take in the differences beside it that fit as well where t
 test "values that stay in place between two shifts aren't differences" {
   (level, shifted) = ("Hall,Ann,Daur,,Kent,Deaf,Oak,Welsh,", "Hall,,Ann,Daur,Kent,Deaf,,Oak,Welsh")
   (first, second) = each((level, shifted), (shifted, level))
-  expect Comparison(typed([first]), typed([second])).found() is [:shift(_)]
+  expect Comparison(typed([first]), typed([second])).found() is [:shift(_), :shift(_)]
+}
+
+test "dittos that stay in place divide two shifts, but not those that could have moved" {
+  above = "Ann,,9,Scholar,Kent,Hythe,Deaf"
+  (ours, theirs) = (each("Scholar,Kent", `",do`), each("Scholar,Kent", `",do`))
+  expect Comparison(
+    typed([above, "Tom,7,,{ours},Deal,Lame"]),
+    typed([above, "Tom,,7,{theirs},,Deal,Lame"]),
+  ).found() is [:shift(_), :shift(_)]
+
+  expect Comparison(typed([above, `Sue,,7,",",Deal,Lame`]), typed([above, `,Sue,,7,",",Deal,Lame`]))
+      .found()
+    is [:shift(_)]
 }
 
 test "a moved value that's misread as its neighbor, or left blank beside it, is a difference" {

@@ -34,8 +34,8 @@ pub fn Shift.moved_to(self, column: Size, first: [Entry], second: [Entry]) -> Si
   if has_moved { Size(other) } else { none }
 }
 
-// A volunteer may get back in step and then shift again, which is all one shift. The values in
-// between agree where they are, and with nothing to the side.
+// A shifted ditto stands for what's above the column where it was typed. So it may agree there, and
+// with nothing to the side.
 fn Shift.has_stayed(self, column: Int, first: [Entry], second: [Entry]) -> Bool {
   agree(first, column, second, column)
     and not agree(first, column, second, column + @offset)
@@ -97,6 +97,52 @@ fn misfit_alone(row: [Entry], start: Size, count: Size) -> Int {
   List.filled_by(count, at => if is_blank(row, start + at) { 0 } else { wrong_misfit }).sum()
 }
 
+// Returns a row's shifts, from left to right. They end at any value that both copies have in place,
+// since a different volunteer may be at fault on each side of it.
+pub fn find_each(first: [Entry], second: [Entry]) -> List<Shift> {
+  whole = find(first, second) else return []
+  for column in whole.start..whole.end {
+    if is_in_place(first, second, column, whole.offset) {
+      rest = column + 1
+      return find_each(first[..column], second[..column])
+        + find_each(first[rest..], second[rest..])
+          .map(span => Shift { ..span, start: rest + span.start, end: rest + span.end })
+    }
+  }
+
+  [whole]
+}
+
+// Equal neighbors agree in their own columns even when they've moved. But then one copy has another
+// of them past an end of their run, or there's a ditto at each end that could be one.
+fn is_in_place(first: [Entry], second: [Entry], column: Int, offset: Int) -> Bool {
+  if not agree(first, column, second, column) { return false }
+
+  ends = [end_of_run(first, second, column, offset), end_of_run(second, first, column, -offset)]
+  ends.has(:unlike) and not ends.has(:equal)
+}
+
+type Likeness = equal | dittoed | unlike
+
+// Follows the cells that agree in their own columns and could each have moved to the next. Says how
+// like the last of them is to the cell that it would have moved to.
+fn end_of_run(row: [Entry], moved: [Entry], start: Int, offset: Int) -> Likeness {
+  var at = start
+  loop {
+    next = at + offset
+    found = likeness(row[at], moved.get(next) else return :unlike)
+    if found is :unlike or not agree(row, next, moved, next) { return found }
+    at = next
+  }
+}
+
+fn likeness(value: Entry, other: Entry) -> Likeness {
+  if other.kind is :blank { return :unlike }
+  if is_same(value.meaning(), other.meaning()) { return :equal }
+  if value.is_ditto or other.is_ditto { :dittoed } else { :unlike }
+}
+
+// Returns the widest span that's out of step, which may hold several shifts.
 pub fn find(first: [Entry], second: [Entry]) -> Shift? {
   require first.size == second.size
 
