@@ -1096,6 +1096,58 @@ test "a shift through equal neighbors is one difference" {
   expect desk.causes() == "1 shifted on 1"
 }
 
+const john_dunn = "Dunn,John,Head,M,40,Miner,Devon"
+const dunns: List<Text> = ["Dunn,Ruth,Wife,F,37,,Devon", "Dunn,Tom,Son,M,5,Scholar,Devon"]
+const dittoed_dunns: List<Text> = [`",Ruth,Wife,F,37,,"`, `",Tom,Son,M,5,Scholar,"`]
+
+// Ben skips the head of a household, and dittos the rest of it.
+fn desk_for_dunns(head: Str = john_dunn, rest: [Text] = dunns) -> Desk {
+  desk_for([mary, Text(head)] + rest, [mary] + dittoed_dunns)
+}
+
+// What's saved if the page is ready. A head of "" is left out.
+fn dunn_files(head: Str, rest: [Text], basis: Str) -> List<Text> {
+  kept: List<Text> = if head == "" { [] } else { ["{head},one copy"] }
+  files_for("ready", ["{mary},agreed"] + kept + rest.map(row => "{row},{basis}"))
+}
+
+const unread_row = illegible(6) + "[illegible]"
+
+test "a skipped line that the partner marked doesn't take the row below it" {
+  var desk = desk_for_dunns("[illegible]")
+  expect desk.causes() == "1 skipped on 2, 2 handwriting on 3, 2 handwriting on 4"
+  expect desk.settle_and_save("1{down}".repeat(5)) == dunn_files(unread_row, dunns, "settled")
+  expect desk.charges() == [0, 1]
+}
+
+test "dittos below a skipped row are listed as its entry, and aren't charged" {
+  surname = each("D?nn", "Dnnn")
+  head = john_dunn.replace("Dunn", surname)
+  var desk = desk_for_dunns(head)
+  screen = desk.press("\r")
+  expect screen.contains("3 open") and screen.count("surname Dunn \" ({surname})") == 2
+  _ = desk.press(escape)
+
+  expect desk.settle_and_save("1" + "{down}{each("1", "tDunn\r")}".repeat(2))
+    == dunn_files(head.replace("D?nn", "[illegible]"), dunns, "settled")
+  expect desk.charges() == [0, 1]
+}
+
+test "a ditto below a skipped row is chosen as its entry" {
+  var desk = desk_for_dunns(john_dunn, [dunns[0].replace("Dunn", "Dunne"), dunns[1]])
+  screen = desk.press("\r")
+  expect screen.contains("2 open") and screen.contains(`p1:3 surname Dunne " (Dunn)`)
+  _ = desk.press(escape)
+
+  expect desk.settle_and_save(each("1{down}2", "{down}2{up}1")) == files_for("ready", [
+    "{mary},agreed",
+    "{john_dunn},one copy",
+    "{dunns[0]},settled",
+    "{dunns[1]},agreed",
+  ])
+  expect desk.charges() == [1, 1]
+}
+
 type Action = use(event: u8) | cut_file(lines: u8)
 
 test "any keys work on a screen of any size, while a file changes" (
