@@ -2,6 +2,7 @@ import random
 import ./agreed
 import ./difference { What }
 import ./fixtures { page_text, pages_of, row }
+import ./ruling { Ruling }
 
 // Spaces separate the rows.
 fn spelled_out(page: Str) -> Text {
@@ -100,5 +101,58 @@ test "however each volunteer dittos a page, a skip is its only difference" {
       == List.filled(original.size - paired.size, What.omission(skipper))
     expect page.comparison.tally().confirmed == paired.sum(cells => cells.count(text => text != ""))
     expect agreed.texts(agreed.lines(page)) == original
+  }
+}
+
+// The row is left as it is, has one entry mistyped or marked, or ends early with a mark.
+fn misread(line: Str, edit rng: random.Rng) -> Text {
+  var cells = line.split(',').map(cell => Text(cell))
+  column = rng.below(cells.size)
+  match rng.below(5) {
+    0 => cells[column] += "x"
+    1 => cells[column] += "?"
+    2 => cells = cells[..column] + [Text("?")]
+    3 => cells = ["[illegible]"]
+    else => {}
+  }
+
+  cells.join(",")
+}
+
+// One volunteer skips the lines from `top` up to `end`, and the other may misread them.
+data Skipped { original: List<List<Text>>, skipper: Side, top: Int, end: Int, files: List<Text> }
+
+fn drawn_skip(edit rng: random.Rng) -> Skipped {
+  original = drawn_page(edit rng)
+  (skipper, top) = (Side.all[rng.below(2)], rng.below(original.size - 1))
+  end = top + 1 + rng.below(2)
+  var copies = [dittoed(original, edit rng), dittoed(original, edit rng)]
+  copies[Int(skipper)].remove_range(top, end)
+  for edit line in copies[Int(skipper.other())][top..end] { line = misread(line, edit rng) }
+  Skipped { original, skipper, top, end, files: copies.map(rows => page_text("p1", rows)) }
+}
+
+test "however the partner read them, skipped rows cost one charge each, and displace no others" {
+  var rng = random.new(u64(each(0..4 * drawn_pages)))
+  drawn = drawn_skip(edit rng)
+  (skipper, partner) = (drawn.skipper, drawn.skipper.other())
+  var page = copy pages_of([("ada", drawn.files[0]), ("ben", drawn.files[1])])["p1"]
+  for number, line in page.comparison.lines {
+    expect line.position(partner) == number
+    expect (line.position(skipper) is none) == (drawn.top <= number < drawn.end)
+  }
+
+  page.rulings = page.comparison.differences.map(found => some(match found.what {
+    :cell(cell) => Ruling.reading(drawn.original[found.line][cell.column])
+    else => Ruling.right(partner)
+  }))
+
+  for at, found in page.comparison.differences {
+    expect page.is_charged(at, skipper) == (found.what == :omission(skipper))
+    :cell(cell) = found.what else continue
+    if not cell.entry(skipper).is_ditto { continue }
+
+    nearest = page.comparison.entries_on(drawn.end - 1, partner)
+    expect cell.entry(skipper).meaning().text == (nearest.get(cell.column)?.meaning().text else "?")
   }
 }
