@@ -2,7 +2,7 @@
 part proofs/align
 
 import ./difference { Side }
-import ./entry { Entry, Row, common_ends, compare, resemble }
+import ./entry { Entry, Row, common_ends, compare, may_be_dittoed, resemble }
 import ./mark
 import ./shift
 import ./slide
@@ -411,6 +411,7 @@ fn are_same(first: read Row?, second: read Row?) -> Bool {
   (some(ours), some(theirs)) = (first, second) else return first is none and second is none
   for column, cell in ours {
     if not (cell.is_ditto and theirs[column].is_ditto)
+        and not may_be_dittoed(cell, theirs[column])
         and cell.meaning().key != theirs[column].meaning().key {
       return false
     }
@@ -424,6 +425,8 @@ fn are_same(first: read Row?, second: read Row?) -> Bool {
 //
 // From the marks that end a row, each column costs the same whatever the other row has, so that the
 // marks fit a line with blanks as well as a full one. One that's typed beside a blank breaks a tie.
+//
+// What a ditto stands for depends on the skips, so it fits any entry that repeats the one above.
 fn pair_cost(first: Row, second: Row) -> Int {
   shifted = shift.find(first, second)
   (first_unread, second_unread) = (mark.unread_from(first), mark.unread_from(second))
@@ -446,7 +449,9 @@ fn pair_cost(first: Row, second: Row) -> Int {
 
     verdict = compare(ours, theirs)
     if verdict is not :empty { columns += 1 }
-    if verdict is :unreadable | :different { mistakes += mistake_cost(ours, theirs) }
+    if verdict is :unreadable | :different and not may_be_dittoed(ours, theirs) {
+      mistakes += mistake_cost(ours, theirs)
+    }
   }
 
   if total + mistakes == 0 { return 0 }

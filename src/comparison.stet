@@ -117,8 +117,8 @@ pub fn Comparison.new(first: Frozen<PageCopy>, second: Frozen<PageCopy>) -> Comp
   // With one clear skip, that line is the only omission, and each row faces its own partner.
   spec columns = max(widest(first.rows), widest(second.rows))
   spec copies = Copies {
-    first: padded(ditto.resolved(first).rows, columns),
-    second: padded(ditto.resolved(second).rows, columns),
+    first: for_lining_up(ditto.resolved(first).rows, columns),
+    second: for_lining_up(ditto.resolved(second).rows, columns),
     is_first_finished: first.is_finished,
     is_second_finished: second.is_finished,
   }
@@ -147,9 +147,14 @@ pub fn Comparison.new(first: Frozen<PageCopy>, second: Frozen<PageCopy>) -> Comp
 
   width = max(widest(first.rows), widest(second.rows))
   var first_read = ditto.resolved(first), second_read = ditto.resolved(second)
-  var first_rows = padded(first_read.rows, width), second_rows = padded(second_read.rows, width)
-  steps =
-    align(first_rows, second_rows, first.rows, second.rows, first.is_finished, second.is_finished)
+  steps = align(
+    for_lining_up(first_read.rows, width),
+    for_lining_up(second_read.rows, width),
+    first.rows,
+    second.rows,
+    first.is_finished,
+    second.is_finished,
+  )
   lines = to_lines(steps, first.value, second.value)
   prove every skip: Skip {
     if copies.is_clear(skip) and skip.has_no_twins(first.rows, second.rows) {
@@ -173,9 +178,9 @@ pub fn Comparison.new(first: Frozen<PageCopy>, second: Frozen<PageCopy>) -> Comp
     proof ditto.bridged_is_reading(
       second.rows, before.1, second_read.rows, first.rows, first_read.rows,
     )
-    (first_rows, second_rows) = (padded(first_read.rows, width), padded(second_read.rows, width))
   }
 
+  var first_rows = padded(first_read.rows, width), second_rows = padded(second_read.rows, width)
   pairs = lines.filter_map(line => if line is :paired(i, j) { (i, j) } else { none })
   mostly_covered = cover_pairs(lines, edit first_rows, edit second_rows)
   prove every line in lines {
@@ -317,6 +322,10 @@ fn widest(rows: [Row]) -> Size { rows.map(row => row.size).max() else 0 }
 
 fn padded(rows: [Row], width: Size) -> List<Row> {
   rows.map(row => row + List.filled(width - row.size, Entry.blank()))
+}
+
+fn for_lining_up(rows: [Row], width: Size) -> List<Row> {
+  ditto.with_repeats_noted(padded(rows, width))
 }
 
 fn row_key(rows: [Row], position: Size?) -> Text {

@@ -478,3 +478,15 @@ test "dittos below a skipped row match its entry or their own, until their run e
 
   expect listed.join(" ") == expected
 }
+
+test "two neighboring skips don't pair the dittoed rows below them with another household" {
+  ada: List<Text> = [
+    "Shaw,Louisa,Wife,F,37,,Devon",
+    "Shaw,Susan,Daur,F,5,Scholar,Devon",
+    "Marsh,John,Head,M,38,Carter,Kent",
+    "Marsh,Hannah,Wife,F,35,,Kent",
+    "Marsh,Ruth,Daur,F,5,Scholar,Kent",
+  ]
+  ben: List<Text> = [ada[0], `",Hannah,Wife,F,35,,"`, `",Ruth,Daur,F,5,Scholar,"`]
+  expect Comparison(typed(ada), typed(ben)).found() == [:omission(:second), :omission(:second)]
+}

@@ -67,6 +67,18 @@ fn entry_in(row: [Entry], column: Size) -> Entry {
   if mark.ends_before(row, column) { Entry("?") } else { row.get(column) else Entry.blank() }
 }
 
+pub fn with_repeats_noted(take rows: List<Row>) -> List<Row> {
+  claim result.size == (old rows).size
+
+  for at in 1..rows.size { note_repeats(edit rows[at], rows[at - 1]) }
+  rows
+}
+
+fn note_repeats(edit row: Row, above: [Entry]) {
+  last_read = mark.closing_mark(above) else above.size
+  for column in 0..row.size { row[column].note_repeat(above[min(column, last_read)]) }
+}
+
 // A skip mustn't spoil the rows below it. So a ditto whose run goes up to a row that this side
 // skipped stands for the other copy's entry in that row, if that's what it takes to match.
 pub fn bridge_skips(edit page: Frozen<PageCopy>, side: Side, other: [Row], lines: [Line]) {

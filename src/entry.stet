@@ -15,6 +15,8 @@ pub type Entry {
   pub readonly stands_for: Frozen<Entry>? = none,
   // It stands for a value that the other copy has, in a row that its own typist skipped.
   pub readonly is_borrowed: Bool = false,
+  // It's spelled out, and is like the entry above it. This is noted only for lining up the rows.
+  may_repeat: Bool = false,
 }
   claim @kind is :unreadable or (@kind is :blank) == @key.is_empty()
   claim if @is_ditto { @kind is :value } else { @stands_for is none and not @is_borrowed }
@@ -58,6 +60,15 @@ pub fn Entry.borrowing(self, value: Entry) -> Entry {
   require @is_ditto
 
   Entry { ..@under(value), is_borrowed: true }
+}
+
+pub fn Entry.note_repeat(edit self, above: Entry) {
+  @may_repeat = @kind is :value and not @is_ditto and resemble(self, above)
+}
+
+// Returns whether one is a ditto that could be for the other, if its typist has skipped a row.
+pub fn may_be_dittoed(first: Entry, second: Entry) -> Bool {
+  (first.is_ditto and second.may_repeat) or (second.is_ditto and first.may_repeat)
 }
 
 // Returns what a ditto stands for, or else the entry itself.
