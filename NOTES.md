@@ -29,7 +29,7 @@ Where the files can be read either way, rule 1 outranks rule 8, and rule 3 outra
 - Case and spacing don't matter in entries, page names or headers. Accents do.
 - A damaged file, or a volunteer's that's a link to nothing, is left out and reported. Damaged decisions are never saved over, and stop the program from starting.
 - Of three or more copies of a page, the pair that has rulings is compared, or else the longest two that have the same header.
-- Rows are paired by likeness, in which a blank, or a ditto that doesn't match, counts for less than a wrong value. A ditto fits any entry that's like the one above it, or is under a mark. If each volunteer skips a different one of two similar neighbors, the two that remain are paired and differ cell by cell.
+- Rows are paired by likeness, in which a blank, or a ditto that doesn't match, counts for less than a wrong value. A ditto fits any entry that's like the one above it, or is under a mark, and a ditto for a mark fits any value. If each volunteer skips a different one of two similar neighbors, the two that remain are paired and differ cell by cell.
 - A mark that's typed where the other copy has a blank fits a little worse than one where it has an entry.
 - Agreement is the confirmed share of the cells that were compared, rounded down. It leaves out pairs of blanks, pairs of dittos that both stand for marks (rule 4), skipped rows and shifted cells, and settling doesn't change it. Both of a page's volunteers share it.
 - Values that are one or two columns to the side make one difference. A single value, or one run of equal ones, counts only if it has changed places with a blank. Misread or marked values at either end are taken in, as far as a blank, if the row fits better that way.

@@ -426,7 +426,7 @@ fn are_same(first: read Row?, second: read Row?) -> Bool {
 // From the marks that end a row, each column costs the same whatever the other row has, so that the
 // marks fit a line with blanks as well as a full one. One that's typed beside a blank breaks a tie.
 //
-// What a ditto stands for depends on the skips, so it fits any entry that repeats the one above.
+// What a ditto stands for depends on the skips, so it fits any entry that it could be for.
 fn pair_cost(first: Row, second: Row) -> Int {
   shifted = shift.find(first, second)
   (first_unread, second_unread) = (mark.unread_from(first), mark.unread_from(second))

@@ -433,6 +433,15 @@ test "dittos in neighboring columns of the two copies aren't a shift" {
   expect page.found() == []
 }
 
+test "nor are they below a skipped line that's marked" {
+  above = "Hall,Ann,Daur,F,Scholar,Kent"
+  page = Comparison(
+    typed([above, "[illegible]", `Hall,Tom,",M,",Devon`]),
+    typed([above, `Hall,Tom,Son,",Miner,"`]),
+  )
+  expect page.found() is [:omission(:second), :cell(_), :cell(_), :cell(_), :cell(_)]
+}
+
 test "a spelled-out row that's shifted is one difference from a row of dittos" {
   (dittoed, shifted) =
     ([halls[2], `",Jane,",",7,","`], [halls[2], "Hall,Jane,,Daur,F,7,Scholar,Kent"])

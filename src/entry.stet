@@ -66,9 +66,13 @@ pub fn Entry.note_repeat(edit self, above: Entry) {
   @may_repeat = @kind is :value and not @is_ditto and resemble(self, above)
 }
 
-// Returns whether one is a ditto that could be for the other, if its typist has skipped a row.
+// Returns whether one is a ditto that could be for the other, if a row above was skipped or unread.
 pub fn may_be_dittoed(first: Entry, second: Entry) -> Bool {
-  (first.is_ditto and second.may_repeat) or (second.is_ditto and first.may_repeat)
+  first.may_be_ditto_for(second) or second.may_be_ditto_for(first)
+}
+
+fn Entry.may_be_ditto_for(self, other: Entry) -> Bool {
+  @is_ditto and (other.may_repeat or (other.kind is :value and @meaning().kind is :unreadable))
 }
 
 // Returns what a ditto stands for, or else the entry itself.

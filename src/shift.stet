@@ -211,6 +211,11 @@ fn moved_run(row: [Entry], moved: [Entry], start: Int, offset: Int) -> Int? {
   while at + offset < row.size and is_same(row[at], moved[at + offset]) {
     // This is inside the loop because few cells get so far, and lining up tries them all.
     if at == start and is_same(row[at], moved[at]) { return none }
+
+    // Any two dittos match, which shows no move if this one fits where it is.
+    are_dittos = row[at].is_ditto and moved[at + offset].is_ditto
+    if at == start and are_dittos and resemble(row[at], moved[at]) { return none }
+
     if not is_same(row[at + offset], moved[at + offset]) { return at }
     at += offset
   }
