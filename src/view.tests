@@ -1148,6 +1148,45 @@ test "a ditto below a skipped row is chosen as its entry" {
   expect desk.charges() == [1, 1]
 }
 
+test "ruling a skipped row out opens the cells that matched through it" {
+  var desk = desk_for_dunns()
+  expect desk.press("").contains("19 confirmed (100.0%) 1 open")
+  expect desk.settle_and_save("2") == files_for("4 open")
+  if each(false, true) { desk = Desk() }
+
+  screen = desk.press("\r")
+  expect screen.contains("15 confirmed (78.9%) 4 open")
+  for line in [3, 4] {
+    expect screen.contains("p1:{line} surname Dunn \" (Hall) one-off")
+    expect screen.contains("p1:{line} birthplace Devon \" (Kent) one-off")
+  }
+
+  _ = desk.press(escape)
+  expect desk.settle_and_save("") == files_for("4 open")
+  expect desk.settle_and_save("{down}1".repeat(4)) == dunn_files("", dunns, "settled")
+  expect desk.charges() == [1, 4]
+
+  expect desk.settle_and_save("1") == dunn_files(john_dunn, dunns, "agreed")
+  expect desk.press("").contains("19 confirmed (100.0%) 0 open") and desk.charges() == [0, 1]
+  expect desk.settle_and_save("2") == dunn_files("", dunns, "settled")
+  expect desk.settle_and_save("u") == files_for("1 open") and desk.charges() == [0, 0]
+}
+
+test "ruling a skipped row illegible opens them as hard handwriting" {
+  var desk = desk_for_dunns()
+  expect desk.settle_and_save("i") == files_for("4 open")
+  expect desk.causes() == "1 skipped on 2, 2 handwriting on 3, 2 handwriting on 4"
+  expect desk.settle_and_save("{down}1".repeat(4)) == dunn_files(unread_row, dunns, "settled")
+  expect desk.press("").contains("15 confirmed") and desk.charges() == [0, 0]
+}
+
+test "no ruling on a skipped row opens a ditto that matches its own copy's entry" {
+  rest = dunns.map(row => row.replace("Dunn", "Hall").replace("Devon", "Kent"))
+  var desk = desk_for_dunns(john_dunn, rest)
+  (key, head) = each(("1", john_dunn), ("2", ""), ("i", unread_row[..]))
+  expect desk.settle_and_save(key) == dunn_files(head, rest, "agreed")
+}
+
 type Action = use(event: u8) | cut_file(lines: u8)
 
 test "any keys work on a screen of any size, while a file changes" (
