@@ -199,7 +199,8 @@ spec fn AgreedLine.is_disputed(self, column: Int) -> Bool {
 }
 
 spec fn AgreedLine.dittos_a_mark(self, column: Int, above: [Text]) -> Bool {
-  (@first.get(column)?.is_ditto == true or @second.get(column)?.is_borrowed == true)
+  @first.get(column)?.is_ditto == true
+    and @second.get(column)?.is_ditto == true
     and above.get(column) is some(top)
     and Entry(top).kind is :unreadable
 }
@@ -220,8 +221,7 @@ spec fn AgreedLine.vouches_for(self, column: Int, above: Text?, text: Str) -> Bo
   }
 }
 
-// The entries match. One that's spelled out is written, unless the other is a ditto that may not
-// borrow it.
+// The entries match. One that's spelled out is never replaced.
 spec fn AgreedLine.both_typed(
   self,
   first_column: Int,
@@ -235,13 +235,7 @@ spec fn AgreedLine.both_typed(
     return reads_as(ours, above, text) or reads_as(theirs, above, text)
   }
 
-  is_ours = if ours.is_ditto {
-    ours.is_borrowed and not @may_borrow[0]
-  } else {
-    not theirs.is_borrowed or @may_borrow[1]
-  }
-
-  are_confirmed(ours, theirs) and reads_as(if is_ours { ours } else { theirs }, above, text)
+  are_confirmed(ours, theirs) and is_value(if ours.is_ditto { theirs } else { ours }, text)
 }
 
 spec fn AgreedLine.has_chosen(self, ruling: Ruling, column: Int, above: Text?, text: Str) -> Bool {
