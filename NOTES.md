@@ -1,7 +1,8 @@
 # Notes
 
 ## Open questions
-- If Ben skips the first Dunn, his dittos below it stand for Hall in his own file. Rule 1 says that a skip mustn't spoil those rows, so they also match a Dunn that Ada spelled out. If her row is then ruled out, they're written as Hall, with no difference to settle. Should they open instead?
+- A ruling that a row is out or illegible is taken to go for the dittos below it in both copies. So if Ada dittos under her own John Dunn, and Ben skips him and spells out Dunn, those cells open too. Should it go only for the skipper's?
+- A blank in a skipped row changes nothing. So if Ada forgot that entry, Ben's dittos below it stand for his own entry above, and he can be charged for each. Should rule 17 excuse those too?
 
 ## Rules that must always hold
 1. One skipped row counts as one omission, and doesn't spoil the rows below it.
@@ -20,6 +21,8 @@
 14. A ditto and the value that it stands for are never a difference.
 15. A ditto never takes its value from another page.
 16. Whatever reading the coordinator types, I'm not charged if my entry is what's written.
+17. Skipping a row costs me one charge, however many dittos I typed below it.
+18. A value that I spelled out is never replaced in the agreed text without a difference that shows it and a ruling on that difference.
 
 Where the files can be read either way, rule 1 outranks rule 8, and rule 3 outranks rule 6.
 
@@ -31,7 +34,7 @@ Where the files can be read either way, rule 1 outranks rule 8, and rule 3 outra
 - Of three or more copies of a page, the pair that has rulings is compared, or else the longest two that have the same header.
 - Rows are paired by likeness, in which a blank, or a ditto that doesn't match, counts for less than a wrong value. A ditto fits any entry that's like the one above it, or is under a mark, and a ditto for a mark fits any value. If each volunteer skips a different one of two similar neighbors, the two that remain are paired and differ cell by cell.
 - A mark that's typed where the other copy has a blank fits a little worse than one where it has an entry.
-- Agreement is the confirmed share of the cells that were compared, rounded down. It leaves out pairs of blanks, pairs of dittos that both stand for marks (rule 4), skipped rows and shifted cells, and settling doesn't change it. Both of a page's volunteers share it.
+- Agreement is the confirmed share of the cells that were compared, rounded down. It leaves out pairs of blanks, pairs of dittos that both stand for marks (rule 4), skipped rows and shifted cells. Settling changes it only where a ruling on a skipped row changes how a ditto reads. Both of a page's volunteers share it.
 - Values that are one or two columns to the side make one difference. A single value, or one run of equal ones, counts only if it has changed places with a blank. Misread or marked values at either end are taken in, as far as a blank, if the row fits better that way.
 - A column that's a row out of step is recognized once three distinct values have moved, and has a difference for each cell.
 - A confusion is of one or two letters or digits, and is a pattern from its third case. A shift is one from its first. Settled cases still count.

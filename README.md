@@ -51,16 +51,17 @@ A mark can't say how far it reaches, so the rule has limits:
 An entry that's just `"`, `do`, `do.` or `ditto`, in any case, stands for the entry above it in that volunteer's copy of the page. A run of them stands for the entry at its top. On a page's first line, or under a blank, a ditto stands for nothing. The page column and pages.csv know only `"`.
 
 - Against a spelled-out entry, a ditto is compared, chosen and charged as what it stands for, even if that's a mark. It's never a case of a letter confusion. The list of differences shows it as `" (Hall)`, and the rows stay as typed.
-- Two dittos match, whatever they stand for. They're confirmed unless both stand for marks.
+- Two dittos match, whatever they stand for. They're confirmed unless both stand only for marks.
 - **Shifts change nothing:** in or under a shifted row, a ditto stands for what its typist has above it in the column where it was typed. So it may differ from a spelled-out entry, and is then settled like any other cell.
-- Below a row that its typist skipped, a run of dittos also matches the other copy's entry in that row.
+- Below a row that its typist skipped, a run of dittos also matches the other copy's entry in that row, or what that entry stands for. If it matches neither, it's listed and chosen as the skipped row's entry, even one that's marked or covered, and its typist is never charged for it. Of several skipped rows, it's the nearest that isn't ruled out.
+- While a skipped row is ruled out, the dittos below it in both copies are compared, listed and charged as if it weren't there. While it's ruled illegible, they read as if it were all marked. That can open cells, which then aren't confirmed, and changing the ruling back closes them. No ruling changes how the rows are paired.
 
 The rule has limits:
 
 - A `"` that's alone between separators never begins a quoted cell. So a quoted entry can't begin with the separator: `", junior"` is a ditto and `junior"`. Any other `"` at the start of an entry does begin one, and a later ditto can close it, as in `"Cook,"`.
 - A name that's spelled Do is taken for a ditto, so it can't be typed as a reading either.
 - A shift in a row that's mostly dittos may show as separate cells, if the other copy spells them out.
-- A ditto below a skip that matches neither way is listed, chosen and charged by its own copy's entry above. Use `t` if it should be the skipped row's.
+- If the skipped row's entry is a blank, or a ditto that stands for nothing, the dittos below it are listed, chosen and charged by their own copy's entry above.
 
 ## Shifted columns
 
@@ -126,7 +127,6 @@ Each row has its page, every column, and a basis. That's `agreed` for a line wit
 
 - Where the copies match, it has copy 1's entry. A settled cell has what you chose or typed. A third volunteer's copy adds nothing.
 - Dittos are spelled out. One that matches a spelled-out entry is written as that entry, and one that you chose as what it stands for. A pair of dittos follows what's written on the line above, and so does one in a skipped row, or one that a shift put in. A ditto with nothing to stand for is written as typed.
-- If a ditto matched only because of a row that its typist skipped, and you rule that row out or illegible, it follows the line above too.
 - A skipped row is written if the copy that has it was ruled right, and left out if the other was.
 - A shifted row has the columns of the copy that was ruled right, and each moved value that's a difference follows its own ruling.
 - `[illegible]` stands for a cell, a row or a shift that you ruled illegible, for any mark that's left, and for a cell that lies after the closing mark in every copy that has the row.

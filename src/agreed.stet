@@ -17,14 +17,7 @@ pub table Basis | title: Str {
 data Settled { what: What, ruling: Ruling }
 
 // A line that's kept, with all its differences. A copy that lacks the row has no entries.
-pub type AgreedLine {
-  first: [Entry],
-  second: [Entry],
-  settled: List<Settled>,
-  columns: Size,
-  // For each side, whether the other was ruled right about the last row that it skipped.
-  may_borrow: [Bool; 2],
-}
+pub type AgreedLine { first: [Entry], second: [Entry], settled: List<Settled>, columns: Size }
 
 // Returns the page's lines in order, without those that were ruled out.
 pub fn lines(page: Page) -> List<AgreedLine> {
@@ -36,12 +29,10 @@ pub fn lines(page: Page) -> List<AgreedLine> {
   claim every at, line in result { line.is_from(page, numbers[at]) }
 
   by_line = settled_by_line(page)
-  var kept = List<AgreedLine>(), may_borrow = [false; 2]
+  var kept = List<AgreedLine>()
   for number, settled in by_line {
     invariant kept.size == kept_lines(page, number).size
     invariant every at, line in kept { line.is_from(page, kept_lines(page, number)[at]) }
-    invariant if may_borrow[0] { is_last_skip_kept(page, :first, number) }
-    invariant if may_borrow[1] { is_last_skip_kept(page, :second, number) }
 
     is_left_out = settled.any(one => one.rules_out_row())
     prove every at, found in page.comparison.differences {
@@ -51,18 +42,12 @@ pub fn lines(page: Page) -> List<AgreedLine> {
     }
 
     prove is_left_out == is_ruled_out(page, number)
-    if page.comparison.lines[number] is :missing(side, _) {
-      may_borrow[Int(side)] =
-        settled.has(Settled { what: :omission(side), ruling: :right(side.other()) })
-    }
-
     if is_left_out { continue }
     kept.push(AgreedLine {
       first: page.comparison.entries_on(number, :first),
       second: page.comparison.entries_on(number, :second),
       settled,
       columns: page.columns.size,
-      may_borrow,
     })
   }
 
@@ -89,26 +74,9 @@ spec fn AgreedLine.is_from(self, page: Page, number: Int) -> Bool {
   @columns == page.columns.size
     and page.comparison.has_on(number, :first, @first)
     and page.comparison.has_on(number, :second, @second)
-    and (if @may_borrow[0] { is_last_skip_kept(page, :first, number + 1) })
-    and (if @may_borrow[1] { is_last_skip_kept(page, :second, number + 1) })
     and every one: Settled {
       @settled.has(one) == is_shown(page, number, one, page.rulings.size)
     }
-}
-
-// The other side was ruled right about the last row that this one skipped above line `end`.
-spec fn is_last_skip_kept(page: Page, side: Side, end: Int) -> Bool {
-  if end <= 0 { return false }
-  if not (page.comparison.lines.get(end - 1) is some(:missing(absent, _)) and absent == side) {
-    return is_last_skip_kept(page, side, end - 1)
-  }
-
-  is_shown(
-    page,
-    end - 1,
-    Settled { what: :omission(side), ruling: :right(side.other()) },
-    page.rulings.size,
-  )
 }
 
 // The line has this difference and ruling, among the page's first `count`.
@@ -338,10 +306,6 @@ fn AgreedLine.matching(self, first_column: Int, second_column: Int) -> Entry {
   if compare(ours, theirs) is :different | :unreadable {
     panic("cells that don't match are a difference")
   }
-
-  // Only one volunteer typed a borrowed value, so it takes a ruling for the row that it came from.
-  if ours.is_borrowed and not @may_borrow[Int(Side.first)] { return ours }
-  if theirs.is_borrowed and not @may_borrow[Int(Side.second)] { return theirs }
 
   if ours.is_ditto and not theirs.is_ditto { theirs } else { ours }
 }

@@ -1,5 +1,5 @@
 import random
-import ./fixtures { page_text, pages_of }
+import ./fixtures { page_text, pages_of, settled_page }
 
 const john = "Hall,John,Head,40,Miner,Kent"
 const ann = "Hall,Ann,Daur,9,Scholar,Kent"
@@ -144,9 +144,8 @@ fn surnames(ada: Str, ben: Str, rulings: [Ruling] = []) -> Text {
     List.filled_by(4, at => if cells[at] == "-" { "" } else { "{cells[at]},{people[at]}" })
   })
 
-  var page = page_of([copies[0], copies[1]])
+  page = settled_page(page_of([copies[0], copies[1]]), (at, _) => rulings[at])
   expect page.rulings.size == rulings.size
-  page.rulings = rulings.map(ruling => some(ruling))
   texts(lines(page)).map(cells => cells[0]).join(",").replace("[illegible]", "~")
 }
 
@@ -177,14 +176,31 @@ test "dittos follow a skipped row unless it's ruled out" {
   expect surnames(ada, ben, [:illegible]) == "Hall,~,~,~"
 }
 
-test "a value that a ditto borrowed is written only if the skipped row is" {
+test "a value that a ditto borrowed takes a ruling of its own, unless the skipped row is kept" {
   (spelled, dittoed) = ("Hall,Dunn,Dunn,DUNN", `Hall,-,",do`)
   (ada, ben, for_typist, for_skipper) =
     each((spelled, dittoed, for_ada, for_ben), (dittoed, spelled, for_ben, for_ada))
   expect surnames(ada, ben, [for_typist]) == spelled
-  expect surnames(ada, ben, [for_skipper]) == "Hall,Hall,Hall"
-  expect surnames(ada, ben, [:illegible]) == "Hall,~,~,~"
-  expect surnames("Hall,Hall,Hall,Dunn", `-,",do,Dunn`, [for_ben]) == `",do,Dunn`
+  expect surnames(ada, ben, [for_skipper, for_skipper, for_typist]) == "Hall,Hall,DUNN"
+  expect surnames(ada, ben, [:illegible, for_typist, :illegible]) == "Hall,~,Dunn,~"
+  expect surnames("Hall,Hall,Hall,Dunn", `-,",do,Dunn`, [for_ben, for_ben, for_ben]) == `",do,Dunn`
+}
+
+test "a ruling on a row goes for its own typist's dittos too" {
+  expect surnames(`Hall,Dunn,","`, "Hall,-,Hall,Hall", [for_ben]) == "Hall,Hall,Hall"
+  (ada, ben) = (`Hall,Dunn,","`, "Hall,-,Dunn,Dunn")
+  expect surnames(ada, ben, [for_ben, for_ada, for_ben]) == "Hall,Hall,Dunn"
+  expect surnames(ada, ben, [:illegible, :illegible, for_ben]) == "Hall,~,~,Dunn"
+}
+
+test "of several skipped rows, a ditto goes by the nearest that isn't ruled out" {
+  (ada, ben) = ("Hall,Dunn,Shaw,Reed", `Hall,-,-,"`)
+  expect surnames(ada, ben, [for_ada, for_ada, for_ben]) == "Hall,Dunn,Shaw,Shaw"
+  expect surnames(ada, ben, [for_ada, for_ben, for_ben]) == "Hall,Dunn,Dunn"
+  expect surnames(ada, ben, [for_ben, for_ada, for_ben]) == "Hall,Shaw,Shaw"
+  expect surnames(ada, ben, [for_ben, for_ben, for_ben]) == "Hall,Hall"
+  expect surnames(`Hall,Dunn,",Dunn`, ben, [for_ada, for_ada]) == "Hall,Dunn,Dunn,Dunn"
+  expect surnames(`Hall,Dunn,",Dunn`, ben, [for_ben, for_ada, for_ben]) == "Hall,Hall,Hall"
 }
 
 test "a ditto in a skipped row follows what's agreed above it" {
@@ -234,9 +250,9 @@ test "if one copy is ruled right about everything, the agreed text is that copy"
   var rng = random.new(seed)
   for _ in 0..20 {
     copies = careless_copies(readable, edit rng)
-    var page = page_of(copies)
+    open = page_of(copies)
     for side in Side.all {
-      page.rulings = List.filled(page.rulings.size, some(Ruling.right(side)))
+      page = settled_page(open, (_, _) => :right(side))
       var rows = copies[Int(side)].map(row => "{row},,,,,".split(',').map(cell => Text(cell)))
       for at in 1..rows.size {
         for column in 0..6 {
@@ -256,8 +272,8 @@ test "whatever the rulings, no mark is written, nor any value that wasn't typed"
   words = readable + [Text("A?n"), Text("[unreadable]")]
   rulings = [for_ada, for_ben, for_ada, for_ben, Ruling.illegible, Ruling.reading("Zoe")]
   for _ in 0..20 {
-    var page = page_of(careless_copies(words, edit rng))
-    for edit ruling in page.rulings { ruling = rulings[rng.below(rulings.size)] }
+    open = page_of(careless_copies(words, edit rng))
+    page = settled_page(open, (_, _) => rulings[rng.below(rulings.size)])
     var above = List<Text>()
     for (line, cells) in written_lines(page) {
       values = (line.first + line.second)

@@ -2,7 +2,7 @@
 import ./align { Copies, Skip, align, lacks_only }
 import ./bookmark { Snapshot }
 import ./difference { Cell, Difference, Side, Spot, Subject, What }
-import ./ditto
+import ./ditto { Fates }
 import ./entry { Entry, Row, Tally, are_confirmed, compare, is_blank, is_ditto_match }
 import ./lineup {
   Line, holds_each_row, is_one_plain_skip, misses_only_passed_lines, shows_just, to_lines,
@@ -21,6 +21,8 @@ pub type Comparison {
   second_read: Frozen<PageCopy>,
   pub readonly snapshot: Snapshot,
   pub readonly lines: List<Line> = [],
+  // Each copy's rows that the dittos below them don't take as they were typed.
+  pub readonly fates: (Fates, Fates),
   pub readonly differences: List<Difference> = [],
   // One for each column. Skipped rows and shifted cells say nothing about how well a column was
   // read, so they're left out.
@@ -34,8 +36,8 @@ pub type Comparison {
   claim misses_only_passed_lines(@lines, :second, @second.is_finished)
   claim every found in @differences { fits_its_line(found, @lines) }
   // A ditto takes its value from this page alone.
-  claim ditto.is_reading(@first.rows, @first_read.rows, @second.rows)
-  claim ditto.is_reading(@second.rows, @second_read.rows, @first.rows)
+  claim ditto.is_reading(@first.rows, @fates.0, @first_read.rows)
+  claim ditto.is_reading(@second.rows, @fates.1, @second_read.rows)
   // A ditto and the value that it stands for are never a difference, and nor are two dittos.
   claim every found in @differences { not splits_a_ditto(found.what) }
   // A cell's difference has the entries that were typed, unless a mark covers them.
@@ -117,8 +119,8 @@ pub fn Comparison.new(first: Frozen<PageCopy>, second: Frozen<PageCopy>) -> Comp
   // With one clear skip, that line is the only omission, and each row faces its own partner.
   spec columns = max(widest(first.rows), widest(second.rows))
   spec copies = Copies {
-    first: for_lining_up(ditto.resolved(first).rows, columns),
-    second: for_lining_up(ditto.resolved(second).rows, columns),
+    first: for_lining_up(first, columns),
+    second: for_lining_up(second, columns),
     is_first_finished: first.is_finished,
     is_second_finished: second.is_finished,
   }
@@ -146,10 +148,9 @@ pub fn Comparison.new(first: Frozen<PageCopy>, second: Frozen<PageCopy>) -> Comp
   }
 
   width = max(widest(first.rows), widest(second.rows))
-  var first_read = ditto.resolved(first), second_read = ditto.resolved(second)
   steps = align(
-    for_lining_up(first_read.rows, width),
-    for_lining_up(second_read.rows, width),
+    for_lining_up(first, width),
+    for_lining_up(second, width),
     first.rows,
     second.rows,
     first.is_finished,
@@ -170,15 +171,35 @@ pub fn Comparison.new(first: Frozen<PageCopy>, second: Frozen<PageCopy>) -> Comp
     lines,
   )
   proof lineup.paired_start_shows(steps, lines, first.rows.size, second.rows.size)
-  if lines.any(line => line is :missing(_, _)) {
-    spec before = (first_read.rows, second_read.rows)
-    ditto.bridge_skips(edit first_read, :first, second_read.rows, lines)
-    ditto.bridge_skips(edit second_read, :second, first_read.rows, lines)
-    proof ditto.bridged_is_reading(first.rows, before.0, first_read.rows, second.rows, before.1)
-    proof ditto.bridged_is_reading(
-      second.rows, before.1, second_read.rows, first.rows, first_read.rows,
-    )
-  }
+  compare_lines(first, second, lines, (Fates(), Fates()))
+}
+
+// Compares the rows again, as their dittos read after these rulings.
+pub fn Comparison.with_fates(self, fates: (Fates, Fates)) -> Comparison {
+  // No ruling changes how the rows are paired.
+  claim result.first == @first and result.second == @second and result.lines == @lines
+
+  compare_lines(@first, @second, @lines, fates)
+}
+
+fn compare_lines(
+  first: Frozen<PageCopy>,
+  second: Frozen<PageCopy>,
+  lines: List<Line>,
+  fates: (Fates, Fates),
+) -> Comparison {
+  proved require holds_each_row(lines, :first, first.rows.size)
+  proved require holds_each_row(lines, :second, second.rows.size)
+  proved require misses_only_passed_lines(lines, :first, first.is_finished)
+  proved require misses_only_passed_lines(lines, :second, second.is_finished)
+
+  claim result.first == first and result.second == second and result.lines == lines
+  claim result.differences.count(found => found.what is :omission(_))
+    == lines.count(line => line is :missing(_, _))
+
+  width = max(widest(first.rows), widest(second.rows))
+  var first_read = ditto.resolved(first, fates.0), second_read = ditto.resolved(second, fates.1)
+  ditto.bridge_skips(edit first_read, edit second_read, lines, fates, width)
 
   var first_rows = padded(first_read.rows, width), second_rows = padded(second_read.rows, width)
   pairs = lines.filter_map(line => if line is :paired(i, j) { (i, j) } else { none })
@@ -269,7 +290,17 @@ pub fn Comparison.new(first: Frozen<PageCopy>, second: Frozen<PageCopy>) -> Comp
   }
 
   snapshot = Snapshot { first: outline.of(first.rows), second: outline.of(second.rows) }
-  Comparison { first, second, first_read, second_read, snapshot, lines, differences, tallies }
+  Comparison {
+    first,
+    second,
+    first_read,
+    second_read,
+    snapshot,
+    lines,
+    fates,
+    differences,
+    tallies,
+  }
 }
 
 // Lets the marks of each pair of rows cover their cells. Returns the first copy's rows whose lines
@@ -324,8 +355,8 @@ fn padded(rows: [Row], width: Size) -> List<Row> {
   rows.map(row => row + List.filled(width - row.size, Entry.blank()))
 }
 
-fn for_lining_up(rows: [Row], width: Size) -> List<Row> {
-  ditto.with_repeats_noted(padded(rows, width))
+fn for_lining_up(page: Frozen<PageCopy>, width: Size) -> List<Row> {
+  ditto.with_repeats_noted(padded(ditto.resolved(page, Fates()).rows, width))
 }
 
 fn row_key(rows: [Row], position: Size?) -> Text {

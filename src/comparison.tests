@@ -469,7 +469,10 @@ test "dittos below a skipped row match its entry or their own, until their run e
   (ada, ben, expected) = each(
     ("Hall,Dunn,Dunn,Dunn,Dunn", `Hall,-,",",do`, ""),
     ("Hall,Dunn,Hall,Hall,Hall", `Hall,-,",",do`, ""),
-    ("Hall,Dunn,Dann,Dunn,Dunn", `Hall,-,",",do`, `Dann/" (Hall)`),
+    ("Hall,Dunn,Dann,Dunn,Dunn", `Hall,-,",",do`, `Dann/" (Dunn)`),
+    ("Hall,D?nn,Hall,Dunn,Hall", `Hall,-,",",do`, `Dunn/" (D?nn)`),
+    ("Hall,,Dunn,Hall,Hall", `Hall,-,",",do`, `Dunn/" (Hall)`),
+    (`Hall,",Dunn,Hall,Hall`, `Hall,-,",",do`, `Dunn/" (Hall)`),
     ("Hall,Dunn,Dunn,Shaw,Dunn", `Hall,-,",Shaw,do`, "Dunn/do (Shaw)"),
     (`Hall,Dunn,",Shaw,"`, "Hall,-,Hall,Shaw,Shaw", `" (Dunn)/Hall`),
   )
@@ -498,4 +501,10 @@ test "two neighboring skips don't pair the dittoed rows below them with another 
   ]
   ben: List<Text> = [ada[0], `",Hannah,Wife,F,35,,"`, `",Ruth,Daur,F,5,Scholar,"`]
   expect Comparison(typed(ada), typed(ben)).found() == [:omission(:second), :omission(:second)]
+}
+
+test "a ditto below a skipped row matches either entry above, even if the other copy is shifted" {
+  ada = halls[4..] + [Text("Dunn,Ruth,,Wife,F,57,Cook,{each("Kent", "Devon")}")]
+  ben: List<Text> = [halls[4], `",Ruth,Wife,F,57,Cook,"`]
+  expect Comparison(typed(ada), typed(ben)).found() is [:omission(:second), :shift(_)]
 }

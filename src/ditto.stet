@@ -1,57 +1,86 @@
 // Works out what each ditto on a page stands for.
-import ./difference { Side }
-import ./entry { Entry, Row, compare }
+import ./entry { Entry, Row }
 import ./lineup { Line }
 import ./mark
 import ./transcript { PageCopy }
 
+// What a ruling has made of a row that only one copy has.
+pub type Fate = ruled_out | illegible
+
+// These go by a row's position in its copy. One that's open or was ruled right has none.
+pub type Fates = Map<Size, Fate>
+
+const unread_row: Row = [Entry("?")]
+
 // Returns the copy with each ditto standing for the entry at the top of its run.
-pub fn resolved(page: Frozen<PageCopy>) -> Frozen<PageCopy> {
-  claim is_reading(page.rows, result.rows, [])
+pub fn resolved(page: Frozen<PageCopy>, fates: Fates) -> Frozen<PageCopy> {
+  claim is_reading(page.rows, fates, result.rows)
 
   if not page.rows.any(row => row.any(cell => cell.is_ditto)) { return page }
 
   var rows = List<Row>()
   for at, row in page.rows {
     invariant rows.size == at
-      and every done, cells in rows { is_row_read(page.rows, done, cells, []) }
+      and every done, cells in rows { is_row_read(page.rows, fates, done, cells) }
 
-    rows.push(if rows.last() is some(above) { row_under(row, above) } else { row_under(row, []) })
+    rows.push(row_under(row, last_row(rows, fates)))
   }
 
   Frozen.of(PageCopy { name: page.name, rows, is_finished: page.is_finished })
 }
 
-// `rows` has the entries that were typed. Each ditto stands for the top of its run, or has
-// borrowed a value from the same column of `other`.
-pub spec fn is_reading(typed: [Row], rows: [Row], other: [Row]) -> Bool {
-  rows.size == typed.size and every at, row in rows { is_row_read(typed, at, row, other) }
+// `rows` has the entries that were typed, and each ditto stands for the top of its run.
+pub spec fn is_reading(typed: [Row], fates: Fates, rows: [Row]) -> Bool {
+  rows.size == typed.size and every at, row in rows { is_row_read(typed, fates, at, row) }
 }
 
-spec fn is_row_read(typed: [Row], at: Int, row: [Entry], other: [Row]) -> Bool {
+spec fn is_row_read(typed: [Row], fates: Fates, at: Int, row: [Entry]) -> Bool {
   typed.get(at) is some(own) and row.size == own.size and every column, cell in row {
     if not own[column].is_ditto {
       cell == own[column]
     } else {
       cell.is_ditto
         and cell.text == own[column].text
-        and if cell.is_borrowed {
-          any theirs in other { theirs.get(column) == cell.meaning() }
-        } else {
-          is_top_of_run(typed, at, column, cell.stands_for)
-        }
+        and is_top_of_run(typed, fates, at, column, cell.stands_for)
     }
   }
 }
 
-spec fn is_top_of_run(typed: [Row], at: Int, column: Int, top: Frozen<Entry>?) -> Bool {
+spec fn is_top_of_run(
+  typed: [Row],
+  fates: Fates,
+  at: Int,
+  column: Int,
+  top: Frozen<Entry>?,
+) -> Bool {
   if at <= 0 or at > typed.size or column < 0 { return top is none }
 
-  above = typed[at - 1]
-  if mark.ends_before(above, column) { return top is some(entry) and entry.kind is :unreadable }
+  (above, fate) = (typed[at - 1], fates.get(Size(at - 1)))
+  if fate is some(:ruled_out) { return is_top_of_run(typed, fates, at - 1, column, top) }
+  if fate is some(:illegible) or mark.ends_before(above, column) {
+    return top is some(entry) and entry.kind is :unreadable
+  }
+
   if column >= above.size or above[column].kind is :blank { return top is none }
-  if above[column].is_ditto { return is_top_of_run(typed, at - 1, column, top) }
+  if above[column].is_ditto { return is_top_of_run(typed, fates, at - 1, column, top) }
   top is some(entry) and entry.value == above[column]
+}
+
+// Returns the last row that isn't ruled out, as the dittos below it read it.
+fn last_row(rows: [Row], fates: Fates) -> [Entry] {
+  for at, row in reverse rows {
+    if as_ruled(row, fates.get(at)) is some(kept) { return kept }
+  }
+
+  []
+}
+
+fn as_ruled(row: [Entry], fate: Fate?) -> [Entry]? {
+  match fate {
+    none => row
+    some(:illegible) => unread_row[..]
+    some(:ruled_out) => none
+  }
 }
 
 fn row_under(row: [Entry], above: [Entry]) -> Row {
@@ -79,52 +108,43 @@ fn note_repeats(edit row: Row, above: [Entry]) {
   for column in 0..row.size { row[column].note_repeat(above[min(column, last_read)]) }
 }
 
-// A skip mustn't spoil the rows below it. So a ditto whose run goes up to a row that this side
-// skipped stands for the other copy's entry in that row, if that's what it takes to match.
-pub fn bridge_skips(edit page: Frozen<PageCopy>, side: Side, other: [Row], lines: [Line]) {
-  claim is_bridged((old page).rows, page.rows, other)
-
-  var skipped = Row()  // Each of its entries is blanked when the run below it ends.
-  for line in lines {
-    if line is :missing(absent, row) and absent == side { skipped = other[row] }
-    own = line.position(side) else continue
-    for column in 0..skipped.size {
-      cell = entry_in(page.rows[own], column)
-      if not cell.is_ditto {
-        skipped[column] = Entry.blank()
-      } else if line.position(side.other()) is some(row)
-          and other[row].get(column) is some(facing)
-          and compare(cell, facing) is :different | :unreadable
-          and compare(skipped[column], facing) is :confirmed {
-        page.edit_value(edited => edited.rows[own][column] = cell.borrowing(facing))
-      }
-    }
-  }
-}
-
-// Nothing has changed, except that dittos have borrowed values from their own columns of `other`.
-pub spec fn is_bridged(before: [Row], after: [Row], other: [Row]) -> Bool {
-  after.size == before.size and every at, row in after {
-    row.size == before[at].size and every column, cell in row {
-      was = before[at][column]
-      cell == was
-        or (was.is_ditto and cell.is_borrowed and cell.text == was.text and any theirs in other {
-          theirs.get(column) is some(lender) and not lender.is_ditto and lender == cell.meaning()
-        })
-    }
-  }
-}
-
-// What's borrowed is spelled out, so the other copy has it as it was typed too.
-pub proof fn bridged_is_reading(
-  typed: [Row],
-  before: [Row],
-  after: [Row],
-  other_typed: [Row],
-  other: [Row],
+// A skip mustn't spoil the rows below it. So a ditto whose run goes up to a row that its typist
+// skipped borrows the other copy's entry in the nearest such row that isn't ruled out, unless that
+// entry is a blank.
+pub fn bridge_skips(
+  edit first: Frozen<PageCopy>,
+  edit second: Frozen<PageCopy>,
+  lines: [Line],
+  fates: (Fates, Fates),
+  width: Size,
 ) {
-  require is_reading(typed, before, []) and is_bridged(before, after, other)
-  require is_reading(other_typed, other, typed)
+  var lent_to_first = Row(), lent_to_second = Row()
+  for line in lines {
+    if line.position(:first) is some(at) { borrow(edit first, at, edit lent_to_first) }
+    if line.position(:second) is some(at) { borrow(edit second, at, edit lent_to_second) }
+    match line {
+      :missing(:first, at) if as_ruled(second.rows[at], fates.1.get(at)) is some(skipped) =>
+        lent_to_first = lent_by(skipped, width)
+      :missing(:second, at) if as_ruled(first.rows[at], fates.0.get(at)) is some(skipped) =>
+        lent_to_second = lent_by(skipped, width)
+      else => {}
+    }
+  }
+}
 
-  claim is_reading(typed, after, other_typed)
+fn lent_by(skipped: [Entry], width: Size) -> Row {
+  List.filled_by(width, column => entry_in(skipped, column).meaning())
+}
+
+// Has one row's dittos borrow what's lent. Any other entry ends its column's run.
+fn borrow(edit page: Frozen<PageCopy>, at: Size, edit lent: Row) {
+  for column in 0..lent.size {
+    if not lent[column].is_written_out() { continue }
+    if page.rows[at].get(column) is some(cell) and cell.is_ditto {
+      borrower = cell.borrowing(lent[column])
+      page.edit_value(edited => edited.rows[at][column] = borrower)
+    } else {
+      lent[column] = Entry.blank()
+    }
+  }
 }

@@ -1,13 +1,15 @@
 import random
 import ./agreed
-import ./difference { What }
+import ./difference { Side, What }
 import ./fixtures { page_text, pages_of, row }
 import ./ruling { Ruling }
 
 // Spaces separate the rows.
 fn spelled_out(page: Str) -> Text {
   typed = Frozen.of(PageCopy { name: "p1", rows: page.words().map(line => row(line)) })
-  resolved(typed).rows.map(cells => cells.map(cell => cell.meaning().text).join(",")).join(" ")
+  resolved(typed, Fates()).rows
+    .map(cells => cells.map(cell => cell.meaning().text).join(","))
+    .join(" ")
 }
 
 test "a ditto has four spellings, in any case" {

@@ -12,15 +12,18 @@ pub type Entry {
   pub readonly kind: Kind,
   // A ditto's text, key and kind are its own, so one that stands for a mark covers no other cell.
   pub readonly is_ditto: Bool = false,
+  // The top of a ditto's run, in its own copy.
   pub readonly stands_for: Frozen<Entry>? = none,
-  // It stands for a value that the other copy has, in a row that its own typist skipped.
-  pub readonly is_borrowed: Bool = false,
+  // The other copy's entry in a row above that its typist skipped. It matches either, and is
+  // otherwise taken for this one.
+  pub readonly borrowed: Frozen<Entry>? = none,
   // It's spelled out, and is like the entry above it. This is noted only for lining up the rows.
   may_repeat: Bool = false,
 }
   claim @kind is :unreadable or (@kind is :blank) == @key.is_empty()
-  claim if @is_ditto { @kind is :value } else { @stands_for is none and not @is_borrowed }
+  claim if @is_ditto { @kind is :value } else { @stands_for is none and @borrowed is none }
   claim if @stands_for is some(top) { top.kind is not :blank and not top.is_ditto }
+  claim if @borrowed is some(lent) { lent.kind is not :blank and not lent.is_ditto }
 
 pub type Row = List<Entry>
 
@@ -53,13 +56,13 @@ pub fn Entry.under(self, above: Entry) -> Entry {
   require @is_ditto
 
   top = if above.is_written_out() { some(Frozen.of(above)) } else { above.stands_for }
-  Entry { ..self, stands_for: top, is_borrowed: false }
+  Entry { ..self, stands_for: top, borrowed: none }
 }
 
-pub fn Entry.borrowing(self, value: Entry) -> Entry {
-  require @is_ditto
+pub fn Entry.borrowing(self, lent: Entry) -> Entry {
+  require @is_ditto and lent.is_written_out()
 
-  Entry { ..@under(value), is_borrowed: true }
+  Entry { ..self, borrowed: Frozen.of(lent) }
 }
 
 pub fn Entry.note_repeat(edit self, above: Entry) {
@@ -77,11 +80,29 @@ fn Entry.may_be_ditto_for(self, other: Entry) -> Bool {
 
 // Returns what a ditto stands for, or else the entry itself.
 pub fn Entry.meaning(self) -> read Entry {
+  if @borrowed is some(lent) { lent.value } else { @own_meaning() }
+}
+
+// The same, going by its own copy alone.
+pub fn Entry.own_meaning(self) -> read Entry {
   if @stands_for is some(above) { above.value } else { self }
 }
 
 pub fn Entry.label(self) -> Text {
-  if @stands_for is some(above) { "{@text} ({above.text})" } else { @text }
+  if @is_ditto and not @meaning().is_ditto { "{@text} ({@meaning().text})" } else { @text }
+}
+
+fn Entry.is_only_for_marks(self) -> Bool {
+  @meaning().kind is :unreadable and @own_meaning().kind is :unreadable
+}
+
+// It has borrowed an entry, but matches this one without that.
+fn Entry.still_matches(self, other: Entry) -> Bool {
+  @borrowed is not none
+    and other.kind is :value
+    and @stands_for is some(top)
+    and top.kind is :value
+    and top.key == other.key
 }
 
 fn says_ditto(key: Str) -> Bool { key == ditto_mark or key is "do" | "do." | "ditto" }
@@ -97,8 +118,14 @@ pub fn compare(first: Entry, second: Entry) -> Verdict {
   (ours, theirs) = (first.meaning(), second.meaning())
   if first.is_ditto and second.is_ditto {
     // They match even under two marks, but then there's no value to confirm.
-    return if ours.kind is :unreadable and theirs.kind is :unreadable { :empty } else { :confirmed }
+    return if first.is_only_for_marks() and second.is_only_for_marks() {
+      :empty
+    } else {
+      :confirmed
+    }
   }
+
+  if first.still_matches(second) or second.still_matches(first) { return :confirmed }
 
   match (ours.kind, theirs.kind) {
     (:unreadable, _) | (_, :unreadable) => :unreadable
@@ -112,9 +139,10 @@ pub fn compare(first: Entry, second: Entry) -> Verdict {
 pub spec fn are_confirmed(first: Entry, second: Entry) -> Bool {
   (ours, theirs) = (first.meaning(), second.meaning())
   if first.is_ditto and second.is_ditto {
-    ours.kind is :value or theirs.kind is :value
+    [ours.kind, theirs.kind, first.own_meaning().kind, second.own_meaning().kind].has(:value)
   } else {
-    ours.kind is :value and theirs.kind is :value and ours.key == theirs.key
+    (ours.kind is :value and theirs.kind is :value and ours.key == theirs.key)
+      or is_ditto_match(first, second)
   }
 }
 
@@ -124,10 +152,11 @@ pub spec fn is_ditto_match(first: Entry, second: Entry) -> Bool {
 }
 
 spec fn is_ditto_for(ditto: Entry, spelled: Entry) -> Bool {
-  ditto.stands_for is some(top)
-    and top.kind is :value
-    and spelled.kind is :value
-    and top.key == spelled.key
+  is_same_value(ditto.stands_for, spelled) or is_same_value(ditto.borrowed, spelled)
+}
+
+spec fn is_same_value(above: Frozen<Entry>?, spelled: Entry) -> Bool {
+  above is some(top) and top.kind is :value and spelled.kind is :value and top.key == spelled.key
 }
 
 pub proof fn a_question_mark_is_never_confirmed(marked: Str, other: Str) {
@@ -143,6 +172,7 @@ pub fn resemble(first: Entry, second: Entry) -> Bool {
   if ours.kind is :blank or theirs.kind is :blank { return false }
   if ours.kind is :unreadable or theirs.kind is :unreadable { return true }
   if first.is_ditto and second.is_ditto { return true }
+  if first.still_matches(second) or second.still_matches(first) { return true }
 
   (start, end) = common_ends(ours.key.bytes, theirs.key.bytes)
   2 * (start + end) >= max(ours.key.size, theirs.key.size)

@@ -1,5 +1,6 @@
 // Short ways to write test data.
 import ./decisions { Decisions }
+import ./difference { Difference }
 import ./entry { Entry, Row }
 import ./page { Page, Paired, Transcripts, pair_up }
 import ./ruling { Ruling }
@@ -33,11 +34,21 @@ pub fn transcripts(files: [(Str, Str)]) -> Transcripts {
 // Pairs up these files, and gives every difference the same ruling.
 pub fn pages_of(files: [(Str, Str)], ruling: Ruling? = none) -> Map<Text, Page> {
   var pages = pair_up(transcripts(files), Decisions {}, Paired {}).pages
-  for key in pages.keys() {
-    pages[key].rulings = List.filled(pages[key].rulings.size, ruling)
+  given = ruling else return pages
+  for key in pages.keys() { pages[key] = settled_page(pages[key], (_, _) => given) }
+  pages
+}
+
+// Settles a page from the top down, since a ruling on a skipped row can open cells below it.
+pub fn settled_page(open: Page, choose: fn(Size, Difference) -> Ruling) -> Page {
+  var page = open, decided = Decisions {}, at: Size = 0
+  while at < page.rulings.size {
+    decided.apply(:settle(page.pairing, page.bookmark(at), choose(at, page.difference(at))))
+    page = Page(page.pairing, page.columns, page.comparison, decided)
+    at += 1
   }
 
-  pages
+  page
 }
 
 // Left alone, two copies of these have 41 confirmed cells. Ann and Jane differ in only two.

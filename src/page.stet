@@ -3,6 +3,7 @@ import ./bookmark { Bookmark }
 import ./comparison { Comparison }
 import ./decisions { Decisions, Pairing }
 import ./difference { Cell, Difference, Side }
+import ./ditto { Fate, Fates }
 import ./ruling { Ruling }
 import ./transcript { PageCopy, Transcript }
 import ./entry { Entry, compare }
@@ -15,6 +16,48 @@ pub data Page {
   columns: List<Text>,
   comparison: Frozen<Comparison>,
   rulings: List<Ruling?>,  // One for each of the comparison's differences.
+}
+
+// The rulings on skipped rows say how the dittos below them read, and so what else is a difference.
+pub fn Page.new(
+  pairing: Pairing,
+  columns: [Text],
+  compared: Frozen<Comparison>,
+  decided: Decisions,
+) -> Page {
+  claim result.follows(decided) and result.pairing == pairing
+  claim result.comparison.first == compared.first and result.comparison.second == compared.second
+  claim result.comparison.lines == compared.lines
+
+  rulings = decided.rulings(pairing, compared.snapshot, compared.differences)
+  fates = fates_of(compared.value, rulings)
+  if fates == compared.fates {
+    return Page { pairing, columns, comparison: compared, rulings }
+  }
+
+  ruled = Frozen.of(compared.with_fates(fates))
+  Page {
+    pairing,
+    columns,
+    comparison: ruled,
+    rulings: decided.rulings(pairing, ruled.snapshot, ruled.differences),
+  }
+}
+
+fn fates_of(compared: Comparison, rulings: [Ruling?]) -> (Fates, Fates) {
+  var first = Fates(), second = Fates()
+  for at, found in compared.differences {
+    :missing(skipper, row) = compared.lines[found.line] else continue
+    fate: Fate = match rulings[at] {
+      some(:right(side)) if side == skipper => :ruled_out
+      none | some(:right(_)) => continue
+      some(:illegible | :reading(_)) => :illegible
+    }
+
+    if skipper is :first { second[row] = fate } else { first[row] = fate }
+  }
+
+  (first, second)
 }
 
 // Each difference has the ruling that was made about it, or else none.
@@ -85,11 +128,13 @@ pub fn Page.is_charged(self, difference: Size, side: Side) -> Bool {
     if cell.entry(side).meaning().key == Entry(text).key { not result }
   }
 
-  // A volunteer whose row or readable entry is ruled against is charged.
+  // A volunteer whose row or readable entry is ruled against is charged, unless that's a ditto
+  // for a row that they skipped.
   claim if @rulings[difference] == :right(side.other()) {
     result
       or (@difference(difference).what is :cell(cell)
-        and compare(cell.first, cell.second) is not :different)
+        and (compare(cell.first, cell.second) is not :different
+          or cell.entry(side).borrowed is not none))
   }
 
   // Nobody is charged for a cell that they marked or that their mark covers, whatever the ruling.
@@ -150,8 +195,7 @@ pub fn pair_up(transcripts: Transcripts, decided: Decisions, earlier: Paired) ->
     }
 
     compared = reuse_or_compare(first.pages[key], second.pages[key], earlier.pages.get(key))
-    rulings = decided.rulings(pairing, compared.snapshot, compared.differences)
-    paired.pages[key] = Page { pairing, columns: first.columns, comparison: compared, rulings }
+    paired.pages[key] = Page(pairing, first.columns, compared, decided)
   }
 
   paired

@@ -25,16 +25,24 @@ pub fn is_charged(side: Side, what: What, ruling: Ruling?) -> Bool {
   // Admitting that something is unreadable is never an error, or volunteers would guess.
   claim if what is :cell(cell) and cell.entry(side).meaning().kind is :unreadable { not result }
 
-  // When one of two readable entries, or of two rows, is ruled right, the other one is charged.
+  // A skip is one mistake, however many dittos are below it.
+  claim if what is :cell(cell) and cell.entry(side).borrowed is not none { not result }
+
+  // Otherwise, when one of two readable entries or two rows is ruled right, the other is charged.
   claim if ruling == :right(side.other()) {
     result
-      == if what is :cell(cell) { compare(cell.first, cell.second) is :different } else { true }
+      == if what is :cell(cell) {
+        cell.entry(side).borrowed is none and compare(cell.first, cell.second) is :different
+      } else {
+        true
+      }
   }
 
   // A typed reading charges just those who typed something else, if both that and it are readable.
   claim if ruling is some(:reading(text)) {
     result
       == (what is :cell(cell)
+        and cell.entry(side).borrowed is none
         and not (cell.entry(side).is_ditto and Entry(text).is_ditto)
         and cell.entry(side).meaning().key != Entry(text).key
         and cell.entry(side).meaning().kind is not :unreadable
@@ -43,7 +51,8 @@ pub fn is_charged(side: Side, what: What, ruling: Ruling?) -> Bool {
 
   settled = ruling else return false
   match what {
-    :cell(cell) => compare(cell.entry(side), settled.entry_for(cell)) is :different
+    :cell(cell) => cell.entry(side).borrowed is none
+      and compare(cell.entry(side), settled.entry_for(cell)) is :different
     :omission(_) | :shift(_) => settled == :right(side.other())
   }
 }
