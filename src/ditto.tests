@@ -1,7 +1,8 @@
 import random
 import ./agreed
 import ./difference { Side, What }
-import ./fixtures { page_text, pages_of, row }
+import ./fixtures { page_text, pages_of, row, settled_page }
+import ./page { Page }
 import ./ruling { Ruling }
 
 // Spaces separate the rows.
@@ -134,20 +135,21 @@ fn drawn_skip(edit rng: random.Rng) -> Skipped {
   Skipped { original, skipper, top, end, files: copies.map(rows => page_text("p1", rows)) }
 }
 
+fn Skipped.page(self) -> Page { pages_of([("ada", @files[0]), ("ben", @files[1])])["p1"] }
+
 test "however the partner read them, skipped rows cost one charge each, and displace no others" {
   var rng = random.new(u64(each(0..4 * drawn_pages)))
   drawn = drawn_skip(edit rng)
   (skipper, partner) = (drawn.skipper, drawn.skipper.other())
-  var page = copy pages_of([("ada", drawn.files[0]), ("ben", drawn.files[1])])["p1"]
+  page = settled_page(drawn.page(), (_, found) => match found.what {
+    :cell(cell) => :reading(drawn.original[found.line][cell.column])
+    else => :right(partner)
+  })
+
   for number, line in page.comparison.lines {
     expect line.position(partner) == number
     expect (line.position(skipper) is none) == (drawn.top <= number < drawn.end)
   }
-
-  page.rulings = page.comparison.differences.map(found => some(match found.what {
-    :cell(cell) => Ruling.reading(drawn.original[found.line][cell.column])
-    else => Ruling.right(partner)
-  }))
 
   for at, found in page.comparison.differences {
     expect page.is_charged(at, skipper) == (found.what == :omission(skipper))
@@ -157,4 +159,47 @@ test "however the partner read them, skipped rows cost one charge each, and disp
     nearest = page.comparison.entries_on(drawn.end - 1, partner)
     expect cell.entry(skipper).meaning().text == (nearest.get(cell.column)?.meaning().text else "?")
   }
+}
+
+// Lists each disputed cell's entries, and whether each is charged.
+fn disputed_cells(page: Page) -> List<(Size, Text, Bool)> {
+  var listed = List<(Size, Text, Bool)>()
+  for at, found in page.comparison.differences {
+    :cell(cell) = found.what else continue
+    for side in Side.all {
+      listed.push((cell.column, cell.entry(side).label(), page.is_charged(at, side)))
+    }
+  }
+
+  listed
+}
+
+test "a row that's ruled out might as well not be there, and one ruled illegible be marked" {
+  var rng = random.new(u64(each(0..drawn_pages)))
+  var drawn = drawn_skip(edit rng)
+  partner = drawn.skipper.other()
+  verdicts = [Ruling.right(partner), :right(drawn.skipper), :illegible]
+  by_line = drawn.original.map(_ => verdicts[rng.below(3)])
+  ruled = settled_page(drawn.page(), (_, found) => if found.what is :omission(_) {
+    by_line[found.line]
+  } else {
+    :reading("Zoe")
+  })
+
+  var lines = drawn.files[Int(partner)].lines().map(line => Text(line))
+  for at in drawn.top..drawn.end {
+    if by_line[at] == :right(drawn.skipper) { lines[at] = "" }
+    if by_line[at] is :illegible { lines[at] = "p1,?" }
+  }
+
+  drawn.files[Int(partner)] = lines.join("\n") + "\n"
+  retyped = settled_page(drawn.page(), (_, found) => if found.what is :omission(_) {
+    :right(partner)
+  } else {
+    :reading("Zoe")
+  })
+
+  expect disputed_cells(ruled) == disputed_cells(retyped)
+  expect ruled.comparison.tally() == retyped.comparison.tally()
+  expect agreed.texts(agreed.lines(ruled)) == agreed.texts(agreed.lines(retyped))
 }
