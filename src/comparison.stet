@@ -119,8 +119,8 @@ pub fn Comparison.new(first: Frozen<PageCopy>, second: Frozen<PageCopy>) -> Comp
   // With one clear skip, that line is the only omission, and each row faces its own partner.
   spec columns = max(widest(first.rows), widest(second.rows))
   spec copies = Copies {
-    first: for_lining_up(first, columns),
-    second: for_lining_up(second, columns),
+    first: for_lining_up(ditto.resolved(first, Fates()), second.rows, columns).rows,
+    second: for_lining_up(ditto.resolved(second, Fates()), first.rows, columns).rows,
     is_first_finished: first.is_finished,
     is_second_finished: second.is_finished,
   }
@@ -148,9 +148,10 @@ pub fn Comparison.new(first: Frozen<PageCopy>, second: Frozen<PageCopy>) -> Comp
   }
 
   width = max(widest(first.rows), widest(second.rows))
+  (first_read, second_read) = (ditto.resolved(first, Fates()), ditto.resolved(second, Fates()))
   steps = align(
-    for_lining_up(first, width),
-    for_lining_up(second, width),
+    for_lining_up(first_read, second.rows, width).rows,
+    for_lining_up(second_read, first.rows, width).rows,
     first.rows,
     second.rows,
     first.is_finished,
@@ -171,7 +172,7 @@ pub fn Comparison.new(first: Frozen<PageCopy>, second: Frozen<PageCopy>) -> Comp
     lines,
   )
   proof lineup.paired_start_shows(steps, lines, first.rows.size, second.rows.size)
-  compare_lines(first, second, lines, (Fates(), Fates()))
+  compare_lines(first, second, first_read, second_read, lines, (Fates(), Fates()))
 }
 
 // Compares the rows again, as their dittos read after these rulings.
@@ -179,15 +180,20 @@ pub fn Comparison.with_fates(self, fates: (Fates, Fates)) -> Comparison {
   // No ruling changes how the rows are paired.
   claim result.first == @first and result.second == @second and result.lines == @lines
 
-  compare_lines(@first, @second, @lines, fates)
+  (first_read, second_read) = (ditto.resolved(@first, fates.0), ditto.resolved(@second, fates.1))
+  compare_lines(@first, @second, first_read, second_read, @lines, fates)
 }
 
 fn compare_lines(
   first: Frozen<PageCopy>,
   second: Frozen<PageCopy>,
+  take first_read: Frozen<PageCopy>,
+  take second_read: Frozen<PageCopy>,
   lines: List<Line>,
   fates: (Fates, Fates),
 ) -> Comparison {
+  proved require ditto.is_reading(first.rows, fates.0, first_read.rows)
+  proved require ditto.is_reading(second.rows, fates.1, second_read.rows)
   proved require holds_each_row(lines, :first, first.rows.size)
   proved require holds_each_row(lines, :second, second.rows.size)
   proved require misses_only_passed_lines(lines, :first, first.is_finished)
@@ -198,7 +204,6 @@ fn compare_lines(
     == lines.count(line => line is :missing(_, _))
 
   width = max(widest(first.rows), widest(second.rows))
-  var first_read = ditto.resolved(first, fates.0), second_read = ditto.resolved(second, fates.1)
   ditto.bridge_skips(edit first_read, edit second_read, lines, fates, width)
 
   var first_rows = padded(first_read.rows, width), second_rows = padded(second_read.rows, width)
@@ -355,8 +360,13 @@ fn padded(rows: [Row], width: Size) -> List<Row> {
   rows.map(row => row + List.filled(width - row.size, Entry.blank()))
 }
 
-fn for_lining_up(page: Frozen<PageCopy>, width: Size) -> List<Row> {
-  ditto.with_repeats_noted(padded(ditto.resolved(page, Fates()).rows, width))
+// Returns the page with its rows padded and its repeats noted, without copying one that needs
+// neither.
+fn for_lining_up(page: Frozen<PageCopy>, other: [Row], width: Size) -> Frozen<PageCopy> {
+  if page.rows.all(row => row.size == width) and not ditto.is_used_in(other) { return page }
+
+  rows = ditto.with_repeats_noted(padded(page.rows, width))
+  Frozen.of(PageCopy { name: page.name, rows, is_finished: page.is_finished })
 }
 
 fn row_key(rows: [Row], position: Size?) -> Text {

@@ -12,11 +12,13 @@ pub type Fates = Map<Size, Fate>
 
 const unread_row: Row = [Entry("?")]
 
+pub fn is_used_in(rows: [Row]) -> Bool { rows.any(row => row.any(cell => cell.is_ditto)) }
+
 // Returns the copy with each ditto standing for the entry at the top of its run.
 pub fn resolved(page: Frozen<PageCopy>, fates: Fates) -> Frozen<PageCopy> {
   claim is_reading(page.rows, fates, result.rows)
 
-  if not page.rows.any(row => row.any(cell => cell.is_ditto)) { return page }
+  if not is_used_in(page.rows) { return page }
 
   var rows = List<Row>()
   for at, row in page.rows {

@@ -115,18 +115,18 @@ pub fn compare(first: Entry, second: Entry) -> Verdict {
   claim (result is :confirmed) == are_confirmed(first, second)
   claim if is_ditto_match(first, second) { result is :confirmed | :empty }
 
-  (ours, theirs) = (first.meaning(), second.meaning())
   if first.is_ditto and second.is_ditto {
     // They match even under two marks, but then there's no value to confirm.
-    return if first.is_only_for_marks() and second.is_only_for_marks() {
-      :empty
-    } else {
-      :confirmed
-    }
+    are_unread = first.is_only_for_marks() and second.is_only_for_marks()
+    return if are_unread { :empty } else { :confirmed }
   }
 
+  if not first.is_ditto and not second.is_ditto { return compare_meanings(first, second) }
   if first.still_matches(second) or second.still_matches(first) { return :confirmed }
+  compare_meanings(first.meaning(), second.meaning())
+}
 
+fn compare_meanings(ours: Entry, theirs: Entry) -> Verdict {
   match (ours.kind, theirs.kind) {
     (:unreadable, _) | (_, :unreadable) => :unreadable
     (:blank, :blank) => :empty
