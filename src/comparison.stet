@@ -38,6 +38,8 @@ pub type Comparison {
   // A ditto takes its value from this page alone.
   claim ditto.is_reading(@first.rows, @fates.0, @first_read.rows)
   claim ditto.is_reading(@second.rows, @fates.1, @second_read.rows)
+  claim ditto.borrows_only_from(@first_read.rows, @first_read.rows, @second_read.rows)
+  claim ditto.borrows_only_from(@second_read.rows, @first_read.rows, @second_read.rows)
   // A ditto and the value that it stands for are never a difference, and nor are two dittos.
   claim every found in @differences { not splits_a_ditto(found.what) }
   // A cell's difference has the entries that were typed, unless a mark covers them.
@@ -194,6 +196,8 @@ fn compare_lines(
 ) -> Comparison {
   proved require ditto.is_reading(first.rows, fates.0, first_read.rows)
   proved require ditto.is_reading(second.rows, fates.1, second_read.rows)
+  proved require ditto.borrows_only_from(first_read.rows, [], [])
+  proved require ditto.borrows_only_from(second_read.rows, [], [])
   proved require holds_each_row(lines, :first, first.rows.size)
   proved require holds_each_row(lines, :second, second.rows.size)
   proved require misses_only_passed_lines(lines, :first, first.is_finished)

@@ -2,6 +2,7 @@
 import json { Json }
 import ./bookmark { Bookmark, Moves, Snapshot }
 import ./difference { Difference, Spot, Subject }
+import ./entry { Entry }
 import ./pattern { Counts, Topic }
 import ./ruling { Ruling }
 
@@ -47,7 +48,7 @@ pub fn Decisions.rulings(
 
   // Earlier versions saved readings that are dittos. None of those applies.
   claim every shown in result {
-    if shown is some(ruling) { not ruling.is_ditto() }
+    if shown is some(:reading(text)) { not Entry(text).is_ditto }
   }
 
   found = if @settled.get(pairing) is some(page) {
@@ -86,7 +87,7 @@ spec fn was_made(page: PageRulings, now: Snapshot, spot: Spot, ruling: Ruling) -
 }
 
 spec fn is_among(made: Map<Spot, Ruling>, moves: Moves, spot: Spot, ruling: Ruling) -> Bool {
-  not ruling.is_ditto()
+  ruling.unless_ditto() is not none
     and any earlier, given in made { given == ruling and moves.lead(earlier, spot) }
 }
 
@@ -130,8 +131,8 @@ fn followed(page: PageRulings, now: Snapshot, differences: [Difference]) -> List
 fn leading_to(made: Map<Spot, Ruling>, moves: Moves, spot: Spot) -> List<Ruling> {
   claim every ruling: Ruling { result.has(ruling) == is_among(made, moves, spot, ruling) }
 
-  made.filter_map((earlier, ruling) => if moves.lead(earlier, spot) and not ruling.is_ditto() {
-    ruling
+  made.filter_map((earlier, ruling) => if moves.lead(earlier, spot) {
+    ruling.unless_ditto()
   } else {
     none
   })
@@ -144,7 +145,7 @@ fn agreed(rulings: [Ruling]) -> Ruling? {
 
 fn Decisions.trusted_legacy_ruling(self, pairing: Pairing, now: Snapshot, spot: Spot) -> Ruling? {
   saved = try @legacy_ruling(pairing, spot.subject)
-  if saved.is_ditto() or now.may_have_lost_a_repeat(spot) { none } else { saved }
+  if now.may_have_lost_a_repeat(spot) { none } else { saved.unless_ditto() }
 }
 
 fn Decisions.legacy_ruling(self, pairing: Pairing, subject: Subject) -> Ruling? {

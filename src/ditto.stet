@@ -17,15 +17,20 @@ pub fn is_used_in(rows: [Row]) -> Bool { rows.any(row => row.any(cell => cell.is
 // Returns the copy with each ditto standing for the entry at the top of its run.
 pub fn resolved(page: Frozen<PageCopy>, fates: Fates) -> Frozen<PageCopy> {
   claim is_reading(page.rows, fates, result.rows)
+  claim borrows_only_from(result.rows, [], [])
 
   if not is_used_in(page.rows) { return page }
 
-  var rows = List<Row>()
+  var rows = List<Row>(), nearest: Size? = none
   for at, row in page.rows {
     invariant rows.size == at
       and every done, cells in rows { is_row_read(page.rows, fates, done, cells) }
+    invariant borrows_only_from(rows, [], [])
+    invariant nearest == kept_above(fates, at)
 
-    rows.push(row_under(row, last_row(rows, fates)))
+    above = if nearest is some(kept) { as_ruled(rows[kept], fates.get(kept)) } else { none }
+    rows.push(row_under(row, above else []))
+    if fates.get(at) is not some(:ruled_out) { nearest = at }
   }
 
   Frozen.of(PageCopy { name: page.name, rows, is_finished: page.is_finished })
@@ -55,28 +60,31 @@ spec fn is_top_of_run(
   column: Int,
   top: Frozen<Entry>?,
 ) -> Bool {
-  if at <= 0 or at > typed.size or column < 0 { return top is none }
+  decreases max(at, 0)
 
-  (above, fate) = (typed[at - 1], fates.get(Size(at - 1)))
-  if fate is some(:ruled_out) { return is_top_of_run(typed, fates, at - 1, column, top) }
-  if fate is some(:illegible) or mark.ends_before(above, column) {
+  if at > typed.size or column < 0 { return top is none }
+
+  kept = kept_above(fates, at) else return top is none
+  above = typed[kept]
+  if fates.get(kept) is some(:illegible) or mark.ends_before(above, column) {
     return top is some(entry) and entry.kind is :unreadable
   }
 
   if column >= above.size or above[column].kind is :blank { return top is none }
-  if above[column].is_ditto { return is_top_of_run(typed, fates, at - 1, column, top) }
+  if above[column].is_ditto { return is_top_of_run(typed, fates, kept, column, top) }
   top is some(entry) and entry.value == above[column]
 }
 
-// Returns the last row that isn't ruled out, as the dittos below it read it.
-fn last_row(rows: [Row], fates: Fates) -> [Entry] {
-  for at, row in reverse rows {
-    if as_ruled(row, fates.get(at)) is some(kept) { return kept }
-  }
+// The nearest row above this one that isn't ruled out.
+spec fn kept_above(fates: Fates, at: Int) -> Size? {
+  claim if result is some(kept) { kept < at and fates.get(kept) is not some(:ruled_out) }
+  decreases max(at, 0)
 
-  []
+  above = try Size.of(at - 1)
+  if fates.get(above) is some(:ruled_out) { kept_above(fates, above) } else { above }
 }
 
+// Returns a row as the dittos below it read it.
 fn as_ruled(row: [Entry], fate: Fate?) -> [Entry]? {
   match fate {
     none => row
@@ -120,8 +128,20 @@ pub fn bridge_skips(
   fates: (Fates, Fates),
   width: Size,
 ) {
+  spec ours = (old first).rows
+  spec theirs = (old second).rows
+  proved require borrows_only_from(first.rows, [], []) and borrows_only_from(second.rows, [], [])
+  claim is_bridged(ours, first.rows) and is_bridged(theirs, second.rows)
+  claim borrows_only_from(first.rows, ours, theirs) and borrows_only_from(second.rows, ours, theirs)
+
   var lent_to_first = Row(), lent_to_second = Row()
   for line in lines {
+    invariant is_bridged(ours, first.rows) and is_bridged(theirs, second.rows)
+    invariant borrows_only_from(first.rows, ours, theirs)
+      and borrows_only_from(second.rows, ours, theirs)
+    invariant every column, lent in lent_to_first { is_on_page(lent, column, ours, theirs) }
+    invariant every column, lent in lent_to_second { is_on_page(lent, column, ours, theirs) }
+
     if line.position(:first) is some(at) { borrow(edit first, at, edit lent_to_first) }
     if line.position(:second) is some(at) { borrow(edit second, at, edit lent_to_second) }
     match line {
@@ -140,6 +160,16 @@ fn lent_by(skipped: [Entry], width: Size) -> Row {
 
 // Has one row's dittos borrow what's lent. Any other entry ends its column's run.
 fn borrow(edit page: Frozen<PageCopy>, at: Size, edit lent: Row) {
+  claim is_bridged((old page).rows, page.rows)
+  claim lent.size == (old lent).size
+    and every column, left in lent { left.kind is :blank or left == (old lent)[column] }
+  claim every line, row in page.rows {
+    every column, cell in row {
+      cell == (old page).rows[line][column]
+        or (cell.borrowed is some(given) and (old lent).get(column) == given.value)
+    }
+  }
+
   for column in 0..lent.size {
     if not lent[column].is_written_out() { continue }
     if page.rows[at].get(column) is some(cell) and cell.is_ditto {
@@ -149,4 +179,34 @@ fn borrow(edit page: Frozen<PageCopy>, at: Size, edit lent: Row) {
       lent[column] = Entry.blank()
     }
   }
+}
+
+// Nothing has changed but what the dittos have borrowed.
+pub spec fn is_bridged(before: [Row], after: [Row]) -> Bool {
+  after.size == before.size and every at, row in after {
+    row.size == before[at].size and every column, cell in row {
+      was = before[at][column]
+      cell == was
+        or (was.is_ditto
+          and cell.is_ditto
+          and cell.text == was.text
+          and cell.stands_for == was.stands_for)
+    }
+  }
+}
+
+pub spec fn borrows_only_from(rows: [Row], first: [Row], second: [Row]) -> Bool {
+  every row in rows {
+    every column, cell in row {
+      if cell.borrowed is some(lent) { is_on_page(lent.value, column, first, second) }
+    }
+  }
+}
+
+// If it's a value, one of the two copies has it in this column, in full or as a ditto.
+spec fn is_on_page(lent: Entry, column: Int, first: [Row], second: [Row]) -> Bool {
+  lent.kind is not :value
+    or lent.is_ditto
+    or (any row in first { row.get(column) is some(cell) and cell.own_meaning() == lent })
+    or any row in second { row.get(column) is some(cell) and cell.own_meaning() == lent }
 }

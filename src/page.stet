@@ -29,26 +29,30 @@ pub fn Page.new(
   claim result.comparison.first == compared.first and result.comparison.second == compared.second
   claim result.comparison.lines == compared.lines
 
-  rulings = decided.rulings(pairing, compared.snapshot, compared.differences)
-  fates = fates_of(compared.value, rulings)
-  if fates == compared.fates {
-    return Page { pairing, columns, comparison: compared, rulings }
-  }
+  page = with_rulings(pairing, columns, compared, decided)
+  fates = page.fates()
+  if fates == compared.fates { return page }
 
-  ruled = Frozen.of(compared.with_fates(fates))
-  Page {
-    pairing,
-    columns,
-    comparison: ruled,
-    rulings: decided.rulings(pairing, ruled.snapshot, ruled.differences),
-  }
+  with_rulings(pairing, columns, Frozen.of(compared.with_fates(fates)), decided)
 }
 
-fn fates_of(compared: Comparison, rulings: [Ruling?]) -> (Fates, Fates) {
+fn with_rulings(
+  pairing: Pairing,
+  columns: [Text],
+  compared: Frozen<Comparison>,
+  decided: Decisions,
+) -> Page {
+  claim result.follows(decided)
+
+  rulings = decided.rulings(pairing, compared.snapshot, compared.differences)
+  Page { pairing, columns, comparison: compared, rulings }
+}
+
+fn Page.fates(self) -> (Fates, Fates) {
   var first = Fates(), second = Fates()
-  for at, found in compared.differences {
-    :missing(skipper, row) = compared.lines[found.line] else continue
-    fate: Fate = match rulings[at] {
+  for at, found in @comparison.differences {
+    :missing(skipper, row) = @comparison.lines[found.line] else continue
+    fate: Fate = match @rulings[at] {
       some(:right(side)) if side == skipper => :ruled_out
       none | some(:right(_)) => continue
       some(:illegible | :reading(_)) => :illegible
@@ -62,6 +66,7 @@ fn fates_of(compared: Comparison, rulings: [Ruling?]) -> (Fates, Fates) {
 
 // Each difference has the ruling that was made about it, or else none.
 pub spec fn Page.follows(self, decided: Decisions) -> Bool {
+  opaque
   @rulings.size == @comparison.differences.size and every at, found in @comparison.differences {
     decided.shows(@pairing, @comparison.snapshot, found.spot, @rulings[at])
   }

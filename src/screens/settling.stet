@@ -51,7 +51,7 @@ pub fn reading_dialog(edit app: App) {
 fn settle_as_typed(edit app: App, draft: Draft) {
   typed = Entry(draft.text)
   ruling: Ruling = if typed.kind is :unreadable { :illegible } else { :reading(typed.text) }
-  if ruling.is_ditto() {
+  if ruling.unless_ditto() is none {
     app.notice = :failed("Not saved: that reading is a ditto. Please spell it out.")
   } else {
     app.decide(:settle(draft.pairing, draft.bookmark, ruling))
