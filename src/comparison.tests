@@ -442,6 +442,15 @@ test "nor are they below a skipped line that's marked" {
   expect page.found() is [:omission(:second), :cell(_), :cell(_), :cell(_), :cell(_)]
 }
 
+test "a ditto for a mark still moves with the values that are spelled out" {
+  above = "Hall,Ann,Daur,F,12,?,Kent"
+  page = Comparison(
+    typed([above, `",Ruth,",",9,","`]),
+    typed([above.replace("?", "Scholar"), `",Ruth,,",",9,","`]),
+  )
+  expect page.found() is [:cell(_), :shift(_)]
+}
+
 test "a spelled-out row that's shifted is one difference from a row of dittos" {
   (dittoed, shifted) =
     ([halls[2], `",Jane,",",7,","`], [halls[2], "Hall,Jane,,Daur,F,7,Scholar,Kent"])

@@ -165,16 +165,20 @@ pub fn find(first: [Entry], second: [Entry]) -> Shift? {
 
 // Looks for values of `row` that `moved` has `offset` columns further right.
 fn moved_right(row: [Entry], moved: [Entry], offset: Int) -> Shift? {
-  var count = 0, low = 0, high = 0, repeats = 0
+  var count = 0, low = 0, high = 0, repeats = 0, doubtful = 0
   for at in 0..row.size - offset {
     last = moved_run(row, moved, at, offset) else continue
     if count == 0 { low = at }
     high = max(high, last)
     count += 1
     repeats += (last - at) / offset
+
+    // Any two dittos match, which shows no move if this one fits where it is.
+    are_dittos = row[at].is_ditto and moved[at + offset].is_ditto
+    if are_dittos and resemble(row[at], moved[at]) { doubtful += 1 }
   }
 
-  if count == 0 { return none }
+  if count == doubtful { return none }
 
   // One value may match its neighbor by chance, unless it has changed places with a blank.
   if count == 1 and not (moved[low].kind is :blank and row[high + offset].kind is :blank) {
@@ -211,11 +215,6 @@ fn moved_run(row: [Entry], moved: [Entry], start: Int, offset: Int) -> Int? {
   while at + offset < row.size and is_same(row[at], moved[at + offset]) {
     // This is inside the loop because few cells get so far, and lining up tries them all.
     if at == start and is_same(row[at], moved[at]) { return none }
-
-    // Any two dittos match, which shows no move if this one fits where it is.
-    are_dittos = row[at].is_ditto and moved[at + offset].is_ditto
-    if at == start and are_dittos and resemble(row[at], moved[at]) { return none }
-
     if not is_same(row[at + offset], moved[at + offset]) { return at }
     at += offset
   }
