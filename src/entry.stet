@@ -92,41 +92,33 @@ pub fn Entry.label(self) -> Text {
   if @is_ditto and not @meaning().is_ditto { "{@text} ({@meaning().text})" } else { @text }
 }
 
-fn Entry.is_only_for_marks(self) -> Bool {
-  @meaning().kind is :unreadable and @own_meaning().kind is :unreadable
-}
-
-// It has borrowed an entry, but matches this one without that.
-fn Entry.still_matches(self, other: Entry) -> Bool {
-  @borrowed is not none
-    and other.kind is :value
-    and @stands_for is some(top)
-    and top.kind is :value
-    and top.key == other.key
-}
-
 fn says_ditto(key: Str) -> Bool { key == ditto_mark or key is "do" | "do." | "ditto" }
 
 fn says_unreadable(key: Str) -> Bool { key.contains("unreadable") or key.contains("illegible") }
 
 pub type Verdict = confirmed | empty | unreadable | different
 
-pub fn compare(first: Entry, second: Entry) -> Verdict {
+// Lining up spends most of its time here.
+pub inline fn compare(first: Entry, second: Entry) -> Verdict {
   claim (result is :confirmed) == are_confirmed(first, second)
   claim if is_ditto_match(first, second) { result is :confirmed | :empty }
 
-  if first.is_ditto and second.is_ditto {
-    // They match even under two marks, but then there's no value to confirm.
-    are_unread = first.is_only_for_marks() and second.is_only_for_marks()
-    return if are_unread { :empty } else { :confirmed }
-  }
-
-  if not first.is_ditto and not second.is_ditto { return compare_meanings(first, second) }
-  if first.still_matches(second) or second.still_matches(first) { return :confirmed }
-  compare_meanings(first.meaning(), second.meaning())
+  are_dittos = first.is_ditto and second.is_ditto
+  own = compare_meanings(first.own_meaning(), second.own_meaning(), are_dittos)
+  if own is :confirmed or not either_borrows(first, second) { return own }
+  compare_meanings(first.meaning(), second.meaning(), are_dittos)
 }
 
-fn compare_meanings(ours: Entry, theirs: Entry) -> Verdict {
+fn either_borrows(first: Entry, second: Entry) -> Bool {
+  first.borrowed is not none or second.borrowed is not none
+}
+
+fn compare_meanings(ours: Entry, theirs: Entry, are_dittos: Bool) -> Verdict {
+  if are_dittos {
+    // They match even under two marks, but then there's no value to confirm.
+    return if ours.kind is :unreadable and theirs.kind is :unreadable { :empty } else { :confirmed }
+  }
+
   match (ours.kind, theirs.kind) {
     (:unreadable, _) | (_, :unreadable) => :unreadable
     (:blank, :blank) => :empty
@@ -172,7 +164,7 @@ pub fn resemble(first: Entry, second: Entry) -> Bool {
   if ours.kind is :blank or theirs.kind is :blank { return false }
   if ours.kind is :unreadable or theirs.kind is :unreadable { return true }
   if first.is_ditto and second.is_ditto { return true }
-  if first.still_matches(second) or second.still_matches(first) { return true }
+  if either_borrows(first, second) and compare(first, second) is :confirmed { return true }
 
   (start, end) = common_ends(ours.key.bytes, theirs.key.bytes)
   2 * (start + end) >= max(ours.key.size, theirs.key.size)

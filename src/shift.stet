@@ -222,4 +222,4 @@ fn moved_run(row: [Entry], moved: [Entry], start: Int, offset: Int) -> Int? {
   none
 }
 
-fn is_same(first: Entry, second: Entry) -> Bool { compare(first, second) is :confirmed }
+inline fn is_same(first: Entry, second: Entry) -> Bool { compare(first, second) is :confirmed }

@@ -103,6 +103,26 @@ def check_saving(folder, pages, rows, dittos=(None, None)):
     assert pathlib.Path(folder, "review/status.csv").read_bytes().decode() == "page,status\n" + statuses
 
 
+def check_ruling_out(folder, rows):
+    """Ben skips the first of a great many Dunns, and dittos the rest."""
+    people = [f"Inmate {number},Inmate,M,{number % 80},,Kent\n" for number in range(rows)]
+    surnames = {"ada": ["Hall"] + ["Dunn"] * (rows - 1), "ben": ["Hall", None] + ['"'] * (rows - 2)}
+    os.makedirs(f"{folder}/volunteers")
+    for volunteer, column in surnames.items():
+        text = "".join(f"p1,{surname},{person}" for surname, person in zip(column, people) if surname)
+        pathlib.Path(folder, "volunteers", f"{volunteer}.csv").write_text(made_up_archive.HEADER + text)
+
+    with running(folder) as keyboard:
+        wait_for(keyboard, " 1 open")
+        started = time.monotonic()
+        os.write(keyboard, b"\r2")
+        wait_for(keyboard, '" (Hall)')
+        print(f"{folder}: {time.monotonic() - started:.2f} s to rule out")
+
+    with running(folder) as keyboard:
+        wait_for(keyboard, f" {rows - 2:,} open")
+
+
 check("many-pages", 2000, 50)
 check("one-long-page", 1, 2000)
 check("many-marked-pages", 2000, 50, unread_share=0.05)
@@ -111,3 +131,4 @@ check_saving("many-ready-pages", 2000, 50)
 check_saving("one-long-ready-page", 1, 2000)
 check_saving("many-dittoed-pages", 2000, 50, dittos=('"', "do"))
 check_saving("one-long-dittoed-page", 1, 2000, dittos=(None, '"'))
+check_ruling_out("one-long-household", 2000)
