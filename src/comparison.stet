@@ -456,6 +456,10 @@ fn compare_moved(span: Shift, first: Row, second: Row) -> List<What> {
 
   var found = List<What>()
   for column in span.start..span.end {
+    invariant every done in span.start..column {
+      is_move_reported(first, second, span, done, found)
+    }
+
     moved_to = span.moved_to(column, first, second) else continue
     cell = Cell {
       column,
@@ -481,17 +485,19 @@ spec fn is_reported(first: Row, second: Row, column: Int, found: [What]) -> Bool
 // Each of a shift's values is the same as the one that it stands for, or is a difference of its
 // own. That leaves out pairs in which each cell is a blank or is matched in its own column.
 spec fn are_moves_reported(first: Row, second: Row, span: Shift, found: [What]) -> Bool {
-  every column in span.start..span.end {
-    other = column + span.offset
-    not span.start <= other < span.end
-      or are_one_value(first, column, second, other)
-      or (first.get(column)?.is_ditto == true and second.get(other)?.is_ditto == true)
-      or ((is_blank(first, column) or is_match(first, second, column))
-        and (is_blank(second, other) or is_match(first, second, other)))
-      or any what in found {
-        what is :cell(cell) and cell.column == column and cell.moved_to is some(to) and to == other
-      }
-  }
+  every column in span.start..span.end { is_move_reported(first, second, span, column, found) }
+}
+
+spec fn is_move_reported(first: Row, second: Row, span: Shift, column: Int, found: [What]) -> Bool {
+  other = column + span.offset
+  not span.start <= other < span.end
+    or are_one_value(first, column, second, other)
+    or (first.get(column)?.is_ditto == true and second.get(other)?.is_ditto == true)
+    or ((is_blank(first, column) or is_match(first, second, column))
+      and (is_blank(second, other) or is_match(first, second, other)))
+    or any what in found {
+      what is :cell(cell) and cell.column == column and cell.moved_to is some(to) and to == other
+    }
 }
 
 // Returns a copy's row as it was compared, with the cells that its mark covers.
