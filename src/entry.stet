@@ -21,6 +21,7 @@ pub type Entry {
   may_repeat: Bool = false,
 }
   claim @kind is :unreadable or (@kind is :blank) == @key.is_empty()
+  claim @is_ditto == (@kind is :value and says_ditto(@key))
   claim if @is_ditto { @kind is :value } else { @stands_for is none and @borrowed is none }
   claim if @stands_for is some(top) { top.kind is not :blank and not top.is_ditto }
   claim if @borrowed is some(lent) { lent.kind is not :blank and not lent.is_ditto }
