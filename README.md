@@ -65,7 +65,7 @@ The rule has limits:
 
 ## Shifted columns
 
-A row whose values are in the wrong columns is one difference, and its ruling says only whose columns are right. It includes the value or blank that was left out or put in.
+A run of values that are in the wrong columns is one difference, and its ruling says only whose columns are right. It includes the value or blank that was left out or put in.
 
 A readable value that both copies have in the same column ends a shift. What's misplaced on each side of it is settled by itself, as a shift or as separate cells, and whatever lies between is compared where it stands. Equal neighbors that have moved together don't end one.
 
@@ -154,19 +154,18 @@ The numbers are those of the rules in NOTES.md. The proofs begin with the rows t
   - The copies are finished and otherwise typed the same, dittos included.
   - The skip is *clear*, whatever slips, shifts and marks there are, and even if the copies are unfinished. That means that each of the skipper's rows has a partner in the other copy, is fairly like it, and is plainly more like it than any other row. No row of the other copy may have more than three cells unread, or be typed just like one of the skipper's that isn't its partner. Likeness is by the program's own score, which is only tested.
 
-  That's only about pairing the rows. It isn't proved that the dittos below a skip still match, and they don't always: see REVIEWS.md.
-- **Each row (2)** of either copy is on exactly one of the page's lines, in the order that it was typed.
+  That's only about pairing the rows. That the dittos below a skip go by the skipped row is only tested.
+- **Each row (2)** of either copy is on exactly one of the page's lines, in the order that it was typed. No ruling changes which.
 - **The copies.** Each side of a compared page is its own volunteer's copy, as it was last read. When two rows are compared, each cell is a match, a pair of blanks or part of a difference.
-- **Dittos (14, 15).** A ditto takes its value from its own column of its own page. Either it stands for the top of its run (for nothing, if that's a blank or there's none), or it *borrows* an entry of the other copy, as it may below a skip. No difference in a cell is between two dittos, or between a ditto and the readable value that it stands for.
+- **Dittos (14, 15).** A ditto takes its value from its own column of its own page. It stands for the top of its run (for nothing, if that's a blank or there's none), allowing for rows that are ruled out or illegible. It may also *borrow* an entry, as it does below a skip. No difference in a cell is between two dittos, or between a ditto and a readable value that it stands for or has borrowed.
 - **A shift's values (10).** Once a shift has been found, each value that it moved is the same as the one that it stands for, or is a difference of its own. That leaves out a pair of cells if each is blank or is matched in its own column. A ruling on a shift never applies to a moved value, nor the other way round.
-- **Charges (3, 11, 16).** A difference with no ruling, or one that's ruled illegible, is charged to nobody. Nobody is charged who was ruled right, or whose entry matches a reading that you spelled out. Someone whose readable entry differs from the readable one that you chose or spelled out is charged. A volunteer's total is just the charges to their own side of each page, and with no rulings there are no mistakes to practice. A reading that's a ditto never applies.
+- **Charges (3, 11, 16, 17).** A difference with no ruling, or one that's ruled illegible, is charged to nobody. Nobody is charged who was ruled right, or whose entry matches a reading that you spelled out. Nobody is charged for a cell in which their ditto has borrowed. Anyone else whose readable entry differs from the readable one that you chose or spelled out is charged. A volunteer's total is just the charges to their own side of each page, and with no rulings there are no mistakes to practice. A reading that's a ditto never applies.
 - **The confirmed figures (4, 9)** of a page, and of the whole archive, are never more than the paired cells in which both volunteers typed or dittoed the same readable value, or typed two dittos that aren't both for marks. On a page with no shifted row, the figure is exactly that. An entry with a `?` is never readable.
 - **A row that hasn't been reached (5).** A line that a copy lacks is an omission just if that copy is finished or has a row on a later line. An unfinished copy has no omissions if it's the same as the start of the other, or a clear match for it.
 - **Rulings (6).** While both files only grow, a ruling applies to just the same column of the same two rows. If one has only grown, it never passes to another row of that one, whatever happens to the other. It never applies to rows that read differently. These go by the rows' checksums, and leave out an earlier version's rulings.
 - **Decisions (6).** A decision settles or reopens only the difference that it names, and acknowledging a pattern settles none. After it's saved, the report has the decisions that were encoded for the file. If saving fails, the report isn't changed. A practice list is saved only after the file has been read and found to hold the report's decisions.
 - **A mark (9, 11)** covers exactly the cells that the rule for an unreadable line names, going by the cell that each stands for if it's shifted. Whatever the ruling, nobody is charged for a cell that they marked or that their mark covers, or for their ditto of one. A whole row or a shift can still be charged.
-- **The agreed text's values (12).** Each cell is blank, `[illegible]`, a readable value that both volunteers typed on that line, or one that a ruling on that line chose or gave. A ditto is written as what it stands for, as what's written just above it, or as it was typed. A readable value that the copies match on is written, unless a difference covers its column.
-  - There's one exception. If a ditto matched only by borrowing, and the last row that its typist skipped wasn't ruled right, the cell follows the line above. That replaces what the other volunteer spelled out.
+- **The agreed text's values (12, 18).** Each cell is blank, `[illegible]`, a readable value that both volunteers typed on that line, or one that a ruling on that line chose or gave. A ditto is written as what it stands for, as what's written just above it, or as it was typed. A readable value that the copies match on is written, unless a difference covers its column. If either spelled it out, it's written as spelled.
   - That a disputed cell follows its ruling, and isn't just left blank or illegible, is only tested.
 - **The agreed text's lines (13).** A page's merged text has each of its lines once, in order, except for a skipped row whose skipper was ruled right. A page is called ready only if both copies are finished and have the header that was found to be the archive's, and no difference is open.
 - **Saving the agreed text** begins only after the files have been read again, with none reported unreadable but pages.csv, and with the decisions that were shown.
@@ -174,12 +173,12 @@ The numbers are those of the rules in NOTES.md. The proofs begin with the rows t
 ## What's only tested
 
 - Lining up when a skip isn't clear, there are several, or the skipper is ahead of the other copy, and that a marked line finds its partner (8). Drawn pages are each checked against their planted mistakes.
-- Which entries are dittos, and which of them borrow from a skipped row. Drawn pages with dittos and a skip are checked against their originals.
+- Which entries are dittos, which of them borrow what from a skipped row, and what a ruling on that row changes. Drawn pages with dittos and skips are checked against their originals, and against files in which the row is taken out or marked.
 - That each shift and differing cell that's found in a pair of rows is then put on the page's list.
-- Telling slid columns from two skips. Where a shift begins and ends, and which column names a moved value.
+- Telling slid columns from two skips. Where a shift begins and ends, telling two shifts from one, and which column names a moved value.
 - Following a ruling when both files are edited, that it stays when either is, that it lapses when its ditto stands for something else, and upgrading an earlier version's rulings. That decisions survive a power cut or a second coordinator.
 - What's written in a disputed or unread cell, the basis, choosing the archive's header, the other statuses, and turning the merged lines into CSV. That the two files survive a power cut, a full disk or a second coordinator.
-- That a key makes the decision that it names.
+- That a key makes the decision that it names, and that a typed ditto is refused.
 - Choosing and reading the files, telling when a page is finished, choosing which copies to compare, recognizing the other marks, finding shifts and confusions, the other totals, the practice lists, ranking, and the screens.
 
 ## What's checked at run time

@@ -12,6 +12,8 @@ Below, the header is `page,surname,name,relation,sex,age,occupation,birthplace`.
 
 ### Bugs, worst first
 
+All five have since been fixed.
+
 **1. A skip spoils the dittos below it if the partner marked or misread the skipped row.**
 
     Ada                                  Ben
@@ -76,6 +78,8 @@ The review above was mostly of dittos, so this one has none but in pages.csv. I 
 Headers and rows are as above, unless a case gives its own.
 
 ### Bugs, worst first
+
+The first two have since been fixed.
 
 **1. If each volunteer misplaces a different value in one row, no key can settle it truly.** The header is `page,name,male age,female age,occupation,county,parish,infirmity`. Ada put Ann's age among the men's, and Ben put her county under parish:
 

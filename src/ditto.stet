@@ -106,6 +106,7 @@ fn entry_in(row: [Entry], column: Size) -> Entry {
   if mark.ends_before(row, column) { Entry("?") } else { row.get(column) else Entry.blank() }
 }
 
+// Notes each entry that the other volunteer could have typed as a ditto. The rows are of one width.
 pub fn with_repeats_noted(take rows: List<Row>) -> List<Row> {
   claim result.size == (old rows).size
 
