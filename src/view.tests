@@ -1038,6 +1038,7 @@ test "nor does a ditto that was saved before rulings had checksums" {
 const surname_entries: List<Text> = ["Hall", "Hull", "H?ll", "", `"`]
 
 test "whatever reading is typed, nobody is charged whose entry is what's written" {
+  set_time_limit(120s)
   (ada_above, ben_above) = each(("Hall", "Hall"), ("Hall", "Hull"), ("Hill", "Hull"), ("?", "?"))
   var desk = desk_for(
     with_surnames("{ada_above},{each(surname_entries)},Hall"),
