@@ -83,6 +83,7 @@ The files can't always show where a shift begins or ends:
 Rows are paired by likeness, which has limits:
 
 - A skip shows at once, even if further typing may withdraw it. That can happen if an unfinished copy's last rows fit better further down, as with a twin below a misread row, or several marked lines running.
+- If each volunteer skips a different one of two similar neighbors, the two that remain are paired and differ cell by cell.
 - Rows aren't paired by hand. Lookalike rows that each have several mistakes can be paired wrongly, most of all on wide forms where both volunteers skip.
 - A row that's typed out of order is two differences, a skip by each volunteer. Settling both for one volunteer charges the other twice.
 
@@ -157,17 +158,17 @@ The numbers are those of the rules in NOTES.md. The proofs begin with the rows t
   That's only about pairing the rows. That the dittos below a skip go by the skipped row is only tested.
 - **Each row (2)** of either copy is on exactly one of the page's lines, in the order that it was typed. No ruling changes which.
 - **The copies.** Each side of a compared page is its own volunteer's copy, as it was last read. When two rows are compared, each cell is a match, a pair of blanks or part of a difference.
-- **Dittos (14, 15).** A ditto takes its value from its own column of its own page. It stands for the top of its run (for nothing, if that's a blank or there's none), allowing for rows that are ruled out or illegible. It may also *borrow* an entry, as it does below a skip. No difference in a cell is between two dittos, or between a ditto and a readable value that it stands for or has borrowed.
-- **A shift's values (10).** Once a shift has been found, each value that it moved is the same as the one that it stands for, or is a difference of its own. That leaves out a pair of cells if each is blank or is matched in its own column. A ruling on a shift never applies to a moved value, nor the other way round.
-- **Charges (3, 11, 16, 17).** A difference with no ruling, or one that's ruled illegible, is charged to nobody. Nobody is charged who was ruled right, or whose entry matches a reading that you spelled out. Nobody is charged for a cell in which their ditto has borrowed. Anyone else whose readable entry differs from the readable one that you chose or spelled out is charged. A volunteer's total is just the charges to their own side of each page, and with no rulings there are no mistakes to practice. A reading that's a ditto never applies.
-- **The confirmed figures (4, 9)** of a page, and of the whole archive, are never more than the paired cells in which both volunteers typed or dittoed the same readable value, or typed two dittos that aren't both for marks. On a page with no shifted row, the figure is exactly that. An entry with a `?` is never readable.
+- **Dittos (12).** A ditto takes its value from its own column of its own page. It stands for the top of its run (for nothing, if that's a blank or there's none), allowing for rows that are ruled out or illegible. It may also *borrow* an entry, as it does below a skip. No difference in a cell is between two dittos, or between a ditto and a readable value that it stands for or has borrowed.
+- **A shift's values (9).** Once a shift has been found, each value that it moved is the same as the one that it stands for, or is a difference of its own. That leaves out a pair of cells if each is blank or is matched in its own column. A ruling on a shift never applies to a moved value, nor the other way round.
+- **Charges (3, 13).** A difference with no ruling, or one that's ruled illegible, is charged to nobody. Nobody is charged who was ruled right, or whose entry matches a reading that you spelled out. Nobody is charged for a cell in which their ditto has borrowed. Anyone else whose readable entry differs from the readable one that you chose or spelled out is charged. A volunteer's total is just the charges to their own side of each page, and with no rulings there are no mistakes to practice. A reading that's a ditto never applies.
+- **The confirmed figures (4)** of a page, and of the whole archive, are never more than the paired cells in which both volunteers typed or dittoed the same readable value, or typed two dittos that aren't both for marks. On a page with no shifted row, the figure is exactly that. An entry with a `?` is never readable.
 - **A row that hasn't been reached (5).** A line that a copy lacks is an omission just if that copy is finished or has a row on a later line. An unfinished copy has no omissions if it's the same as the start of the other, or a clear match for it.
 - **Rulings (6).** While both files only grow, a ruling applies to just the same column of the same two rows. If one has only grown, it never passes to another row of that one, whatever happens to the other. It never applies to rows that read differently. These go by the rows' checksums, and leave out an earlier version's rulings.
 - **Decisions (6).** A decision settles or reopens only the difference that it names, and acknowledging a pattern settles none. After it's saved, the report has the decisions that were encoded for the file. If saving fails, the report isn't changed. A practice list is saved only after the file has been read and found to hold the report's decisions.
-- **A mark (9, 11)** covers exactly the cells that the rule for an unreadable line names, going by the cell that each stands for if it's shifted. Whatever the ruling, nobody is charged for a cell that they marked or that their mark covers, or for their ditto of one. A whole row or a shift can still be charged.
-- **The agreed text's values (12, 18).** Each cell is blank, `[illegible]`, a readable value that both volunteers typed on that line, or one that a ruling on that line chose or gave. A ditto is written as what it stands for, as what's written just above it, or as it was typed. A readable value that the copies match on is written, unless a difference covers its column. If either spelled it out, it's written as spelled.
+- **A mark (3, 4)** covers exactly the cells that the rule for an unreadable line names, going by the cell that each stands for if it's shifted. Whatever the ruling, nobody is charged for a cell that they marked or that their mark covers, or for their ditto of one. A whole row or a shift can still be charged.
+- **The agreed text's values (10).** Each cell is blank, `[illegible]`, a readable value that both volunteers typed on that line, or one that a ruling on that line chose or gave. A ditto is written as what it stands for, as what's written just above it, or as it was typed. A readable value that the copies match on is written, unless a difference covers its column. If either spelled it out, it's written as spelled.
   - That a disputed cell follows its ruling, and isn't just left blank or illegible, is only tested.
-- **The agreed text's lines (13).** A page's merged text has each of its lines once, in order, except for a skipped row whose skipper was ruled right. A page is called ready only if both copies are finished and have the header that was found to be the archive's, and no difference is open.
+- **The agreed text's lines (11).** A page's merged text has each of its lines once, in order, except for a skipped row whose skipper was ruled right. A page is called ready only if both copies are finished and have the header that was found to be the archive's, and no difference is open.
 - **Saving the agreed text** begins only after the files have been read again, with none reported unreadable but pages.csv, and with the decisions that were shown.
 
 ## What's only tested
@@ -185,4 +186,4 @@ The numbers are those of the rules in NOTES.md. The proofs begin with the rows t
 
 The runtime enforces that nothing is written outside review/ (7).
 
-Each time a page is merged, it's checked to be finished with no open difference (13), and an entry that's written because the copies match is checked to match (12).
+Each time a page is merged, it's checked to be finished with no open difference (11), and an entry that's written because the copies match is checked to match (10).
