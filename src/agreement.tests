@@ -4,8 +4,8 @@ import ./ruling { Ruling }
 fn measured(ruling: Ruling?) -> Agreement {
   pages = pages_of(
     [
-      ("ann", "p1,Hall,Ann,Wife,?\np2,Cole,Tom,Son,9\n"),
-      ("bob", "p1,Hull,Ann,Wife,?\n"),
+      ("ada", "p1,Hall,Ann,Wife,?\np2,Cole,Tom,Son,9\n"),
+      ("ben", "p1,Hull,Ann,Wife,?\n"),
       ("cy", "p2,Cole,Tom,Son,9\n"),
     ],
     ruling,
@@ -21,13 +21,13 @@ test "agreement is added up by column, by hand and by volunteer" {
   expect sums.by_column["age"] == Tally { confirmed: 1, unreadable: 1 }
   expect sums.by_hand["Moss"] == first_page
   expect sums.by_hand["(unknown)"] == Tally { confirmed: 4 }
-  expect sums.by_volunteer["ann"] == Volunteer { pages: 2, tally: sums.overall, open: 2 }
-  expect sums.by_volunteer["bob"] == Volunteer { pages: 1, tally: first_page, open: 2 }
+  expect sums.by_volunteer["ada"] == Volunteer { pages: 2, tally: sums.overall, open: 2 }
+  expect sums.by_volunteer["ben"] == Volunteer { pages: 1, tally: first_page, open: 2 }
 }
 
 test "settling charges the volunteer who was wrong, and confirms nothing more" {
   sums = measured(:reading("Hall"))
   expect sums.by_volunteer.map((name, one) => "{name} {one.open} {one.charged}")
-    == ["ann 0 0", "bob 0 1", "cy 0 0"]
+    == ["ada 0 0", "ben 0 1", "cy 0 0"]
   expect sums.overall == measured(none).overall
 }

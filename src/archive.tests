@@ -4,13 +4,13 @@ import tasks
 import ./fixtures { header }
 import ./ruling { Ruling }
 
-const ann = "census/volunteers/ann.csv"
-const bob = "census/volunteers/bob.csv"
+const ada_file = "census/volunteers/ada.csv"
+const ben_file = "census/volunteers/ben.csv"
 
 fn small_archive() -> FakeDisk {
   var disk = FakeDisk.new()
-  disk.files[ann] = concat([header, "p1,Hall,Ann,Wife\np1,Cole,Tom,Son\n"])
-  disk.files[bob] = concat([header, "p1,Hull,Ann,Wife\np1,Cole,Tim,Son\n"])
+  disk.files[ada_file] = concat([header, "p1,Hall,Ann,Wife\np1,Cole,Tom,Son\n"])
+  disk.files[ben_file] = concat([header, "p1,Hull,Ann,Wife\np1,Cole,Tim,Son\n"])
   disk
 }
 
@@ -25,18 +25,18 @@ fn Archive.settle(edit self, difference: Size) {
 
 test "new rows and removed files are noticed" {
   var archive = Archive.open("census")
-  io.append_lines(ann, "p1,Cole,Sue,Aunt\n")
+  io.append_lines(ada_file, "p1,Cole,Sue,Aunt\n")
   archive.refresh()
   expect archive.report.page("p1").comparison.lines.size == 3
 
-  io.remove(bob)
+  io.remove(ben_file)
   archive.refresh()
   expect archive.report.ranked.is_empty() and archive.report.paired.waiting.size == 1
 }
 
 test "a damaged file is reported until it's gone, and the others are still compared" {
   io.save("census/volunteers/cy.csv", "shopping list\n")
-  io.save("census/volunteers/~$ann.csv", "a lock\n")
+  io.save("census/volunteers/~$ada.csv", "a lock\n")
   var archive = Archive.open("census")
   expect archive.report.problems() is [only] and only.starts_with("volunteers/cy.csv is left out")
   expect archive.rulings() == [none, none]
@@ -52,7 +52,7 @@ test "a volunteer's file that's a link to nothing is reported" {
 }
 
 test "a file that couldn't be read is tried again" {
-  Fs.denied = [bob]
+  Fs.denied = [ben_file]
   var archive = Archive.open("census")
   expect archive.report.problems().size == 1
 
@@ -100,18 +100,18 @@ test "a power cut loses no decision that was shown" {
 test "a practice list is saved under the volunteer's name" {
   var archive = Archive.open("census")
   archive.settle(0)
-  archive.save_practice("bob")
-  expect io.read_text("census/review/practice/bob.txt").contains(`you typed "Hull" for "Hall"`)
+  archive.save_practice("ben")
+  expect io.read_text("census/review/practice/ben.txt").contains(`you typed "Hull" for "Hall"`)
 }
 
 test "a practice list isn't saved over while the decisions are damaged" {
   var archive = Archive.open("census")
   archive.settle(0)
-  archive.save_practice("bob")
+  archive.save_practice("ben")
   io.save("census/review/decisions.json", "oops")
   archive.refresh()
-  expect archive.save_practice("bob") fails json.Error { .. }
-  expect io.read_text("census/review/practice/bob.txt").contains("Hull")
+  expect archive.save_practice("ben") fails json.Error { .. }
+  expect io.read_text("census/review/practice/ben.txt").contains("Hull")
 }
 
 fn saved_pair() -> List<Text> {
@@ -126,9 +126,9 @@ const written: List<Text> = [
   "{agreed_header}p1,Hall,Ann,Wife,,,,settled\np1,Cole,Tom,Son,,,,settled\n",
 ]
 
-// Both differences are settled, and only Bob's [end] is still to come.
+// Both differences are settled, and only Ben's [end] is still to come.
 fn nearly_ready() -> Archive {
-  io.append_lines(ann, "p1,[end]\n")
+  io.append_lines(ada_file, "p1,[end]\n")
   var archive = Archive.open("census")
   for difference in 0..2 { archive.settle(difference) }
   archive
@@ -137,7 +137,7 @@ fn nearly_ready() -> Archive {
 test "a power cut leaves neither file half written, and loses no save that was reported" {
   var archive = nearly_ready(), is_saved = true
   archive.save_agreed()
-  io.append_lines(bob, "p1,[end]\n")
+  io.append_lines(ben_file, "p1,[end]\n")
   Disk.power_loss_after = each(0..24)
   archive.save_agreed() catch _ { is_saved = false }
   Disk.restart(each(0..6))
@@ -150,7 +150,7 @@ test "a power cut leaves neither file half written, and loses no save that was r
 test "two coordinators who save at once, as a page is finished, leave files that go together" {
   var both: List<Archive> = [nearly_ready(), Archive.open("census")]
   simulate(only: [], () => tasks.each(edit both, (at, archive) => {
-    if at == 1 { io.append_lines(bob, "p1,[end]\n") }
+    if at == 1 { io.append_lines(ben_file, "p1,[end]\n") }
     archive.save_agreed()
   }))
 
@@ -160,7 +160,7 @@ test "two coordinators who save at once, as a page is finished, leave files that
 test "the agreed text isn't saved during another coordinator's turn" {
   var archive = nearly_ready()
   archive.save_agreed()
-  io.append_lines(bob, "p1,[end]\n")
+  io.append_lines(ben_file, "p1,[end]\n")
   _turn = io.lock("census/review/")
   expect archive.save_agreed() fails io.Error { reason: :busy, .. }
   expect saved_pair() == held_back

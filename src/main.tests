@@ -5,8 +5,8 @@ import unix { FakeTerminal }
 
 fn small_archive() -> FakeDisk {
   var disk = FakeDisk.new()
-  disk.files["census/volunteers/ann.csv"] = copy "page,name\np1,Hall\n".bytes
-  disk.files["census/volunteers/bob.csv"] = copy "page,name\np1,Hull\n".bytes
+  disk.files["census/volunteers/ada.csv"] = copy "page,name\np1,Hall\n".bytes
+  disk.files["census/volunteers/ben.csv"] = copy "page,name\np1,Hull\n".bytes
   disk
 }
 
@@ -23,7 +23,7 @@ test "q quits, and the terminal is put back" {
   run_as_written()
   Stdin.after(2s, "q")
   expect main() == 0 and Terminal.mode is :normal
-  expect Stdout.out.contains("ann, bob")
+  expect Stdout.out.contains("ada, ben")
 }
 
 test "Ctrl-C isn't a success" {

@@ -8,54 +8,54 @@ fn paired(files: [(Str, Str)], decided: Decisions = Decisions {}) -> Paired {
   pair_up(transcripts(files), decided, Paired {})
 }
 
-// Ann is ruled right about Louisa.
+// Ada is ruled right about Louisa.
 fn one_ruling() -> Decisions {
-  page = paired([("ann", whole), ("bob", misread)]).pages["p1"]
+  page = paired([("ada", whole), ("ben", misread)]).pages["p1"]
   var decided = Decisions {}
   decided.apply(:settle(page.pairing, page.bookmark(0), :right(:first)))
   decided
 }
 
 test "a page waits for its second copy" {
-  found = paired([("bob", whole + "P2,Hall\n"), ("ann", whole)])
+  found = paired([("ben", whole + "P2,Hall\n"), ("ada", whole)])
   expect found.pages.map((_, page) => page.pairing)
-    == [Pairing { page: "p1", first: "ann", second: "bob" }]
-  expect found.waiting == [SingleCopy { page: "P2", volunteer: "bob" }]
+    == [Pairing { page: "p1", first: "ada", second: "ben" }]
+  expect found.waiting == [SingleCopy { page: "P2", volunteer: "ben" }]
 }
 
 test "a ruling follows its rows, and lapses if either is retyped" {
   longer = "P1,Abbot,Job,Lodger,50,Groom,Wales\n" + misread
-  expect paired([("ann", whole), ("bob", longer)], one_ruling()).pages["p1"].rulings
+  expect paired([("ada", whole), ("ben", longer)], one_ruling()).pages["p1"].rulings
     == [none, :right(:first)]
 
   retyped = whole.replace("Louisa", "Lois")
-  expect paired([("ann", retyped), ("bob", misread)], one_ruling()).pages["p1"].rulings == [none]
+  expect paired([("ada", retyped), ("ben", misread)], one_ruling()).pages["p1"].rulings == [none]
 }
 
 test "a ruling isn't charged to another volunteer who typed the same" {
-  expect paired([("ann", whole), ("cy", misread)], one_ruling()).pages["p1"].rulings == [none]
+  expect paired([("ada", whole), ("cy", misread)], one_ruling()).pages["p1"].rulings == [none]
 }
 
 test "a third copy is reported, and displaces neither a longer one nor a settled pair" {
-  stray = paired([("abe", "P1,Hall\n"), ("ann", whole), ("bob", misread)])
-  expect stray.problems == ["P1 was typed by abe, ann, bob. Only ann and bob are compared."]
+  stray = paired([("abe", "P1,Hall\n"), ("ada", whole), ("ben", misread)])
+  expect stray.problems == ["P1 was typed by abe, ada, ben. Only ada and ben are compared."]
 
-  settled = paired([("abe", whole + whole), ("ann", whole), ("bob", misread)], one_ruling())
+  settled = paired([("abe", whole + whole), ("ada", whole), ("ben", misread)], one_ruling())
   expect settled.problems == stray.problems
 }
 
 test "copies with different columns aren't compared" {
-  var files = transcripts([("ann", whole)])
-  files["bob"] = Frozen.of(transcript.parse("page,name,surname\n" + whole))
+  var files = transcripts([("ada", whole)])
+  files["ben"] = Frozen.of(transcript.parse("page,name,surname\n" + whole))
   found = pair_up(files, Decisions {}, Paired {})
   expect found.pages.is_empty() and found.problems.size == 1
 }
 
 test "a third copy with another header doesn't stop the other two from being compared" {
-  var files = transcripts([("ann", whole), ("bob", page_text("P1", household[1..]))])
+  var files = transcripts([("ada", whole), ("ben", page_text("P1", household[1..]))])
   files["cy"] = Frozen.of(transcript.parse("page,name,surname\n" + whole))
   expect pair_up(files, Decisions {}, Paired {}).pages.get("p1")?.pairing
-    == Pairing { page: "p1", first: "ann", second: "bob" }
+    == Pairing { page: "p1", first: "ada", second: "ben" }
 }
 
 data DrawnCopy { has_other_header: Bool, rows: u8 }
@@ -77,17 +77,17 @@ test "a page is compared just if two of its copies have the same header" (drawn:
 test "following a growing file gives the same result as starting afresh" {
   var current = Paired {}
   for size in 0..=misread.size {
-    files = transcripts([("ann", whole), ("bob", misread[..size])])
+    files = transcripts([("ada", whole), ("ben", misread[..size])])
     current = pair_up(files, one_ruling(), current)
     expect current == pair_up(files, one_ruling(), Paired {})
   }
 }
 
 test "a saved ruling stays with its own row when another line has the same mark" {
-  // Bob marks Ann and Tom, and Ada skips Tom. These were saved before a mark covered anything.
+  // Ben marks Ann and Tom, and Ada skips Tom. These were saved before a mark covered anything.
   mark = each("[illegible]", "Hall,?")
   key = mark.lower_ascii().replace(",", "\t")
-  pairing = Pairing { page: "p1", first: "ada", second: "bob" }
+  pairing = Pairing { page: "p1", first: "ada", second: "ben" }
   var decided = Decisions {}
   for (repeat, side) in [(0, Side.first), (1, Side.second)] {
     subject = Subject { first: "", second: key, repeat, column: 0 }
@@ -95,8 +95,8 @@ test "a saved ruling stays with its own row when another line has the same mark"
   }
 
   ada = page_text("P1", halls_with([("Tom", "")]))
-  bob = page_text("P1", halls_with([("Ann", mark), ("Tom", mark)]))
-  page = paired([("ada", ada), ("bob", bob)], decided).pages["p1"]
+  ben = page_text("P1", halls_with([("Ann", mark), ("Tom", mark)]))
+  page = paired([("ada", ada), ("ben", ben)], decided).pages["p1"]
   expect page.rulings.last() == some(some(Ruling.right(:second)))
   expect page.rulings.count(ruling => ruling is not none) == 1
 }
@@ -104,9 +104,9 @@ test "a saved ruling stays with its own row when another line has the same mark"
 test "a saved ruling for a blank that's now covered stays settled, and charges nobody" {
   subject = Subject { first: "hall\tann\twife", second: "hall\t?", repeat: 0, column: 2 }
   var decided = Decisions {}
-  pairing = Pairing { page: "p1", first: "ada", second: "bob" }
+  pairing = Pairing { page: "p1", first: "ada", second: "ben" }
   decided.legacy[pairing] = Map.of_pairs([(subject, Ruling.right(each(Side.all)))])
-  page = paired([("ada", "P1,Hall,Ann,Wife\n"), ("bob", "P1,Hall,?\n")], decided).pages["p1"]
+  page = paired([("ada", "P1,Hall,Ann,Wife\n"), ("ben", "P1,Hall,?\n")], decided).pages["p1"]
   expect page.rulings is [none, some(_)]
   expect not Side.all.any(side => page.is_charged(1, side))
 }
@@ -120,23 +120,23 @@ test "an earlier version's ruling on a marked line isn't doubted for another mar
   }
 
   var decided = Decisions {}
-  pairing = Pairing { page: "p1", first: "ada", second: "bob" }
+  pairing = Pairing { page: "p1", first: "ada", second: "ben" }
   decided.legacy[pairing] = Map.of_pairs([(subject, Ruling.right(:first))])
-  bob = page_text("P1", halls_with([("Ann", "?"), ("Tom", "?")]))
-  page = paired([("ada", page_text("P1", halls_with([]))), ("bob", bob)], decided).pages["p1"]
+  ben = page_text("P1", halls_with([("Ann", "?"), ("Tom", "?")]))
+  page = paired([("ada", page_text("P1", halls_with([]))), ("ben", ben)], decided).pages["p1"]
   expect page.rulings.last() == some(some(Ruling.right(:first)))
 }
 
 test "an earlier version's ruling stays on a shift that now starts sooner" {
-  (ada, bob) = ("Hall,Ann,9,Scholar,Kent", "Hall,Ann,,8,Scholar,Kent")
-  (first, second) = (ada.lower_ascii().replace(",", "\t"), bob.lower_ascii().replace(",", "\t"))
+  (ada, ben) = ("Hall,Ann,9,Scholar,Kent", "Hall,Ann,,8,Scholar,Kent")
+  (first, second) = (ada.lower_ascii().replace(",", "\t"), ben.lower_ascii().replace(",", "\t"))
 
   // That version had 9 against a blank, and then a shift from the next column.
   var decided = Decisions {}
-  decided.legacy[Pairing { page: "p1", first: "ada", second: "bob" }] = Map.of_pairs([
+  decided.legacy[Pairing { page: "p1", first: "ada", second: "ben" }] = Map.of_pairs([
     (Subject { first, second, repeat: 0, column: 2 }, Ruling.right(:second)),
     (Subject { first, second, repeat: 0, column: 3 }, Ruling.right(:first)),
   ])
-  page = paired([("ada", "P1,{ada}\n"), ("bob", "P1,{bob}\n")], decided).pages["p1"]
+  page = paired([("ada", "P1,{ada}\n"), ("ben", "P1,{ben}\n")], decided).pages["p1"]
   expect page.difference(0).what is :shift(_) and page.rulings == [:right(:first), none]
 }

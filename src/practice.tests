@@ -1,14 +1,14 @@
 import ./fixtures { pages_of }
 
 fn sheet_for(volunteer: Str, ruling: Ruling?) -> Text {
-  ann = "p1,Hall,Ann,Wife,34\np1,Cole,Joe\np2,Bunce,Susan,Aunt,,Nurse\np2,Dean,Amy,Cook\n"
-  bob = "p1,Hall,Wife,34\np2,Bnnce,Snsan,Annt,,Nnrse\np2,Dean,?,Maid\n"
-  sheet(volunteer, lessons(pages_of([("ann", ann), ("bob", bob)], ruling), volunteer))
+  ada = "p1,Hall,Ann,Wife,34\np1,Cole,Joe\np2,Bunce,Susan,Aunt,,Nurse\np2,Dean,Amy,Cook\n"
+  ben = "p1,Hall,Wife,34\np2,Bnnce,Snsan,Annt,,Nnrse\np2,Dean,?,Maid\n"
+  sheet(volunteer, lessons(pages_of([("ada", ada), ("ben", ben)], ruling), volunteer))
 }
 
 test "a list has the commonest errors first, with a few examples" {
-  expect sheet_for("bob", :right(:first)) == """
-    Practice list for bob
+  expect sheet_for("ben", :right(:first)) == """
+    Practice list for ben
 
     1. Watch for "u" typed as "n" (4 times)
        p2, line 1, surname: you typed "Bnnce" for "Bunce"
@@ -28,10 +28,10 @@ test "a list has the commonest errors first, with a few examples" {
 }
 
 test "nothing is listed before it's settled, or for the volunteer who was right" {
-  expect sheet_for(each("ann", "bob"), none).contains("Nothing to practice")
-  expect sheet_for("ann", :right(:first)).contains("Nothing to practice")
+  expect sheet_for(each("ada", "ben"), none).contains("Nothing to practice")
+  expect sheet_for("ada", :right(:first)).contains("Nothing to practice")
 }
 
 test "a row that isn't on the page is the error of whoever typed it" {
-  expect sheet_for("ann", :right(:second)).contains("no row is added")
+  expect sheet_for("ada", :right(:second)).contains("no row is added")
 }

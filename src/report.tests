@@ -5,8 +5,8 @@ import ./transcript
 fn report_of(retyped: fn(Str) -> Text) -> Report {
   var sources = Sources { hands: hands.parse(retyped("page,hand\np1,Moss\np2,Moss\np3,Moss\n")) }
   for (name, rows) in [
-    ("ann", "p1,Hall\np2,Hall"),
-    ("bob", "p1,Holl\np3,Hall"),
+    ("ada", "p1,Hall\np2,Hall"),
+    ("ben", "p1,Holl\np3,Hall"),
     ("cy", "p2,Holl\np3,Holl"),
   ] {
     sources.transcripts[name] = Frozen.of(transcript.parse(retyped("page,name\n{rows}\n[end]\n")))

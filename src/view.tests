@@ -10,9 +10,10 @@ import ./fixtures { halls, halls_with, header, household, page_text }
 const up = "\x1b[A"
 const down = "\x1b[B"
 const escape = "\x1b"
-const bob = "census/volunteers/bob.csv"
+const ada_file = "census/volunteers/ada.csv"
+const ben_file = "census/volunteers/ben.csv"
 
-// On P2, Bob skips Samuel, and types three n's for u's. On P1, neither can read an age.
+// On P2, Ben skips Samuel, and types three n's for u's. On P1, neither can read an age.
 fn small_archive() -> FakeDisk {
   first = "P1,Hall,Ann,Wife,?,,Kent\nP1,Hall,Tom,Son,9,,Kent\n"
   misread = page_text("P2", household[..2] + household[3..])
@@ -20,8 +21,8 @@ fn small_archive() -> FakeDisk {
     .replace("Susan", "Snsan")
   var disk = FakeDisk.new()
   disk.files["census/pages.csv"] = copy "page,hand\nP1,Moss\nP2,Reed\n".bytes
-  disk.files["census/volunteers/ann.csv"] = concat([header, first, page_text("P2", household)])
-  disk.files[bob] = concat([header, misread, first])
+  disk.files[ada_file] = concat([header, first, page_text("P2", household)])
+  disk.files[ben_file] = concat([header, misread, first])
   disk
 }
 
@@ -56,13 +57,13 @@ test "the pages are ranked, with their differences sorted by cause" {
   screen = desk.press("")
   expect screen.contains("2 pages 41 confirmed (91.1%) 5 open")
   expect screen.contains(
-    "P2 Reed ann, bob 91.4% 6 · 1 · 3 ·\nP1 Moss ann, bob (typing) 90.0% 3 1 · · · ·"
+    "P2 Reed ada, ben 91.4% 6 · 1 · 3 ·\nP1 Moss ada, ben (typing) 90.0% 3 1 · · · ·"
   )
 }
 
 test "the ranking changes as a file grows, and the selection stays on its page" {
   var desk = Desk()
-  io.append_lines(bob, "P1,Dean,Amy\nP1,Dean,Joe\n")
+  io.append_lines(ben_file, "P1,Dean,Amy\nP1,Dean,Joe\n")
   expect desk.wait().contains("Shift\nP1")
   expect desk.selected.contains("P2")
 }
@@ -80,38 +81,38 @@ test "Enter opens a page's differences, with the rows around the selected one" {
   var desk = Desk()
   screen = desk.press("\r")
   expect screen.contains("(no row) skipped row\nP2:5 name Susan Snsan recurring slip")
-  expect screen.contains("3 ann Turner Samuel Son 12") and screen.contains("3 bob - - -")
-  expect desk.press(down).contains("5 bob Turner Snsan Daughter")
+  expect screen.contains("3 ada Turner Samuel Son 12") and screen.contains("3 ben - - -")
+  expect desk.press(down).contains("5 ben Turner Snsan Daughter")
   expect desk.press(escape).contains("Typed by")
 }
 
 test "the rows scroll sideways to the column that differs" {
-  io.save(bob, header + page_text("P2", household).replace("Essex", "Sussex"))
+  io.save(ben_file, header + page_text("P2", household).replace("Essex", "Sussex"))
   var desk = Desk((40, 24))
   expect desk.press("\r").contains("Laundress Sussex")
 }
 
 test "the rows scroll sideways to both columns of a moved value" {
   io.save(
-    bob,
+    ben_file,
     header
       + page_text("P2", household).replace("Wife,61,Laundress,Essex", ",Wife,61,Laundress,Essax"),
   )
   var desk = Desk((40, 24))
-  expect desk.press("\r{down}").contains("Essex │\n│7 bob 61 Laundress Essax")
+  expect desk.press("\r{down}").contains("Essex │\n│7 ben 61 Laundress Essax")
 }
 
 test "a page can disappear while it's open" {
   var desk = Desk()
   _ = desk.press("\r")
-  io.remove(bob)
+  io.remove(ben_file)
   expect desk.wait().contains("There are no differences here.")
 }
 
 test "a difference is settled with one key, stays settled, and can be reopened" {
   var desk = Desk()
-  expect desk.press("\r1").contains("(no row) ✓ ann is right")
-  expect desk.press("{down}2").contains("Snsan ✓ bob is right")
+  expect desk.press("\r1").contains("(no row) ✓ ada is right")
+  expect desk.press("{down}2").contains("Snsan ✓ ben is right")
   expect desk.press("{down}i").contains("Bnnce ✓ illegible")
 
   var later = Desk()
@@ -131,15 +132,15 @@ test "two unreadable entries are settled by a third reading, which doesn't confi
 test "a key settles the selected difference, even after another appears above it" {
   var desk = Desk()
   _ = desk.press("\r{down}")
-  io.save(bob, io.read_text(bob).replace("John", "Jack"))
+  io.save(ben_file, io.read_text(ben_file).replace("John", "Jack"))
   expect desk.wait().contains("John Jack one-off")
-  expect desk.press("1").contains("Snsan ✓ ann is right")
+  expect desk.press("1").contains("Snsan ✓ ada is right")
 }
 
 test "a reading goes to its own difference, even if that's corrected while it's typed" {
   var desk = Desk()
   _ = desk.press("\r{down}tSusan")
-  io.save(bob, io.read_text(bob).replace("Snsan", "Susan"))
+  io.save(ben_file, io.read_text(ben_file).replace("Snsan", "Susan"))
   _ = desk.wait()
   expect not desk.press("\r").contains("✓")
 }
@@ -156,7 +157,7 @@ test "agreement is graphed by column, volunteer and hand" {
   screen = desk.press(each("\t", "\x1b[C"))
   expect screen.contains("surname █░░░░░░░░░ 75.0% of 8")
   expect screen.contains("age █████▒▒▒▒▒ 87.5% of 8")
-  expect screen.contains("ann ███████▒░░ 91.1% of 45\nbob ███████▒░░ 91.1% of 45")
+  expect screen.contains("ada ███████▒░░ 91.1% of 45\nben ███████▒░░ 91.1% of 45")
   expect screen.contains("Moss ██████▒▒▒▒ 90.0% of 10")
   expect screen.contains("Bars run from 70% to 100%.")
 }
@@ -170,44 +171,44 @@ test "an acknowledged pattern settles nothing, and comes back with its next case
   expect screen.contains("5 open\n")
   expect desk.press("u").contains("3 new") and desk.press("a").contains("acknowledged")
 
-  io.save(bob, io.read_text(bob).replace("Louisa", "Lonisa"))
+  io.save(ben_file, io.read_text(ben_file).replace("Louisa", "Lonisa"))
   expect desk.wait().contains("n confused with u 4 1 typing slip 1 new")
 }
 
 test "a pattern's cases can be opened and settled" {
   var desk = Desk()
   screen = desk.press("\t\t\r1")
-  expect screen.contains("Snsan ✓ ann is right") and not screen.contains("skipped row")
+  expect screen.contains("Snsan ✓ ada is right") and not screen.contains("skipped row")
 }
 
 test "nobody is charged until a difference is settled" {
   var desk = Desk()
-  expect desk.press("\t\t\t").contains("ann 2 91.1% 5 ·\nbob 2 91.1% 5 ·")
+  expect desk.press("\t\t\t").contains("ada 2 91.1% 5 ·\nben 2 91.1% 5 ·")
 
   desk = Desk()
   screen = desk.press("\r1{escape}\t\t\t{down}")
-  expect screen.contains("ann 2 91.1% 4 ·\nbob 2 91.1% 4 1")
+  expect screen.contains("ada 2 91.1% 4 ·\nben 2 91.1% 4 1")
   expect screen.contains("1. Check that no row is skipped (1 time)")
 }
 
 test "practice lists are saved for one volunteer or for all" {
   var desk = Desk()
-  expect desk.press("\r1{escape}\t\t\t{down}s").contains("Saved bob.txt")
-  expect io.list_names("census/review/practice") == ["bob.txt"]
-  expect io.read_text("census/review/practice/bob.txt").contains("P2, line 3")
+  expect desk.press("\r1{escape}\t\t\t{down}s").contains("Saved ben.txt")
+  expect io.list_names("census/review/practice") == ["ben.txt"]
+  expect io.read_text("census/review/practice/ben.txt").contains("P2, line 3")
 
   expect desk.press("S").contains("Saved 2 lists")
-  expect io.read_text("census/review/practice/ann.txt").contains("Nothing to practice")
+  expect io.read_text("census/review/practice/ada.txt").contains("Nothing to practice")
 
   Fs.free_bytes = 0
-  expect desk.press("S").contains("Saving stopped at ann's list")
+  expect desk.press("S").contains("Saving stopped at ada's list")
 }
 
 test "it says why a practice list isn't saved while the decisions are damaged" {
   var desk = Desk()
   io.make_folders("census/review")
   io.save("census/review/decisions.json", "oops")
-  expect desk.press("\t\t\ts").contains("ann's list: review/decisions.json is damaged")
+  expect desk.press("\t\t\ts").contains("ada's list: review/decisions.json is damaged")
 }
 
 test "whatever isn't compared is listed with the files" {
@@ -226,12 +227,9 @@ fn desk_for(ada: [Text], ben: [Text], is_ben_finished: Bool = true) -> Desk {
   columns = "page,surname,name,relation,sex,age,occupation,birthplace\n"
   io.remove_tree("census/volunteers")
   io.make_folders("census/volunteers")
-  io.save("census/volunteers/ada.csv", columns + page_text("p1", ada))
+  io.save(ada_file, columns + page_text("p1", ada))
   whole = columns + page_text("p1", ben)
-  io.save(
-    "census/volunteers/ben.csv",
-    if is_ben_finished { whole[..] } else { whole.trim_suffix("p1,[end]\n") },
-  )
+  io.save(ben_file, if is_ben_finished { whole[..] } else { whole.trim_suffix("p1,[end]\n") })
   Desk()
 }
 
@@ -439,7 +437,7 @@ test "a value that was left out is part of the shift that it caused" {
 
 test "a file's ending counts in any case, and the files that aren't read are listed" {
   _ = desk_for_ann(ann, ann)
-  io.rename("census/volunteers/ben.csv", "census/volunteers/ben.CSV")
+  io.rename(ben_file, "census/volunteers/ben.CSV")
   io.save("census/volunteers/cora.xlsx", "")
   io.save("census/volunteers/~$cora.xlsx", "")
   var desk = Desk()
@@ -449,10 +447,7 @@ test "a file's ending counts in any case, and the files that aren't read are lis
   expect screen.contains("20 confirmed (100.0%) 0 open\n") and screen.contains("ben.CSV has 3 rows")
   expect screen.contains("\ncora.xlsx is not read") and not screen.contains("~$")
 
-  io.save(
-    "census/volunteers/ben.csv",
-    io.read_text("census/volunteers/ben.CSV").replace("Tom", "Tim"),
-  )
+  io.save(ben_file, io.read_text("census/volunteers/ben.CSV").replace("Tom", "Tim"))
   later = desk.wait()
   expect later.contains("1 open 1 problem\n") and later.contains("ben.CSV is left out")
   expect later.contains("ben.csv has 3 rows")
@@ -594,7 +589,7 @@ test "a ruling on a skipped twin stays when the page is finished" {
   var desk = desk_for([halls[0], lodger, lodger, halls[5]], ben, is_ben_finished: false)
   expect desk.press("\r{down}1").contains("(no row) ✓ ada is right")
 
-  io.append_lines("census/volunteers/ben.csv", "p1,[end]\n")
+  io.append_lines(ben_file, "p1,[end]\n")
   expect desk.wait().contains("(no row) ✓ ada is right")
 }
 
@@ -648,7 +643,7 @@ test "a page is marked ready as its rulings and files change" {
 
 test "long names don't hide that a page is ready" {
   _ = desk_for_ann(ann, ann)
-  io.rename("census/volunteers/ada.csv", "census/volunteers/adelaide.fitzwilliam.csv")
+  io.rename(ada_file, "census/volunteers/adelaide.fitzwilliam.csv")
   var desk = Desk()
   expect desk.press("").contains("… (ready)")
 }
@@ -680,8 +675,8 @@ fn Desk.settle_and_save(edit self, keys: Str) -> List<Text> {
 test "w saves the pages that are ready, and the status of every page" {
   ditto = Text(`",Tom,Son,M,5,Scholar,"Hythe, Kent"`)
   _ = desk_for([mary, Text(ann), ditto], [mary.replace("Hall", "HALL"), Text(ann), ditto])
-  io.append_lines("census/volunteers/ada.csv", page_text("p2", [mary]) + "p3,{mary}\n")
-  io.append_lines("census/volunteers/ben.csv", "p2,{mary}\n")
+  io.append_lines(ada_file, page_text("p2", [mary]) + "p3,{mary}\n")
+  io.append_lines(ben_file, "p2,{mary}\n")
   var desk = Desk()
   screen = desk.press("w")
   expect screen.contains("p1 Moss ada, ben (ready)") and screen.count("(ready)") == 1
@@ -763,7 +758,7 @@ test "pages with another header are held back" {
 test "w replaces both files even if no page has two copies" {
   var desk = desk_for_ann(ann, ann)
   _ = desk.press("w")
-  io.remove("census/volunteers/ben.csv")
+  io.remove(ben_file)
   expect desk.wait().contains("No page has two copies yet.")
   expect desk.press("w").contains("0 pages written, 1 held back.")
   expect saved_files() == files_for("one copy")
@@ -774,13 +769,13 @@ test "w is refused while a volunteer's file is damaged, whether or not that's be
   saved = desk.settle_and_save("")
   expect saved == files_for("ready", around("{ann},agreed"))
 
-  ben = io.read_text("census/volunteers/ben.csv")
-  io.append_lines("census/volunteers/ben.csv", concat(["p2,Ren", [0xe9], "\n"]))
+  ben = io.read_text(ben_file)
+  io.append_lines(ben_file, concat(["p2,Ren", [0xe9], "\n"]))
   if each(false, true) { _ = desk.wait() }
   expect desk.press("w").contains("Not saved: volunteers/ben.csv can't be read: it isn't UTF-8")
   expect saved_files() == saved
 
-  io.save("census/volunteers/ben.csv", ben.replace("Tom", "Tim"))
+  io.save(ben_file, ben.replace("Tom", "Tim"))
   expect desk.wait().contains("0 pages are ready.") and not desk.press("").contains("(ready)")
   expect saved_files() == saved
   expect desk.settle_and_save("") == files_for("1 open")
@@ -805,7 +800,7 @@ test "a refused save gives its reason, and leaves both files as they were" {
   var other = Desk()
   match obstacle {
     :moved_folder => io.rename("census/volunteers", "census/moved")
-    :private_file => file_details.chmod("census/volunteers/ben.csv", 0)
+    :private_file => file_details.chmod(ben_file, 0)
     :bad_header => io.save("census/volunteers/cora.csv", "shopping list\n")
     :damaged_decisions => io.save("census/review/decisions.json", "oops")
     :lost_decisions => io.remove("census/review/decisions.json")
@@ -835,7 +830,7 @@ test "with any other problem, w saves and warns" {
   match each(0..3) {
     0 => io.save("census/pages.csv", "shopping list\n")
     1 => io.save("census/volunteers/ben.CSV", "shopping list\n")
-    else => io.copy_file("census/volunteers/ben.csv", "census/volunteers/cora.csv")
+    else => io.copy_file(ben_file, "census/volunteers/cora.csv")
   }
 
   var desk = Desk((100, 24))
@@ -940,8 +935,7 @@ test "a ditto on a page's first line or under a blank matches only another ditto
     "p1,{tom},agreed",
   ]
 
-  ada: Path = "census/volunteers/ada.csv"
-  io.save(ada, io.read_text(ada).replace(`"`, "Kent").replace(",do,", ",Scholar,"))
+  io.save(ada_file, io.read_text(ada_file).replace(`"`, "Kent").replace(",do,", ",Scholar,"))
   expect desk.wait().contains("2 open")
 }
 
@@ -1195,9 +1189,9 @@ test "any keys work on a screen of any size, while a file changes" (
   rows: u8,
   actions: List<Action>,
 ) {
-  whole = io.read_text(bob)
+  whole = io.read_text(ben_file)
   var written = whole
-  anns = io.read_text("census/volunteers/ann.csv")
+  ada = io.read_text(ada_file)
   var desk = Desk((Int(columns), Int(rows) / 4))
   _ = desk.press("")
   for action in actions {
@@ -1208,7 +1202,7 @@ test "any keys work on a screen of any size, while a file changes" (
       }
       :cut_file(lines) => {
         written = whole.lines().first_items(lines % 12).join("\n") + "\n"
-        io.save(bob, written)
+        io.save(ben_file, written)
       }
     }
 
@@ -1216,5 +1210,5 @@ test "any keys work on a screen of any size, while a file changes" (
   }
 
   expect desk.app.archive.report.paired == Archive.open("census").report.paired
-  expect io.read_text(bob) == written and io.read_text("census/volunteers/ann.csv") == anns
+  expect io.read_text(ben_file) == written and io.read_text(ada_file) == ada
 }

@@ -19,8 +19,8 @@ fn wait_for(terminal: net.Conn, edit screen: tui.Pane, text: Str) {
 fn main() {
   program = settings.program("PROGRAM") else panic("PROGRAM isn't set")
   io.make_folders("census/volunteers")
-  io.save("census/volunteers/ann.csv", "page,name,age\np1,Hall,34\np1,Bunce,61\n")
-  io.save("census/volunteers/bob.csv", "page,name,age\np1,Hall,34\n")
+  io.save("census/volunteers/ada.csv", "page,name,age\np1,Hall,34\np1,Bunce,61\n")
+  io.save("census/volunteers/ben.csv", "page,name,age\np1,Hall,34\n")
   options = exec.Start {
     input: :terminal,
     output: :terminal,
@@ -33,7 +33,7 @@ fn main() {
   terminal = Exec.stream(child, :input) else panic("it has no terminal")
   var screen = tui.Pane.new(80, 24, 0)
   wait_for(terminal, edit screen, "0 open")
-  io.append_lines("census/volunteers/bob.csv", "p1,Bnnce,61\n")
+  io.append_lines("census/volunteers/ben.csv", "p1,Bnnce,61\n")
   wait_for(terminal, edit screen, "1 open")
   terminal.add("q".bytes)
 
