@@ -67,3 +67,24 @@ pub fn halls_with(changes: [(Str, Str)]) -> List<Text> {
     .map(line => Text(changes.first_where(change => line.contains(",{change.0},"))?.1 else line))
     .filter(line => not line.is_empty())
 }
+
+pub const mary = halls[1]
+pub const ann = halls[2]
+pub const tom = halls[4]
+pub const family: List<Text> = [mary, ann, tom]
+
+// The family's page, with this typed for Ann.
+pub fn family_with(line: Str) -> List<Text> { [mary, Text(line), tom] }
+
+// The family's page, with these three surnames.
+pub fn with_surnames(surnames: Str) -> List<Text> {
+  cells = surnames.split(',').list()
+  List.filled_by(3, at => family[at].replace("Hall", cells[at]))
+}
+
+// The page has a nameless lodger of each of these ages, on lines 2, 4 and so on.
+pub fn lodgers(ages: [Int]) -> List<Text> {
+  var rows = List<Text>()
+  for at, age in ages { rows += [halls[at], "NK,NK,Lodger,M,{age},Sailor,NK"] }
+  rows
+}

@@ -1,56 +1,18 @@
-// A Session runs the view with no terminal.
 import file_details
 import io
-import system { FakeDisk }
 import ./archive { Archive }
 import ./difference { Side }
 import ./entry { Entry }
-import ./fixtures { halls, halls_with, header, household, page_text }
-
-const up = "\x1b[A"
-const down = "\x1b[B"
-const escape = "\x1b"
-const ada_file = "census/volunteers/ada.csv"
-const ben_file = "census/volunteers/ben.csv"
-
-// On P2, Ben skips Samuel, and types three n's for u's. On P1, neither can read an age.
-fn small_archive() -> FakeDisk {
-  first = "P1,Hall,Ann,Wife,?,,Kent\nP1,Hall,Tom,Son,9,,Kent\n"
-  misread = page_text("P2", household[..2] + household[3..])
-    .replace("Bunce", "Bnnce")
-    .replace("Susan", "Snsan")
-  var disk = FakeDisk.new()
-  disk.files["census/pages.csv"] = copy "page,hand\nP1,Moss\nP2,Reed\n".bytes
-  disk.files[ada_file] = concat([header, first, page_text("P2", household)])
-  disk.files[ben_file] = concat([header, misread, first])
-  disk
+import ./fixtures {
+  ann, family, family_with, halls, halls_with, header, household, lodgers, mary, page_text, tom,
+  with_surnames,
+}
+import ./sessions/desk {
+  Desk, ada_file, agreed_header, around, ben_file, decisions_file, desk_for, down, escape,
+  files_for, illegible, retype, saved_files, small_archive, up, write_copies, write_decisions,
 }
 
 with Fs, Disk, FileInfo, FileControl = small_archive()
-
-data Desk { app: App, session: ui.Session, selected: Text = "" }
-
-fn Desk.new(size: (Int, Int) = (80, 24)) -> Desk {
-  Desk { app: App { archive: Archive.open("census") }, session: ui.Session.new(size) }
-}
-
-fn squeezed(text: Str) -> Text {
-  text.lines().map(line => line.words().list().join(" ")).join("\n")
-}
-
-// Returns the screen after these keys, with each run of spaces as one.
-fn Desk.press(edit self, keys: Str) -> Text {
-  @session.send_keys(keys, uses_alt: false)
-  frame = @session.render((edit provider) => with ui.View = edit provider { show(edit @app) })
-  @selected = squeezed(ui.highlighted_text(frame))
-  squeezed(frame.text())
-}
-
-fn Desk.wait(edit self) -> Text {
-  _ = @press("")
-  @session.advance(refresh_interval)
-  @press("")
-}
 
 test "the pages are ranked, with their differences sorted by cause" {
   var desk = Desk()
@@ -206,8 +168,7 @@ test "practice lists are saved for one volunteer or for all" {
 
 test "it says why a practice list isn't saved while the decisions are damaged" {
   var desk = Desk()
-  io.make_folders("census/review")
-  io.save("census/review/decisions.json", "oops")
+  write_decisions("oops")
   expect desk.press("\t\t\ts").contains("ada's list: review/decisions.json is damaged")
 }
 
@@ -220,28 +181,6 @@ test "whatever isn't compared is listed with the files" {
   expect screen.contains("cy.csv has 1 row on 1 page. Its last line is waiting")
   expect screen.contains("P3 has only cy's copy so far.")
   expect desk.press("\x1b[Ds").contains("Some pages may be left out")
-}
-
-// Replaces the archive with Ada's and Ben's copies of one page.
-fn desk_for(ada: [Text], ben: [Text], is_ben_finished: Bool = true) -> Desk {
-  columns = "page,surname,name,relation,sex,age,occupation,birthplace\n"
-  io.remove_tree("census/volunteers")
-  io.make_folders("census/volunteers")
-  io.save(ada_file, columns + page_text("p1", ada))
-  whole = columns + page_text("p1", ben)
-  io.save(ben_file, if is_ben_finished { whole[..] } else { whole.trim_suffix("p1,[end]\n") })
-  Desk()
-}
-
-// Says how many differences each line has of each cause.
-fn Desk.causes(self) -> Text {
-  report = @app.archive.report
-  var counts = Map<Text, Int>()
-  for at, found in report.page("p1").comparison.differences {
-    counts.increment("{report.ranked[0].causes[at].name} on {found.line + 1}")
-  }
-
-  counts.map((kind, count) => "{count} {kind}").join(", ")
 }
 
 test "one mark for a whole line is hard handwriting, and nobody is charged for it" {
@@ -328,28 +267,8 @@ test "both entries of the selected difference are shown whole, up to two lines o
   expect screen.contains("{stem}3") and screen.contains("{stem}5")
 }
 
-const ann = "Hall,Ann,Daur,F,9,Scholar,Kent"
-
-// The page has Mary, Ann and Tom, and the volunteers differ only in what they typed for Ann.
-fn desk_for_ann(ada: Str, ben: Str) -> Desk {
-  desk_for([halls[1], Text(ada), halls[4]], [halls[1], Text(ben), halls[4]])
-}
-
-fn Desk.need(self) -> Int { @app.archive.report.ranked[0].score() }
-
-fn Desk.charges(self) -> List<Size> {
-  ["ada", "ben"].map(name => @app.archive.report.agreement.by_volunteer[name].charged)
-}
-
-// Returns the examples in the list that's saved for this volunteer.
-fn Desk.examples(self, volunteer: Str) -> List<Text> {
-  @app.archive.save_practice(volunteer)
-  list = io.read_text("census/review/practice/{volunteer}.txt")
-  list.lines().filter_map(line => Text(try line.strip_prefix("   p1, line 2, ")))
-}
-
 test "a misreading among shifted values is settled and charged by itself" {
-  var desk = desk_for_ann(ann, "Hall,Ann,,Daur,F,8,Scholar,Kent")
+  var desk = desk_for(family, family_with("Hall,Ann,,Daur,F,8,Scholar,Kent"))
   screen = desk.press("\r")
   expect screen.contains("15 confirmed (100.0%) 2 open") and desk.need() == 3
   expect screen.contains("p1:2 relation Daur|F|9")
@@ -370,7 +289,7 @@ test "a misreading among shifted values is settled and charged by itself" {
 }
 
 test "a moved value is named by copy 2's column while the shift is settled for copy 2" {
-  var desk = desk_for_ann("Hall,Ann,,Daur,F,8,Scholar,Kent", ann)
+  var desk = desk_for(family_with("Hall,Ann,,Daur,F,8,Scholar,Kent"), family)
   expect desk.press("\r{down}2").contains("shifted column\np1:2 occupation 8 9 ✓ ben is right")
   expect desk.press("{up}2").contains("✓ ben is right\np1:2 age 8 9 ✓ ben is right")
   expect desk.charges() == [2, 0]
@@ -383,7 +302,10 @@ test "a moved value is named by copy 2's column while the shift is settled for c
 }
 
 test "a mark among shifted values is hard handwriting until it's been read" {
-  var desk = desk_for_ann("Hall,Ann,Daur,F,?,Scholar,Kent", "Hall,Ann,,Daur,F,?,Scholar,Kent")
+  var desk = desk_for(
+    family_with("Hall,Ann,Daur,F,?,Scholar,Kent"),
+    family_with("Hall,Ann,,Daur,F,?,Scholar,Kent"),
+  )
   screen = desk.press("\r")
   expect screen.contains("shifted column\np1:2 age ? ? hard handwriting") and desk.need() == 4
   expect screen.contains("15 confirmed")
@@ -398,7 +320,7 @@ test "the first or last of the moved values is compared too, however it was misr
     ("Hall,Ann,,Daur,F,9,Scholar,Devon", "relation", "birthplace Kent Devon"),
     ("Hall,Ann,F,9,Scholar,Devon", "relation", "birthplace Kent Devon"),
   )
-  var desk = desk_for_ann(ann, ben)
+  var desk = desk_for(family, family_with(ben))
   screen = desk.press("\r")
   expect screen.contains("(100.0%) 2 open") and screen.contains("Status\np1:2 {shifted_from} ")
   expect screen.contains("shifted column\np1:2 {listed} one-off")
@@ -408,7 +330,7 @@ test "the first or last of the moved values is compared too, however it was misr
 }
 
 test "a mark that ends a shifted row is for the value that it stands for, and covers the rest" {
-  var desk = desk_for_ann(ann, each("Hall,Ann,,Daur,F,?", "Hall,Daur,F,?"))
+  var desk = desk_for(family, family_with(each("Hall,Ann,,Daur,F,?", "Hall,Daur,F,?")))
   listed = ["age 9 ?", "occupation Scholar (?)", "birthplace Kent (?)"]
   expect desk.press("\r")
     .contains(listed.map(entries => "p1:2 {entries} hard handwriting").join("\n"))
@@ -423,20 +345,19 @@ const shift_decisions = `{"settled":[[{"page":"p1","first":"ada","second":"ben"}
   + `"first_row":1,"second_row":1},{"right":"first"}]]]]]],"rulings":[],"acknowledged":[]}`
 
 test "an earlier version's ruling on a shift doesn't settle the value that the shift begins with" {
-  io.make_folders("census/review")
-  io.save("census/review/decisions.json", shift_decisions)
-  var desk = desk_for_ann(ann, "Hall,Ann,,Dour,F,9,Scholar,Kent")
+  write_decisions(shift_decisions)
+  var desk = desk_for(family, family_with("Hall,Ann,,Dour,F,9,Scholar,Kent"))
   expect desk.press("\r").contains("✓ ada is right\np1:2 relation Daur Dour one-off")
   expect desk.need() == 2 and desk.charges() == [0, 1]
 }
 
 test "a value that was left out is part of the shift that it caused" {
-  var desk = desk_for_ann(ann, "Hall,Ann,F,9,Scholar,Kent")
+  var desk = desk_for(family, family_with("Hall,Ann,F,9,Scholar,Kent"))
   expect desk.causes() == "1 shifted on 2" and desk.need() == 1
 }
 
 test "a file's ending counts in any case, and the files that aren't read are listed" {
-  _ = desk_for_ann(ann, ann)
+  write_copies(family, family)
   io.rename(ben_file, "census/volunteers/ben.CSV")
   io.save("census/volunteers/cora.xlsx", "")
   io.save("census/volunteers/~$cora.xlsx", "")
@@ -531,18 +452,6 @@ test "brothers who differ only in their names and ages can still be skipped, one
   expect desk.press("").contains("28 confirmed") and desk.need() == 6
 }
 
-// The page has a nameless lodger of each of these ages, on lines 2, 4 and so on.
-fn lodgers(ages: [Int]) -> List<Text> {
-  var rows = List<Text>()
-  for at, age in ages { rows += [halls[at], "NK,NK,Lodger,M,{age},Sailor,NK"] }
-  rows
-}
-
-fn retype(volunteer: Str, rows: [Text]) {
-  path: Path = "census/volunteers/{volunteer}.csv"
-  io.save(path, "{io.read_text(path).lines()[0]}\n{page_text("p1", rows)}")
-}
-
 test "a ruling doesn't pass to a line that reads the same when its own is corrected" {
   var desk = desk_for(lodgers([30, 30]), lodgers([50, 50]))
   expect desk.press("\r2").contains("p1:2 age 30 50 ✓ ben is right\np1:4 age 30 50 one-off")
@@ -598,14 +507,9 @@ const legacy_decisions = `{"rulings":[[{"page":"p1","first":"ada","second":"ben"
   + `[[{"first":"nk\tnk\tlodger\tm\t30\tsailor\tnk","second":"nk\tnk\tlodger\tm\t50\tsailor\tnk",`
   + `"repeat":0,"column":4},{"right":"second"}]]]],"acknowledged":[]}`
 
-fn desk_with_legacy_ruling(repeat: Int) -> Desk {
-  io.make_folders("census/review")
-  io.save("census/review/decisions.json", legacy_decisions.replace(":0,", ":{repeat},"))
-  desk_for(lodgers([30, 30]), lodgers([50, 50]))
-}
-
 test "an earlier version's ruling doesn't pass to a line that reads the same" {
-  var desk = desk_with_legacy_ruling(0)
+  write_decisions(legacy_decisions)
+  var desk = desk_for(lodgers([30, 30]), lodgers([50, 50]))
   expect desk.press("\r").contains("p1:2 age 30 50 ✓ ben is right\np1:4 age 30 50 one-off")
 
   (volunteer, ages) = each(("ben", [30, 50]), ("ben", [40, 50]), ("ada", [50, 30]))
@@ -615,7 +519,8 @@ test "an earlier version's ruling doesn't pass to a line that reads the same" {
 }
 
 test "an earlier version's ruling follows its rows once any decision has been saved" {
-  var desk = desk_with_legacy_ruling(1)
+  write_decisions(legacy_decisions.replace(`"repeat":0`, `"repeat":1`))
+  var desk = desk_for(lodgers([30, 30]), lodgers([50, 50]))
   expect desk.press("\ri").contains("✓ illegible\np1:4 age 30 50 ✓ ben is right")
 
   retype("ben", lodgers([30, 50]))
@@ -623,13 +528,14 @@ test "an earlier version's ruling follows its rows once any decision has been sa
 }
 
 test "an earlier version's ruling can be changed or reopened" {
-  var desk = desk_with_legacy_ruling(0)
+  write_decisions(legacy_decisions)
+  var desk = desk_for(lodgers([30, 30]), lodgers([50, 50]))
   (key, status) = each(("1", "✓ ada is right"), ("u", "one-off"))
   expect desk.press("\r{key}").contains("p1:2 age 30 50 {status}")
 }
 
 test "a page is marked ready as its rulings and files change" {
-  var desk = desk_for_ann(ann, ann.replace("Ann", "Amy"))
+  var desk = desk_for(family, family_with(ann.replace("Ann", "Amy")))
   before = desk.press("")
   expect before.contains("0 pages are ready.") and not before.contains("(ready)")
 
@@ -642,39 +548,15 @@ test "a page is marked ready as its rulings and files change" {
 }
 
 test "long names don't hide that a page is ready" {
-  _ = desk_for_ann(ann, ann)
+  write_copies(family, family)
   io.rename(ada_file, "census/volunteers/adelaide.fitzwilliam.csv")
   var desk = Desk()
   expect desk.press("").contains("… (ready)")
 }
 
-const agreed_header = "page,surname,name,relation,sex,age,occupation,birthplace,basis\n"
-const mary = halls[1]
-const tom = halls[4]
-
-fn saved_files() -> List<Text> {
-  ["status", "agreed"].map(name => io.read_text("census/review/{name}.csv"))
-}
-
-// What's saved for an archive with only the page p1.
-fn files_for(status: Str, rows: [Text] = []) -> List<Text> {
-  ["page,status\np1,{status}\n", agreed_header + rows.map(row => "p1,{row}\n").join("")]
-}
-
-fn around(line: Str) -> List<Text> { ["{mary},agreed", Text(line), "{tom},agreed"] }
-
-fn illegible(count: Size) -> Text { "[illegible],".repeat(count) }
-
-// Presses these keys among the page's differences, and returns the files that w then saves.
-fn Desk.settle_and_save(edit self, keys: Str) -> List<Text> {
-  _ = @press("\r{keys}{escape}")
-  expect @press("w").contains("Saved in review")
-  saved_files()
-}
-
 test "w saves the pages that are ready, and the status of every page" {
   ditto = Text(`",Tom,Son,M,5,Scholar,"Hythe, Kent"`)
-  _ = desk_for([mary, Text(ann), ditto], [mary.replace("Hall", "HALL"), Text(ann), ditto])
+  write_copies([mary, ann, ditto], [mary.replace("Hall", "HALL"), ann, ditto])
   io.append_lines(ada_file, page_text("p2", [mary]) + "p3,{mary}\n")
   io.append_lines(ben_file, "p2,{mary}\n")
   var desk = Desk()
@@ -692,10 +574,11 @@ test "w saves the pages that are ready, and the status of every page" {
 }
 
 test "a page is written only while all its differences are settled" {
-  var desk = desk_for(
-    [mary, Text(ann), tom],
-    [mary.replace("Mary", "Marv"), ann.replace("9", "?"), tom.replace("Scholar", "Soldier")],
-  )
+  var desk = desk_for(family, [
+    mary.replace("Mary", "Marv"),
+    ann.replace("9", "?"),
+    tom.replace("Scholar", "Soldier"),
+  ])
   expect desk.settle_and_save("") == files_for("3 open")
 
   settled = files_for("ready", [
@@ -719,7 +602,7 @@ test "a skipped row is written as it's ruled" {
 }
 
 test "a shifted row is written once its moved values are settled, if it fits the header" {
-  var desk = desk_for_ann("Hall,Ann,,Daur,F,8,Scholar,Kent", ann)
+  var desk = desk_for(family_with("Hall,Ann,,Daur,F,8,Scholar,Kent"), family)
   expect desk.settle_and_save("2") == files_for("1 open")
   expect desk.settle_and_save("{down}1")
     == files_for("ready", around("Hall,Ann,Daur,F,8,Scholar,Kent,settled"))
@@ -729,21 +612,21 @@ test "a shifted row is written once its moved values are settled, if it fits the
 }
 
 test "a value that one copy left out is written if the other is ruled right" {
-  var desk = desk_for_ann(ann, "Hall,Ann,F,9,Scholar,Kent")
+  var desk = desk_for(family, family_with("Hall,Ann,F,9,Scholar,Kent"))
   expect desk.settle_and_save("1") == files_for("ready", around("{ann},settled"))
   expect desk.settle_and_save("2")
     == files_for("ready", around("Hall,Ann,F,9,Scholar,Kent,,settled"))
 }
 
 test "cells that nobody read are written as illegible" {
-  var desk = desk_for([mary, Text(ann), "Hall,Tom,?"], ["[illegible]", Text(ann), "Hall,Tom,?"])
+  var desk = desk_for([mary, ann, "Hall,Tom,?"], ["[illegible]", ann, "Hall,Tom,?"])
   expect desk.settle_and_save("") == files_for("7 open")
   expect desk.settle_and_save("1{down}".repeat(6) + "tSon\r")
     == files_for("ready", ["{mary},settled", "{ann},agreed", "Hall,Tom,Son,{illegible(4)}settled"])
 }
 
 test "pages with another header are held back" {
-  _ = desk_for_ann(ann, ann)
+  write_copies(family, family)
   for name in ["cora", "dev"] {
     io.save("census/volunteers/{name}.csv", "page,name,age\na1,Ruth,7\na1,[end]\n")
   }
@@ -756,7 +639,7 @@ test "pages with another header are held back" {
 }
 
 test "w replaces both files even if no page has two copies" {
-  var desk = desk_for_ann(ann, ann)
+  var desk = desk_for(family, family)
   _ = desk.press("w")
   io.remove(ben_file)
   expect desk.wait().contains("No page has two copies yet.")
@@ -765,7 +648,7 @@ test "w replaces both files even if no page has two copies" {
 }
 
 test "w is refused while a volunteer's file is damaged, whether or not that's been shown" {
-  var desk = desk_for_ann(ann, ann)
+  var desk = desk_for(family, family)
   saved = desk.settle_and_save("")
   expect saved == files_for("ready", around("{ann},agreed"))
 
@@ -791,7 +674,7 @@ table Obstacle      | reason: Str {
 }
 
 test "a refused save gives its reason, and leaves both files as they were" {
-  var desk = desk_for_ann(ann, ann.replace("Ann", "Amy"))
+  var desk = desk_for(family, family_with(ann.replace("Ann", "Amy")))
   saved = desk.settle_and_save("")
   _ = desk.press("\r1{escape}")
   _ = desk.wait()
@@ -802,8 +685,8 @@ test "a refused save gives its reason, and leaves both files as they were" {
     :moved_folder => io.rename("census/volunteers", "census/moved")
     :private_file => file_details.chmod(ben_file, 0)
     :bad_header => io.save("census/volunteers/cora.csv", "shopping list\n")
-    :damaged_decisions => io.save("census/review/decisions.json", "oops")
-    :lost_decisions => io.remove("census/review/decisions.json")
+    :damaged_decisions => io.save(decisions_file, "oops")
+    :lost_decisions => io.remove(decisions_file)
     :other_coordinator => _ = other.press("\r2")
   }
 
@@ -811,7 +694,8 @@ test "a refused save gives its reason, and leaves both files as they were" {
 }
 
 test "another coordinator's ruling is saved once it's on the screen" {
-  var desk = desk_for_ann(ann, ann.replace("Ann", "Amy")), other = Desk()
+  var desk = desk_for(family, family_with(ann.replace("Ann", "Amy")))
+  var other = Desk()
   _ = other.press("\r1")
   screen = desk.press("w")
   expect screen.contains("Not saved") and screen.contains("(ready)")
@@ -819,14 +703,14 @@ test "another coordinator's ruling is saved once it's on the screen" {
 }
 
 test "w goes by what the volunteers' files hold now" {
-  var desk = desk_for_ann(ann, ann)
+  var desk = desk_for(family, family)
   expect desk.press("").contains("(ready)")
   retype("ben", [mary, tom])
   expect desk.press("w").contains("0 pages are ready.") and saved_files() == files_for("1 open")
 }
 
 test "with any other problem, w saves and warns" {
-  _ = desk_for_ann(ann, ann)
+  write_copies(family, family)
   match each(0..3) {
     0 => io.save("census/pages.csv", "shopping list\n")
     1 => io.save("census/volunteers/ben.CSV", "shopping list\n")
@@ -839,15 +723,15 @@ test "with any other problem, w saves and warns" {
 }
 
 test "saving changes no ruling, charge or figure" {
-  var desk = desk_for_ann(ann, ann.replace("Ann", "Amy"))
+  var desk = desk_for(family, family_with(ann.replace("Ann", "Amy")))
   _ = desk.press("\r1{escape}")
-  (before, decisions) = (copy desk.app.archive.report, io.read("census/review/decisions.json"))
+  (before, decisions) = (copy desk.app.archive.report, io.read(decisions_file))
   expect desk.press("w").contains("1 page written")
-  expect desk.app.archive.report == before and io.read("census/review/decisions.json") == decisions
+  expect desk.app.archive.report == before and io.read(decisions_file) == decisions
 }
 
 test "it says so if the agreed text doesn't fit on the disk" {
-  var desk = desk_for_ann(ann, ann.replace("Ann", "Amy"))
+  var desk = desk_for(family, family_with(ann.replace("Ann", "Amy")))
   saved = desk.settle_and_save("")
   _ = desk.press("\r1{escape}")
   Fs.free_bytes = 50  // The statuses would fit.
@@ -855,20 +739,12 @@ test "it says so if the agreed text doesn't fit on the disk" {
   expect io.list_names("census/review") == ["agreed.csv", "decisions.json", "status.csv"]
 }
 
-const family: List<Text> = [mary, Text(ann), tom]
-const family_agreed = files_for("ready", around("{ann},agreed"))
-
-fn with_surnames(surnames: Str) -> List<Text> {
-  cells = surnames.split(',').list()
-  List.filled_by(3, at => family[at].replace("Hall", cells[at]))
-}
-
 test "dittos match the entries that they stand for" {
   dittoed: List<Text> = [mary, `",Ann,Daur,F,9,Scholar,do`, `",Tom,Son,M,5,Ditto,DO.`]
   (ada, ben) = each((family, dittoed), (dittoed, family))
   var desk = desk_for(ada, ben)
   expect desk.press("").contains("20 confirmed (100.0%) 0 open")
-  expect desk.settle_and_save("") == family_agreed
+  expect desk.settle_and_save("") == files_for("ready", around("{ann},agreed"))
 }
 
 test "a misread surname is one difference, however many pairs of dittos follow it" {
@@ -921,7 +797,7 @@ test "dittos for a misread surname aren't a pattern, and match once it's correct
 
 test "a ditto on a page's first line or under a blank matches only another ditto" {
   dittoed = [mary.replace("Kent", `"`), ann.replace("Scholar", "do"), tom]
-  _ = desk_for(family, family)
+  write_copies(family, family)
   for name in ["ada", "ben"] {
     path: Path = "census/volunteers/{name}.csv"
     io.save(path, io.read_text(path).replace("p1", "p0") + page_text("p1", dittoed))
@@ -967,8 +843,7 @@ const ditto_decisions = `{"settled":[[{"page":"p1","first":"ada","second":"ben"}
   + `"first_row":2,"second_row":2},{"right":"second"}]]]]]],"rulings":[],"acknowledged":[]}`
 
 test "an earlier version's ruling on a ditto applies unless the cell now matches" {
-  io.make_folders("census/review")
-  io.save("census/review/decisions.json", ditto_decisions)
+  write_decisions(ditto_decisions)
   var desk = desk_for(with_surnames("Hall,Hall,Dunn"), with_surnames(`Hall,","`))
   expect desk.charges() == [1, 0]
   expect desk.settle_and_save("")
@@ -988,19 +863,13 @@ test "a ditto and a later entry that ends in a quote are separate cells" {
   ])
 }
 
-// Mary's surname is settled as Hall, and Ann's is selected.
-fn desk_at_second_surname() -> Desk {
+test "a reading that's a ditto is refused" {
   var desk = desk_for(with_surnames("H?ll,Hall,Hall"), with_surnames("H?ll,Hull,Hall"))
   _ = desk.press("\rtHall\r{down}")
-  desk
-}
-
-test "a reading that's a ditto is refused" {
-  var desk = desk_at_second_surname()
-  saved = io.read("census/review/decisions.json")
+  saved = io.read(decisions_file)
   screen = desk.press("t{each(`"`, "do", "Do.", "DITTO")}\r")
   expect desk.charges() == [0, 0] and screen.contains("1 open")
-  expect screen.contains("spell it out") and io.read("census/review/decisions.json") == saved
+  expect screen.contains("spell it out") and io.read(decisions_file) == saved
 
   (reading, charges) = each(("Hall", [0, 1]), ("Hythe do", [1, 1]))
   settled = desk.press("t{reading}\r")
@@ -1009,10 +878,10 @@ test "a reading that's a ditto is refused" {
 }
 
 test "a saved reading that's a ditto no longer applies" {
-  var desk = desk_at_second_surname()
+  var desk = desk_for(with_surnames("H?ll,Hall,Hall"), with_surnames("H?ll,Hull,Hall"))
+  _ = desk.press("\rtHall\r{down}")
   _ = desk.press("tZoe\r")
-  path: Path = "census/review/decisions.json"
-  io.save(path, io.read_text(path).replace("Zoe", each(`\"`, "do", "Do.", "DITTO")))
+  write_decisions(io.read_text(decisions_file).replace("Zoe", each(`\"`, "do", "Do.", "DITTO")))
 
   var restarted = Desk()
   expect restarted.charges() == [0, 0] and restarted.press("").contains("1 open")
@@ -1020,11 +889,7 @@ test "a saved reading that's a ditto no longer applies" {
 }
 
 test "nor does a ditto that was saved before rulings had checksums" {
-  io.make_folders("census/review")
-  io.save(
-    "census/review/decisions.json",
-    legacy_decisions.replace(`"right":"second"`, `"reading":"do"`),
-  )
+  write_decisions(legacy_decisions.replace(`"right":"second"`, `"reading":"do"`))
   var desk = desk_for(lodgers([30]), lodgers([50]))
   expect desk.charges() == [0, 0] and desk.press("").contains("1 open")
 }
@@ -1058,19 +923,11 @@ test "whatever reading is typed, nobody is charged whose entry is what's written
   }
 }
 
-// The page has one row, on a form with two columns each for an age and a birthplace.
-fn desk_for_split_columns(ada: Str, ben: Str) -> Desk {
-  _ = desk_for([], [])
-  columns = "page,name,male age,female age,occupation,county,parish,infirmity\n"
-  for (name, row) in [("ada", ada), ("ben", ben)] {
-    io.save("census/volunteers/{name}.csv", columns + page_text("p1", [Text(row)]))
-  }
-
-  Desk()
-}
+// This form has two columns each for an age and a birthplace.
+const split_columns = "name,male age,female age,occupation,county,parish,infirmity"
 
 test "a value that each volunteer misplaced is settled by itself" {
-  var desk = desk_for_split_columns("Ann,9,,Scholar,Kent", "Ann,,9,Scholar,,Kent")
+  var desk = desk_for(["Ann,9,,Scholar,Kent"], ["Ann,,9,Scholar,,Kent"], split_columns)
   expect desk.settle_and_save("2{down}1")[1].lines()[1] == "p1,Ann,,9,Scholar,Kent,,,settled"
   expect desk.charges() == [1, 1]
   expect desk.settle_and_save("i{down}i")[1].lines()[1]
@@ -1078,7 +935,7 @@ test "a value that each volunteer misplaced is settled by itself" {
 }
 
 test "a mark between two misplaced values is compared where it stands" {
-  var desk = desk_for_split_columns("Tom,9,,Scholar,Kent,Hythe", "Tom,,9,Scholar,K?nt,,Hythe")
+  var desk = desk_for(["Tom,9,,Scholar,Kent,Hythe"], ["Tom,,9,Scholar,K?nt,,Hythe"], split_columns)
   expect desk.press("\r{down}1").contains("p1:1 county Kent K?nt ✓ ada is right")
   expect desk.causes() == "2 shifted on 1, 1 handwriting on 1" and desk.charges() == [0, 0]
   expect desk.press(escape).contains("2 confirmed")
@@ -1087,18 +944,21 @@ test "a mark between two misplaced values is compared where it stands" {
 }
 
 test "a shift through equal neighbors is one difference" {
-  desk = desk_for_split_columns("Tom,9,,Scholar,Durham,Durham", "Tom,9,,,Scholar,Durham,Durham")
+  desk =
+    desk_for(["Tom,9,,Scholar,Durham,Durham"], ["Tom,9,,,Scholar,Durham,Durham"], split_columns)
   expect desk.causes() == "1 shifted on 1"
 }
 
 const john_dunn = "Dunn,John,Head,M,40,Miner,Devon"
 const dunns: List<Text> = ["Dunn,Ruth,Wife,F,37,,Devon", "Dunn,Tom,Son,M,5,Scholar,Devon"]
-const dittoed_dunns: List<Text> = [`",Ruth,Wife,F,37,,"`, `",Tom,Son,M,5,Scholar,"`]
 
-// Ben skips the head of a household, and dittos the rest of it.
-fn desk_for_dunns(head: Str = john_dunn, rest: [Text] = dunns) -> Desk {
-  desk_for([mary, Text(head)] + rest, [mary] + dittoed_dunns)
+// This copy has Mary Hall, and then the head of the Dunns and the rest of them.
+fn with_head(head: Str = john_dunn, rest: [Text] = dunns) -> List<Text> {
+  [mary, Text(head)] + rest
 }
+
+// This one skips the head, and dittos the rest.
+const without_head: List<Text> = [mary, `",Ruth,Wife,F,37,,"`, `",Tom,Son,M,5,Scholar,"`]
 
 // What's saved if the page is ready. A head of "" is left out.
 fn dunn_files(head: Str, rest: [Text], basis: Str) -> List<Text> {
@@ -1109,7 +969,7 @@ fn dunn_files(head: Str, rest: [Text], basis: Str) -> List<Text> {
 const unread_row = illegible(6) + "[illegible]"
 
 test "a skipped line that the partner marked doesn't take the row below it" {
-  var desk = desk_for_dunns("[illegible]")
+  var desk = desk_for(with_head("[illegible]"), without_head)
   expect desk.causes() == "1 skipped on 2, 2 handwriting on 3, 2 handwriting on 4"
   expect desk.settle_and_save("1{down}".repeat(5)) == dunn_files(unread_row, dunns, "settled")
   expect desk.charges() == [0, 1]
@@ -1118,7 +978,7 @@ test "a skipped line that the partner marked doesn't take the row below it" {
 test "dittos below a skipped row are listed as its entry, and aren't charged" {
   surname = each("D?nn", "Dnnn")
   head = john_dunn.replace("Dunn", surname)
-  var desk = desk_for_dunns(head)
+  var desk = desk_for(with_head(head), without_head)
   screen = desk.press("\r")
   expect screen.contains("3 open") and screen.count("surname Dunn \" ({surname})") == 2
   _ = desk.press(escape)
@@ -1129,7 +989,8 @@ test "dittos below a skipped row are listed as its entry, and aren't charged" {
 }
 
 test "a ditto below a skipped row is chosen as its entry" {
-  var desk = desk_for_dunns(john_dunn, [dunns[0].replace("Dunn", "Dunne"), dunns[1]])
+  var desk =
+    desk_for(with_head(john_dunn, [dunns[0].replace("Dunn", "Dunne"), dunns[1]]), without_head)
   screen = desk.press("\r")
   expect screen.contains("2 open") and screen.contains(`p1:3 surname Dunne " (Dunn)`)
   _ = desk.press(escape)
@@ -1144,7 +1005,7 @@ test "a ditto below a skipped row is chosen as its entry" {
 }
 
 test "ruling a skipped row out opens the cells that matched through it" {
-  var desk = desk_for_dunns()
+  var desk = desk_for(with_head(), without_head)
   expect desk.press("").contains("19 confirmed (100.0%) 1 open")
   expect desk.settle_and_save("2") == files_for("4 open")
   if each(false, true) { desk = Desk() }
@@ -1168,7 +1029,7 @@ test "ruling a skipped row out opens the cells that matched through it" {
 }
 
 test "ruling a skipped row illegible opens them as hard handwriting" {
-  var desk = desk_for_dunns()
+  var desk = desk_for(with_head(), without_head)
   expect desk.settle_and_save("i") == files_for("4 open")
   expect desk.causes() == "1 skipped on 2, 2 handwriting on 3, 2 handwriting on 4"
   expect desk.settle_and_save("{down}1".repeat(4)) == dunn_files(unread_row, dunns, "settled")
@@ -1177,7 +1038,7 @@ test "ruling a skipped row illegible opens them as hard handwriting" {
 
 test "no ruling on a skipped row opens a ditto that matches its own copy's entry" {
   rest = dunns.map(row => row.replace("Dunn", "Hall").replace("Devon", "Kent"))
-  var desk = desk_for_dunns(john_dunn, rest)
+  var desk = desk_for(with_head(john_dunn, rest), without_head)
   (key, head) = each(("1", john_dunn), ("2", ""), ("i", unread_row[..]))
   expect desk.settle_and_save(key) == dunn_files(head, rest, "agreed")
 }
