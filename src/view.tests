@@ -1,11 +1,9 @@
+// The screens' own tests are in sessions/.
 import file_details
 import io
 import ./archive { Archive }
-import ./difference { Side }
-import ./entry { Entry }
 import ./fixtures {
-  ann, family, family_with, halls, halls_with, header, household, lodgers, mary, page_text, tom,
-  with_surnames,
+  ann, family, family_with, halls, halls_with, lodgers, mary, page_text, tom, with_surnames,
 }
 import ./sessions/desk {
   Desk, ada_file, agreed_header, around, ben_file, decisions_file, desk_for, down, escape,
@@ -14,22 +12,6 @@ import ./sessions/desk {
 
 with Fs, Disk, FileInfo, FileControl = small_archive()
 
-test "the pages are ranked, with their differences sorted by cause" {
-  var desk = Desk()
-  screen = desk.press("")
-  expect screen.contains("2 pages 41 confirmed (91.1%) 5 open")
-  expect screen.contains(
-    "P2 Reed ada, ben 91.4% 6 · 1 · 3 ·\nP1 Moss ada, ben (typing) 90.0% 3 1 · · · ·"
-  )
-}
-
-test "the ranking changes as a file grows, and the selection stays on its page" {
-  var desk = Desk()
-  io.append_lines(ben_file, "P1,Dean,Amy\nP1,Dean,Joe\n")
-  expect desk.wait().contains("Shift\nP1")
-  expect desk.selected.contains("P2")
-}
-
 test "it says so while the folder can't be read" {
   var desk = Desk()
   io.rename("census/volunteers", "census/moved")
@@ -37,150 +19,6 @@ test "it says so while the folder can't be read" {
 
   io.rename("census/moved", "census/volunteers")
   expect not desk.wait().contains("Not up to date")
-}
-
-test "Enter opens a page's differences, with the rows around the selected one" {
-  var desk = Desk()
-  screen = desk.press("\r")
-  expect screen.contains("(no row) skipped row\nP2:5 name Susan Snsan recurring slip")
-  expect screen.contains("3 ada Turner Samuel Son 12") and screen.contains("3 ben - - -")
-  expect desk.press(down).contains("5 ben Turner Snsan Daughter")
-  expect desk.press(escape).contains("Typed by")
-}
-
-test "the rows scroll sideways to the column that differs" {
-  io.save(ben_file, header + page_text("P2", household).replace("Essex", "Sussex"))
-  var desk = Desk((40, 24))
-  expect desk.press("\r").contains("Laundress Sussex")
-}
-
-test "the rows scroll sideways to both columns of a moved value" {
-  io.save(
-    ben_file,
-    header
-      + page_text("P2", household).replace("Wife,61,Laundress,Essex", ",Wife,61,Laundress,Essax"),
-  )
-  var desk = Desk((40, 24))
-  expect desk.press("\r{down}").contains("Essex │\n│7 ben 61 Laundress Essax")
-}
-
-test "a page can disappear while it's open" {
-  var desk = Desk()
-  _ = desk.press("\r")
-  io.remove(ben_file)
-  expect desk.wait().contains("There are no differences here.")
-}
-
-test "a difference is settled with one key, stays settled, and can be reopened" {
-  var desk = Desk()
-  expect desk.press("\r1").contains("(no row) ✓ ada is right")
-  expect desk.press("{down}2").contains("Snsan ✓ ben is right")
-  expect desk.press("{down}i").contains("Bnnce ✓ illegible")
-
-  var later = Desk()
-  expect later.press("").contains("2 open")
-  expect later.press("{down}\ru").contains("(no row) skipped row")
-}
-
-test "two unreadable entries are settled by a third reading, which doesn't confirm them" {
-  var desk = Desk()
-  expect desk.press("{down}\r12").contains("5 open")
-  expect desk.press("t3q{escape}").contains("? ? hard handwriting")
-
-  screen = desk.press("t31\r")
-  expect screen.contains(`✓ reads "31"`) and screen.contains("41 confirmed (91.1%) 4 open")
-}
-
-test "a key settles the selected difference, even after another appears above it" {
-  var desk = Desk()
-  _ = desk.press("\r{down}")
-  io.save(ben_file, io.read_text(ben_file).replace("John", "Jack"))
-  expect desk.wait().contains("John Jack one-off")
-  expect desk.press("1").contains("Snsan ✓ ada is right")
-}
-
-test "a reading goes to its own difference, even if that's corrected while it's typed" {
-  var desk = Desk()
-  _ = desk.press("\r{down}tSusan")
-  io.save(ben_file, io.read_text(ben_file).replace("Snsan", "Susan"))
-  _ = desk.wait()
-  expect not desk.press("\r").contains("✓")
-}
-
-test "a ruling that can't be saved is reported, and the difference stays open" {
-  var desk = Desk()
-  Fs.free_bytes = 0
-  screen = desk.press("\r1")
-  expect screen.contains("Not saved") and screen.contains("5 open")
-}
-
-test "agreement is graphed by column, volunteer and hand" {
-  var desk = Desk((50, 24))  // This leaves ten cells for a bar.
-  screen = desk.press(each("\t", "\x1b[C"))
-  expect screen.contains("surname █░░░░░░░░░ 75.0% of 8")
-  expect screen.contains("age █████▒▒▒▒▒ 87.5% of 8")
-  expect screen.contains("ada ███████▒░░ 91.1% of 45\nben ███████▒░░ 91.1% of 45")
-  expect screen.contains("Moss ██████▒▒▒▒ 90.0% of 10")
-  expect screen.contains("Bars run from 70% to 100%.")
-}
-
-test "an acknowledged pattern settles nothing, and comes back with its next case" {
-  var desk = Desk()
-  expect desk.press("\t\t").contains("5 open 1 pattern\n")
-
-  screen = desk.press("a")
-  expect screen.contains("n confused with u 3 1 typing slip acknowledged")
-  expect screen.contains("5 open\n")
-  expect desk.press("u").contains("3 new") and desk.press("a").contains("acknowledged")
-
-  io.save(ben_file, io.read_text(ben_file).replace("Louisa", "Lonisa"))
-  expect desk.wait().contains("n confused with u 4 1 typing slip 1 new")
-}
-
-test "a pattern's cases can be opened and settled" {
-  var desk = Desk()
-  screen = desk.press("\t\t\r1")
-  expect screen.contains("Snsan ✓ ada is right") and not screen.contains("skipped row")
-}
-
-test "nobody is charged until a difference is settled" {
-  var desk = Desk()
-  expect desk.press("\t\t\t").contains("ada 2 91.1% 5 ·\nben 2 91.1% 5 ·")
-
-  desk = Desk()
-  screen = desk.press("\r1{escape}\t\t\t{down}")
-  expect screen.contains("ada 2 91.1% 4 ·\nben 2 91.1% 4 1")
-  expect screen.contains("1. Check that no row is skipped (1 time)")
-}
-
-test "practice lists are saved for one volunteer or for all" {
-  var desk = Desk()
-  expect desk.press("\r1{escape}\t\t\t{down}s").contains("Saved ben.txt")
-  expect io.list_names("census/review/practice") == ["ben.txt"]
-  expect io.read_text("census/review/practice/ben.txt").contains("P2, line 3")
-
-  expect desk.press("S").contains("Saved 2 lists")
-  expect io.read_text("census/review/practice/ada.txt").contains("Nothing to practice")
-
-  Fs.free_bytes = 0
-  expect desk.press("S").contains("Saving stopped at ada's list")
-}
-
-test "it says why a practice list isn't saved while the decisions are damaged" {
-  var desk = Desk()
-  write_decisions("oops")
-  expect desk.press("\t\t\ts").contains("ada's list: review/decisions.json is damaged")
-}
-
-test "whatever isn't compared is listed with the files" {
-  io.save("census/volunteers/cy.csv", header + "P3,Dean,Amy\nP3,De")
-  io.save("census/volunteers/di.csv", "shopping list\n")
-  var desk = Desk()
-  screen = desk.press("\t\t\t\t")
-  expect screen.contains("1 problem") and screen.contains("volunteers/di.csv is left out")
-  expect screen.contains("cy.csv has 1 row on 1 page. Its last line is waiting")
-  expect screen.contains("P3 has only cy's copy so far.")
-  expect desk.press("\x1b[Ds").contains("Some pages may be left out")
 }
 
 test "one mark for a whole line is hard handwriting, and nobody is charged for it" {
@@ -246,25 +84,6 @@ test "a covered cell doesn't look blank, and can't be ruled right" {
   screen = desk.press("\r{down}2")
   expect screen.contains("p1:2 relation Wife (?) hard handwriting") and screen.contains("5 open")
   expect screen.contains("2 ben Hall ? (?) (?) (?) (?)") and not screen.contains("(blank)")
-}
-
-test "long entries that differ near their ends can be told apart" {
-  farmer = "Hall,John,Head,M,40,Farmer of 120 acres employing 3 men,Kent"
-  var desk = desk_for([farmer], [farmer.replace("3 men", "5 men")])
-  expect desk.press("\r").contains(each("employing 3 men", "employing 5 men"))
-}
-
-test "both entries of the selected difference are shown whole, up to two lines of them" {
-  (column, stem) = (each(0, 3, 6), "x".repeat(each(1..140)))
-  rows = ["3", "5"].map(ending => {
-    var cells = halls[0].split(',').map(cell => Text(cell))
-    cells[column] = stem + ending
-    cells.join(",")
-  })
-
-  var desk = desk_for([rows[0]], [rows[1]])
-  screen = desk.press("\r").replace("\n", "")
-  expect screen.contains("{stem}3") and screen.contains("{stem}5")
 }
 
 test "a misreading among shifted values is settled and charged by itself" {
@@ -356,77 +175,6 @@ test "a value that was left out is part of the shift that it caused" {
   expect desk.causes() == "1 shifted on 2" and desk.need() == 1
 }
 
-test "a file's ending counts in any case, and the files that aren't read are listed" {
-  write_copies(family, family)
-  io.rename(ben_file, "census/volunteers/ben.CSV")
-  io.save("census/volunteers/cora.xlsx", "")
-  io.save("census/volunteers/~$cora.xlsx", "")
-  var desk = Desk()
-  expect desk.press("").contains("ada, ben")
-
-  screen = desk.press("\t\t\t\t")
-  expect screen.contains("20 confirmed (100.0%) 0 open\n") and screen.contains("ben.CSV has 3 rows")
-  expect screen.contains("\ncora.xlsx is not read") and not screen.contains("~$")
-
-  io.save(ben_file, io.read_text("census/volunteers/ben.CSV").replace("Tom", "Tim"))
-  later = desk.wait()
-  expect later.contains("1 open 1 problem\n") and later.contains("ben.CSV is left out")
-  expect later.contains("ben.csv has 3 rows")
-  expect desk.press("\t\r").contains("name Tom Tim")
-}
-
-table Stem | text: Str {
-  cy       | "cy"
-  di       | "di.2"
-  hidden   | ".cy"
-  lock     | "~cy"
-}
-
-table Suffix | text: Str  | is_csv: Bool {
-  lower      | ".csv"     | true
-  upper      | ".CSV"     | true
-  mixed      | ".Csv"     | true
-  backup     | ".csv.bak" | false
-  sheet      | ".xlsx"    | false
-}
-
-// Each change adds a file, or removes it if it's there.
-test "the Files screen accounts for each file, as files come and go" (
-  changes: List<(Stem, Suffix)>,
-) {
-  var desk = Desk((120, 40)), present = Set<(Stem, Suffix)>()
-  _ = desk.press("\t\t\t\t")
-  for change in changes {
-    path: Path = "census/volunteers/{change.0.text}{change.1.text}"
-    if present.has(change) {
-      io.remove(path)
-      _ = present.swap_remove(change)
-    } else {
-      io.save(path, header + "{change.0.name}-{change.1.name},Hall\n")
-      present.add(change)
-    }
-
-    screen = desk.wait()
-    var problems = 0
-    for stem in Stem.all {
-      rivals = Suffix.all.count(suffix => suffix.is_csv and present.has((stem, suffix)))
-      for suffix in Suffix.all {
-        is_listed = present.has((stem, suffix)) and stem is :cy | :di
-        is_read = is_listed and (suffix is :lower or (suffix.is_csv and rivals == 1))
-        is_problem = is_listed and suffix.is_csv and not is_read
-        name = "{stem.text}{suffix.text}"
-        expect screen.contains("\n{name} has 1 row") == is_read
-        expect screen.contains("\n{stem.name}-{suffix.name} has only {stem.text}'s") == is_read
-        expect screen.contains("/{name} is left out") == is_problem
-        expect screen.contains("\n{name} is not read") == (is_listed and not suffix.is_csv)
-        if is_problem { problems += 1 }
-      }
-    }
-
-    expect desk.app.archive.report.problems().size == problems
-  }
-}
-
 // Returns John and his five sons, each of whom is given as an age and an occupation.
 fn sons(details: [Str]) -> List<Text> {
   names = ["Tom", "Hugh", "Fred", "Will", "Sam"]
@@ -450,56 +198,6 @@ test "brothers who differ only in their names and ages can still be skipped, one
   var desk = desk_for(whole[..1] + whole[2..], whole[..5])
   expect desk.causes() == "1 skipped on 2, 1 skipped on 6"
   expect desk.press("").contains("28 confirmed") and desk.need() == 6
-}
-
-test "a ruling doesn't pass to a line that reads the same when its own is corrected" {
-  var desk = desk_for(lodgers([30, 30]), lodgers([50, 50]))
-  expect desk.press("\r2").contains("p1:2 age 30 50 ✓ ben is right\np1:4 age 30 50 one-off")
-
-  retype("ben", lodgers([30, 50]))
-  expect desk.wait().contains("p1:4 age 30 50 one-off")
-  expect desk.press("{escape}\t\t\t").contains("ada 1 96.2% 1 ·\nben 1 96.2% 1 ·")
-
-  var restarted = Desk()
-  expect restarted.press("\r").contains("p1:4 age 30 50 one-off")
-}
-
-test "a ruling stays when a line above it that reads the same is corrected" {
-  var desk = desk_for(lodgers([30, 30]), lodgers([50, 50]))
-  _ = desk.press("\r{down}2")
-  retype("ben", lodgers([30, 50]))
-  expect desk.wait().contains("p1:4 age 30 50 ✓ ben is right")
-  expect desk.press("1").contains("p1:4 age 30 50 ✓ ada is right")
-  expect desk.press("u").contains("p1:4 age 30 50 one-off")
-
-  retype("ben", lodgers([50, 50]))
-  expect not desk.wait().contains("✓")
-}
-
-test "a reading doesn't go to a line that reads the same, if its own is corrected meanwhile" {
-  var desk = desk_for(lodgers([30, 30]), lodgers([50, 50]))
-  _ = desk.press("\rt40")
-  retype("ben", lodgers([30, 50]))
-  _ = desk.wait()
-  expect desk.press("\r").contains("p1:4 age 30 50 one-off")
-}
-
-test "the selection stays on its line when one above it that reads the same is corrected" {
-  var desk = desk_for(lodgers([30, 30, 30]), lodgers([50, 50, 50]))
-  _ = desk.press("\r{down}")
-  retype("ben", lodgers([30, 50, 50]))
-  _ = desk.wait()
-  expect desk.press("2").contains("p1:4 age 30 50 ✓ ben is right\np1:6 age 30 50 one-off")
-}
-
-test "a ruling on a skipped twin stays when the page is finished" {
-  lodger = Text("NK,NK,Lodger,M,30,Sailor,NK")
-  ben = [halls[0].replace("40", "46"), lodger, halls[5]]
-  var desk = desk_for([halls[0], lodger, lodger, halls[5]], ben, is_ben_finished: false)
-  expect desk.press("\r{down}1").contains("(no row) ✓ ada is right")
-
-  io.append_lines(ben_file, "p1,[end]\n")
-  expect desk.wait().contains("(no row) ✓ ada is right")
 }
 
 // What an earlier version saved when Ben was ruled right about the first of two lodgers.
@@ -532,26 +230,6 @@ test "an earlier version's ruling can be changed or reopened" {
   var desk = desk_for(lodgers([30, 30]), lodgers([50, 50]))
   (key, status) = each(("1", "✓ ada is right"), ("u", "one-off"))
   expect desk.press("\r{key}").contains("p1:2 age 30 50 {status}")
-}
-
-test "a page is marked ready as its rulings and files change" {
-  var desk = desk_for(family, family_with(ann.replace("Ann", "Amy")))
-  before = desk.press("")
-  expect before.contains("0 pages are ready.") and not before.contains("(ready)")
-
-  screen = desk.press("\r1{escape}")
-  expect screen.contains("ada, ben (ready)") and screen.contains("1 page is ready.")
-
-  retype("ben", halls[1..3])
-  later = desk.wait()
-  expect later.contains("0 pages are ready.") and not later.contains("(ready)")
-}
-
-test "long names don't hide that a page is ready" {
-  write_copies(family, family)
-  io.rename(ada_file, "census/volunteers/adelaide.fitzwilliam.csv")
-  var desk = Desk()
-  expect desk.press("").contains("… (ready)")
 }
 
 test "w saves the pages that are ready, and the status of every page" {
@@ -863,20 +541,6 @@ test "a ditto and a later entry that ends in a quote are separate cells" {
   ])
 }
 
-test "a reading that's a ditto is refused" {
-  var desk = desk_for(with_surnames("H?ll,Hall,Hall"), with_surnames("H?ll,Hull,Hall"))
-  _ = desk.press("\rtHall\r{down}")
-  saved = io.read(decisions_file)
-  screen = desk.press("t{each(`"`, "do", "Do.", "DITTO")}\r")
-  expect desk.charges() == [0, 0] and screen.contains("1 open")
-  expect screen.contains("spell it out") and io.read(decisions_file) == saved
-
-  (reading, charges) = each(("Hall", [0, 1]), ("Hythe do", [1, 1]))
-  settled = desk.press("t{reading}\r")
-  expect settled.contains("✓ reads \"{reading}\"") and not settled.contains("spell it out")
-  expect desk.charges() == charges.map(count => Size(count))
-}
-
 test "a saved reading that's a ditto no longer applies" {
   var desk = desk_for(with_surnames("H?ll,Hall,Hall"), with_surnames("H?ll,Hull,Hall"))
   _ = desk.press("\rtHall\r{down}")
@@ -892,35 +556,6 @@ test "nor does a ditto that was saved before rulings had checksums" {
   write_decisions(legacy_decisions.replace(`"right":"second"`, `"reading":"do"`))
   var desk = desk_for(lodgers([30]), lodgers([50]))
   expect desk.charges() == [0, 0] and desk.press("").contains("1 open")
-}
-
-const surname_entries: List<Text> = ["Hall", "Hull", "H?ll", "", `"`]
-
-test "whatever reading is typed, nobody is charged whose entry is what's written" {
-  set_time_limit(120s)
-  (ada_above, ben_above) = each(("Hall", "Hall"), ("Hall", "Hull"), ("Hill", "Hull"), ("?", "?"))
-  var desk = desk_for(
-    with_surnames("{ada_above},{each(surname_entries)},Hall"),
-    with_surnames("{ben_above},{each(surname_entries)},Hall"),
-  )
-  readings = [Text("Hall"), each(surname_entries + [Text(" HALL"), Text("Do.")])]
-  _ = desk.press("\r")
-  for at, found in copy desk.app.archive.report.page("p1").comparison.differences {
-    _ = desk.press("t{readings[found.line]}\r")
-    if desk.app.archive.report.page("p1").rulings[at] is none { _ = desk.press("tHall\r") }
-    _ = desk.press(down)
-  }
-
-  _ = desk.press(escape)
-  written = desk.settle_and_save("")[1].lines()[1..].map(line => Entry(line.split(',').list()[1]))
-  page = desk.app.archive.report.page("p1")
-  for at, found in page.comparison.differences {
-    :cell(cell) = found.what else panic("only the surnames differ")
-    for side in Side.all {
-      is_written = cell.entry(side).meaning().key == written[found.line].key
-      expect not (is_written and page.is_charged(at, side))
-    }
-  }
 }
 
 // This form has two columns each for an age and a birthplace.
@@ -950,6 +585,7 @@ test "a shift through equal neighbors is one difference" {
 }
 
 const john_dunn = "Dunn,John,Head,M,40,Miner,Devon"
+
 const dunns: List<Text> = ["Dunn,Ruth,Wife,F,37,,Devon", "Dunn,Tom,Son,M,5,Scholar,Devon"]
 
 // This copy has Mary Hall, and then the head of the Dunns and the rest of them.
