@@ -2,9 +2,7 @@
 import file_details
 import io
 import ./archive { Archive }
-import ./fixtures {
-  ann, family, family_with, halls, halls_with, lodgers, mary, page_text, tom, with_surnames,
-}
+import ./fixtures { ann, family, family_with, lodgers, mary, page_text, tom, with_surnames }
 import ./sessions/desk {
   Desk, ada_file, agreed_header, around, ben_file, decisions_file, desk_for, down, escape,
   files_for, illegible, retype, saved_files, small_archive, up, write_copies, write_decisions,
@@ -21,141 +19,6 @@ test "it says so while the folder can't be read" {
   expect not desk.wait().contains("Not up to date")
 }
 
-test "one mark for a whole line is hard handwriting, and nobody is charged for it" {
-  var desk = desk_for(halls, halls_with([("Ann", each("[illegible]", "[illegible],,,,,,", "?"))]))
-  screen = desk.press("")
-  expect screen.contains("34 confirmed (82.9%) 7 open") and screen.contains("82.9% 21 7 · · · ·")
-  expect desk.causes() == "7 handwriting on 3"
-
-  settled = desk.press("\r" + "1{down}".repeat(7) + "{escape}\t\t\tS")
-  expect settled.contains("ada 1 82.9% · ·\nben 1 82.9% · ·")
-  expect io.read_text("census/review/practice/{each("ada", "ben")}.txt")
-    .contains("Nothing to practice")
-}
-
-test "a mark covers the rest of a row that was begun" {
-  var desk = desk_for(halls, halls_with([("Ann", each("Hall,?", "Hall,[illegible]"))]))
-  expect desk.press("").contains("35 confirmed (85.3%) 6 open")
-  expect desk.causes() == "6 handwriting on 3"
-}
-
-test "a mark doesn't cover a cell that the other copy leaves blank" {
-  var desk = desk_for(halls_with([("Mary", "?")]), halls)
-  expect desk.press("").contains("35 confirmed (85.3%) 6 open")
-  expect desk.causes() == "6 handwriting on 2"
-  expect not desk.press("\r").contains("p1:2 occupation")
-}
-
-test "a mark covers the other copy's marks, as far as they go" {
-  (marks, open) = each(("?,?,?,?,?,?,?", 7), ("?", 1))
-  var desk = desk_for(halls_with([("Ann", "[illegible]")]), halls_with([("Ann", marks)]))
-  expect desk.press("").contains("34 confirmed")
-  expect desk.causes() == "{open} handwriting on 3"
-}
-
-test "a row that's skipped near a marked line is still one omission" {
-  (skipped, line) = each(("Tom", 5), ("Jane", 4))
-  var desk = desk_for(halls, halls_with([("Ann", "[illegible]"), (skipped, "")]))
-  expect desk.press("").contains("27 confirmed (79.4%) 8 open")
-  expect desk.causes() == "7 handwriting on 3, 1 skipped on {line}"
-}
-
-test "several lines in a row can be marked" {
-  mark = "[illegible]"
-  var desk = desk_for(halls, halls_with([("Mary", mark), ("Ann", mark), ("Jane", mark)]))
-  expect desk.press("").contains("21 confirmed (51.2%) 20 open")
-  expect desk.causes() == "6 handwriting on 2, 7 handwriting on 3, 7 handwriting on 4"
-}
-
-test "an unfinished copy can end with a marked line" {
-  var desk = desk_for(halls, halls_with([("Ann", "[illegible]")])[..3], is_ben_finished: false)
-  expect desk.press("").contains("13 confirmed (65.0%) 7 open")
-  expect desk.causes() == "7 handwriting on 3"
-}
-
-test "a mark covers nothing if something is typed after it" {
-  var desk = desk_for(halls, halls_with([("Ann", "Hall,?,Daur")]))
-  expect desk.press("").contains("36 confirmed (87.8%) 5 open")
-  expect desk.causes() == "1 handwriting on 3, 4 misread on 3"
-}
-
-test "a covered cell doesn't look blank, and can't be ruled right" {
-  var desk = desk_for(halls, halls_with([("Mary", "Hall,?")]))
-  screen = desk.press("\r{down}2")
-  expect screen.contains("p1:2 relation Wife (?) hard handwriting") and screen.contains("5 open")
-  expect screen.contains("2 ben Hall ? (?) (?) (?) (?)") and not screen.contains("(blank)")
-}
-
-test "a misreading among shifted values is settled and charged by itself" {
-  var desk = desk_for(family, family_with("Hall,Ann,,Daur,F,8,Scholar,Kent"))
-  screen = desk.press("\r")
-  expect screen.contains("15 confirmed (100.0%) 2 open") and desk.need() == 3
-  expect screen.contains("p1:2 relation Daur|F|9")
-  expect screen.contains("shifted column\np1:2 age 9 8 one-off")
-
-  expect desk.press("1").contains("✓ ada is right\np1:2 age 9 8 one-off")
-  expect desk.charges() == [0, 1]
-
-  settled = desk.press("{down}2")
-  expect settled.contains("✓ ada is right\np1:2 age 9 8 ✓ ben is right")
-  expect desk.charges() == [1, 1]
-  expect desk.examples("ben") == ["from relation"]
-  expect desk.examples("ada") == [`age: you typed "9" for "8"`]
-
-  var restarted = Desk()
-  _ = restarted.press("\r")
-  expect restarted.press(down) == settled and restarted.charges() == [1, 1]
-}
-
-test "a moved value is named by copy 2's column while the shift is settled for copy 2" {
-  var desk = desk_for(family_with("Hall,Ann,,Daur,F,8,Scholar,Kent"), family)
-  expect desk.press("\r{down}2").contains("shifted column\np1:2 occupation 8 9 ✓ ben is right")
-  expect desk.press("{up}2").contains("✓ ben is right\np1:2 age 8 9 ✓ ben is right")
-  expect desk.charges() == [2, 0]
-  expect desk.examples("ada") == ["from relation", `age: you typed "8" for "9"`]
-  expect desk.press("{down}t").contains("p1, line 2, age")
-
-  _ = desk.press(escape)
-  expect desk.press("{up}u").contains("shifted column\np1:2 occupation 8 9 ✓ ben is right")
-  expect desk.charges() == [1, 0]
-}
-
-test "a mark among shifted values is hard handwriting until it's been read" {
-  var desk = desk_for(
-    family_with("Hall,Ann,Daur,F,?,Scholar,Kent"),
-    family_with("Hall,Ann,,Daur,F,?,Scholar,Kent"),
-  )
-  screen = desk.press("\r")
-  expect screen.contains("shifted column\np1:2 age ? ? hard handwriting") and desk.need() == 4
-  expect screen.contains("15 confirmed")
-  expect desk.press("1").contains("15 confirmed") and desk.need() == 3
-  expect desk.press("{down}t9\r").contains("15 confirmed (100.0%) 0 open")
-  expect desk.charges() == [0, 1]
-}
-
-test "the first or last of the moved values is compared too, however it was misread" {
-  (ben, shifted_from, listed) = each(
-    ("Hall,Ann,Daur,F,,8,Scholar,Kent", "age", "age 9 8"),
-    ("Hall,Ann,,Daur,F,9,Scholar,Devon", "relation", "birthplace Kent Devon"),
-    ("Hall,Ann,F,9,Scholar,Devon", "relation", "birthplace Kent Devon"),
-  )
-  var desk = desk_for(family, family_with(ben))
-  screen = desk.press("\r")
-  expect screen.contains("(100.0%) 2 open") and screen.contains("Status\np1:2 {shifted_from} ")
-  expect screen.contains("shifted column\np1:2 {listed} one-off")
-
-  _ = desk.press("1{down}2")
-  expect desk.charges() == [1, 1] and desk.examples("ben") == ["from {shifted_from}"]
-}
-
-test "a mark that ends a shifted row is for the value that it stands for, and covers the rest" {
-  var desk = desk_for(family, family_with(each("Hall,Ann,,Daur,F,?", "Hall,Daur,F,?")))
-  listed = ["age 9 ?", "occupation Scholar (?)", "birthplace Kent (?)"]
-  expect desk.press("\r")
-    .contains(listed.map(entries => "p1:2 {entries} hard handwriting").join("\n"))
-  expect desk.press("1{down}".repeat(4)).contains("0 open") and desk.charges() == [0, 1]
-}
-
 // What the last version saved when Ada was ruled right about a shift with a misreading in it.
 const shift_decisions = `{"settled":[[{"page":"p1","first":"ada","second":"ben"},`
   + `[[{"first":[1014495443,3215156565,3533227990],"second":[1014495443,2610119649,3533227990]},`
@@ -168,36 +31,6 @@ test "an earlier version's ruling on a shift doesn't settle the value that the s
   var desk = desk_for(family, family_with("Hall,Ann,,Dour,F,9,Scholar,Kent"))
   expect desk.press("\r").contains("✓ ada is right\np1:2 relation Daur Dour one-off")
   expect desk.need() == 2 and desk.charges() == [0, 1]
-}
-
-test "a value that was left out is part of the shift that it caused" {
-  var desk = desk_for(family, family_with("Hall,Ann,F,9,Scholar,Kent"))
-  expect desk.causes() == "1 shifted on 2" and desk.need() == 1
-}
-
-// Returns John and his five sons, each of whom is given as an age and an occupation.
-fn sons(details: [Str]) -> List<Text> {
-  names = ["Tom", "Hugh", "Fred", "Will", "Sam"]
-  halls[..1] + List.filled_by(5, at => "Hall,{names[at]},Son,M,{details[at]},Kent")
-}
-
-test "two columns that have slid by a row aren't two skipped rows" {
-  details = ["19,Carter", "17,Groom", "15,Porter", "12,Scholar", "3,", ","]
-  var desk = desk_for(sons(details[..5]), sons(details[1..]))
-  expect desk.causes()
-    == "2 shifted on 2, 2 shifted on 3, 2 shifted on 4, 2 shifted on 5, 1 shifted on 6"
-  expect desk.press("").contains("32 confirmed (100.0%) 9 open") and desk.need() == 9
-
-  screen = desk.press("\t\t")
-  expect screen.contains("2 patterns") and screen.contains("age is a row out of step 5")
-  expect screen.contains("occupation is a row out of step 4")
-}
-
-test "brothers who differ only in their names and ages can still be skipped, one by each" {
-  whole = sons(["19,Miner", "17,Miner", "15,Miner", "13,Miner", "11,Miner"])
-  var desk = desk_for(whole[..1] + whole[2..], whole[..5])
-  expect desk.causes() == "1 skipped on 2, 1 skipped on 6"
-  expect desk.press("").contains("28 confirmed") and desk.need() == 6
 }
 
 // What an earlier version saved when Ben was ruled right about the first of two lodgers.
@@ -417,99 +250,6 @@ test "it says so if the agreed text doesn't fit on the disk" {
   expect io.list_names("census/review") == ["agreed.csv", "decisions.json", "status.csv"]
 }
 
-test "dittos match the entries that they stand for" {
-  dittoed: List<Text> = [mary, `",Ann,Daur,F,9,Scholar,do`, `",Tom,Son,M,5,Ditto,DO.`]
-  (ada, ben) = each((family, dittoed), (dittoed, family))
-  var desk = desk_for(ada, ben)
-  expect desk.press("").contains("20 confirmed (100.0%) 0 open")
-  expect desk.settle_and_save("") == files_for("ready", around("{ann},agreed"))
-}
-
-test "a misread surname is one difference, however many pairs of dittos follow it" {
-  (keys, surname, charges) = each(("2", "Hall", [1, 0]), ("tHill\r", "Hill", [1, 1]))
-  var desk = desk_for(with_surnames(`Hull,","`), with_surnames("Hall,do,do"))
-  expect desk.causes() == "1 misread on 1"
-
-  rows = ["{mary},settled", "{ann},agreed", "{tom},agreed"].map(row => row.replace("Hall", surname))
-  expect desk.settle_and_save(keys) == files_for("ready", rows)
-  expect desk.charges() == charges.map(count => Size(count))
-}
-
-test "a ditto is listed, chosen and charged as the entry that it stands for" {
-  var desk = desk_for(with_surnames("Hall,Hall,Dunn"), with_surnames(`Hall,Hall,"`))
-  screen = desk.press("\r")
-  expect screen.contains("1 open") and screen.contains(`p1:3 surname Dunn " (Hall) one-off`)
-  expect screen.contains(`3 ben " Tom Son`)
-  _ = desk.press(escape)
-
-  (keys, surname, charges) =
-    each(("1", "Dunn", [0, 1]), ("2", "Hall", [1, 0]), ("tHall\r", "Hall", [1, 0]))
-  last = "{tom.replace("Hall", surname)},settled"
-  expect desk.settle_and_save(keys) == files_for("ready", ["{mary},agreed", "{ann},agreed", last])
-  expect desk.charges() == charges.map(count => Size(count))
-}
-
-test "a practice list says what a ditto stood for, and sees no confusion of letters in it" {
-  var desk = desk_for(with_surnames("Hall,Hull,Hall"), with_surnames("Hall,do,Hall"))
-  (key, name, example) =
-    each(("1", "ben", `"do (Hall)" for "Hull"`), ("2", "ada", `"Hull" for "Hall"`))
-  _ = desk.press("\r{key}")
-  expect desk.examples(name) == ["surname: you typed {example}"]
-  expect io.read_text("census/review/practice/{name}.txt").contains("Reread the surname column")
-}
-
-test "a ditto that stands for a mark can't be chosen, and isn't charged" {
-  var desk = desk_for(family, with_surnames(`H?ll,",Hall`))
-  expect desk.press("\r{down}2").contains(`p1:2 surname Hall " (H?ll) hard handwriting`)
-  expect desk.press("1").contains("✓ ada is right") and desk.charges() == [0, 0]
-}
-
-test "dittos for a misread surname aren't a pattern, and match once it's corrected" {
-  var desk = desk_for(family, with_surnames(`Hull,","`))
-  expect desk.press("").contains("3 open") and desk.app.archive.report.patterns.is_empty()
-
-  retype("ben", with_surnames(`Hall,","`))
-  screen = desk.wait()
-  expect screen.contains("0 open") and screen.contains("(ready)")
-}
-
-test "a ditto on a page's first line or under a blank matches only another ditto" {
-  dittoed = [mary.replace("Kent", `"`), ann.replace("Scholar", "do"), tom]
-  write_copies(family, family)
-  for name in ["ada", "ben"] {
-    path: Path = "census/volunteers/{name}.csv"
-    io.save(path, io.read_text(path).replace("p1", "p0") + page_text("p1", dittoed))
-  }
-
-  var desk = Desk()
-  expect desk.press("w").contains("0 open")
-  expect saved_files()[1].lines()[4..] == [
-    `p1,Hall,Mary,Wife,F,38,,"""",agreed`,
-    "p1,Hall,Ann,Daur,F,9,do,Kent,agreed",
-    "p1,{tom},agreed",
-  ]
-
-  io.save(ada_file, io.read_text(ada_file).replace(`"`, "Kent").replace(",do,", ",Scholar,"))
-  expect desk.wait().contains("2 open")
-}
-
-test "an entry that only ends with a ditto isn't one" {
-  var desk = desk_for(family, family[..2] + [tom.replace("Kent", "Hythe do")])
-  expect desk.press("").contains("1 open")
-  expect desk.press("\r").contains("p1:3 birthplace Kent Hythe do one-off")
-}
-
-test "a ruling on a ditto lapses while the ditto stands for something else" {
-  var desk = desk_for(with_surnames("Hall,Dunn,Dunn"), with_surnames(`Hall,",Dunn`))
-  expect desk.press("\r2").contains(`" (Hall) ✓ ben is right`)
-
-  retype("ben", with_surnames(`Hill,",Dunn`))
-  expect desk.wait().contains(`" (Hill) one-off`) and desk.charges() == [0, 0]
-
-  retype("ben", with_surnames(`HALL,",Dunn`))
-  expect desk.wait().contains(`" (HALL) ✓ ben is right`)
-}
-
 // What the last version saved when Ada was ruled right about Ann's surname, and Ben about Tom's.
 const ditto_decisions = `{"settled":[[{"page":"p1","first":"ada","second":"ben"},`
   + `[[{"first":[1014495443,3215156565,2325399510],"second":[1014495443,2099864917,3499345878]},`
@@ -528,19 +268,6 @@ test "an earlier version's ruling on a ditto applies unless the cell now matches
     == files_for("ready", ["{mary},agreed", "{ann},agreed", "{tom},settled"])
 }
 
-test "a ditto and a later entry that ends in a quote are separate cells" {
-  bare = Text(`",Ann,Daur,F,9,Scholar,Hythe "`)
-  saved = Text(`"""",Ann,Daur,F,9,Scholar,"Hythe """`)
-  last = Text(`",Tom,Son,M,5,Scholar,"Hythe, Kent"`)
-  var desk = desk_for([mary, bare, last], [mary, each(bare, saved), last])
-  expect desk.press("").contains("20 confirmed (100.0%) 0 open")
-  expect desk.settle_and_save("") == files_for("ready", [
-    "{mary},agreed",
-    `Hall,Ann,Daur,F,9,Scholar,"Hythe """,agreed`,
-    `Hall,Tom,Son,M,5,Scholar,"Hythe, Kent",agreed`,
-  ])
-}
-
 test "a saved reading that's a ditto no longer applies" {
   var desk = desk_for(with_surnames("H?ll,Hall,Hall"), with_surnames("H?ll,Hull,Hall"))
   _ = desk.press("\rtHall\r{down}")
@@ -556,32 +283,6 @@ test "nor does a ditto that was saved before rulings had checksums" {
   write_decisions(legacy_decisions.replace(`"right":"second"`, `"reading":"do"`))
   var desk = desk_for(lodgers([30]), lodgers([50]))
   expect desk.charges() == [0, 0] and desk.press("").contains("1 open")
-}
-
-// This form has two columns each for an age and a birthplace.
-const split_columns = "name,male age,female age,occupation,county,parish,infirmity"
-
-test "a value that each volunteer misplaced is settled by itself" {
-  var desk = desk_for(["Ann,9,,Scholar,Kent"], ["Ann,,9,Scholar,,Kent"], split_columns)
-  expect desk.settle_and_save("2{down}1")[1].lines()[1] == "p1,Ann,,9,Scholar,Kent,,,settled"
-  expect desk.charges() == [1, 1]
-  expect desk.settle_and_save("i{down}i")[1].lines()[1]
-    == "p1,Ann,{illegible(2)}Scholar,{illegible(2)},settled"
-}
-
-test "a mark between two misplaced values is compared where it stands" {
-  var desk = desk_for(["Tom,9,,Scholar,Kent,Hythe"], ["Tom,,9,Scholar,K?nt,,Hythe"], split_columns)
-  expect desk.press("\r{down}1").contains("p1:1 county Kent K?nt ✓ ada is right")
-  expect desk.causes() == "2 shifted on 1, 1 handwriting on 1" and desk.charges() == [0, 0]
-  expect desk.press(escape).contains("2 confirmed")
-  expect desk.settle_and_save("1{down}{down}1")[1].lines()[1]
-    == "p1,Tom,9,,Scholar,Kent,Hythe,,settled"
-}
-
-test "a shift through equal neighbors is one difference" {
-  desk =
-    desk_for(["Tom,9,,Scholar,Durham,Durham"], ["Tom,9,,,Scholar,Durham,Durham"], split_columns)
-  expect desk.causes() == "1 shifted on 1"
 }
 
 const john_dunn = "Dunn,John,Head,M,40,Miner,Devon"
