@@ -89,6 +89,15 @@ test "cells that nobody read are written as illegible" {
     == files_for("ready", ["{mary},settled", "{ann},agreed", "Hall,Tom,Son,{illegible(4)}settled"])
 }
 
+test "the agreed text has commas, whatever separators the volunteers used" {
+  write_copies([mary, ann], [mary, ann.replace("Hall", `"`)])
+  io.save(ada_file, io.read_text(ada_file).replace(",", "\t"))
+  io.save(ben_file, io.read_text(ben_file).replace(",", "|"))
+  var desk = Desk()
+  expect desk.press("").contains("13 confirmed (100.0%) 0 open")
+  expect desk.settle_and_save("") == files_for("ready", ["{mary},agreed", "{ann},agreed"])
+}
+
 test "pages with another header are held back" {
   write_copies(family, family)
   for name in ["cora", "dev"] {

@@ -96,6 +96,18 @@ test "practice lists are saved for one volunteer or for all" {
   expect desk.press("S").contains("Saving stopped at ada's list")
 }
 
+test "a practice list has five lessons at most, and those that tie are in order" {
+  var desk = desk_for([ann], ["Halls,Anne,Daur.,F,19,Scholars,Kent."])
+  expect desk.press("").contains("1 confirmed (14.2%) 6 open")
+
+  _ = desk.press("\r" + "1{down}".repeat(6) + "{escape}\t\t\tS")
+  expect desk.charges() == [0, 6]
+  lines = io.read_text("census/review/practice/ben.txt").lines().map(line => Text(line))
+  columns = ["surname", "name", "relation", "age", "occupation"]
+  expect lines.filter(line => line.ends_with("(1 time)"))
+    == List.filled_by(5, at => "{at + 1}. Reread the {columns[at]} column (1 time)")
+}
+
 test "it says why a practice list isn't saved while the decisions are damaged" {
   var desk = Desk()
   write_decisions("oops")

@@ -2,8 +2,8 @@
 import io
 import /src/difference { Side }
 import /src/entry { Entry }
-import /src/fixtures { with_surnames }
-import ./desk { Desk, decisions_file, desk_for, down, escape, small_archive }
+import /src/fixtures { ann, mary, with_surnames }
+import ./desk { Desk, decisions_file, desk_for, down, escape, files_for, small_archive }
 
 with Fs, Disk, FileInfo, FileControl = small_archive()
 
@@ -34,6 +34,15 @@ test "two unreadable entries are settled by a third reading, which doesn't confi
 
   screen = desk.press("t31\r")
   expect screen.contains(`✓ reads "31"`) and screen.contains("41 confirmed (91.1%) 4 open")
+}
+
+test "a reading that's marked unreadable rules the cell illegible" {
+  var desk = desk_for([mary, ann], [mary, ann.replace("Ann", "Amy")])
+  expect desk.press("\rtA?n\r").contains("Ann Amy ✓ illegible") and desk.charges() == [0, 0]
+
+  _ = desk.press(escape)
+  expect desk.settle_and_save("")
+    == files_for("ready", ["{mary},agreed", "Hall,[illegible],Daur,F,9,Scholar,Kent,settled"])
 }
 
 test "a reading that's a ditto is refused" {

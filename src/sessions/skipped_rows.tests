@@ -1,13 +1,12 @@
 // The dittos below a skipped row, and what a ruling on that row does to them.
 import /src/fixtures { mary }
-import ./desk { Desk, desk_for, down, escape, files_for, illegible, small_archive, up }
+import ./desk { Desk, desk_for, down, escape, files_for, illegible, retype, small_archive, up }
 
 with Fs, Disk, FileInfo, FileControl = small_archive()
 
 const john_dunn = "Dunn,John,Head,M,40,Miner,Devon"
-
 const dunns: List<Text> = ["Dunn,Ruth,Wife,F,37,,Devon", "Dunn,Tom,Son,M,5,Scholar,Devon"]
-
+const dittoed_dunns: List<Text> = [`",Ruth,Wife,F,37,,"`, `",Tom,Son,M,5,Scholar,"`]
 const unread_row = illegible(6) + "[illegible]"
 
 // This copy has Mary Hall, and then the head of the Dunns and the rest of them.
@@ -16,7 +15,7 @@ fn with_head(head: Str = john_dunn, rest: [Text] = dunns) -> List<Text> {
 }
 
 // This one skips the head, and dittos the rest.
-const without_head: List<Text> = [mary, `",Ruth,Wife,F,37,,"`, `",Tom,Son,M,5,Scholar,"`]
+const without_head: List<Text> = [mary] + dittoed_dunns
 
 // What's saved if the page is ready. A head of "" is left out.
 fn dunn_files(head: Str, rest: [Text], basis: Str) -> List<Text> {
@@ -97,4 +96,48 @@ test "no ruling on a skipped row opens a ditto that matches its own copy's entry
   var desk = desk_for(with_head(john_dunn, rest), without_head)
   (key, head) = each(("1", john_dunn), ("2", ""), ("i", unread_row[..]))
   expect desk.settle_and_save(key) == dunn_files(head, rest, "agreed")
+}
+
+test "ruling a skipped row out opens the dittos below it in the partner's copy too" {
+  var desk = desk_for(with_head(john_dunn, dittoed_dunns), [mary] + dunns)
+  expect desk.press("").contains("19 confirmed (100.0%) 1 open")
+
+  screen = desk.press("\r2")
+  expect screen.contains("15 confirmed (78.9%) 4 open")
+  for line in [3, 4] {
+    expect screen.contains("p1:{line} surname \" (Hall) Dunn one-off")
+    expect screen.contains("p1:{line} birthplace \" (Kent) Devon one-off")
+  }
+
+  _ = desk.press(escape)
+  expect desk.settle_and_save("{down}2".repeat(4)) == dunn_files("", dunns, "settled")
+  expect desk.charges() == [5, 0]
+}
+
+test "a blank in a skipped row doesn't excuse the dittos below it" {
+  head = john_dunn.replace("Devon", "")
+  var desk = desk_for(with_head(head), without_head)
+  screen = desk.press("\r")
+  expect screen.contains("17 confirmed (89.4%) 3 open")
+  expect screen.count(`birthplace Devon " (Kent)`) == 2
+
+  _ = desk.press(escape)
+  expect desk.settle_and_save("1{down}".repeat(3)) == dunn_files(head, dunns, "settled")
+  expect desk.charges() == [0, 3]
+}
+
+test "the cells below a row that was ruled out are open again once it's ruled illegible" {
+  var desk = desk_for(with_head(), without_head)
+  expect desk.press("\r2" + "{down}1".repeat(4)).contains("0 open")
+  expect desk.press(up.repeat(4) + "i").contains("15 confirmed (78.9%) 4 open")
+  expect desk.charges() == [0, 0]
+}
+
+test "the rulings and charges for a skip go when the row is put back" {
+  var desk = desk_for(with_head(), without_head)
+  expect desk.settle_and_save("2" + "{down}1".repeat(4)) == dunn_files("", dunns, "settled")
+
+  retype("ben", with_head(john_dunn, dittoed_dunns))
+  expect desk.wait().contains("26 confirmed (100.0%) 0 open") and desk.charges() == [0, 0]
+  expect desk.settle_and_save("") == files_for("ready", with_head().map(row => "{row},agreed"))
 }
