@@ -1,5 +1,5 @@
 import random
-import ./fixtures { page_text, pages_of, settled_page }
+import ./fixtures { page_of, settled_page }
 
 const john = "Hall,John,Head,40,Miner,Kent"
 const ann = "Hall,Ann,Daur,9,Scholar,Kent"
@@ -16,8 +16,7 @@ fn written_lines(page: Page) -> List<(AgreedLine, List<Text>)> {
 
 // Returns what's written between John and Hugh, with ~ for [illegible]. A row of "" is skipped.
 fn merged(ada: Str, ben: Str, rulings: [Ruling] = []) -> Text {
-  copies = [ada, ben].map(row => page_text("p1", [john, Text(row), hugh]))
-  var page = copy pages_of([("ada", copies[0]), ("ben", copies[1])])["p1"]
+  var page = page_of([john, Text(ada), hugh], [john, Text(ben), hugh])
   expect page.rulings.size == rulings.size
   page.rulings = rulings.map(ruling => some(ruling))
 
@@ -131,10 +130,6 @@ test "the unread cells of a shifted row aren't an extra column" {
   expect merged(ada, ben, [for_ben, :reading("Cook")]) == "Hall,,Ann,Daur,9,Cook (settled)"
 }
 
-fn page_of(copies: [List<Text>; 2]) -> Page {
-  pages_of([("ada", page_text("p1", copies[0])), ("ben", page_text("p1", copies[1]))])["p1"]
-}
-
 // Each copy is given as the surnames of four people, with - for a row that's skipped. Returns the
 // surnames that are written.
 fn surnames(ada: Str, ben: Str, rulings: [Ruling] = []) -> Text {
@@ -144,7 +139,7 @@ fn surnames(ada: Str, ben: Str, rulings: [Ruling] = []) -> Text {
     List.filled_by(4, at => if cells[at] == "-" { "" } else { "{cells[at]},{people[at]}" })
   })
 
-  page = settled_page(page_of([copies[0], copies[1]]), (at, _) => rulings[at])
+  page = settled_page(page_of(copies[0], copies[1]), (at, _) => rulings[at])
   expect page.rulings.size == rulings.size
   texts(lines(page)).map(cells => cells[0]).join(",").replace("[illegible]", "~")
 }
@@ -250,7 +245,7 @@ test "if one copy is ruled right about everything, the agreed text is that copy"
   var rng = random.new(seed)
   for _ in 0..20 {
     copies = careless_copies(readable, edit rng)
-    open = page_of(copies)
+    open = page_of(copies[0], copies[1])
     for side in Side.all {
       page = settled_page(open, (_, _) => :right(side))
       var rows = copies[Int(side)].map(row => "{row},,,,,".split(',').map(cell => Text(cell)))
@@ -272,7 +267,8 @@ test "whatever the rulings, no mark is written, nor any value that wasn't typed"
   words = readable + [Text("A?n"), Text("[unreadable]")]
   rulings = [for_ada, for_ben, for_ada, for_ben, Ruling.illegible, Ruling.reading("Zoe")]
   for _ in 0..20 {
-    open = page_of(careless_copies(words, edit rng))
+    copies = careless_copies(words, edit rng)
+    open = page_of(copies[0], copies[1])
     page = settled_page(open, (_, _) => rulings[rng.below(rulings.size)])
     var above = List<Text>()
     for (line, cells) in written_lines(page) {
@@ -317,7 +313,7 @@ test "a row with its own planted mistakes is put back as the original has it" (
   edit moved = rows[Int(careless)]
   moved = moved[..1] + List.filled(put_in, Text("")) + moved[1 + left_out..]
 
-  var page = page_of([[rows[0].join(",")], [rows[1].join(",")]])
+  var page = page_of([rows[0].join(",")], [rows[1].join(",")])
   page.columns = wide_header.split(',').map(name => Text(name))
   page.rulings = page.comparison.differences.map(found => some(match found.what {
     :cell(cell) => Side.all
@@ -380,7 +376,7 @@ test "misplaced values are settled by themselves, and what's between them where 
   end = row.original.size
   row.misplace("b", misplaced[1])
 
-  var page = page_of([[row.copies[0].join(",")], [row.copies[1].join(",")]])
+  var page = page_of([row.copies[0].join(",")], [row.copies[1].join(",")])
   page.columns = List.filled_by(row.original.size, column => "{column}")
   found = page.comparison.differences.map(difference => difference.what)
   for column in start..end {

@@ -1,19 +1,15 @@
-import ./fixtures { halls, halls_with, household, row }
+import ./fixtures { halls, halls_with, household, page_copy, row }
 import ./ruling { Ruling, is_charged }
-
-fn typed(lines: [Text], is_finished: Bool = true) -> Frozen<PageCopy> {
-  Frozen.of(PageCopy { name: "p1", rows: lines.map(line => row(line)), is_finished })
-}
 
 fn Comparison.found(self) -> List<What> { @differences.map(difference => difference.what) }
 
 test "one skipped row is one omission, and the other rows are confirmed" {
   var short = household
   skipped = row(short.remove(each(0..household.size)))
-  page = Comparison(typed(household), typed(short))
+  page = Comparison(page_copy(household), page_copy(short))
   expect page.found() == [:omission(:second)]
   expect page.tally() == Tally { confirmed: 41 - skipped.count(cell => cell.kind is :value) }
-  expect Comparison(typed(short), typed(household)).found() == [:omission(:first)]
+  expect Comparison(page_copy(short), page_copy(household)).found() == [:omission(:first)]
 }
 
 type Word = Int where 0 <= it <= 3
@@ -28,7 +24,7 @@ test "every row of each copy is on one line, in order" (
   second: List<(Word, Word, Word)>,
   finished: (Bool, Bool),
 ) {
-  page = Comparison(typed(spelled(first), finished.0), typed(spelled(second), finished.1))
+  page = Comparison(page_copy(spelled(first), finished.0), page_copy(spelled(second), finished.1))
   expect page.lines.filter_map(line => line.position(:first))
     == List.filled_by(first.size, at => at)
   expect page.lines.filter_map(line => line.position(:second))
@@ -43,28 +39,29 @@ test "finishing a page that both have typed to its last row changes no differenc
   is_first_finished: Bool,
 ) {
   (ours, theirs) = (spelled(first + shared) + halls, spelled(second + shared) + halls)
-  growing = Comparison(typed(ours, is_first_finished), typed(theirs, is_finished: false))
+  growing = Comparison(page_copy(ours, is_first_finished), page_copy(theirs, is_finished: false))
   if growing.lines.last() is some(:paired(_, _)) {
-    expect Comparison(typed(ours), typed(theirs)).differences == growing.differences
+    expect Comparison(page_copy(ours), page_copy(theirs)).differences == growing.differences
   }
 }
 
 test "rows that a volunteer hasn't reached aren't omissions" {
   count = each(0..=household.size)
-  partial = typed(household[..count], is_finished: false)
-  expect Comparison(typed(household, each(true, false)), partial).differences.is_empty()
-  expect Comparison(partial, typed(household)).differences.is_empty()
-  expect Comparison(typed(household), typed(household[..count])).differences.size == 7 - count
+  partial = page_copy(household[..count], is_finished: false)
+  expect Comparison(page_copy(household, each(true, false)), partial).differences.is_empty()
+  expect Comparison(partial, page_copy(household)).differences.is_empty()
+  expect Comparison(page_copy(household), page_copy(household[..count])).differences.size
+    == 7 - count
 }
 
 test "two unreadable entries need a third reading" {
-  page = Comparison(typed(["Turner,?,12"]), typed(["Turner,?,12"]))
+  page = Comparison(page_copy(["Turner,?,12"]), page_copy(["Turner,?,12"]))
   expect page.found() is [:cell(Cell { column: 1, .. })]
   expect page.tallies[1] == Tally { unreadable: 1 }
 }
 
 test "a shifted row is one difference, and doesn't count against its columns" {
-  page = Comparison(typed(["Hall,Ann,Wife,34,Kent"]), typed(["Hull,Ann,,Wife,34,Kent"]))
+  page = Comparison(page_copy(["Hall,Ann,Wife,34,Kent"]), page_copy(["Hull,Ann,,Wife,34,Kent"]))
   expect page.found()
     is [:cell(Cell { column: 0, .. }), :shift(Shift { start: 2, end: 6, offset: 1, added: 0 })]
   expect page.tally() == Tally { confirmed: 1, different: 1 }
@@ -82,7 +79,8 @@ test "extra separators make one shift, however often the values that they move r
   if cells[column] == "" { return }
   moved = cells[..column] + List.filled(each(1, 2), Text("")) + cells[column..]
   (first, second) = each((cells, moved), (moved, cells))
-  expect Comparison(typed([first.join(",")]), typed([second.join(",")])).found() is [:shift(span)]
+  expect Comparison(page_copy([first.join(",")]), page_copy([second.join(",")])).found()
+      is [:shift(span)]
     and span.start == column
 }
 
@@ -115,7 +113,7 @@ fn misread(mistakes: [(Size, Side, Misreading)]) -> [List<Text>; 2] {
 }
 
 fn compare_one_row(rows: [List<Text>; 2]) -> Comparison {
-  Comparison(typed([rows[0].join(",")]), typed([rows[1].join(",")]))
+  Comparison(page_copy([rows[0].join(",")]), page_copy([rows[1].join(",")]))
 }
 
 // The two entries of each difference, or none for one that isn't about a cell.
@@ -184,7 +182,8 @@ test "a shift carries on past a blank or a mark to a value that's misread or cov
     ("?", "38,,Kent", [("?", "38"), ("(?)", "Kent")]),
     ("38,?", "38,,Kent", [("?", ""), ("(?)", "Kent")]),
   )
-  page = Comparison(typed(["Hall,Mary,Wife,F,{ours}"]), typed(["Hall,Mary,,Wife,F,{theirs}"]))
+  page =
+    Comparison(page_copy(["Hall,Mary,Wife,F,{ours}"]), page_copy(["Hall,Mary,,Wife,F,{theirs}"]))
   expect page.entries()[1..] == expected.map(((a, b)) => some((Text(a), Text(b))))
 }
 
@@ -200,43 +199,44 @@ test "a shift doesn't take in the differences beside it that fit as well where t
     ),
     ("Ann,Daur,F,9,Scholar,?", "Ann,,Daur,F,9,Kent", [none, some(("?", "Kent"))]),
   )
-  expect Comparison(typed([ours]), typed([theirs])).entries()
+  expect Comparison(page_copy([ours]), page_copy([theirs])).entries()
     == expected.map(pair => pair.map(((a, b)) => (Text(a), Text(b))))
 }
 
 test "values that stay in place between two shifts aren't differences" {
   (level, shifted) = ("Hall,Ann,Daur,,Kent,Deaf,Oak,Welsh,", "Hall,,Ann,Daur,Kent,Deaf,,Oak,Welsh")
   (first, second) = each((level, shifted), (shifted, level))
-  expect Comparison(typed([first]), typed([second])).found() is [:shift(_), :shift(_)]
+  expect Comparison(page_copy([first]), page_copy([second])).found() is [:shift(_), :shift(_)]
 }
 
 test "dittos that stay in place divide two shifts, but not those that could have moved" {
   above = "Ann,,9,Scholar,Kent,Hythe,Deaf"
   (ours, theirs) = (each("Scholar,Kent", `",do`), each("Scholar,Kent", `",do`))
   expect Comparison(
-    typed([above, "Tom,7,,{ours},Deal,Lame"]),
-    typed([above, "Tom,,7,{theirs},,Deal,Lame"]),
+    page_copy([above, "Tom,7,,{ours},Deal,Lame"]),
+    page_copy([above, "Tom,,7,{theirs},,Deal,Lame"]),
   ).found() is [:shift(_), :shift(_)]
 
-  expect Comparison(typed([above, `Sue,,7,",",Deal,Lame`]), typed([above, `,Sue,,7,",",Deal,Lame`]))
-      .found()
-    is [:shift(_)]
+  expect Comparison(
+    page_copy([above, `Sue,,7,",",Deal,Lame`]),
+    page_copy([above, `,Sue,,7,",",Deal,Lame`]),
+  ).found() is [:shift(_)]
 }
 
 test "a moved value that's misread as its neighbor, or left blank beside it, is a difference" {
   (middle, wrong) = each(("Ohio,Iowa,Ohio", "Ohio"), ("Ohio,Ohio,Iowa", ""))
   (before, after) = (middle.split(',').list(), "Deaf,Oak,Welsh")
   page = Comparison(
-    typed(["Hall,Ann,Daur,{middle},{after}"]),
-    typed(["Hall,,Ann,Daur,{before[0]},{wrong},{before[2]},{after}"]),
+    page_copy(["Hall,Ann,Daur,{middle},{after}"]),
+    page_copy(["Hall,,Ann,Daur,{before[0]},{wrong},{before[2]},{after}"]),
   )
   expect page.entries() == [none, (before[1], wrong)]
 }
 
 test "a difference keeps its subject when a row above it is put back" {
   last: List<Text> = ["Bunce,Louisa,Wife,67,Laundress,Essex"]
-  before = Comparison(typed(household), typed(household[1..6] + last))
-  after = Comparison(typed(household), typed(household[..6] + last))
+  before = Comparison(page_copy(household), page_copy(household[1..6] + last))
+  after = Comparison(page_copy(household), page_copy(household[..6] + last))
   expect after.differences.map(found => found.spot.subject) == [before.differences[1].spot.subject]
 }
 
@@ -262,7 +262,7 @@ test "a row that has its name and nothing wrong is paired, however little else i
       shortcuts[column].cell else cells[column]
     })
     .join(",")
-  expect Comparison(typed(halls), typed(ben, is_finished)).lines
+  expect Comparison(page_copy(halls), page_copy(ben, is_finished)).lines
     == List.filled_by(6, line => Line.paired(line, line))
 }
 
@@ -304,7 +304,7 @@ test "marks make hard handwriting of just the cells that weren't read, and charg
     }
   }
 
-  page = Comparison(typed(first), typed(second))
+  page = Comparison(page_copy(first), page_copy(second))
   expect page.lines == List.filled_by(6, at => Line.paired(at, at))
   expect page.tally() == Tally { confirmed, unreadable: unread.size }
   expect page.differences.map(found => (Int(found.line), Int(found.spot.subject.column))) == unread
@@ -322,18 +322,19 @@ test "marks make hard handwriting of just the cells that weren't read, and charg
 }
 
 test "a covered cell isn't the blank that a value has moved into" {
-  page = Comparison(typed([",Mary,Hall"]), typed(["Hall,?"]))
+  page = Comparison(page_copy([",Mary,Hall"]), page_copy(["Hall,?"]))
   expect page.tally() == Tally { unreadable: 2, different: 1 }
 }
 
 test "a marked line is paired when it's the last that the partner has reached" {
-  page = Comparison(typed(halls[..3], is_finished: false), typed(halls_with([("Ann", "?")])))
+  page =
+    Comparison(page_copy(halls[..3], is_finished: false), page_copy(halls_with([("Ann", "?")])))
   expect page.lines[2] == :paired(2, 2)
 }
 
 test "a marked line is paired when the partner skips the sister beside it" {
   (marked, skipped, row_at) = each(("Ann", "Jane", 3), ("Jane", "Ann", 2))
-  page = Comparison(typed(halls_with([(skipped, "")])), typed(halls_with([(marked, "?")])))
+  page = Comparison(page_copy(halls_with([(skipped, "")])), page_copy(halls_with([(marked, "?")])))
   expect page.lines.filter(line => line is not :paired(_, _)) == [:missing(:first, row_at)]
 }
 
@@ -346,7 +347,8 @@ test "a marked line is paired at every stage of both files' growth" {
   (first, second) = each((whole, marked), (marked, whole))
   for first_size in 0..=6 {
     for second_size in 0..=6 {
-      page = Comparison(typed(first[..first_size], false), typed(second[..second_size], false))
+      page =
+        Comparison(page_copy(first[..first_size], false), page_copy(second[..second_size], false))
       expect page.lines.count(line => line is :paired(_, _)) == min(first_size, second_size)
       expect page.lines.all(line => line is not :missing(_, _))
     }
@@ -355,12 +357,12 @@ test "a marked line is paired at every stage of both files' growth" {
 
 test "a line that both volunteers marked is paired, whether its neighbor is skipped or not reached" {
   (ours, theirs) = (each("?", "Hall,?", "?,?,?,?,?,?,?"), each("[illegible]", "Hall,[illegible]"))
-  whole = typed(halls_with([("Ann", ours)]))
-  growing = typed(halls_with([("Ann", theirs)])[..3], is_finished: false)
+  whole = page_copy(halls_with([("Ann", ours)]))
+  growing = page_copy(halls_with([("Ann", theirs)])[..3], is_finished: false)
   expect Comparison(whole, growing).lines[2] == :paired(2, 2)
 
   (skipped, at) = each(("Mary", 1), ("Jane", 2))
-  page = Comparison(whole, typed(halls_with([("Ann", theirs), (skipped, "")])))
+  page = Comparison(whole, page_copy(halls_with([("Ann", theirs), (skipped, "")])))
   expect page.lines[2] == :paired(2, at)
 }
 
@@ -379,7 +381,8 @@ test "beside a marked line, just the rows that were skipped are omissions" {
   )
   if own_skip != 9 and partner_skip != 9 and between == 0 { return }
 
-  (ours, theirs) = (typed(own.map(line => marked[line])), typed(partner.map(line => halls[line])))
+  (ours, theirs) =
+    (page_copy(own.map(line => marked[line])), page_copy(partner.map(line => halls[line])))
   side = each(Side.all)
   page = if side is :first { Comparison(ours, theirs) } else { Comparison(theirs, ours) }
   expect page.lines.size == 6
@@ -393,14 +396,14 @@ test "a marked line that the partner skipped is one omission, even if a row besi
   beside = each("Mary", "Jane")
   slipped = halls_with([("Ann", "")])
     .map(line => if line.contains(beside) { line.replace(",F,", ",M,") } else { line })
-  page = Comparison(typed(slipped), typed(halls_with([("Ann", each("?", "Hall,?"))])))
+  page = Comparison(page_copy(slipped), page_copy(halls_with([("Ann", each("?", "Hall,?"))])))
   expect page.lines.filter(line => line is not :paired(_, _)) == [:missing(:first, 2)]
 }
 
 test "marked lines that the partner skipped are omissions as soon as the next row is typed" {
   count = each(1..=3)
   marked = halls[..2] + List.filled(count, Text("?")) + halls[2 + count..]
-  page = Comparison(typed(halls[..2] + halls[2 + count..3 + count], false), typed(marked))
+  page = Comparison(page_copy(halls[..2] + halls[2 + count..3 + count], false), page_copy(marked))
   expect page.found() == List.filled(count, What.omission(:first))
 }
 
@@ -408,11 +411,11 @@ test "an omission keeps its subject whichever of the other marked lines the part
   is_typed: [Bool; 3],
 ) {
   mark = each("?", "Hall,?")
-  marked = typed(halls_with([("John", mark), ("Ann", mark), ("Tom", mark)]))
+  marked = page_copy(halls_with([("John", mark), ("Ann", mark), ("Tom", mark)]))
   names: List<Str> = ["John", "Ann", "Tom"]
   skipped = List.filled_by(3, at => at).filter(at => not is_typed[at])
-  none_typed = Comparison(typed(halls_with(names.map(name => (name, "")))), marked)
-  page = Comparison(typed(halls_with(skipped.map(at => (names[at], "")))), marked)
+  none_typed = Comparison(page_copy(halls_with(names.map(name => (name, "")))), marked)
+  page = Comparison(page_copy(halls_with(skipped.map(at => (names[at], "")))), marked)
   expect page.differences
       .filter(found => found.what is :omission(_))
       .map(found => found.spot.subject)
@@ -420,7 +423,7 @@ test "an omission keeps its subject whichever of the other marked lines the part
 }
 
 test "two dittos under two marks match, but confirm nothing" {
-  page = Comparison(typed(["?,Ann,Kent", `",Tom,"`]), typed(["H?ll,Ann,?", "do,Tom,do"]))
+  page = Comparison(page_copy(["?,Ann,Kent", `",Tom,"`]), page_copy(["H?ll,Ann,?", "do,Tom,do"]))
   expect page.differences.map(found => found.line) == [0, 0]
   expect page.tallies[0] == Tally { unreadable: 1 }
   expect page.tallies[2] == Tally { unreadable: 1, confirmed: 1 }
@@ -428,16 +431,18 @@ test "two dittos under two marks match, but confirm nothing" {
 
 test "dittos in neighboring columns of the two copies aren't a shift" {
   above = "Hall,Ann,Daur,F,Scholar,Kent"
-  page =
-    Comparison(typed([above, `Hall,Jane,",F,",Kent`]), typed([above, `Hall,Jane,Daur,",Scholar,"`]))
+  page = Comparison(
+    page_copy([above, `Hall,Jane,",F,",Kent`]),
+    page_copy([above, `Hall,Jane,Daur,",Scholar,"`]),
+  )
   expect page.found() == []
 }
 
-test "nor are they below a skipped line that's marked" {
+test "dittos in neighboring columns aren't a shift below a skipped line that's marked" {
   above = "Hall,Ann,Daur,F,Scholar,Kent"
   page = Comparison(
-    typed([above, "[illegible]", `Hall,Tom,",M,",Devon`]),
-    typed([above, `Hall,Tom,Son,",Miner,"`]),
+    page_copy([above, "[illegible]", `Hall,Tom,",M,",Devon`]),
+    page_copy([above, `Hall,Tom,Son,",Miner,"`]),
   )
   expect page.found() is [:omission(:second), :cell(_), :cell(_), :cell(_), :cell(_)]
 }
@@ -445,8 +450,8 @@ test "nor are they below a skipped line that's marked" {
 test "a ditto for a mark still moves with the values that are spelled out" {
   above = "Hall,Ann,Daur,F,12,?,Kent"
   page = Comparison(
-    typed([above, `",Ruth,",",9,","`]),
-    typed([above.replace("?", "Scholar"), `",Ruth,,",",9,","`]),
+    page_copy([above, `",Ruth,",",9,","`]),
+    page_copy([above.replace("?", "Scholar"), `",Ruth,,",",9,","`]),
   )
   expect page.found() is [:cell(_), :shift(_)]
 }
@@ -455,13 +460,13 @@ test "a spelled-out row that's shifted is one difference from a row of dittos" {
   (dittoed, shifted) =
     ([halls[2], `",Jane,",",7,","`], [halls[2], "Hall,Jane,,Daur,F,7,Scholar,Kent"])
   (first, second) = each((dittoed, shifted), (shifted, dittoed))
-  expect Comparison(typed(first), typed(second)).found() is [:shift(Shift { start: 2, .. })]
+  expect Comparison(page_copy(first), page_copy(second)).found() is [:shift(Shift { start: 2, .. })]
 }
 
 test "a ditto under a shifted row stands for what was typed in its column" {
   page = Comparison(
-    typed(halls[2..4]),
-    typed(["Hall,Ann,,Daur,F,9,Scholar,Kent", `Hall,Jane,Daur,F,7,Scholar,"`]),
+    page_copy(halls[2..4]),
+    page_copy(["Hall,Ann,,Daur,F,9,Scholar,Kent", `Hall,Jane,Daur,F,7,Scholar,"`]),
   )
   expect page.found() is [:shift(_), :cell(cell)] and cell.second.meaning().text == "Scholar"
 }
@@ -469,7 +474,8 @@ test "a ditto under a shifted row stands for what was typed in its column" {
 test "the spellings of a ditto aren't distinct values that make two skips a slide" {
   ada = ["Hall,John,40", `",Tom,19`, `",Hugh,27`, `",Fred,35`, `",Will,3`]
   ben = ["Hall,John,40", "do,Hugh,27", "do.,Fred,35", "ditto,Will,3", "do,Sam,1"]
-  expect Comparison(typed(ada.map(line => Text(line))), typed(ben.map(line => Text(line)))).found()
+  expect Comparison(page_copy(ada.map(line => Text(line))), page_copy(ben.map(line => Text(line))))
+      .found()
     == [:omission(:second), :omission(:first)]
 }
 
@@ -490,7 +496,7 @@ test "dittos below a skipped row match its entry or their own, until their run e
     List.filled_by(5, at => "{cells[at]},{people[at]}").filter(line => not line.starts_with("-"))
   })
 
-  found = Comparison(typed(rows[0]), typed(rows[1])).found()
+  found = Comparison(page_copy(rows[0]), page_copy(rows[1])).found()
   expect found[0] == :omission(:second)
   listed = found[1..].map(what => match what {
     :cell(cell) => "{cell.first.label()}/{cell.second.label()}"
@@ -509,11 +515,12 @@ test "two neighboring skips don't pair the dittoed rows below them with another 
     "Marsh,Ruth,Daur,F,5,Scholar,Kent",
   ]
   ben: List<Text> = [ada[0], `",Hannah,Wife,F,35,,"`, `",Ruth,Daur,F,5,Scholar,"`]
-  expect Comparison(typed(ada), typed(ben)).found() == [:omission(:second), :omission(:second)]
+  expect Comparison(page_copy(ada), page_copy(ben)).found()
+    == [:omission(:second), :omission(:second)]
 }
 
 test "a ditto below a skipped row matches either entry above, even if the other copy is shifted" {
   ada = halls[4..] + [Text("Dunn,Ruth,,Wife,F,57,Cook,{each("Kent", "Devon")}")]
   ben: List<Text> = [halls[4], `",Ruth,Wife,F,57,Cook,"`]
-  expect Comparison(typed(ada), typed(ben)).found() is [:omission(:second), :shift(_)]
+  expect Comparison(page_copy(ada), page_copy(ben)).found() is [:omission(:second), :shift(_)]
 }

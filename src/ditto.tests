@@ -1,13 +1,13 @@
 import random
 import ./agreed
 import ./difference { Side, What }
-import ./fixtures { page_text, pages_of, row, settled_page }
+import ./fixtures { page_copy, page_of, settled_page }
 import ./page { Page }
 import ./ruling { Ruling }
 
 // Spaces separate the rows.
 fn spelled_out(page: Str) -> Text {
-  typed = Frozen.of(PageCopy { name: "p1", rows: page.words().map(line => row(line)) })
+  typed = page_copy(page.words().map(line => Text(line)))
   resolved(typed, Fates()).rows
     .map(cells => cells.map(cell => cell.meaning().text).join(","))
     .join(" ")
@@ -97,8 +97,7 @@ test "however each volunteer dittos a page, a skip is its only difference" {
       _ = paired.remove(skipped)
     }
 
-    files = copies.map(rows => page_text("p1", rows))
-    var page = copy pages_of([("ada", files[0]), ("ben", files[1])], :right(skipper.other()))["p1"]
+    var page = page_of(copies[0], copies[1], :right(skipper.other()))
     page.columns = ["name", "age", "surname", "relation", "sex", "job", "born"]
     expect page.comparison.differences.map(found => found.what)
       == List.filled(original.size - paired.size, What.omission(skipper))
@@ -123,7 +122,13 @@ fn misread(line: Str, edit rng: random.Rng) -> Text {
 }
 
 // One volunteer skips the lines from `top` up to `end`, and the other may misread them.
-data Skipped { original: List<List<Text>>, skipper: Side, top: Int, end: Int, files: List<Text> }
+data Skipped {
+  original: List<List<Text>>,
+  skipper: Side,
+  top: Int,
+  end: Int,
+  copies: [List<Text>; 2],
+}
 
 fn drawn_skip(edit rng: random.Rng) -> Skipped {
   original = drawn_page(edit rng)
@@ -132,16 +137,14 @@ fn drawn_skip(edit rng: random.Rng) -> Skipped {
   var copies = [dittoed(original, edit rng), dittoed(original, edit rng)]
   copies[Int(skipper)].remove_range(top, end)
   for edit line in copies[Int(skipper.other())][top..end] { line = misread(line, edit rng) }
-  Skipped { original, skipper, top, end, files: copies.map(rows => page_text("p1", rows)) }
+  Skipped { original, skipper, top, end, copies }
 }
-
-fn Skipped.page(self) -> Page { pages_of([("ada", @files[0]), ("ben", @files[1])])["p1"] }
 
 test "however the partner read them, skipped rows cost one charge each, and displace no others" {
   var rng = random.new(u64(each(0..4 * drawn_pages)))
   drawn = drawn_skip(edit rng)
   (skipper, partner) = (drawn.skipper, drawn.skipper.other())
-  page = settled_page(drawn.page(), (_, found) => match found.what {
+  page = settled_page(page_of(drawn.copies[0], drawn.copies[1]), (_, found) => match found.what {
     :cell(cell) => :reading(drawn.original[found.line][cell.column])
     else => :right(partner)
   })
@@ -180,24 +183,21 @@ test "a row that's ruled out might as well not be there, and one ruled illegible
   partner = drawn.skipper.other()
   verdicts = [Ruling.right(partner), :right(drawn.skipper), :illegible]
   by_line = drawn.original.map(_ => verdicts[rng.below(3)])
-  ruled = settled_page(drawn.page(), (_, found) => if found.what is :omission(_) {
-    by_line[found.line]
-  } else {
-    :reading("Zoe")
-  })
+  ruled = settled_page(
+    page_of(drawn.copies[0], drawn.copies[1]),
+    (_, found) => if found.what is :omission(_) { by_line[found.line] } else { :reading("Zoe") },
+  )
 
-  var lines = drawn.files[Int(partner)].lines().map(line => Text(line))
+  edit lines = drawn.copies[Int(partner)]
   for at in drawn.top..drawn.end {
     if by_line[at] == :right(drawn.skipper) { lines[at] = "" }
-    if by_line[at] is :illegible { lines[at] = "p1,?" }
+    if by_line[at] is :illegible { lines[at] = "?" }
   }
 
-  drawn.files[Int(partner)] = lines.join("\n") + "\n"
-  retyped = settled_page(drawn.page(), (_, found) => if found.what is :omission(_) {
-    :right(partner)
-  } else {
-    :reading("Zoe")
-  })
+  retyped = settled_page(
+    page_of(drawn.copies[0], drawn.copies[1]),
+    (_, found) => if found.what is :omission(_) { :right(partner) } else { :reading("Zoe") },
+  )
 
   expect disputed_cells(ruled) == disputed_cells(retyped)
   expect ruled.comparison.tally() == retyped.comparison.tally()

@@ -4,9 +4,13 @@ import ./difference { Difference }
 import ./entry { Entry, Row }
 import ./page { Page, Paired, Transcripts, pair_up }
 import ./ruling { Ruling }
-import ./transcript
+import ./transcript { PageCopy }
 
 pub fn row(line: Str) -> Row { line.split(',').map(cell => Entry(cell)) }
+
+pub fn page_copy(lines: [Text], is_finished: Bool = true) -> Frozen<PageCopy> {
+  Frozen.of(PageCopy { name: "p1", rows: lines.map(line => row(line)), is_finished })
+}
 
 // Neighbors on this page are much alike, as they are in a real household.
 pub const household: List<Text> = [
@@ -37,6 +41,11 @@ pub fn pages_of(files: [(Str, Str)], ruling: Ruling? = none) -> Map<Text, Page> 
   given = ruling else return pages
   for key in pages.keys() { pages[key] = settled_page(pages[key], (_, _) => given) }
   pages
+}
+
+// Pairs up Ada's and Ben's finished copies of one page. A row of "" is skipped.
+pub fn page_of(ada: [Text], ben: [Text], ruling: Ruling? = none) -> Page {
+  pages_of([("ada", page_text("p1", ada)), ("ben", page_text("p1", ben))], ruling)["p1"]
 }
 
 // Settles a page from the top down, since a ruling on a skipped row can open cells below it.

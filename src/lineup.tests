@@ -1,6 +1,6 @@
 import random
 import ./comparison { Comparison }
-import ./entry { Entry }
+import ./fixtures { page_copy }
 
 const surnames: List<Text> = ["Turner", "Bunce", "Hall"]
 
@@ -58,23 +58,15 @@ fn mistyped(take row: List<Text>, mistake: Mistake, column: Size) -> (List<Text>
   (row, columns)
 }
 
-fn typed(rows: [List<Text>], is_finished: Bool) -> Frozen<PageCopy> {
-  Frozen.of(PageCopy {
-    name: "p1",
-    rows: rows.map(row => row.map(cell => Entry(cell))),
-    is_finished,
-  })
-}
-
 // One volunteer types `reached` of the page's lines but for `skipped`, and the other types them
 // all.
 fn check(edit rng: random.Rng, original: [List<Text>], skipped: Int, reached: Int) {
   skipper = Side.all[rng.below(2)]
   is_finished = reached == original.size and rng.below(2) == 0
-  var files = [List<List<Text>>(), List<List<Text>>()], expected = List<(Size, Size, Bool)>()
+  var files = [List<Text>(), List<Text>()], expected = List<(Size, Size, Bool)>()
   for line, right in original {
     if line == skipped or line >= reached {
-      files[Int(skipper.other())].push(right)
+      files[Int(skipper.other())].push(right.join(","))
       if is_finished or line + 1 < reached { expected.push((line, 0, true)) }
       continue
     }
@@ -85,15 +77,15 @@ fn check(edit rng: random.Rng, original: [List<Text>], skipped: Int, reached: In
     careless: List<Int> = if mistake is :both_gave_up { [0, 1] } else { [rng.below(2)] }
     (wrong, columns) = mistyped(right, mistake, rng.below(4))
     for side in 0..2 {
-      files[side].push(if careless.has(side) { wrong } else { right })
+      files[side].push(if careless.has(side) { wrong.join(",") } else { right.join(",") })
     }
 
     for column in columns { expected.push((line, column, false)) }
   }
 
   page = Comparison(
-    typed(files[0], is_finished or skipper is :second),
-    typed(files[1], is_finished or skipper is :first),
+    page_copy(files[0], is_finished or skipper is :second),
+    page_copy(files[1], is_finished or skipper is :first),
   )
   found =
     page.differences.map(one => (one.line, one.what.first_column(), one.what == :omission(skipper)))
@@ -138,7 +130,8 @@ test "rows stay with their own lines on any form, whoever skips and whoever is a
     if rng.below(2) == 0 { row = mistyped(row, :slip, rng.below(4)).0 }
   }
 
-  page = Comparison(typed(files[0], is_finished), typed(files[1], is_finished))
+  copies = files.map(rows => page_copy(rows.map(row => row.join(",")), is_finished))
+  page = Comparison(copies[0], copies[1])
   pairs = page.lines.filter_map(line => if line is :paired(i, j) {
     (sources[0][i], sources[1][j])
   } else {
@@ -161,8 +154,9 @@ test "any one or two columns can slide, and no three rows running are put on the
     slid[bottom][column] = ""
   }
 
-  (first, second) = each((original, slid), (slid, original))
-  lines = Comparison(typed(first, true), typed(second, true)).lines
+  copies = [original, slid].map(rows => page_copy(rows.map(row => row.join(","))))
+  (first, second) = each((0, 1), (1, 0))
+  lines = Comparison(copies[first], copies[second]).lines
 
   // Fewer than three names are too few to show that the rows are level.
   astray = lines.filter_map(line => if line is :paired(i, j) and i != j { Int(i) } else { none })
@@ -171,32 +165,33 @@ test "any one or two columns can slide, and no three rows running are put on the
 
 test "marks on neighboring lines aren't taken for one line as the copy grows" {
   (mary, arthur) = ("Bunce,Mary,Son,26,Scholar,Kent,", "Bunce,Arthur,Son,29,Scholar,Kent,")
-  ada = ["Turner,Susan,Head,18,,Kent,", "[illegible]", arthur, "Hall,Hugh,Head,22,Miner,Kent,"]
-  ben = ["Turner,[illegible]", mary, arthur]
-  expect Comparison(typed(cells(ada), true), typed(cells(ben[..2]), false)).lines
+  ada = page_copy([
+    "Turner,Susan,Head,18,,Kent,",
+    "[illegible]",
+    arthur,
+    "Hall,Hugh,Head,22,Miner,Kent,",
+  ])
+  ben: List<Text> = ["Turner,[illegible]", mary, arthur]
+  expect Comparison(ada, page_copy(ben[..2], false)).lines
     == [:paired(0, 0), :paired(1, 1), :not_reached(:second, 2), :not_reached(:second, 3)]
-  expect Comparison(typed(cells(ada), true), typed(cells(ben), false)).lines
+  expect Comparison(ada, page_copy(ben, false)).lines
     == [:paired(0, 0), :paired(1, 1), :paired(2, 2), :not_reached(:second, 3)]
 }
 
 test "a skip among lookalikes above a marked line is found before the page is finished" {
   (hugh, john) = ("Hall,Hugh,Son,14,Scholar,Kent,", "Hall,John,Son,12,Scholar,Kent,")
-  ada = typed(cells(["Hall,Edward,Son,21,Scholar,Kent,", hugh, "[illegible]"]), true)
-  ben = cells(["Hall,,Son,14,Scholar,Kent,", john])
-  expect Comparison(ada, typed(ben, each(false, true))).lines
-    == [:missing(:second, 0), :paired(1, 0), :paired(2, 1)]
+  ada = page_copy(["Hall,Edward,Son,21,Scholar,Kent,", hugh, "[illegible]"])
+  ben = page_copy(["Hall,,Son,14,Scholar,Kent,", john], each(false, true))
+  expect Comparison(ada, ben).lines == [:missing(:second, 0), :paired(1, 0), :paired(2, 1)]
 }
 
 // README.md gives this limit: a skip shows at once, though further typing may withdraw it.
 test "three marked lines running that are put a line too low go back as the copy grows" {
   (marked, clara) = ("Turner,[illegible]", "Turner,Clara,Son,11,Scholar,Kent,")
-  ada = cells(["[illegible]", "Turner,Arthur,Son,15,Scholar,Kent,", marked, clara])
-  ben = typed(cells(["Turner,Susan,Head,29,,Kent,", "[illegible]", marked, clara]), true)
-  expect Comparison(typed(ada[..3], false), ben).lines
+  ada: List<Text> = ["[illegible]", "Turner,Arthur,Son,15,Scholar,Kent,", marked, clara]
+  ben = page_copy(["Turner,Susan,Head,29,,Kent,", "[illegible]", marked, clara])
+  expect Comparison(page_copy(ada[..3], false), ben).lines
     == [:missing(:first, 0), :paired(0, 1), :paired(1, 2), :paired(2, 3)]
-  expect Comparison(typed(ada, false), ben).lines == List.filled_by(4, at => Line.paired(at, at))
-}
-
-fn cells(lines: [Str]) -> List<List<Text>> {
-  lines.map(line => line.split(',').map(cell => Text(cell)))
+  expect Comparison(page_copy(ada, false), ben).lines
+    == List.filled_by(4, at => Line.paired(at, at))
 }
