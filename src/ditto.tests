@@ -1,6 +1,7 @@
 import random
 import ./agreed
 import ./difference { Side, What }
+import ./drawing { drawn_page, repeats }
 import ./fixtures { page_copy, page_of, settled_page }
 import ./page { Page }
 import ./ruling { Ruling }
@@ -36,35 +37,7 @@ test "a ditto that stands for a mark doesn't close its row" {
   expect spelled_out(`Ann,C?ok,Kent Tom," Sue,Maid,do`) == "Ann,C?ok,Kent Tom,C?ok Sue,Maid,do"
 }
 
-const names: List<Text> = ["John", "Arthur", "Edward", "Hugh", "Reuben", "Susan", "Mary", "Clara"]
 const spellings: List<Text> = [`"`, "do", "Do.", "DITTO"]
-
-// The columns that follow a name and an age.
-const choices: List<List<Text>> = [
-  ["Turner", "Bunce", "Hall"],
-  ["Head", "Son", "Daur"],
-  ["M", "F"],
-  ["Scholar", "Miner", ""],
-  ["Kent", "Devon"],
-]
-
-// Names and ages differ, and most of the other entries repeat the one above.
-fn drawn_page(edit rng: random.Rng) -> List<List<Text>> {
-  var people = names, ages = List.filled_by(60, age => "{age + 1}"), rows = List<List<Text>>()
-  rng.shuffle(edit people)
-  rng.shuffle(edit ages)
-  var details = choices.map(values => values[0])
-  for at in 0..2 + rng.below(names.size - 1) {
-    is_new_household = rng.below(4) == 0
-    for column, values in choices {
-      if is_new_household or rng.below(4) == 0 { details[column] = values[rng.below(values.size)] }
-    }
-
-    rows.push([people[at], ages[at]] + details)
-  }
-
-  rows
-}
 
 // The volunteer types a ditto for none, half or all of the entries that repeat.
 fn dittoed(original: [List<Text>], edit rng: random.Rng) -> List<Text> {
@@ -86,7 +59,7 @@ const drawn_pages = 500
 
 test "however each volunteer dittos a page, a skip is its only difference" {
   var rng = random.new(u64(each(0..drawn_pages)))
-  original = drawn_page(edit rng)
+  original = drawn_page(repeats, edit rng)
 
   // The last of these lines isn't on the page, so that's no skip.
   for skipped in 0..=original.size {
@@ -131,7 +104,7 @@ data Skipped {
 }
 
 fn drawn_skip(edit rng: random.Rng) -> Skipped {
-  original = drawn_page(edit rng)
+  original = drawn_page(repeats, edit rng)
   (skipper, top) = (Side.all[rng.below(2)], rng.below(original.size - 1))
   end = top + 1 + rng.below(2)
   var copies = [dittoed(original, edit rng), dittoed(original, edit rng)]

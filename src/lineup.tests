@@ -1,37 +1,7 @@
 import random
 import ./comparison { Comparison }
+import ./drawing { drawn_page, lookalikes }
 import ./fixtures { page_copy }
-
-const surnames: List<Text> = ["Turner", "Bunce", "Hall"]
-
-const names: List<Text> = [
-  "John", "Arthur", "Edward", "Hugh", "Reuben", "Susan", "Mary", "Clara", "Eliza",
-]
-
-const relations: List<Text> = ["Head", "Son", "Son", "Daughter"]
-const jobs: List<Text> = ["Scholar", "Scholar", "Miner", ""]
-
-// Neighbors often differ only in their names and ages. The last column is left for a shift.
-fn drawn_page(edit rng: random.Rng) -> List<List<Text>> {
-  var people = names, ages = List.filled_by(20, age => "{age + 10}"), rows = List<List<Text>>()
-  rng.shuffle(edit people)
-  rng.shuffle(edit ages)
-  var surname = surnames[0]
-  for at in 0..2 + rng.below(names.size - 1) {
-    if rng.below(4) == 0 { surname = surnames[rng.below(3)] }
-    rows.push([
-      surname,
-      people[at],
-      relations[rng.below(4)],
-      ages[at],
-      jobs[rng.below(4)],
-      "Kent",
-      "",
-    ])
-  }
-
-  rows
-}
 
 type Mistake = no_mistake | slip | smudge | forgotten | shifted | gave_up | both_gave_up
 
@@ -98,13 +68,13 @@ const drawn_pages = 500
 
 test "a drawn page has just its planted differences, wherever a row is skipped" {
   var rng = random.new(u64(each(0..drawn_pages)))
-  original = drawn_page(edit rng)
+  original = drawn_page(lookalikes, edit rng)
   for skipped in 0..original.size { check(edit rng, original, skipped, original.size) }
 }
 
 test "a drawn page has just its planted differences at each stage of typing" {
   var rng = random.new(u64(each(0..drawn_pages)))
-  original = drawn_page(edit rng)
+  original = drawn_page(lookalikes, edit rng)
   skipped = rng.below(2 * original.size)
   for reached in 0..=original.size { check(edit rng, original, skipped, reached) }
 }
@@ -115,7 +85,7 @@ test "rows stay with their own lines on any form, whoever skips and whoever is a
 ) {
   var rng = random.new(seed)
   ticks = List.filled(rng.below(30), Text("No"))
-  original = drawn_page(edit rng).map(row => row + ticks)
+  original = drawn_page(lookalikes, edit rng).map(row => row + ticks)
   skipped = [0, 1].map(_ => rng.below(original.size + 2))
   reached = [0, 1].map(_ => original.size - if is_finished { 0 } else { rng.below(original.size) })
 
@@ -143,7 +113,7 @@ test "rows stay with their own lines on any form, whoever skips and whoever is a
 
 test "any one or two columns can slide, and no three rows running are put on the wrong lines" {
   var rng = random.new(u64(each(0..drawn_pages)))
-  original = drawn_page(edit rng)
+  original = drawn_page(lookalikes, edit rng)
   top = rng.below(original.size)
   bottom = top + rng.below(original.size - top)
 
