@@ -1,5 +1,6 @@
 import random
 import ./fixtures { page_of, settled_page }
+import ./mistakes { Mistake }
 
 const john = "Hall,John,Head,40,Miner,Kent"
 const ann = "Hall,Ann,Daur,9,Scholar,Kent"
@@ -289,24 +290,20 @@ test "whatever the rulings, no mark is written, nor any value that wasn't typed"
 
 const wide_header = "surname,name,relation,sex,age,job,born,health,street,tenure"
 
-type Reading = as_typed | misread(Side) | marked(Side) | unread
+type CellMistake = Mistake where it is :no_mistake | :extra_letter | :marked | :both_marked
 
 // Each cell is read well or badly, one volunteer may put in or leave out a cell before them all,
 // and the coordinator rules by the original.
 test "a row with its own planted mistakes is put back as the original has it" (
-  readings: [Reading; 3],
+  planted: [(CellMistake, Side); 3],
   careless: Side,
 ) {
   original = "Hall,Ann,Daur,F,19,Scholar,Kent,Deaf,Oak,Rented".split(',').map(cell => Text(cell))
   var rows = [original, original], expected = copy original
-  for at, reading in readings {
+  for at, (mistake, side) in planted {
     column = 5 + 2 * at
-    match reading {
-      :as_typed => {}
-      :misread(side) => rows[Int(side)][column] += "x"
-      :marked(side) => rows[Int(side)][column] = "?"
-      :unread => (rows[0][column], rows[1][column], expected[column]) = ("?", "?", "[illegible]")
-    }
+    mistake.plant(edit rows, side, column)
+    if mistake is :both_marked { expected[column] = "[illegible]" }
   }
 
   (put_in, left_out) = each((0, 0), (1, 0), (2, 0), (0, 1))
@@ -332,7 +329,7 @@ type Few = Int where 1 <= it <= 3
 data Misplaced { careless: Side, values: Few, is_two_off: Bool, is_too_far_right: Bool }
 
 // A run of equal values that both volunteers typed in the right columns.
-data InPlace { repeats: Few, reading: Reading }
+data InPlace { repeats: Few, mistake: CellMistake = :no_mistake, careless: Side = :first }
 
 data PlantedRow { original: List<Text> = [], copies: [List<Text>; 2] = [[], []] }
 
@@ -346,15 +343,11 @@ fn PlantedRow.misplace(edit self, word: Str, drawn: Misplaced) {
   @copies[Int(drawn.careless.other())] += right
 }
 
-fn PlantedRow.place(edit self, word: Str, reading: Reading = :as_typed) {
-  @original.push(if reading is :unread { "[illegible]" } else { word })
-  for side in Side.all {
-    @copies[Int(side)].push(match reading {
-      :misread(careless) if careless == side => "{word}x"
-      :marked(careful) if careful == side => "?"
-      :unread => "?"
-      else => word
-    })
+fn PlantedRow.place(edit self, word: Str, run: InPlace = InPlace { repeats: 1 }) {
+  for _ in 0..run.repeats {
+    for edit cells in @copies { cells.push(word) }
+    run.mistake.plant(edit @copies, run.careless, @original.size)
+    @original.push(if run.mistake is :both_marked { "[illegible]" } else { word })
   }
 }
 
@@ -367,10 +360,9 @@ test "misplaced values are settled by themselves, and what's between them where 
   for at in 0..10 { row.place("Name {at}") }
   row.misplace("a", misplaced[0])
   start = row.original.size
-  both_typed = some(InPlace { repeats: shared, reading: :as_typed })
+  both_typed = some(InPlace { repeats: shared })
   for (word, drawn) in [("Daur", between[0]), ("Scholar", both_typed), ("Kent", between[1])] {
-    run = drawn else continue
-    for _ in 0..run.repeats { row.place(word, run.reading) }
+    if drawn is some(run) { row.place(word, run) }
   }
 
   end = row.original.size

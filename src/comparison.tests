@@ -1,4 +1,5 @@
 import ./fixtures { halls, halls_with, household, page_copy, row }
+import ./mistakes { Mistake }
 import ./ruling { Ruling, is_charged }
 
 fn Comparison.found(self) -> List<What> { @differences.map(difference => difference.what) }
@@ -86,27 +87,16 @@ test "extra separators make one shift, however often the values that they move r
 
 const long_row = "Hall,Ann,Daur,F,19,Scholar,Kent,Deaf,Oak Lane,Rented,Welsh"
 
-type Misreading = slip | other_value | forgotten | marked | both_marked
+type CellMistake = Mistake
+  where it is :extra_letter | :other_value | :forgotten | :marked | :both_marked_differently
 
-// Returns what the careless volunteer and the other one typed for a value.
-fn Misreading.entries(self, value: Str) -> (Text, Text) {
-  match self {
-    :slip => ("{value}x", value)
-    :other_value => ("{value.size}{value[0]}", value)
-    :forgotten => ("", value)
-    :marked => ("?", value)
-    :both_marked => ("?", "[illegible]")
-  }
-}
-
-// Returns both copies of the long row, with these mistakes in it.
-fn misread(mistakes: [(Size, Side, Misreading)]) -> [List<Text>; 2] {
+// Returns both copies of the long row, with these mistakes in it. A column has only its last.
+fn misread(planted: [(Size, Side, CellMistake)]) -> [List<Text>; 2] {
   original = long_row.split(',').map(cell => Text(cell))
   var rows = [original, original]
-  for (column, side, mistake) in mistakes {
-    (careless, careful) = mistake.entries(original[column])
-    rows[Int(side)][column] = careless
-    rows[Int(side.other())][column] = careful
+  for (column, side, mistake) in planted {
+    for edit cells in rows { cells[column] = original[column] }
+    mistake.plant(edit rows, side, column)
   }
 
   rows
@@ -124,10 +114,10 @@ fn Comparison.entries(self) -> List<(Text, Text)?> {
 type MiddleColumn = Int where 5 <= it <= 9
 
 test "shifting a row adds one difference, and leaves the others as they were" (
-  mistakes: [(MiddleColumn, Side, Misreading); 3],
+  planted: [(MiddleColumn, Side, CellMistake); 3],
   shifter: Side,
 ) {
-  var rows = misread(mistakes.map(((column, side, mistake)) => (Size(column), side, mistake)))
+  var rows = misread(planted.map(((column, side, mistake)) => (Size(column), side, mistake)))
   level = compare_one_row(rows)
 
   // From the third column, one or two blanks or values are put in, or values are left out.
@@ -145,7 +135,7 @@ test "shifting a row adds one difference, and leaves the others as they were" (
 type MovedColumn = Int where 2 <= it <= 10
 
 test "a shift has its own misreadings and marks right up to its ends" (
-  mistakes: [(MovedColumn, Side, Misreading); 3],
+  planted: [(MovedColumn, Side, CellMistake); 3],
   gives_up: [Bool; 2],
   shifter: Side,
 ) {
@@ -156,8 +146,8 @@ test "a shift has its own misreadings and marks right up to its ends" (
   last = if gives_up.has(true) { 8 } else { 10 }
   matching = List
     .filled_by(last + 1, column => column)
-    .filter(column => column >= 2 + left_out and mistakes.all(made => made.0 != column))
-  shown = mistakes.filter(
+    .filter(column => column >= 2 + left_out and planted.all(made => made.0 != column))
+  shown = planted.filter(
     ((column, _, mistake)) => (left_out == 0 or column > 2 + left_out)
       and (mistake is not :forgotten or matching[0] < column < matching[matching.size - 1])
   )

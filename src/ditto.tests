@@ -3,6 +3,7 @@ import ./agreed
 import ./difference { Side, What }
 import ./drawing { drawn_page, repeats }
 import ./fixtures { page_copy, page_of, settled_page }
+import ./mistakes { Mistake }
 import ./page { Page }
 import ./ruling { Ruling }
 
@@ -79,18 +80,18 @@ test "however each volunteer dittos a page, a skip is its only difference" {
   }
 }
 
-// The row is left as it is, has one entry mistyped or marked, or ends early with a mark.
+const misreadings: List<Mistake> = [
+  :extra_letter,
+  :queried,
+  :ended_with_mark,
+  :line_unread,
+  :no_mistake,
+]
+
 fn misread(line: Str, edit rng: random.Rng) -> Text {
   var cells = line.split(',').map(cell => Text(cell))
   column = rng.below(cells.size)
-  match rng.below(5) {
-    0 => cells[column] += "x"
-    1 => cells[column] += "?"
-    2 => cells = cells[..column] + [Text("?")]
-    3 => cells = ["[illegible]"]
-    else => {}
-  }
-
+  misreadings[rng.below(misreadings.size)].make(edit cells, column)
   cells.join(",")
 }
 

@@ -2,30 +2,28 @@ import random
 import ./comparison { Comparison }
 import ./drawing { drawn_page, lookalikes }
 import ./fixtures { page_copy }
+import ./mistakes { Mistake }
 
-type Mistake = no_mistake | slip | smudge | forgotten | shifted | gave_up | both_gave_up
+const drawn_mistakes: List<Mistake> = [
+  :no_mistake,
+  :wrong_letter,
+  :smudged,
+  :forgotten,
+  :shifted,
+  :gave_up,
+  :both_gave_up,
+]
 
-fn Mistake.is_mark(self) -> Bool { self is :gave_up | :both_gave_up }
+// Returns the column at which each of a mistake's differences starts.
+fn differing_columns(mistake: Mistake, right: [Text], column: Size) -> List<Size> {
+  if mistake is :no_mistake { return [] }
 
-// Returns the row as it was typed, and the column at which each of its differences starts.
-fn mistyped(take row: List<Text>, mistake: Mistake, column: Size) -> (List<Text>, List<Size>) {
   var columns: List<Size> = [column]
-  match mistake {
-    :no_mistake => columns = []
-    :slip => row[column] = "x" + row[column][1..]
-    :smudge => row[column] = "?" + row[column][1..]
-    :forgotten => row[column] = ""
-    :shifted => row.insert(column, row.remove(6))
-    :gave_up | :both_gave_up => {
-      for later in column + 1..row.size {
-        if mistake is :gave_up and row[later] != "" { columns.push(later) }
-      }
-
-      row = row[..column] + [Text("[illegible]")]
-    }
+  for later in column + 1..right.size {
+    if mistake is :gave_up and right[later] != "" { columns.push(later) }
   }
 
-  (row, columns)
+  columns
 }
 
 // One volunteer types `reached` of the page's lines but for `skipped`, and the other types them
@@ -42,15 +40,15 @@ fn check(edit rng: random.Rng, original: [List<Text>], skipped: Int, reached: In
     }
 
     // The files can't show which line a mark is for if it's just below a skipped one.
-    mistakes = Mistake.all.filter(mistake => not (mistake.is_mark() and line == skipped + 1))
-    mistake = mistakes[rng.below(mistakes.size)]
-    careless: List<Int> = if mistake is :both_gave_up { [0, 1] } else { [rng.below(2)] }
-    (wrong, columns) = mistyped(right, mistake, rng.below(4))
-    for side in 0..2 {
-      files[side].push(if careless.has(side) { wrong.join(",") } else { right.join(",") })
-    }
-
-    for column in columns { expected.push((line, column, false)) }
+    possible =
+      drawn_mistakes.filter(one => not (one is :gave_up | :both_gave_up and line == skipped + 1))
+    mistake = possible[rng.below(possible.size)]
+    careless = if mistake is :both_gave_up { Side.first } else { Side.all[rng.below(2)] }
+    column = rng.below(4)
+    var rows = [right, right]
+    mistake.plant(edit rows, careless, column)
+    for side, row in rows { files[side].push(row.join(",")) }
+    for start in differing_columns(mistake, right, column) { expected.push((line, start, false)) }
   }
 
   page = Comparison(
@@ -97,7 +95,7 @@ test "rows stay with their own lines on any form, whoever skips and whoever is a
   )
   var files = sources.map(lines => lines.map(line => original[line]))
   for edit row in files[rng.below(2)] {
-    if rng.below(2) == 0 { row = mistyped(row, :slip, rng.below(4)).0 }
+    if rng.below(2) == 0 { Mistake.wrong_letter.make(edit row, rng.below(4)) }
   }
 
   copies = files.map(rows => page_copy(rows.map(row => row.join(",")), is_finished))
