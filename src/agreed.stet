@@ -316,7 +316,7 @@ fn AgreedLine.is_unread(self, first_column: Int, second_column: Int) -> Bool {
 
 // A cell that nobody could read is illegible, but only the header says that there is such a cell.
 fn AgreedLine.unknown(self, column: Size) -> Entry {
-  if column < @columns { Entry("?") } else { Entry.blank() }
+  if column < @columns { Entry.unread() } else { Entry.blank() }
 }
 
 fn AgreedLine.row(self, side: Side) -> [Entry] {

@@ -36,8 +36,8 @@ pub type Comparison {
   claim misses_only_passed_lines(@lines, :second, @second.is_finished)
   claim every found in @differences { fits_its_line(found, @lines) }
   // A ditto takes its value from this page alone.
-  claim ditto.is_reading(@first.rows, @fates.0, @first_read.rows)
-  claim ditto.is_reading(@second.rows, @fates.1, @second_read.rows)
+  claim ditto.is_resolved(@first.rows, @fates.0, @first_read.rows)
+  claim ditto.is_resolved(@second.rows, @fates.1, @second_read.rows)
   claim ditto.borrows_only_from(@first_read.rows, @first_read.rows, @second_read.rows)
   claim ditto.borrows_only_from(@second_read.rows, @first_read.rows, @second_read.rows)
   // A ditto and the value that it stands for are never a difference, and nor are two dittos.
@@ -194,8 +194,8 @@ fn compare_lines(
   lines: List<Line>,
   fates: (Fates, Fates),
 ) -> Comparison {
-  proved require ditto.is_reading(first.rows, fates.0, first_read.rows)
-  proved require ditto.is_reading(second.rows, fates.1, second_read.rows)
+  proved require ditto.is_resolved(first.rows, fates.0, first_read.rows)
+  proved require ditto.is_resolved(second.rows, fates.1, second_read.rows)
   proved require ditto.borrows_only_from(first_read.rows, [], [])
   proved require ditto.borrows_only_from(second_read.rows, [], [])
   proved require holds_each_row(lines, :first, first.rows.size)
@@ -208,7 +208,7 @@ fn compare_lines(
     == lines.count(line => line is :missing(_, _))
 
   width = max(widest(first.rows), widest(second.rows))
-  ditto.bridge_skips(edit first_read, edit second_read, lines, fates, width)
+  ditto.borrow_from_skipped_rows(edit first_read, edit second_read, lines, fates, width)
 
   var first_rows = padded(first_read.rows, width), second_rows = padded(second_read.rows, width)
   pairs = lines.filter_map(line => if line is :paired(i, j) { (i, j) } else { none })

@@ -1,4 +1,8 @@
-// Works out what each ditto on a page stands for.
+// Works out what each ditto on a page stands for, in two stages:
+// 1. It's *resolved* to the entry at the top of its run, which takes only its own copy.
+// 2. Once the rows are lined up, one that's below a row that its typist skipped also *borrows* the
+//    other copy's entry in that row.
+// An Entry keeps the two as `stands_for` and `borrowed`, and `entry.compare` says what they match.
 import ./entry { Entry, Row }
 import ./lineup { Line }
 import ./mark
@@ -10,13 +14,13 @@ pub type Fate = ruled_out | illegible
 // These go by a row's position in its copy. One that's open or was ruled right has none.
 pub type Fates = Map<Size, Fate>
 
-const unread_row: Row = [Entry("?")]
+const unread_row: Row = [Entry.unread()]
 
 pub fn is_used_in(rows: [Row]) -> Bool { rows.any(row => row.any(cell => cell.is_ditto)) }
 
 // Returns the copy with each ditto standing for the entry at the top of its run.
 pub fn resolved(page: Frozen<PageCopy>, fates: Fates) -> Frozen<PageCopy> {
-  claim is_reading(page.rows, fates, result.rows)
+  claim is_resolved(page.rows, fates, result.rows)
   claim borrows_only_from(result.rows, [], [])
 
   if not is_used_in(page.rows) { return page }
@@ -24,7 +28,7 @@ pub fn resolved(page: Frozen<PageCopy>, fates: Fates) -> Frozen<PageCopy> {
   var rows = List<Row>(), nearest: Size? = none
   for at, row in page.rows {
     invariant rows.size == at
-      and every done, cells in rows { is_row_read(page.rows, fates, done, cells) }
+      and every done, cells in rows { is_row_resolved(page.rows, fates, done, cells) }
     invariant borrows_only_from(rows, [], [])
     invariant nearest == kept_above(fates, at)
 
@@ -37,11 +41,11 @@ pub fn resolved(page: Frozen<PageCopy>, fates: Fates) -> Frozen<PageCopy> {
 }
 
 // `rows` has the entries that were typed, and each ditto stands for the top of its run.
-pub spec fn is_reading(typed: [Row], fates: Fates, rows: [Row]) -> Bool {
-  rows.size == typed.size and every at, row in rows { is_row_read(typed, fates, at, row) }
+pub spec fn is_resolved(typed: [Row], fates: Fates, rows: [Row]) -> Bool {
+  rows.size == typed.size and every at, row in rows { is_row_resolved(typed, fates, at, row) }
 }
 
-spec fn is_row_read(typed: [Row], fates: Fates, at: Int, row: [Entry]) -> Bool {
+spec fn is_row_resolved(typed: [Row], fates: Fates, at: Int, row: [Entry]) -> Bool {
   typed.get(at) is some(own) and row.size == own.size and every column, cell in row {
     if not own[column].is_ditto {
       cell == own[column]
@@ -103,7 +107,7 @@ fn row_under(row: [Entry], above: [Entry]) -> Row {
 
 // A cell after a row's closing mark wasn't read, so it isn't a blank.
 fn entry_in(row: [Entry], column: Size) -> Entry {
-  if mark.ends_before(row, column) { Entry("?") } else { row.get(column) else Entry.blank() }
+  if mark.ends_before(row, column) { Entry.unread() } else { row.get(column) else Entry.blank() }
 }
 
 // Notes each entry that the other volunteer could have typed as a ditto. The rows are of one width.
@@ -122,7 +126,7 @@ fn note_repeats(edit row: Row, above: [Entry]) {
 // A skip mustn't spoil the rows below it. So a ditto whose run goes up to a row that its typist
 // skipped borrows the other copy's entry in the nearest such row that isn't ruled out, unless that
 // entry is a blank.
-pub fn bridge_skips(
+pub fn borrow_from_skipped_rows(
   edit first: Frozen<PageCopy>,
   edit second: Frozen<PageCopy>,
   lines: [Line],
@@ -132,58 +136,58 @@ pub fn bridge_skips(
   spec ours = (old first).rows
   spec theirs = (old second).rows
   proved require borrows_only_from(first.rows, [], []) and borrows_only_from(second.rows, [], [])
-  claim is_bridged(ours, first.rows) and is_bridged(theirs, second.rows)
+  claim has_only_borrowed(ours, first.rows) and has_only_borrowed(theirs, second.rows)
   claim borrows_only_from(first.rows, ours, theirs) and borrows_only_from(second.rows, ours, theirs)
 
-  var lent_to_first = Row(), lent_to_second = Row()
+  var first_may_borrow = Row(), second_may_borrow = Row()
   for line in lines {
-    invariant is_bridged(ours, first.rows) and is_bridged(theirs, second.rows)
+    invariant has_only_borrowed(ours, first.rows) and has_only_borrowed(theirs, second.rows)
     invariant borrows_only_from(first.rows, ours, theirs)
       and borrows_only_from(second.rows, ours, theirs)
-    invariant every column, lent in lent_to_first { is_on_page(lent, column, ours, theirs) }
-    invariant every column, lent in lent_to_second { is_on_page(lent, column, ours, theirs) }
+    invariant every column, entry in first_may_borrow { is_on_page(entry, column, ours, theirs) }
+    invariant every column, entry in second_may_borrow { is_on_page(entry, column, ours, theirs) }
 
-    if line.position(:first) is some(at) { borrow(edit first, at, edit lent_to_first) }
-    if line.position(:second) is some(at) { borrow(edit second, at, edit lent_to_second) }
+    if line.position(:first) is some(at) { borrow(edit first, at, edit first_may_borrow) }
+    if line.position(:second) is some(at) { borrow(edit second, at, edit second_may_borrow) }
     match line {
       :missing(:first, at) if as_ruled(second.rows[at], fates.1.get(at)) is some(skipped) =>
-        lent_to_first = lent_by(skipped, width)
+        first_may_borrow = to_borrow_from(skipped, width)
       :missing(:second, at) if as_ruled(first.rows[at], fates.0.get(at)) is some(skipped) =>
-        lent_to_second = lent_by(skipped, width)
+        second_may_borrow = to_borrow_from(skipped, width)
       else => {}
     }
   }
 }
 
-fn lent_by(skipped: [Entry], width: Size) -> Row {
+fn to_borrow_from(skipped: [Entry], width: Size) -> Row {
   List.filled_by(width, column => entry_in(skipped, column).meaning())
 }
 
-// Has one row's dittos borrow what's lent. Any other entry ends its column's run.
-fn borrow(edit page: Frozen<PageCopy>, at: Size, edit lent: Row) {
-  claim is_bridged((old page).rows, page.rows)
-  claim lent.size == (old lent).size
-    and every column, left in lent { left.kind is :blank or left == (old lent)[column] }
+// Has one row's dittos borrow what they may. Any other entry ends its column's run.
+fn borrow(edit page: Frozen<PageCopy>, at: Size, edit may_borrow: Row) {
+  claim has_only_borrowed((old page).rows, page.rows)
+  claim may_borrow.size == (old may_borrow).size
+    and every column, left in may_borrow { left.kind is :blank or left == (old may_borrow)[column] }
   claim every line, row in page.rows {
     every column, cell in row {
       cell == (old page).rows[line][column]
-        or (cell.borrowed is some(given) and (old lent).get(column) == given.value)
+        or (cell.borrowed is some(entry) and (old may_borrow).get(column) == entry.value)
     }
   }
 
-  for column in 0..lent.size {
-    if not lent[column].is_written_out() { continue }
+  for column in 0..may_borrow.size {
+    if not may_borrow[column].is_written_out() { continue }
     if page.rows[at].get(column) is some(cell) and cell.is_ditto {
-      borrower = cell.borrowing(lent[column])
+      borrower = cell.borrowing(may_borrow[column])
       page.edit_value(edited => edited.rows[at][column] = borrower)
     } else {
-      lent[column] = Entry.blank()
+      may_borrow[column] = Entry.blank()
     }
   }
 }
 
 // Nothing has changed but what the dittos have borrowed.
-pub spec fn is_bridged(before: [Row], after: [Row]) -> Bool {
+pub spec fn has_only_borrowed(before: [Row], after: [Row]) -> Bool {
   after.size == before.size and every at, row in after {
     row.size == before[at].size and every column, cell in row {
       was = before[at][column]
@@ -199,15 +203,19 @@ pub spec fn is_bridged(before: [Row], after: [Row]) -> Bool {
 pub spec fn borrows_only_from(rows: [Row], first: [Row], second: [Row]) -> Bool {
   every row in rows {
     every column, cell in row {
-      if cell.borrowed is some(lent) { is_on_page(lent.value, column, first, second) }
+      if cell.borrowed is some(entry) { is_on_page(entry.value, column, first, second) }
     }
   }
 }
 
 // If it's a value, one of the two copies has it in this column, in full or as a ditto.
-spec fn is_on_page(lent: Entry, column: Int, first: [Row], second: [Row]) -> Bool {
-  lent.kind is not :value
-    or lent.is_ditto
-    or (any row in first { row.get(column) is some(cell) and cell.own_meaning() == lent })
-    or any row in second { row.get(column) is some(cell) and cell.own_meaning() == lent }
+spec fn is_on_page(entry: Entry, column: Int, first: [Row], second: [Row]) -> Bool {
+  entry.kind is not :value
+    or entry.is_ditto
+    or (any row in first {
+      row.get(column) is some(cell) and cell.own_meaning() == entry
+    })
+    or any row in second {
+      row.get(column) is some(cell) and cell.own_meaning() == entry
+    }
 }

@@ -22,9 +22,9 @@ pub type Entry {
 }
   claim @kind is :unreadable or (@kind is :blank) == @key.is_empty()
   claim @is_ditto == (@kind is :value and says_ditto(@key))
-  claim if @is_ditto { @kind is :value } else { @stands_for is none and @borrowed is none }
+  claim if not @is_ditto { @stands_for is none and @borrowed is none }
   claim if @stands_for is some(top) { top.kind is not :blank and not top.is_ditto }
-  claim if @borrowed is some(lent) { lent.kind is not :blank and not lent.is_ditto }
+  claim if @borrowed is some(skipped) { skipped.kind is not :blank and not skipped.is_ditto }
 
 pub type Row = List<Entry>
 
@@ -50,6 +50,9 @@ pub fn Entry.new(typed: Str) -> Entry {
 
 pub fn Entry.blank() -> Entry { Entry { text: "", key: "", kind: :blank } }
 
+// A cell that nobody typed, since it couldn't be read.
+pub fn Entry.unread() -> Entry { Entry { text: "?", key: "?", kind: :unreadable } }
+
 pub fn Entry.is_written_out(self) -> Bool { @kind is not :blank and not @is_ditto }
 
 // Returns this ditto as it reads below that entry.
@@ -60,10 +63,11 @@ pub fn Entry.under(self, above: Entry) -> Entry {
   Entry { ..self, stands_for: top, borrowed: none }
 }
 
-pub fn Entry.borrowing(self, lent: Entry) -> Entry {
-  require @is_ditto and lent.is_written_out()
+// Returns this ditto as it reads below a row that its typist skipped, which has that entry.
+pub fn Entry.borrowing(self, skipped: Entry) -> Entry {
+  require @is_ditto and skipped.is_written_out()
 
-  Entry { ..self, borrowed: Frozen.of(lent) }
+  Entry { ..self, borrowed: Frozen.of(skipped) }
 }
 
 pub fn Entry.note_repeat(edit self, above: Entry) {
@@ -81,7 +85,7 @@ fn Entry.may_be_ditto_for(self, other: Entry) -> Bool {
 
 // Returns what a ditto stands for, or else the entry itself.
 pub fn Entry.meaning(self) -> read Entry {
-  if @borrowed is some(lent) { lent.value } else { @own_meaning() }
+  if @borrowed is some(skipped) { skipped.value } else { @own_meaning() }
 }
 
 // The same, going by its own copy alone.

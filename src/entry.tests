@@ -16,6 +16,8 @@ test "a mark is never confirmed, even by the same mark" {
   expect verdict(mark, each(mark, "Smith", "")) == :unreadable
 }
 
+test "an unread cell is just like a typed question mark" { expect Entry.unread() == Entry("?") }
+
 test "entries resemble each other if half of them is the same" {
   expect resemble(Entry("Turner"), Entry("Tumer"))
   expect resemble(Entry("Turner"), Entry("?"))

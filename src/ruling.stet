@@ -16,7 +16,7 @@ pub fn Ruling.entry_for(self, cell: Cell) -> Entry {
   match self {
     :right(side) => cell.entry(side)
     :reading(text) => Entry(text)
-    :illegible => Entry("?")
+    :illegible => Entry.unread()
   }
 }
 
