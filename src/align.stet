@@ -1,8 +1,9 @@
 // Lines up the rows of two copies of a page. The rows all have the same number of entries.
 part proofs/align
 
+import ./candidate { Candidate, may_be_dittoed }
 import ./difference { Side }
-import ./entry { Entry, Row, common_ends, compare, may_be_dittoed, resemble }
+import ./entry { Entry, Row, common_ends, compare, resemble }
 import ./mark
 import ./shift
 import ./slide
@@ -38,8 +39,8 @@ const plain_skip_cost = skip_cost / 2
 // In `first` and `second`, the dittos stand for something. A skipped row changes what, so it takes
 // the typed rows to tell where the copies are the same.
 pub fn align(
-  first: [Row],
-  second: [Row],
+  first: [Candidate],
+  second: [Candidate],
   first_typed: [Row],
   second_typed: [Row],
   is_first_finished: Bool,
@@ -119,8 +120,8 @@ pub fn align(
 // The rows from the one to the other are paired line for line if they're level that way.
 fn without_slides(
   steps: [Step],
-  first: [Row],
-  second: [Row],
+  first: [Candidate],
+  second: [Candidate],
   is_first_finished: Bool,
   is_second_finished: Bool,
 ) -> List<Step> {
@@ -173,9 +174,14 @@ pub spec fn is_only_gap(steps: [Step], gap: Int, kind: Step) -> Bool {
 }
 
 // What `align` is given, for the claims below to talk about.
-pub data Copies { first: [Row], second: [Row], is_first_finished: Bool, is_second_finished: Bool }
+pub data Copies {
+  first: [Candidate],
+  second: [Candidate],
+  is_first_finished: Bool,
+  is_second_finished: Bool,
+}
 
-pub spec fn Copies.rows(self, side: Side) -> [Row] {
+pub spec fn Copies.rows(self, side: Side) -> [Candidate] {
   if side is :first { @first } else { @second }
 }
 
@@ -204,7 +210,7 @@ pub spec fn Copies.is_clear(self, skip: Skip) -> Bool {
   0 <= skip.row <= shorter.size
     and skip.partner(shorter.size - 1) < longer.size
     and (every ours in @first {
-      every theirs in @second { ours.size == theirs.size }
+      every theirs in @second { ours.cells.size == theirs.cells.size }
     })
     and (every row in longer { known_surcharge(row) == 0 })
     and every short in 0..shorter.size {
@@ -242,8 +248,8 @@ spec fn Copies.cost(self, side: Side, own: Int, other: Int) -> Int {
 }
 
 // To a proof, these are none if the call doesn't return.
-fn known_cost(first: Row, second: Row) -> Int? { pair_cost(first, second) }
-fn known_surcharge(row: Row) -> Int? { surcharge(row) }
+fn known_cost(first: Candidate, second: Candidate) -> Int? { pair_cost(first, second) }
+fn known_surcharge(row: Candidate) -> Int? { surcharge(row) }
 
 // Each row of the shorter copy is paired with its own partner.
 pub spec fn Copies.are_lined_up(self, skip: Skip, steps: [Step]) -> Bool {
@@ -253,8 +259,8 @@ pub spec fn Copies.are_lined_up(self, skip: Skip, steps: [Step]) -> Bool {
 }
 
 fn cheapest_steps(
-  first: [Row],
-  second: [Row],
+  first: [Candidate],
+  second: [Candidate],
   is_first_finished: Bool,
   is_second_finished: Bool,
 ) -> List<Step> {
@@ -295,8 +301,8 @@ fn cheapest_steps(
 // Item [i][j] is the step that begins the cheapest alignment of first[i..] with second[j..]. A tie
 // goes to pairing, which puts a gap as far down the page as it can be.
 fn best_next_steps(
-  first: [Row],
-  second: [Row],
+  first: [Candidate],
+  second: [Candidate],
   is_first_finished: Bool,
   is_second_finished: Bool,
 ) -> List<List<Step>> {
@@ -367,9 +373,9 @@ fn best_next_steps(
 
 // What it takes to leave a row unpaired. `above` and `below` are the nearest rows with no
 // surcharge.
-data Gap { surcharge: Int, above: read Row?, below: read Row? }
+data Gap { surcharge: Int, above: read Candidate?, below: read Candidate? }
 
-fn gaps(rows: [Row]) -> List<Gap> {
+fn gaps(rows: [Candidate]) -> List<Gap> {
   claim result.size == rows.size
   claim every at, gap in result {
     gap.surcharge >= 0 and known_surcharge(rows[at]) == gap.surcharge
@@ -392,14 +398,15 @@ fn gaps(rows: [Row]) -> List<Gap> {
 
 // Marks cost something to pair, so they have to cost nearly as much to skip. Otherwise the row that
 // they stand for would sooner be paired with its sister on the next line.
-fn surcharge(row: Row) -> Int {
-  start = mark.unread_from(row)
-  unread = row[..start].count(cell => cell.kind is :unreadable) + row.size - start
-  if unread <= free_marks { 0 } else { (unread - free_marks) * similar_cost / row.size }
+fn surcharge(row: Candidate) -> Int {
+  cells = row.cells
+  start = mark.unread_from(cells)
+  unread = cells[..start].count(cell => cell.kind is :unreadable) + cells.size - start
+  if unread <= free_marks { 0 } else { (unread - free_marks) * similar_cost / cells.size }
 }
 
 // The gap is just above the other copy's row at `at`.
-fn Gap.cost(self, others: [Row], at: Int, is_other_finished: Bool) -> Int {
+fn Gap.cost(self, others: [Candidate], at: Int, is_other_finished: Bool) -> Int {
   if at == others.size and not is_other_finished { return not_reached_cost }
   if @surcharge == 0 { return skip_cost }
 
@@ -407,12 +414,13 @@ fn Gap.cost(self, others: [Row], at: Int, is_other_finished: Bool) -> Int {
   if has_no_room { plain_skip_cost } else { skip_cost + @surcharge }
 }
 
-fn are_same(first: read Row?, second: read Row?) -> Bool {
+fn are_same(first: read Candidate?, second: read Candidate?) -> Bool {
   (some(ours), some(theirs)) = (first, second) else return first is none and second is none
-  for column, cell in ours {
-    if not (cell.is_ditto and theirs[column].is_ditto)
-        and not may_be_dittoed(cell, theirs[column])
-        and cell.meaning().key != theirs[column].meaning().key {
+  for column, cell in ours.cells {
+    facing = theirs.cells[column]
+    if not (cell.is_ditto and facing.is_ditto)
+        and not may_be_dittoed(ours, column, theirs, column)
+        and cell.meaning().key != facing.meaning().key {
       return false
     }
   }
@@ -425,16 +433,14 @@ fn are_same(first: read Row?, second: read Row?) -> Bool {
 //
 // From the marks that end a row, each column costs the same whatever the other row has, so that the
 // marks fit a line with blanks as well as a full one. One that's typed beside a blank breaks a tie.
-//
-// What a ditto stands for depends on the skips, so it fits any entry that it could be for.
-fn pair_cost(first: Row, second: Row) -> Int {
-  shifted = shift.find(first, second)
-  (first_unread, second_unread) = (mark.unread_from(first), mark.unread_from(second))
+fn pair_cost(first: Candidate, second: Candidate) -> Int {
+  shifted = shift.find(first.cells, second.cells)
+  (first_unread, second_unread) = (mark.unread_from(first.cells), mark.unread_from(second.cells))
   var total = if shifted is none { 0 } else { similar_cost }, columns = 0, tie_break = 0
   var mistakes = 0
-  for column, ours in first {
+  for column, ours in first.cells {
     their_column = shifted?.counterpart(column) else column
-    theirs = second[their_column]
+    theirs = second.cells[their_column]
     if column >= first_unread or their_column >= second_unread {
       columns += 1
       total += similar_cost
@@ -449,7 +455,8 @@ fn pair_cost(first: Row, second: Row) -> Int {
 
     verdict = compare(ours, theirs)
     if verdict is not :empty { columns += 1 }
-    if verdict is :unreadable | :different and not may_be_dittoed(ours, theirs) {
+    if verdict is :unreadable | :different
+        and not may_be_dittoed(first, column, second, their_column) {
       mistakes += mistake_cost(ours, theirs)
     }
   }

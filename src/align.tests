@@ -1,9 +1,11 @@
 import ./fixtures { halls, household, row }
 
+fn plain(rows: [Row]) -> List<Candidate> { rows.map(cells => Candidate { cells }) }
+
 // Draws the steps, with = for a pair and the copy's number for a row that only it has.
 fn picture(first: [Text], second: [Text], is_second_finished: Bool = true) -> Text {
   (ours, theirs) = (first.map(line => row(line)), second.map(line => row(line)))
-  steps = align(ours, theirs, ours, theirs, true, is_second_finished)
+  steps = align(plain(ours), plain(theirs), ours, theirs, true, is_second_finished)
   steps.map(step => mark(step)).join("")
 }
 
@@ -84,11 +86,13 @@ test "a marked line is paired with a row that's mostly blank" {
 // These are the conditions of Copies.is_clear. If real rows didn't meet them, its claim would be
 // empty.
 test "a household's rows are clear of each other, even with a slip, a mark or a shift in each" {
-  whole = household.map(line => row(line + ","))
+  rows = household.map(line => row(line + ","))
+  whole = plain(rows)
   (right, wrong) =
     each(("ur", "nr"), ("ur", "?"), ("Kent", "Wales"), ("Scholar,Kent,", ",Scholar,Kent"))
   for own, line in household {
-    typed = row((line + ",").replace(right, wrong))
+    cells = row((line + ",").replace(right, wrong))
+    typed = Candidate { cells }
     cost = pair_cost(whole[own], typed)
     expect surcharge(whole[own]) == 0 and cost <= inexact_cost + similar_cost
     expect whole.count(other => pair_cost(other, typed) < cost + inexact_cost) == 1

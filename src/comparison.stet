@@ -1,6 +1,7 @@
 // The two copies of a page side by side, with their differences. It doesn't say who is right.
 import ./align { Copies, Skip, align, lacks_only }
 import ./bookmark { Snapshot }
+import ./candidate
 import ./difference { Cell, Difference, Side, Spot, Subject, What }
 import ./ditto { Fates }
 import ./entry { Entry, Row, Tally, are_confirmed, compare, is_blank, is_ditto_match }
@@ -121,8 +122,8 @@ pub fn Comparison.new(first: Frozen<PageCopy>, second: Frozen<PageCopy>) -> Comp
   // With one clear skip, that line is the only omission, and each row faces its own partner.
   spec columns = max(widest(first.rows), widest(second.rows))
   spec copies = Copies {
-    first: for_lining_up(ditto.resolved(first, Fates()), second.rows, columns).rows,
-    second: for_lining_up(ditto.resolved(second, Fates()), first.rows, columns).rows,
+    first: candidate.all(at_width(ditto.resolved(first, Fates()), columns).rows, second.rows),
+    second: candidate.all(at_width(ditto.resolved(second, Fates()), columns).rows, first.rows),
     is_first_finished: first.is_finished,
     is_second_finished: second.is_finished,
   }
@@ -152,8 +153,8 @@ pub fn Comparison.new(first: Frozen<PageCopy>, second: Frozen<PageCopy>) -> Comp
   width = max(widest(first.rows), widest(second.rows))
   (first_read, second_read) = (ditto.resolved(first, Fates()), ditto.resolved(second, Fates()))
   steps = align(
-    for_lining_up(first_read, second.rows, width).rows,
-    for_lining_up(second_read, first.rows, width).rows,
+    candidate.all(at_width(first_read, width).rows, second.rows),
+    candidate.all(at_width(second_read, width).rows, first.rows),
     first.rows,
     second.rows,
     first.is_finished,
@@ -168,11 +169,7 @@ pub fn Comparison.new(first: Frozen<PageCopy>, second: Frozen<PageCopy>) -> Comp
     lineup.clear_skip_shows(copies, skip, steps, lines)
   }
 
-  proof lineup.one_gap_shows(
-    Copies { ..copies, first: first.rows, second: second.rows },
-    steps,
-    lines,
-  )
+  proof lineup.one_gap_shows(copies, first.rows, second.rows, steps, lines)
   proof lineup.paired_start_shows(steps, lines, first.rows.size, second.rows.size)
   compare_lines(first, second, first_read, second_read, lines, (Fates(), Fates()))
 }
@@ -364,13 +361,14 @@ fn padded(rows: [Row], width: Size) -> List<Row> {
   rows.map(row => row + List.filled(width - row.size, Entry.blank()))
 }
 
-// Returns the page with its rows padded and its repeats noted, without copying one that needs
-// neither.
-fn for_lining_up(page: Frozen<PageCopy>, other: [Row], width: Size) -> Frozen<PageCopy> {
-  if page.rows.all(row => row.size == width) and not ditto.is_used_in(other) { return page }
-
-  rows = ditto.with_repeats_noted(padded(page.rows, width))
-  Frozen.of(PageCopy { name: page.name, rows, is_finished: page.is_finished })
+// Returns the page with its rows padded, without copying one that needn't be.
+fn at_width(page: Frozen<PageCopy>, width: Size) -> Frozen<PageCopy> {
+  if page.rows.all(row => row.size == width) { return page }
+  Frozen.of(PageCopy {
+    name: page.name,
+    rows: padded(page.rows, width),
+    is_finished: page.is_finished,
+  })
 }
 
 fn row_key(rows: [Row], position: Size?) -> Text {

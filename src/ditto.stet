@@ -110,19 +110,6 @@ fn entry_in(row: [Entry], column: Size) -> Entry {
   if mark.ends_before(row, column) { Entry.unread() } else { row.get(column) else Entry.blank() }
 }
 
-// Notes each entry that the other volunteer could have typed as a ditto. The rows are of one width.
-pub fn with_repeats_noted(take rows: List<Row>) -> List<Row> {
-  claim result.size == (old rows).size
-
-  for at in 1..rows.size { note_repeats(edit rows[at], rows[at - 1]) }
-  rows
-}
-
-fn note_repeats(edit row: Row, above: [Entry]) {
-  last_read = mark.closing_mark(above) else above.size
-  for column in 0..row.size { row[column].note_repeat(above[min(column, last_read)]) }
-}
-
 // A skip mustn't spoil the rows below it. So a ditto whose run goes up to a row that its typist
 // skipped borrows the other copy's entry in the nearest such row that isn't ruled out, unless that
 // entry is a blank.

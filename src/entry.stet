@@ -17,8 +17,6 @@ pub type Entry {
   // The other copy's entry in a row above that its typist skipped. It matches either, and is
   // otherwise taken for this one.
   pub readonly borrowed: Frozen<Entry>? = none,
-  // It's spelled out, and is like the entry above it. This is noted only for lining up the rows.
-  may_repeat: Bool = false,
 }
   claim @kind is :unreadable or (@kind is :blank) == @key.is_empty()
   claim @is_ditto == (@kind is :value and says_ditto(@key))
@@ -68,19 +66,6 @@ pub fn Entry.borrowing(self, skipped: Entry) -> Entry {
   require @is_ditto and skipped.is_written_out()
 
   Entry { ..self, borrowed: Frozen.of(skipped) }
-}
-
-pub fn Entry.note_repeat(edit self, above: Entry) {
-  @may_repeat = @kind is :value and not @is_ditto and resemble(self, above)
-}
-
-// Returns whether one is a ditto that could be for the other, if a row above was skipped or unread.
-pub fn may_be_dittoed(first: Entry, second: Entry) -> Bool {
-  first.may_be_ditto_for(second) or second.may_be_ditto_for(first)
-}
-
-fn Entry.may_be_ditto_for(self, other: Entry) -> Bool {
-  @is_ditto and (other.may_repeat or (other.kind is :value and @meaning().kind is :unreadable))
 }
 
 // Returns what a ditto stands for, or else the entry itself.

@@ -1,5 +1,6 @@
 // Spots a column that has slid up or down by a row, as happens to someone who types a page one
 // column at a time and skips a cell.
+import ./candidate { Candidate }
 import ./entry { Entry, Row, compare }
 import ./mark
 
@@ -10,31 +11,31 @@ const min_distinct_values = 3
 const max_slid_columns = 2
 
 // Returns whether these rows belong together line for line, though some columns may have slid.
-pub fn are_level(first: [Row], second: [Row]) -> Bool {
+pub fn are_level(first: [Candidate], second: [Candidate]) -> Bool {
   require first.size == second.size and not first.is_empty()
 
-  width = first[0].size
+  width = first[0].cells.size
   level =
     List.filled_by(width, column => column).filter(column => not differ(first, second, column))
   width - level.size <= max_slid_columns
     and level.any(column => distinct_values(first, second, column) >= min_distinct_values)
 }
 
-fn differ(first: [Row], second: [Row], column: Size) -> Bool {
+fn differ(first: [Candidate], second: [Candidate], column: Size) -> Bool {
   for line, row in first {
-    ours = mark.entry_at(row, column, second[line], column)
-    theirs = mark.entry_at(second[line], column, row, column)
+    ours = mark.entry_at(row.cells, column, second[line].cells, column)
+    theirs = mark.entry_at(second[line].cells, column, row.cells, column)
     if compare(ours, theirs) is :different { return true }
   }
 
   false
 }
 
-fn distinct_values(first: [Row], second: [Row], column: Size) -> Size {
+fn distinct_values(first: [Candidate], second: [Candidate], column: Size) -> Size {
   var values = Set<Text>()
   for rows in [first, second] {
     for row in rows {
-      if value_key(row[column]) is some(key) { values.add(key) }
+      if value_key(row.cells[column]) is some(key) { values.add(key) }
     }
   }
 

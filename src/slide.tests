@@ -19,7 +19,8 @@ test "a slide ends where the column is back in step" {
 test "values that alternate aren't a slide" { expect slid_rows("M,F,M,F,M", "F,M,F,M,F") == [] }
 
 fn is_level(first: Str, second: Str) -> Bool {
-  (ours, theirs) = (first.words().map(line => row(line)), second.words().map(line => row(line)))
+  copies = [first, second].map(page => page.words().map(line => row(line)))
+  (ours, theirs) = (candidate.all(copies[0], copies[1]), candidate.all(copies[1], copies[0]))
   expect are_level(ours, theirs) == are_level(theirs, ours)
   are_level(ours, theirs)
 }

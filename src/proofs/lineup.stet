@@ -45,10 +45,13 @@ pub proof fn paired_start_shows(steps: [Step], lines: [Line], first_rows: Int, s
   }
 }
 
-pub proof fn one_gap_shows(copies: Copies, steps: [Step], lines: [Line]) {
-  spec first = copies.first
-  spec second = copies.second
-
+pub proof fn one_gap_shows(
+  copies: Copies,
+  first: [Row],
+  second: [Row],
+  steps: [Step],
+  lines: [Line],
+) {
   require lines.size == steps.size and every at, line in lines { is_line_of(steps, at, line) }
   require uses_every_row(steps, first.size, second.size)
   require misses_only_passed_lines(lines, :first, copies.is_first_finished)
