@@ -1,13 +1,11 @@
 // The two copies of a page side by side, with their differences. It doesn't say who is right.
-import ./align { Copies, Skip, align, lacks_only }
 import ./bookmark { Snapshot }
-import ./candidate
 import ./difference { Cell, Difference, Side, Spot, Subject, What }
-import ./ditto { Fates }
-import ./entry { Entry, Row, Tally, are_confirmed, compare, is_blank, is_ditto_match }
-import ./lineup {
-  Line, holds_each_row, is_one_plain_skip, misses_only_passed_lines, shows_just, to_lines,
+import ./ditto { Fates, Resolved }
+import ./entry {
+  Entry, Row, Tally, are_confirmed, compare, is_blank, is_ditto_match, padded, widest,
 }
+import ./lineup { Line, holds_each_row, misses_only_passed_lines }
 import ./mark
 import ./outline
 import ./shift { Shift }
@@ -17,13 +15,9 @@ import ./transcript { PageCopy }
 pub type Comparison {
   pub readonly first: Frozen<PageCopy>,
   pub readonly second: Frozen<PageCopy>,
-  // The same copies, with what their dittos stand for.
-  first_read: Frozen<PageCopy>,
-  second_read: Frozen<PageCopy>,
+  pub readonly resolved: Resolved,
   pub readonly snapshot: Snapshot,
   pub readonly lines: List<Line> = [],
-  // Each copy's rows that the dittos below them don't take as they were typed.
-  pub readonly fates: (Fates, Fates),
   pub readonly differences: List<Difference> = [],
   // One for each column. Skipped rows and shifted cells say nothing about how well a column was
   // read, so they're left out.
@@ -37,23 +31,22 @@ pub type Comparison {
   claim misses_only_passed_lines(@lines, :second, @second.is_finished)
   claim every found in @differences { fits_its_line(found, @lines) }
   // A ditto takes its value from this page alone.
-  claim ditto.is_resolved(@first.rows, @fates.0, @first_read.rows)
-  claim ditto.is_resolved(@second.rows, @fates.1, @second_read.rows)
-  claim ditto.borrows_only_from(@first_read.rows, @first_read.rows, @second_read.rows)
-  claim ditto.borrows_only_from(@second_read.rows, @first_read.rows, @second_read.rows)
+  claim @resolved.is_from(@first.rows, @second.rows)
   // A ditto and the value that it stands for are never a difference, and nor are two dittos.
   claim every found in @differences { not splits_a_ditto(found.what) }
   // A cell's difference has the entries that were typed, unless a mark covers them.
-  claim every found in @differences { has_own_entries(found, @first_read.rows, @second_read.rows) }
+  claim every found in @differences {
+    has_own_entries(found, @resolved.first.rows, @resolved.second.rows)
+  }
   // A moved value has another subject than its shift, so no ruling is about them both.
   claim every found in @differences { found.spot.subject.is_moved == found.what.is_moved_value() }
   // A column confirms only the pairs of matching readable values, and all of those if nothing is
   // shifted.
   claim every column, tally in @tallies {
-    tally.confirmed <= matches(@lines, @first_read.rows, @second_read.rows, column)
+    tally.confirmed <= matches(@lines, @resolved.first.rows, @resolved.second.rows, column)
   }
   claim @differences.any(found => found.what is :shift(_)) or every column, tally in @tallies {
-    tally.confirmed == matches(@lines, @first_read.rows, @second_read.rows, column)
+    tally.confirmed == matches(@lines, @resolved.first.rows, @resolved.second.rows, column)
   }
   claim every row in @first.rows { row.size <= @tallies.size }
   // Rulings are followed by these very rows.
@@ -115,63 +108,17 @@ spec fn are_one_value(first: [Entry], column: Int, second: [Entry], other: Int) 
 pub fn Comparison.new(first: Frozen<PageCopy>, second: Frozen<PageCopy>) -> Comparison {
   claim result.first == first and result.second == second
 
+  // So all that `lineup.of` claims about skips holds for the page.
+  claim result.lines == lineup.of(first.value, second.value, Resolved(first, second))
+
   // Each line that a copy lacks is one omission, and there are no others.
   claim result.differences.count(found => found.what is :omission(_))
     == result.lines.count(line => line is :missing(_, _))
 
-  // With one clear skip, that line is the only omission, and each row faces its own partner.
-  spec columns = max(widest(first.rows), widest(second.rows))
-  spec copies = Copies {
-    first: candidate.all(at_width(ditto.resolved(first, Fates()), columns).rows, second.rows),
-    second: candidate.all(at_width(ditto.resolved(second, Fates()), columns).rows, first.rows),
-    is_first_finished: first.is_finished,
-    is_second_finished: second.is_finished,
-  }
-
-  claim every skip: Skip {
-    if copies.is_clear(skip) and skip.has_no_twins(first.rows, second.rows) {
-      shows_just(skip, copies, result.lines)
-    }
-  }
-
-  // So it is if two finished copies are otherwise the same, however many rows read alike.
-  claim if first.is_finished and second.is_finished {
-    every skipped in 0..max(first.rows.size, second.rows.size) {
-      if lacks_only(first.rows, second.rows, skipped)
-          or lacks_only(second.rows, first.rows, skipped) {
-        is_one_plain_skip(result.lines, first.rows, second.rows)
-      }
-    }
-  }
-
-  // An unfinished copy that has the other's first rows has skipped nothing.
-  claim if (first.rows.is_prefix_of(second.rows) and not first.is_finished)
-      or (second.rows.is_prefix_of(first.rows) and not second.is_finished) {
-    every line in result.lines { line is not :missing(_, _) }
-  }
-
-  width = max(widest(first.rows), widest(second.rows))
-  (first_read, second_read) = (ditto.resolved(first, Fates()), ditto.resolved(second, Fates()))
-  steps = align(
-    candidate.all(at_width(first_read, width).rows, second.rows),
-    candidate.all(at_width(second_read, width).rows, first.rows),
-    first.rows,
-    second.rows,
-    first.is_finished,
-    second.is_finished,
-  )
-  lines = to_lines(steps, first.value, second.value)
-  prove every skip: Skip {
-    if copies.is_clear(skip) and skip.has_no_twins(first.rows, second.rows) {
-      shows_just(skip, copies, lines)
-    }
-  } by {
-    lineup.clear_skip_shows(copies, skip, steps, lines)
-  }
-
-  proof lineup.one_gap_shows(copies, first.rows, second.rows, steps, lines)
-  proof lineup.paired_start_shows(steps, lines, first.rows.size, second.rows.size)
-  compare_lines(first, second, first_read, second_read, lines, (Fates(), Fates()))
+  var resolved = Resolved(first, second)
+  lines = lineup.of(first.value, second.value, resolved)
+  resolved.borrow_from_skipped_rows(lines)
+  compare_lines(first, second, resolved, lines)
 }
 
 // Compares the rows again, as their dittos read after these rulings.
@@ -179,22 +126,18 @@ pub fn Comparison.with_fates(self, fates: (Fates, Fates)) -> Comparison {
   // No ruling changes how the rows are paired.
   claim result.first == @first and result.second == @second and result.lines == @lines
 
-  (first_read, second_read) = (ditto.resolved(@first, fates.0), ditto.resolved(@second, fates.1))
-  compare_lines(@first, @second, first_read, second_read, @lines, fates)
+  var resolved = Resolved(@first, @second, fates)
+  resolved.borrow_from_skipped_rows(@lines)
+  compare_lines(@first, @second, resolved, @lines)
 }
 
 fn compare_lines(
   first: Frozen<PageCopy>,
   second: Frozen<PageCopy>,
-  take first_read: Frozen<PageCopy>,
-  take second_read: Frozen<PageCopy>,
+  take resolved: Resolved,
   lines: List<Line>,
-  fates: (Fates, Fates),
 ) -> Comparison {
-  proved require ditto.is_resolved(first.rows, fates.0, first_read.rows)
-  proved require ditto.is_resolved(second.rows, fates.1, second_read.rows)
-  proved require ditto.borrows_only_from(first_read.rows, [], [])
-  proved require ditto.borrows_only_from(second_read.rows, [], [])
+  proved require resolved.is_from(first.rows, second.rows)
   proved require holds_each_row(lines, :first, first.rows.size)
   proved require holds_each_row(lines, :second, second.rows.size)
   proved require misses_only_passed_lines(lines, :first, first.is_finished)
@@ -204,14 +147,13 @@ fn compare_lines(
   claim result.differences.count(found => found.what is :omission(_))
     == lines.count(line => line is :missing(_, _))
 
-  width = max(widest(first.rows), widest(second.rows))
-  ditto.borrow_from_skipped_rows(edit first_read, edit second_read, lines, fates, width)
-
-  var first_rows = padded(first_read.rows, width), second_rows = padded(second_read.rows, width)
+  width = widest(first.rows, second.rows)
+  var first_rows = padded(resolved.first.rows, width)
+  var second_rows = padded(resolved.second.rows, width)
   pairs = lines.filter_map(line => if line is :paired(i, j) { (i, j) } else { none })
   mostly_covered = cover_pairs(lines, edit first_rows, edit second_rows)
   prove every line in lines {
-    is_ready(line, first_read.rows, second_read.rows, first_rows, second_rows)
+    is_ready(line, resolved.first.rows, resolved.second.rows, first_rows, second_rows)
   }
 
   slid = slide.find(first_rows, second_rows, pairs, width)
@@ -222,7 +164,7 @@ fn compare_lines(
     invariant every earlier in differences { fits_its_line(earlier, lines) }
     invariant every earlier in differences { not splits_a_ditto(earlier.what) }
     invariant every earlier in differences {
-      has_own_entries(earlier, first_read.rows, second_read.rows)
+      has_own_entries(earlier, resolved.first.rows, resolved.second.rows)
     }
 
     invariant every earlier in differences {
@@ -231,12 +173,12 @@ fn compare_lines(
 
     invariant tallies.size == width
     invariant every column, tally in tallies {
-      tally.confirmed <= matches(lines[..at], first_read.rows, second_read.rows, column)
+      tally.confirmed <= matches(lines[..at], resolved.first.rows, resolved.second.rows, column)
     }
 
     invariant differences.any(earlier => earlier.what is :shift(_))
       or every column, tally in tallies {
-        tally.confirmed == matches(lines[..at], first_read.rows, second_read.rows, column)
+        tally.confirmed == matches(lines[..at], resolved.first.rows, resolved.second.rows, column)
       }
 
     invariant differences.count(found => found.what is :omission(_))
@@ -245,7 +187,7 @@ fn compare_lines(
     prove if line is :paired(i, j) {
       every column in 0..width {
         is_match(first_rows[i], second_rows[j], column)
-          == is_match(first_read.rows[i], second_read.rows[j], column)
+          == is_match(resolved.first.rows[i], resolved.second.rows[j], column)
       }
     }
 
@@ -253,8 +195,8 @@ fn compare_lines(
       :paired(i, j) => compare_rows(
         first_rows[i],
         second_rows[j],
-        first_read.rows[i],
-        second_read.rows[j],
+        resolved.first.rows[i],
+        resolved.second.rows[j],
         edit tallies,
         column => slid.has((i, column)),
       )
@@ -296,17 +238,7 @@ fn compare_lines(
   }
 
   snapshot = Snapshot { first: outline.of(first.rows), second: outline.of(second.rows) }
-  Comparison {
-    first,
-    second,
-    first_read,
-    second_read,
-    snapshot,
-    lines,
-    fates,
-    differences,
-    tallies,
-  }
+  Comparison { first, second, resolved, snapshot, lines, differences, tallies }
 }
 
 // Lets the marks of each pair of rows cover their cells. Returns the first copy's rows whose lines
@@ -353,22 +285,6 @@ spec fn is_ready(
     and j < min(second_typed.size, second.size)
     and mark.is_compared_as(first_typed[i], second_typed[j], first[i])
     and mark.is_compared_as(second_typed[j], first_typed[i], second[j])
-}
-
-fn widest(rows: [Row]) -> Size { rows.map(row => row.size).max() else 0 }
-
-fn padded(rows: [Row], width: Size) -> List<Row> {
-  rows.map(row => row + List.filled(width - row.size, Entry.blank()))
-}
-
-// Returns the page with its rows padded, without copying one that needn't be.
-fn at_width(page: Frozen<PageCopy>, width: Size) -> Frozen<PageCopy> {
-  if page.rows.all(row => row.size == width) { return page }
-  Frozen.of(PageCopy {
-    name: page.name,
-    rows: padded(page.rows, width),
-    is_finished: page.is_finished,
-  })
 }
 
 fn row_key(rows: [Row], position: Size?) -> Text {
@@ -507,7 +423,7 @@ pub fn Comparison.row(self, line: Size, side: Side) -> Row? {
 
 fn Comparison.typed_row(self, line: Size, side: Side) -> read Row? {
   at = try @lines[line].position(side)
-  if side is :first { @first_read.rows[at] } else { @second_read.rows[at] }
+  if side is :first { @resolved.first.rows[at] } else { @resolved.second.rows[at] }
 }
 
 // Returns what a copy has typed on a line, which is nothing if it lacks the row.
@@ -521,7 +437,8 @@ pub fn Comparison.entries_on(self, line: Size, side: Side) -> [Entry] {
 pub spec fn Comparison.has_on(self, line: Int, side: Side, entries: [Entry]) -> Bool {
   found = @lines.get(line) else return false
   at = found.position(side) else return entries.size == 0
-  (if side is :first { @first_read.rows.get(at) } else { @second_read.rows.get(at) }) is some(row)
+  (if side is :first { @resolved.first.rows.get(at) } else { @resolved.second.rows.get(at) })
+      is some(row)
     and row == entries
 }
 
@@ -530,14 +447,14 @@ pub fn Comparison.is_finished(self) -> Bool { @first.is_finished and @second.is_
 // Counts the page's cells in which both volunteers typed the same readable value.
 pub spec fn Comparison.matching_cells(self) -> Int {
   range_list(0, @tallies.size)
-    .sum(column => matches(@lines, @first_read.rows, @second_read.rows, column))
+    .sum(column => matches(@lines, @resolved.first.rows, @resolved.second.rows, column))
 }
 
 // The volunteer marked this cell of a pair unreadable, dittoed a mark, or made one that covers it.
 pub spec fn Comparison.is_marked(self, line: Size, side: Side, cell: Cell) -> Bool {
   some(:paired(i, j)) = @lines.get(line) else return false
   (some(first), some(second)) =
-    (@first_read.rows.get(i), @second_read.rows.get(j)) else return false
+    (@resolved.first.rows.get(i), @resolved.second.rows.get(j)) else return false
   (own, other) = if side is :first { (first, second) } else { (second, first) }
   (column, facing) = (cell.column_in(side), cell.column_in(side.other()))
   (own.get(column) is some(typed) and typed.meaning().kind is :unreadable)

@@ -3,7 +3,7 @@
 // 2. Once the rows are lined up, one that's below a row that its typist skipped also *borrows* the
 //    other copy's entry in that row.
 // An Entry keeps the two as `stands_for` and `borrowed`, and `entry.compare` says what they match.
-import ./entry { Entry, Row }
+import ./entry { Entry, Row, widest }
 import ./lineup { Line }
 import ./mark
 import ./transcript { PageCopy }
@@ -18,8 +18,33 @@ const unread_row: Row = [Entry.unread()]
 
 pub fn is_used_in(rows: [Row]) -> Bool { rows.any(row => row.any(cell => cell.is_ditto)) }
 
+// Both copies of a page, with what their dittos stand for.
+pub data Resolved { first: Frozen<PageCopy>, second: Frozen<PageCopy>, fates: (Fates, Fates) }
+
+pub fn Resolved.new(
+  first: Frozen<PageCopy>,
+  second: Frozen<PageCopy>,
+  fates: (Fates, Fates) = (Fates(), Fates()),
+) -> Resolved {
+  claim result.is_from(first.rows, second.rows) and result.has_borrowed_nothing()
+
+  Resolved { first: resolve(first, fates.0), second: resolve(second, fates.1), fates }
+}
+
+// The copies have these typed rows, and their dittos take their values from this page alone.
+pub spec fn Resolved.is_from(self, first: [Row], second: [Row]) -> Bool {
+  is_resolved(first, @fates.0, @first.rows)
+    and is_resolved(second, @fates.1, @second.rows)
+    and borrows_only_from(@first.rows, @first.rows, @second.rows)
+    and borrows_only_from(@second.rows, @first.rows, @second.rows)
+}
+
+pub spec fn Resolved.has_borrowed_nothing(self) -> Bool {
+  borrows_only_from(@first.rows, [], []) and borrows_only_from(@second.rows, [], [])
+}
+
 // Returns the copy with each ditto standing for the entry at the top of its run.
-pub fn resolved(page: Frozen<PageCopy>, fates: Fates) -> Frozen<PageCopy> {
+fn resolve(page: Frozen<PageCopy>, fates: Fates) -> Frozen<PageCopy> {
   claim is_resolved(page.rows, fates, result.rows)
   claim borrows_only_from(result.rows, [], [])
 
@@ -41,7 +66,7 @@ pub fn resolved(page: Frozen<PageCopy>, fates: Fates) -> Frozen<PageCopy> {
 }
 
 // `rows` has the entries that were typed, and each ditto stands for the top of its run.
-pub spec fn is_resolved(typed: [Row], fates: Fates, rows: [Row]) -> Bool {
+spec fn is_resolved(typed: [Row], fates: Fates, rows: [Row]) -> Bool {
   rows.size == typed.size and every at, row in rows { is_row_resolved(typed, fates, at, row) }
 }
 
@@ -113,33 +138,30 @@ fn entry_in(row: [Entry], column: Size) -> Entry {
 // A skip mustn't spoil the rows below it. So a ditto whose run goes up to a row that its typist
 // skipped borrows the other copy's entry in the nearest such row that isn't ruled out, unless that
 // entry is a blank.
-pub fn borrow_from_skipped_rows(
-  edit first: Frozen<PageCopy>,
-  edit second: Frozen<PageCopy>,
-  lines: [Line],
-  fates: (Fates, Fates),
-  width: Size,
-) {
-  spec ours = (old first).rows
-  spec theirs = (old second).rows
-  proved require borrows_only_from(first.rows, [], []) and borrows_only_from(second.rows, [], [])
-  claim has_only_borrowed(ours, first.rows) and has_only_borrowed(theirs, second.rows)
-  claim borrows_only_from(first.rows, ours, theirs) and borrows_only_from(second.rows, ours, theirs)
+pub fn Resolved.borrow_from_skipped_rows(edit self, lines: [Line]) {
+  spec ours = (old @first).rows
+  spec theirs = (old @second).rows
+  proved require @has_borrowed_nothing()
+  claim identical(@fates, old @fates)
+  claim has_only_borrowed(ours, @first.rows) and has_only_borrowed(theirs, @second.rows)
+  claim borrows_only_from(@first.rows, ours, theirs)
+    and borrows_only_from(@second.rows, ours, theirs)
 
+  width = widest(@first.rows, @second.rows)
   var first_may_borrow = Row(), second_may_borrow = Row()
   for line in lines {
-    invariant has_only_borrowed(ours, first.rows) and has_only_borrowed(theirs, second.rows)
-    invariant borrows_only_from(first.rows, ours, theirs)
-      and borrows_only_from(second.rows, ours, theirs)
+    invariant has_only_borrowed(ours, @first.rows) and has_only_borrowed(theirs, @second.rows)
+    invariant borrows_only_from(@first.rows, ours, theirs)
+      and borrows_only_from(@second.rows, ours, theirs)
     invariant every column, entry in first_may_borrow { is_on_page(entry, column, ours, theirs) }
     invariant every column, entry in second_may_borrow { is_on_page(entry, column, ours, theirs) }
 
-    if line.position(:first) is some(at) { borrow(edit first, at, edit first_may_borrow) }
-    if line.position(:second) is some(at) { borrow(edit second, at, edit second_may_borrow) }
+    if line.position(:first) is some(at) { borrow(edit @first, at, edit first_may_borrow) }
+    if line.position(:second) is some(at) { borrow(edit @second, at, edit second_may_borrow) }
     match line {
-      :missing(:first, at) if as_ruled(second.rows[at], fates.1.get(at)) is some(skipped) =>
+      :missing(:first, at) if as_ruled(@second.rows[at], @fates.1.get(at)) is some(skipped) =>
         first_may_borrow = to_borrow_from(skipped, width)
-      :missing(:second, at) if as_ruled(first.rows[at], fates.0.get(at)) is some(skipped) =>
+      :missing(:second, at) if as_ruled(@first.rows[at], @fates.0.get(at)) is some(skipped) =>
         second_may_borrow = to_borrow_from(skipped, width)
       else => {}
     }
@@ -174,7 +196,7 @@ fn borrow(edit page: Frozen<PageCopy>, at: Size, edit may_borrow: Row) {
 }
 
 // Nothing has changed but what the dittos have borrowed.
-pub spec fn has_only_borrowed(before: [Row], after: [Row]) -> Bool {
+spec fn has_only_borrowed(before: [Row], after: [Row]) -> Bool {
   after.size == before.size and every at, row in after {
     row.size == before[at].size and every column, cell in row {
       was = before[at][column]
@@ -187,7 +209,7 @@ pub spec fn has_only_borrowed(before: [Row], after: [Row]) -> Bool {
   }
 }
 
-pub spec fn borrows_only_from(rows: [Row], first: [Row], second: [Row]) -> Bool {
+spec fn borrows_only_from(rows: [Row], first: [Row], second: [Row]) -> Bool {
   every row in rows {
     every column, cell in row {
       if cell.borrowed is some(entry) { is_on_page(entry.value, column, first, second) }

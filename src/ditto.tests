@@ -10,7 +10,7 @@ import ./ruling { Ruling }
 // Spaces separate the rows.
 fn spelled_out(page: Str) -> Text {
   typed = page_copy(page.words().map(line => Text(line)))
-  resolved(typed, Fates()).rows
+  resolve(typed, Fates()).rows
     .map(cells => cells.map(cell => cell.meaning().text).join(","))
     .join(" ")
 }

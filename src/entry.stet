@@ -29,6 +29,15 @@ pub type Row = List<Entry>
 // A row is typed without the blanks at its end.
 pub fn is_blank(row: [Entry], column: Int) -> Bool { (row.get(column)?.kind else :blank) is :blank }
 
+// Returns how many entries the longest row of these two copies has.
+pub fn widest(first: [Row], second: [Row]) -> Size { max(longest(first), longest(second)) }
+
+fn longest(rows: [Row]) -> Size { rows.map(row => row.size).max() else 0 }
+
+pub fn padded(rows: [Row], width: Size) -> List<Row> {
+  rows.map(row => row + List.filled(width - row.size, Entry.blank()))
+}
+
 pub fn Entry.new(typed: Str) -> Entry {
   claim if typed.has('?') { result.kind is :unreadable }
   claim if result.key is "[unreadable]" | "[illegible]" { result.kind is :unreadable }

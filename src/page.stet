@@ -31,7 +31,7 @@ pub fn Page.new(
 
   page = with_rulings(pairing, columns, compared, decided)
   fates = page.fates()
-  if fates == compared.fates { return page }
+  if fates == compared.resolved.fates { return page }
 
   with_rulings(pairing, columns, Frozen.of(compared.with_fates(fates)), decided)
 }

@@ -1,7 +1,7 @@
 // What an alignment's steps mean for the page's lines.
 part of lineup
 
-pub proof fn clear_skip_shows(copies: Copies, skip: Skip, steps: [Step], lines: [Line]) {
+proof fn clear_skip_shows(copies: Copies, skip: Skip, steps: [Step], lines: [Line]) {
   spec typed = copies.rows(skip.side).size
 
   require 0 <= skip.row <= typed and skip.partner(typed - 1) < steps.size
@@ -32,7 +32,7 @@ pub proof fn clear_skip_shows(copies: Copies, skip: Skip, steps: [Step], lines: 
 }
 
 // If the steps begin by pairing all of one copy, no later line has a row of it.
-pub proof fn paired_start_shows(steps: [Step], lines: [Line], first_rows: Int, second_rows: Int) {
+proof fn paired_start_shows(steps: [Step], lines: [Line], first_rows: Int, second_rows: Int) {
   require lines.size == steps.size and every at, line in lines { is_line_of(steps, at, line) }
   require uses_every_row(steps, first_rows, second_rows)
 
@@ -45,13 +45,7 @@ pub proof fn paired_start_shows(steps: [Step], lines: [Line], first_rows: Int, s
   }
 }
 
-pub proof fn one_gap_shows(
-  copies: Copies,
-  first: [Row],
-  second: [Row],
-  steps: [Step],
-  lines: [Line],
-) {
+proof fn one_gap_shows(copies: Copies, first: [Row], second: [Row], steps: [Step], lines: [Line]) {
   require lines.size == steps.size and every at, line in lines { is_line_of(steps, at, line) }
   require uses_every_row(steps, first.size, second.size)
   require misses_only_passed_lines(lines, :first, copies.is_first_finished)
