@@ -5,6 +5,7 @@ import json
 import ./decisions { Change, Decisions }
 import ./export
 import ./hands { Hands }
+import ./legacy
 import ./practice
 import ./report { Report, Sources }
 import ./roster { Roster }
@@ -122,7 +123,7 @@ pub fn Archive.decide(edit self, change: Change) {
   var decided = Decisions {}
   io.update("{@folder}/review/decisions.json", wait: 2s, saved => {
     decided = if saved is some(bytes) { json.decode_saved<Decisions>(bytes) } else { Decisions {} }
-    for _, page in @report.paired.pages { page.upgrade_rulings(edit decided) }
+    for _, page in @report.paired.pages { legacy.upgrade(page, edit decided) }
     decided.apply(change)
     json.encode(decided).into_bytes()
   })

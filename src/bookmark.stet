@@ -1,23 +1,9 @@
 // Finds a difference again after the volunteers have changed their files.
 import ./difference { Spot }
-import ./outline { Fingerprint, Outline, are_alike, follow }
+import ./outline { Fingerprint, Outline, follow }
 
 // Both copies of a page at one moment.
 pub data Snapshot { first: Outline, second: Outline }
-
-// Returns whether a line above this difference may once have read just as it does, and no longer.
-// A ruling that was saved by its subject alone could then be that line's.
-pub fn Snapshot.may_have_lost_a_repeat(self, spot: Spot) -> Bool {
-  twins_above(@first, spot.first_row, @second) > spot.subject.repeat
-    or twins_above(@second, spot.second_row, @first) > spot.subject.repeat
-}
-
-// Twins that are like nothing in the other copy, such as marked lines, aren't counted.
-fn twins_above(own: [Fingerprint], row: Size?, other: [Fingerprint]) -> Size {
-  at = row else return 0
-  if not other.any(theirs => are_alike(theirs, own[at])) { return 0 }
-  own[..at].count(above => above == own[at])
-}
 
 // A difference, and the page as it was when someone looked at it.
 pub data Bookmark { snapshot: Snapshot, spot: Spot }

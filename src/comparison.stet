@@ -5,6 +5,7 @@ import ./ditto { Fates, Resolved }
 import ./entry {
   Entry, Row, Tally, are_confirmed, compare, is_blank, is_ditto_match, padded, widest,
 }
+import ./legacy
 import ./lineup { Line, holds_each_row, misses_only_passed_lines }
 import ./mark
 import ./outline
@@ -151,7 +152,7 @@ fn compare_lines(
   var first_rows = padded(resolved.first.rows, width)
   var second_rows = padded(resolved.second.rows, width)
   pairs = lines.filter_map(line => if line is :paired(i, j) { (i, j) } else { none })
-  mostly_covered = cover_pairs(lines, edit first_rows, edit second_rows)
+  cover_pairs(lines, edit first_rows, edit second_rows)
   prove every line in lines {
     is_ready(line, resolved.first.rows, resolved.second.rows, first_rows, second_rows)
   }
@@ -213,7 +214,7 @@ fn compare_lines(
 
     // Saved rulings may have such a line as two omissions. It keeps their places among the repeats,
     // or those rulings would pass to a skipped row further down that reads the same.
-    if line is :paired(i, _) and mostly_covered.has(i) {
+    if line is :paired(i, j) and legacy.was_two_omissions(first.rows[i], second.rows[j]) {
       for alone in [(keys.0, Text("")), (Text(""), keys.1)] {
         repeats[alone] = (repeats.get(alone) else 0) + 1
       }
@@ -227,7 +228,7 @@ fn compare_lines(
           first: keys.0,
           second: keys.1,
           repeat,
-          column: what.subject_column(),
+          column: legacy.subject_column(what),
           is_moved: what.is_moved_value(),
         },
         first_row,
@@ -241,9 +242,8 @@ fn compare_lines(
   Comparison { first, second, resolved, snapshot, lines, differences, tallies }
 }
 
-// Lets the marks of each pair of rows cover their cells. Returns the first copy's rows whose lines
-// are mostly covered.
-fn cover_pairs(lines: [Line], edit first: List<Row>, edit second: List<Row>) -> Set<Size> {
+// Lets the marks of each pair of rows cover their cells.
+fn cover_pairs(lines: [Line], edit first: List<Row>, edit second: List<Row>) {
   proved require holds_each_row(lines, :first, first.size)
   proved require holds_each_row(lines, :second, second.size)
   proved require every ours in first {
@@ -254,7 +254,6 @@ fn cover_pairs(lines: [Line], edit first: List<Row>, edit second: List<Row>) -> 
   claim every i in 0..first.size { first[i].size == (old first)[i].size }
   claim every line in lines { is_ready(line, old first, old second, first, second) }
 
-  var mostly_covered = Set<Size>()
   for at, line in lines {
     invariant every done in 0..at { is_ready(lines[done], old first, old second, first, second) }
     invariant every later in at..lines.size {
@@ -263,13 +262,8 @@ fn cover_pairs(lines: [Line], edit first: List<Row>, edit second: List<Row>) -> 
       }
     }
 
-    :paired(i, j) = line else continue
-    covered = mark.cover_both(edit first[i], edit second[j])
-    filled = first[i].count(cell => cell.kind is not :blank)
-    if 3 * covered >= 2 * filled { mostly_covered.add(i) }
+    if line is :paired(i, j) { mark.cover_both(edit first[i], edit second[j]) }
   }
-
-  mostly_covered
 }
 
 // If the line is a pair, its rows are the typed ones with their marks applied.
@@ -417,7 +411,7 @@ spec fn is_move_reported(first: Row, second: Row, span: Shift, column: Int, foun
 // Returns a copy's row as it was compared, with the cells that its mark covers.
 pub fn Comparison.row(self, line: Size, side: Side) -> Row? {
   var row = copy try @typed_row(line, side)
-  if @typed_row(line, side.other()) is some(other) { _ = mark.cover(edit row, other) }
+  if @typed_row(line, side.other()) is some(other) { mark.cover(edit row, other) }
   row
 }
 

@@ -64,7 +64,7 @@ test "two unreadable entries need a third reading" {
 test "a shifted row is one difference, and doesn't count against its columns" {
   page = Comparison(page_copy(["Hall,Ann,Wife,34,Kent"]), page_copy(["Hull,Ann,,Wife,34,Kent"]))
   expect page.found()
-    is [:cell(Cell { column: 0, .. }), :shift(Shift { start: 2, end: 6, offset: 1, added: 0 })]
+    is [:cell(Cell { column: 0, .. }), :shift(Shift { start: 2, end: 6, offset: 1, widened_by: 0 })]
   expect page.tally() == Tally { confirmed: 1, different: 1 }
 }
 

@@ -3,6 +3,7 @@ import json { Json }
 import ./bookmark { Bookmark, Moves, Snapshot }
 import ./difference { Difference, Spot, Subject }
 import ./entry { Entry }
+import ./legacy
 import ./pattern { Counts, Topic }
 import ./ruling { Ruling }
 
@@ -14,8 +15,7 @@ pub type PageRulings = Map<Snapshot, Map<Spot, Ruling>>
 
 pub data Decisions {
   settled: Map<Pairing, PageRulings> = Map(),
-  // Earlier versions saved rulings without a snapshot.
-  legacy: Map<Pairing, Map<Subject, Ruling>> = Map(),
+  legacy: legacy.Rulings = Map(),
   // The cases that each pattern had when it was acknowledged.
   acknowledged: Map<Topic, Counts> = Map(),
 }
@@ -58,7 +58,7 @@ pub fn Decisions.rulings(
   }
 
   List.filled_by(differences.size, at => if found[at].is_empty() {
-    @trusted_legacy_ruling(pairing, now, differences[at].spot)
+    legacy.trusted_ruling(@legacy, pairing, now, differences[at].spot)
   } else {
     agreed(found[at])
   })
@@ -78,7 +78,7 @@ pub spec fn Decisions.shows(
         == every made: Ruling { made == ruling or not was_made(page, now, spot, made) }
     }
   } else {
-    shown == @trusted_legacy_ruling(pairing, now, spot)
+    shown == legacy.trusted_ruling(@legacy, pairing, now, spot)
   }
 }
 
@@ -87,7 +87,7 @@ spec fn was_made(page: PageRulings, now: Snapshot, spot: Spot, ruling: Ruling) -
 }
 
 spec fn is_among(made: Map<Spot, Ruling>, moves: Moves, spot: Spot, ruling: Ruling) -> Bool {
-  ruling.unless_ditto() is not none
+  legacy.unless_ditto(ruling) is not none
     and any earlier, given in made { given == ruling and moves.lead(earlier, spot) }
 }
 
@@ -132,7 +132,7 @@ fn leading_to(made: Map<Spot, Ruling>, moves: Moves, spot: Spot) -> List<Ruling>
   claim every ruling: Ruling { result.has(ruling) == is_among(made, moves, spot, ruling) }
 
   made.filter_map((earlier, ruling) => if moves.lead(earlier, spot) {
-    ruling.unless_ditto()
+    legacy.unless_ditto(ruling)
   } else {
     none
   })
@@ -141,15 +141,6 @@ fn leading_to(made: Map<Spot, Ruling>, moves: Moves, spot: Spot) -> List<Ruling>
 // A ruling that was lost and made again may be found again too. If they disagree, neither stands.
 fn agreed(rulings: [Ruling]) -> Ruling? {
   if rulings.all(ruling => ruling == rulings[0]) { rulings.first() } else { none }
-}
-
-fn Decisions.trusted_legacy_ruling(self, pairing: Pairing, now: Snapshot, spot: Spot) -> Ruling? {
-  saved = try @legacy_ruling(pairing, spot.subject)
-  if now.may_have_lost_a_repeat(spot) { none } else { saved.unless_ditto() }
-}
-
-fn Decisions.legacy_ruling(self, pairing: Pairing, subject: Subject) -> Ruling? {
-  (try @legacy.get(pairing)).get(subject)
 }
 
 spec fn Decisions.saved(self, pairing: Pairing, at: Bookmark) -> Ruling? {
@@ -176,10 +167,10 @@ pub fn Decisions.apply(edit self, change: Change) {
 
   claim every pairing: Pairing {
     every subject: Subject {
-      @legacy_ruling(pairing, subject) == match change {
+      legacy.saved_ruling(@legacy, pairing, subject) == match change {
         :settle(at, named, _) | :reopen(at, named)
           if at == pairing and named.spot.subject == subject => none
-        else => (old self).legacy_ruling(pairing, subject)
+        else => legacy.saved_ruling(old @legacy, pairing, subject)
       }
     }
   }

@@ -60,11 +60,6 @@ pub fn What.first_column(self) -> Size {
   }
 }
 
-// Rulings on a shift were saved by where it starts before it's widened.
-pub fn What.subject_column(self) -> Size {
-  if self is :shift(span) { span.start + span.added } else { @first_column() }
-}
-
 pub fn What.is_moved_value(self) -> Bool { self is :cell(cell) and cell.moved_to is not none }
 
 // Two dittos match, so a difference has one at most.

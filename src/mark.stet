@@ -3,8 +3,8 @@ import ./entry { Entry, Row, is_blank }
 
 const covered_text = "(?)"
 
-// Marks each later cell in which the other copy has something. Returns how many those are.
-pub fn cover(edit row: Row, other: [Entry]) -> Size {
+// Marks each later cell in which the other copy has something.
+pub fn cover(edit row: Row, other: [Entry]) {
   // A covered cell is unreadable, so it's never confirmed or charged.
   claim every column in 0..other.size {
     if is_covered(old row, column, other, column) {
@@ -23,27 +23,22 @@ pub fn cover(edit row: Row, other: [Entry]) -> Size {
     }
   }
 
-  mark = closing_mark(row) else return 0
+  mark = closing_mark(row) else return
   row.grow_to(other.size, Entry.blank())
-  var count: Size = 0
   for column in mark + 1..other.size {
-    if other[column].kind is not :blank {
-      row[column] = Entry(covered_text)
-      count += 1
-    }
+    if other[column].kind is not :blank { row[column] = Entry(covered_text) }
   }
-
-  count
 }
 
-// Covers each of two rows against the other. Returns how many cells that marks.
-pub fn cover_both(edit first: Row, edit second: Row) -> Int {
+// Covers each of two rows against the other.
+pub fn cover_both(edit first: Row, edit second: Row) {
   proved require first.size == second.size
   claim first.size == (old first).size and second.size == first.size
   claim is_compared_as(old first, old second, first)
   claim is_compared_as(old second, old first, second)
 
-  cover(edit first, second) + cover(edit second, first)
+  cover(edit first, second)
+  cover(edit second, first)
 }
 
 // Returns one cell as it's compared with the other copy's at `facing`, which is another column if

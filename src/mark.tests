@@ -1,9 +1,10 @@
 import ./fixtures { row }
+import ./legacy
 
 fn covered(line: Str, other: Str) -> Text {
   var cells = row(line)
-  count = cover(edit cells, row(other))
-  expect count == cells.count(cell => cell.text == "(?)")
+  cover(edit cells, row(other))
+  expect legacy.count_covered(row(line), row(other)) == cells.count(cell => cell.text == "(?)")
   cells.map(cell => cell.text).join(",")
 }
 

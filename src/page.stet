@@ -111,18 +111,6 @@ pub fn Page.bookmark(self, at: Size) -> Bookmark {
   Bookmark { snapshot: @comparison.snapshot, spot: @difference(at).spot }
 }
 
-// Gives a snapshot to each ruling of an earlier version that applies to the page as it is now.
-pub fn Page.upgrade_rulings(self, edit decided: Decisions) {
-  legacy = decided.legacy.get(@pairing) else return
-  if legacy.is_empty() { return }
-
-  for at, shown in decided.rulings(@pairing, @comparison.snapshot, @comparison.differences) {
-    if shown is some(ruling) and legacy.has(@difference(at).spot.subject) {
-      decided.apply(:settle(@pairing, @bookmark(at), ruling))
-    }
-  }
-}
-
 pub fn Page.is_charged(self, difference: Size, side: Side) -> Bool {
   claim if @rulings[difference] is none { not result }
 

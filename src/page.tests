@@ -1,5 +1,4 @@
-import ./difference { Subject }
-import ./fixtures { halls_with, household, page_text, transcripts }
+import ./fixtures { household, page_text, transcripts }
 
 const whole = page_text("P1", household)
 const misread = whole.replace("Louisa", "Lonisa")
@@ -81,62 +80,4 @@ test "following a growing file gives the same result as starting afresh" {
     current = pair_up(files, one_ruling(), current)
     expect current == pair_up(files, one_ruling(), Paired {})
   }
-}
-
-test "a saved ruling stays with its own row when another line has the same mark" {
-  // Ben marks Ann and Tom, and Ada skips Tom. These were saved before a mark covered anything.
-  mark = each("[illegible]", "Hall,?")
-  key = mark.lower_ascii().replace(",", "\t")
-  pairing = Pairing { page: "p1", first: "ada", second: "ben" }
-  var decided = Decisions {}
-  for (repeat, side) in [(0, Side.first), (1, Side.second)] {
-    subject = Subject { first: "", second: key, repeat, column: 0 }
-    decided.legacy.get_or_insert(pairing, Map())[subject] = :right(side)
-  }
-
-  ada = page_text("P1", halls_with([("Tom", "")]))
-  ben = page_text("P1", halls_with([("Ann", mark), ("Tom", mark)]))
-  page = paired([("ada", ada), ("ben", ben)], decided).pages["p1"]
-  expect page.rulings.last() == some(some(Ruling.right(:second)))
-  expect page.rulings.count(ruling => ruling is not none) == 1
-}
-
-test "a saved ruling for a blank that's now covered stays settled, and charges nobody" {
-  subject = Subject { first: "hall\tann\twife", second: "hall\t?", repeat: 0, column: 2 }
-  var decided = Decisions {}
-  pairing = Pairing { page: "p1", first: "ada", second: "ben" }
-  decided.legacy[pairing] = Map.of_pairs([(subject, Ruling.right(each(Side.all)))])
-  page = paired([("ada", "P1,Hall,Ann,Wife\n"), ("ben", "P1,Hall,?\n")], decided).pages["p1"]
-  expect page.rulings is [none, some(_)]
-  expect not Side.all.any(side => page.is_charged(1, side))
-}
-
-test "an earlier version's ruling on a marked line isn't doubted for another marked line above" {
-  subject = Subject {
-    first: "hall\ttom\tson\tm\t5\tscholar\tkent",
-    second: "?",
-    repeat: 0,
-    column: 6,
-  }
-
-  var decided = Decisions {}
-  pairing = Pairing { page: "p1", first: "ada", second: "ben" }
-  decided.legacy[pairing] = Map.of_pairs([(subject, Ruling.right(:first))])
-  ben = page_text("P1", halls_with([("Ann", "?"), ("Tom", "?")]))
-  page = paired([("ada", page_text("P1", halls_with([]))), ("ben", ben)], decided).pages["p1"]
-  expect page.rulings.last() == some(some(Ruling.right(:first)))
-}
-
-test "an earlier version's ruling stays on a shift that now starts sooner" {
-  (ada, ben) = ("Hall,Ann,9,Scholar,Kent", "Hall,Ann,,8,Scholar,Kent")
-  (first, second) = (ada.lower_ascii().replace(",", "\t"), ben.lower_ascii().replace(",", "\t"))
-
-  // That version had 9 against a blank, and then a shift from the next column.
-  var decided = Decisions {}
-  decided.legacy[Pairing { page: "p1", first: "ada", second: "ben" }] = Map.of_pairs([
-    (Subject { first, second, repeat: 0, column: 2 }, Ruling.right(:second)),
-    (Subject { first, second, repeat: 0, column: 3 }, Ruling.right(:first)),
-  ])
-  page = paired([("ada", "P1,{ada}\n"), ("ben", "P1,{ben}\n")], decided).pages["p1"]
-  expect page.difference(0).what is :shift(_) and page.rulings == [:right(:first), none]
 }

@@ -7,11 +7,6 @@ pub type Ruling =
   | reading(Text)  // What a third reader made of a cell.
   | illegible
 
-// A reading that's a ditto settles nothing, since it doesn't say which value is right.
-pub fn Ruling.unless_ditto(self) -> Ruling? {
-  if self is :reading(text) and Entry(text).is_ditto { none } else { self }
-}
-
 pub fn Ruling.entry_for(self, cell: Cell) -> Entry {
   match self {
     :right(side) => cell.entry(side)

@@ -16,9 +16,14 @@ const offsets = [1, -1, 2, -2]
 const wrong_misfit = 2
 const marked_misfit = 1
 
-// The columns from `start` up to `end` are out of step, by one of the `offsets`. `added` is how
-// many of them it gained at its start when it was widened.
-pub data Shift { start: Size, end: Size, offset: Int, added: Size = 0 }
+// The columns from `start` up to `end` are out of step, by one of the `offsets`.
+pub data Shift {
+  start: Size,
+  end: Size,
+  offset: Int,
+  // How many columns `widened` put before its start. Only `legacy.subject_column` reads it.
+  widened_by: Size = 0,
+}
 
 fn Shift.width(self) -> Int { @end - @start }
 
@@ -197,7 +202,12 @@ fn with_misspelled_ends(span: Shift, row: [Entry], moved: [Entry]) -> Shift {
 pub fn Shift.widened(self, first: [Entry], second: [Entry]) -> Shift {
   (row, moved) = if @offset > 0 { (first, second) } else { (second, first) }
   start = widest_start(row, moved, @start, @offset.abs())
-  Shift { ..self, start, end: widest_end(row, moved, @end, @offset.abs()), added: @start - start }
+  Shift {
+    ..self,
+    start,
+    end: widest_end(row, moved, @end, @offset.abs()),
+    widened_by: @start - start,
+  }
 }
 
 fn widest_start(row: [Entry], moved: [Entry], start: Size, offset: Size) -> Size {

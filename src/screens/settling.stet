@@ -50,10 +50,10 @@ pub fn reading_dialog(edit app: App) {
 
 fn settle_as_typed(edit app: App, draft: Draft) {
   typed = Entry(draft.text)
-  ruling: Ruling = if typed.kind is :unreadable { :illegible } else { :reading(typed.text) }
-  if ruling.unless_ditto() is none {
+  if typed.is_ditto {
     app.notice = :failed("Not saved: that reading is a ditto. Please spell it out.")
   } else {
+    ruling: Ruling = if typed.kind is :unreadable { :illegible } else { :reading(typed.text) }
     app.decide(:settle(draft.pairing, draft.bookmark, ruling))
   }
 }
