@@ -5,7 +5,7 @@ import ./archive { Archive, Refusal }
 import ./bookmark { Bookmark, Moves }
 import ./cursor { Cursor }
 import ./decisions { Change, Pairing }
-import ./difference { Subject }
+import ./naming { Subject }
 import ./pattern { Topic }
 import ./report { Report }
 

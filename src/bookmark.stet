@@ -1,11 +1,12 @@
 // Finds a difference again after the volunteers have changed their files.
-import ./difference { Spot }
+import ./naming { Spot }
 import ./outline { Fingerprint, Outline, follow }
 
 // Both copies of a page at one moment.
 pub data Snapshot { first: Outline, second: Outline }
 
-// A difference, and the page as it was when someone looked at it.
+// A difference, and the page as it was when someone looked at it. naming.stet has the other ways
+// to name one.
 pub data Bookmark { snapshot: Snapshot, spot: Spot }
 
 pub fn Bookmark.leads_to(self, later: Bookmark) -> Bool {

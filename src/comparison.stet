@@ -1,17 +1,17 @@
 // The two copies of a page side by side, with their differences. It doesn't say who is right.
 import ./bookmark { Snapshot }
-import ./difference { Cell, Difference, Side, Spot, Subject, What }
+import ./difference { Cell, Difference, Side, What }
 import ./ditto { Fates, Resolved }
 import ./entry {
   Entry, Row, Tally, are_confirmed, compare, is_blank, is_ditto_match, padded, widest,
 }
-import ./legacy
 import ./lineup { Line, holds_each_row, misses_only_passed_lines }
 import ./mark
 import ./outline
 import ./shift { Shift }
 import ./slide
 import ./transcript { PageCopy }
+import ./naming { Namer }
 
 pub type Comparison {
   pub readonly first: Frozen<PageCopy>,
@@ -160,7 +160,7 @@ fn compare_lines(
   slid = slide.find(first_rows, second_rows, pairs, width)
 
   var differences = List<Difference>(), tallies = List.filled(width, Tally {})
-  var repeats = Map<(Text, Text), Size>()
+  var namer = Namer(first.rows, second.rows)
   for at, line in lines {
     invariant every earlier in differences { fits_its_line(earlier, lines) }
     invariant every earlier in differences { not splits_a_ditto(earlier.what) }
@@ -205,37 +205,7 @@ fn compare_lines(
       :not_reached(_, _) => []
     }
 
-    if found.is_empty() { continue }
-
-    (first_row, second_row) = (line.position(:first), line.position(:second))
-    keys = (row_key(first.rows, first_row), row_key(second.rows, second_row))
-    repeat = repeats.get(keys) else 0
-    repeats[keys] = repeat + 1
-
-    // Saved rulings may have such a line as two omissions. It keeps their places among the repeats,
-    // or those rulings would pass to a skipped row further down that reads the same.
-    if line is :paired(i, j) and legacy.was_two_omissions(first.rows[i], second.rows[j]) {
-      for alone in [(keys.0, Text("")), (Text(""), keys.1)] {
-        repeats[alone] = (repeats.get(alone) else 0) + 1
-      }
-    }
-
-    differences.append(found.map(what => Difference {
-      line: at,
-      what,
-      spot: Spot {
-        subject: Subject {
-          first: keys.0,
-          second: keys.1,
-          repeat,
-          column: legacy.subject_column(what),
-          is_moved: what.is_moved_value(),
-        },
-        first_row,
-        second_row,
-        ditto: what.ditto_key(),
-      },
-    }))
+    if not found.is_empty() { differences.append(namer.name(at, line, found)) }
   }
 
   snapshot = Snapshot { first: outline.of(first.rows), second: outline.of(second.rows) }
@@ -279,10 +249,6 @@ spec fn is_ready(
     and j < min(second_typed.size, second.size)
     and mark.is_compared_as(first_typed[i], second_typed[j], first[i])
     and mark.is_compared_as(second_typed[j], first_typed[i], second[j])
-}
-
-fn row_key(rows: [Row], position: Size?) -> Text {
-  if position is some(at) { rows[at].map(cell => cell.key).join("\t") } else { "" }
 }
 
 // `first` and `second` are the typed rows with their marks applied.

@@ -1,9 +1,10 @@
 // What the coordinator has decided. This is all that's kept from one run to the next.
 import json { Json }
 import ./bookmark { Bookmark, Moves, Snapshot }
-import ./difference { Difference, Spot, Subject }
+import ./difference { Difference }
 import ./entry { Entry }
 import ./legacy
+import ./naming { Spot, Subject }
 import ./pattern { Counts, Topic }
 import ./ruling { Ruling }
 

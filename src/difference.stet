@@ -1,5 +1,6 @@
 // One thing that the two copies of a page don't agree on, or that one of them couldn't read.
 import ./entry { Entry }
+import ./naming { Spot }
 import ./shift { Shift }
 
 pub type Side = first | second
@@ -27,28 +28,6 @@ pub fn Cell.entry(self, side: Side) -> read Entry {
 pub fn Cell.has_ditto(self) -> Bool { @first.is_ditto or @second.is_ditto }
 
 pub type What = omission(missing_from: Side) | shift(Shift) | cell(Cell)
-
-// What was typed in a difference's two rows. `repeat` counts the earlier lines of the page that
-// read just the same. For an omission, that includes a row whose line is mostly covered by a mark.
-// It changes when one of those is corrected, so it takes a Bookmark to find a difference again
-// later. `is_moved` tells a shift from the value that it begins with, which has the same column.
-pub data Subject { first: Text, second: Text, repeat: Size, column: Size, is_moved: Bool = false }
-
-pub fn Subject.reads_like(self, other: Subject) -> Bool {
-  @column == other.column
-    and @is_moved == other.is_moved
-    and @first == other.first
-    and @second == other.second
-}
-
-// The numbers are positions among a copy's rows. A copy that lacks the row has none.
-pub data Spot {
-  subject: Subject,
-  first_row: Size?,
-  second_row: Size?,
-  // The key of what the cell's ditto stands for. Earlier versions didn't save it.
-  ditto: Text? = none,
-}
 
 pub data Difference { line: Size, what: What, spot: Spot }
 

@@ -5,9 +5,10 @@
 // typed reading that now falls on a shift is written as illegible.
 import ./bookmark { Snapshot }
 import ./decisions { Decisions, Pairing }
-import ./difference { Spot, Subject, What }
+import ./difference { What }
 import ./entry { Entry, is_blank }
 import ./mark
+import ./naming { Spot, Subject }
 import ./outline { Fingerprint, are_alike }
 import ./page { Page }
 import ./ruling { Ruling }

@@ -2,6 +2,7 @@
 import ./difference { Side, What }
 import ./hands { Hands }
 import ./letters
+import ./naming { Place }
 import ./page { Page }
 
 // A confusion of letters has to be seen this often to count as recurring.
@@ -19,9 +20,6 @@ pub fn Topic.title(self) -> Text {
     :slide(column) => "{column} is a row out of step"
   }
 }
-
-// The key of a page, and a position among its differences.
-pub data Place { page: Text, difference: Size }
 
 pub data Pattern {
   topic: Topic,

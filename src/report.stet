@@ -2,8 +2,9 @@
 import ./agreement { Agreement }
 import ./decisions { Decisions }
 import ./hands { Hands }
+import ./naming { Place }
 import ./page { Page, Paired, Transcripts, pair_up }
-import ./pattern { Pattern, Place }
+import ./pattern { Pattern }
 import ./ranking { Cause, RankedPage }
 import ./readiness { Readiness }
 import ./roster { Roster }

@@ -1,9 +1,9 @@
 // The differences of one page or one pattern, above the rows that the selected one is in.
 import extra/term_ui as ui
 import /src/app { App, Scope }
-import /src/difference { Difference, Side, Subject }
+import /src/difference { Difference, Side }
+import /src/naming { Place, Subject }
 import /src/page { Page }
-import /src/pattern { Place }
 import /src/report { Report }
 import ./rows
 import ./settling
