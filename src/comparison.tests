@@ -1,6 +1,7 @@
 import ./fixtures { halls, halls_with, household, page_copy, row }
 import ./mistakes { Mistake }
 import ./ruling { Ruling, is_charged }
+import ./shift { Shift }
 
 fn Comparison.found(self) -> List<What> { @differences.map(difference => difference.what) }
 

@@ -1,7 +1,9 @@
 // Spots a column that has slid up or down by a row, as happens to someone who types a page one
 // column at a time and skips a cell.
 import ./candidate { Candidate }
-import ./entry { Entry, Row, compare }
+import ./covered { Covered }
+import ./entry { Entry, compare }
+import ./lineup { Line }
 import ./mark
 
 // Fewer would be likely by chance in a column such as sex, which has few values.
@@ -48,9 +50,10 @@ fn value_key(cell: Entry) -> Str? {
   if meant.kind is :value and not meant.is_ditto { meant.key } else { none }
 }
 
-// `pairs` has the positions of the rows that are lined up. Returns the cells that are out of step,
-// as their row in the first copy and their column.
-pub fn find(first: [Row], second: [Row], pairs: [(Size, Size)], width: Size) -> Set<(Size, Size)> {
+// Returns the cells that are out of step, as their row in the first copy and their column.
+pub fn find(rows: Covered, lines: [Line], width: Size) -> Set<(Size, Size)> {
+  (first, second) = (rows.first[..], rows.second[..])
+  pairs = lines.filter_map(line => if line is :paired(i, j) { (i, j) } else { none })
   var cells = Set<(Size, Size)>()
   for column in 0..width {
     for (first_lag, second_lag) in [(0, 1), (1, 0)] {

@@ -4,7 +4,8 @@ import ./fixtures { row }
 fn slid_rows(first: Str, second: Str) -> List<Size> {
   ours = first.split(',').map(cell => row(cell))
   theirs = second.split(',').map(cell => row(cell))
-  find(ours, theirs, List.filled_by(ours.size, at => (at, at)), 1).map(cell => cell.0)
+  lines = List.filled_by(ours.size, at => Line.paired(at, at))
+  find(Covered { first: ours, second: theirs }, lines, 1).map(cell => cell.0)
 }
 
 test "a skipped cell slides the rest of its column" {
