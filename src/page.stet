@@ -45,7 +45,14 @@ fn with_rulings(
   claim result.follows(decided)
 
   rulings = decided.rulings(pairing, compared.snapshot, compared.differences)
-  Page { pairing, columns, comparison: compared, rulings }
+  page = Page { pairing, columns, comparison: compared, rulings }
+
+  // Without this, the claim is proved only by a long search.
+  prove every at, found in compared.differences {
+    decided.shows(page.pairing, page.comparison.snapshot, found.spot, page.rulings[at])
+  }
+
+  page
 }
 
 fn Page.fates(self) -> (Fates, Fates) {
