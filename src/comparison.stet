@@ -139,17 +139,6 @@ fn compare_lines(
   var differences = List<Difference>(), tallies = List.filled(width, Tally {})
   var namer = Namer(first.rows, second.rows)
   for at, line in lines {
-    invariant every earlier in differences { fits_its_line(earlier, lines) }
-    invariant every earlier in differences { not splits_a_ditto(earlier.what) }
-    invariant every earlier in differences {
-      has_own_entries(earlier, resolved.first.rows, resolved.second.rows)
-    }
-
-    invariant every earlier in differences {
-      earlier.spot.subject.is_moved == earlier.what.is_moved_value()
-    }
-
-    invariant tallies.size == width
     invariant every column, tally in tallies {
       tally.confirmed <= matches(lines[..at], resolved.first.rows, resolved.second.rows, column)
     }

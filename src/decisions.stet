@@ -47,6 +47,9 @@ pub fn Decisions.rulings(
   claim result.size == differences.size
   claim every at, difference in differences { @shows(pairing, now, difference.spot, result[at]) }
 
+  // This says the same, in a form that a caller's proof needn't look inside.
+  claim @shows_each(pairing, now, differences, result)
+
   // Earlier versions saved readings that are dittos. None of those applies.
   claim every shown in result {
     if shown is some(:reading(text)) { not Entry(text).is_ditto }
@@ -65,14 +68,20 @@ pub fn Decisions.rulings(
   })
 }
 
-// A difference shows a ruling just if that's the only one that was made about it.
-pub spec fn Decisions.shows(
+pub spec fn Decisions.shows_each(
   self,
   pairing: Pairing,
   now: Snapshot,
-  spot: Spot,
-  shown: Ruling?,
+  differences: [Difference],
+  shown: [Ruling?],
 ) -> Bool {
+  opaque
+  shown.size == differences.size
+    and every at, found in differences { @shows(pairing, now, found.spot, shown[at]) }
+}
+
+// A difference shows a ruling just if that's the only one that was made about it.
+spec fn Decisions.shows(self, pairing: Pairing, now: Snapshot, spot: Spot, shown: Ruling?) -> Bool {
   if @settled.get(pairing) is some(page) and any made: Ruling { was_made(page, now, spot, made) } {
     every ruling: Ruling {
       (shown == ruling)

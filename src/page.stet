@@ -45,14 +45,7 @@ fn with_rulings(
   claim result.follows(decided)
 
   rulings = decided.rulings(pairing, compared.snapshot, compared.differences)
-  page = Page { pairing, columns, comparison: compared, rulings }
-
-  // Without this, the claim is proved only by a long search.
-  prove every at, found in compared.differences {
-    decided.shows(page.pairing, page.comparison.snapshot, found.spot, page.rulings[at])
-  }
-
-  page
+  Page { pairing, columns, comparison: compared, rulings }
 }
 
 fn Page.fates(self) -> (Fates, Fates) {
@@ -73,10 +66,7 @@ fn Page.fates(self) -> (Fates, Fates) {
 
 // Each difference has the ruling that was made about it, or else none.
 pub spec fn Page.follows(self, decided: Decisions) -> Bool {
-  opaque
-  @rulings.size == @comparison.differences.size and every at, found in @comparison.differences {
-    decided.shows(@pairing, @comparison.snapshot, found.spot, @rulings[at])
-  }
+  decided.shows_each(@pairing, @comparison.snapshot, @comparison.differences, @rulings)
 }
 
 spec fn Page.is_from(self, transcripts: Transcripts) -> Bool {
