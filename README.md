@@ -1,11 +1,74 @@
 # Census Double Entry Watch
 
-Two volunteers type each census page. This full-screen terminal program follows their files as they grow, lines up the two copies, and separates hard handwriting from skipped rows and recurring slips. Once a page's differences are settled, it saves the agreed text.
+This full-screen terminal program is for the coordinator of an archive that has each old census page typed by two volunteers. It follows their files as they grow, lines up the two copies of each page, and lists where they differ. It tells hard handwriting from skipped rows, shifted columns and recurring slips, and ranks the pages that most need a third reading.
+
+You settle each difference by looking at the original page and making a *ruling*. Only then is a mistake *charged* to the volunteer who made it. The program saves the agreed text of the settled pages, and a short practice list for each volunteer.
+
+## Settling a page
+
+Build the program, and start it on the sample archive:
 
     stet build
     tmp/main sample
 
-While it runs, `sed -i 3d sample/volunteers/ada.csv` in another terminal makes Ada skip a row.
+The first screen ranks the sample's eight pages, and f001 is at the top:
+
+    Page Hand        Typed by                 Agree Need Hard Skip Other Slip Shift
+    f001 J. Moss     ada, ben                 94.2%   16    5    ·     ·    1     ·
+    f004 J. Moss     ben, dev                 95.6%   15    4    ·     ·    ·     3
+
+**Settle the page.** Press Enter to open its six differences. Copy 1 is Ada's, and copy 2 is Ben's. For each, press the number of the copy that's right, and then Down. Here the numbers are `2`, `1`, `1`, `1`, `1` and `2`. Each ruling is saved at once, and the list then reads:
+
+    Page:line Column  Copy 1              Copy 2               Status
+    f001:3    name    Elizo               Eliza                ✓ ben is right
+    f001:5    surname Munro               Mnnro                ✓ ada is right
+    f001:8    name    Hannah              Honnah               ✓ ada is right
+    f001:12   age     8                   ?                    ✓ ada is right
+    f001:13   name    Hannah              Honnah               ✓ ada is right
+    f001:14   name    Thomos              Thomas               ✓ ben is right
+
+**Save the agreed text.** Press Esc to go back, and then `w`. The screen says `Saved in review: 2 pages written, 6 held back.` The second page is f002, which had no differences. sample/review/agreed.csv has the rows of both, and begins:
+
+    page,surname,name,relation,sex,age,occupation,birthplace,basis
+    f001,Carter,Thomas,Head,M,50,Carter,Durham,agreed
+    f001,Carter,Louisa,Wife,F,47,,Durham,agreed
+    f001,Carter,Eliza,Daughter,F,6,Scholar,Durham,settled
+
+sample/review/status.csv says what holds the other pages back, and begins:
+
+    page,status
+    f001,ready
+    f002,ready
+    f003,3 open
+
+**Save a practice list.** Press Tab three times for the Volunteers screen, Down to select Ben, and `s`. That writes sample/review/practice/ben.txt. It leaves out the age that he marked with `?`, since admitting that something is unreadable isn't a mistake.
+
+    Practice list for ben
+
+    1. Watch for "a" typed as "o" (2 times)
+       f001, line 8, name: you typed "Honnah" for "Hannah"
+       f001, line 13, name: you typed "Honnah" for "Hannah"
+
+    2. Watch for "u" typed as "n" (1 time)
+       f001, line 5, surname: you typed "Mnnro" for "Munro"
+
+Press `q` to quit. To start the example afresh, remove sample/review.
+
+## Screens and keys
+
+Tab, Left and Right change the screen, Up and Down select, and `q` quits.
+
+| Screen | Shows | Keys |
+|-|-|-|
+| Pages | The ranking for a third reading, with the open differences by cause, and which pages are ready | Enter opens the differences, `w` saves the agreed text |
+| Agreement | Graphs by column, volunteer and original hand | |
+| Patterns | Recurring letter confusions and shifted columns | Enter opens the cases, `a` acknowledges, `u` undoes that |
+| Volunteers | Settled errors, and a practice list | `s` saves the list, `S` saves everyone's, `j` and `k` scroll it |
+| Files | Files that are damaged or not read, and pages that have only one copy | |
+
+To settle a difference, press `1` or `2` for the copy that's right, `t` to type what the original says, or `i` if it's illegible. A typed reading that's a ditto is refused, so spell it out. `u` reopens a difference, and Esc goes back. Long entries are spelled out below the rows, in up to three lines each.
+
+Practice lists can be saved while a volunteer's file is damaged. They then leave out that file's pages, and the screen gives a warning.
 
 ## The archive's folder
 
@@ -29,7 +92,56 @@ A volunteer's file is CSV in UTF-8, with one row on each line. Its first column 
 
 An entry is marked unreadable by a `?` anywhere in it, or by `[unreadable]` or `[illegible]`. A page is finished at `[end]`, or when the typing goes on to a page that was begun after it. Until then, rows that are missing from its end aren't omissions. So going back to an earlier page finishes nothing, and nor does a line with only a page's name.
 
-## A line that can't be read
+## What's proved, and what's only tested
+
+The numbers are those of the rules in NOTES.md. The next section explains marks, dittos, shifts and skips.
+
+### Proved
+
+The compiler proves these for every input. The proofs begin with the rows that have been read, and end before the screens.
+
+- **A skipped row (1)** is exactly one omission, and every other row faces its partner, in two cases:
+  - The copies are finished and otherwise typed the same, dittos included.
+  - The skip is *clear*, whatever slips, shifts and marks there are, and even if the copies are unfinished. That means that each of the skipper's rows has a partner in the other copy, is fairly like it, and is plainly more like it than any other row. No row of the other copy may have more than three cells unread, or be typed just like one of the skipper's that isn't its partner. Likeness is by the program's own score, which is only tested.
+
+  That's only about pairing the rows. That the dittos below a skip go by the skipped row is only tested.
+- **Each row (2)** of either copy is on exactly one of the page's lines, in the order that it was typed. No ruling changes which.
+- **The copies** aren't mixed up. Each side of a compared page is its own volunteer's copy, as it was last read. When two rows are compared, each cell is a match, a pair of blanks or part of a difference.
+- **A ditto (12)** takes its value from its own column of its own page. It stands for the top of its run (for nothing, if that's a blank or there's none), allowing for rows that are ruled out or illegible. It may also *borrow* an entry, as it does below a skip. No difference in a cell is between two dittos, or between a ditto and a readable value that it stands for or has borrowed.
+- **A shift (9)** hides nothing. Once a shift has been found, each value that it moved is the same as the one that it stands for, or is a difference of its own. That leaves out a pair of cells if each is blank or is matched in its own column. A ruling on a shift never applies to a moved value, nor the other way round.
+- **Charges (3, 13)** follow the rulings. A difference with no ruling, or one that's ruled illegible, is charged to nobody. Nobody is charged who was ruled right, or whose entry matches a reading that you spelled out. Nobody is charged for a cell in which their ditto has borrowed. Anyone else whose readable entry differs from the readable one that you chose or spelled out is charged. A volunteer's total is just the charges to their own side of each page, and with no rulings there are no mistakes to practice. A reading that's a ditto never applies.
+- **The confirmed figures (4)** of a page, and of the whole archive, are never more than the paired cells in which both volunteers typed or dittoed the same readable value, or typed two dittos that aren't both for marks. On a page with no shifted row, the figure is exactly that. An entry with a `?` is never readable.
+- **A row that hasn't been reached (5)** isn't skipped. A line that a copy lacks is an omission just if that copy is finished or has a row on a later line. An unfinished copy has no omissions if it's the same as the start of the other, or a clear match for it.
+- **A ruling (6)** stays with its rows. While both files only grow, a ruling applies to just the same column of the same two rows. If one has only grown, it never passes to another row of that one, whatever happens to the other. It never applies to rows that read differently. These go by the rows' checksums, and leave out an earlier version's rulings.
+- **A decision (6)** settles or reopens only the difference that it names, and acknowledging a pattern settles none. After it's saved, the report has the decisions that were encoded for the file. If saving fails, the report isn't changed. A practice list is saved only after the file has been read and found to hold the report's decisions.
+- **A mark (3, 4)** covers exactly the cells that the rule for an unreadable line names, going by the cell that each stands for if it's shifted. Whatever the ruling, nobody is charged for a cell that they marked or that their mark covers, or for their ditto of one. A whole row or a shift can still be charged.
+- **The agreed text (10)** makes nothing up. Each cell is blank, `[illegible]`, a readable value that both volunteers typed on that line, or one that a ruling on that line chose or gave. A ditto is written as what it stands for, as what's written just above it, or as it was typed. A readable value that the copies match on is written, unless a difference covers its column. If either spelled it out, it's written as spelled.
+  - That a disputed cell follows its ruling, and isn't just left blank or illegible, is only tested.
+- **A page's merged text (11)** has each of its lines once, in order, except for a skipped row whose skipper was ruled right. A page is called ready only if both copies are finished and have the header that was found to be the archive's, and no difference is open.
+- **Saving the agreed text** begins only after the files have been read again, with none reported unreadable but pages.csv, and with the decisions that were shown.
+
+### Checked as the program runs
+
+The runtime enforces that nothing is written outside review/ (7).
+
+Each time a page is merged, it's checked to be finished with no open difference (11), and an entry that's written because the copies match is checked to match (10).
+
+### Only tested
+
+- Lining up is only tested when a skip isn't clear, there are several, or the skipper is ahead of the other copy. So is the rule that a marked line finds its partner (8). Pages are drawn at random, and each is checked against its planted mistakes.
+- Tests check which entries are dittos, what they borrow from a skipped row, and what a ruling on that row changes. Drawn pages with dittos and skips are checked against their originals, and against files in which the row is taken out or marked.
+- Tests check that each shift and differing cell that's found in a pair of rows is then put on the page's list.
+- Tests check that slid columns are told from two skips, and two shifts from one. They also check where a shift begins and ends, and which column names a moved value.
+- Tests check that a ruling stays when either file is edited, is followed when both are, and lapses when its ditto stands for something else. They also check that an earlier version's rulings are upgraded, and that decisions survive a power cut or a second coordinator.
+- In the agreed text, tests check the disputed and unread cells, the basis, the choice of header, the statuses other than `ready`, and the CSV itself. They also check that the two files survive a power cut, a full disk or a second coordinator.
+- Tests check that a key makes the decision that it names, and that a typed ditto is refused.
+- The rest is only tested too. That includes choosing and reading the files, telling when a page is finished, choosing which copies to compare, recognizing the other marks, finding shifts and confusions, the other totals, the practice lists, the ranking and the screens.
+
+## Rules and limits
+
+NOTES.md has the rules that must always hold, and the finer ones that aren't given here.
+
+### A line that can't be read
 
 When the last thing typed in a row is marked unreadable, the mark also covers each later cell in which the other copy has something. So `f001,[illegible]` stands for a whole line, and `f001,Turner,?` for all of it but the surname. Trailing separators make no difference.
 
@@ -46,13 +158,13 @@ A mark can't say how far it reaches, so the rule has limits:
 - Near a skipped row, a marked line goes with one that the partner marked too, sooner than with a readable neighbor. If the two marks were really for different lines, a row beside them may be paired wrongly.
 - Rarely, while a copy is unfinished, that happens with no skip at all, and a marked line is called skipped.
 
-## Dittos
+### Dittos
 
 An entry that's just `"`, `do`, `do.` or `ditto`, in any case, stands for the entry above it in that volunteer's copy of the page. A run of them stands for the entry at its top. On a page's first line, or under a blank, a ditto stands for nothing. The page column and pages.csv know only `"`.
 
 - Against a spelled-out entry, a ditto is compared, chosen and charged as what it stands for, even if that's a mark. It's never a case of a letter confusion. The list of differences shows it as `" (Hall)`, and the rows stay as typed.
 - Two dittos match, whatever they stand for. They're confirmed unless both stand only for marks.
-- **Shifts change nothing:** in or under a shifted row, a ditto stands for what its typist has above it in the column where it was typed. So it may differ from a spelled-out entry, and is then settled like any other cell.
+- In or under a shifted row, a ditto stands for what its typist has above it in the column where it was typed. So it may differ from a spelled-out entry, and is then settled and charged like any other cell.
 - Below a row that its typist skipped, a run of dittos also matches the other copy's entry in that row, or what that entry stands for. If it matches neither, it's listed and chosen as the skipped row's entry, even one that's marked or covered, and its typist is never charged for it. Of several skipped rows, it's the nearest that isn't ruled out.
 - While a skipped row is ruled out, the dittos below it in both copies are compared, listed and charged as if it weren't there. While it's ruled illegible, they read as if it were all marked. That can open cells, which then aren't confirmed, and changing the ruling back closes them. No ruling changes how the rows are paired.
 
@@ -63,7 +175,7 @@ The rule has limits:
 - A shift in a row that's mostly dittos may show as separate cells, if the other copy spells them out.
 - If the skipped row's entry is a blank, or a ditto that stands for nothing, the dittos below it are listed, chosen and charged by their own copy's entry above.
 
-## Shifted columns
+### Shifted columns
 
 A run of values that are in the wrong columns is one difference, and its ruling says only whose columns are right. It includes the value or blank that was left out or put in.
 
@@ -78,7 +190,7 @@ The files can't always show where a shift begins or ends:
 - A value that's missing from the very end of a shifted row counts as left out, and is part of the shift.
 - A blank may be taken for the end of the shift if no value beyond it matches. The cells beyond it are then compared where they stand.
 
-## Skipped rows
+### Skipped rows
 
 Rows are paired by likeness, which has limits:
 
@@ -87,7 +199,7 @@ Rows are paired by likeness, which has limits:
 - Rows aren't paired by hand. Lookalike rows that each have several mistakes can be paired wrongly, most of all on wide forms where both volunteers skip.
 - A row that's typed out of order is two differences, a skip by each volunteer. Settling both for one volunteer charges the other twice.
 
-## Slid columns, or two skips
+### Slid columns, or two skips
 
 The files can't always tell columns that have slid by a row from a skip by each volunteer, so there's one simple rule. Take the rows from a skip by one volunteer to the next skip, if that's by the other. They're paired line for line instead if, read that way, they differ in at most two columns, and some other column has at least three distinct readable values in them. A marked or covered cell doesn't differ, and the values of both copies count.
 
@@ -95,23 +207,7 @@ The files can't always tell columns that have slid by a row from a skip by each 
 - A slide that runs to the last row typed can show as one skip until that copy goes on or is finished.
 - Two real skips can be taken for a slide if marks hide most of the rows between them.
 
-## Screens and keys
-
-Tab, Left and Right change the screen, Up and Down select, and `q` quits.
-
-| Screen | Shows | Keys |
-|-|-|-|
-| Pages | The ranking for a third reading, with the open differences by cause, and which pages are ready | Enter opens the differences, `w` saves the agreed text |
-| Agreement | Graphs by column, volunteer and original hand | |
-| Patterns | Recurring letter confusions and shifted columns | Enter opens the cases, `a` acknowledges, `u` undoes that |
-| Volunteers | Settled errors, and a practice list | `s` saves the list, `S` saves everyone's, `j` and `k` scroll it |
-| Files | Files that are damaged or not read, and pages that have only one copy | |
-
-To settle a difference, press `1` or `2` for the copy that's right, `t` to type what the original says, or `i` if it's illegible. A typed reading that's a ditto is refused, so spell it out. `u` reopens a difference, and Esc goes back. Long entries are spelled out below the rows, in up to three lines each.
-
-Practice lists can be saved while a volunteer's file is damaged. They then leave out that file's pages, and the screen gives a warning.
-
-## The agreed text
+### The agreed text
 
 On the Pages screen, `w` replaces review/status.csv and review/agreed.csv. Both are CSV in UTF-8, and have the pages in order of name. A page's status is the first of these that applies:
 
@@ -139,51 +235,10 @@ It has some limits:
 - Entries aren't altered for spreadsheets, which take one that begins with `=` for a formula.
 - Neither file is ever half written, and neither is replaced until both are on the disk. But a crash or a disk error in that last moment can leave one old and one new, until the next `w`.
 
-## Rulings and changing files
+### Rulings and changing files
 
 A ruling is saved with a checksum of each row that its page had then, and its rows are followed from there. So it stays with its own line as others are typed, corrected or put back, even if they read the same.
 
 - If neither copy can show which row it was about, the difference is open again, since rule 3 in NOTES.md outranks rule 6. That happens when one of two identical neighbors is taken out, and may when rows are reordered.
 - Taking a row out and typing an identical one elsewhere looks just like moving it, so its ruling may go with it.
 - A ruling from an earlier version has no checksums until the next decision is saved. It's left open if a row above reads the same and its line may have been corrected. Earlier versions can't read what this one saves.
-
-## What's proved
-
-The numbers are those of the rules in NOTES.md. The proofs begin with the rows that have been read, and end before the screens.
-
-- **A skipped row (1)** is exactly one omission, and every other row faces its partner, in two cases:
-  - The copies are finished and otherwise typed the same, dittos included.
-  - The skip is *clear*, whatever slips, shifts and marks there are, and even if the copies are unfinished. That means that each of the skipper's rows has a partner in the other copy, is fairly like it, and is plainly more like it than any other row. No row of the other copy may have more than three cells unread, or be typed just like one of the skipper's that isn't its partner. Likeness is by the program's own score, which is only tested.
-
-  That's only about pairing the rows. That the dittos below a skip go by the skipped row is only tested.
-- **Each row (2)** of either copy is on exactly one of the page's lines, in the order that it was typed. No ruling changes which.
-- **The copies.** Each side of a compared page is its own volunteer's copy, as it was last read. When two rows are compared, each cell is a match, a pair of blanks or part of a difference.
-- **Dittos (12).** A ditto takes its value from its own column of its own page. It stands for the top of its run (for nothing, if that's a blank or there's none), allowing for rows that are ruled out or illegible. It may also *borrow* an entry, as it does below a skip. No difference in a cell is between two dittos, or between a ditto and a readable value that it stands for or has borrowed.
-- **A shift's values (9).** Once a shift has been found, each value that it moved is the same as the one that it stands for, or is a difference of its own. That leaves out a pair of cells if each is blank or is matched in its own column. A ruling on a shift never applies to a moved value, nor the other way round.
-- **Charges (3, 13).** A difference with no ruling, or one that's ruled illegible, is charged to nobody. Nobody is charged who was ruled right, or whose entry matches a reading that you spelled out. Nobody is charged for a cell in which their ditto has borrowed. Anyone else whose readable entry differs from the readable one that you chose or spelled out is charged. A volunteer's total is just the charges to their own side of each page, and with no rulings there are no mistakes to practice. A reading that's a ditto never applies.
-- **The confirmed figures (4)** of a page, and of the whole archive, are never more than the paired cells in which both volunteers typed or dittoed the same readable value, or typed two dittos that aren't both for marks. On a page with no shifted row, the figure is exactly that. An entry with a `?` is never readable.
-- **A row that hasn't been reached (5).** A line that a copy lacks is an omission just if that copy is finished or has a row on a later line. An unfinished copy has no omissions if it's the same as the start of the other, or a clear match for it.
-- **Rulings (6).** While both files only grow, a ruling applies to just the same column of the same two rows. If one has only grown, it never passes to another row of that one, whatever happens to the other. It never applies to rows that read differently. These go by the rows' checksums, and leave out an earlier version's rulings.
-- **Decisions (6).** A decision settles or reopens only the difference that it names, and acknowledging a pattern settles none. After it's saved, the report has the decisions that were encoded for the file. If saving fails, the report isn't changed. A practice list is saved only after the file has been read and found to hold the report's decisions.
-- **A mark (3, 4)** covers exactly the cells that the rule for an unreadable line names, going by the cell that each stands for if it's shifted. Whatever the ruling, nobody is charged for a cell that they marked or that their mark covers, or for their ditto of one. A whole row or a shift can still be charged.
-- **The agreed text's values (10).** Each cell is blank, `[illegible]`, a readable value that both volunteers typed on that line, or one that a ruling on that line chose or gave. A ditto is written as what it stands for, as what's written just above it, or as it was typed. A readable value that the copies match on is written, unless a difference covers its column. If either spelled it out, it's written as spelled.
-  - That a disputed cell follows its ruling, and isn't just left blank or illegible, is only tested.
-- **The agreed text's lines (11).** A page's merged text has each of its lines once, in order, except for a skipped row whose skipper was ruled right. A page is called ready only if both copies are finished and have the header that was found to be the archive's, and no difference is open.
-- **Saving the agreed text** begins only after the files have been read again, with none reported unreadable but pages.csv, and with the decisions that were shown.
-
-## What's only tested
-
-- Lining up when a skip isn't clear, there are several, or the skipper is ahead of the other copy, and that a marked line finds its partner (8). Drawn pages are each checked against their planted mistakes.
-- Which entries are dittos, which of them borrow what from a skipped row, and what a ruling on that row changes. Drawn pages with dittos and skips are checked against their originals, and against files in which the row is taken out or marked.
-- That each shift and differing cell that's found in a pair of rows is then put on the page's list.
-- Telling slid columns from two skips. Where a shift begins and ends, telling two shifts from one, and which column names a moved value.
-- Following a ruling when both files are edited, that it stays when either is, that it lapses when its ditto stands for something else, and upgrading an earlier version's rulings. That decisions survive a power cut or a second coordinator.
-- What's written in a disputed or unread cell, the basis, choosing the archive's header, the other statuses, and turning the merged lines into CSV. That the two files survive a power cut, a full disk or a second coordinator.
-- That a key makes the decision that it names, and that a typed ditto is refused.
-- Choosing and reading the files, telling when a page is finished, choosing which copies to compare, recognizing the other marks, finding shifts and confusions, the other totals, the practice lists, ranking, and the screens.
-
-## What's checked at run time
-
-The runtime enforces that nothing is written outside review/ (7).
-
-Each time a page is merged, it's checked to be finished with no open difference (11), and an entry that's written because the copies match is checked to match (10).
