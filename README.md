@@ -195,7 +195,7 @@ The files can't always show where a shift begins or ends:
 Rows are paired by likeness, which has limits:
 
 - A skip shows at once, even if further typing may withdraw it. That can happen if an unfinished copy's last rows fit better further down, as with a twin below a misread row, or several marked lines running.
-- If each volunteer skips a different one of two similar neighbors, the two that remain are paired and differ cell by cell.
+- If each volunteer skips a different one of two similar neighbors, such as a husband and wife, the two that remain are paired and differ cell by cell. No ruling then keeps both people.
 - Rows aren't paired by hand. Lookalike rows that each have several mistakes can be paired wrongly, most of all on wide forms where both volunteers skip.
 - A row that's typed out of order is two differences, a skip by each volunteer. Settling both for one volunteer charges the other twice.
 
@@ -242,3 +242,23 @@ A ruling is saved with a checksum of each row that its page had then, and its ro
 - If neither copy can show which row it was about, the difference is open again, since rule 3 in NOTES.md outranks rule 6. That happens when one of two identical neighbors is taken out, and may when rows are reordered.
 - Taking a row out and typing an identical one elsewhere looks just like moving it, so its ruling may go with it.
 - A ruling from an earlier version has no checksums until the next decision is saved. It's left open if a row above reads the same and its line may have been corrected. Earlier versions can't read what this one saves.
+
+### Known faults
+
+- A ruling that's made while the archive's folder is renamed or away is shown as saved, but goes into a new folder under the old name, and the earlier rulings show as open. That breaks rule 6. So make none while the screen says `Not up to date`.
+- If pages.csv lists a page twice, and its last row has `"` for the hand, it takes the hand of the page before, and not of the row above. So do the dittos below it.
+- A volunteer who misreads a cell in a column that their partner slid is told to keep that column level, though they did.
+- A header that's repeated inside a file is read as a row of a page called `page`. If both volunteers have one, it's confirmed and written to agreed.csv, with no warning.
+
+### Other limits
+
+- A line break in a quoted cell cuts its row short, and the rest begins a page of its own. No problem is reported.
+- A file whose lines end in a lone carriage return has no rows. The Files screen says only that its last line is waiting.
+- Other ways to mark an entry, such as `[illeg.]` or a full-width `？`, are values, and are confirmed if both volunteers typed them.
+- A stray copy of a file, such as `ada - Copy.csv`, is another volunteer. So Ada can be compared with herself, and her pages written as `agreed`.
+- Renaming a volunteer's file, even from ben.csv to Ben.csv, reopens all of their rulings without saying why. The next `w` then leaves those pages out.
+- Until a page has a ruling, a longer third copy replaces one of its two, whose differences then can't be settled or charged. Once it has one, even on a row with a mistyped page name, a real copy that arrives later is kept out. The only warning is that the page has three copies.
+- A skipped row can't be given a typed reading, so a marked entry in it is written as `[illegible]`, however well you can read it.
+- One shift can be charged again for each ditto below it, if the other copy spells those entries out.
+- One case between another pair of volunteers, in the same hand, can turn all of a volunteer's recurring slips into hard handwriting.
+- On a narrow terminal, a wide skipped row is cut off, and no key scrolls it. Long page names are cut short in the lists, even if only their ends differ.
