@@ -4,7 +4,7 @@ import io
 import json
 import ./decisions { Change, Decisions }
 import ./export
-import ./hands { Hands }
+import ./hands
 import ./legacy
 import ./practice
 import ./report { Report, Sources }

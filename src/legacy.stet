@@ -6,7 +6,7 @@
 import ./bookmark { Snapshot }
 import ./decisions { Decisions, Pairing }
 import ./difference { What }
-import ./entry { Entry, is_blank }
+import ./entry { Entry }
 import ./mark
 import ./naming { Spot, Subject }
 import ./outline { Fingerprint, are_alike }
@@ -59,8 +59,8 @@ pub fn unless_ditto(ruling: Ruling) -> Ruling? {
   if ruling is :reading(text) and Entry(text).is_ditto { none } else { ruling }
 }
 
-// The last two functions keep a difference's subject as it was in earlier versions. Today's rulings
-// are saved by the same subjects, so neither can go even when the older ones have.
+// The rest of this file keeps a difference's subject as it was in earlier versions. Today's rulings
+// are saved by the same subjects, so it has to stay even if no older ruling is left.
 
 // Rulings on shifts were first saved before there was `Shift.widened`, so a shift goes by the
 // column at which it was found.
